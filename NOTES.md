@@ -1,0 +1,38 @@
+# Notes
+
+## Open questions
+- **Should joining be by invitation?** Someone with two email addresses can say "I saw nothing" with one, read the thread, and then send a first account with the other. The app can't tell. Joining is open for now, since most witnesses are members of the public. `anyone_may_join` in share/joining.stet closes it.
+- **Does "nobody" include the coordinator?** It's taken to. A coordinator or an admin answers first, like anyone else, even in a thread that they opened.
+- **Does a detail count if it's written in the story but not ticked?** It's taken not to, since "it wasn't green" has the word too. The form points out such words before the account is sent.
+
+## Rules that always hold
+1. Nobody sees a thread's accounts, totals or discussion until they've sent their own account or said that they saw nothing. That includes how many people have answered.
+2. Everyone answers a thread once, and only for themselves. Nobody can change, replace or remove an answer.
+3. A detail counts as independent only if the witness ticked it in their first account. Nothing that's added later raises or lowers that count.
+4. No witness is counted twice for one detail.
+5. Only a witness adds a detail later, only to their own account, and only one that they haven't reported yet. It can't be changed or removed.
+6. Only someone who has answered a thread posts in it, and only in their own name. Nobody rewords a post. Only its author or a coordinator removes it.
+7. Only a coordinator opens, corrects, closes or reopens a thread, or hides an account's words. A thread is never deleted.
+8. A closed thread takes no new posts and no later details.
+
+## Who may do what
+| Who | May |
+|-|-|
+| A visitor | Read what the forum is for, join and sign in |
+| A member who hasn't answered a thread | See where and when the meteor was, and whether the thread is closed. Send an account, or say that they saw nothing |
+| A member who saw nothing | Also read the whole thread, download its details, and post |
+| A witness | Also add details that they remember later |
+| A coordinator | Also open, correct and close threads, invite and disable members, and moderate the threads that they've answered |
+| An admin | Also give out roles |
+
+## Other rules
+- A thread has no title or description, since those would put details in a witness's head. It's named by its place and time.
+- A meteor's time is given by the clocks of an Australian city. It can't be in the future, or in the hour that daylight saving skips. In the hour that's repeated, the first is taken.
+- Saying "I saw nothing" is refused once if the thread's place or time has been corrected since it was shown.
+- An account needs a place and a story, but may have no ticks.
+- A closed thread still takes first accounts. They're as independent as ever, and a late witness shouldn't have to deny what they saw in order to read.
+- A detail is "reported independently" if two or more first accounts have it, and "from one witness" if just one does. If none does and someone added it later, it came "only after people talked". It "grew in the telling" if it was in a first account and more witnesses added it later than had it at first.
+- People who saw nothing are counted, but aren't listed, and aren't among the witnesses that a detail is measured against.
+- Hiding an account hides its place, its story and its later notes from all but its author and the coordinators. Its ticks still count, so a coordinator can't shape the totals.
+- A removed post's words are erased, and a marker stays in its place.
+- Other members see a person's name, and only coordinators see their email address. A disabled member's accounts stay, and still count.

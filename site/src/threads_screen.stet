@@ -1,0 +1,33 @@
+// The first screen, which lists every meteor.
+import icons { Icon }
+import ../../src/threads { Heading }
+import ./layout { Shell }
+import ./sky { Sky }
+import ./wording
+
+view ThreadsScreen() at "/" in Shell {
+  live listed = await Server.threads.list()
+
+  <title>"Meteors"</title>
+  <Sky class="stack">
+    <h1>"Did you see a meteor?"</h1>
+    <p>"Find it below and tell us what you saw. Then you can read what everyone else did."</p>
+  </Sky>
+  if @listed.is_empty() {
+    <div class="empty">
+      <Icon name={icons.telescope}/>
+      <h2>"No meteors yet"</h2>
+      <p>"A coordinator opens a thread here after each bright one."</p>
+    </div>
+  }
+  <ul class="threads">
+    for heading in @listed { <ThreadCard heading={heading}/> }
+  </ul>
+}
+
+view ThreadCard(heading: Heading) {
+  <li class="card">
+    <h2>{wording.title(heading.sighting)}</h2>
+    <p class="muted">{wording.when(heading.sighting)}</p>
+  </li>
+}

@@ -1,0 +1,16 @@
+import test_tabs { open_tab }
+import server/scenarios { anonymous }
+import ./account { join_by_form }
+import ./main { play }
+
+test "a visitor is asked to sign in, and a new forum says that it's empty"
+    with scenarios, test_tabs {
+  play(() => {
+    expect anonymous().send(Server.threads.list()) fails e and e.kind is :signed_out
+    tab = open_tab("/")
+    join_by_form(tab, "ann")
+    expect tab.is_visible("No meteors yet")
+    open_tab("/").click("Sign out")
+    expect tab.is_visible("Sign in") and not tab.is_visible("No meteors yet")
+  })
+}

@@ -1,12 +1,15 @@
 // The threads, one for each meteor.
-import server/backend { User }
+import calls { Edit }
+import server/backend { Now, Staff, User }
 import ../share/sighting { Sighting }
-import ./state { State }
+import ./access
+import ./local_time
+import ./state { State, Thread }
 
 // What any member may know of a thread.
 pub data Heading { key id: Text, sighting: Sighting, seen_at: Moment, is_closed: Bool }
 
-fn Heading.new(id: Str, thread: state.Thread) -> Heading {
+fn Heading.new(id: Str, thread: Thread) -> Heading {
   Heading { id, sighting: thread.sighting, seen_at: thread.seen_at, is_closed: thread.is_closed }
 }
 
@@ -14,4 +17,31 @@ fn Heading.new(id: Str, thread: state.Thread) -> Heading {
 export query list(_: User, db: State) -> List<Heading> {
   headings = db.threads.all().map(row => Heading(row.key(), row.value()))
   headings.sorted_by(heading => heading.seen_at).reversed()
+}
+
+export query one(_: User, db: State, id: Text) -> Heading { Heading(id, access.thread(db, id)) }
+
+// Returns the new thread's id. Threads are numbered in turn, because an id from `tx.new_id` has a
+// counter in it, which could tell an outsider how much else had been saved.
+export mutation open(_: Staff, edit db: State, now: Now, sighting: Sighting) -> Text {
+  id: Text = "{db.threads.size() + 1}"
+  db.threads.insert(id, Thread { sighting, seen_at: local_time.moment_of(sighting, now) })
+  id
+}
+
+export mutation correct(
+  _: Staff,
+  edit db: State,
+  now: Now,
+  id: Text,
+  change: Edit<Sighting>,
+) -> Sighting {
+  saved = access.thread(db, id)
+  sighting = change.over(saved.sighting)
+  db.threads.put(id, Thread { ..saved, sighting, seen_at: local_time.moment_of(sighting, now) })
+  sighting
+}
+
+export mutation set_closed(_: Staff, edit db: State, id: Text, is_closed: Bool) {
+  db.threads.put(id, Thread { ..access.thread(db, id), is_closed })
 }

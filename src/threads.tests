@@ -1,7 +1,18 @@
-import test_tabs { open_tab }
-import server/scenarios { anonymous }
-import ./account { join_by_form }
+import test_tabs { css, open_tab }
+import time
+import server/scenarios { TestClient, anonymous, becomes_true }
+import ./account { join_by_form, joined, signed_in }
 import ./main { play }
+
+// A meteor at 9:42 pm in Perth, on a day in the month before a scene starts.
+pub fn sighting_over(place: Str, day: Int = 28) -> Sighting {
+  date = time.Date.of(2027, 2, day) else never
+  Sighting { place, date, time_of_day: time.TimeOfDay.of(21, 42, 0) else never, city: :perth }
+}
+
+pub fn open_thread(coordinator: TestClient, place: Str = "the Wheatbelt") -> Text {
+  coordinator.send(Server.threads.open(sighting_over(place)))
+}
 
 test "a visitor is asked to sign in, and a new forum says that it's empty"
     with scenarios, test_tabs {
@@ -12,5 +23,74 @@ test "a visitor is asked to sign in, and a new forum says that it's empty"
     expect tab.is_visible("No meteors yet")
     open_tab("/").click("Sign out")
     expect tab.is_visible("Sign in") and not tab.is_visible("No meteors yet")
+  })
+}
+
+test "a coordinator opens a thread, once its time isn't in the future" with scenarios, test_tabs {
+  play(() => {
+    tab = signed_in("admin").open_tab("/")
+    tab.click("Open a thread")
+    tab.type(css("input[placeholder]"), "Lake Eyre")
+    tab.type("Date", "2027-03-01")
+    tab.type("Time", "21:05")
+    tab.type("By the clocks in", "Adelaide")
+    tab.click("Open it")
+    expect tab.has_text(css("dialog"), "That time hasn't come yet in Adelaide.")
+
+    tab.type("Date", "2027-02-28")
+    tab.click("Open it")
+    expect tab.address() == "/meteors/1"
+    expect tab.texts(css(".sky hgroup > *"))
+      == ["Meteor over Lake Eyre", "Sunday 28 February 2027, 9:05 pm Adelaide time"]
+  })
+}
+
+test "the latest meteor is listed first, whenever its thread was opened" with scenarios, test_tabs {
+  play(() => {
+    admin = signed_in("admin")
+    for (place, day) in [("Cue", 10), ("Eucla", 20), ("Broome", 5)] {
+      _ = admin.send(Server.threads.open(sighting_over(place, day)))
+    }
+
+    expect joined("ann").open_tab("/").texts(css("li h2"))
+      == ["Meteor over Eucla", "Meteor over Cue", "Meteor over Broome"]
+  })
+}
+
+test "a member's screen follows a correction and a closing" with scenarios, test_tabs {
+  play(() => {
+    admin = signed_in("admin")
+    address: Text = "/meteors/{open_thread(admin)}"
+    (office, home) = (admin.open_tab(address), joined("ann").open_tab(address))
+    office.click("Correct")
+    office.type(css("input[placeholder]"), "Merredin")
+    office.click("Save")
+    office.click("Close the discussion")
+    expect becomes_true(2s, () => home.is_visible("Discussion closed"))
+    expect home.is_visible("Meteor over Merredin") and not home.is_visible("Correct")
+
+    office.click("Reopen the discussion")
+    expect becomes_true(2s, () => not home.is_visible("Discussion closed"))
+  })
+}
+
+test "a correction doesn't undo another that it hadn't seen" with scenarios {
+  play(() => {
+    admin = signed_in("admin")
+    (id, first) = (open_thread(admin, "Cue"), sighting_over("Cue"))
+    _ = admin.send(Server.threads.correct(id, Edit.of(first, sighting_over("Eucla"))))
+    expect admin.send(Server.threads.correct(id, Edit.of(first, sighting_over("Broome")))) fails _
+    expect admin.send(Server.threads.one(id)).sighting.place == "Eucla"
+  })
+}
+
+test "a member can't open, correct or close a thread" with scenarios {
+  play(() => {
+    (id, ann) = (open_thread(signed_in("admin"), "Cue"), joined("ann"))
+    change = Edit.of(sighting_over("Cue"), sighting_over("Eucla"))
+    expect open_thread(ann) fails e and e.kind is :forbidden
+    expect ann.send(Server.threads.correct(id, change)) fails e and e.kind is :forbidden
+    expect ann.send(Server.threads.set_closed(id, true)) fails e and e.kind is :forbidden
+    expect ann.send(Server.threads.one("99")) fails e and e.kind is :not_found
   })
 }

@@ -6,6 +6,7 @@ import ./layout { Layout }
 import ./account_screen
 import ./people_screen
 import ./reset_screens
+import ./thread_screen
 import ./threads_screen
 import ./welcome { Welcome }
 

@@ -5,6 +5,6 @@ import ../../share/sighting { Sighting }
 pub fn title(sighting: Sighting) -> Text { "Meteor over {sighting.place}" }
 
 pub fn when(sighting: Sighting) -> Text {
-  day = locale.date(sighting.date, :full)
+  day = "{locale.date(sighting.date, :weekday)} {locale.date(sighting.date, :long)}"
   "{day}, {locale.time(sighting.time_of_day)} {sighting.city.label} time"
 }

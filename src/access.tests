@@ -1,10 +1,12 @@
+import calls { Edit }
 import server/access_test { Customer }
-import server/scenarios { anonymous }
+import server/scenarios { TestClient, anonymous }
 import server/two_worlds
 import ./account { joined, signed_in }
+import ./answers { seeing_nothing, telling }
 import ./main { play }
 import ./people { invited }
-import ./threads { open_thread }
+import ./threads { open_thread, sighting_over }
 
 // This fails if a user can see or change what's another's, or use what's only for staff. It finds
 // each export by itself. What the forum is meant to share is listed here.
@@ -14,6 +16,8 @@ test "each route keeps users apart" with scenarios {
     :shared("/_calls/account/join"),
     :shared("/_calls/reset/*"),
     :shared("/_calls/threads/*"),
+    :shared("/_calls/answers/*"),
+    :shared("/_calls/room/*"),
   ])
 }
 
@@ -30,6 +34,28 @@ test "only staff can tell what a member's email address is" with scenarios {
       () => admin.post_call(Server.people.invite("Ann", "amy@example.com", :member)),
     )
   })
+}
+
+test "an outsider can't tell whether anyone has answered a thread" with scenarios {
+  set_time_limit(5m)
+  two_worlds.run(play, worlds => {
+    (admin, ann, bo) = (signed_in("admin"), joined("ann"), joined("bo"))
+    (id, other_id) = (open_thread(admin), open_thread(admin))
+    _ = worlds.secretly(owner: ann, outsiders: [bo, admin, anonymous()], () => {
+      ann.post_call(telling(id, [:green]))
+    })
+
+    bo.send(seeing_nothing(other_id))
+    correct(admin, open_thread(admin))
+  }, except: ways_in)
+}
+
+// Answering a thread is meant to reveal it.
+const ways_in: [Str] = ["POST /_calls/answers/send_account", "POST /_calls/answers/saw_nothing"]
+
+fn correct(coordinator: TestClient, id: Str) {
+  change = Edit.of(sighting_over("the Wheatbelt"), sighting_over("Merredin"))
+  _ = coordinator.send(Server.threads.correct(id, change))
 }
 
 // List what a lower role may use after `except`, so that a route that's added later is refused too.

@@ -1,9 +1,11 @@
 // What the server saves, and the rules that it follows. Rows are held in memory, and each change is
 // synced to a log on disk before the reply is sent.
 import server/members
+import server/private_rows { Private }
 import server/saved_state
 import server/store
 import ../share/sighting { Sighting }
+import ../share/testimony { FirstAccount }
 import ./roles { Role }
 
 // A form shows the message that follows each `where`.
@@ -13,10 +15,15 @@ pub type UserName = Text
 // `seen_at` is the instant that the sighting's local time stands for.
 pub data Thread { sighting: Sighting, seen_at: Moment, is_closed: Bool = false }
 
+// How someone got into a thread. `account` is none if they said that they saw nothing.
+pub data Answer { account: FirstAccount?, at: Moment }
+
+// A private row's owner is its thread, and only access.stet can look inside one.
 pub type State {
   // By user id. Show these to others, and not email addresses.
   pub names: store.Table<Text, UserName> = store.Table(),
-  pub threads: store.Table<Text, Thread> = store.Table(),  // by id
+  pub threads: store.Table<Text, Thread> = store.Table(),                   // by id
+  pub answers: store.Table<(Text, Text), Private<Answer>> = store.Table(),  // by thread and user
 }
 
 pub State is store.Tables
@@ -41,7 +48,7 @@ pub State is saved_state.Stored {
   // This runs after every change. If a rule is broken, nothing is saved. Each `proved require` has
   // `stet prove` show that no mutation can break that rule, including one that's added later.
   fn rules(before: State, after: State, edit tx: saved_state.Tx) {
-    State { names, threads } = after
+    State { names, threads, answers } = after
     is_coordinator = tx.role >= Role.coordinator.rank()
 
     only_own_name = names.all_changes(before.names, (member_id, _, _) => member_id == tx.user_id)
@@ -52,5 +59,19 @@ pub State is saved_state.Stored {
       threads.all_changes(before.threads, (_, _, thread) => is_coordinator and thread is not none),
     )
     proved require kept_threads
+
+    kept_answers = tx.keeps_rule(
+      "an answer is never changed, replaced or removed",
+      answers.all_old_rows(before.answers, _ => false),
+    )
+    proved require kept_answers
+
+    kept_own_answers = tx.keeps_rule(
+      "everyone answers only for themselves, in a thread that exists",
+      answers.all_changes(before.answers, ((thread_id, user_id), _, answer) => {
+        user_id == tx.user_id and threads.has(thread_id) and answer?.owner == thread_id
+      }),
+    )
+    proved require kept_own_answers
   }
 }

@@ -1,6 +1,7 @@
 // These tests break each rule in `State.rules` on purpose. The mutations never do, so nothing else
 // would notice if a rule were weakened or removed.
 import time
+import ../share/details { Detail }
 
 const coordinator = Role.coordinator.rank()
 
@@ -16,9 +17,17 @@ fn a_thread(is_closed: Bool = false) -> Thread {
   Thread { sighting, seen_at: now, is_closed }
 }
 
+fn put_answer(edit db: State, thread_id: Str, user_id: Str, ticked: List<Detail>?) {
+  account = ticked.map(details => FirstAccount { place: "York", story: "A light.", details })
+  db.answers.put((thread_id, user_id), Private(thread_id, Answer { account, at: Moment.epoch() }))
+}
+
+// Ann saw something green, Bo saw nothing, and Cy hasn't answered.
 fn sample_state() -> State {
   var sample = State {}
   sample.threads.insert("open", a_thread())
+  put_answer(edit sample, "open", "ann", [:green])
+  put_answer(edit sample, "open", "bo", none)
   sample
 }
 
@@ -42,4 +51,21 @@ test "only a coordinator opens or changes a thread, and none is deleted" {
   expect is_allowed("ann", coordinator, db => db.threads.put(id, a_thread(is_closed: true)))
   expect not is_allowed("ann", db => db.threads.put(id, a_thread(is_closed: true)))
   expect not is_allowed("ann", coordinator, db => db.threads.remove("open"))
+}
+
+test "an answer is never changed, replaced or removed" {
+  role = each(0, Role.admin.rank())
+  expect not is_allowed("ann", role, db => put_answer(edit db, "open", "ann", [:green, :boom]))
+  expect not is_allowed("ann", role, db => put_answer(edit db, "open", "ann", none))
+  expect not is_allowed("bo", role, db => put_answer(edit db, "open", "bo", [:green]))
+  expect not is_allowed("bo", role, db => db.answers.remove(("open", "bo")))
+}
+
+test "everyone answers only for themselves, in a thread that exists" {
+  expect is_allowed("cy", db => put_answer(edit db, "open", "cy", [:green]))
+  expect not is_allowed("ann", coordinator, db => put_answer(edit db, "open", "cy", none))
+  expect not is_allowed("cy", db => put_answer(edit db, "missing", "cy", none))
+
+  misfiled = Private("another", Answer { account: none, at: Moment.epoch() })
+  expect not is_allowed("cy", db => db.answers.put(("open", "cy"), misfiled))
 }

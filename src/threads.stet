@@ -9,7 +9,7 @@ import ./state { State, Thread }
 // What any member may know of a thread.
 pub data Heading { key id: Text, sighting: Sighting, seen_at: Moment, is_closed: Bool }
 
-fn Heading.new(id: Str, thread: Thread) -> Heading {
+pub fn Heading.new(id: Str, thread: Thread) -> Heading {
   Heading { id, sighting: thread.sighting, seen_at: thread.seen_at, is_closed: thread.is_closed }
 }
 

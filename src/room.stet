@@ -1,0 +1,31 @@
+// The inside of a thread, which is only for those who have answered it.
+import server/backend { User }
+import ../share/testimony { FirstAccount }
+import ./access { Pass }
+import ./account
+import ./state { State }
+
+pub data Witness { key id: Text, name: Text, is_me: Bool, first: FirstAccount, answered_at: Moment }
+
+// The witnesses are in the order that they answered.
+pub data Room { witnesses: List<Witness>, saw_nothing_count: Int }
+
+// Returns none if the user hasn't answered the thread.
+export query contents(user: User, db: State, id: Text) -> Room? {
+  claim if succeeds { (result is not none) == db.answers.has((id, user.id)) }
+
+  room_for(db, try access.pass(db, user, id))
+}
+
+fn room_for(db: State, pass: Pass) -> Room {
+  answers = pass.answers(db).sorted_by(((_, answer)) => answer.at)
+  witnesses = answers.filter_map(((id, answer)) => Witness {
+    id,
+    name: account.name_of(db, id),
+    is_me: id == pass.user_id,
+    first: try answer.account,
+    answered_at: answer.at,
+  })
+
+  Room { saw_nothing_count: answers.size - witnesses.size, witnesses }
+}

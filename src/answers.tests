@@ -1,6 +1,7 @@
 import calls { ExportCall }
 import tasks
-import server/scenarios { TestClient, kill, start }
+import test_tabs { BrowserTab, css }
+import server/scenarios { TestClient, becomes_true, kill, start, wait }
 import ./account { joined, signed_in }
 import ./main { play }
 import ./room { room_of }
@@ -90,5 +91,90 @@ test "nobody says that they saw nothing of a meteor whose date has since changed
     expect ann.send(seeing_nothing(id)) fails e and e.code == "changed_elsewhere"
     expect ann.send(telling("99", [])) fails e and e.kind is :not_found
     ann.send(telling(id, []))
+  })
+}
+
+// ## Through the page
+
+fn write_account(tab: BrowserTab, story: Str) {
+  tab.type("Where were you?", "Northam")
+  tab.type("What happened?", story)
+}
+
+test "a witness sees nothing of the others until they've sent their own" with scenarios, test_tabs {
+  play(() => {
+    id = open_thread(signed_in("admin"))
+    _ = witness("ann", id, [:fragments])
+    tab = joined("bo").open_tab("/meteors/{id}")
+    write_account(tab, "Very quick.")
+    tab.click("Green")
+    tab.click("A boom")
+    tab.click("Send my account")
+    expect tab.has_text(css("dialog"), "You ticked green and a boom.")
+    tab.click("Keep writing")
+    expect not tab.screen().contains("It crossed the sky.")
+
+    tab.click("A boom")
+    tab.click("Send my account")
+    tab.click("Send it")
+    expect tab.texts(css(".story")) == ["It crossed the sky.", "Very quick."]
+    expect tab.texts(css(".first-ticks")) == ["Fragments", "Green"]
+    expect tab.is_visible("Northam · written 19 hours after the meteor")
+  })
+}
+
+test "the form points out a detail that's written but not ticked" with scenarios, test_tabs {
+  play(() => {
+    tab = joined("ann").open_tab("/meteors/{open_thread(signed_in("admin"))}")
+    write_account(tab, "It was greenish, and then came a bang.")
+    expect tab.has_text(css(".alert"), "haven't ticked: green and a boom.")
+    tab.click("Green")
+    expect tab.has_text(css(".alert"), "haven't ticked: a boom.")
+    tab.click("A boom")
+    expect tab.count(css(".alert")) == 0
+  })
+}
+
+test "a blank story is refused, and an unsent one outlasts a reload" with scenarios, test_tabs {
+  play(() => {
+    tab = joined("ann").open_tab("/meteors/{open_thread(signed_in("admin"))}")
+    write_account(tab, " ")
+    tab.click("Send my account")
+    expect tab.is_visible("Describe it in up to 5,000 characters.")
+    write_account(tab, "Half a story")
+    tab.click("Sparks")
+    wait(2s)
+    tab.reload()
+    expect tab.value("What happened?") == "Half a story" and tab.is_checked("Sparks")
+  })
+}
+
+test "an account gets in once, whatever the network does" with scenarios, test_tabs {
+  play(() => {
+    tab = joined("ann").open_tab("/meteors/{open_thread(signed_in("admin"))}")
+    write_account(tab, "Very quick.")
+    tab.click("Send my account")
+    tab.set_network(each(:lost_request(1), :lost_reply(1), :repeat(5s)))
+    tab.click("Send it")
+    wait(45s)
+    expect tab.texts(css(".story")) == ["Very quick."] and not tab.screen().contains(already)
+    expect not tab.screen().lower_ascii().contains("saved")
+  })
+}
+
+test "saying that you saw nothing asks first, and opens your other tabs too"
+    with scenarios, test_tabs {
+  play(() => {
+    (ann, id) = (joined("ann"), open_thread(signed_in("admin")))
+    (laptop, phone) =
+      (ann.open_tab("/meteors/{id}"), ann.open_tab("/meteors/{id}", browser: "phone"))
+    laptop.click("I saw nothing")
+    laptop.click("Cancel")
+    expect ann.send(Server.room.contents(id)) is none
+
+    laptop.click("I saw nothing")
+    laptop.click("That's right")
+    expect laptop.is_visible("Nobody has given an account yet.")
+    expect becomes_true(2s, () => not phone.is_visible("Send my account"))
   })
 }

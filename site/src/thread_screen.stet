@@ -1,7 +1,10 @@
 // One meteor's thread.
 import icons { Icon }
 import ../../src/account
+import ../../src/room
 import ../../src/threads { Heading }
+import ./accounts_tab { AccountsTab }
+import ./door { Door }
 import ./layout { Shell }
 import ./sky { Sky }
 import ./thread_forms { CorrectThreadDialog }
@@ -9,10 +12,16 @@ import ./wording
 
 view ThreadScreen(id: Text) at "/meteors/{id}" in Shell {
   live heading = await Server.threads.one(id)
+  live inside = await Server.room.contents(id)
   live is_coordinator = await Server.account.is_coordinator()
 
   <title>{wording.title(@heading.sighting)}</title>
   <Banner heading={@heading} is_coordinator={@is_coordinator}/>
+  if @inside is some(room) {
+    <AccountsTab heading={@heading} room={room}/>
+  } else {
+    <Door heading={@heading}/>
+  }
 }
 
 view Banner(heading: Heading, is_coordinator: Bool) {

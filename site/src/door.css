@@ -1,0 +1,10 @@
+.door { display: grid; gap: 2rem 3rem; align-items: start }
+aside h2 { display: flex; align-items: center; gap: .5rem; font-size: 1.1rem }
+form { max-width: none }
+form > h2 { font-size: 1.5rem }
+textarea { min-height: 9rem }
+
+@media (width >= 56rem) {
+  .door { grid-template-columns: 1fr 19rem }
+  aside { order: 1; position: sticky; top: 5rem }
+}

@@ -1,0 +1,125 @@
+// What a member sees of a thread until they've answered it.
+import calls
+import drafts
+import editing { Draft }
+import icons { Icon }
+import locale
+import widgets/dialog
+import ../../share/details { Detail, Sense }
+import ../../share/mentions
+import ../../share/testimony { FirstAccount }
+import ../../src/answers
+import ../../src/threads { Heading }
+import ./detail_tag { Choice }
+import ./layout { Field }
+
+pub view Door(heading: Heading) {
+  <div class="door">
+    <aside class="stack">
+      <div class="card stack">
+        <h2><Icon name={icons.lock}/>"This thread is sealed"</h2>
+        <p class="muted">
+          "Reading other people's accounts changes what you remember. So nobody sees them, or any totals, until they've answered for themselves."
+        </p>
+      </div>
+      <SawNothing heading={heading}/>
+    </aside>
+    <AccountForm id={heading.id}/>
+  </div>
+}
+
+view SawNothing(heading: Heading) {
+  live decision = calls.deciding_on(heading.sighting)
+
+  <div class="card stack">
+    <h2><Icon name={icons.eye_off}/>"Missed it?"</h2>
+    <p class="muted">
+      "You can still read and join in. If you only heard it, you're a witness too."
+    </p>
+    <button
+      on.click={
+        is_sure = await dialog.confirm(
+          "You didn't see or hear it?",
+          detail: "You'll be able to read the thread, but never to give an account of this meteor. This can't be undone.",
+          accept: "That's right",
+        )
+
+        if is_sure { await Server.answers.saw_nothing(heading.id, @decision.seen) }
+      }
+    >
+      "I saw nothing"
+    </button>
+  </div>
+}
+
+view AccountForm(id: Text) {
+  var draft = Draft<FirstAccount>.blank()
+  live ticked = @draft.details.value() else []
+  live unticked = mentions.in_text(@draft.story.text()).filter(detail => not @ticked.has(detail))
+
+  fn send(account: FirstAccount) {
+    is_sure = await dialog.confirm(
+      "Send your account?",
+      detail: last_check(account.details),
+      accept: "Send it",
+      decline: "Keep writing",
+    )
+
+    if is_sure { await Server.answers.send_account(id, account) }
+  }
+
+  <form edits={edit @draft} key={id} on.submit={await send(form)}>
+    <h2>"Tell us what you saw"</h2>
+    <Field
+      label="Where were you?"
+      placeholder="The nearest town or suburb is enough"
+      value={edit @draft.place}
+      required
+    />
+    <div>
+      <label>
+        "What happened?"
+        <textarea
+          placeholder="In your own words: where you were looking, how it moved, and how long it lasted"
+          value={edit @draft.story}
+          required
+        ></textarea>
+      </label>
+    </div>
+    <hgroup>
+      <h3>"Tick what you noticed yourself"</h3>
+      <p>"Leave out anything that you've only heard about. It's fine to tick nothing."</p>
+    </hgroup>
+    for sense in Sense.all {
+      <fieldset class="choices">
+        <legend>{sense.label}</legend>
+        for detail in Detail.all if detail.sense == sense {
+          <Choice detail={detail}>
+            <input
+              type="checkbox"
+              aria-label={detail.label}
+              value={detail.name}
+              checked={edit @draft.details}
+            />
+          </Choice>
+        }
+      </fieldset>
+    }
+    if not @unticked.is_empty() {
+      <p class="alert" role="status">
+        "Only ticks are counted. Your story may mention something that you haven't ticked: {listed(@unticked)}."
+      </p>
+    }
+    <drafts.Autosave name="first account"/>
+    <footer><button class="primary">"Send my account"</button></footer>
+  </form>
+}
+
+fn last_check(ticked: [Detail]) -> Text {
+  ticks = if ticked.is_empty() { "nothing" } else { listed(ticked) }
+  "You ticked {ticks}. This can't be changed or taken back. Anything that you add afterward is marked as remembered later."
+}
+
+fn listed(details: [Detail]) -> Text {
+  locale.list(details.map(detail => detail.label.lower_ascii()))
+}

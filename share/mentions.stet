@@ -14,9 +14,11 @@ table words_for(detail: Detail) -> Str {
   :boom      => "boom booms bang bangs thud thump"
   :rumble    => "rumble rumbled rumbling thunder"
   :hiss      => "hiss hissed hissing crackle crackled crackling sizzle fizz"
+  :whoosh    => "whoosh whooshed whooshing swoosh"
   :shadows   => "shadow shadows daylight"
   :shaking   => "shake shaking shook rattle rattled rattling"
   :smell     => "smell smelled smelt sulphur sulfur"
+  :animals   => "barked barking startled spooked"
 }
 
 pub fn in_text(text: Str) -> List<Detail> {

@@ -7,3 +7,30 @@ pub type Story = Text
 
 // What a witness sends before they've read anything. `place` is where they were.
 pub data FirstAccount { place: Place, story: Story, details: List<Detail> = [] }
+
+pub type Note = Text where it.char_count() <= 500, "Keep the note to 500 characters."
+
+// A detail that a witness remembered after they'd been let in. `note` says what brought it back.
+pub data LaterDetail { key detail: Detail, note: Note, at: Moment }
+
+// All that one witness has told a thread.
+pub data Witness {
+  key id: Text,
+  name: Text,
+  first: FirstAccount,
+  answered_at: Moment,
+  additions: List<LaterDetail>,
+}
+
+pub type Timing = first | later | unreported
+
+// When this witness reported a detail. Every total and mark comes from this.
+pub fn Witness.timing(self, detail: Detail) -> Timing {
+  claim (result is :first) == @first.details.has(detail)
+  claim if result is :later {
+    any addition in @additions { addition.detail == detail }
+  }
+
+  if @first.details.has(detail) { return :first }
+  if @additions.any(addition => addition.detail == detail) { :later } else { :unreported }
+}

@@ -11,15 +11,20 @@
   --later: light-dark(#b86400, #f5b04d);
 }
 
+h2 { font-family: var(--font-heading); font-size: 1.4rem }
+main.flow > .sky { margin-bottom: 1.75rem }
+
 .eyebrow { font-size: .8rem; font-weight: 600; letter-spacing: .08em; text-transform: uppercase; color: var(--muted-foreground) }
 
 .words { max-width: 44rem; white-space: pre-wrap; overflow-wrap: anywhere }
-.choices { display: grid; grid-template-columns: repeat(auto-fill, minmax(13rem, 1fr)); gap: .5rem; padding: 0; border: 0 }
+.choices { display: grid; grid-template-columns: repeat(auto-fill, minmax(min(11.5rem, 45%), 1fr)); gap: .5rem; padding: 0; border: 0 }
 .tags { display: flex; flex-wrap: wrap; gap: .35rem; margin: 0; padding: 0; list-style: none }
 .tags:empty { display: none }
 .tags > li { margin: 0 }
 .byline { display: flex; align-items: center; gap: .75rem; overflow-wrap: anywhere }
-.byline h3 { font: 600 1rem var(--font-sans) }
+.byline h3 { margin: 0; font: 600 1rem var(--font-sans) }
+dialog.roomy { width: 54rem }
+dialog.roomy form { max-width: none }
 .pair { display: grid; grid-template-columns: 1fr 1fr; gap: 1rem }
 
 .sign-in { width: 100%; max-width: 24rem; margin-inline: auto }

@@ -19,6 +19,10 @@ pub fn seeing_nothing(id: Str) -> ExportCall<()> {
   Server.answers.saw_nothing(id, Seen.of(sighting_over("the Wheatbelt")))
 }
 
+pub fn adding(id: Str, detail: Detail, note: Str = "") -> ExportCall<()> {
+  Server.answers.add_later(id, detail, note)
+}
+
 // Has someone join, and send a first account with these ticks.
 pub fn witness(name: Str, id: Str, details: List<Detail>) -> TestClient {
   member = joined(name)
@@ -91,6 +95,45 @@ test "nobody says that they saw nothing of a meteor whose date has since changed
     expect ann.send(seeing_nothing(id)) fails e and e.code == "changed_elsewhere"
     expect ann.send(telling("99", [])) fails e and e.kind is :not_found
     ann.send(telling(id, []))
+  })
+}
+
+test "a later detail is refused if it's a repeat, or isn't from a witness" with scenarios {
+  play(() => {
+    id = open_thread(signed_in("admin"))
+    ann = witness("ann", id, [:green])
+    ann.send(adding(id, :boom))
+    for reported in [Detail.green, Detail.boom] {
+      expect ann.send(adding(id, reported)) fails e and e.message.contains("already reported")
+    }
+
+    expect onlooker("bo", id).send(adding(id, :boom)) fails e and e.message.contains("saw nothing")
+    expect joined("cy").send(adding(id, :boom)) fails e and e.message.starts_with("First send")
+  })
+}
+
+test "a detail that's added from two devices at once is kept once" with scenarios {
+  play(() => {
+    id = open_thread(signed_in("admin"))
+    ann = witness("ann", id, [])
+    simulate(only: [], () => {
+      attempts = [adding(id, :boom), adding(id, :smell), adding(id, :boom)]
+      _ = tasks.map_index(attempts.size, i => ann.post_call(attempts[i]))
+      added = room_of(ann, id).witnesses[0].additions.map(it => Text(it.detail.name))
+      expect added.sorted() == ["boom", "smell"]
+    })
+  })
+}
+
+test "a closed thread takes first answers, but no later details" with scenarios {
+  play(() => {
+    admin = signed_in("admin")
+    id = open_thread(admin)
+    admin.send(Server.threads.set_closed(id, true))
+    (ann, _) = (witness("ann", id, [:green]), onlooker("bo", id))
+    expect ann.send(adding(id, :boom)) fails e and e.message.contains("closed this discussion")
+    admin.send(Server.threads.set_closed(id, false))
+    ann.send(adding(id, :boom))
   })
 }
 
@@ -176,5 +219,23 @@ test "saying that you saw nothing asks first, and opens your other tabs too"
     laptop.click("That's right")
     expect laptop.is_visible("Nobody has given an account yet.")
     expect becomes_true(2s, () => not phone.is_visible("Send my account"))
+  })
+}
+
+test "a detail that's remembered later is kept apart from the first ticks"
+    with scenarios, test_tabs {
+  play(() => {
+    id = open_thread(signed_in("admin"))
+    tab = witness("ann", id, [:green]).open_tab("/meteors/{id}")
+    wait(3h)
+    tab.click("Add a detail")
+    expect tab.count(css("dialog input[value=green]")) == 0
+    tab.click("A boom")
+    tab.type("What brought it back? (optional)", "I'd taken it for a car door.")
+    tab.click("Add it")
+    expect tab.texts(css(".first-ticks")) == ["Green"]
+    expect tab.texts(css(".later-ticks li"))
+      == ["A boom 3 hours later I'd taken it for a car door."]
+    expect not onlooker("bo", id).open_tab("/meteors/{id}").is_visible("Add a detail")
   })
 }

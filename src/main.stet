@@ -18,7 +18,7 @@ import ./routes
 import ./state { database }
 
 // Looking inside a thread's rows takes a Pass, which only someone who has answered it can get.
-claim never uses private_rows.read_as except [access.pass]
+claim never uses private_rows.read_as except [access.pass, state.State.rules]
 
 fn main() {
   system.private_file_modes()  // so that this machine's other users can't read what it saves

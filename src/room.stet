@@ -1,14 +1,12 @@
 // The inside of a thread, which is only for those who have answered it.
 import server/backend { User }
-import ../share/testimony { FirstAccount }
+import ../share/testimony { LaterDetail, Witness }
 import ./access { Pass }
 import ./account
 import ./state { State }
 
-pub data Witness { key id: Text, name: Text, is_me: Bool, first: FirstAccount, answered_at: Moment }
-
-// The witnesses are in the order that they answered.
-pub data Room { witnesses: List<Witness>, saw_nothing_count: Int }
+// The witnesses are in the order that they answered. `my_id` is the reader's.
+pub data Room { my_id: Text, witnesses: List<Witness>, saw_nothing_count: Int }
 
 // Returns none if the user hasn't answered the thread.
 export query contents(user: User, db: State, id: Text) -> Room? {
@@ -22,10 +20,11 @@ fn room_for(db: State, pass: Pass) -> Room {
   witnesses = answers.filter_map(((id, answer)) => Witness {
     id,
     name: account.name_of(db, id),
-    is_me: id == pass.user_id,
     first: try answer.account,
     answered_at: answer.at,
+    additions: pass.additions_of(db, id)
+      .map(added => LaterDetail { detail: added.detail, note: added.note, at: added.at }),
   })
 
-  Room { saw_nothing_count: answers.size - witnesses.size, witnesses }
+  Room { my_id: pass.user_id, saw_nothing_count: answers.size - witnesses.size, witnesses }
 }

@@ -4,8 +4,9 @@ import server/members
 import server/private_rows { Private }
 import server/saved_state
 import server/store
+import ../share/details { Detail }
 import ../share/sighting { Sighting }
-import ../share/testimony { FirstAccount }
+import ../share/testimony { FirstAccount, Note }
 import ./roles { Role }
 
 // A form shows the message that follows each `where`.
@@ -18,12 +19,17 @@ pub data Thread { sighting: Sighting, seen_at: Moment, is_closed: Bool = false }
 // How someone got into a thread. `account` is none if they said that they saw nothing.
 pub data Answer { account: FirstAccount?, at: Moment }
 
+pub data Addition { detail: Detail, note: Note, at: Moment }
+
 // A private row's owner is its thread, and only access.stet can look inside one.
 pub type State {
   // By user id. Show these to others, and not email addresses.
   pub names: store.Table<Text, UserName> = store.Table(),
   pub threads: store.Table<Text, Thread> = store.Table(),                   // by id
   pub answers: store.Table<(Text, Text), Private<Answer>> = store.Table(),  // by thread and user
+
+  // By thread, witness, and position among that witness's additions.
+  pub additions: store.Table<(Text, Text, Int), Private<Addition>> = store.Table(),
 }
 
 pub State is store.Tables
@@ -48,7 +54,7 @@ pub State is saved_state.Stored {
   // This runs after every change. If a rule is broken, nothing is saved. Each `proved require` has
   // `stet prove` show that no mutation can break that rule, including one that's added later.
   fn rules(before: State, after: State, edit tx: saved_state.Tx) {
-    State { names, threads, answers } = after
+    State { names, threads, answers, additions } = after
     is_coordinator = tx.role >= Role.coordinator.rank()
 
     only_own_name = names.all_changes(before.names, (member_id, _, _) => member_id == tx.user_id)
@@ -73,5 +79,45 @@ pub State is saved_state.Stored {
       }),
     )
     proved require kept_own_answers
+
+    kept_additions = tx.keeps_rule(
+      "a later detail is never changed or removed",
+      additions.all_old_rows(before.additions, _ => false),
+    )
+    proved require kept_additions
+
+    only_own_additions = additions.all_changes(
+      before.additions,
+      ((thread_id, user_id, _), _, row) => {
+        user_id == tx.user_id and before.may_write(thread_id, user_id) and row?.owner == thread_id
+      },
+    )
+    kept_own_additions = tx.keeps_rule(
+      "everyone adds only to their own answer, after they've sent it and while the thread is open",
+      only_own_additions,
+    )
+    proved require kept_own_additions
+
+    only_new_details = additions.all_changes(
+      before.additions,
+      ((thread_id, user_id, _), _, row) => {
+        reader = private_rows.read_as(thread_id)
+        stored = row else return false
+        added = stored.read(reader) else return false
+        answer = before.answers.get((thread_id, user_id)) else return false
+        first = answer.read(reader)?.account else return false
+        theirs = additions.all().under((thread_id, user_id)).values()
+        not first.details.has(added.detail)
+          and theirs.count(other => other.read(reader)?.detail == added.detail) == 1
+      },
+    )
+    tx.guard_rule(
+      "only a witness adds a detail, and not one that they've reported",
+      only_new_details,
+    )
   }
+}
+
+fn State.may_write(self, thread_id: Str, user_id: Str) -> Bool {
+  @answers.has((thread_id, user_id)) and @threads.get(thread_id)?.is_closed == false
 }

@@ -1,7 +1,6 @@
 // These tests break each rule in `State.rules` on purpose. The mutations never do, so nothing else
 // would notice if a rule were weakened or removed.
 import time
-import ../share/details { Detail }
 
 const coordinator = Role.coordinator.rank()
 
@@ -22,12 +21,20 @@ fn put_answer(edit db: State, thread_id: Str, user_id: Str, ticked: List<Detail>
   db.answers.put((thread_id, user_id), Private(thread_id, Answer { account, at: Moment.epoch() }))
 }
 
-// Ann saw something green, Bo saw nothing, and Cy hasn't answered.
+fn put_addition(edit db: State, key: (Text, Text, Int), detail: Detail) {
+  db.additions.put(key, Private(key.0, Addition { detail, note: "", at: Moment.epoch() }))
+}
+
+// In the open thread, Ann saw something green and later remembered sparks, Bo saw nothing, and Cy
+// hasn't answered. Ann is a witness in the closed one too.
 fn sample_state() -> State {
   var sample = State {}
   sample.threads.insert("open", a_thread())
   put_answer(edit sample, "open", "ann", [:green])
   put_answer(edit sample, "open", "bo", none)
+  put_addition(edit sample, ("open", "ann", 0), :sparks)
+  sample.threads.insert("closed", a_thread(is_closed: true))
+  put_answer(edit sample, "closed", "ann", [:green])
   sample
 }
 
@@ -68,4 +75,22 @@ test "everyone answers only for themselves, in a thread that exists" {
 
   misfiled = Private("another", Answer { account: none, at: Moment.epoch() })
   expect not is_allowed("cy", db => db.answers.put(("open", "cy"), misfiled))
+}
+
+test "a later detail is never changed or removed" {
+  expect not is_allowed("ann", db => put_addition(edit db, ("open", "ann", 0), :boom))
+  expect not is_allowed("ann", coordinator, db => db.additions.remove(("open", "ann", 0)))
+}
+
+test "everyone adds only to their own answer, while the thread is open" {
+  expect is_allowed("ann", db => put_addition(edit db, ("open", "ann", 1), :boom))
+  expect not is_allowed("bo", coordinator, db => put_addition(edit db, ("open", "ann", 1), :boom))
+  expect not is_allowed("cy", db => put_addition(edit db, ("open", "cy", 0), :boom))
+  expect not is_allowed("ann", db => put_addition(edit db, ("closed", "ann", 0), :boom))
+}
+
+test "only a witness adds a detail, and not one that they've reported" {
+  expect not is_allowed("bo", db => put_addition(edit db, ("open", "bo", 0), :boom))
+  reported = each(Detail.green, Detail.sparks)
+  expect not is_allowed("ann", db => put_addition(edit db, ("open", "ann", 1), reported))
 }

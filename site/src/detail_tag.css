@@ -19,9 +19,10 @@
   white-space: nowrap;
   background: color-mix(in srgb, var(--first) 14%, transparent);
 }
+.tag.later { border: 1px dashed var(--later); background: none }
 
-.choice { display: flex; align-items: center; gap: .75rem; padding: .55rem .75rem; border: 1px solid var(--border); border-radius: var(--radius); cursor: pointer }
+.choice { display: flex; align-items: center; gap: .6rem; padding: .55rem .65rem; border: 1px solid var(--border); border-radius: var(--radius); cursor: pointer }
 .choice:hover { border-color: var(--first) }
 .choice:has(:checked) { border-color: var(--first); background: color-mix(in srgb, var(--first) 10%, transparent) }
 .choice b { display: flex; align-items: center; gap: .4rem; font-weight: 500 }
-.choice small { display: block; font-weight: 400; color: var(--muted-foreground) }
+.choice small { display: block; font-size: .8rem; font-weight: 400; color: var(--muted-foreground) }

@@ -9,19 +9,21 @@ pub view DetailIcon(detail: Detail) {
       :fragments => <Icon name={icons.split}/>
       :flash => <Icon name={icons.zap}/>
       :sparks => <Icon name={icons.sparkles}/>
-      :trail => <Icon name={icons.wind}/>
+      :trail => <Icon name={icons.haze}/>
       :boom => <Icon name={icons.volume_2}/>
       :rumble => <Icon name={icons.audio_waveform}/>
       :hiss => <Icon name={icons.ear}/>
+      :whoosh => <Icon name={icons.wind}/>
       :shadows => <Icon name={icons.sun}/>
       :shaking => <Icon name={icons.vibrate}/>
       :smell => <Icon name={icons.flame}/>
+      :animals => <Icon name={icons.paw_print}/>
     }
   </span>
 }
 
-pub view DetailTag(detail: Detail) {
-  <span class="tag"><DetailIcon detail={detail}/>{detail.label}</span>
+pub view DetailTag(detail: Detail, is_later: Bool = false) {
+  <span class="tag" class.later={is_later}><DetailIcon detail={detail}/>{detail.label}</span>
 }
 
 // A tile for one detail, around its checkbox or radio button.

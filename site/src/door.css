@@ -1,7 +1,7 @@
 .door { display: grid; gap: 2rem 3rem; align-items: start }
+aside .card { --gap: .6rem }
 aside h2 { display: flex; align-items: center; gap: .5rem; font-size: 1.1rem }
 form { max-width: none }
-form > h2 { font-size: 1.5rem }
 textarea { min-height: 9rem }
 
 @media (width >= 56rem) {

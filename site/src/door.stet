@@ -57,7 +57,8 @@ view AccountForm(id: Text) {
   live ticked = @draft.details.value() else []
   live unticked = mentions.in_text(@draft.story.text()).filter(detail => not @ticked.has(detail))
 
-  fn send(account: FirstAccount) {
+  // Returns whether it was sent.
+  fn send(account: FirstAccount) -> Bool {
     is_sure = await dialog.confirm(
       "Send your account?",
       detail: last_check(account.details),
@@ -66,9 +67,10 @@ view AccountForm(id: Text) {
     )
 
     if is_sure { await Server.answers.send_account(id, account) }
+    is_sure
   }
 
-  <form edits={edit @draft} key={id} on.submit={await send(form)}>
+  <form edits={edit @draft} key={id} on.submit={if await send(form) { form.reset() }}>
     <h2>"Tell us what you saw"</h2>
     <Field
       label="Where were you?"

@@ -9,6 +9,7 @@ import ./layout { Shell }
 import ./sky { Sky }
 import ./thread_forms { CorrectThreadDialog }
 import ./wording
+import ./your_part { YourPart }
 
 view ThreadScreen(id: Text) at "/meteors/{id}" in Shell {
   live heading = await Server.threads.one(id)
@@ -18,6 +19,7 @@ view ThreadScreen(id: Text) at "/meteors/{id}" in Shell {
   <title>{wording.title(@heading.sighting)}</title>
   <Banner heading={@heading} is_coordinator={@is_coordinator}/>
   if @inside is some(room) {
+    <YourPart heading={@heading} room={room}/>
     <AccountsTab heading={@heading} room={room}/>
   } else {
     <Door heading={@heading}/>

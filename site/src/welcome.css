@@ -1,6 +1,7 @@
 .welcome { display: grid; gap: 1.5rem; align-items: center; min-height: 100dvh; padding: 1rem }
-.pitch { display: grid; gap: 1rem; align-content: end; align-self: stretch }
+.pitch { display: grid; gap: 1rem; align-content: end; align-self: stretch; --cross-height: 16rem }
 h1 { font-size: clamp(2rem, 5vw, 3.5rem); line-height: 1.05 }
+h1, p { margin: 0 }
 .lead { max-width: 36rem; font-size: 1.125rem; color: #cdd2f2 }
 
 ol { display: grid; gap: 1rem 1.5rem; margin: 1rem 0 0; padding: 0; list-style: none }

@@ -160,6 +160,7 @@ test "a witness sees nothing of the others until they've sent their own" with sc
     tab.click("A boom")
     tab.click("Send my account")
     tab.click("Send it")
+    tab.click("Accounts (2)")
     expect tab.texts(css(".story")) == ["It crossed the sky.", "Very quick."]
     expect tab.texts(css(".first-ticks")) == ["Fragments", "Green"]
     expect tab.is_visible("Northam · written 19 hours after the meteor")
@@ -200,6 +201,7 @@ test "an account gets in once, whatever the network does" with scenarios, test_t
     tab.set_network(each(:lost_request(1), :lost_reply(1), :repeat(5s)))
     tab.click("Send it")
     wait(45s)
+    tab.click("Accounts (1)")
     expect tab.texts(css(".story")) == ["Very quick."] and not tab.screen().contains(already)
     expect not tab.screen().lower_ascii().contains("saved")
   })
@@ -226,7 +228,7 @@ test "a detail that's remembered later is kept apart from the first ticks"
     with scenarios, test_tabs {
   play(() => {
     id = open_thread(signed_in("admin"))
-    tab = witness("ann", id, [:green]).open_tab("/meteors/{id}")
+    tab = witness("ann", id, [:green]).open_tab("/meteors/{id}?tab=accounts")
     wait(3h)
     tab.click("Add a detail")
     expect tab.count(css("dialog input[value=green]")) == 0

@@ -1,6 +1,8 @@
-import server/scenarios { TestClient, anonymous }
+import test_tabs { css }
+import server/scenarios { TestClient, anonymous, becomes_true, wait }
+import ../share/details { Detail }
 import ./account { joined, signed_in }
-import ./answers { onlooker, seeing_nothing, witness }
+import ./answers { adding, onlooker, seeing_nothing, witness }
 import ./main { play }
 import ./threads { open_thread }
 
@@ -20,5 +22,70 @@ test "a thread is sealed until it's answered, even to the admin who opened it" w
     expect anonymous().send(Server.room.contents(id)) fails e and e.kind is :signed_out
     admin.send(seeing_nothing(id))
     expect room_of(admin, id).witnesses.map(it => it.name) == ["ann"]
+  })
+}
+
+// Four witnesses answer ten minutes apart, and someone else sees nothing. Ten minutes after that,
+// three of the witnesses remember more. Returns the thread's id, and Ann.
+pub fn busy_thread() -> (Text, TestClient) {
+  id = open_thread(signed_in("admin"))
+  arrivals: List<(Text, List<Detail>)> = [
+    ("ann", [:green, :fragments, :boom]),
+    ("bo", [:green, :fragments]),
+    ("cy", [:fragments, :sparks]),
+    ("di", []),
+  ]
+
+  people = arrivals.map(((name, details)) => {
+    wait(10m)
+    witness(name, id, details)
+  })
+
+  _ = onlooker("ed", id)
+  wait(10m)
+  people[1].send(adding(id, :boom, "Now that Ann says so."))
+  people[2].send(adding(id, :hiss))
+  wait(10m)
+  people[3].send(adding(id, :boom))
+  people[3].send(adding(id, :green))
+  (id, copy people[0])
+}
+
+test "the findings keep first ticks and later ones apart" with scenarios, test_tabs {
+  play(() => {
+    (id, ann) = busy_thread()
+    tab = ann.open_tab("/meteors/{id}")
+    expect tab.texts(css(".stats > div"))
+      == ["Witnesses 4", "Ticks before reading 7", "Added later 4", "Saw nothing 1"]
+    expect tab.texts(css("[data-verdict=independent] li"))
+      == ["Fragments 3 of 4 before reading", "Green 2 of 4 before reading 1 added later"]
+    expect tab.texts(css("[data-verdict=one_witness] li")) == [
+      "A boom 1 of 4 before reading 2 added later Grew in the telling",
+      "Sparks 1 of 4 before reading",
+    ]
+    expect tab.texts(css("[data-verdict=only_later] li"))
+      == ["A hiss or crackle 0 of 4 before reading 1 added later"]
+    expect tab.has_text(
+      css(".unreported"),
+      "Nobody reported white, blue, orange or red, a flash, a lasting trail, a rumble,",
+    )
+
+    boom_bar = "[data-verdict=one_witness] li:first-child .bar"
+    expect tab.attribute(css("{boom_bar} > :not(.later)"), "style") == "width: 25%;"
+    expect tab.attribute(css("{boom_bar} > .later"), "style") == "width: 50%;"
+  })
+}
+
+test "a late witness's first account is independent, and shows at once" with scenarios, test_tabs {
+  play(() => {
+    (id, ann) = busy_thread()
+    tab = ann.open_tab("/meteors/{id}")
+    _ = witness("flo", id, [:hiss])
+    expect becomes_true(
+      2s,
+      () => tab.texts(css("[data-verdict=only_later] .none")) == ["None so far"],
+    )
+    expect tab.texts(css("[data-verdict=one_witness] li"))[1]
+      == "A hiss or crackle 1 of 5 before reading 1 added later"
   })
 }

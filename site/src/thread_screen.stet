@@ -1,17 +1,21 @@
 // One meteor's thread.
 import icons { Icon }
+import widgets/tabs
 import ../../src/account
-import ../../src/room
+import ../../src/room { Room }
 import ../../src/threads { Heading }
 import ./accounts_tab { AccountsTab }
 import ./door { Door }
+import ./findings_tab { FindingsTab }
 import ./layout { Shell }
 import ./sky { Sky }
 import ./thread_forms { CorrectThreadDialog }
 import ./wording
 import ./your_part { YourPart }
 
-view ThreadScreen(id: Text) at "/meteors/{id}" in Shell {
+type Tab = findings | accounts
+
+view ThreadScreen(id: Text, edit tab: Tab = :findings) at "/meteors/{id}" in Shell {
   live heading = await Server.threads.one(id)
   live inside = await Server.room.contents(id)
   live is_coordinator = await Server.account.is_coordinator()
@@ -19,11 +23,36 @@ view ThreadScreen(id: Text) at "/meteors/{id}" in Shell {
   <title>{wording.title(@heading.sighting)}</title>
   <Banner heading={@heading} is_coordinator={@is_coordinator}/>
   if @inside is some(room) {
-    <YourPart heading={@heading} room={room}/>
-    <AccountsTab heading={@heading} room={room}/>
+    <Inside heading={@heading} room={room} tab={edit @tab}/>
   } else {
     <Door heading={@heading}/>
   }
+}
+
+view Inside(heading: Heading, room: Room, edit tab: Tab) {
+  <div class="tab-bar">
+    <tabs.Tabs
+      id="thread"
+      aria-label="Thread"
+      items={Tab.all}
+      selected={@tab}
+      on.select={@tab = value}
+    >
+      view label(item) {
+        match item {
+          :findings => "Findings"
+          :accounts => "Accounts ({room.witnesses.size})"
+        }
+      }
+    </tabs.Tabs>
+    <YourPart heading={heading} room={room}/>
+  </div>
+  <tabs.Panel id="thread" class="stack">
+    match @tab {
+      :findings => <FindingsTab room={room}/>
+      :accounts => <AccountsTab heading={heading} room={room}/>
+    }
+  </tabs.Panel>
 }
 
 view Banner(heading: Heading, is_coordinator: Bool) {

@@ -1,0 +1,33 @@
+import ./testimony { FirstAccount, LaterDetail }
+
+fn witness(first: List<Detail>, later: List<Detail>) -> Witness {
+  Witness {
+    id: "",
+    name: "",
+    first: FirstAccount { place: "York", story: "A light.", details: first },
+    answered_at: Moment.epoch(),
+    additions: later.map(detail => LaterDetail { detail, note: "", at: Moment.epoch() }),
+  }
+}
+
+test "a witness counts once, however often they report a detail" {
+  repeater = witness([:green, :green], [:green, :boom, :boom])
+  expect tally([repeater], :green) == Finding { detail: :green, first: 1, later: 0 }
+  expect tally([repeater], :boom) == Finding { detail: :boom, first: 0, later: 1 }
+}
+
+test "with no witnesses, every detail is unreported" {
+  expect with_verdict([], :unreported).size == Detail.all.size
+}
+
+test "every detail is under exactly one verdict" (ticks: List<(List<Detail>, List<Detail>)>) {
+  witnesses = ticks.map(((first, later)) => witness(first, later))
+  listed = Verdict.all.flat_map(verdict => with_verdict(witnesses, verdict))
+  expect Detail.all.all(detail => listed.count(finding => finding.detail == detail) == 1)
+}
+
+test "a detail has grown only if it began in a first account, and was then outnumbered" {
+  pairs = [(0, 3), (1, 1), (1, 2), (2, 2), (2, 3)]
+  grown = pairs.filter(((first, later)) => Finding { detail: :boom, first, later }.has_grown())
+  expect grown == [(1, 2), (2, 3)]
+}

@@ -3,7 +3,8 @@
 import calls
 import server/backend { User }
 import server/private_rows { Reader }
-import ./state { Addition, Answer, State, Thread }
+import ./roles { Role }
+import ./state { Addition, Answer, Post, State, Thread }
 
 // Every member may know of every thread.
 pub fn thread(db: State, id: Str) -> Thread {
@@ -11,7 +12,12 @@ pub fn thread(db: State, id: Str) -> Thread {
 }
 
 // The right to read one thread. Only `pass` makes one, and it can't be saved.
-pub check Pass { reader: Reader, pub readonly thread_id: Text, pub readonly user_id: Text }
+pub check Pass {
+  reader: Reader,
+  pub readonly thread_id: Text,
+  pub readonly user_id: Text,
+  pub readonly is_coordinator: Bool,
+}
 
 // Returns none unless the user has answered the thread. No role gets round that.
 pub fn pass(db: State, user: User, thread_id: Str) -> Pass? {
@@ -19,15 +25,24 @@ pub fn pass(db: State, user: User, thread_id: Str) -> Pass? {
   claim if result is some(given) { given.reader.owner == thread_id and given.user_id == user.id }
 
   if not db.answers.has((thread_id, user.id)) { return none }
-  Pass { reader: private_rows.read_as(thread_id), thread_id, user_id: user.id }
+  Pass {
+    reader: private_rows.read_as(thread_id),
+    thread_id,
+    user_id: user.id,
+    is_coordinator: user.role >= Role.coordinator.rank(),
+  }
+}
+
+pub fn required_pass(db: State, user: User, thread_id: Str) -> Pass {
+  _ = thread(db, thread_id)
+  pass(db, user, thread_id)
+    else fail calls.forbidden("First send your own account, or say that you saw nothing.")
 }
 
 // A pass for someone who wants to add to the thread.
 pub fn pass_to_write(db: State, user: User, thread_id: Str) -> Pass {
-  is_closed = thread(db, thread_id).is_closed
-  given = pass(db, user, thread_id)
-    else fail calls.forbidden("First send your own account, or say that you saw nothing.")
-  if is_closed {
+  given = required_pass(db, user, thread_id)
+  if thread(db, thread_id).is_closed {
     fail calls.forbidden("A coordinator has closed this discussion.")
   }
 
@@ -45,6 +60,23 @@ pub fn Pass.answers(self, db: State) -> List<(Text, Answer)> {
 
 pub fn Pass.additions_of(self, db: State, witness_id: Str) -> List<Addition> {
   db.additions.all().under((@thread_id, witness_id)).map(row => @open(row.value()))
+}
+
+// The thread's posts in order, each with its position.
+pub fn Pass.posts(self, db: State) -> List<(Int, Post)> {
+  db.posts.all().under(@thread_id).map(row => (row.key().1, @open(row.value())))
+}
+
+pub fn Pass.may_remove(self, post: Post) -> Bool { @is_coordinator or post.author_id == @user_id }
+
+pub fn post_to_remove(db: State, user: User, thread_id: Str, position: Int) -> Post {
+  given = required_pass(db, user, thread_id)
+  post = given.open(db.posts.get((thread_id, position)) else fail calls.not_found())
+  if not given.may_remove(post) {
+    fail calls.forbidden("Only its author or a coordinator can remove a post.")
+  }
+
+  post
 }
 
 fn Pass.open<T: Copy + Owned>(self, row: private_rows.Private<T>) -> T {

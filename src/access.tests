@@ -7,6 +7,7 @@ import ./answers { seeing_nothing, telling }
 import ./main { play }
 import ./people { invited }
 import ./threads { open_thread, sighting_over }
+import ./discussion
 
 // This fails if a user can see or change what's another's, or use what's only for staff. It finds
 // each export by itself. What the forum is meant to share is listed here.
@@ -17,6 +18,7 @@ test "each route keeps users apart" with scenarios {
     :shared("/_calls/reset/*"),
     :shared("/_calls/threads/*"),
     :shared("/_calls/answers/*"),
+    :shared("/_calls/discussion/post"),
     :shared("/_calls/room/*"),
   ])
 }
@@ -71,7 +73,9 @@ fn set_up_users(name: Str) -> Customer {
   expect signed_out.post("/_calls/sign_out", "").status() == 204
   ((clerk, _), (leaver, leaver_id)) =
     (invited("clerk-{name}", :coordinator), invited("left-{name}", :coordinator))
-  _ = open_thread(admin)
+  id = open_thread(admin)
+  user.send(telling(id, [:green], "{name} saw it."))
+  user.send(Server.discussion.post(id, "{name} again."))
   Customer {
     people: [user],
     staff: [copy admin, copy clerk],  // They may see every user's data.

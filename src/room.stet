@@ -5,8 +5,18 @@ import ./access { Pass }
 import ./account
 import ./state { State }
 
-// The witnesses are in the order that they answered. `my_id` is the reader's.
-pub data Room { my_id: Text, witnesses: List<Witness>, saw_nothing_count: Int }
+// `text` is none if the post has been removed.
+pub data Post {
+  key position: Int,
+  author: Text,
+  is_by_coordinator: Bool,
+  text: Text?,
+  at: Moment,
+  may_remove: Bool,
+}
+
+// Both lists are oldest first. `my_id` is the reader's.
+pub data Room { my_id: Text, witnesses: List<Witness>, saw_nothing_count: Int, posts: List<Post> }
 
 // Returns none if the user hasn't answered the thread.
 export query contents(user: User, db: State, id: Text) -> Room? {
@@ -26,5 +36,21 @@ fn room_for(db: State, pass: Pass) -> Room {
       .map(added => LaterDetail { detail: added.detail, note: added.note, at: added.at }),
   })
 
-  Room { my_id: pass.user_id, saw_nothing_count: answers.size - witnesses.size, witnesses }
+  Room {
+    my_id: pass.user_id,
+    saw_nothing_count: answers.size - witnesses.size,
+    witnesses,
+    posts: posts(db, pass),
+  }
+}
+
+fn posts(db: State, pass: Pass) -> List<Post> {
+  pass.posts(db).map(((position, post)) => Post {
+    position,
+    author: account.name_of(db, post.author_id),
+    is_by_coordinator: post.is_by_coordinator,
+    text: post.text,
+    at: post.at,
+    may_remove: post.text is not none and pass.may_remove(post),
+  })
 }

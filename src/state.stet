@@ -21,6 +21,12 @@ pub data Answer { account: FirstAccount?, at: Moment }
 
 pub data Addition { detail: Detail, note: Note, at: Moment }
 
+pub type PostText = Text
+  where not it.is_blank() and it.char_count() <= 2_000, "Write a post of up to 2,000 characters."
+
+// `text` is none once the post has been removed.
+pub data Post { author_id: Text, is_by_coordinator: Bool, text: PostText?, at: Moment }
+
 // A private row's owner is its thread, and only access.stet can look inside one.
 pub type State {
   // By user id. Show these to others, and not email addresses.
@@ -30,6 +36,7 @@ pub type State {
 
   // By thread, witness, and position among that witness's additions.
   pub additions: store.Table<(Text, Text, Int), Private<Addition>> = store.Table(),
+  pub posts: store.Table<(Text, Int), Private<Post>> = store.Table(),  // by thread and position
 }
 
 pub State is store.Tables
@@ -54,7 +61,7 @@ pub State is saved_state.Stored {
   // This runs after every change. If a rule is broken, nothing is saved. Each `proved require` has
   // `stet prove` show that no mutation can break that rule, including one that's added later.
   fn rules(before: State, after: State, edit tx: saved_state.Tx) {
-    State { names, threads, answers, additions } = after
+    State { names, threads, answers, additions, posts } = after
     is_coordinator = tx.role >= Role.coordinator.rank()
 
     only_own_name = names.all_changes(before.names, (member_id, _, _) => member_id == tx.user_id)
@@ -115,6 +122,32 @@ pub State is saved_state.Stored {
       "only a witness adds a detail, and not one that they've reported",
       only_new_details,
     )
+
+    only_own_posts = posts.all_changes(before.posts, ((thread_id, _), old_row, row) => {
+      if old_row is not none { return true }
+      stored = row else return false
+      stored.read(private_rows.read_as(thread_id))?.author_id == tx.user_id
+        and before.may_write(thread_id, tx.user_id)
+    })
+
+    kept_own_posts = tx.keeps_rule(
+      "everyone posts in their own name, after they've answered and while the thread is open",
+      only_own_posts,
+    )
+    proved require kept_own_posts
+
+    only_removals = posts.all_changes(before.posts, ((thread_id, _), old_row, row) => {
+      earlier = old_row else return true
+      post = earlier.read(private_rows.read_as(thread_id)) else return false
+      row == Private(thread_id, Post { ..post, text: none })
+        and (post.author_id == tx.user_id or is_coordinator)
+    })
+
+    kept_posts = tx.keeps_rule(
+      "a post is never reworded, and only its author or a coordinator removes it",
+      only_removals,
+    )
+    proved require kept_posts
   }
 }
 

@@ -25,14 +25,20 @@ fn put_addition(edit db: State, key: (Text, Text, Int), detail: Detail) {
   db.additions.put(key, Private(key.0, Addition { detail, note: "", at: Moment.epoch() }))
 }
 
-// In the open thread, Ann saw something green and later remembered sparks, Bo saw nothing, and Cy
-// hasn't answered. Ann is a witness in the closed one too.
+fn put_post(edit db: State, key: (Text, Int), author_id: Str, text: PostText?) {
+  post = Post { author_id, is_by_coordinator: false, text, at: Moment.epoch() }
+  db.posts.put(key, Private(key.0, post))
+}
+
+// In the open thread, Ann saw something green and later remembered sparks, Bo saw nothing and
+// posted, and Cy hasn't answered. Ann is a witness in the closed one too.
 fn sample_state() -> State {
   var sample = State {}
   sample.threads.insert("open", a_thread())
   put_answer(edit sample, "open", "ann", [:green])
   put_answer(edit sample, "open", "bo", none)
   put_addition(edit sample, ("open", "ann", 0), :sparks)
+  put_post(edit sample, ("open", 0), "bo", "Missed it!")
   sample.threads.insert("closed", a_thread(is_closed: true))
   put_answer(edit sample, "closed", "ann", [:green])
   sample
@@ -93,4 +99,20 @@ test "only a witness adds a detail, and not one that they've reported" {
   expect not is_allowed("bo", db => put_addition(edit db, ("open", "bo", 0), :boom))
   reported = each(Detail.green, Detail.sparks)
   expect not is_allowed("ann", db => put_addition(edit db, ("open", "ann", 1), reported))
+}
+
+test "everyone posts in their own name, after they've answered and while the thread is open" {
+  expect is_allowed("bo", db => put_post(edit db, ("open", 1), "bo", "Hello"))
+  expect not is_allowed("bo", db => put_post(edit db, ("open", 1), "ann", "Hello"))
+  expect not is_allowed("cy", coordinator, db => put_post(edit db, ("open", 1), "cy", "Hello"))
+  expect not is_allowed("ann", db => put_post(edit db, ("closed", 0), "ann", "Hello"))
+}
+
+test "a post is never reworded, and only its author or a coordinator removes it" {
+  expect is_allowed("bo", db => put_post(edit db, ("open", 0), "bo", none))
+  expect is_allowed("ann", coordinator, db => put_post(edit db, ("open", 0), "bo", none))
+  expect not is_allowed("ann", db => put_post(edit db, ("open", 0), "bo", none))
+  expect not is_allowed("bo", db => put_post(edit db, ("open", 0), "bo", "I saw it."))
+  expect not is_allowed("bo", db => put_post(edit db, ("open", 0), "ann", none))
+  expect not is_allowed("bo", db => db.posts.remove(("open", 0)))
 }

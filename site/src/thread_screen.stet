@@ -5,6 +5,7 @@ import ../../src/account
 import ../../src/room { Room }
 import ../../src/threads { Heading }
 import ./accounts_tab { AccountsTab }
+import ./discussion_tab { DiscussionTab }
 import ./door { Door }
 import ./findings_tab { FindingsTab }
 import ./layout { Shell }
@@ -13,7 +14,7 @@ import ./thread_forms { CorrectThreadDialog }
 import ./wording
 import ./your_part { YourPart }
 
-type Tab = findings | accounts
+type Tab = findings | accounts | discussion
 
 view ThreadScreen(id: Text, edit tab: Tab = :findings) at "/meteors/{id}" in Shell {
   live heading = await Server.threads.one(id)
@@ -42,6 +43,7 @@ view Inside(heading: Heading, room: Room, edit tab: Tab) {
         match item {
           :findings => "Findings"
           :accounts => "Accounts ({room.witnesses.size})"
+          :discussion => "Discussion ({room.posts.count(post => post.text is not none)})"
         }
       }
     </tabs.Tabs>
@@ -51,6 +53,7 @@ view Inside(heading: Heading, room: Room, edit tab: Tab) {
     match @tab {
       :findings => <FindingsTab room={room}/>
       :accounts => <AccountsTab heading={heading} room={room}/>
+      :discussion => <DiscussionTab heading={heading} room={room}/>
     }
   </tabs.Panel>
 }

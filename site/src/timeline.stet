@@ -1,0 +1,24 @@
+// All that has happened in a thread, in order.
+import ../../share/testimony { LaterDetail, Witness }
+import ../../src/room { Post, Room }
+
+pub type Step = answered(Witness) | added(Witness, LaterDetail) | posted(Post)
+
+pub data Event { key id: Text, at: Moment, step: Step }
+
+pub fn events(room: Room) -> List<Event> {
+  var all = List<Event>()
+  for witness in room.witnesses {
+    all.push(Event { id: witness.id, at: witness.answered_at, step: :answered(witness) })
+    for later in witness.additions {
+      id: Text = "{witness.id} {later.detail.name}"
+      all.push(Event { id, at: later.at, step: :added(witness, later) })
+    }
+  }
+
+  for post in room.posts {
+    all.push(Event { id: "post {post.position}", at: post.at, step: :posted(post) })
+  }
+
+  all.sorted_by(event => event.at)
+}

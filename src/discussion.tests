@@ -1,0 +1,82 @@
+import tasks
+import test_tabs { css }
+import server/scenarios { becomes_true, wait }
+import ./account { joined, signed_in }
+import ./answers { adding, onlooker, seeing_nothing, witness }
+import ./main { play }
+import ./room { room_of }
+import ./threads { open_thread }
+
+test "the discussion shows a later detail between the posts around it" with scenarios, test_tabs {
+  play(() => {
+    id = open_thread(signed_in("admin"))
+    (ann, bo) = (witness("ann", id, []), onlooker("bo", id))
+    tab = bo.open_tab("/meteors/{id}?tab=discussion")
+    tab.type("Join the discussion", "Did anyone hear a bang?")
+    tab.click("Post")
+    wait(1m)
+    ann.send(adding(id, :boom))
+    wait(1m)
+    ann.send(Server.discussion.post(id, "I think I did."))
+    expect becomes_true(2s, () => tab.is_visible("Discussion (2)"))
+    expect tab.texts(css(".talk .words, .talk .aside"))
+      == ["Did anyone hear a bang?", "ann remembered A boom", "I think I did."]
+    expect tab.texts(css(".post h3")) == ["bo", "ann"] and tab.value("Join the discussion") == ""
+  })
+}
+
+test "a member removes only their own post, and a coordinator anyone's" with scenarios, test_tabs {
+  play(() => {
+    admin = signed_in("admin")
+    id = open_thread(admin)
+    (ann, bo) = (witness("ann", id, []), onlooker("bo", id))
+    ann.send(Server.discussion.post(id, "One"))
+    bo.send(Server.discussion.post(id, "Two"))
+    expect bo.send(Server.discussion.remove(id, 0)) fails e and e.message.starts_with("Only its")
+    expect admin.send(Server.discussion.remove(id, 0)) fails e and e.message.starts_with("First")
+
+    tab = bo.open_tab("/meteors/{id}?tab=discussion")
+    expect not tab.is_visible("Remove post 1")
+    tab.click("Remove post 2")
+    tab.click("Remove")
+    expect tab.texts(css(".talk .words")) == ["One", "This post was removed."]
+    expect tab.is_visible("Discussion (1)")
+
+    admin.send(seeing_nothing(id))
+    admin.send(Server.discussion.remove(id, 0))
+    admin.send(Server.discussion.post(id, "Three"))
+    expect room_of(ann, id).posts.map(it => (it.text else "", it.is_by_coordinator))
+      == [("", false), ("", false), ("Three", true)]
+  })
+}
+
+test "nobody posts before answering, or from a screen that missed the closing"
+    with scenarios, test_tabs {
+  play(() => {
+    admin = signed_in("admin")
+    id = open_thread(admin)
+    expect joined("bo").send(Server.discussion.post(id, "Hi")) fails e and e.kind is :forbidden
+
+    ann = witness("ann", id, [])
+    tab = ann.open_tab("/meteors/{id}?tab=discussion")
+    tab.type("Join the discussion", "Too late")
+    tab.set_network(:late_request(2s))
+    tab.click("Post")
+    admin.send(Server.threads.set_closed(id, true))
+    wait(10s)
+    expect tab.is_visible("A coordinator has closed this discussion.")
+    expect not tab.is_visible("Post") and not tab.is_visible("Add a detail")
+    expect room_of(ann, id).posts.is_empty()
+  })
+}
+
+test "posts that are sent at once are all kept" with scenarios {
+  play(() => {
+    id = open_thread(signed_in("admin"))
+    people = ["ann", "bo", "cy"].map(name => onlooker(name, id))
+    simulate(only: [], () => {
+      _ = tasks.map_index(people.size, i => people[i].post_call(Server.discussion.post(id, "Hi")))
+      expect room_of(people[0], id).posts.map(it => it.author).sorted() == ["ann", "bo", "cy"]
+    })
+  })
+}

@@ -17,6 +17,7 @@ main.flow > .sky { margin-bottom: 1.75rem }
 .eyebrow { font-size: .8rem; font-weight: 600; letter-spacing: .08em; text-transform: uppercase; color: var(--muted-foreground) }
 
 .key { display: inline-block; width: .75em; height: .75em; margin-inline-end: .4em; border-radius: .15em; background: var(--first) }
+.key.post { border-radius: 50%; background: var(--foreground) }
 .key.later {
   background: repeating-linear-gradient(135deg, var(--later) 0 2px, color-mix(in srgb, var(--later) 25%, transparent) 2px 5px);
   box-shadow: inset 0 0 0 1px var(--later);

@@ -16,7 +16,13 @@ pub data Post {
 }
 
 // Both lists are oldest first. `my_id` is the reader's.
-pub data Room { my_id: Text, witnesses: List<Witness>, saw_nothing_count: Int, posts: List<Post> }
+pub data Room {
+  thread_id: Text,
+  my_id: Text,
+  witnesses: List<Witness>,
+  saw_nothing_count: Int,
+  posts: List<Post>,
+}
 
 // Returns none if the user hasn't answered the thread.
 export query contents(user: User, db: State, id: Text) -> Room? {
@@ -37,6 +43,7 @@ fn room_for(db: State, pass: Pass) -> Room {
   })
 
   Room {
+    thread_id: pass.thread_id,
     my_id: pass.user_id,
     saw_nothing_count: answers.size - witnesses.size,
     witnesses,

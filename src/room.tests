@@ -5,6 +5,7 @@ import ./account { joined, signed_in }
 import ./answers { adding, onlooker, seeing_nothing, witness }
 import ./main { play }
 import ./threads { open_thread }
+import ./discussion
 
 pub fn room_of(member: TestClient, id: Str) -> Room {
   member.send(Server.room.contents(id)) else panic("they haven't been let in")
@@ -87,5 +88,47 @@ test "a late witness's first account is independent, and shows at once" with sce
     )
     expect tab.texts(css("[data-verdict=one_witness] li"))[1]
       == "A hiss or crackle 1 of 5 before reading 1 added later"
+  })
+}
+
+test "a detail's screen traces it from first account to last addition" with scenarios, test_tabs {
+  play(() => {
+    (id, ann) = busy_thread()
+    wait(10m)
+    ann.send(Server.discussion.post(id, "Such a loud bang."))
+    ann.send(Server.discussion.post(id, "And so green."))
+    tab = ann.open_tab("/meteors/{id}")
+    tab.click("A boom")
+    expect tab.has_text(css(".verdict"), "From one witness.")
+    expect tab.texts(css(".stats > div"))
+      == ["Before reading 1", "Added later 2", "Didn't report it 1"]
+    expect tab.texts(css(".step")) == [
+      "ann ticked it before reading anything.",
+      "bo added it 30 minutes after being let in. Now that Ann says so.",
+      "di added it 20 minutes after being let in.",
+      "ann mentioned it in the discussion. Such a loud bang.",
+    ]
+
+    // An hour takes up 92% of the chart. Bo came in after 10 minutes, and added it after 40. Di
+    // came in after 30, and added it after 50.
+    expect tab.texts(css(".who")) == ["ann", "bo", "di"]
+    starts = [(1, ".report"), (2, ".reading"), (2, ".later"), (3, ".reading"), (3, ".later")].map(
+      ((lane, part)) => tab.attribute(css(".lane:nth-child({lane}) {part}"), "style") else ""
+    )
+    expect starts == ["left: 0%;", "left: 15%;", "left: 61%;", "left: 46%;", "left: 77%;"]
+    expect tab.attribute(css(".mark"), "style") == "left: 92%;"
+  })
+}
+
+test "a link to a detail shows an outsider nothing of it" with scenarios, test_tabs {
+  play(() => {
+    id = open_thread(signed_in("admin"))
+    ann = witness("ann", id, [:boom])
+    tab = joined("bo").open_tab("/meteors/{id}/details/boom")
+    expect tab.is_visible("Tell us what you saw") and not tab.screen().contains("A boom")
+
+    // With just one event, the chart's period has no length.
+    expect ann.open_tab("/meteors/{id}/details/boom").texts(css(".who")) == ["ann"]
+    expect ann.open_tab("/meteors/{id}/details/smell").has_text(css(".verdict"), "Not reported.")
   })
 }

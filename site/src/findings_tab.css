@@ -4,7 +4,10 @@ hgroup p { font-size: .9rem }
 
 ul { display: grid; gap: .15rem; align-content: start; margin: 0; padding: 0; list-style: none }
 li { position: relative; display: flex; flex-wrap: wrap; align-items: center; justify-content: space-between; gap: .35rem 1rem; margin: 0; padding: .5rem .6rem .7rem; border-radius: var(--radius) }
-.name { display: flex; align-items: center; gap: .5rem; font-size: 1.05rem; font-weight: 600 }
+.name { display: flex; align-items: center; gap: .5rem; font-size: 1.05rem; font-weight: 600; color: inherit; text-decoration: none }
+.name::after { content: ""; position: absolute; inset: 0 }
+.name > :global(svg) { margin-inline-start: -.25rem; color: var(--muted-foreground) }
+li:hover { background: color-mix(in srgb, var(--first) 7%, transparent) }
 .counts { display: flex; flex-wrap: wrap; align-items: center; gap: .25rem 1rem; font-size: .875rem; font-variant-numeric: tabular-nums }
 
 .bar { display: flex; width: 100%; height: .8rem; overflow: hidden; border-radius: .25rem; background: var(--muted) }

@@ -1,5 +1,6 @@
 // The details, sorted by whether witnesses reported them before or after they could read the
 // thread.
+import icons { Icon }
 import locale
 import ../../share/findings { Finding, Verdict }
 import ../../src/room { Room }
@@ -57,26 +58,30 @@ view Group(room: Room, verdict: Verdict) {
     } else {
       <ul>
         for finding in @found {
-          <FindingRow finding={finding} total={room.witnesses.size}/>
+          <FindingRow room={room} finding={finding}/>
         }
       </ul>
     }
   </div>
 }
 
-view FindingRow(finding: Finding, total: Int) {
+view FindingRow(room: Room, finding: Finding) {
+  live total = room.witnesses.size
+
   <li>
-    <span class="name"><DetailIcon detail={finding.detail}/>{finding.detail.label}</span>
+    <a class="name" href="/meteors/{room.thread_id}/details/{finding.detail.name}">
+      <DetailIcon detail={finding.detail}/>{finding.detail.label}<Icon name={icons.chevron_right}/>
+    </a>
     <span class="counts">
-      <span><i class="key"></i>"{finding.first} of {total} before reading"</span>
+      <span><i class="key"></i>"{finding.first} of {@total} before reading"</span>
       if finding.later > 0 {
         <span><i class="key later"></i>"{finding.later} added later"</span>
       }
       if finding.has_grown() { <span class="badge warning">"Grew in the telling"</span> }
     </span>
     <span class="bar" aria-hidden="true">
-      <span class="key" style.width="{percent(finding.first, total)}%"></span>
-      <span class="key later" style.width="{percent(finding.later, total)}%"></span>
+      <span class="key" style.width="{percent(finding.first, @total)}%"></span>
+      <span class="key later" style.width="{percent(finding.later, @total)}%"></span>
     </span>
   </li>
 }

@@ -1,4 +1,6 @@
 // All that has happened in a thread, in order.
+import ../../share/details { Detail }
+import ../../share/mentions
 import ../../share/testimony { LaterDetail, Witness }
 import ../../src/room { Post, Room }
 
@@ -21,4 +23,12 @@ pub fn events(room: Room) -> List<Event> {
   }
 
   all.sorted_by(event => event.at)
+}
+
+pub fn Event.is_about(self, detail: Detail) -> Bool {
+  match @step {
+    :answered(witness) => witness.timing(detail) is :first
+    :added(_, later) => later.detail == detail
+    :posted(post) => mentions.in_text(post.text else "").has(detail)
+  }
 }

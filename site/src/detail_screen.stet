@@ -1,0 +1,88 @@
+// How one detail made its way through a thread.
+import icons { Icon }
+import locale
+import ../../share/details { Detail }
+import ../../share/findings
+import ../../src/room { Room }
+import ../../src/threads
+import ./detail_tag { DetailIcon }
+import ./findings_tab
+import ./layout { Shell }
+import ./spread_chart { SpreadChart }
+import ./timeline { Event }
+import ./wording
+
+view DetailScreen(id: Text, detail: Detail) at "/meteors/{id}/details/{detail}" in Shell {
+  live heading = await Server.threads.one(id)
+  live inside = await Server.room.contents(id)
+
+  <title>{wording.title(@heading.sighting)}</title>
+  <a class="back" href="/meteors/{id}">
+    <Icon name={icons.arrow_left}/>{wording.title(@heading.sighting)}
+  </a>
+  if @inside is some(room) {
+    <Spread room={room} detail={detail}/>
+  } else {
+    <h1>"This thread is sealed until you've answered it."</h1>
+    <p><a class="button primary" href="/meteors/{id}">"Tell us what you saw"</a></p>
+  }
+}
+
+view Spread(room: Room, detail: Detail) {
+  live finding = findings.tally(room.witnesses, detail)
+  live all = timeline.events(room)
+  live trail = @all.filter(event => event.is_about(detail))
+
+  <hgroup>
+    <h1><DetailIcon detail={detail}/>{detail.label}</h1>
+    <p class="verdict">
+      <b>"{findings_tab.title(@finding.verdict())}. "</b>
+      {findings_tab.meaning(@finding.verdict())}
+    </p>
+  </hgroup>
+  <dl class="stats">
+    <div><dt>"Before reading"</dt><dd>"{@finding.first}"</dd></div>
+    <div><dt>"Added later"</dt><dd>"{@finding.later}"</dd></div>
+    <div>
+      <dt>"Didn't report it"</dt>
+      <dd>"{room.witnesses.size - @finding.first - @finding.later}"</dd>
+    </div>
+  </dl>
+  if @finding.verdict() is not :unreported { <SpreadChart all={@all} trail={@trail}/> }
+  if not @trail.is_empty() {
+    <hgroup>
+      <h2>"Step by step"</h2>
+      <p>"Posts are found by their words, so one may be missed, or may say the opposite."</p>
+    </hgroup>
+    <ol class="trail">
+      for event in @trail { <TrailStep event={event}/> }
+    </ol>
+  }
+}
+
+view TrailStep(event: Event) {
+  <li>
+    <small class="muted">{locale.date_time(event.at)}</small>
+    <div class="step">
+      match event.step {
+        :answered(witness) => <p>
+          <i class="key"></i>
+          <b>{witness.name}</b>
+          " ticked it before reading anything."
+        </p>
+        :added(witness, later) => {
+          <p>
+            <i class="key later"></i>
+            <b>{witness.name}</b>
+            " added it {wording.span(later.at - witness.answered_at)} after being let in."
+          </p>
+          if not later.note.is_blank() { <blockquote class="words">{later.note}</blockquote> }
+        }
+        :posted(post) => {
+          <p><i class="key post"></i><b>{post.author}</b>" mentioned it in the discussion."</p>
+          <blockquote class="words">{post.text else ""}</blockquote>
+        }
+      }
+    </div>
+  </li>
+}

@@ -1,6 +1,7 @@
 // Draws when each witness came to report one detail. Time runs from the thread's first event to its
 // latest, so the charts of different details can be compared.
 import locale
+import ../../share/testimony { Witness }
 import ./timeline { Event }
 
 // The rest of the width is left so that the latest report still has a bar.
@@ -15,8 +16,8 @@ fn Period.percent(self, at: Moment) -> Int {
 }
 
 pub view SpreadChart(all: List<Event>, trail: List<Event>) {
-  (some(earliest), some(latest)) = (all.first(), all.last()) else return
-  period = Period { start: earliest.at, end: latest.at }
+  start = all.first()?.at else return
+  period = Period { start, end: all.last()?.at else start }
   posts = trail.filter(event => event.step is :posted(_))
 
   <figure class="card">
@@ -27,7 +28,13 @@ pub view SpreadChart(all: List<Event>, trail: List<Event>) {
       <span><i class="key post"></i>"A post that mentions it"</span>
     </figcaption>
     <div class="plot" role="img" aria-label="A timeline of the reports that are listed below">
-      for event in trail { <Lane event={event} period={period}/> }
+      for event in trail {
+        match event.step {
+          :answered(witness) => <Lane witness={witness} period={period}/>
+          :added(witness, later) => <Lane witness={witness} period={period} added_at={later.at}/>
+          :posted(_) => {}
+        }
+      }
       <div class="marks">
         for event in posts {
           <i class="mark" style.left="{period.percent(event.at)}%"></i>
@@ -41,20 +48,18 @@ pub view SpreadChart(all: List<Event>, trail: List<Event>) {
   </figure>
 }
 
-view Lane(event: Event, period: Period) {
-  (witness, is_later) = match event.step {
-    :answered(reporter) => (reporter, false)
-    :added(reporter, _) => (reporter, true)
-    :posted(_) => return
-  }
+view Lane(witness: Witness, period: Period, added_at: Moment? = none) {
+  live answered = period.percent(witness.answered_at)
 
   <div class="lane">
     <span class="who">{witness.name}</span>
     <span class="track">
-      if is_later {
-        <i class="key reading" style.left="{period.percent(witness.answered_at)}%"></i>
+      if added_at is some(at) {
+        <i class="key reading" style.left="{@answered}%"></i>
+        <i class="key report later" style.left="{period.percent(at)}%"></i>
+      } else {
+        <i class="key report" style.left="{@answered}%"></i>
       }
-      <i class="key report" class.later={is_later} style.left="{period.percent(event.at)}%"></i>
     </span>
   </div>
 }

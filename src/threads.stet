@@ -2,7 +2,7 @@
 import calls { Edit }
 import server/backend { Now, Staff, User }
 import ../share/sighting { Sighting }
-import ./access
+import ./access { Pass }
 import ./local_time
 import ./state { State, Thread }
 
@@ -13,10 +13,32 @@ pub fn Heading.new(id: Str, thread: Thread) -> Heading {
   Heading { id, sighting: thread.sighting, seen_at: thread.seen_at, is_closed: thread.is_closed }
 }
 
+pub data Summary { is_witness: Bool, witness_count: Int, post_count: Int }
+
+// `summary` is none if the reader hasn't answered the thread.
+pub data Listed { heading: Heading, summary: Summary? }
+
 // The latest meteor comes first.
-export query list(_: User, db: State) -> List<Heading> {
+export query list(user: User, db: State) -> List<Listed> {
+  claim if succeeds {
+    every listed in result {
+      (listed.summary is not none) == db.answers.has((listed.heading.id, user.id))
+    }
+  }
+
   headings = db.threads.all().map(row => Heading(row.key(), row.value()))
-  headings.sorted_by(heading => heading.seen_at).reversed()
+  headings.sorted_by(heading => heading.seen_at).reversed().map(heading => Listed {
+    heading,
+    summary: access.pass(db, user, heading.id).map(pass => summary(db, pass)),
+  })
+}
+
+fn summary(db: State, pass: Pass) -> Summary {
+  Summary {
+    is_witness: pass.own_answer(db).account is not none,
+    witness_count: pass.answers(db).count(((_, answer)) => answer.account is not none),
+    post_count: pass.posts(db).count(((_, post)) => post.text is not none),
+  }
 }
 
 export query one(_: User, db: State, id: Text) -> Heading { Heading(id, access.thread(db, id)) }

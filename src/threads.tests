@@ -2,7 +2,10 @@ import test_tabs { css, open_tab }
 import time
 import server/scenarios { TestClient, anonymous, becomes_true }
 import ./account { join_by_form, joined, signed_in }
+import ./answers { seeing_nothing }
 import ./main { play }
+import ./room { busy_thread }
+import ./discussion
 
 // A meteor at 9:42 pm in Perth, on a day in the month before a scene starts.
 pub fn sighting_over(place: Str, day: Int = 28) -> Sighting {
@@ -92,5 +95,21 @@ test "a member can't open, correct or close a thread" with scenarios {
     expect ann.send(Server.threads.correct(id, change)) fails e and e.kind is :forbidden
     expect ann.send(Server.threads.set_closed(id, true)) fails e and e.kind is :forbidden
     expect ann.send(Server.threads.one("99")) fails e and e.kind is :not_found
+  })
+}
+
+test "the list has totals only for the threads that the reader has answered"
+    with scenarios, test_tabs {
+  play(() => {
+    (id, ann) = busy_thread()
+    for text in ["One", "Two"] { ann.send(Server.discussion.post(id, text)) }
+    ann.send(Server.discussion.remove(id, 0))
+    admin = signed_in("admin")
+    admin.send(seeing_nothing(open_thread(admin)))
+    sealed = "Sealed until you answer"
+    expect ann.open_tab("/").texts(css(".standing"))
+      == [sealed, "4 witnesses · 1 post You gave an account"]
+    expect admin.open_tab("/").texts(css(".standing"))
+      == ["0 witnesses · 0 posts You saw nothing", sealed]
   })
 }

@@ -1,7 +1,8 @@
 // The first screen, which lists every meteor.
 import icons { Icon }
+import locale
 import ../../src/account
-import ../../src/threads { Heading }
+import ../../src/threads { Heading, Summary }
 import ./layout { Shell }
 import ./sky { Sky }
 import ./thread_forms { NewThreadDialog }
@@ -34,13 +35,36 @@ view ThreadsScreen() at "/" in Shell {
     </div>
   }
   <ul class="threads">
-    for heading in @listed { <ThreadCard heading={heading}/> }
+    for thread in @listed key thread.heading.id {
+      <ThreadCard heading={thread.heading} summary={thread.summary}/>
+    }
   </ul>
 }
 
-view ThreadCard(heading: Heading) {
+view ThreadCard(heading: Heading, summary: Summary?) {
   <li class="card">
-    <h2><a href="/meteors/{heading.id}">{wording.title(heading.sighting)}</a></h2>
-    <p class="muted">{wording.when(heading.sighting)}</p>
+    <div class="day" aria-hidden="true">
+      <b>"{heading.sighting.date.day}"</b>
+      {locale.date(heading.sighting.date, :short_month)}
+    </div>
+    <div class="about">
+      <h2><a href="/meteors/{heading.id}">{wording.title(heading.sighting)}</a></h2>
+      <p class="muted">
+        {wording.when(heading.sighting)}
+        if heading.is_closed { " · Discussion closed" }
+      </p>
+    </div>
+    <div class="standing">
+      if summary is some(inside) {
+        <span>
+          "{inside.witness_count.with_noun("witness", "witnesses")} · {inside.post_count.with_noun("post", "posts")}"
+        </span>
+        <small class="muted">
+          if inside.is_witness { "You gave an account" } else { "You saw nothing" }
+        </small>
+      } else {
+        <span class="sealed"><Icon name={icons.lock}/>"Sealed until you answer"</span>
+      }
+    </div>
   </li>
 }

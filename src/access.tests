@@ -20,6 +20,7 @@ test "each route keeps users apart" with scenarios {
     :shared("/_calls/answers/*"),
     :shared("/_calls/discussion/post"),
     :shared("/_calls/room/*"),
+    :shared("/downloads/*"),
   ])
 }
 

@@ -31,7 +31,7 @@ export query contents(user: User, db: State, id: Text) -> Room? {
   room_for(db, try access.pass(db, user, id))
 }
 
-fn room_for(db: State, pass: Pass) -> Room {
+pub fn room_for(db: State, pass: Pass) -> Room {
   answers = pass.answers(db).sorted_by(((_, answer)) => answer.at)
   witnesses = answers.filter_map(((id, answer)) => Witness {
     id,

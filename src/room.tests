@@ -132,3 +132,24 @@ test "a link to a detail shows an outsider nothing of it" with scenarios, test_t
     expect ann.open_tab("/meteors/{id}/details/smell").has_text(css(".verdict"), "Not reported.")
   })
 }
+
+test "the grid marks each witness's details as first or later" with scenarios, test_tabs {
+  play(() => {
+    (id, ann) = busy_thread()
+    tab = ann.open_tab("/meteors/{id}")
+    tab.click("Side by side")
+    expect tab.texts(css("thead tr"))
+      == ["Witness Place Fragments Green A boom Sparks A hiss or crackle"]
+    expect tab.texts(css("tbody tr")) == [
+      "ann York first first first · ·",
+      "bo York first first later · ·",
+      "cy York first · · first later",
+      "di York · later later · ·",
+    ]
+
+    tab.type("Find a witness or a place", "cy")
+    wait(1s)
+    expect tab.texts(css("tbody tr")) == ["cy York first · · first later"]
+    expect tab.attribute("Download CSV", "href") == "/downloads/{id}"
+  })
+}

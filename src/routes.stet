@@ -5,6 +5,7 @@ import ./account
 import ./account_mail
 import ./answers
 import ./discussion
+import ./download
 import ./people
 import ./reset
 import ./room
@@ -23,6 +24,7 @@ pub fn add(edit router: backend.Router) {
   account.add_routes(edit router)
   answers.add_routes(edit router)
   discussion.add_routes(edit router)
+  download.add_routes(edit router)
   people.add_routes(edit router)
   reset.add_routes(edit router)
   room.add_routes(edit router)

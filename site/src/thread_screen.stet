@@ -8,13 +8,14 @@ import ./accounts_tab { AccountsTab }
 import ./discussion_tab { DiscussionTab }
 import ./door { Door }
 import ./findings_tab { FindingsTab }
+import ./grid_tab { GridTab }
 import ./layout { Shell }
 import ./sky { Sky }
 import ./thread_forms { CorrectThreadDialog }
 import ./wording
 import ./your_part { YourPart }
 
-type Tab = findings | accounts | discussion
+type Tab = findings | accounts | grid | discussion
 
 view ThreadScreen(id: Text, edit tab: Tab = :findings) at "/meteors/{id}" in Shell {
   live heading = await Server.threads.one(id)
@@ -43,6 +44,7 @@ view Inside(heading: Heading, room: Room, edit tab: Tab) {
         match item {
           :findings => "Findings"
           :accounts => "Accounts ({room.witnesses.size})"
+          :grid => "Side by side"
           :discussion => "Discussion ({room.posts.count(post => post.text is not none)})"
         }
       }
@@ -53,6 +55,7 @@ view Inside(heading: Heading, room: Room, edit tab: Tab) {
     match @tab {
       :findings => <FindingsTab room={room}/>
       :accounts => <AccountsTab heading={heading} room={room}/>
+      :grid => <GridTab room={room}/>
       :discussion => <DiscussionTab heading={heading} room={room}/>
     }
   </tabs.Panel>

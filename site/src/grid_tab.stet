@@ -1,0 +1,74 @@
+// The witnesses side by side, with a column for each detail that anyone has reported.
+import fields
+import icons { Icon }
+import extra/data_table { Column }
+import ../../share/details { Detail }
+import ../../share/findings
+import ../../share/testimony { Timing, Witness }
+import ../../src/room { Room }
+
+data GridRow { position: Int, name: Text, place: Text }
+
+GridRow is fields.Fields
+
+pub view GridTab(room: Room) {
+  live rows = List.filled_by(room.witnesses.size, position => {
+    witness = room.witnesses[position]
+    GridRow { position, name: witness.name, place: witness.first.place }
+  })
+
+  live columns = columns_for(room.witnesses)
+  live table = data_table.table(@rows, row => "{row.position}", @columns)
+
+  <div class="row">
+    <data_table.Search table={@table} label="Find a witness or a place"/>
+    <span><i class="key"></i>"In their first account"</span>
+    <span><i class="key later"></i>"Added later"</span>
+    <a class="button end" href="/downloads/{room.thread_id}" download="">
+      <Icon name={icons.download}/>
+      "Download CSV"
+    </a>
+  </div>
+  <data_table.Table
+    table={@table}
+    label="Details by witness"
+    empty="Nobody has given an account yet."
+    cards={false}
+    class="pin-first detail-grid"
+  >
+    view cell(row, field) {
+      if Detail.from_name(field) is some(detail) {
+        <Mark timing={room.witnesses.get(row.position)?.timing(detail) else :unreported}/>
+      } else {
+        {@table.cell_text(row, field)}
+      }
+    }
+  </data_table.Table>
+  <data_table.Footer table={@table}/>
+}
+
+view Mark(timing: Timing) {
+  match timing {
+    :first => <i class="key"><span class="sr-only">"first"</span></i>
+    :later => <i class="key later"><span class="sr-only">"later"</span></i>
+    :unreported => <span class="muted" aria-hidden="true">"·"</span>
+  }
+}
+
+// The details are in the same order as on the findings.
+fn columns_for(witnesses: [Witness]) -> List<Column> {
+  var columns: List<Column> = [
+    data_table.column("name", "Witness"), data_table.column("place", "Place"),
+  ]
+  for verdict in findings.Verdict.all {
+    if verdict is :unreported { continue }
+    for finding in findings.with_verdict(witnesses, verdict) {
+      detail = finding.detail
+      columns.push(
+        data_table.column(detail.name, detail.label, cell_class: "mark", has_data: false)
+      )
+    }
+  }
+
+  columns
+}

@@ -1,0 +1,45 @@
+// A thread's accounts as a spreadsheet, with a row for each witness and a column for each detail.
+import csv
+import error
+import time
+import server/backend { User }
+import server/http { Request }
+import server/sheets
+import server/verbs { Verbs }
+import ../share/details { Detail }
+import ../share/testimony { Timing, Witness }
+import ./access
+import ./room
+import ./state { database }
+
+pub fn add_routes(edit router: backend.Router) {
+  router.read("GET /downloads/:id", (user: User, request: Request, id: Str) => {
+    database.read(request, db => {
+      pass = access.pass(db, user, id) else fail error.not_found()
+      sheets.download("meteor-{id}.csv", sheet_of(room.room_for(db, pass).witnesses))
+    })
+  })
+}
+
+fn sheet_of(witnesses: [Witness]) -> csv.Writer {
+  var sheet = csv.Writer.for_people(',', [:words, :words, :general, :words])
+  headings: List<Text> = ["Witness", "Place", "First account sent", "Story"]
+  sheet.write_row(headings + Detail.all.map(detail => Text(detail.label)))
+  for witness in witnesses {
+    about = [
+      witness.name,
+      witness.first.place,
+      time.format_ms(witness.answered_at),
+      witness.first.story,
+    ]
+    sheet.write_row(about + Detail.all.map(detail => Text(cell(witness.timing(detail)))))
+  }
+
+  sheet
+}
+
+table cell(timing: Timing) -> Str {
+  :first      => "first account"
+  :later      => "added later"
+  :unreported => ""
+}

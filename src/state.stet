@@ -1,5 +1,7 @@
 // What the server saves, and the rules that it follows. Rows are held in memory, and each change is
 // synced to a log on disk before the reply is sent.
+part rules
+
 import server/members
 import server/private_rows { Private }
 import server/saved_state
@@ -61,15 +63,14 @@ pub State is saved_state.Stored {
   // This runs after every change. If a rule is broken, nothing is saved. Each `proved require` has
   // `stet prove` show that no mutation can break that rule, including one that's added later.
   fn rules(before: State, after: State, edit tx: saved_state.Tx) {
-    State { names, threads, answers, additions, posts } = after
-    is_coordinator = tx.role >= Role.coordinator.rank()
+    // A new table won't compile until it's listed here, and so is given a rule.
+    State { names: _, threads: _, answers, additions, posts: _ } = after
 
-    only_own_name = names.all_changes(before.names, (member_id, _, _) => member_id == tx.user_id)
-    tx.guard_rule("only a coordinator sets someone else's name", only_own_name or is_coordinator)
+    tx.guard_rule("only a coordinator sets someone else's name", names_are_own(before, after, tx))
 
     kept_threads = tx.keeps_rule(
       "only a coordinator opens or changes a thread, and none is deleted",
-      threads.all_changes(before.threads, (_, _, thread) => is_coordinator and thread is not none),
+      threads_are_managed(before, after, tx),
     )
     proved require kept_threads
 
@@ -81,9 +82,7 @@ pub State is saved_state.Stored {
 
     kept_own_answers = tx.keeps_rule(
       "everyone answers only for themselves, in a thread that exists",
-      answers.all_changes(before.answers, ((thread_id, user_id), _, answer) => {
-        user_id == tx.user_id and threads.has(thread_id) and answer?.owner == thread_id
-      }),
+      answers_are_own(before, after, tx),
     )
     proved require kept_own_answers
 
@@ -93,64 +92,27 @@ pub State is saved_state.Stored {
     )
     proved require kept_additions
 
-    only_own_additions = additions.all_changes(
-      before.additions,
-      ((thread_id, user_id, _), _, row) => {
-        user_id == tx.user_id and before.may_write(thread_id, user_id) and row?.owner == thread_id
-      },
-    )
     kept_own_additions = tx.keeps_rule(
       "everyone adds only to their own answer, after they've sent it and while the thread is open",
-      only_own_additions,
+      additions_are_own(before, after, tx),
     )
     proved require kept_own_additions
 
-    only_new_details = additions.all_changes(
-      before.additions,
-      ((thread_id, user_id, _), _, row) => {
-        reader = private_rows.read_as(thread_id)
-        stored = row else return false
-        added = stored.read(reader) else return false
-        answer = before.answers.get((thread_id, user_id)) else return false
-        first = answer.read(reader)?.account else return false
-        theirs = additions.all().under((thread_id, user_id)).values()
-        not first.details.has(added.detail)
-          and theirs.count(other => other.read(reader)?.detail == added.detail) == 1
-      },
-    )
     tx.guard_rule(
       "only a witness adds a detail, and not one that they've reported",
-      only_new_details,
+      additions_are_new(before, after),
     )
-
-    only_own_posts = posts.all_changes(before.posts, ((thread_id, _), old_row, row) => {
-      if old_row is not none { return true }
-      stored = row else return false
-      stored.read(private_rows.read_as(thread_id))?.author_id == tx.user_id
-        and before.may_write(thread_id, tx.user_id)
-    })
 
     kept_own_posts = tx.keeps_rule(
       "everyone posts in their own name, after they've answered and while the thread is open",
-      only_own_posts,
+      new_posts_are_own(before, after, tx),
     )
     proved require kept_own_posts
 
-    only_removals = posts.all_changes(before.posts, ((thread_id, _), old_row, row) => {
-      earlier = old_row else return true
-      post = earlier.read(private_rows.read_as(thread_id)) else return false
-      row == Private(thread_id, Post { ..post, text: none })
-        and (post.author_id == tx.user_id or is_coordinator)
-    })
-
     kept_posts = tx.keeps_rule(
       "a post is never reworded, and only its author or a coordinator removes it",
-      only_removals,
+      old_posts_are_only_removed(before, after, tx),
     )
     proved require kept_posts
   }
-}
-
-fn State.may_write(self, thread_id: Str, user_id: Str) -> Bool {
-  @answers.has((thread_id, user_id)) and @threads.get(thread_id)?.is_closed == false
 }

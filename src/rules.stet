@@ -1,0 +1,60 @@
+// What each rule in `State.rules` means. Each compares the State before a change with the one after
+// it, and looks only at the rows that changed.
+part of state
+
+fn is_coordinator(tx: saved_state.Tx) -> Bool { tx.role >= Role.coordinator.rank() }
+
+// Whether someone has answered a thread that's still open.
+fn State.may_write(self, thread_id: Str, user_id: Str) -> Bool {
+  @answers.has((thread_id, user_id)) and @threads.get(thread_id)?.is_closed == false
+}
+
+fn names_are_own(before: State, after: State, tx: saved_state.Tx) -> Bool {
+  after.names.all_changes(before.names, (id, _, _) => id == tx.user_id or is_coordinator(tx))
+}
+
+fn threads_are_managed(before: State, after: State, tx: saved_state.Tx) -> Bool {
+  after.threads.all_changes(before.threads, (_, _, row) => is_coordinator(tx) and row is not none)
+}
+
+fn answers_are_own(before: State, after: State, tx: saved_state.Tx) -> Bool {
+  after.answers.all_changes(before.answers, ((thread_id, user_id), _, row) => {
+    user_id == tx.user_id and after.threads.has(thread_id) and row?.owner == thread_id
+  })
+}
+
+fn additions_are_own(before: State, after: State, tx: saved_state.Tx) -> Bool {
+  after.additions.all_changes(before.additions, ((thread_id, user_id, _), _, row) => {
+    user_id == tx.user_id and before.may_write(thread_id, user_id) and row?.owner == thread_id
+  })
+}
+
+fn additions_are_new(before: State, after: State) -> Bool {
+  after.additions.all_changes(before.additions, ((thread_id, user_id, _), _, row) => {
+    reader = private_rows.read_as(thread_id)
+    stored = row else return false
+    detail = stored.read(reader)?.detail else return false
+    answer = before.answers.get((thread_id, user_id)) else return false
+    first = answer.read(reader)?.account else return false
+    theirs = after.additions.all().under((thread_id, user_id)).values()
+    not first.details.has(detail) and theirs.count(it => it.read(reader)?.detail == detail) == 1
+  })
+}
+
+fn new_posts_are_own(before: State, after: State, tx: saved_state.Tx) -> Bool {
+  after.posts.all_changes(before.posts, ((thread_id, _), old_row, row) => {
+    if old_row is not none { return true }
+    stored = row else return false
+    stored.read(private_rows.read_as(thread_id))?.author_id == tx.user_id
+      and before.may_write(thread_id, tx.user_id)
+  })
+}
+
+fn old_posts_are_only_removed(before: State, after: State, tx: saved_state.Tx) -> Bool {
+  after.posts.all_changes(before.posts, ((thread_id, _), old_row, row) => {
+    earlier = old_row else return true
+    post = earlier.read(private_rows.read_as(thread_id)) else return false
+    row == Private(thread_id, Post { ..post, text: none })
+      and (post.author_id == tx.user_id or is_coordinator(tx))
+  })
+}

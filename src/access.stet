@@ -49,6 +49,11 @@ pub fn pass_to_write(db: State, user: User, thread_id: Str) -> Pass {
   given
 }
 
+pub fn check_may_moderate(db: State, user: User, thread_id: Str) {
+  roles.check_at_least(user.role, :coordinator)
+  _ = required_pass(db, user, thread_id)
+}
+
 pub fn Pass.own_answer(self, db: State) -> Answer {
   @open(db.answers.get((@thread_id, @user_id)) else panic("a pass is only for those who answered"))
 }
@@ -65,6 +70,14 @@ pub fn Pass.additions_of(self, db: State, witness_id: Str) -> List<Addition> {
 // The thread's posts in order, each with its position.
 pub fn Pass.posts(self, db: State) -> List<(Int, Post)> {
   db.posts.all().under(@thread_id).map(row => (row.key().1, @open(row.value())))
+}
+
+pub fn Pass.is_hidden(self, db: State, witness_id: Str) -> Bool {
+  db.hidden.has((@thread_id, witness_id))
+}
+
+pub fn Pass.may_read_words_of(self, db: State, witness_id: Str) -> Bool {
+  not @is_hidden(db, witness_id) or @is_coordinator or witness_id == @user_id
 }
 
 pub fn Pass.may_remove(self, post: Post) -> Bool { @is_coordinator or post.author_id == @user_id }

@@ -6,8 +6,10 @@ import ./account { joined, signed_in }
 import ./answers { seeing_nothing, telling }
 import ./main { play }
 import ./people { invited }
+import ./room { room_of }
 import ./threads { open_thread, sighting_over }
 import ./discussion
+import ./moderation
 
 // This fails if a user can see or change what's another's, or use what's only for staff. It finds
 // each export by itself. What the forum is meant to share is listed here.
@@ -77,11 +79,14 @@ fn set_up_users(name: Str) -> Customer {
   id = open_thread(admin)
   user.send(telling(id, [:green], "{name} saw it."))
   user.send(Server.discussion.post(id, "{name} again."))
+  admin.send(seeing_nothing(id))
+  admin.send(Server.moderation.set_hidden(id, room_of(user, id).my_id, true))
   Customer {
     people: [user],
     staff: [copy admin, copy clerk],  // They may see every user's data.
     staff_only: [
       "/_calls/people/*",
+      "/_calls/moderation/*",
       "/_calls/threads/open",
       "/_calls/threads/correct",
       "/_calls/threads/set_closed",

@@ -1,9 +1,9 @@
 // The inside of a thread, which is only for those who have answered it.
 import server/backend { User }
-import ../share/testimony { LaterDetail, Witness }
+import ../share/testimony { FirstAccount, LaterDetail, Witness }
 import ./access { Pass }
 import ./account
-import ./state { State }
+import ./state { Answer, State }
 
 // `text` is none if the post has been removed.
 pub data Post {
@@ -33,21 +33,40 @@ export query contents(user: User, db: State, id: Text) -> Room? {
 
 pub fn room_for(db: State, pass: Pass) -> Room {
   answers = pass.answers(db).sorted_by(((_, answer)) => answer.at)
-  witnesses = answers.filter_map(((id, answer)) => Witness {
-    id,
-    name: account.name_of(db, id),
-    first: try answer.account,
-    answered_at: answer.at,
-    additions: pass.additions_of(db, id)
-      .map(added => LaterDetail { detail: added.detail, note: added.note, at: added.at }),
-  })
-
+  witnesses = answers.filter_map(((id, answer)) => as_witness(db, pass, id, answer))
   Room {
     thread_id: pass.thread_id,
     my_id: pass.user_id,
     saw_nothing_count: answers.size - witnesses.size,
     witnesses,
     posts: posts(db, pass),
+  }
+}
+
+// Returns none for someone who saw nothing.
+fn as_witness(db: State, pass: Pass, id: Str, answer: Answer) -> Witness? {
+  // What's shown as a first account has just the ticks that were saved, even if it's hidden.
+  claim result?.first.details == answer.account?.details
+
+  whole = Witness {
+    id,
+    name: account.name_of(db, id),
+    first: try answer.account,
+    answered_at: answer.at,
+    additions: pass.additions_of(db, id)
+      .map(added => LaterDetail { detail: added.detail, note: added.note, at: added.at }),
+    is_hidden: pass.is_hidden(db, id),
+  }
+
+  if pass.may_read_words_of(db, id) { whole } else { without_words(whole) }
+}
+
+fn without_words(whole: Witness) -> Witness {
+  story = "A coordinator has hidden these words."
+  Witness {
+    ..whole,
+    first: FirstAccount { place: "Hidden", story, details: whole.first.details },
+    additions: whole.additions.map(later => LaterDetail { ..later, note: "" }),
   }
 }
 

@@ -6,6 +6,7 @@ import ./account_mail
 import ./answers
 import ./discussion
 import ./download
+import ./moderation
 import ./people
 import ./reset
 import ./room
@@ -25,6 +26,7 @@ pub fn add(edit router: backend.Router) {
   answers.add_routes(edit router)
   discussion.add_routes(edit router)
   download.add_routes(edit router)
+  moderation.add_routes(edit router)
   people.add_routes(edit router)
   reset.add_routes(edit router)
   room.add_routes(edit router)

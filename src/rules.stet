@@ -58,3 +58,9 @@ fn old_posts_are_only_removed(before: State, after: State, tx: saved_state.Tx) -
       and (post.author_id == tx.user_id or is_coordinator(tx))
   })
 }
+
+fn hiding_is_managed(before: State, after: State, tx: saved_state.Tx) -> Bool {
+  after.hidden.all_changes(before.hidden, ((thread_id, _), _, _) => {
+    is_coordinator(tx) and before.answers.has((thread_id, tx.user_id))
+  })
+}

@@ -39,6 +39,9 @@ pub type State {
   // By thread, witness, and position among that witness's additions.
   pub additions: store.Table<(Text, Text, Int), Private<Addition>> = store.Table(),
   pub posts: store.Table<(Text, Int), Private<Post>> = store.Table(),  // by thread and position
+
+  // When a coordinator hid an account's words, by thread and witness.
+  pub hidden: store.Table<(Text, Text), Moment> = store.Table(),
 }
 
 pub State is store.Tables
@@ -64,7 +67,7 @@ pub State is saved_state.Stored {
   // `stet prove` show that no mutation can break that rule, including one that's added later.
   fn rules(before: State, after: State, edit tx: saved_state.Tx) {
     // A new table won't compile until it's listed here, and so is given a rule.
-    State { names: _, threads: _, answers, additions, posts: _ } = after
+    State { names: _, threads: _, answers, additions, posts: _, hidden: _ } = after
 
     tx.guard_rule("only a coordinator sets someone else's name", names_are_own(before, after, tx))
 
@@ -114,5 +117,11 @@ pub State is saved_state.Stored {
       old_posts_are_only_removed(before, after, tx),
     )
     proved require kept_posts
+
+    kept_hiding = tx.keeps_rule(
+      "only a coordinator who has answered a thread hides or shows an account in it",
+      hiding_is_managed(before, after, tx),
+    )
+    proved require kept_hiding
   }
 }

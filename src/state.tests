@@ -116,3 +116,9 @@ test "a post is never reworded, and only its author or a coordinator removes it"
   expect not is_allowed("bo", db => put_post(edit db, ("open", 0), "ann", none))
   expect not is_allowed("bo", db => db.posts.remove(("open", 0)))
 }
+
+test "only a coordinator who has answered a thread hides an account in it" {
+  expect is_allowed("bo", coordinator, db => db.hidden.put(("open", "ann"), Moment.epoch()))
+  expect not is_allowed("bo", db => db.hidden.put(("open", "ann"), Moment.epoch()))
+  expect not is_allowed("cy", coordinator, db => db.hidden.put(("open", "ann"), Moment.epoch()))
+}

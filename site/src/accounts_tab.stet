@@ -1,21 +1,27 @@
 // Each witness's account, in the order that they were sent.
 import avatar { Avatar }
 import ../../share/testimony { Witness }
+import ../../src/moderation
 import ../../src/room { Room }
 import ../../src/threads { Heading }
 import ./detail_tag { DetailTag }
 import ./wording
 
-pub view AccountsTab(heading: Heading, room: Room) {
+pub view AccountsTab(heading: Heading, room: Room, may_hide: Bool) {
   if room.witnesses.is_empty() { <p class="empty">"Nobody has given an account yet."</p> }
   <div class="stack">
     for witness in room.witnesses {
-      <AccountCard heading={heading} witness={witness} is_mine={witness.id == room.my_id}/>
+      <AccountCard
+        heading={heading}
+        witness={witness}
+        is_mine={witness.id == room.my_id}
+        may_hide={may_hide}
+      />
     }
   </div>
 }
 
-view AccountCard(heading: Heading, witness: Witness, is_mine: Bool) {
+view AccountCard(heading: Heading, witness: Witness, is_mine: Bool, may_hide: Bool) {
   live delay = wording.span(witness.answered_at - heading.seen_at)
 
   <article class="card account">
@@ -27,8 +33,14 @@ view AccountCard(heading: Heading, witness: Witness, is_mine: Bool) {
           <small class="muted">"{witness.first.place} · written {@delay} after the meteor"</small>
         </div>
         if is_mine { <span class="badge">"You"</span> }
+        if may_hide { <HideButton thread_id={heading.id} witness={witness}/> }
       </header>
       <p class="words story">{witness.first.story}</p>
+      if witness.is_hidden {
+        <small class="warning">
+          "Only the witness and the coordinators can read this account. Its ticks still count."
+        </small>
+      }
     </div>
     <div class="ticks">
       <h4 class="eyebrow">"Before reading"</h4>
@@ -52,4 +64,16 @@ view Additions(witness: Witness) {
       </li>
     }
   </ul>
+}
+
+view HideButton(thread_id: Text, witness: Witness) {
+  live verb = if witness.is_hidden { "Show" } else { "Hide" }
+
+  <button
+    class="ghost small end"
+    aria-label="{@verb} {witness.name}'s words"
+    on.click={await Server.moderation.set_hidden(thread_id, witness.id, not witness.is_hidden)}
+  >
+    "{@verb} words"
+  </button>
 }

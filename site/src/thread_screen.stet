@@ -25,13 +25,13 @@ view ThreadScreen(id: Text, edit tab: Tab = :findings) at "/meteors/{id}" in She
   <title>{wording.title(@heading.sighting)}</title>
   <Banner heading={@heading} is_coordinator={@is_coordinator}/>
   if @inside is some(room) {
-    <Inside heading={@heading} room={room} tab={edit @tab}/>
+    <Inside heading={@heading} room={room} is_coordinator={@is_coordinator} tab={edit @tab}/>
   } else {
     <Door heading={@heading}/>
   }
 }
 
-view Inside(heading: Heading, room: Room, edit tab: Tab) {
+view Inside(heading: Heading, room: Room, is_coordinator: Bool, edit tab: Tab) {
   <div class="tab-bar">
     <tabs.Tabs
       id="thread"
@@ -54,7 +54,7 @@ view Inside(heading: Heading, room: Room, edit tab: Tab) {
   <tabs.Panel id="thread" class="stack">
     match @tab {
       :findings => <FindingsTab room={room}/>
-      :accounts => <AccountsTab heading={heading} room={room}/>
+      :accounts => <AccountsTab heading={heading} room={room} may_hide={is_coordinator}/>
       :grid => <GridTab room={room}/>
       :discussion => <DiscussionTab heading={heading} room={room}/>
     }

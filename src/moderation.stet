@@ -1,0 +1,20 @@
+// An account can't be changed or removed, so if one is abusive or gives away too much, a
+// coordinator hides its words.
+import calls
+import server/backend { Now, User }
+import ./access
+import ./state { State }
+
+export mutation set_hidden(
+  user: User,
+  edit db: State,
+  now: Now,
+  id: Text,
+  witness_id: Text,
+  is_hidden: Bool,
+) {
+  // This comes first, or a coordinator outside the thread could find out who has answered.
+  access.check_may_moderate(db, user, id)
+  if not db.answers.has((id, witness_id)) { fail calls.not_found() }
+  if is_hidden { db.hidden.put((id, witness_id), now) } else { db.hidden.remove((id, witness_id)) }
+}

@@ -1,0 +1,48 @@
+import test_tabs { css }
+import server/scenarios { becomes_true }
+import ./account { joined, signed_in }
+import ./answers { adding, onlooker, seeing_nothing, telling, witness }
+import ./main { play }
+import ./room { room_of }
+import ./threads { open_thread }
+
+test "a hidden account's words are withheld, and its ticks still count" with scenarios, test_tabs {
+  play(() => {
+    (admin, ann) = (signed_in("admin"), joined("ann"))
+    id = open_thread(admin)
+    ann.send(telling(id, [:green], "Rude story"))
+    ann.send(adding(id, :boom, "Rude note"))
+    admin.send(seeing_nothing(id))
+    (bo, address) = (onlooker("bo", id), "/meteors/{id}?tab=accounts")
+    (office, home) = (admin.open_tab(address), bo.open_tab(address))
+    expect not home.is_visible("Hide ann's words")
+
+    office.click("Hide ann's words")
+    expect becomes_true(2s, () => home.is_visible("A coordinator has hidden these words."))
+    for reply in [bo.post_call(Server.room.contents(id)), bo.get("/downloads/{id}")] {
+      expect reply.contains("ann") and not reply.contains("Rude") and not reply.contains("York")
+    }
+
+    expect home.texts(css(".tag")) == ["Green", "A boom"]
+    expect office.is_visible("Rude story") and ann.open_tab(address).is_visible("Rude note")
+
+    office.click("Show ann's words")
+    expect becomes_true(2s, () => home.is_visible("Rude story"))
+  })
+}
+
+test "neither a member nor a coordinator who is outside can hide an account" with scenarios {
+  play(() => {
+    admin = signed_in("admin")
+    id = open_thread(admin)
+    ann_id = room_of(witness("ann", id, []), id).my_id
+    for (caller, target) in [
+      (onlooker("bo", id), copy ann_id),
+      (copy admin, ann_id),
+      (admin, "x"),
+    ] {
+      expect caller.send(Server.moderation.set_hidden(id, target, true)) fails e
+        and e.kind is :forbidden
+    }
+  })
+}

@@ -9,7 +9,7 @@ pub view SignInForm() {
 
   <div class="card stack sign-in">
     <h2>
-      if @is_joining { "Join the forum" } else { "Welcome" }
+      if @is_joining { "Join us" } else { "Welcome" }
     </h2>
     if @is_joining {
       <JoinForm/>
@@ -30,7 +30,7 @@ pub view SignInForm() {
     }
     if anyone_may_join {
       <button on.click={@is_joining = not @is_joining}>
-        if @is_joining { "Back" } else { "Create an account" }
+        if @is_joining { "Back" } else { "Join the forum" }
       </button>
     }
   </div>
@@ -45,7 +45,7 @@ view JoinForm() {
 
     await Server.account.join(name, email, password, code) catch error {
       if error.kind is :uncertain and code is not none {
-        fail calls.invalid("Your account may have been created. If you can't sign in, try again.")
+        fail calls.invalid("You may have joined already. If you can't sign in, try again.")
       }
 
       fail error

@@ -31,7 +31,7 @@
 - Saying "I saw nothing" is refused once if the thread's place or time has been corrected since it was shown.
 - An account needs a place and a story, but may have no ticks.
 - A closed thread still takes first accounts. They're as independent as ever, and a late witness shouldn't have to deny what they saw in order to read.
-- A detail is "reported independently" if two or more first accounts have it, and "from one witness" if just one does. If none does and someone added it later, it came "only after people talked". It "grew in the telling" if it was in a first account and more witnesses added it later than had it at first.
+- A detail is "independent, and backed up" if two or more first accounts have it, and "independent, from one witness" if just one does. If none does and someone added it later, it came "only after people talked". It "grew in the telling" if it was in a first account and more witnesses added it later than had it at first.
 - People who saw nothing are counted, but aren't listed, and aren't among the witnesses that a detail is measured against.
 - Hiding an account hides its place, its story and its later notes from all but its author and the coordinators. Its ticks still count, so a coordinator can't shape the totals.
 - A removed post's words are erased, and a marker stays in its place.

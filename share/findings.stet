@@ -27,14 +27,14 @@ pub fn tally(witnesses: [Witness], detail: Detail) -> Finding {
   Finding { detail, first, later }
 }
 
-pub type Verdict = independent | one_witness | only_later | unreported
+pub type Verdict = corroborated | one_witness | only_later | unreported
 
 pub fn Finding.verdict(self) -> Verdict {
   match (@first, @later) {
     (0, 0) => :unreported
     (0, _) => :only_later
     (1, _) => :one_witness
-    else => :independent
+    else => :corroborated
   }
 }
 
@@ -47,11 +47,11 @@ pub fn with_verdict(witnesses: [Witness], verdict: Verdict) -> List<Finding> {
   all.filter(finding => finding.verdict() == verdict).sorted_by(it => (-it.first, -it.later))
 }
 
-// However many people come to agree, talk can't make a detail look independent. Nor can it make one
-// that somebody ticked at first look as if it came from the talk.
+// However many people come to agree, talk can't make a detail look corroborated. Nor can it make
+// one that somebody ticked at first look as if it came from the talk.
 pub proof fn talk_decides_nothing(witnesses: [Witness], detail: Detail) {
   spec ticks = witnesses.count(witness => witness.first.details.has(detail))
   spec verdict = tally(witnesses, detail).verdict()
-  claim (verdict is :independent) == (ticks >= 2)
+  claim (verdict is :corroborated) == (ticks >= 2)
   claim (verdict is :only_later or verdict is :unreported) == (ticks == 0)
 }

@@ -58,7 +58,7 @@ test "the findings keep first ticks and later ones apart" with scenarios, test_t
     tab = ann.open_tab("/meteors/{id}")
     expect tab.texts(css(".stats > div"))
       == ["Witnesses 4", "Ticks before reading 7", "Added later 4", "Saw nothing 1"]
-    expect tab.texts(css("[data-verdict=independent] li"))
+    expect tab.texts(css("[data-verdict=corroborated] li"))
       == ["Fragments 3 of 4 before reading", "Green 2 of 4 before reading 1 added later"]
     expect tab.texts(css("[data-verdict=one_witness] li")) == [
       "A boom 1 of 4 before reading 2 added later Grew in the telling",
@@ -99,7 +99,7 @@ test "a detail's screen traces it from first account to last addition" with scen
     ann.send(Server.discussion.post(id, "And so green."))
     tab = ann.open_tab("/meteors/{id}")
     tab.click("A boom")
-    expect tab.has_text(css(".verdict"), "From one witness.")
+    expect tab.has_text(css(".verdict"), "Independent, from one witness.")
     expect tab.texts(css(".stats > div"))
       == ["Before reading 1", "Added later 2", "Didn't report it 1"]
     expect tab.texts(css(".step")) == [

@@ -7,17 +7,17 @@ import ../../src/room { Room }
 import ./detail_tag { DetailIcon }
 
 pub table title(verdict: Verdict) -> Str {
-  :independent => "Reported independently"
-  :one_witness => "From one witness"
-  :only_later  => "Only after people talked"
-  :unreported  => "Not reported"
+  :corroborated => "Independent, and backed up"
+  :one_witness  => "Independent, from one witness"
+  :only_later   => "Only after people talked"
+  :unreported   => "Not reported"
 }
 
 pub table meaning(verdict: Verdict) -> Str {
-  :independent => "Two or more witnesses ticked it before they could read anything here."
-  :one_witness => "It's in just one first account, so nobody has backed it up independently."
-  :only_later  => "It's in nobody's first account. It may be true, but the talk could have suggested it."
-  :unreported  => "Nobody has ticked it or added it."
+  :corroborated => "Two or more witnesses ticked it before they could read anything here."
+  :one_witness  => "One witness ticked it before reading, and no other first account has it."
+  :only_later   => "It's in nobody's first account. It may be true, but the talk could have suggested it."
+  :unreported   => "Nobody has ticked it or added it."
 }
 
 pub view FindingsTab(room: Room) {

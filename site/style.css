@@ -5,6 +5,12 @@
 :root {
   --font-heading: Charter, "Iowan Old Style", Georgia, serif;
   --font-size: 15px;
+  --background: light-dark(#fcfcfe, #0c0f1e);
+  --card: light-dark(#fff, #13172b);
+  --popover: light-dark(#fff, #191e36);
+  --muted: light-dark(#eff0f7, #1e233d);
+  --secondary: light-dark(#eceef7, #252b49);
+  --border: light-dark(#dfe1ee, #2a3050);
 
   /* Everywhere, solid indigo is for a first account, and broken amber for what came later. */
   --first: light-dark(#4a55c8, #94a0ff);

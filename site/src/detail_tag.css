@@ -16,7 +16,9 @@
   border-radius: 1em;
   font-size: .875rem;
   font-weight: 500;
+  vertical-align: middle;
   white-space: nowrap;
+  color: var(--foreground);
   background: color-mix(in srgb, var(--first) 14%, transparent);
 }
 .tag.later { border: 1px dashed var(--later); background: none }

@@ -26,7 +26,7 @@ pub view DiscussionTab(heading: Heading, room: Room) {
   if heading.is_closed {
     <p class="alert">"A coordinator has closed this discussion."</p>
   } else {
-    <PostForm thread_id={heading.id}/>
+    <PostForm thread_id={heading.id} is_witness={room.witnesses.any(it => it.id == room.my_id)}/>
   }
 }
 
@@ -62,7 +62,7 @@ view PostRow(thread_id: Text, post: Post) {
   </li>
 }
 
-view PostForm(thread_id: Text) {
+view PostForm(thread_id: Text, is_witness: Bool) {
   <form
     on.submit={
       await Server.discussion.post(thread_id, form)
@@ -70,6 +70,11 @@ view PostForm(thread_id: Text) {
     }
   >
     <div><label>"Join the discussion" <textarea name="text" required></textarea></label></div>
+    if is_witness {
+      <small class="muted">
+        "Posts aren't counted. If you've remembered something, use “Add a detail” too."
+      </small>
+    }
     <div><button class="primary">"Post"</button></div>
   </form>
 }

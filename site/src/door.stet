@@ -21,6 +21,9 @@ pub view Door(heading: Heading) {
         <p class="muted">
           "Reading other people's accounts changes what you remember. So nobody sees them, or any totals, until they've answered for themselves."
         </p>
+        <button class="primary narrow-only" on.click={Window.focus("where")}>
+          "I saw or heard it"
+        </button>
       </div>
       <SawNothing heading={heading}/>
     </aside>
@@ -34,7 +37,7 @@ view SawNothing(heading: Heading) {
   <div class="card stack">
     <h2><Icon name={icons.eye_off}/>"Missed it?"</h2>
     <p class="muted">
-      "You can still read and join in. If you only heard it, you're a witness too."
+      "If you neither saw it nor heard it, say so, and you can still read and join in."
     </p>
     <button
       on.click={
@@ -66,13 +69,21 @@ view AccountForm(id: Text) {
       decline: "Keep writing",
     )
 
-    if is_sure { await Server.answers.send_account(id, account) }
-    is_sure
+    if not is_sure { return false }
+    await Server.answers.send_account(id, account)
+
+    // The findings take this form's place, and should be read from the top.
+    Window.scroll_to("top")
+    true
   }
 
   <form edits={edit @draft} key={id} on.submit={if await send(form) { form.reset() }}>
-    <h2>"Tell us what you saw"</h2>
+    <hgroup>
+      <h2>"Tell us what you saw"</h2>
+      <p>"Other members will read this under your name, once they've answered too."</p>
+    </hgroup>
     <Field
+      id="where"
       label="Where were you?"
       placeholder="The nearest town or suburb is enough"
       value={edit @draft.place}

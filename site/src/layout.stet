@@ -34,7 +34,7 @@ pub view Shell(children: view()) in Layout {
 
   task live { await Server.follow_changes() }
 
-  <div class="shell">
+  <div id="top" class="shell">
     <header>
       <a class="brand" href="/"><Icon name={icons.moon_star}/>"Tell Us Before You Read"</a>
       <nav>

@@ -12,8 +12,13 @@
 }
 
 svg { position: absolute; z-index: -1; fill: white }
-.faint { inset: 0; width: 100%; height: 100% }
+/* The stars fade out behind the words, where they'd look like punctuation. */
+.faint { inset: 0; width: 100%; height: 100%; mask-image: var(--stars, linear-gradient(to right, #0003 45%, black 70%)) }
 .cross { top: 1rem; right: 2rem; height: var(--cross-height, 7rem); filter: drop-shadow(0 0 4px #b9c6ff) }
+
+.sky :global(button:not(.primary)), .sky :global(.badge) { color: inherit; background: #ffffff24 }
+.sky :global(button:not(.primary):hover) { background: #ffffff3d }
 
 /* On a phone, the bright stars would be behind the words. */
 @media (width < 60rem) { .cross { display: none } }
+@media (width >= 60rem) { .sky :global(hgroup) { margin-inline-end: 14rem } }

@@ -1,4 +1,4 @@
-figure { --names: clamp(5rem, 18vw, 10rem); display: grid; gap: .5rem; margin: 0 }
+figure { --names: clamp(5rem, 25vw, 10rem); display: grid; gap: .5rem; margin-block: 1.5rem 2rem }
 figcaption { display: flex; flex-wrap: wrap; gap: .25rem 1.25rem; margin: 0 0 .75rem; font-size: .85rem }
 .key.reading { height: 2px; vertical-align: middle; background: var(--muted-foreground) }
 

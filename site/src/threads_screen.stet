@@ -15,8 +15,10 @@ view ThreadsScreen() at "/" in Shell {
 
   <title>"Meteors"</title>
   <Sky class="stack">
-    <h1>"Did you see a meteor?"</h1>
-    <p>"Find it below and tell us what you saw. Then you can read what everyone else did."</p>
+    <hgroup>
+      <h1>"Did you see a meteor?"</h1>
+      <p>"Find it below and tell us what you saw. Then you can read what everyone else saw."</p>
+    </hgroup>
     if @is_coordinator {
       <div class="row">
         <button class="primary" on.click={@is_opening = true}>

@@ -1,5 +1,5 @@
 .welcome { display: grid; gap: 1.5rem; align-items: center; min-height: 100dvh; padding: 1rem }
-.pitch { display: grid; gap: 1rem; align-content: end; align-self: stretch; --cross-height: 16rem }
+.pitch { display: grid; gap: 1rem; align-content: end; align-self: stretch; --cross-height: 16rem; --stars: linear-gradient(black 45%, #0002 60%) }
 h1 { font-size: clamp(2rem, 5vw, 3.5rem); line-height: 1.05 }
 h1, p { margin: 0 }
 .lead { max-width: 36rem; font-size: 1.125rem; color: #cdd2f2 }

@@ -1,9 +1,10 @@
 import calls { Edit }
 import server/access_test { Customer }
-import server/scenarios { TestClient, anonymous }
+import server/request_search
+import server/scenarios { Reply, TestClient, anonymous }
 import server/two_worlds
 import ./account { joined, signed_in }
-import ./answers { seeing_nothing, telling }
+import ./answers { adding, onlooker, seeing_nothing, telling, witness }
 import ./main { play }
 import ./people { invited }
 import ./room { room_of }
@@ -55,6 +56,52 @@ test "an outsider can't tell whether anyone has answered a thread" with scenario
   }, except: ways_in)
 }
 
+test "an outsider can't tell what's been said or remembered in a thread" with scenarios {
+  set_time_limit(5m)
+  two_worlds.run(play, worlds => {
+    (admin, bo) = (signed_in("admin"), joined("bo"))
+    (id, other_id) = (open_thread(admin), open_thread(admin))
+    ann = witness("ann", id, [:green])
+    _ = worlds.secretly(owner: ann, outsiders: [bo, admin, anonymous()], () => {
+      ann.send(Server.discussion.post(id, "Was there a bang?"))
+      ann.post_call(adding(id, :boom))
+    })
+
+    bo.send(telling(other_id, []))
+    bo.send(Server.discussion.post(other_id, "Hello"))
+    correct(admin, open_thread(admin))
+  }, except: ways_in)
+}
+
+test "a member can't tell what a hidden account says" with scenarios {
+  set_time_limit(5m)
+  two_worlds.run(play, worlds => {
+    (admin, ann) = (signed_in("admin"), joined("ann"))
+    id = open_thread(admin)
+    admin.send(seeing_nothing(id))
+    bo = onlooker("bo", id)
+    _ = worlds.secretly_either(
+      owner: ann,
+      outsiders: [bo],
+      () => hidden_account(admin, ann, id, "Rude"),
+      () => hidden_account(admin, ann, id, "Much ruder"),
+    )
+
+    expect bo.send(seeing_nothing(id)) fails _
+  })
+}
+
+fn hidden_account(coordinator: TestClient, author: TestClient, id: Str, words: Str) -> Reply {
+  author.send(telling(id, [:green], words))
+  author.send(adding(id, :boom, words))
+  coordinator.post_call(Server.moderation.set_hidden(id, room_of(author, id).my_id, true))
+}
+
+test "no request breaks a rule or panics" (seed: request_search.Seed) with scenarios {
+  set_time_limit(5m)
+  request_search.run(play, seed, set_up_users)
+}
+
 // Answering a thread is meant to reveal it.
 const ways_in: [Str] = ["POST /_calls/answers/send_account", "POST /_calls/answers/saw_nothing"]
 
@@ -79,6 +126,7 @@ fn set_up_users(name: Str) -> Customer {
   id = open_thread(admin)
   user.send(telling(id, [:green], "{name} saw it."))
   user.send(Server.discussion.post(id, "{name} again."))
+  user.send(adding(id, :boom, "{name} heard it."))
   admin.send(seeing_nothing(id))
   admin.send(Server.moderation.set_hidden(id, room_of(user, id).my_id, true))
   Customer {

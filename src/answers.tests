@@ -241,3 +241,18 @@ test "a detail that's remembered later is kept apart from the first ticks"
     expect not onlooker("bo", id).open_tab("/meteors/{id}").is_visible("Add a detail")
   })
 }
+
+test "an account that's overtaken by the same person's other answer is refused in words"
+    with scenarios, test_tabs {
+  play(() => {
+    (ann, id) = (joined("ann"), open_thread(signed_in("admin")))
+    tab = ann.open_tab("/meteors/{id}")
+    write_account(tab, "Very quick.")
+    tab.click("Send my account")
+    tab.set_network(:late_request(2s))
+    tab.click("Send it")
+    ann.send(seeing_nothing(id))
+    expect becomes_true(10s, () => tab.screen().contains(already))
+    expect room_of(ann, id).witnesses.is_empty()
+  })
+}

@@ -36,8 +36,16 @@ fn additions_are_new(before: State, after: State) -> Bool {
     detail = stored.read(reader)?.detail else return false
     answer = before.answers.get((thread_id, user_id)) else return false
     first = answer.read(reader)?.account else return false
+    not first.details.has(detail)
+  })
+}
+
+fn additions_are_unique(before: State, after: State) -> Bool {
+  after.additions.all_changes(before.additions, ((thread_id, user_id, _), _, row) => {
+    reader = private_rows.read_as(thread_id)
+    stored = row else return false
     theirs = after.additions.all().under((thread_id, user_id)).values()
-    not first.details.has(detail) and theirs.count(it => it.read(reader)?.detail == detail) == 1
+    theirs.count(other => other.read(reader)?.detail == stored.read(reader)?.detail) == 1
   })
 }
 

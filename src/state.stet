@@ -101,10 +101,13 @@ pub State is saved_state.Stored {
     )
     proved require kept_own_additions
 
-    tx.guard_rule(
-      "only a witness adds a detail, and not one that they've reported",
+    kept_new = tx.keeps_rule(
+      "only a witness adds a detail, and not one from their first account",
       additions_are_new(before, after),
     )
+    proved require kept_new
+
+    tx.guard_rule("a witness adds each detail just once", additions_are_unique(before, after))
 
     kept_own_posts = tx.keeps_rule(
       "everyone posts in their own name, after they've answered and while the thread is open",

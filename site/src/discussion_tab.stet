@@ -45,7 +45,7 @@ view PostRow(thread_id: Text, post: Post) {
             on.click={
               is_sure = await dialog.confirm(
                 "Remove this post by {post.author}?",
-                detail: "Its words will be erased.",
+                detail: "Nobody will be able to read it again.",
                 accept: "Remove",
                 is_destructive: true,
               )

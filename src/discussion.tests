@@ -47,6 +47,8 @@ test "a member removes only their own post, and a coordinator anyone's" with sce
     admin.send(Server.discussion.post(id, "Three"))
     expect room_of(ann, id).posts.map(it => (it.text else "", it.is_by_coordinator))
       == [("", false), ("", false), ("Three", true)]
+    expect becomes_true(2s, () => tab.is_visible("Three"))
+    expect tab.texts(css(".post :is(h3, .badge)")) == ["ann", "bo", "Admin", "Coordinator"]
   })
 }
 

@@ -2,7 +2,7 @@ import test_tabs { css }
 import server/scenarios { TestClient, anonymous, becomes_true, wait }
 import ../share/details { Detail }
 import ./account { joined, signed_in }
-import ./answers { adding, onlooker, seeing_nothing, witness }
+import ./answers { adding, onlooker, seeing_nothing, telling, witness }
 import ./main { play }
 import ./threads { open_thread }
 import ./discussion
@@ -116,6 +116,7 @@ test "a detail's screen traces it from first account to last addition" with scen
       ((lane, part)) => tab.attribute(css(".lane:nth-child({lane}) {part}"), "style") else ""
     )
     expect starts == ["left: 0%;", "left: 15%;", "left: 61%;", "left: 46%;", "left: 77%;"]
+    expect tab.texts(css(".axis span")) == ["1 Mar 2027, 9:10 am", "1 Mar 2027, 10:10 am"]
     expect tab.attribute(css(".mark"), "style") == "left: 92%;"
   })
 }
@@ -151,5 +152,20 @@ test "the grid marks each witness's details as first or later" with scenarios, t
     wait(1s)
     expect tab.texts(css("tbody tr")) == ["cy York first · · first later"]
     expect tab.attribute("Download CSV", "href") == "/downloads/{id}"
+  })
+}
+
+test "accounts are in the order they were sent, and the reader's is marked"
+    with scenarios, test_tabs {
+  play(() => {
+    id = open_thread(signed_in("admin"))
+    (ann, bo, cy) = (joined("ann"), joined("bo"), joined("cy"))
+    for member in [bo, cy, copy ann] {
+      wait(1m)
+      member.send(telling(id, []))
+    }
+
+    tab = ann.open_tab("/meteors/{id}?tab=accounts")
+    expect tab.texts(css(".account :is(h3, .badge)")) == ["bo", "cy", "ann", "You"]
   })
 }

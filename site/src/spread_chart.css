@@ -13,6 +13,9 @@ figcaption { display: flex; flex-wrap: wrap; gap: .25rem 1.25rem; margin: 0 0 .7
 
 .marks { position: absolute; inset: 0 0 0 var(--names); border-bottom: 1px solid var(--border) }
 .mark { position: absolute; inset-block: 0; border-left: 1px dotted var(--foreground) }
+
+/* The earliest mentions matter most, and a line for every one would hide the bars. */
+.mark:nth-child(n + 6) { border-color: transparent }
 .mark::before { content: ""; position: absolute; left: -5px; width: 9px; height: 9px; border-radius: 50%; background: var(--foreground) }
 
 .axis { display: flex; justify-content: space-between; gap: 1rem; padding-inline-start: var(--names); font-size: .8rem; color: var(--muted-foreground) }

@@ -52,6 +52,24 @@ test "a member removes only their own post, and a coordinator anyone's" with sce
   })
 }
 
+test "a post can still be removed once its thread is closed" with scenarios, test_tabs {
+  play(() => {
+    admin = signed_in("admin")
+    id = open_thread(admin)
+    (ann, bo) = (witness("ann", id, []), onlooker("bo", id))
+    for text in ["One", "Two", "Three"] { ann.send(Server.discussion.post(id, text)) }
+    admin.send(seeing_nothing(id))
+    admin.send(Server.threads.set_closed(id, true))
+
+    tab = ann.open_tab("/meteors/{id}?tab=discussion")
+    tab.click("Remove post 1")
+    tab.click("Remove")
+    expect bo.send(Server.discussion.remove(id, 1)) fails e and e.message.starts_with("Only its")
+    admin.send(Server.discussion.remove(id, 2))
+    expect room_of(bo, id).posts.map(it => it.text else "removed") == ["removed", "Two", "removed"]
+  })
+}
+
 test "nobody posts before answering, or from a screen that missed the closing"
     with scenarios, test_tabs {
   play(() => {

@@ -1,10 +1,14 @@
-import test_tabs { open_tab }
+import test_tabs { css, open_tab }
 import server/scenarios { TestClient, anonymous, checkpoint }
 import ./account { mailed_code, signed_in }
+import ./answers { adding, telling, witness }
+import ./discussion
 import ./main { play }
 import ./people
 import ./reset
 import ./roles { Role }
+import ./room { room_of }
+import ./threads { open_thread }
 
 // Returns someone whom the admin has invited, and their account's id.
 pub fn invited(name: Str, role: Role = :member) -> (TestClient, Text) {
@@ -36,6 +40,30 @@ test "an admin invites someone as a coordinator, demotes them, and disables them
     expect ann.send(Server.people.list()) fails e and e.kind is :forbidden
     office.click("Disable ann@example.com")
     expect ann.send(Server.people.list()) fails e and e.kind is :signed_out
+  })
+}
+
+test "a disabled member's account, later details and posts stay, and still count"
+    with scenarios, test_tabs {
+  play(() => {
+    (admin, (ann, ann_id)) = (signed_in("admin"), invited("ann"))
+    id = open_thread(admin)
+    ann.send(telling(id, [:green]))
+    ann.send(adding(id, :boom, "Like a car door."))
+    ann.send(Server.discussion.post(id, "Did anyone else hear it?"))
+    bo = witness("bo", id, [:green])
+    (room, sheet) = (room_of(bo, id), bo.get("/downloads/{id}").body)
+
+    admin.send(Server.people.set_disabled(ann_id, true))
+    expect ann.send(Server.room.contents(id)) fails e and e.kind is :signed_out
+    expect room_of(bo, id) == room and bo.get("/downloads/{id}").body == sheet
+    expect bo.open_tab("/").texts(css(".standing")) == ["2 witnesses · 1 post You gave an account"]
+    expect bo.open_tab("/meteors/{id}").texts(css("[data-verdict] li"))
+      == ["Green 2 of 2 before reading", "A boom 0 of 2 before reading 1 added later"]
+
+    // Coming back doesn't give her a second first account.
+    admin.send(Server.people.set_disabled(ann_id, false))
+    expect signed_in("ann").send(telling(id, [:boom])) fails e and e.message.contains("already")
   })
 }
 

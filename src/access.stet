@@ -49,13 +49,17 @@ pub fn pass_to_write(db: State, user: User, thread_id: Str) -> Pass {
   given
 }
 
-pub fn check_may_moderate(db: State, user: User, thread_id: Str) {
+pub fn pass_to_moderate(db: State, user: User, thread_id: Str) -> Pass {
   roles.check_at_least(user.role, :coordinator)
-  _ = required_pass(db, user, thread_id)
+  required_pass(db, user, thread_id)
 }
 
 pub fn Pass.own_answer(self, db: State) -> Answer {
   @open(db.answers.get((@thread_id, @user_id)) else panic("a pass is only for those who answered"))
+}
+
+pub fn Pass.has_witness(self, db: State, id: Str) -> Bool {
+  db.answers.get((@thread_id, id)) is some(row) and @open(row).account is not none
 }
 
 // Everyone's answer, with their id.

@@ -91,6 +91,24 @@ test "a member can't tell what a hidden account says" with scenarios {
   })
 }
 
+test "a coordinator who is inside can't tell which member saw nothing" with scenarios {
+  set_time_limit(5m)
+  two_worlds.run(play, worlds => {
+    (admin, (ann, ann_id), bo) = (signed_in("admin"), invited("ann"), joined("bo"))
+    id = open_thread(admin)
+    admin.send(seeing_nothing(id))
+    _ = worlds.secretly_either(
+      owner: ann,
+      outsiders: [admin],
+      () => ann.post_call(seeing_nothing(id)),
+      () => bo.post_call(seeing_nothing(id)),
+    )
+
+    _ = admin.post_call(Server.moderation.set_hidden(id, ann_id, true))
+    correct(admin, open_thread(admin))
+  })
+}
+
 fn hidden_account(coordinator: TestClient, author: TestClient, id: Str, words: Str) -> Reply {
   author.send(telling(id, [:green], words))
   author.send(adding(id, :boom, words))

@@ -14,7 +14,9 @@ export mutation set_hidden(
   is_hidden: Bool,
 ) {
   // This comes first, or a coordinator outside the thread could find out who has answered.
-  access.check_may_moderate(db, user, id)
-  if not db.answers.has((id, witness_id)) { fail calls.not_found() }
+  pass = access.pass_to_moderate(db, user, id)
+
+  // Those who saw nothing aren't listed, so they get the same refusal as those who never came.
+  if not pass.has_witness(db, witness_id) { fail calls.not_found() }
   if is_hidden { db.hidden.put((id, witness_id), now) } else { db.hidden.remove((id, witness_id)) }
 }

@@ -39,13 +39,16 @@ test "only staff can tell what a member's email address is" with scenarios {
       () => admin.post_call(Server.people.invite("Ann", "ann@example.com", :member)),
       () => admin.post_call(Server.people.invite("Ann", "amy@example.com", :member)),
     )
+
+    bo.send(seeing_nothing(open_thread(admin)))
+    correct(admin, open_thread(admin))
   })
 }
 
 test "an outsider can't tell whether anyone has answered a thread" with scenarios {
   set_time_limit(5m)
   two_worlds.run(play, worlds => {
-    (admin, ann, bo) = (signed_in("admin"), joined("ann"), joined("bo"))
+    (admin, ann, (bo, _)) = (signed_in("admin"), joined("ann"), invited("bo"))
     (id, other_id) = (open_thread(admin), open_thread(admin))
     _ = worlds.secretly(owner: ann, outsiders: [bo, admin, anonymous()], () => {
       ann.post_call(telling(id, [:green]))
@@ -59,7 +62,7 @@ test "an outsider can't tell whether anyone has answered a thread" with scenario
 test "an outsider can't tell what's been said or remembered in a thread" with scenarios {
   set_time_limit(5m)
   two_worlds.run(play, worlds => {
-    (admin, bo) = (signed_in("admin"), joined("bo"))
+    (admin, (bo, _)) = (signed_in("admin"), invited("bo"))
     (id, other_id) = (open_thread(admin), open_thread(admin))
     ann = witness("ann", id, [:green])
     _ = worlds.secretly(owner: ann, outsiders: [bo, admin, anonymous()], () => {
@@ -73,10 +76,46 @@ test "an outsider can't tell what's been said or remembered in a thread" with sc
   }, except: ways_in)
 }
 
+type Deed = seeing_nothing | hiding | showing_again | removing
+
+test "an outsider can't tell of a hiding, a removal or someone who saw nothing" with scenarios {
+  set_time_limit(5m)
+  deed = each(Deed.seeing_nothing, :hiding, :showing_again, :removing)
+  two_worlds.run(play, worlds => {
+    (admin, (ann, ann_id), (clerk, _)) =
+      (signed_in("admin"), invited("ann"), invited("clerk", :coordinator))
+    (id, other_id) = (open_thread(admin), open_thread(admin))
+    ann.send(telling(id, [:green]))
+    ann.send(Server.discussion.post(id, "Was there a bang?"))
+    if deed is not :seeing_nothing { clerk.send(seeing_nothing(id)) }
+    if deed is :showing_again { clerk.send(Server.moderation.set_hidden(id, ann_id, true)) }
+
+    // The outsiders are inside the other thread, and so is Ann.
+    bo = witness("bo", other_id, [])
+    admin.send(seeing_nothing(other_id))
+    ann.send(telling(other_id, [:green]))
+    ann.send(Server.discussion.post(other_id, "Another one!"))
+
+    _ = worlds.secretly(owner: clerk, outsiders: [bo, admin, anonymous()], () => match deed {
+      :seeing_nothing => clerk.post_call(seeing_nothing(id))
+      :hiding => clerk.post_call(Server.moderation.set_hidden(id, ann_id, true))
+      :showing_again => clerk.post_call(Server.moderation.set_hidden(id, ann_id, false))
+      :removing => clerk.post_call(Server.discussion.remove(id, 0))
+    })
+
+    for outsider in [copy bo, copy admin] {
+      _ = outsider.post_call(Server.discussion.remove(id, 0))
+      _ = outsider.post_call(Server.moderation.set_hidden(id, ann_id, true))
+    }
+
+    correct(admin, open_thread(admin))
+  }, except: ways_in)
+}
+
 test "a member can't tell what a hidden account says" with scenarios {
   set_time_limit(5m)
   two_worlds.run(play, worlds => {
-    (admin, ann) = (signed_in("admin"), joined("ann"))
+    (admin, (ann, _)) = (signed_in("admin"), invited("ann"))
     id = open_thread(admin)
     admin.send(seeing_nothing(id))
     bo = onlooker("bo", id)

@@ -1,14 +1,10 @@
-// Who may see and do what. Queries and mutations get their rows from these functions, and don't
-// test the user themselves.
-import calls
-import server/backend { User }
-import server/private_rows { Reader }
-import ./roles { Role }
-import ./state { Addition, Answer, Post, State, Thread }
+// Who may see and do what. Only this module can reach a thread's tables, so queries and mutations
+// get their rows from these functions, and don't test the user themselves.
+part of state
 
 // Every member may know of every thread.
-pub fn thread(db: State, id: Str) -> Thread {
-  db.threads.get(id) else fail calls.not_found("There's no thread at this address.")
+pub fn State.thread(self, id: Str) -> Thread {
+  @threads.get(id) else fail calls.not_found("There's no thread at this address.")
 }
 
 // The right to read one thread. Only `pass` makes one, and it can't be saved.
@@ -20,11 +16,11 @@ pub check Pass {
 }
 
 // Returns none unless the user has answered the thread. No role gets round that.
-pub fn pass(db: State, user: User, thread_id: Str) -> Pass? {
-  claim (result is not none) == db.answers.has((thread_id, user.id))
+pub fn State.pass(self, user: User, thread_id: Str) -> Pass? {
+  claim (result is not none) == @has_answered(thread_id, user.id)
   claim if result is some(given) { given.reader.owner == thread_id and given.user_id == user.id }
 
-  if not db.answers.has((thread_id, user.id)) { return none }
+  if not @answers.has((thread_id, user.id)) { return none }
   Pass {
     reader: private_rows.read_as(thread_id),
     thread_id,
@@ -33,25 +29,25 @@ pub fn pass(db: State, user: User, thread_id: Str) -> Pass? {
   }
 }
 
-pub fn required_pass(db: State, user: User, thread_id: Str) -> Pass {
-  _ = thread(db, thread_id)
-  pass(db, user, thread_id)
+pub fn State.required_pass(self, user: User, thread_id: Str) -> Pass {
+  _ = @thread(thread_id)
+  @pass(user, thread_id)
     else fail calls.forbidden("First send your own account, or say that you saw nothing.")
 }
 
 // A pass for someone who wants to add to the thread.
-pub fn pass_to_write(db: State, user: User, thread_id: Str) -> Pass {
-  given = required_pass(db, user, thread_id)
-  if thread(db, thread_id).is_closed {
+pub fn State.pass_to_write(self, user: User, thread_id: Str) -> Pass {
+  given = @required_pass(user, thread_id)
+  if @thread(thread_id).is_closed {
     fail calls.forbidden("A coordinator has closed this discussion.")
   }
 
   given
 }
 
-pub fn pass_to_moderate(db: State, user: User, thread_id: Str) -> Pass {
+pub fn State.pass_to_moderate(self, user: User, thread_id: Str) -> Pass {
   roles.check_at_least(user.role, :coordinator)
-  required_pass(db, user, thread_id)
+  @required_pass(user, thread_id)
 }
 
 pub fn Pass.own_answer(self, db: State) -> Answer {
@@ -86,16 +82,6 @@ pub fn Pass.may_read_words_of(self, db: State, witness_id: Str) -> Bool {
 
 pub fn Pass.may_remove(self, post: Post) -> Bool { @is_coordinator or post.author_id == @user_id }
 
-pub fn post_to_remove(db: State, user: User, thread_id: Str, position: Int) -> Post {
-  given = required_pass(db, user, thread_id)
-  post = given.open(db.posts.get((thread_id, position)) else fail calls.not_found())
-  if not given.may_remove(post) {
-    fail calls.forbidden("Only its author or a coordinator can remove a post.")
-  }
-
-  post
-}
-
-fn Pass.open<T: Copy + Owned>(self, row: private_rows.Private<T>) -> T {
+fn Pass.open<T: Copy + Owned>(self, row: Private<T>) -> T {
   row.read(@reader) else panic("a row belongs to the thread that it's filed under")
 }

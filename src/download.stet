@@ -8,14 +8,13 @@ import server/sheets
 import server/verbs { Verbs }
 import ../share/details { Detail }
 import ../share/testimony { Timing, Witness }
-import ./access
 import ./room
 import ./state { database }
 
 pub fn add_routes(edit router: backend.Router) {
   router.read("GET /downloads/:id", (user: User, request: Request, id: Str) => {
     database.read(request, db => {
-      pass = access.pass(db, user, id) else fail error.not_found()
+      pass = db.pass(user, id) else fail error.not_found()
       sheets.download("meteor-{id}.csv", sheet_of(room.room_for(db, pass).witnesses))
     })
   })

@@ -12,13 +12,12 @@ import server/earlier_pages
 import server/http
 import server/private_rows
 import server/saved_state
-import ./access
 import ./people
 import ./routes
 import ./state { database }
 
 // Looking inside a thread's rows takes a Pass, which only someone who has answered it can get.
-claim never uses private_rows.read_as except [access.pass, state.State.rules]
+claim never uses private_rows.read_as except [state.State.pass, state.State.rules]
 
 fn main() {
   system.private_file_modes()  // so that this machine's other users can't read what it saves

@@ -2,7 +2,6 @@
 // coordinator hides its words.
 import calls
 import server/backend { Now, User }
-import ./access
 import ./state { State }
 
 export mutation set_hidden(
@@ -14,9 +13,9 @@ export mutation set_hidden(
   is_hidden: Bool,
 ) {
   // This comes first, or a coordinator outside the thread could find out who has answered.
-  pass = access.pass_to_moderate(db, user, id)
+  pass = db.pass_to_moderate(user, id)
 
   // Those who saw nothing aren't listed, so they get the same refusal as those who never came.
   if not pass.has_witness(db, witness_id) { fail calls.not_found() }
-  if is_hidden { db.hidden.put((id, witness_id), now) } else { db.hidden.remove((id, witness_id)) }
+  if is_hidden { pass.hide(edit db, witness_id, now) } else { pass.show(edit db, witness_id) }
 }

@@ -1,9 +1,8 @@
 // The inside of a thread, which is only for those who have answered it.
 import server/backend { User }
 import ../share/testimony { FirstAccount, LaterDetail, Witness }
-import ./access { Pass }
 import ./account
-import ./state { Answer, State }
+import ./state { Answer, Pass, State }
 
 // `text` is none if the post has been removed.
 pub data Post {
@@ -26,9 +25,9 @@ pub data Room {
 
 // Returns none if the user hasn't answered the thread.
 export query contents(user: User, db: State, id: Text) -> Room? {
-  claim if succeeds { (result is not none) == db.answers.has((id, user.id)) }
+  claim if succeeds { (result is not none) == db.has_answered(id, user.id) }
 
-  room_for(db, try access.pass(db, user, id))
+  room_for(db, try db.pass(user, id))
 }
 
 pub fn room_for(db: State, pass: Pass) -> Room {

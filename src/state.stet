@@ -1,9 +1,14 @@
 // What the server saves, and the rules that it follows. Rows are held in memory, and each change is
 // synced to a log on disk before the reply is sent.
+part access
+part changes
 part rules
+part specs
 
+import calls
+import server/backend { User }
 import server/members
-import server/private_rows { Private }
+import server/private_rows { Private, Reader }
 import server/saved_state
 import server/store
 import ../share/details { Detail }
@@ -29,19 +34,20 @@ pub type PostText = Text
 // `text` is none once the post has been removed.
 pub data Post { author_id: Text, is_by_coordinator: Bool, text: PostText?, at: Moment }
 
-// A private row's owner is its thread, and only access.stet can look inside one.
+// Even the keys of the last four tables are secret, so no other module can reach them. A private
+// row's owner is its thread, and it takes a Pass to look inside one.
 pub type State {
   // By user id. Show these to others, and not email addresses.
   pub names: store.Table<Text, UserName> = store.Table(),
-  pub threads: store.Table<Text, Thread> = store.Table(),                   // by id
-  pub answers: store.Table<(Text, Text), Private<Answer>> = store.Table(),  // by thread and user
+  pub threads: store.Table<Text, Thread> = store.Table(),               // by id
+  answers: store.Table<(Text, Text), Private<Answer>> = store.Table(),  // by thread and user
 
   // By thread, witness, and position among that witness's additions.
-  pub additions: store.Table<(Text, Text, Int), Private<Addition>> = store.Table(),
-  pub posts: store.Table<(Text, Int), Private<Post>> = store.Table(),  // by thread and position
+  additions: store.Table<(Text, Text, Int), Private<Addition>> = store.Table(),
+  posts: store.Table<(Text, Int), Private<Post>> = store.Table(),  // by thread and position
 
   // When a coordinator hid an account's words, by thread and witness.
-  pub hidden: store.Table<(Text, Text), Moment> = store.Table(),
+  hidden: store.Table<(Text, Text), Moment> = store.Table(),
 }
 
 pub State is store.Tables

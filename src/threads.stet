@@ -2,9 +2,8 @@
 import calls { Edit }
 import server/backend { Now, Staff, User }
 import ../share/sighting { Sighting }
-import ./access { Pass }
 import ./local_time
-import ./state { State, Thread }
+import ./state { Pass, State, Thread }
 
 // What any member may know of a thread.
 pub data Heading { key id: Text, sighting: Sighting, seen_at: Moment, is_closed: Bool }
@@ -22,14 +21,14 @@ pub data Listed { heading: Heading, summary: Summary? }
 export query list(user: User, db: State) -> List<Listed> {
   claim if succeeds {
     every listed in result {
-      (listed.summary is not none) == db.answers.has((listed.heading.id, user.id))
+      (listed.summary is not none) == db.has_answered(listed.heading.id, user.id)
     }
   }
 
   headings = db.threads.all().map(row => Heading(row.key(), row.value()))
   headings.sorted_by(heading => heading.seen_at).reversed().map(heading => Listed {
     heading,
-    summary: access.pass(db, user, heading.id).map(pass => summary(db, pass)),
+    summary: db.pass(user, heading.id).map(pass => summary(db, pass)),
   })
 }
 
@@ -41,7 +40,7 @@ fn summary(db: State, pass: Pass) -> Summary {
   }
 }
 
-export query one(_: User, db: State, id: Text) -> Heading { Heading(id, access.thread(db, id)) }
+export query one(_: User, db: State, id: Text) -> Heading { Heading(id, db.thread(id)) }
 
 // Returns the new thread's id. Threads are numbered in turn, because an id from `tx.new_id` has a
 // counter in it, which could tell an outsider how much else had been saved.
@@ -58,12 +57,12 @@ export mutation correct(
   id: Text,
   change: Edit<Sighting>,
 ) -> Sighting {
-  saved = access.thread(db, id)
+  saved = db.thread(id)
   sighting = change.over(saved.sighting)
   db.threads.put(id, Thread { ..saved, sighting, seen_at: local_time.moment_of(sighting, now) })
   sighting
 }
 
 export mutation set_closed(_: Staff, edit db: State, id: Text, is_closed: Bool) {
-  db.threads.put(id, Thread { ..access.thread(db, id), is_closed })
+  db.threads.put(id, Thread { ..db.thread(id), is_closed })
 }

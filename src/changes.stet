@@ -1,0 +1,42 @@
+// The only ways to write to a thread's tables. All but the first take a Pass.
+part of state
+
+// `account` is none for someone who saw nothing.
+pub fn State.save_answer(edit self, tx: saved_state.Tx, id: Str, account: FirstAccount?) {
+  // The rules would all hold if every answer were refused, so this says when one is taken.
+  claim succeeds == (@threads.has(id) and not (old self).has_answered(id, tx.user_id))
+  claim if succeeds { @has_answered(id, tx.user_id) }
+
+  _ = @thread(id)
+  if @answers.has((id, tx.user_id)) {
+    fail calls.invalid("You've already answered this thread, and that can't be changed.")
+  }
+
+  @answers.insert((id, tx.user_id), Private(id, Answer { account, at: tx.now }))
+}
+
+pub fn Pass.save_addition(self, edit db: State, addition: Addition) {
+  position = db.additions.count_under((@thread_id, @user_id))
+  db.additions.insert((@thread_id, @user_id, position), Private(@thread_id, addition))
+}
+
+pub fn Pass.save_post(self, edit db: State, post: Post) {
+  db.posts.insert((@thread_id, db.posts.count_under(@thread_id)), Private(@thread_id, post))
+}
+
+pub fn Pass.remove_post(self, edit db: State, position: Int) {
+  post = @open(db.posts.get((@thread_id, position)) else fail calls.not_found())
+  if not @may_remove(post) {
+    fail calls.forbidden("Only its author or a coordinator can remove a post.")
+  }
+
+  db.posts.put((@thread_id, position), Private(@thread_id, Post { ..post, text: none }))
+}
+
+pub fn Pass.hide(self, edit db: State, witness_id: Str, now: Moment) {
+  db.hidden.put((@thread_id, witness_id), now)
+}
+
+pub fn Pass.show(self, edit db: State, witness_id: Str) {
+  db.hidden.remove((@thread_id, witness_id))
+}

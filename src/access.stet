@@ -18,7 +18,15 @@ pub check Pass {
 // Returns none unless the user has answered the thread. No role gets round that.
 pub fn State.pass(self, user: User, thread_id: Str) -> Pass? {
   claim (result is not none) == @has_answered(thread_id, user.id)
-  claim if result is some(given) { given.reader.owner == thread_id and given.user_id == user.id }
+  claim if result is some(given) {
+    given.reader.owner == thread_id
+      and given.thread_id == thread_id
+      and given.user_id == user.id
+      and given.is_coordinator == coordinates(user)
+  }
+
+  // An ordinary member never gets a coordinator's powers.
+  claim if user.role == Role.member.rank() { result?.is_coordinator != true }
 
   if not @answers.has((thread_id, user.id)) { return none }
   Pass {
@@ -60,16 +68,32 @@ pub fn Pass.has_witness(self, db: State, id: Str) -> Bool {
 
 // Everyone's answer, with their id.
 pub fn Pass.answers(self, db: State) -> List<(Text, Answer)> {
-  db.answers.all().under(@thread_id).map(row => (row.key().1, @open(row.value())))
+  claim result == db.saved_answers(@thread_id)
+
+  rows = db.answers.all().under(@thread_id).to_list()
+  proof is_filtered(rows, db.answers.entries(), key => key.0 == @thread_id)
+  rows.map(((key, row)) => (key.1, @open(row)))
 }
 
 pub fn Pass.additions_of(self, db: State, witness_id: Str) -> List<Addition> {
-  db.additions.all().under((@thread_id, witness_id)).map(row => @open(row.value()))
+  claim result == db.saved_additions(@thread_id, witness_id)
+
+  rows = db.additions.all().under((@thread_id, witness_id)).to_list()
+  proof is_filtered(
+    rows,
+    db.additions.entries(),
+    key => key.0 == @thread_id and key.1 == witness_id,
+  )
+  rows.map(((_, row)) => @open(row))
 }
 
 // The thread's posts in order, each with its position.
 pub fn Pass.posts(self, db: State) -> List<(Int, Post)> {
-  db.posts.all().under(@thread_id).map(row => (row.key().1, @open(row.value())))
+  claim result == db.saved_posts(@thread_id)
+
+  rows = db.posts.all().under(@thread_id).to_list()
+  proof is_filtered(rows, db.posts.entries(), key => key.0 == @thread_id)
+  rows.map(((key, row)) => (key.1, @open(row)))
 }
 
 pub fn Pass.is_hidden(self, db: State, witness_id: Str) -> Bool {

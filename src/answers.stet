@@ -4,16 +4,38 @@ import server/backend { Tx, User }
 import ../share/details { Detail }
 import ../share/sighting { Sighting }
 import ../share/testimony { FirstAccount, Note }
-import ./state { Addition, State }
+import ./state { Addition, Answer, State }
 
 export mutation send_account(edit db: State, edit tx: Tx, id: Text, account: FirstAccount) {
+  claim succeeds == (db.threads.has(id) and not (old db).has_answered(id, tx.user_id))
+  claim if succeeds {
+    db.saved_answer(id, tx.user_id) is some(answer)
+      and answer.at == tx.now
+      and answer.account is some(saved)
+      and is_as_sent(saved, account)
+  }
+
   // A caller may list a detail many times, or out of order.
   details = Detail.all.filter(detail => account.details.has(detail))
   db.save_answer(tx, id, FirstAccount { ..account, details })
 }
 
+// The same words and the same ticks, with no tick twice.
+spec fn is_as_sent(saved: FirstAccount, sent: FirstAccount) -> Bool {
+  saved.place == sent.place
+    and saved.story == sent.story
+    and saved.details.all_distinct(detail => detail)
+    and every detail: Detail { saved.details.has(detail) == sent.details.has(detail) }
+}
+
 // Someone who missed the meteor as it was first described may have seen it as it's been corrected.
 export mutation saw_nothing(edit db: State, edit tx: Tx, id: Text, shown: Seen<Sighting>) {
+  claim succeeds
+    == (db.threads.row(id)?.sighting == shown.value and not (old db).has_answered(id, tx.user_id))
+  claim if succeeds {
+    db.saved_answer(id, tx.user_id) == Answer { account: none, at: tx.now }
+  }
+
   shown.check_unchanged(db.thread(id).sighting)
   db.save_answer(tx, id, none)
 }
@@ -26,6 +48,16 @@ export mutation add_later(
   detail: Detail,
   note: Note,
 ) {
+  spec is_news = (old db).saved_account(id, user.id) is some(account)
+    and not account.details.has(detail)
+    and not (old db).has_added(id, user.id, detail)
+  claim succeeds == (db.is_open(id) and is_news)
+  claim if succeeds {
+    any position: Int {
+      db.saved_addition(id, user.id, position) == Addition { detail, note, at: tx.now }
+    }
+  }
+
   pass = db.pass_to_write(user, id)
   first = pass.own_answer(db).account
     else fail calls.forbidden("You said that you saw nothing, so you can't add details.")

@@ -5,7 +5,12 @@ part of state
 pub fn State.save_answer(edit self, tx: saved_state.Tx, id: Str, account: FirstAccount?) {
   // The rules would all hold if every answer were refused, so this says when one is taken.
   claim succeeds == (@threads.has(id) and not (old self).has_answered(id, tx.user_id))
-  claim if succeeds { @has_answered(id, tx.user_id) }
+  claim if succeeds {
+    @saved_answer(id, tx.user_id) == Answer { account, at: tx.now }
+  }
+
+  // It doesn't use up their answer to any other thread.
+  claim @answers.differs_only_at(old @answers, (id, tx.user_id))
 
   _ = @thread(id)
   if @answers.has((id, tx.user_id)) {

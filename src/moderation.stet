@@ -2,7 +2,7 @@
 // coordinator hides its words.
 import calls
 import server/backend { Now, User }
-import ./state { State }
+import ./state { State, coordinates }
 
 export mutation set_hidden(
   user: User,
@@ -12,6 +12,11 @@ export mutation set_hidden(
   witness_id: Text,
   is_hidden: Bool,
 ) {
+  spec may_moderate =
+    coordinates(user) and (old db).threads.has(id) and (old db).has_answered(id, user.id)
+  claim succeeds == (may_moderate and db.saved_account(id, witness_id) is not none)
+  claim if succeeds { db.has_hidden(id, witness_id) == is_hidden }
+
   // This comes first, or a coordinator outside the thread could find out who has answered.
   pass = db.pass_to_moderate(user, id)
 

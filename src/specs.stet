@@ -5,3 +5,82 @@ part of state
 pub spec fn State.has_answered(self, thread_id: Str, user_id: Str) -> Bool {
   @answers.row((thread_id, user_id)) is not none
 }
+
+pub spec fn State.saved_answer(self, thread_id: Str, user_id: Str) -> Answer? {
+  @answers.row((thread_id, user_id)).map(row => unwrapped(row))
+}
+
+// Returns none if they saw nothing, or haven't answered.
+pub spec fn State.saved_account(self, thread_id: Str, user_id: Str) -> FirstAccount? {
+  @saved_answer(thread_id, user_id)?.account
+}
+
+pub spec fn State.saved_addition(self, thread_id: Str, user_id: Str, position: Int) -> Addition? {
+  @additions.row((thread_id, user_id, position)).map(row => unwrapped(row))
+}
+
+pub spec fn State.has_added(self, thread_id: Str, user_id: Str, detail: Detail) -> Bool {
+  any position: Int {
+    @saved_addition(thread_id, user_id, position)?.detail == detail
+  }
+}
+
+pub spec fn State.saved_post(self, thread_id: Str, position: Int) -> Post? {
+  @posts.row((thread_id, position)).map(row => unwrapped(row))
+}
+
+pub spec fn State.has_hidden(self, thread_id: Str, witness_id: Str) -> Bool {
+  @hidden.row((thread_id, witness_id)) is not none
+}
+
+pub spec fn State.is_open(self, thread_id: Str) -> Bool {
+  @threads.row(thread_id)?.is_closed == false
+}
+
+// An admin is a coordinator too.
+pub spec fn coordinates(user: User) -> Bool { user.role >= Role.coordinator.rank() }
+
+spec fn unwrapped<T: Copy + Owned>(row: Private<T>) -> T {
+  row.read(private_rows.read_as(row.owner)) else never
+}
+
+// Everyone's answer to a thread, with their id.
+pub spec fn State.saved_answers(self, thread_id: Str) -> [(Text, Answer)] {
+  @answers.entries()
+    .filter(((key, _)) => key.0 == thread_id)
+    .map(((key, row)) => (key.1, unwrapped(row)))
+}
+
+pub spec fn State.saved_additions(self, thread_id: Str, user_id: Str) -> [Addition] {
+  @additions.entries()
+    .filter(((key, _)) => key.0 == thread_id and key.1 == user_id)
+    .map(((_, row)) => unwrapped(row))
+}
+
+pub spec fn State.saved_posts(self, thread_id: Str) -> [(Int, Post)] {
+  @posts.entries()
+    .filter(((key, _)) => key.0 == thread_id)
+    .map(((key, row)) => (key.1, unwrapped(row)))
+}
+
+// A walk that finds just the wanted rows, in order, gives the same list as filtering all the rows.
+proof fn is_filtered<K: Ordered + Exact, V: Exact>(
+  found: [(K, V)],
+  all: [(K, V)],
+  is_wanted: fn(K) -> Bool,
+) {
+  require found.strictly_sorted((a, b) => a.0 < b.0), all.strictly_sorted((a, b) => a.0 < b.0)
+  require every row in found {
+    is_wanted(row.0) and any same in all { identical(same, row) }
+  }
+
+  require every row in all {
+    if is_wanted(row.0) {
+      any same in found { identical(same, row) }
+    }
+  }
+
+  claim identical(found, all.filter(((key, _)) => is_wanted(key)))
+
+  same_members_sorted(found, all.filter(((key, _)) => is_wanted(key)), (a, b) => a.0 < b.0)
+}

@@ -69,6 +69,11 @@ pub fn Pass.has_witness(self, db: State, id: Str) -> Bool {
 // Everyone's answer, with their id.
 pub fn Pass.answers(self, db: State) -> List<(Text, Answer)> {
   claim result == db.saved_answers(@thread_id)
+  claim result.all_distinct(((id, _)) => id)
+  claim every (id, answer) in result { db.saved_answer(@thread_id, id) == answer }
+  claim every id: Text {
+    if db.saved_answer(@thread_id, id) is some(answer) { result.has((id, answer)) }
+  }
 
   rows = db.answers.all().under(@thread_id).to_list()
   proof is_filtered(rows, db.answers.entries(), key => key.0 == @thread_id)

@@ -1,5 +1,9 @@
 // The inside of a thread, which is only for those who have answered it.
+part room_specs
+
 import server/backend { User }
+import ../share/details { Detail }
+import ../share/findings
 import ../share/testimony { FirstAccount, LaterDetail, Witness }
 import ./account
 import ./state { Answer, Pass, State }
@@ -26,13 +30,20 @@ pub data Room {
 // Returns none if the user hasn't answered the thread.
 export query contents(user: User, db: State, id: Text) -> Room? {
   claim if succeeds { (result is not none) == db.has_answered(id, user.id) }
+  claim if succeeds and result is some(room) {
+    db.pass(user, id) is some(pass) and is_room_for(db, pass, room)
+  }
 
   room_for(db, try db.pass(user, id))
 }
 
 pub fn room_for(db: State, pass: Pass) -> Room {
+  claim is_room_for(db, pass, result)
+
   answers = pass.answers(db).sorted_by(((_, answer)) => answer.at)
+  proof permutation_distinct(answers, db.saved_answers(pass.thread_id), ((id, _)) => id)
   witnesses = answers.filter_map(((id, answer)) => as_witness(db, pass, id, answer))
+  prove witnesses.all_distinct(witness => witness.id)
   Room {
     thread_id: pass.thread_id,
     my_id: pass.user_id,
@@ -46,6 +57,10 @@ pub fn room_for(db: State, pass: Pass) -> Room {
 fn as_witness(db: State, pass: Pass, id: Str, answer: Answer) -> Witness? {
   // What's shown as a first account has just the ticks that were saved, even if it's hidden.
   claim result?.first.details == answer.account?.details
+  claim if result is some(witness) { witness.id == id and witness.answered_at == answer.at }
+  claim if db.saved_answer(pass.thread_id, id) == answer and result is some(witness) {
+    has_saved_ticks(db, pass.thread_id, witness) and has_right_words(db, pass, witness)
+  }
 
   whole = Witness {
     id,
@@ -60,11 +75,13 @@ fn as_witness(db: State, pass: Pass, id: Str, answer: Answer) -> Witness? {
   if pass.may_read_words_of(db, id) { whole } else { without_words(whole) }
 }
 
+const hidden_place = "Hidden"
+const hidden_story = "A coordinator has hidden these words."
+
 fn without_words(whole: Witness) -> Witness {
-  story = "A coordinator has hidden these words."
   Witness {
     ..whole,
-    first: FirstAccount { place: "Hidden", story, details: whole.first.details },
+    first: FirstAccount { place: hidden_place, story: hidden_story, details: whole.first.details },
     additions: whole.additions.map(later => LaterDetail { ..later, note: "" }),
   }
 }

@@ -20,9 +20,7 @@ pub spec fn State.saved_addition(self, thread_id: Str, user_id: Str, position: I
 }
 
 pub spec fn State.has_added(self, thread_id: Str, user_id: Str, detail: Detail) -> Bool {
-  any position: Int {
-    @saved_addition(thread_id, user_id, position)?.detail == detail
-  }
+  @saved_additions(thread_id, user_id).any(addition => addition.detail == detail)
 }
 
 pub spec fn State.saved_post(self, thread_id: Str, position: Int) -> Post? {
@@ -46,6 +44,14 @@ spec fn unwrapped<T: Copy + Owned>(row: Private<T>) -> T {
 
 // Everyone's answer to a thread, with their id.
 pub spec fn State.saved_answers(self, thread_id: Str) -> [(Text, Answer)] {
+  claim result.all_distinct(((id, _)) => id)
+  claim every (id, answer) in result { @saved_answer(thread_id, id) == answer }
+  claim every id: Text {
+    if @has_answered(thread_id, id) {
+      any (listed, _) in result { listed == id }
+    }
+  }
+
   @answers.entries()
     .filter(((key, _)) => key.0 == thread_id)
     .map(((key, row)) => (key.1, unwrapped(row)))

@@ -25,11 +25,24 @@ export query list(user: User, db: State) -> List<Listed> {
     }
   }
 
+  claim if succeeds {
+    every listed in result {
+      if listed.summary is some(shown) { is_summary_of(db, listed.heading.id, user.id, shown) }
+    }
+  }
+
   headings = db.threads.all().map(row => Heading(row.key(), row.value()))
   headings.sorted_by(heading => heading.seen_at).reversed().map(heading => Listed {
     heading,
     summary: db.pass(user, heading.id).map(pass => summary(db, pass)),
   })
+}
+
+spec fn is_summary_of(db: State, id: Str, user_id: Str, shown: Summary) -> Bool {
+  shown.is_witness == (db.saved_account(id, user_id) is not none)
+    and shown.witness_count
+      == db.saved_answers(id).count(((_, answer)) => answer.account is not none)
+    and shown.post_count == db.saved_posts(id).count(((_, post)) => post.text is not none)
 }
 
 fn summary(db: State, pass: Pass) -> Summary {

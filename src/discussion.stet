@@ -6,12 +6,12 @@ pub type PostText = state.PostText
 
 export mutation post(user: User, edit db: State, edit tx: Tx, id: Text, text: PostText) {
   claim succeeds == (db.is_open(id) and db.has_answered(id, user.id))
+
+  // Readers see its position, so that mustn't count another thread's posts.
+  spec position = (old db).count_posts(id)
   claim if succeeds {
-    any position: Int {
-      (old db).saved_post(id, position) is none
-        and db.saved_post(id, position)
-          == Post { author_id: user.id, is_by_coordinator: coordinates(user), text, at: tx.now }
-    }
+    db.saved_post(id, position)
+      == Post { author_id: user.id, is_by_coordinator: coordinates(user), text, at: tx.now }
   }
 
   pass = db.pass_to_write(user, id)

@@ -3,21 +3,23 @@ import csv
 import error
 import time
 import server/backend { User }
-import server/http { Request }
+import server/http { Request, Response }
 import server/sheets
 import server/verbs { Verbs }
 import ../share/details { Detail }
 import ../share/testimony { Timing, Witness }
 import ./room
-import ./state { database }
+import ./state { database, State }
 
 pub fn add_routes(edit router: backend.Router) {
   router.read("GET /downloads/:id", (user: User, request: Request, id: Str) => {
-    database.read(request, db => {
-      pass = db.pass(user, id) else fail error.not_found()
-      sheets.download("meteor-{id}.csv", sheet_of(room.room_for(db, pass).witnesses))
-    })
+    database.read(request, db => reply(user, db, id))
   })
+}
+
+pub fn reply(user: User, db: State, id: Str) -> Response {
+  pass = db.pass(user, id) else fail error.not_found()
+  sheets.download("meteor-{id}.csv", sheet_of(room.room_for(db, pass).witnesses))
 }
 
 fn sheet_of(witnesses: [Witness]) -> csv.Writer {

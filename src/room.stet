@@ -1,4 +1,5 @@
 // The inside of a thread, which is only for those who have answered it.
+part room_proofs
 part room_specs
 
 import server/backend { User }
@@ -42,8 +43,11 @@ pub fn room_for(db: State, pass: Pass) -> Room {
 
   answers = pass.answers(db).sorted_by(((_, answer)) => answer.at)
   proof permutation_distinct(answers, db.saved_answers(pass.thread_id), ((id, _)) => id)
-  witnesses = answers.filter_map(((id, answer)) => as_witness(db, pass, id, answer))
+  witnesses = witnesses_among(db, pass, answers)
   prove witnesses.all_distinct(witness => witness.id)
+  prove are_the_witnesses(db, pass.thread_id, witnesses)
+  prove are_oldest_first(witnesses)
+  prove witnesses.size == answers.count(((_, answer)) => answer.account is not none)
   Room {
     thread_id: pass.thread_id,
     my_id: pass.user_id,
@@ -51,6 +55,10 @@ pub fn room_for(db: State, pass: Pass) -> Room {
     witnesses,
     posts: posts(db, pass),
   }
+}
+
+fn witnesses_among(db: State, pass: Pass, answers: [(Text, Answer)]) -> List<Witness> {
+  answers.filter_map(((id, answer)) => as_witness(db, pass, id, answer))
 }
 
 // Returns none for someone who saw nothing.

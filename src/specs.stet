@@ -27,6 +27,8 @@ pub spec fn State.saved_post(self, thread_id: Str, position: Int) -> Post? {
   @posts.row((thread_id, position)).map(row => unwrapped(row))
 }
 
+pub spec fn State.count_posts(self, thread_id: Str) -> Int { @posts.count_in(:under(thread_id)) }
+
 pub spec fn State.has_hidden(self, thread_id: Str, witness_id: Str) -> Bool {
   @hidden.row((thread_id, witness_id)) is not none
 }
@@ -69,24 +71,24 @@ pub spec fn State.saved_posts(self, thread_id: Str) -> [(Int, Post)] {
     .map(((key, row)) => (key.1, unwrapped(row)))
 }
 
-// A walk that finds just the wanted rows, in order, gives the same list as filtering all the rows.
-proof fn is_filtered<K: Ordered + Exact, V: Exact>(
-  found: [(K, V)],
-  all: [(K, V)],
-  is_wanted: fn(K) -> Bool,
-) {
-  require found.strictly_sorted((a, b) => a.0 < b.0), all.strictly_sorted((a, b) => a.0 < b.0)
-  require every row in found {
-    is_wanted(row.0) and any same in all { identical(same, row) }
+// Whether two states differ only inside threads that the user hasn't answered in either.
+pub spec fn State.looks_like(self, other: State, user_id: Str) -> Bool {
+  identical(@names, other.names) and identical(@threads, other.threads) and every id: Text {
+    if @has_answered(id, user_id) or other.has_answered(id, user_id) { @agrees_inside(other, id) }
   }
+}
 
-  require every row in all {
-    if is_wanted(row.0) {
-      any same in found { identical(same, row) }
+pub spec fn State.agrees_inside(self, other: State, id: Str) -> Bool {
+  (every who: Text {
+    identical(@answers.row((id, who)), other.answers.row((id, who)))
+  })
+    and (every who: Text {
+      identical(@hidden.row((id, who)), other.hidden.row((id, who)))
+    })
+    and (every at: Int { identical(@posts.row((id, at)), other.posts.row((id, at))) })
+    and every who: Text {
+      every at: Int {
+        identical(@additions.row((id, who, at)), other.additions.row((id, who, at)))
+      }
     }
-  }
-
-  claim identical(found, all.filter(((key, _)) => is_wanted(key)))
-
-  same_members_sorted(found, all.filter(((key, _)) => is_wanted(key)), (a, b) => a.0 < b.0)
 }

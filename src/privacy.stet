@@ -1,0 +1,158 @@
+// Proves that no reply depends on what's inside a thread that its caller hasn't answered. Each
+// function makes the same call on two states that differ only in such threads, in any way at all,
+// and compares the replies or refusals. Nothing calls them. Add one for each new export that takes
+// a pass.
+import calls { Seen }
+import server/backend { Now, Tx, User }
+import ../share/details { Detail }
+import ../share/sighting { Sighting }
+import ../share/testimony { FirstAccount, Note }
+import ./answers
+import ./discussion
+import ./download
+import ./moderation
+import ./room
+import ./state { PostText, State }
+import ./threads
+
+type Outcome<T, E> = replied(T) | refused(E)
+
+fn outcome<T, E>(call: fn() -> T fails E) -> Outcome<T, E> {
+  :replied(call() catch refusal { return :refused(refusal) })
+}
+
+pub fn list_tells_nothing(one: State, other: State, user: User) -> ProofOnly<Bool> fails nothing {
+  proved require one.looks_like(other, user.id)
+  claim result
+
+  prove every id: Text {
+    if one.has_answered(id, user.id) {
+      one.saved_answers(id) == other.saved_answers(id)
+        and one.saved_posts(id) == other.saved_posts(id)
+    }
+  } by {
+    state.lists_agree(one, other, id)
+  }
+
+  first = outcome(() => threads.list(user, one))
+  second = outcome(() => threads.list(user, other))
+  proof_only(identical(first, second))
+}
+
+pub fn room_tells_nothing(one: State, other: State, user: User, id: Text) -> ProofOnly<Bool>
+    fails nothing {
+  proved require one.looks_like(other, user.id)
+  claim result
+
+  proof if one.pass(user, id) is some(pass) { room.rooms_agree(one, other, pass) }
+  first = outcome(() => room.contents(user, one, id))
+  second = outcome(() => room.contents(user, other, id))
+  proof_only(identical(first, second))
+}
+
+pub fn download_tells_nothing(one: State, other: State, user: User, id: Text) -> ProofOnly<Bool>
+    fails nothing {
+  proved require one.looks_like(other, user.id)
+  claim result
+
+  proof if one.pass(user, id) is some(pass) { room.rooms_agree(one, other, pass) }
+  first = outcome(() => download.reply(user, one, id))
+  second = outcome(() => download.reply(user, other, id))
+  proof_only(identical(first, second))
+}
+
+pub fn sending_tells_nothing(
+  edit one: State,
+  edit other: State,
+  edit tx: Tx,
+  id: Text,
+  account: FirstAccount,
+) -> ProofOnly<Bool> fails nothing {
+  proved require one.looks_like(other, tx.user_id)
+  claim result
+
+  first = outcome(() => answers.send_account(edit one, edit tx, id, account))
+  second = outcome(() => answers.send_account(edit other, edit tx, id, account))
+  proof_only(identical(first, second))
+}
+
+pub fn seeing_nothing_tells_nothing(
+  edit one: State,
+  edit other: State,
+  edit tx: Tx,
+  id: Text,
+  shown: Seen<Sighting>,
+) -> ProofOnly<Bool> fails nothing {
+  proved require one.looks_like(other, tx.user_id)
+  claim result
+
+  first = outcome(() => answers.saw_nothing(edit one, edit tx, id, shown))
+  second = outcome(() => answers.saw_nothing(edit other, edit tx, id, shown))
+  proof_only(identical(first, second))
+}
+
+pub fn adding_tells_nothing(
+  edit one: State,
+  edit other: State,
+  user: User,
+  edit tx: Tx,
+  id: Text,
+  detail: Detail,
+  note: Note,
+) -> ProofOnly<Bool> fails nothing {
+  proved require one.looks_like(other, user.id)
+  claim result
+
+  proof if one.has_answered(id, user.id) { state.lists_agree(one, other, id) }
+  first = outcome(() => answers.add_later(user, edit one, edit tx, id, detail, note))
+  second = outcome(() => answers.add_later(user, edit other, edit tx, id, detail, note))
+  proof_only(identical(first, second))
+}
+
+pub fn posting_tells_nothing(
+  edit one: State,
+  edit other: State,
+  user: User,
+  edit tx: Tx,
+  id: Text,
+  text: PostText,
+) -> ProofOnly<Bool> fails nothing {
+  proved require one.looks_like(other, user.id)
+  claim result
+
+  first = outcome(() => discussion.post(user, edit one, edit tx, id, text))
+  second = outcome(() => discussion.post(user, edit other, edit tx, id, text))
+  proof_only(identical(first, second))
+}
+
+pub fn removing_tells_nothing(
+  edit one: State,
+  edit other: State,
+  user: User,
+  id: Text,
+  position: Int,
+) -> ProofOnly<Bool> fails nothing {
+  proved require one.looks_like(other, user.id)
+  claim result
+
+  first = outcome(() => discussion.remove(user, edit one, id, position))
+  second = outcome(() => discussion.remove(user, edit other, id, position))
+  proof_only(identical(first, second))
+}
+
+pub fn hiding_tells_nothing(
+  edit one: State,
+  edit other: State,
+  user: User,
+  now: Now,
+  id: Text,
+  witness_id: Text,
+  is_hidden: Bool,
+) -> ProofOnly<Bool> fails nothing {
+  proved require one.looks_like(other, user.id)
+  claim result
+
+  first = outcome(() => moderation.set_hidden(user, edit one, now, id, witness_id, is_hidden))
+  second = outcome(() => moderation.set_hidden(user, edit other, now, id, witness_id, is_hidden))
+  proof_only(identical(first, second))
+}

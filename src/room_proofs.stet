@@ -1,0 +1,103 @@
+// Proofs about what a reader is sent: that its totals are right, and that it depends on no other
+// thread.
+part of room
+
+// The page counts a detail by `findings.tally`. On the witnesses that a reader is sent, its
+// independent count is the number of saved first accounts with that tick, and its later count is
+// the number of other witnesses who have added it.
+pub proof fn totals_are_the_saved_ones(db: State, id: Str, witnesses: [Witness], detail: Detail) {
+  require are_the_witnesses(db, id, witnesses)
+
+  spec finding = findings.tally(witnesses, detail)
+  claim finding.first == count_witnesses(db, id, who => has_ticked(db, id, who, detail))
+  claim finding.later == count_witnesses(db, id, who => has_only_added(db, id, who, detail))
+
+  counts_agree(db, id, witnesses, who => has_ticked(db, id, who, detail))
+  counts_agree(db, id, witnesses, who => has_only_added(db, id, who, detail))
+  prove every witness in witnesses {
+    witness.first.details.has(detail) == has_ticked(db, id, witness.id, detail)
+  }
+
+  prove every witness in witnesses {
+    witness.additions.any(later => later.detail == detail) == db.has_added(id, witness.id, detail)
+  }
+}
+
+spec fn has_ticked(db: State, thread_id: Str, user_id: Str, detail: Detail) -> Bool {
+  db.saved_account(thread_id, user_id) is some(first) and first.details.has(detail)
+}
+
+spec fn has_only_added(db: State, thread_id: Str, user_id: Str, detail: Detail) -> Bool {
+  db.has_added(thread_id, user_id, detail) and not has_ticked(db, thread_id, user_id, detail)
+}
+
+spec fn count_witnesses(db: State, thread_id: Str, is_counted: fn(Text) -> Bool) -> Int {
+  db.saved_answers(thread_id).count(((id, answer)) => answer.account is not none and is_counted(id))
+}
+
+// Neither list has anyone twice, or anyone whom the other lacks, so neither is the longer.
+proof fn counts_agree(
+  db: State,
+  thread_id: Str,
+  witnesses: [Witness],
+  is_counted: fn(Text) -> Bool,
+) {
+  require are_the_witnesses(db, thread_id, witnesses)
+  claim witnesses.count(witness => is_counted(witness.id))
+    == count_witnesses(db, thread_id, is_counted)
+
+  spec shown = witnesses.filter(witness => is_counted(witness.id))
+  spec saved = db.saved_answers(thread_id)
+    .filter(((id, answer)) => answer.account is not none and is_counted(id))
+  prove every witness in shown {
+    any (id, _) in saved { id == witness.id }
+  }
+
+  prove every (id, _) in saved {
+    any witness in shown { id == witness.id }
+  }
+
+  pigeonhole(shown, witness => witness.id, saved.map(((id, _)) => id))
+  pigeonhole(saved, ((id, _)) => id, shown.map(witness => witness.id))
+}
+
+// A room is made from its own thread's rows and people's names, and from nothing else.
+pub proof fn rooms_agree(one: State, other: State, pass: Pass) {
+  require one.agrees_inside(other, pass.thread_id), identical(one.names, other.names)
+  claim if room_for(one, pass) returns a and room_for(other, pass) returns b { identical(a, b) }
+
+  state.lists_agree(one, other, pass.thread_id)
+  prove if posts(one, pass) returns a and posts(other, pass) returns b { identical(a, b) }
+  prove every answers: List<(Text, Answer)> {
+    if witnesses_among(one, pass, answers) returns a
+        and witnesses_among(other, pass, answers) returns b {
+      identical(a, b)
+    }
+  } by {
+    witnesses_agree(one, other, pass, answers)
+  }
+}
+
+proof fn witnesses_agree(one: State, other: State, pass: Pass, answers: [(Text, Answer)]) {
+  require one.agrees_inside(other, pass.thread_id), identical(one.names, other.names)
+  claim if witnesses_among(one, pass, answers) returns a
+      and witnesses_among(other, pass, answers) returns b {
+    identical(a, b)
+  }
+
+  state.lists_agree(one, other, pass.thread_id)
+  if witnesses_among(one, pass, answers) returns a
+      and witnesses_among(other, pass, answers) returns b {
+    prove every (id, answer) in answers {
+      identical(as_witness(one, pass, id, answer), as_witness(other, pass, id, answer))
+    }
+
+    map_same(
+      answers,
+      ((id, answer)) => as_witness(one, pass, id, answer),
+      ((id, answer)) => as_witness(other, pass, id, answer),
+    )
+    prove identical(a, answers.filter_map(((id, answer)) => as_witness(one, pass, id, answer)))
+    prove identical(b, answers.filter_map(((id, answer)) => as_witness(other, pass, id, answer)))
+  }
+}

@@ -7,6 +7,8 @@ import ../share/testimony { FirstAccount, Note }
 import ./state { Addition, Answer, State }
 
 export mutation send_account(edit db: State, edit tx: Tx, id: Text, account: FirstAccount) {
+  claim db.differs_only_inside(old db, id)
+
   claim succeeds == (db.threads.has(id) and not (old db).has_answered(id, tx.user_id))
   claim if succeeds {
     db.saved_answer(id, tx.user_id) is some(answer)
@@ -30,6 +32,8 @@ spec fn is_as_sent(saved: FirstAccount, sent: FirstAccount) -> Bool {
 
 // Someone who missed the meteor as it was first described may have seen it as it's been corrected.
 export mutation saw_nothing(edit db: State, edit tx: Tx, id: Text, shown: Seen<Sighting>) {
+  claim db.differs_only_inside(old db, id)
+
   claim succeeds
     == (db.threads.row(id)?.sighting == shown.value and not (old db).has_answered(id, tx.user_id))
   claim if succeeds {
@@ -48,6 +52,8 @@ export mutation add_later(
   detail: Detail,
   note: Note,
 ) {
+  claim db.differs_only_inside(old db, id)
+
   spec is_news = (old db).saved_account(id, user.id) is some(account)
     and not account.details.has(detail)
     and not (old db).has_added(id, user.id, detail)

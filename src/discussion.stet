@@ -5,6 +5,8 @@ import ./state { Post, State, coordinates }
 pub type PostText = state.PostText
 
 export mutation post(user: User, edit db: State, edit tx: Tx, id: Text, text: PostText) {
+  claim db.differs_only_inside(old db, id)
+
   claim succeeds == (db.is_open(id) and db.has_answered(id, user.id))
 
   // Readers see its position, so that mustn't count another thread's posts.
@@ -21,6 +23,8 @@ export mutation post(user: User, edit db: State, edit tx: Tx, id: Text, text: Po
 
 // A post is never reworded and keeps its position, so this can't remove one that wasn't meant.
 export mutation remove(user: User, edit db: State, id: Text, position: Int) {
+  claim db.differs_only_inside(old db, id)
+
   // It makes no difference whether the thread is closed.
   spec is_theirs_to_remove = (old db).saved_post(id, position) is some(saved)
     and (saved.author_id == user.id or coordinates(user))

@@ -55,3 +55,11 @@ proof fn is_filtered<K: Ordered + Exact, V: Exact>(
 
   same_members_sorted(found, all.filter(((key, _)) => is_wanted(key)), (a, b) => a.0 < b.0)
 }
+
+// Each write to a thread claims `differs_only_inside`. To an outsider, the state then looks as if
+// the write had never been made, so privacy.stet shows that they can't tell.
+pub proof fn outsiders_see_no_change(before: State, after: State, id: Str, user_id: Str) {
+  require after.differs_only_inside(before, id)
+  require not before.has_answered(id, user_id), not after.has_answered(id, user_id)
+  claim after.looks_like(before, user_id)
+}

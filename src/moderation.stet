@@ -12,6 +12,8 @@ export mutation set_hidden(
   witness_id: Text,
   is_hidden: Bool,
 ) {
+  claim db.differs_only_inside(old db, id)
+
   spec may_moderate =
     coordinates(user) and (old db).threads.has(id) and (old db).has_answered(id, user.id)
   claim succeeds == (may_moderate and db.saved_account(id, witness_id) is not none)

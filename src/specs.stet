@@ -78,6 +78,13 @@ pub spec fn State.looks_like(self, other: State, user_id: Str) -> Bool {
   }
 }
 
+// Whether a change left everything outside one thread alone, including that thread's heading.
+pub spec fn State.differs_only_inside(self, was: State, thread_id: Str) -> Bool {
+  identical(@names, was.names)
+    and identical(@threads, was.threads)
+    and every id: Text { id == thread_id or @agrees_inside(was, id) }
+}
+
 pub spec fn State.agrees_inside(self, other: State, id: Str) -> Bool {
   (every who: Text {
     identical(@answers.row((id, who)), other.answers.row((id, who)))

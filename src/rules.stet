@@ -41,12 +41,31 @@ fn additions_are_new(before: State, after: State) -> Bool {
 }
 
 fn additions_are_unique(before: State, after: State) -> Bool {
-  after.additions.all_changes(before.additions, ((thread_id, user_id, _), _, row) => {
-    reader = private_rows.read_as(thread_id)
+  after.additions.all_changes(before.additions, ((thread_id, user_id, position), _, row) => {
     stored = row else return false
-    theirs = after.additions.all().under((thread_id, user_id)).values()
-    theirs.count(other => other.read(reader)?.detail == stored.read(reader)?.detail) == 1
+    detail = stored.read(private_rows.read_as(thread_id))?.detail else return false
+    not after.has_added_elsewhere(thread_id, user_id, position, detail)
   })
+}
+
+// Whether the witness has this detail at any other position.
+fn State.has_added_elsewhere(
+  self,
+  thread_id: Str,
+  user_id: Str,
+  position: Int,
+  detail: Detail,
+) -> Bool {
+  claim if result {
+    any other: Int {
+      other != position and @saved_addition(thread_id, user_id, other)?.detail == detail
+    }
+  }
+
+  reader = private_rows.read_as(thread_id)
+  theirs = @additions.all().under((thread_id, user_id)).to_list()
+  prove every (key, row) in theirs { @saved_addition(thread_id, user_id, key.2) == unwrapped(row) }
+  theirs.any(((key, row)) => key.2 != position and row.read(reader)?.detail == detail)
 }
 
 fn new_posts_are_own(before: State, after: State, tx: saved_state.Tx) -> Bool {

@@ -76,7 +76,9 @@ pub State is saved_state.Stored {
     // A new table won't compile until it's listed here, and so is given a rule.
     State { names: _, threads: _, answers, additions, posts: _, hidden: _ } = after
 
-    tx.guard_rule("only a coordinator sets someone else's name", names_are_own(before, after, tx))
+    kept_names =
+      tx.keeps_rule("only a coordinator sets someone else's name", names_are_own(before, after, tx))
+    proved require kept_names
 
     kept_threads = tx.keeps_rule(
       "only a coordinator opens or changes a thread, and none is deleted",
@@ -114,7 +116,9 @@ pub State is saved_state.Stored {
     )
     proved require kept_new
 
-    tx.guard_rule("a witness adds each detail just once", additions_are_unique(before, after))
+    kept_unique =
+      tx.keeps_rule("a witness adds each detail just once", additions_are_unique(before, after))
+    proved require kept_unique
 
     kept_own_posts = tx.keeps_rule(
       "everyone posts in their own name, after they've answered and while the thread is open",

@@ -101,6 +101,16 @@ test "only a witness adds a detail, and not one that they've reported" {
   expect not is_allowed("ann", db => put_addition(edit db, ("open", "ann", 1), reported))
 }
 
+test "one change may add two details, but not the same one twice" {
+  second = each(Detail.boom, Detail.smell)
+  allowed = is_allowed("ann", db => {
+    put_addition(edit db, ("open", "ann", 1), :boom)
+    put_addition(edit db, ("open", "ann", 2), second)
+  })
+
+  expect allowed == (second is :smell)
+}
+
 test "everyone posts in their own name, after they've answered and while the thread is open" {
   expect is_allowed("bo", db => put_post(edit db, ("open", 1), "bo", "Hello"))
   expect not is_allowed("bo", db => put_post(edit db, ("open", 1), "ann", "Hello"))

@@ -1,0 +1,193 @@
+// Plays generated steps on the real server and on a plain model of the forum, and compares every
+// refusal and all that each person is sent. The model shares no code with the server.
+import server/scenarios { TestClient, kill, start, wait }
+import ../share/details { Detail }
+import ./account { signed_in }
+import ./answers { adding, seeing_nothing, telling }
+import ./discussion
+import ./main { play }
+import ./moderation
+import ./people { invited }
+import ./room { Room }
+import ./threads { open_thread }
+
+// With so few of each, steps often meet. Cy is a coordinator.
+type Who = ann | bo | cy
+type Which = first | second
+type Tick = green | boom | smell
+type Position = Int where 0 <= it <= 2
+
+type Move =
+  | tell(List<Tick>)
+  | see_nothing
+  | add(Tick)
+  | post
+  | remove(Position)
+  | set_hidden(Who, Bool)
+  | set_closed(Bool)
+
+data Step { who: Who, thread: Which, move: Move }
+type Steps = List<Step> where it.size <= 24
+
+data Told {
+  who: Who,
+  words: Text,
+  ticks: List<Tick>,
+  later: List<(Tick, Text)> = [],
+  is_hidden: Bool = false,
+}
+
+data Model {
+  told: List<Told> = [],
+  saw_nothing: List<Who> = [],
+  posts: List<(Who, Text?)> = [],
+  is_closed: Bool = false,
+}
+
+fn Model.has_answered(self, who: Who) -> Bool {
+  @saw_nothing.has(who) or @told.any(told => told.who == who)
+}
+
+// Returns false, and changes nothing, if the move has to be refused.
+fn Model.apply(edit self, who: Who, move: Move, words: Str) -> Bool {
+  is_inside = @has_answered(who)
+  match move {
+    :tell(ticks) if not is_inside => @told.push(Told { who, words, ticks })
+    :see_nothing if not is_inside => @saw_nothing.push(who)
+    :add(tick) if not @is_closed => {
+      at = @told.find_where(told => told.who == who) else return false
+      if @told[at].ticks.has(tick) or @told[at].later.any(it => it.0 == tick) { return false }
+      @told[at].later.push((tick, words))
+    }
+    :post if is_inside and not @is_closed => @posts.push((who, words))
+    :remove(at) if is_inside and at < @posts.size => {
+      if @posts[at].0 != who and who is not :cy { return false }
+      @posts[at].1 = none
+    }
+    :set_hidden(witness, is_hidden) if is_inside and who is :cy => {
+      at = @told.find_where(told => told.who == witness) else return false
+      @told[at].is_hidden = is_hidden
+    }
+    :set_closed(is_closed) if who is :cy => @is_closed = is_closed
+    else => return false
+  }
+
+  true
+}
+
+// A line for each thing that the reader should be sent.
+fn Model.lines(self, reader: Who) -> List<Text> {
+  var lines: List<Text> = ["{@saw_nothing.size} saw nothing"]
+  for told in @told {
+    is_withheld = told.is_hidden and reader != told.who and reader is not :cy
+    words = if is_withheld {
+      "Hidden: A coordinator has hidden these words."
+    } else {
+      "York: {told.words}"
+    }
+
+    lines.push("{told.who.name} at {words}")
+    for tick in Tick.all.filter(it => told.ticks.has(it)) { lines.push("ticked {tick.name}") }
+    for (tick, note) in told.later {
+      lines.push("added {tick.name}: {if is_withheld { "" } else { note }}")
+    }
+  }
+
+  for (author, text) in @posts {
+    may_remove = text is not none and (reader == author or reader is :cy)
+    lines.push("{author.name} posted {text else "nothing"}, removable: {may_remove}")
+  }
+
+  lines
+}
+
+fn lines_of(sent: Room) -> List<Text> {
+  var lines: List<Text> = ["{sent.saw_nothing_count} saw nothing"]
+  for witness in sent.witnesses {
+    lines.push("{witness.name} at {witness.first.place}: {witness.first.story}")
+    for detail in witness.first.details { lines.push("ticked {detail.name}") }
+    for later in witness.additions { lines.push("added {later.detail.name}: {later.note}") }
+  }
+
+  for post in sent.posts {
+    lines.push("{post.author} posted {post.text else "nothing"}, removable: {post.may_remove}")
+  }
+
+  lines
+}
+
+fn detail_for(tick: Tick) -> Detail { Detail.from_name(tick.name) else panic("ticks are details") }
+
+fn compare(reader: Who, client: TestClient, id: Str, model: Model) {
+  sent = client.send(Server.room.contents(id))
+  listed = client.send(Server.threads.list()).filter(it => it.heading.id == id)
+  expect listed.map(it => it.heading.is_closed) == [model.is_closed]
+  if not model.has_answered(reader) {
+    expect sent is none and listed[0].summary is none
+    expect client.get("/downloads/{id}").status() == 404
+    return
+  }
+
+  expect sent.map(room => lines_of(room)) == model.lines(reader)
+  expect listed[0].summary == threads.Summary {
+    is_witness: not model.saw_nothing.has(reader),
+    witness_count: model.told.size,
+    post_count: model.posts.count(((_, text)) => text is not none),
+  }
+}
+
+fn play_steps(steps: [Step]) {
+  play(() => {
+    members = [invited("ann"), invited("bo"), invited("cy", :coordinator)]
+    ids = [open_thread(signed_in("admin")), open_thread(signed_in("admin"))]
+    var models = [Model {}, Model {}]
+    for number, step in steps {
+      (client, id, words) =
+        (members[Int(step.who)].0, ids[Int(step.thread)], Text("words {number}"))
+      wait(1s)
+      reply = client.post_call(match step.move {
+        :tell(ticks) => telling(id, ticks.map(detail_for), words)
+        :see_nothing => seeing_nothing(id)
+        :add(tick) => adding(id, detail_for(tick), words)
+        :post => Server.discussion.post(id, words)
+        :remove(position) => Server.discussion.remove(id, position)
+        :set_hidden(who, is_hidden) =>
+          Server.moderation.set_hidden(id, members[Int(who)].1, is_hidden)
+        :set_closed(is_closed) => Server.threads.set_closed(id, is_closed)
+      })
+
+      is_taken = models[Int(step.thread)].apply(step.who, step.move, words)
+      expect if is_taken { reply.status() == 200 } else { 400 <= reply.status() < 500 }
+      for who in Who.all {
+        compare(who, members[Int(who)].0, id, models[Int(step.thread)])
+      }
+    }
+
+    kill()
+    start([])
+    for who in Who.all {
+      for at, id in ids { compare(who, members[Int(who)].0, id, models[at]) }
+    }
+  })
+}
+
+test "the server agrees with a plain model of the forum" (steps: Steps) with scenarios {
+  set_time_limit(2m)
+  play_steps(steps)
+}
+
+// Generated steps seldom get far into a thread, so these begin with one that's under way.
+test "it also agrees once a thread has accounts, posts and a hiding" (steps: Steps) with scenarios {
+  set_time_limit(2m)
+  opening: List<(Who, Move)> = [
+    (:bo, :tell([:boom, :green])),
+    (:ann, :tell([:green])),
+    (:cy, :see_nothing),
+    (:ann, :add(:smell)),
+    (:ann, :post),
+    (:bo, :post),
+    (:cy, :set_hidden(:ann, true)),
+  ]
+
+  play_steps(opening.map(((who, move)) => Step { who, thread: :first, move }) + steps)
+}

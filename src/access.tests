@@ -186,6 +186,7 @@ fn set_up_users(name: Str) -> Customer {
   user.send(adding(id, :boom, "{name} heard it."))
   admin.send(seeing_nothing(id))
   admin.send(Server.moderation.set_hidden(id, room_of(user, id).my_id, true))
+  leaver.send(telling(id, [], "left-{name} saw it too."))
   Customer {
     people: [user],
     staff: [copy admin, copy clerk],  // They may see every user's data.

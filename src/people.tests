@@ -67,6 +67,19 @@ test "a disabled member's account, later details and posts stay, and still count
   })
 }
 
+test "an invitation can be withdrawn, but not one that a witness has accepted" with scenarios {
+  play(() => {
+    (admin, (ann, ann_id)) = (signed_in("admin"), invited("ann"))
+    id = open_thread(admin)
+    ann.send(telling(id, [:green]))
+    admin.send(Server.people.invite("bo", "bo@example.com", :member))
+    admin.send(Server.people.withdraw(id_of(admin, "bo")))
+    expect admin.post_call(Server.people.withdraw(ann_id)).status() == 409
+    expect admin.send(Server.people.list()).map(it => it.name).sorted() == ["Admin", "ann"]
+    expect room_of(ann, id).witnesses.map(it => it.name) == ["ann"]
+  })
+}
+
 test "staff can't give a role, or change their equals or an admin" with scenarios {
   play(() => {
     ((ann, _), _) = (invited("ann", :coordinator), invited("bo", :coordinator))

@@ -61,6 +61,10 @@ export mutation add_later(
   claim if succeeds {
     any position: Int {
       db.saved_addition(id, user.id, position) == Addition { detail, note, at: tx.now }
+        and every other: Int {
+          other == position
+            or db.saved_addition(id, user.id, other) == (old db).saved_addition(id, user.id, other)
+        }
     }
   }
 

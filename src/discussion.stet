@@ -16,6 +16,10 @@ export mutation post(user: User, edit db: State, edit tx: Tx, id: Text, text: Po
       == Post { author_id: user.id, is_by_coordinator: coordinates(user), text, at: tx.now }
   }
 
+  claim every other: Int {
+    other == position or db.saved_post(id, other) == (old db).saved_post(id, other)
+  }
+
   pass = db.pass_to_write(user, id)
   added = Post { author_id: user.id, is_by_coordinator: pass.is_coordinator, text, at: tx.now }
   pass.save_post(edit db, added)
@@ -31,6 +35,10 @@ export mutation remove(user: User, edit db: State, id: Text, position: Int) {
   claim succeeds == (db.threads.has(id) and db.has_answered(id, user.id) and is_theirs_to_remove)
   claim if succeeds {
     db.saved_post(id, position) is some(left) and left.text is none
+  }
+
+  claim every other: Int {
+    other == position or db.saved_post(id, other) == (old db).saved_post(id, other)
   }
 
   pass = db.required_pass(user, id)

@@ -18,6 +18,9 @@ export mutation set_hidden(
     coordinates(user) and (old db).threads.has(id) and (old db).has_answered(id, user.id)
   claim succeeds == (may_moderate and db.saved_account(id, witness_id) is not none)
   claim if succeeds { db.has_hidden(id, witness_id) == is_hidden }
+  claim every other: Text {
+    other == witness_id or db.has_hidden(id, other) == (old db).has_hidden(id, other)
+  }
 
   // This comes first, or a coordinator outside the thread could find out who has answered.
   pass = db.pass_to_moderate(user, id)

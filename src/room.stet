@@ -30,6 +30,7 @@ pub data Room {
 
 // Returns none if the user hasn't answered the thread.
 export query contents(user: User, db: State, id: Text) -> Room? {
+  claim succeeds
   claim if succeeds { (result is not none) == db.has_answered(id, user.id) }
   claim if succeeds and result is some(room) {
     db.pass(user, id) is some(pass) and is_room_for(db, pass, room)

@@ -19,6 +19,7 @@ pub data Listed { heading: Heading, summary: Summary? }
 
 // The latest meteor comes first.
 export query list(user: User, db: State) -> List<Listed> {
+  claim succeeds
   claim if succeeds {
     every listed in result {
       (listed.summary is not none) == db.has_answered(listed.heading.id, user.id)
@@ -31,7 +32,13 @@ export query list(user: User, db: State) -> List<Listed> {
     }
   }
 
-  headings = db.threads.all().map(row => Heading(row.key(), row.value()))
+  claim if succeeds {
+    every id: Text {
+      db.threads.has(id) == result.any(listed => listed.heading.id == id)
+    }
+  }
+
+  headings = db.threads.all().to_list().map(((id, thread)) => Heading(id, thread))
   headings.sorted_by(heading => heading.seen_at).reversed().map(heading => Listed {
     heading,
     summary: db.pass(user, heading.id).map(pass => summary(db, pass)),

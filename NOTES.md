@@ -32,7 +32,7 @@
 - An account needs a place and a story, but may have no ticks.
 - A closed thread still takes first accounts. They're as independent as ever, and a late witness shouldn't have to deny what they saw in order to read.
 - A detail is "independent, and backed up" if two or more first accounts have it, and "independent, from one witness" if just one does. If none does and someone added it later, it came "only after people talked". It "grew in the telling" if it was in a first account and more witnesses added it later than had it at first.
-- People who saw nothing are counted, but aren't listed, and aren't among the witnesses that a detail is measured against. Not even a coordinator can find out who they are, unless they post.
+- People who saw nothing are counted, but aren't listed, and aren't among the witnesses that a detail is measured against. Not even a coordinator is told who they are, unless they post, and only a witness's account can be hidden.
 - Hiding an account hides its place, its story and its later notes from all but its author and the coordinators. Its ticks still count, so a coordinator can't shape the totals.
 - Nobody can read a removed post again, and a marker stays in its place. A post can be removed from a closed thread.
 - A detail's timeline finds the posts that mention it by their words. No total depends on that.

@@ -100,3 +100,28 @@ test "posts that are sent at once are all kept" with scenarios {
     })
   })
 }
+
+test "one member can't go on posting until the thread is too large to read" with scenarios {
+  play(() => {
+    admin = signed_in("admin")
+    (id, other_id) = (open_thread(admin), open_thread(admin))
+    (ann, bo) = (onlooker("ann", id), onlooker("bo", id))
+    again = Server.discussion.post(id, "Again")
+    for _ in 0..200 { ann.send(again) }
+    expect ann.send(again) fails e and e.message == "You've used all 200 of your posts here."
+
+    // A removed post leaves a marker, so it still counts.
+    ann.send(Server.discussion.remove(id, 0))
+    expect ann.send(again) fails e and e.kind is :forbidden
+
+    // Nobody else is held up, and nor is she in another thread.
+    bo.send(again)
+    ann.send(seeing_nothing(other_id))
+    ann.send(Server.discussion.post(other_id, "Hello"))
+
+    // A coordinator may have hundreds of witnesses to reply to.
+    admin.send(seeing_nothing(id))
+    for _ in 0..201 { admin.send(again) }
+    expect room_of(bo, id).posts.size == 402
+  })
+}

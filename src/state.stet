@@ -35,6 +35,13 @@ pub type PostText = Text
 // `text` is none once the post has been removed.
 pub data Post { author_id: Text, is_by_coordinator: Bool, text: PostText?, at: Moment }
 
+// A reader is sent all of a thread's posts, so they have to fit in one reply. Removed ones count,
+// since each leaves a marker.
+pub const max_posts_per_thread = 5_000
+
+// So that one member can't use up a thread's posts. It doesn't apply to coordinators.
+pub const max_posts_per_member = 200
+
 // Even the keys of the last four tables are secret, so no other module can reach them. A private
 // row's owner is its thread, and it takes a Pass to look inside one.
 pub type State {
@@ -125,6 +132,12 @@ pub State is saved_state.Stored {
       new_posts_are_own(before, after, tx),
     )
     proved require kept_own_posts
+
+    kept_room = tx.keeps_rule(
+      "no post overfills its thread, or comes from a member who has used their share",
+      new_posts_have_room(before, after, tx),
+    )
+    proved require kept_room
 
     kept_posts = tx.keeps_rule(
       "a post is never reworded, and only its author or a coordinator removes it",

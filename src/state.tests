@@ -46,7 +46,10 @@ fn sample_state() -> State {
 
 // Returns whether the rules let `user_id` make this edit to the sample.
 fn is_allowed(user_id: Str, role: Int = 0, make_edit: fn(edit State)) -> Bool {
-  before = sample_state()
+  is_allowed_in(sample_state(), user_id, role, make_edit)
+}
+
+fn is_allowed_in(before: State, user_id: Str, role: Int, make_edit: fn(edit State)) -> Bool {
   var after = copy before, tx = saved_state.fake_tx(user_id, Moment.epoch(), role)
   make_edit(edit after)
   saved_state.run_rules(before, after, edit tx)
@@ -116,6 +119,21 @@ test "everyone posts in their own name, after they've answered and while the thr
   expect not is_allowed("bo", db => put_post(edit db, ("open", 1), "ann", "Hello"))
   expect not is_allowed("cy", coordinator, db => put_post(edit db, ("open", 1), "cy", "Hello"))
   expect not is_allowed("ann", db => put_post(edit db, ("closed", 0), "ann", "Hello"))
+}
+
+// Whether Ann may post once the open thread has `count` posts, which are all by this author.
+fn may_post_after(count: Int, author_id: Str, role: Int) -> Bool {
+  var before = sample_state()
+  for position in 0..count { put_post(edit before, ("open", position), author_id, none) }
+  is_allowed_in(before, "ann", role, db => put_post(edit db, ("open", count), "ann", "Hello"))
+}
+
+test "no post overfills its thread, or comes from a member who has used their share" {
+  role = each(0, coordinator)
+  expect may_post_after(199, "ann", role)
+  expect may_post_after(200, "ann", role) == (role == coordinator)
+  expect may_post_after(4_999, "bo", role)
+  expect not may_post_after(5_000, "bo", role)
 }
 
 test "a post is never reworded, and only its author or a coordinator removes it" {

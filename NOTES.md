@@ -34,6 +34,7 @@
 - A detail is "independent, and backed up" if two or more first accounts have it, and "independent, from one witness" if just one does. If none does and someone added it later, it came "only after people talked". It "grew in the telling" if it was in a first account and more witnesses added it later than had it at first.
 - People who saw nothing are counted, but aren't listed, and aren't among the witnesses that a detail is measured against. Not even a coordinator is told who they are, unless they post, and only a witness's account can be hidden.
 - Hiding an account hides its place, its story and its later notes from all but its author and the coordinators. Its ticks still count, so a coordinator can't shape the totals.
+- A thread takes 5,000 posts, and at most 200 from each member who isn't a coordinator. Removed posts count toward both. A full thread still takes answers and later details.
 - Nobody can read a removed post again, and a marker stays in its place. A post can be removed from a closed thread.
 - A detail's timeline finds the posts that mention it by their words. No total depends on that.
 - A person may change their name, which changes it on all that they've written. Other members see that name, and only coordinators see their email address. A disabled member's accounts stay, and still count.

@@ -101,6 +101,18 @@ pub fn Pass.posts(self, db: State) -> List<(Int, Post)> {
   rows.map(((key, row)) => (key.1, @open(row)))
 }
 
+// This counts removed posts too.
+fn State.count_posts_by(self, reader: Reader, user_id: Str) -> Int {
+  claim result == @saved_posts(reader.owner).count(((_, post)) => post.author_id == user_id)
+
+  rows = @posts.all().under(reader.owner).to_list()
+  proof is_filtered(rows, @posts.entries(), key => key.0 == reader.owner)
+  rows.count(((_, row)) => {
+    post = row.read(reader) else panic("a row belongs to the thread that it's filed under")
+    post.author_id == user_id
+  })
+}
+
 pub fn Pass.is_hidden(self, db: State, witness_id: Str) -> Bool {
   db.hidden.has((@thread_id, witness_id))
 }

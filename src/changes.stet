@@ -26,7 +26,13 @@ pub fn Pass.save_addition(self, edit db: State, addition: Addition) {
 }
 
 pub fn Pass.save_post(self, edit db: State, post: Post) {
-  db.posts.insert((@thread_id, db.posts.count_under(@thread_id)), Private(@thread_id, post))
+  position = db.posts.count_under(@thread_id)
+  if position >= max_posts_per_thread { fail calls.forbidden("This discussion is full.") }
+  if not @is_coordinator and db.count_posts_by(@reader, @user_id) >= max_posts_per_member {
+    fail calls.forbidden("You've used all {max_posts_per_member} of your posts here.")
+  }
+
+  db.posts.insert((@thread_id, position), Private(@thread_id, post))
 }
 
 pub fn Pass.remove_post(self, edit db: State, position: Int) {

@@ -7,7 +7,9 @@ pub type PostText = state.PostText
 export mutation post(user: User, edit db: State, edit tx: Tx, id: Text, text: PostText) {
   claim db.differs_only_inside(old db, id)
 
-  claim succeeds == (db.is_open(id) and db.has_answered(id, user.id))
+  spec used = (old db).saved_posts(id).count(((_, saved)) => saved.author_id == user.id)
+  spec has_room = (old db).count_posts(id) < 5_000 and (used < 200 or coordinates(user))
+  claim succeeds == (db.is_open(id) and db.has_answered(id, user.id) and has_room)
 
   // Readers see its position, so that mustn't count another thread's posts.
   spec position = (old db).count_posts(id)

@@ -34,6 +34,16 @@ proof fn additions_agree(one: State, other: State, id: Str, who: Str) {
   is_filtered(theirs, other.additions.entries(), key => key.0 == id and key.1 == who)
 }
 
+// This isn't a `proof fn`, which would also have to show that the keys fit in a list.
+pub fn post_counts_agree(one: State, other: State, id: Str) {
+  proved require one.agrees_inside(other, id)
+  claim one.count_posts(id) == other.count_posts(id)
+
+  (ours, theirs) = (one.posts.keys_in(:under(id)), other.posts.keys_in(:under(id)))
+  proof pigeonhole(ours, key => key, theirs)
+  proof pigeonhole(theirs, key => key, ours)
+}
+
 // A walk that finds just the wanted rows, in order, gives the same list as filtering all the rows.
 proof fn is_filtered<K: Ordered + Exact, V: Exact>(
   found: [(K, V)],

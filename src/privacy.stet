@@ -120,6 +120,11 @@ pub fn posting_tells_nothing(
   proved require one.looks_like(other, user.id)
   claim result
 
+  if one.pass(user, id) is not none {
+    proof state.lists_agree(one, other, id)
+    state.post_counts_agree(one, other, id)
+  }
+
   first = outcome(() => discussion.post(user, edit one, edit tx, id, text))
   second = outcome(() => discussion.post(user, edit other, edit tx, id, text))
   proof_only(identical(first, second))

@@ -80,20 +80,9 @@ fn new_posts_are_own(before: State, after: State, tx: saved_state.Tx) -> Bool {
 fn new_posts_have_room(before: State, after: State, tx: saved_state.Tx) -> Bool {
   after.posts.all_changes(before.posts, ((thread_id, _), old_row, _) => {
     if old_row is not none { return true }
-    used = before.count_posts_by(private_rows.read_as(thread_id), tx.user_id)
+    reader = private_rows.read_as(thread_id)
     after.posts.count_under(thread_id) <= max_posts_per_thread
-      and (used < max_posts_per_member or is_coordinator(tx))
-  })
-}
-
-fn State.count_posts_by(self, reader: Reader, user_id: Str) -> Int {
-  claim result == @saved_posts(reader.owner).count(((_, post)) => post.author_id == user_id)
-
-  rows = @posts.all().under(reader.owner).to_list()
-  proof is_filtered(rows, @posts.entries(), key => key.0 == reader.owner)
-  rows.count(((_, row)) => {
-    post = row.read(reader) else panic("a row belongs to the thread that it's filed under")
-    post.author_id == user_id
+      and (is_coordinator(tx) or before.count_posts_by(reader, tx.user_id) < max_posts_per_member)
   })
 }
 

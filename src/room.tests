@@ -1,10 +1,12 @@
+import calls { Edit }
 import test_tabs { css }
 import server/scenarios { TestClient, anonymous, becomes_true, wait }
 import ../share/details { Detail }
+import ../share/sighting { Sighting }
 import ./account { joined, signed_in }
 import ./answers { adding, onlooker, seeing_nothing, telling, witness }
 import ./main { play }
-import ./threads { open_thread }
+import ./threads { open_thread, sighting_over }
 import ./discussion
 
 pub fn room_of(member: TestClient, id: Str) -> Room {
@@ -167,5 +169,18 @@ test "accounts are in the order they were sent, and the reader's is marked"
 
     tab = ann.open_tab("/meteors/{id}?tab=accounts")
     expect tab.texts(css(".account :is(h3, .badge)")) == ["bo", "cy", "ann", "You"]
+  })
+}
+
+test "an account that's older than its meteor's corrected time says so" with scenarios, test_tabs {
+  play(() => {
+    admin = signed_in("admin")
+    (id, first) = (open_thread(admin), sighting_over("the Wheatbelt"))
+    ann = witness("ann", id, [])
+    wait(24h)
+    next_night = Sighting { ..first, date: first.date.plus_days(1) else never }
+    _ = admin.send(Server.threads.correct(id, Edit.of(first, next_night)))
+    expect ann.open_tab("/meteors/{id}?tab=accounts").texts(css(".byline small"))
+      == ["York · written 4 hours before the meteor"]
   })
 }

@@ -11,6 +11,8 @@ pub fn when(sighting: Sighting) -> Text {
 
 // A rough length of time, rounded down.
 pub fn span(length: Duration) -> Text {
+  proved require length >= 0s
+
   minutes = length.ms() / 60_000
   if minutes < 1 { return "under a minute" }
   if minutes < 60 { return minutes.with_noun("minute", "minutes") }

@@ -29,6 +29,7 @@
 - A thread has no title or description, since those would put details in a witness's head. It's named by its place and time.
 - A meteor's time is given by the clocks of an Australian city. It can't be in the future, or in the hour that daylight saving skips. In the hour that's repeated, the first is taken.
 - Saying "I saw nothing" is refused once if the thread's place or time has been corrected since it was shown.
+- If a correction puts the meteor after an account was sent, that account says how long before the meteor it was written. It still counts.
 - An account needs a place and a story, but may have no ticks.
 - A closed thread still takes first accounts. They're as independent as ever, and a late witness shouldn't have to deny what they saw in order to read.
 - A detail is "independent, and backed up" if two or more first accounts have it, and "independent, from one witness" if just one does. If none does and someone added it later, it came "only after people talked". It "grew in the telling" if it was in a first account and more witnesses added it later than had it at first.

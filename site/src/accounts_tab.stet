@@ -22,7 +22,7 @@ pub view AccountsTab(heading: Heading, room: Room, may_hide: Bool) {
 }
 
 view AccountCard(heading: Heading, witness: Witness, is_mine: Bool, may_hide: Bool) {
-  live delay = wording.span(witness.answered_at - heading.seen_at)
+  live delay = wording.from_meteor(witness.answered_at, heading.seen_at)
 
   <article class="card account">
     <div class="stack">
@@ -30,7 +30,7 @@ view AccountCard(heading: Heading, witness: Witness, is_mine: Bool, may_hide: Bo
         <Avatar name={witness.name}/>
         <div>
           <h3>{witness.name}</h3>
-          <small class="muted">"{witness.first.place} · written {@delay} after the meteor"</small>
+          <small class="muted">"{witness.first.place} · written {@delay}"</small>
         </div>
         if is_mine { <span class="badge">"You"</span> }
         if may_hide { <HideButton thread_id={heading.id} witness={witness}/> }
@@ -59,7 +59,7 @@ view Additions(witness: Witness) {
     for addition in witness.additions {
       <li>
         <DetailTag detail={addition.detail} is_later={true}/>
-        <small class="muted">" {wording.span(addition.at - witness.answered_at)} later"</small>
+        <small class="muted">" {wording.time_to_add(witness, addition)} later"</small>
         if not addition.note.is_blank() { <p class="words note">{addition.note}</p> }
       </li>
     }

@@ -74,7 +74,7 @@ view TrailStep(event: Event) {
           <p>
             <i class="key later"></i>
             <b>{witness.name}</b>
-            " added it {wording.span(later.at - witness.answered_at)} after being let in."
+            " added it {wording.time_to_add(witness, later)} after being let in."
           </p>
           if not later.note.is_blank() { <blockquote class="words">{later.note}</blockquote> }
         }

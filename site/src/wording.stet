@@ -1,6 +1,7 @@
 // Phrases that several screens use.
 import locale
 import ../../share/sighting { Sighting }
+import ../../share/testimony { LaterDetail, Witness }
 
 pub fn title(sighting: Sighting) -> Text { "Meteor over {sighting.place}" }
 
@@ -9,8 +10,21 @@ pub fn when(sighting: Sighting) -> Text {
   "{day}, {locale.time(sighting.time_of_day)} {sighting.city.label} time"
 }
 
+// A correction can put a meteor after one of its accounts. Refusing that would tell a coordinator
+// who is outside the thread that someone has answered.
+pub fn from_meteor(at: Moment, seen_at: Moment) -> Text {
+  if at < seen_at { return "{span(seen_at - at)} before the meteor" }
+  "{span(at - seen_at)} after the meteor"
+}
+
+// How long a witness took to add a detail. It always follows their account, but has the earlier
+// time if the server's clock was set back in between.
+pub fn time_to_add(witness: Witness, later: LaterDetail) -> Text {
+  span(max(later.at - witness.answered_at, 0s))
+}
+
 // A rough length of time, rounded down.
-pub fn span(length: Duration) -> Text {
+fn span(length: Duration) -> Text {
   proved require length >= 0s
 
   minutes = length.ms() / 60_000

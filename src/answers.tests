@@ -256,3 +256,16 @@ test "an account that's overtaken by the same person's other answer is refused i
     expect room_of(ann, id).witnesses.is_empty()
   })
 }
+
+test "a story that was never sent can still be read after answering on another device"
+    with scenarios, test_tabs {
+  play(() => {
+    (ann, id) = (joined("ann"), open_thread(signed_in("admin")))
+    laptop = ann.open_tab("/meteors/{id}")
+    write_account(laptop, "The long version")
+    wait(2s)
+    laptop.close()
+    ann.send(telling(id, [], "The short version"))
+    expect ann.open_tab("/meteors/{id}").screen().contains("The long version")
+  })
+}

@@ -125,3 +125,14 @@ test "one member can't go on posting until the thread is too large to read" with
     expect room_of(bo, id).posts.size == 402
   })
 }
+
+test "a half-written post outlasts a look at the accounts" with scenarios, test_tabs {
+  play(() => {
+    id = open_thread(signed_in("admin"))
+    tab = witness("ann", id, []).open_tab("/meteors/{id}?tab=discussion")
+    tab.type("Join the discussion", "Half a thought")
+    tab.click("Accounts (1)")
+    tab.click("Discussion (0)")
+    expect tab.value("Join the discussion") == "Half a thought"
+  })
+}

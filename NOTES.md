@@ -31,6 +31,7 @@
 - Saying "I saw nothing" is refused once if the thread's place or time has been corrected since it was shown.
 - If a correction puts the meteor after an account was sent, that account says how long before the meteor it was written. It still counts.
 - An account needs a place and a story, but may have no ticks.
+- An unsent account or post stays on the device, for its writer alone, until it's sent or discarded. If its form isn't showing, it's at the foot of the thread.
 - A closed thread still takes first accounts. They're as independent as ever, and a late witness shouldn't have to deny what they saw in order to read.
 - A detail is "independent, and backed up" if two or more first accounts have it, and "independent, from one witness" if just one does. If none does and someone added it later, it came "only after people talked". It "grew in the telling" if it was in a first account and more witnesses added it later than had it at first.
 - People who saw nothing are counted, but aren't listed, and aren't among the witnesses that a detail is measured against. Not even a coordinator is told who they are, unless they post, and only a witness's account can be hidden.

@@ -204,6 +204,11 @@ test "an account gets in once, whatever the network does" with scenarios, test_t
     tab.click("Accounts (1)")
     expect tab.texts(css(".story")) == ["Very quick."] and not tab.screen().contains(already)
     expect not tab.screen().lower_ascii().contains("saved")
+
+    // No draft is left over.
+    tab.click("Findings")
+    tab.reload()
+    expect not tab.screen().contains("Very quick.")
   })
 }
 

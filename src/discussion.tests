@@ -134,5 +134,12 @@ test "a half-written post outlasts a look at the accounts" with scenarios, test_
     tab.click("Accounts (1)")
     tab.click("Discussion (0)")
     expect tab.value("Join the discussion") == "Half a thought"
+
+    // Once it's posted, no draft is left over.
+    tab.click("Post")
+    expect tab.texts(css(".talk .words")) == ["Half a thought"]
+    tab.click("Accounts (1)")
+    tab.reload()
+    expect not tab.screen().contains("Half a thought")
   })
 }

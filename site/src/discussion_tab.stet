@@ -1,5 +1,7 @@
 // The posts, with each later detail shown at the point in the talk where it was added.
 import avatar { Avatar }
+import drafts
+import editing { Draft }
 import icons { Icon }
 import widgets/dialog
 import widgets/relative_time { RelativeTime }
@@ -63,18 +65,23 @@ view PostRow(thread_id: Text, post: Post) {
 }
 
 view PostForm(thread_id: Text, is_witness: Bool) {
+  var draft = Draft<discussion.PostText>.blank()
+
   <form
+    edits={edit @draft}
+    key={thread_id}
     on.submit={
       await Server.discussion.post(thread_id, form)
       form.reset()
     }
   >
-    <div><label>"Join the discussion" <textarea name="text" required></textarea></label></div>
+    <div><label>"Join the discussion" <textarea value={edit @draft} required></textarea></label></div>
     if is_witness {
       <small class="muted">
         "Posts aren't counted. If you've remembered something, use “Add a detail” too."
       </small>
     }
+    <drafts.Autosave name="post"/>
     <div><button class="primary">"Post"</button></div>
   </form>
 }

@@ -55,3 +55,12 @@ pub proof fn talk_decides_nothing(witnesses: [Witness], detail: Detail) {
   claim (verdict is :corroborated) == (ticks >= 2)
   claim (verdict is :only_later or verdict is :unreported) == (ticks == 0)
 }
+
+// A detail that came only from the talk is never dropped from the findings.
+pub proof fn no_report_is_lost(witnesses: [Witness], detail: Detail) {
+  spec is_reported = witnesses.any(witness => {
+    witness.first.details.has(detail) or witness.additions.any(it => it.detail == detail)
+  })
+
+  claim (tally(witnesses, detail).verdict() is not :unreported) == is_reported
+}

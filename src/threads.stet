@@ -38,11 +38,20 @@ export query list(user: User, db: State) -> List<Listed> {
     }
   }
 
+  claim if succeeds {
+    every listed in result { is_as_saved(db, listed.heading) }
+  }
+
   headings = db.threads.all().to_list().map(((id, thread)) => Heading(id, thread))
   headings.sorted_by(heading => heading.seen_at).reversed().map(heading => Listed {
     heading,
     summary: db.pass(user, heading.id).map(pass => summary(db, pass)),
   })
+}
+
+spec fn is_as_saved(db: State, shown: Heading) -> Bool {
+  db.threads.row(shown.id)
+    == Thread { sighting: shown.sighting, seen_at: shown.seen_at, is_closed: shown.is_closed }
 }
 
 spec fn is_summary_of(db: State, id: Str, user_id: Str, shown: Summary) -> Bool {
@@ -60,11 +69,31 @@ fn summary(db: State, pass: Pass) -> Summary {
   }
 }
 
-export query one(_: User, db: State, id: Text) -> Heading { Heading(id, db.thread(id)) }
+export query one(_: User, db: State, id: Text) -> Heading {
+  claim succeeds == db.threads.has(id)
+  claim if succeeds { result.id == id and is_as_saved(db, result) }
+
+  Heading(id, db.thread(id))
+}
+
+// Whether the thread has this sighting, and the instant that it stands for.
+spec fn has_sighting(db: State, id: Str, sighting: Sighting, now: Moment) -> Bool {
+  db.threads.row(id)?.sighting == sighting
+    and local_time.moment_of(sighting, now) returns seen_at
+    and db.threads.row(id)?.seen_at == seen_at
+}
 
 // Returns the new thread's id. Threads are numbered in turn, because an id from `tx.new_id` has a
 // counter in it, which could tell an outsider how much else had been saved.
 export mutation open(_: Staff, edit db: State, now: Now, sighting: Sighting) -> Text {
+  claim if succeeds {
+    not (old db).threads.has(result) and db.threads.differs_only_at(old db.threads, result)
+  }
+
+  claim if succeeds {
+    has_sighting(db, result, sighting, now) and db.is_open(result)
+  }
+
   id: Text = "{db.threads.size() + 1}"
   db.threads.insert(id, Thread { sighting, seen_at: local_time.moment_of(sighting, now) })
   id
@@ -77,6 +106,10 @@ export mutation correct(
   id: Text,
   change: Edit<Sighting>,
 ) -> Sighting {
+  claim db.threads.differs_only_at(old db.threads, id)
+  claim db.is_open(id) == (old db).is_open(id)
+  claim if succeeds { has_sighting(db, id, result, now) }
+
   saved = db.thread(id)
   sighting = change.over(saved.sighting)
   db.threads.put(id, Thread { ..saved, sighting, seen_at: local_time.moment_of(sighting, now) })
@@ -84,5 +117,11 @@ export mutation correct(
 }
 
 export mutation set_closed(_: Staff, edit db: State, id: Text, is_closed: Bool) {
+  claim db.threads.differs_only_at(old db.threads, id)
+  claim succeeds == (old db).threads.has(id)
+  claim if (old db).threads.row(id) is some(was) {
+    db.threads.row(id) == Thread { ..was, is_closed }
+  }
+
   db.threads.put(id, Thread { ..db.thread(id), is_closed })
 }

@@ -75,7 +75,9 @@ view PostForm(thread_id: Text, is_witness: Bool) {
       form.reset()
     }
   >
-    <div><label>"Join the discussion" <textarea value={edit @draft} required></textarea></label></div>
+    <div>
+      <label>"Join the discussion" <textarea value={edit @draft} required></textarea></label>
+    </div>
     if is_witness {
       <small class="muted">
         "Posts aren't counted. If you've remembered something, use “Add a detail” too."

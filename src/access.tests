@@ -6,7 +6,7 @@ import server/two_worlds
 import ./account { joined, signed_in }
 import ./answers { adding, onlooker, seeing_nothing, telling, witness }
 import ./main { play }
-import ./people { invited }
+import ./people { id_of, invited }
 import ./room { room_of }
 import ./threads { open_thread, sighting_over }
 import ./discussion
@@ -187,6 +187,10 @@ fn set_up_users(name: Str) -> Customer {
   admin.send(seeing_nothing(id))
   admin.send(Server.moderation.set_hidden(id, room_of(user, id).my_id, true))
   leaver.send(telling(id, [], "left-{name} saw it too."))
+
+  // This invitation is left for the search to withdraw.
+  admin.send(Server.people.invite("asked-{name}", "asked-{name}@example.com", :coordinator))
+  admin.send(Server.people.set_role(id_of(admin, "asked-{name}"), :member))
   Customer {
     people: [user],
     staff: [copy admin, copy clerk],  // They may see every user's data.

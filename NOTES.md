@@ -1,7 +1,10 @@
 # Notes
 
 ## Open questions
-- **Should joining be by invitation?** Someone with two email addresses can say "I saw nothing" with one, read the thread, and then send a first account with the other. The app can't tell. Joining is open for now, since most witnesses are members of the public. `anyone_may_join` in share/joining.stet closes it.
+- **Should joining be by invitation?** Someone with two email addresses can say "I saw nothing" with one, read the thread, and then send a first account with the other, or back up their own. One mailbox is enough, as in ann@ and ann+2@, and disabling them leaves their ticks counted. Someone with 25 can use up a thread's posts, and nothing limits how many accounts a reader is sent. Joining is open for now, since most witnesses are members of the public. `anyone_may_join` in share/joining.stet closes it, though a coordinator could still invite their own second address.
+- **What should happen if one meteor gets two threads?** Each is sealed by itself, so a member can read one and then send an "independent" account to the other. Neither can be deleted, and closing one doesn't stop that. The alternative is to let a coordinator withdraw or merge a thread.
+- **How far may a correction go?** For now it can change the place and time to anything, and every answer stays. So someone who saw nothing on the wrong night can never give their account of the right one, and an account of the wrong meteor counts, even if it's sent just after the correction. The alternative is to allow only small corrections, and open a new thread for the rest.
+- **Should names be unique, or moderated?** For now a member may take any name, even another member's or "Admin". No coordinator can change it, so an abusive name stays on a hidden account, even once its member is disabled.
 - **Does "nobody" include the coordinator?** It's taken to. A coordinator or an admin answers first, like anyone else, even in a thread that they opened.
 - **Does a detail count if it's written in the story but not ticked?** It's taken not to, since "it wasn't green" has the word too. The form points out such words before the account is sent.
 
@@ -11,7 +14,7 @@
 3. A detail counts as independent only if the witness ticked it in their first account. Nothing that's added later raises or lowers that count.
 4. No witness is counted twice for one detail.
 5. Only a witness adds a detail later, only to their own account, and only one that they haven't reported yet. It can't be changed or removed.
-6. Only someone who has answered a thread posts in it, and only in their own name. Nobody rewords a post. Only its author or a coordinator removes it.
+6. Only someone who has answered a thread posts in it, and only as themselves. Nobody rewords a post. Only its author or a coordinator removes it.
 7. Only a coordinator opens, corrects, closes or reopens a thread, or hides an account's words. A thread is never deleted.
 8. A closed thread takes no new posts and no later details.
 
@@ -35,8 +38,8 @@
 - A closed thread still takes first accounts. They're as independent as ever, and a late witness shouldn't have to deny what they saw in order to read.
 - A detail is "independent, and backed up" if two or more first accounts have it, and "independent, from one witness" if just one does. If none does and someone added it later, it came "only after people talked". It "grew in the telling" if it was in a first account and more witnesses added it later than had it at first.
 - People who saw nothing are counted, but aren't listed, and aren't among the witnesses that a detail is measured against. Not even a coordinator is told who they are, unless they post, and only a witness's account can be hidden.
-- Hiding an account hides its place, its story and its later notes from all but its author and the coordinators. Its ticks still count, so a coordinator can't shape the totals.
+- Hiding an account hides its place, its story and its later notes from all but its author and the coordinators. Its ticks still count, so hiding can't shape the totals. A coordinator's spreadsheet has those words, and doesn't mark them as hidden.
 - A thread takes 5,000 posts, and at most 200 from each member who isn't a coordinator. Removed posts count toward both. A full thread still takes answers and later details.
-- Nobody can read a removed post again, and a marker stays in its place. A post can be removed from a closed thread.
+- No member can read a removed post again, and a marker stays in its place. Its text can stay in the server's files for a day, and stays in older backups. A post can be removed from a closed thread.
 - A detail's timeline finds the posts that mention it by their words. No total depends on that.
 - A person may change their name, which changes it on all that they've written. Other members see that name, and only coordinators see their email address. A disabled member's accounts stay, and still count.

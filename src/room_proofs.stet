@@ -67,7 +67,6 @@ pub proof fn rooms_agree(one: State, other: State, pass: Pass) {
   claim if room_for(one, pass) returns a and room_for(other, pass) returns b { identical(a, b) }
 
   state.lists_agree(one, other, pass.thread_id)
-  prove if posts(one, pass) returns a and posts(other, pass) returns b { identical(a, b) }
   prove every answers: List<(Text, Answer)> {
     if witnesses_among(one, pass, answers) returns a
         and witnesses_among(other, pass, answers) returns b {
@@ -92,11 +91,6 @@ proof fn witnesses_agree(one: State, other: State, pass: Pass, answers: [(Text, 
       identical(as_witness(one, pass, id, answer), as_witness(other, pass, id, answer))
     }
 
-    map_same(
-      answers,
-      ((id, answer)) => as_witness(one, pass, id, answer),
-      ((id, answer)) => as_witness(other, pass, id, answer),
-    )
     prove identical(a, answers.filter_map(((id, answer)) => as_witness(one, pass, id, answer)))
     prove identical(b, answers.filter_map(((id, answer)) => as_witness(other, pass, id, answer)))
   }

@@ -1,22 +1,18 @@
 # Notes
 
 ## Open questions
-- **Should joining be by invitation?** Someone with two email addresses can say "I saw nothing" with one, read the thread, and then send a first account with the other, or back up their own. One mailbox is enough, as in ann@ and ann+2@, and disabling them leaves their ticks counted. Someone with 25 can use up a thread's posts, and nothing limits how many accounts a reader is sent. Joining is open for now, since most witnesses are members of the public. `anyone_may_join` in share/joining.stet closes it, though a coordinator could still invite their own second address.
-- **What should happen if one meteor gets two threads?** Each is sealed by itself, so a member can read one and then send an "independent" account to the other. Neither can be deleted, and closing one doesn't stop that. The alternative is to let a coordinator withdraw or merge a thread.
-- **How far may a correction go?** For now it can change the place and time to anything, and every answer stays. So someone who saw nothing on the wrong night can never give their account of the right one, and an account of the wrong meteor counts, even if it's sent just after the correction. The alternative is to allow only small corrections, and open a new thread for the rest.
-- **Should names be unique, or moderated?** For now a member may take any name, even another member's or "Admin". No coordinator can change it, so an abusive name stays on a hidden account, even once its member is disabled.
-- **Does "nobody" include the coordinator?** It's taken to. A coordinator or an admin answers first, like anyone else, even in a thread that they opened.
-- **Does a detail count if it's written in the story but not ticked?** It's taken not to, since "it wasn't green" has the word too. The form points out such words before the account is sent.
+None.
 
 ## Rules that always hold
-1. Nobody sees a thread's accounts, totals or discussion until they've sent their own account or said that they saw nothing. That includes how many people have answered.
+1. Nobody sees a thread's accounts, totals or discussion until they've sent their own account or said that they saw nothing. That includes how many people have answered. "Nobody" includes coordinators and admins, even in a thread that they opened.
 2. Everyone answers a thread once, and only for themselves. Nobody can change, replace or remove an answer.
-3. A detail counts as independent only if the witness ticked it in their first account. Nothing that's added later raises or lowers that count.
+3. A detail counts as independent only if the witness ticked it in their first account. Only ticks count, and never a story's words. Nothing that's added later raises or lowers that count.
 4. No witness is counted twice for one detail.
 5. Only a witness adds a detail later, only to their own account, and only one that they haven't reported yet. It can't be changed or removed.
 6. Only someone who has answered a thread posts in it, and only as themselves. Nobody rewords a post. Only its author or a coordinator removes it.
 7. Only a coordinator opens, corrects, closes or reopens a thread, or hides an account's words. A thread is never deleted.
 8. A closed thread takes no new posts and no later details.
+9. Nobody changes the name of someone else whom they couldn't disable or enable.
 
 ## Who may do what
 | Who | May |
@@ -25,15 +21,17 @@
 | A member who hasn't answered a thread | See where and when the meteor was, and whether the thread is closed. Send an account, or say that they saw nothing |
 | A member who saw nothing | Also read the whole thread, download its details, and post |
 | A witness | Also add details that they remember later |
-| A coordinator | Also open, correct and close threads, invite and disable members, and moderate the threads that they've answered |
-| An admin | Also give out roles |
+| A coordinator | Also open, correct and close threads, invite, rename, disable and enable members, and moderate the threads that they've answered |
+| An admin | Also give out roles, and rename, disable and enable coordinators and other admins |
 
 ## Other rules
+- Anyone may join, since most witnesses are members of the public. A thread takes any number of accounts, since refusing one would shut a witness out.
 - A thread has no title or description, since those would put details in a witness's head. It's named by its place and time.
 - A meteor's time is given by the clocks of an Australian city. It can't be in the future, or in the hour that daylight saving skips. In the hour that's repeated, the first is taken.
+- A correction may change the place and time to anything, since a new thread would let the old one's readers answer afresh. Its form says that it's only for the same meteor, and that every answer stays.
 - Saying "I saw nothing" is refused once if the thread's place or time has been corrected since it was shown.
 - If a correction puts the meteor after an account was sent, that account says how long before the meteor it was written. It still counts.
-- An account needs a place and a story, but may have no ticks.
+- An account needs a place and a story, but may have no ticks. Before it's sent, the form points out any detail that the story mentions and that isn't ticked.
 - An unsent account or post stays on the device, for its writer alone, until it's sent or discarded. If its form isn't showing, it's at the foot of the thread.
 - A closed thread still takes first accounts. They're as independent as ever, and a late witness shouldn't have to deny what they saw in order to read.
 - A detail is "independent, and backed up" if two or more first accounts have it, and "independent, from one witness" if just one does. If none does and someone added it later, it came "only after people talked". It "grew in the telling" if it was in a first account and more witnesses added it later than had it at first.
@@ -42,4 +40,6 @@
 - A thread takes 5,000 posts, and at most 200 from each member who isn't a coordinator. Removed posts count toward both. A full thread still takes answers and later details.
 - No member can read a removed post again, and a marker stays in its place. Its text can stay in the server's files for a day, and stays in older backups. A post can be removed from a closed thread.
 - A detail's timeline finds the posts that mention it by their words. No total depends on that.
-- A person may change their name, which changes it on all that they've written. Other members see that name, and only coordinators see their email address. A disabled member's accounts stay, and still count.
+- A person may change their name, and so may anyone who could disable or enable them, on the People screen. That changes it on all that they've written. Someone who has been renamed may change it again, unless they're disabled.
+- Names needn't be unique. Other members see a person's name, and only coordinators see their email address.
+- A disabled member's accounts stay, and for now their ticks still count.

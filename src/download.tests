@@ -1,7 +1,11 @@
-import server/scenarios { anonymous }
+import test_tabs
+import server/scenarios { TestClient, anonymous }
+import ../share/testimony { FirstAccount }
 import ./account { joined, signed_in }
-import ./answers { adding, telling }
+import ./answers { adding, onlooker, seeing_nothing, telling }
 import ./main { play }
+import ./moderation
+import ./people { invited }
 import ./threads { open_thread }
 
 test "the spreadsheet says when each detail was reported, and only insiders get it" with scenarios {
@@ -19,5 +23,36 @@ test "the spreadsheet says when each detail was reported, and only insiders get 
 
     expect admin.get("/downloads/{id}").status() == 404
     expect anonymous().get("/downloads/{id}").status() == 401
+  })
+}
+
+// Returns the rows of the spreadsheet, which has to be the same for all of these readers.
+fn shared_rows(readers: [TestClient], id: Str) -> List<List<Text>> {
+  sheets = readers.map(reader => copy reader.get("/downloads/{id}").body)
+  for sheet in sheets { expect sheet == sheets[0] }
+  csv.rows(sheets[0], ',')
+}
+
+test "nobody's spreadsheet has a hidden account's words" with scenarios, test_tabs {
+  play(() => {
+    ((clerk, _), (bea, bea_id)) = (invited("clerk", :coordinator), invited("bea"))
+    (id, story) = (open_thread(clerk), "It went over my house.")
+    account = FirstAccount { place: "12 Smith St", story, details: [:green] }
+    bea.send(Server.answers.send_account(id, account))
+    clerk.send(seeing_nothing(id))
+    readers = [onlooker("bo", id), copy clerk, copy bea]
+
+    clerk.send(Server.moderation.set_hidden(id, bea_id, true))
+    hidden = shared_rows(readers, id)
+    expect hidden.size == 2 and hidden[1][..2] == ["bea", "Hidden"]
+    expect hidden[1][3..6] == ["A coordinator has hidden these words.", "", "first account"]
+    for reader in [copy clerk, copy bea] {
+      tab = reader.open_tab("/meteors/{id}?tab=accounts")
+      expect tab.is_visible(story) and tab.screen().contains("12 Smith St")
+    }
+
+    clerk.send(Server.moderation.set_hidden(id, bea_id, false))
+    shown = shared_rows(readers, id)
+    expect shown[1][1] == "12 Smith St" and shown[1][3..6] == [story, "", "first account"]
   })
 }

@@ -19,7 +19,14 @@ pub fn add_routes(edit router: backend.Router) {
 
 pub fn reply(user: User, db: State, id: Str) -> Response {
   pass = db.pass(user, id) else fail error.not_found()
-  sheets.download("meteor-{id}.csv", sheet_of(room.room_for(db, pass).witnesses))
+  spreadsheet(db, id, room.room_for(db, pass).witnesses)
+}
+
+// A claim in main.stet has every spreadsheet sent from here.
+fn spreadsheet(db: State, id: Str, witnesses: [Witness]) -> Response {
+  proved require room.are_fit_to_pass_on(db, id, witnesses)
+
+  sheets.download("meteor-{id}.csv", sheet_of(witnesses))
 }
 
 fn sheet_of(witnesses: [Witness]) -> csv.Writer {

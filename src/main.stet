@@ -12,6 +12,8 @@ import server/earlier_pages
 import server/http
 import server/private_rows
 import server/saved_state
+import server/sheets
+import ./download
 import ./people
 import ./privacy
 import ./routes
@@ -19,6 +21,9 @@ import ./state { database }
 
 // Looking inside a thread's rows takes a Pass, which only someone who has answered it can get.
 claim never uses private_rows.read_as except [state.State.pass, state.State.rules]
+
+// Whoever calls `download.spreadsheet` has to prove that they've left out all hidden words.
+claim never uses sheets.download except [download.spreadsheet]
 
 fn main() {
   system.private_file_modes()  // so that this machine's other users can't read what it saves

@@ -1,5 +1,6 @@
 // Plays generated steps on the real server and on a plain model of the forum, and compares every
 // refusal and all that each person is sent. The model shares no code with the server.
+import csv
 import server/scenarios { TestClient, kill, start, wait }
 import ../share/details { Detail }
 import ./account { signed_in }
@@ -101,6 +102,28 @@ fn Model.lines(self, reader: Who) -> List<Text> {
   lines
 }
 
+// A line for each row of the spreadsheet, which doesn't depend on who downloads it.
+fn Model.sheet_lines(self) -> List<Text> {
+  @told.map(told => {
+    words = if told.is_hidden {
+      "Hidden: A coordinator has hidden these words."
+    } else {
+      "York: {told.words}"
+    }
+
+    cells = Detail.all.map(detail => {
+      if told.ticks.any(tick => tick.name == detail.name) { return Text("first account") }
+      if told.later.any(it => it.0.name == detail.name) { "added later" } else { "" }
+    })
+
+    "{told.who.name} at {words} {cells.join(",")}"
+  })
+}
+
+fn sheet_lines_of(sheet: Str) -> List<Text> {
+  csv.rows(sheet, ',')[1..].map(row => Text("{row[0]} at {row[1]}: {row[3]} {row[4..].join(",")}"))
+}
+
 fn lines_of(sent: Room) -> List<Text> {
   var lines: List<Text> = ["{sent.saw_nothing_count} saw nothing"]
   for witness in sent.witnesses {
@@ -129,6 +152,7 @@ fn compare(reader: Who, client: TestClient, id: Str, model: Model) {
   }
 
   expect sent.map(room => lines_of(room)) == model.lines(reader)
+  expect sheet_lines_of(client.get("/downloads/{id}").body) == model.sheet_lines()
   expect listed[0].summary == threads.Summary {
     is_witness: not model.saw_nothing.has(reader),
     witness_count: model.told.size,

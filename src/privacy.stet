@@ -61,6 +61,17 @@ pub fn download_tells_nothing(one: State, other: State, user: User, id: Text) ->
   proof_only(identical(first, second))
 }
 
+// This one compares two readers of the same state.
+pub fn downloads_are_alike(db: State, one: User, other: User, id: Text) -> ProofOnly<Bool>
+    fails nothing {
+  proved require db.has_answered(id, one.id), db.has_answered(id, other.id)
+  claim result
+
+  first = outcome(() => download.reply(one, db, id))
+  second = outcome(() => download.reply(other, db, id))
+  proof_only(identical(first, second))
+}
+
 pub fn sending_tells_nothing(
   edit one: State,
   edit other: State,

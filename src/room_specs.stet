@@ -43,6 +43,17 @@ spec fn has_right_words(db: State, pass: Pass, witness: Witness) -> Bool {
     }
 }
 
+// What leaves the forum has every account, and none of a hidden one's words, whoever takes it out.
+pub spec fn are_fit_to_pass_on(db: State, thread_id: Str, witnesses: [Witness]) -> Bool {
+  are_the_witnesses(db, thread_id, witnesses) and every witness in witnesses {
+    if db.has_hidden(thread_id, witness.id) {
+      has_no_words(witness)
+    } else {
+      has_saved_words(db, thread_id, witness)
+    }
+  }
+}
+
 spec fn has_saved_words(db: State, thread_id: Str, witness: Witness) -> Bool {
   db.saved_account(thread_id, witness.id) == witness.first
     and db.saved_additions(thread_id, witness.id).map(added => added.note)

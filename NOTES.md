@@ -13,6 +13,7 @@ None.
 7. Only a coordinator opens, corrects, closes or reopens a thread, or hides an account's words. A thread is never deleted.
 8. A closed thread takes no new posts and no later details.
 9. Nobody changes the name of someone else whom they couldn't disable or enable.
+10. No spreadsheet has an account's hidden words, whoever downloads it.
 
 ## Who may do what
 | Who | May |
@@ -36,7 +37,8 @@ None.
 - A closed thread still takes first accounts. They're as independent as ever, and a late witness shouldn't have to deny what they saw in order to read.
 - A detail is "independent, and backed up" if two or more first accounts have it, and "independent, from one witness" if just one does. If none does and someone added it later, it came "only after people talked". It "grew in the telling" if it was in a first account and more witnesses added it later than had it at first.
 - People who saw nothing are counted, but aren't listed, and aren't among the witnesses that a detail is measured against. Not even a coordinator is told who they are, unless they post, and only a witness's account can be hidden.
-- Hiding an account hides its place, its story and its later notes from all but its author and the coordinators. Its ticks still count, so hiding can't shape the totals. A coordinator's spreadsheet has those words, and doesn't mark them as hidden.
+- Hiding an account hides its place, its story and its later notes from all but its author and the coordinators, who still read them on the page. Its ticks still count, so hiding can't shape the totals.
+- Everyone who may download a thread's spreadsheet gets the same one. A hidden account's row has its name and its ticks, with "Hidden" for its place and "A coordinator has hidden these words." for its story.
 - A thread takes 5,000 posts, and at most 200 from each member who isn't a coordinator. Removed posts count toward both. A full thread still takes answers and later details.
 - No member can read a removed post again, and a marker stays in its place. Its text can stay in the server's files for a day, and stays in older backups. A post can be removed from a closed thread.
 - A detail's timeline finds the posts that mention it by their words. No total depends on that.

@@ -1,4 +1,5 @@
 // A thread's accounts as a spreadsheet, with a row for each witness and a column for each detail.
+// It's sent on to researchers, so it's the same whoever downloads it.
 import csv
 import error
 import time
@@ -19,7 +20,7 @@ pub fn add_routes(edit router: backend.Router) {
 
 pub fn reply(user: User, db: State, id: Str) -> Response {
   pass = db.pass(user, id) else fail error.not_found()
-  spreadsheet(db, id, room.room_for(db, pass).witnesses)
+  spreadsheet(db, id, room.witnesses_to_pass_on(db, pass))
 }
 
 // A claim in main.stet has every spreadsheet sent from here.

@@ -67,6 +67,10 @@ pub fn downloads_are_alike(db: State, one: User, other: User, id: Text) -> Proof
   proved require db.has_answered(id, one.id), db.has_answered(id, other.id)
   claim result
 
+  proof if db.pass(one, id) is some(a) and db.pass(other, id) is some(b) {
+    room.readers_agree(db, a, b)
+  }
+
   first = outcome(() => download.reply(one, db, id))
   second = outcome(() => download.reply(other, db, id))
   proof_only(identical(first, second))

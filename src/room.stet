@@ -58,6 +58,17 @@ pub fn room_for(db: State, pass: Pass) -> Room {
   }
 }
 
+// The witnesses with no hidden words, even those that this reader may see on the page.
+pub fn witnesses_to_pass_on(db: State, pass: Pass) -> List<Witness> {
+  claim are_fit_to_pass_on(db, pass.thread_id, result)
+
+  room_for(db, pass).witnesses.map(without_hidden_words)
+}
+
+fn without_hidden_words(witness: Witness) -> Witness {
+  if witness.is_hidden { without_words(witness) } else { witness }
+}
+
 fn witnesses_among(db: State, pass: Pass, answers: [(Text, Answer)]) -> List<Witness> {
   answers.filter_map(((id, answer)) => as_witness(db, pass, id, answer))
 }

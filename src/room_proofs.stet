@@ -77,6 +77,60 @@ pub proof fn rooms_agree(one: State, other: State, pass: Pass) {
   }
 }
 
+// Two readers' witnesses differ only in hidden words, so what they pass on is the same.
+pub proof fn readers_agree(db: State, one: Pass, other: Pass) {
+  require one.thread_id == other.thread_id
+  claim if witnesses_to_pass_on(db, one) returns a and witnesses_to_pass_on(db, other) returns b {
+    identical(a, b)
+  }
+
+  prove every answers: List<(Text, Answer)> {
+    if witnesses_among(db, one, answers) returns a
+        and witnesses_among(db, other, answers) returns b {
+      identical(a.map(without_hidden_words), b.map(without_hidden_words))
+    }
+  } by {
+    readers_agree_among(db, one, other, answers)
+  }
+}
+
+proof fn readers_agree_among(db: State, one: Pass, other: Pass, answers: [(Text, Answer)]) {
+  require one.thread_id == other.thread_id
+  claim if witnesses_among(db, one, answers) returns a
+      and witnesses_among(db, other, answers) returns b {
+    identical(a.map(without_hidden_words), b.map(without_hidden_words))
+  }
+
+  if witnesses_among(db, one, answers) returns a and witnesses_among(db, other, answers) returns b {
+    prove identical(a, answers.filter_map(((id, answer)) => as_witness(db, one, id, answer)))
+    prove identical(b, answers.filter_map(((id, answer)) => as_witness(db, other, id, answer)))
+    differ_only_in_hidden_words(
+      answers,
+      ((id, answer)) => as_witness(db, one, id, answer),
+      ((id, answer)) => as_witness(db, other, id, answer),
+    )
+  }
+}
+
+proof fn differ_only_in_hidden_words(
+  answers: [(Text, Answer)],
+  one: fn((Text, Answer)) -> Witness?,
+  other: fn((Text, Answer)) -> Witness?,
+) {
+  require every it in answers {
+    identical(one(it).map(without_hidden_words), other(it).map(without_hidden_words))
+  }
+
+  claim identical(
+    answers.filter_map(one).map(without_hidden_words),
+    answers.filter_map(other).map(without_hidden_words),
+  )
+
+  if answers.size > 0 {
+    differ_only_in_hidden_words(answers[..answers.size - 1], one, other)
+  }
+}
+
 proof fn witnesses_agree(one: State, other: State, pass: Pass, answers: [(Text, Answer)]) {
   require one.agrees_inside(other, pass.thread_id), identical(one.names, other.names)
   claim if witnesses_among(one, pass, answers) returns a

@@ -1,6 +1,7 @@
-import test_tabs { css, open_tab }
+import test_tabs { BrowserTab, css, open_tab }
 import time
 import server/scenarios { TestClient, anonymous, becomes_true }
+import ../share/sighting { City }
 import ./account { join_by_form, joined, signed_in }
 import ./answers { seeing_nothing }
 import ./main { play }
@@ -111,5 +112,80 @@ test "the list has totals only for the threads that the reader has answered"
       == [sealed, "4 witnesses · 1 post You gave an account"]
     expect admin.open_tab("/").texts(css(".standing"))
       == ["0 witnesses · 0 posts You saw nothing", sealed]
+  })
+}
+
+// A meteor in January 2027.
+fn at(place: Str, hour: Int, minute: Int, city: City, day: Int = 5) -> Sighting {
+  date = time.Date.of(2027, 1, day) else never
+  Sighting { place, date, time_of_day: time.TimeOfDay.of(hour, minute, 0) else never, city }
+}
+
+fn open_ballarat(coordinator: TestClient) -> Text {
+  coordinator.send(Server.threads.open(at("Ballarat", 21, 42, :melbourne)))
+}
+
+fn try_opening(coordinator: TestClient, place: Str, time_of_day: Str, city: Str) -> BrowserTab {
+  tab = coordinator.open_tab("/")
+  tab.click("Open a thread")
+  tab.type(css("input[placeholder]"), place)
+  tab.type("Date", "2027-01-05")
+  tab.type("Time", time_of_day)
+  tab.type("By the clocks in", city)
+  tab.click("Open it")
+  tab
+}
+
+// The threads that a form warns of.
+fn warned_of(tab: BrowserTab) -> List<Text> { tab.texts(css("dialog li")) }
+
+fn places(member: TestClient) -> List<Text> {
+  member.send(Server.threads.list()).map(it => Text(it.heading.sighting.place)).sorted()
+}
+
+const different = "This is a different meteor"
+const ballarat = "Meteor over Ballarat Tuesday 5 January 2027, 9:42 pm Melbourne time"
+
+test "a thread that's near another waits until it's confirmed" with scenarios, test_tabs {
+  play(() => {
+    admin = signed_in("admin")
+    id = open_ballarat(admin)
+    tab = try_opening(admin, "Western Victoria", "21:15", "Adelaide")
+    expect places(admin) == ["Ballarat"]
+    expect warned_of(tab) == [ballarat]
+    expect tab.attribute(css("dialog li a"), "href") == "/meteors/{id}"
+    expect tab.value(css("input[placeholder]")) == "Western Victoria"
+    expect tab.value("Date") == "2027-01-05" and tab.value("Time") == "21:15"
+
+    tab.click(different)
+    expect places(admin) == ["Ballarat", "Western Victoria"] and tab.address() == "/meteors/2"
+  })
+}
+
+test "a correction waits to be confirmed only if it brings a thread near another"
+    with scenarios, test_tabs {
+  play(() => {
+    admin = signed_in("admin")
+    _ = open_ballarat(admin)
+    first = at("Bendigo", 21, 40, :melbourne, day: 4)
+    id = admin.send(Server.threads.open(first))
+    tab = admin.open_tab("/meteors/{id}")
+    tab.click("Correct")
+    tab.type("Date", "2027-01-05")
+    tab.click("Save")
+    expect admin.send(Server.threads.one(id)).sighting == first
+    expect warned_of(tab) == [ballarat] and tab.value("Date") == "2027-01-05"
+    tab.click(different)
+    expect admin.send(Server.threads.one(id)).sighting == at("Bendigo", 21, 40, :melbourne)
+
+    tab.click("Correct")
+    tab.type(css("input[placeholder]"), "Castlemaine")
+    tab.click("Save")
+    expect admin.send(Server.threads.one(id)).sighting == at("Castlemaine", 21, 40, :melbourne)
+    tab.click("Correct")
+    tab.type("Time", "21:45")
+    tab.click("Save")
+    expect admin.send(Server.threads.one(id)).sighting == at("Castlemaine", 21, 45, :melbourne)
+    expect tab.count(css("dialog")) == 0
   })
 }

@@ -16,3 +16,6 @@ pub table City | label: Str  | zone: Str {
 }
 
 pub data Sighting { place: Place, date: time.Date, time_of_day: time.TimeOfDay, city: City }
+
+// A thread whose meteor may be the same as another's. This is all that a warning says of it.
+pub data NearThread { key id: Text, sighting: Sighting }

@@ -1,5 +1,19 @@
-// The only ways to write to a thread's tables. All but the first take a Pass.
+// The only ways to write to a thread's tables. All but the first two take a Pass.
 part of state
+
+// `different_from` has the threads that a coordinator was shown, and said were of other meteors.
+pub fn State.save_thread(edit self, id: Str, thread: Thread, different_from: [NearThread]) {
+  claim @threads.differs_only_at(old @threads, id)
+
+  // No thread comes to be near another unless that one was confirmed, as it now stands.
+  claim every other: Text {
+    if @are_near(id, other) and not (old self).are_near(id, other) {
+      @is_among(other, different_from)
+    }
+  }
+
+  @threads.put(id, thread)
+}
 
 // `account` is none for someone who saw nothing.
 pub fn State.save_answer(edit self, tx: saved_state.Tx, id: Str, account: FirstAccount?) {

@@ -37,6 +37,20 @@ pub spec fn State.is_open(self, thread_id: Str) -> Bool {
   @threads.row(thread_id)?.is_closed == false
 }
 
+// Whether a thread's meteor was within 60 minutes of this instant, either way.
+pub spec fn State.is_near(self, id: Str, instant: Moment) -> Bool {
+  @threads.row(id) is some(thread) and -60m <= thread.seen_at - instant <= 60m
+}
+
+pub spec fn State.are_near(self, id: Str, other: Str) -> Bool {
+  id != other and @threads.row(id) is some(thread) and @is_near(other, thread.seen_at)
+}
+
+// Whether a thread is in the list, with the place and time that it has now.
+pub spec fn State.is_among(self, id: Str, shown: [NearThread]) -> Bool {
+  any it in shown { it.id == id and @threads.row(id)?.sighting == it.sighting }
+}
+
 // An admin is a coordinator too.
 pub spec fn coordinates(user: User) -> Bool { user.role >= Role.coordinator.rank() }
 

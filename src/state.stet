@@ -13,7 +13,7 @@ import server/private_rows { Private, Reader }
 import server/saved_state
 import server/store
 import ../share/details { Detail }
-import ../share/sighting { Sighting }
+import ../share/sighting { NearThread, Sighting }
 import ../share/testimony { FirstAccount, Note }
 import ./roles { Role }
 
@@ -47,7 +47,9 @@ pub const max_posts_per_member = 200
 pub type State {
   // By user id. Show these to others, and not email addresses.
   pub names: store.Table<Text, UserName> = store.Table(),
-  pub threads: store.Table<Text, Thread> = store.Table(),               // by id
+
+  // By id. Other modules write to it through `save_thread`.
+  pub readonly threads: store.Table<Text, Thread> = store.Table(),
   answers: store.Table<(Text, Text), Private<Answer>> = store.Table(),  // by thread and user
 
   // By thread, witness, and position among that witness's additions.

@@ -95,7 +95,8 @@ export mutation open(_: Staff, edit db: State, now: Now, sighting: Sighting) -> 
   }
 
   id: Text = "{db.threads.size() + 1}"
-  db.threads.insert(id, Thread { sighting, seen_at: local_time.moment_of(sighting, now) })
+  if db.threads.has(id) { panic("threads are numbered in turn, and none is deleted") }
+  db.save_thread(id, Thread { sighting, seen_at: local_time.moment_of(sighting, now) }, [])
   id
 }
 
@@ -112,7 +113,7 @@ export mutation correct(
 
   saved = db.thread(id)
   sighting = change.over(saved.sighting)
-  db.threads.put(id, Thread { ..saved, sighting, seen_at: local_time.moment_of(sighting, now) })
+  db.save_thread(id, Thread { ..saved, sighting, seen_at: local_time.moment_of(sighting, now) }, [])
   sighting
 }
 
@@ -123,5 +124,5 @@ export mutation set_closed(_: Staff, edit db: State, id: Text, is_closed: Bool) 
     db.threads.row(id) == Thread { ..was, is_closed }
   }
 
-  db.threads.put(id, Thread { ..db.thread(id), is_closed })
+  db.save_thread(id, Thread { ..db.thread(id), is_closed }, [])
 }

@@ -14,6 +14,7 @@ None.
 8. A closed thread takes no new posts and no later details.
 9. Nobody changes the name of someone else whom they couldn't disable or enable.
 10. No spreadsheet has an account's hidden words, whoever downloads it.
+11. No thread comes to be near another unless a coordinator was shown that one, and confirmed that it's a different meteor.
 
 ## Who may do what
 | Who | May |
@@ -29,6 +30,9 @@ None.
 - Anyone may join, since most witnesses are members of the public. A thread takes any number of accounts, since refusing one would shut a witness out.
 - A thread has no title or description, since those would put details in a witness's head. It's named by its place and time.
 - A meteor's time is given by the clocks of an Australian city. It can't be in the future, or in the hour that daylight saving skips. In the hour that's repeated, the first is taken.
+- Two threads are *near* if their meteors' instants are 60 minutes apart or less, whatever their places, and whether they're open or closed. Threads that are already near stay as they are.
+- If a new thread would be near others, nothing is saved. The form keeps what was typed, and lists each by place and time, earliest first, with a link that opens in a new tab. It says nothing of what's inside them. A correction is treated likewise, but only for threads that it wasn't near already.
+- "This is a different meteor" then saves it. That covers only the threads that were listed, with the place and time that they had. The coordinator is asked again if there's another by then, if one of them has been corrected and is still near, or if they change what they typed.
 - A correction may change the place and time to anything, since a new thread would let the old one's readers answer afresh. Its form says that it's only for the same meteor, and that every answer stays.
 - Saying "I saw nothing" is refused once if the thread's place or time has been corrected since it was shown.
 - If a correction puts the meteor after an account was sent, that account says how long before the meteor it was written. It still counts.

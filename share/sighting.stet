@@ -19,3 +19,6 @@ pub data Sighting { place: Place, date: time.Date, time_of_day: time.TimeOfDay, 
 
 // A thread whose meteor may be the same as another's. This is all that a warning says of it.
 pub data NearThread { key id: Text, sighting: Sighting }
+
+// The code of a refusal to bring a thread near another.
+pub const near_code = "near_thread"

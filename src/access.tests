@@ -1,8 +1,9 @@
-import calls { Edit }
+import calls { Edit, Seen }
 import server/access_test { Customer }
 import server/request_search
 import server/scenarios { Reply, TestClient, anonymous }
 import server/two_worlds
+import ../share/sighting { City, Sighting }
 import ./account { joined, signed_in }
 import ./answers { adding, onlooker, seeing_nothing, telling, witness }
 import ./main { play }
@@ -180,11 +181,22 @@ fn set_up_users(name: Str) -> Customer {
   expect signed_out.post("/_calls/sign_out", "").status() == 204
   ((clerk, _), (leaver, leaver_id)) =
     (invited("clerk-{name}", :coordinator), invited("left-{name}", :coordinator))
-  id = open_thread(admin)
+
+  // Each user's threads are on a night of their own, so that both send the same requests.
+  night = 1 + (access_test.names.find(name) else panic("not a user's name"))
+  sighting = sighting_over("the Wheatbelt", night)
+  id = admin.send(Server.threads.open(sighting))
+  _ = admin.send(Server.threads.open(sighting, admin.send(Server.threads.near(none, sighting))))
+
+  // The test's own threads, one in each city, would be refused as near one another.
+  for i, city in City.all {
+    _ = admin.send(Server.threads.open(Sighting { ..sighting_over("Cue", night * 10 + i), city }))
+  }
+
   user.send(telling(id, [:green], "{name} saw it."))
   user.send(Server.discussion.post(id, "{name} again."))
   user.send(adding(id, :boom, "{name} heard it."))
-  admin.send(seeing_nothing(id))
+  admin.send(Server.answers.saw_nothing(id, Seen.of(sighting)))
   admin.send(Server.moderation.set_hidden(id, room_of(user, id).my_id, true))
   leaver.send(telling(id, [], "left-{name} saw it too."))
 
@@ -197,6 +209,7 @@ fn set_up_users(name: Str) -> Customer {
     staff_only: [
       "/_calls/people/*",
       "/_calls/moderation/*",
+      "/_calls/threads/near",
       "/_calls/threads/open",
       "/_calls/threads/correct",
       "/_calls/threads/set_closed",

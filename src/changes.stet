@@ -4,12 +4,19 @@ part of state
 // `different_from` has the threads that a coordinator was shown, and said were of other meteors.
 pub fn State.save_thread(edit self, id: Str, thread: Thread, different_from: [NearThread]) {
   claim @threads.differs_only_at(old @threads, id)
+  claim succeeds == (old self).lists_all_newly_near(id, thread.seen_at, different_from)
+  claim if succeeds { @threads.row(id) == thread } else { identical(@threads, old @threads) }
 
   // No thread comes to be near another unless that one was confirmed, as it now stands.
   claim every other: Text {
     if @are_near(id, other) and not (old self).are_near(id, other) {
       @is_among(other, different_from)
     }
+  }
+
+  if not @newly_near(id, thread.seen_at).all(near => different_from.has(near)) {
+    fail calls.invalid("Another thread's meteor was within an hour of this one.")
+      .with_code(near_code)
   }
 
   @threads.put(id, thread)

@@ -51,6 +51,28 @@ pub spec fn State.is_among(self, id: Str, shown: [NearThread]) -> Bool {
   any it in shown { it.id == id and @threads.row(id)?.sighting == it.sighting }
 }
 
+// Whether putting a thread's meteor at this instant would bring it near another.
+spec fn State.comes_near(self, id: Str, instant: Moment, other: Str) -> Bool {
+  id != other and @is_near(other, instant) and not @are_near(id, other)
+}
+
+pub spec fn State.are_the_newly_near(self, id: Str, instant: Moment, shown: [NearThread]) -> Bool {
+  (every it in shown {
+    @comes_near(id, instant, it.id) and @threads.row(it.id)?.sighting == it.sighting
+  }) and @lists_all_newly_near(id, instant, shown)
+}
+
+pub spec fn State.lists_all_newly_near(
+  self,
+  id: Str,
+  instant: Moment,
+  shown: [NearThread],
+) -> Bool {
+  every other: Text {
+    if @comes_near(id, instant, other) { @is_among(other, shown) }
+  }
+}
+
 // An admin is a coordinator too.
 pub spec fn coordinates(user: User) -> Bool { user.role >= Role.coordinator.rank() }
 

@@ -13,7 +13,7 @@ import server/private_rows { Private, Reader }
 import server/saved_state
 import server/store
 import ../share/details { Detail }
-import ../share/sighting { NearThread, Sighting }
+import ../share/sighting { NearThread, Sighting, near_code }
 import ../share/testimony { FirstAccount, Note }
 import ./roles { Role }
 
@@ -23,6 +23,9 @@ pub type UserName = Text
 
 // `seen_at` is the instant that the sighting's local time stands for.
 pub data Thread { sighting: Sighting, seen_at: Moment, is_closed: Bool = false }
+
+// Threads whose meteors are this close may be of the same one, wherever they were seen.
+const near_span = 60m
 
 // How someone got into a thread. `account` is none if they said that they saw nothing.
 pub data Answer { account: FirstAccount?, at: Moment }

@@ -1,7 +1,7 @@
 // The threads, one for each meteor.
 import calls { Edit }
 import server/backend { Now, Staff, User }
-import ../share/sighting { Sighting }
+import ../share/sighting { NearThread, Sighting }
 import ./local_time
 import ./state { Pass, State, Thread }
 
@@ -83,9 +83,40 @@ spec fn has_sighting(db: State, id: Str, sighting: Sighting, now: Moment) -> Boo
     and db.threads.row(id)?.seen_at == seen_at
 }
 
-// Returns the new thread's id. Threads are numbered in turn, because an id from `tx.new_id` has a
-// counter in it, which could tell an outsider how much else had been saved.
-export mutation open(_: Staff, edit db: State, now: Now, sighting: Sighting) -> Text {
+// Threads are numbered in turn, because an id from `tx.new_id` has a counter in it, which could
+// tell an outsider how much else had been saved.
+fn next_id(db: State) -> Text {
+  id: Text = "{db.threads.size() + 1}"
+  if db.threads.has(id) { panic("threads are numbered in turn, and none is deleted") }
+  id
+}
+
+// The threads that a coordinator has to be shown before they give one this sighting. `id` is none
+// for a new thread.
+export query near(
+  _: Staff,
+  db: State,
+  now: Now,
+  id: Text?,
+  sighting: Sighting,
+) -> List<NearThread> {
+  claim if succeeds {
+    local_time.moment_of(sighting, now) returns seen_at
+      and db.are_the_newly_near(id else next_id(db), seen_at, result)
+  }
+
+  db.newly_near(id else next_id(db), local_time.moment_of(sighting, now))
+}
+
+// Returns the new thread's id. `different_from` has the threads from `near` that the coordinator
+// has said are of other meteors.
+export mutation open(
+  _: Staff,
+  edit db: State,
+  now: Now,
+  sighting: Sighting,
+  different_from: List<NearThread> = [],
+) -> Text {
   claim if succeeds {
     not (old db).threads.has(result) and db.threads.differs_only_at(old db.threads, result)
   }
@@ -94,9 +125,18 @@ export mutation open(_: Staff, edit db: State, now: Now, sighting: Sighting) -> 
     has_sighting(db, result, sighting, now) and db.is_open(result)
   }
 
-  id: Text = "{db.threads.size() + 1}"
-  if db.threads.has(id) { panic("threads are numbered in turn, and none is deleted") }
-  db.save_thread(id, Thread { sighting, seen_at: local_time.moment_of(sighting, now) }, [])
+  claim if succeeds {
+    every other: Text {
+      if db.are_near(result, other) { db.is_among(other, different_from) }
+    }
+  }
+
+  id = next_id(db)
+  db.save_thread(
+    id,
+    Thread { sighting, seen_at: local_time.moment_of(sighting, now) },
+    different_from,
+  )
   id
 }
 
@@ -106,14 +146,24 @@ export mutation correct(
   now: Now,
   id: Text,
   change: Edit<Sighting>,
+  different_from: List<NearThread> = [],
 ) -> Sighting {
   claim db.threads.differs_only_at(old db.threads, id)
   claim db.is_open(id) == (old db).is_open(id)
   claim if succeeds { has_sighting(db, id, result, now) }
+  claim every other: Text {
+    if db.are_near(id, other) and not (old db).are_near(id, other) {
+      db.is_among(other, different_from)
+    }
+  }
 
   saved = db.thread(id)
   sighting = change.over(saved.sighting)
-  db.save_thread(id, Thread { ..saved, sighting, seen_at: local_time.moment_of(sighting, now) }, [])
+  db.save_thread(
+    id,
+    Thread { ..saved, sighting, seen_at: local_time.moment_of(sighting, now) },
+    different_from,
+  )
   sighting
 }
 

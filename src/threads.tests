@@ -14,8 +14,10 @@ pub fn sighting_over(place: Str, day: Int = 28) -> Sighting {
   Sighting { place, date, time_of_day: time.TimeOfDay.of(21, 42, 0) else never, city: :perth }
 }
 
+// These are all at the same time, so each is confirmed as different from those before it.
 pub fn open_thread(coordinator: TestClient, place: Str = "the Wheatbelt") -> Text {
-  coordinator.send(Server.threads.open(sighting_over(place)))
+  near = coordinator.send(Server.threads.near(none, sighting_over(place)))
+  coordinator.send(Server.threads.open(sighting_over(place), near))
 }
 
 test "a visitor is asked to sign in, and a new forum says that it's empty"
@@ -92,7 +94,9 @@ test "a member can't open, correct or close a thread" with scenarios {
   play(() => {
     (id, ann) = (open_thread(signed_in("admin"), "Cue"), joined("ann"))
     change = Edit.of(sighting_over("Cue"), sighting_over("Eucla"))
-    expect open_thread(ann) fails e and e.kind is :forbidden
+    elsewhere = sighting_over("Eucla", 20)
+    expect ann.send(Server.threads.open(elsewhere)) fails e and e.kind is :forbidden
+    expect ann.send(Server.threads.near(none, elsewhere)) fails e and e.kind is :forbidden
     expect ann.send(Server.threads.correct(id, change)) fails e and e.kind is :forbidden
     expect ann.send(Server.threads.set_closed(id, true)) fails e and e.kind is :forbidden
     expect ann.send(Server.threads.one("99")) fails e and e.kind is :not_found

@@ -28,7 +28,8 @@ def call(name, status=200, **arguments):
 
 
 def fill_and_read(text):
-    thread = call("threads/open", sighting=SIGHTING)
+    near = call("threads/near", id=None, sighting=SIGHTING)
+    thread = call("threads/open", sighting=SIGHTING, different_from=near)
     call("answers/saw_nothing", id=thread, shown=SIGHTING)
     for _ in range(5000):
         call("discussion/post", id=thread, text=text)

@@ -2,10 +2,10 @@
 // function makes the same call on two states that differ only in such threads, in any way at all,
 // and compares the replies or refusals. Nothing calls them. Add one for each new export that takes
 // a pass.
-import calls { Seen }
-import server/backend { Now, Tx, User }
+import calls { Edit, Seen }
+import server/backend { Now, Staff, Tx, User }
 import ../share/details { Detail }
-import ../share/sighting { Sighting }
+import ../share/sighting { NearThread, Sighting }
 import ../share/testimony { FirstAccount, Note }
 import ./answers
 import ./discussion
@@ -73,6 +73,56 @@ pub fn downloads_are_alike(db: State, one: User, other: User, id: Text) -> Proof
 
   first = outcome(() => download.reply(one, db, id))
   second = outcome(() => download.reply(other, db, id))
+  proof_only(identical(first, second))
+}
+
+// This and the next two say more: the states may differ inside every thread, answered or not.
+pub fn warning_tells_nothing(
+  one: State,
+  other: State,
+  staff: Staff,
+  now: Now,
+  id: Text?,
+  sighting: Sighting,
+) -> ProofOnly<Bool> fails nothing {
+  proved require identical(one.threads, other.threads)
+  claim result
+
+  first = outcome(() => threads.near(staff, one, now, id, sighting))
+  second = outcome(() => threads.near(staff, other, now, id, sighting))
+  proof_only(identical(first, second))
+}
+
+pub fn opening_tells_nothing(
+  edit one: State,
+  edit other: State,
+  staff: Staff,
+  now: Now,
+  sighting: Sighting,
+  shown: List<NearThread>,
+) -> ProofOnly<Bool> fails nothing {
+  proved require identical(one.threads, other.threads)
+  claim result
+
+  first = outcome(() => threads.open(staff, edit one, now, sighting, shown))
+  second = outcome(() => threads.open(staff, edit other, now, sighting, shown))
+  proof_only(identical(first, second))
+}
+
+pub fn correcting_tells_nothing(
+  edit one: State,
+  edit other: State,
+  staff: Staff,
+  now: Now,
+  id: Text,
+  change: Edit<Sighting>,
+  shown: List<NearThread>,
+) -> ProofOnly<Bool> fails nothing {
+  proved require identical(one.threads, other.threads)
+  claim result
+
+  first = outcome(() => threads.correct(staff, edit one, now, id, change, shown))
+  second = outcome(() => threads.correct(staff, edit other, now, id, change, shown))
   proof_only(identical(first, second))
 }
 

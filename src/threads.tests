@@ -1,10 +1,12 @@
+import tasks
 import test_tabs { BrowserTab, css, open_tab }
 import time
-import server/scenarios { TestClient, anonymous, becomes_true }
+import server/scenarios { TestClient, anonymous, becomes_true, wait }
 import ../share/sighting { City }
 import ./account { join_by_form, joined, signed_in }
-import ./answers { seeing_nothing }
+import ./answers { seeing_nothing, witness }
 import ./main { play }
+import ./people { invited }
 import ./room { busy_thread }
 import ./discussion
 
@@ -191,5 +193,143 @@ test "a correction waits to be confirmed only if it brings a thread near another
     tab.click("Save")
     expect admin.send(Server.threads.one(id)).sighting == at("Castlemaine", 21, 45, :melbourne)
     expect tab.count(css("dialog")) == 0
+  })
+}
+
+fn replies_to_opening(coordinator: TestClient, sighting: Sighting) -> (Text, Text) {
+  refusal = coordinator.post_call(Server.threads.open(sighting))
+  (refusal.body, coordinator.post_call(Server.threads.near(none, sighting)).body)
+}
+
+test "a warning is the same however many have answered, and if the thread is closed"
+    with scenarios, test_tabs {
+  set_time_limit(2m)
+  play(() => {
+    admin = signed_in("admin")
+    (id, second) = (open_ballarat(admin), at("Western Victoria", 21, 15, :adelaide))
+    replies = replies_to_opening(admin, second)
+    for number in 0..50 {
+      _ = witness("witness{number}", id, [:green])
+      wait(10m)
+    }
+
+    for is_closed in [false, true] {
+      admin.send(Server.threads.set_closed(id, is_closed))
+      expect replies_to_opening(admin, second) == replies
+      expect warned_of(try_opening(admin, "Western Victoria", "21:15", "Adelaide")) == [ballarat]
+    }
+  })
+}
+
+test "threads are near up to 60 minutes apart, by whichever clocks" with scenarios, test_tabs {
+  (time_of_day, city, is_near) = each(
+    ("19:42", "Perth", true),
+    ("20:42", "Melbourne", true),
+    ("19:43", "Perth", false),
+    ("20:41", "Melbourne", false),
+    ("21:42", "Perth", false),
+  )
+
+  play(() => {
+    admin = signed_in("admin")
+    _ = open_ballarat(admin)
+    tab = try_opening(admin, "Cue", time_of_day, city)
+    if is_near {
+      expect warned_of(tab) == [ballarat] and places(admin) == ["Ballarat"]
+    } else {
+      expect tab.address() == "/meteors/2" and places(admin) == ["Ballarat", "Cue"]
+    }
+  })
+}
+
+test "a coordinator is asked again about a thread that was opened since their warning"
+    with scenarios, test_tabs {
+  play(() => {
+    (admin, (clerk, _)) = (signed_in("admin"), invited("clerk", :coordinator))
+    _ = open_ballarat(admin)
+    first = try_opening(admin, "Geelong", "21:50", "Melbourne")
+    second = try_opening(clerk, "Geelong", "21:50", "Melbourne")
+    expect warned_of(first) == [ballarat] and warned_of(second) == [ballarat]
+    first.click(different)
+    wait(5s)
+    expect warned_of(second) == [ballarat]
+    second.click(different)
+    expect places(admin) == ["Ballarat", "Geelong"]
+    geelong = "Meteor over Geelong Tuesday 5 January 2027, 9:50 pm Melbourne time"
+    expect warned_of(second) == [ballarat, geelong]
+
+    second.click("Open it")
+    expect places(admin) == ["Ballarat", "Geelong"]
+    second.click(different)
+    expect places(admin) == ["Ballarat", "Geelong", "Geelong"]
+  })
+}
+
+test "a coordinator is asked again about a thread that was corrected since their warning"
+    with scenarios, test_tabs {
+  play(() => {
+    admin = signed_in("admin")
+    id = open_ballarat(admin)
+    tab = try_opening(admin, "Geelong", "21:50", "Melbourne")
+    change = Edit.of(at("Ballarat", 21, 42, :melbourne), at("Lara", 21, 42, :melbourne))
+    _ = admin.send(Server.threads.correct(id, change))
+    tab.click(different)
+    expect places(admin) == ["Lara"] and warned_of(tab) == [ballarat.replace("Ballarat", "Lara")]
+  })
+}
+
+test "only its button confirms a warning, and only for what was typed then"
+    with scenarios, test_tabs {
+  play(() => {
+    admin = signed_in("admin")
+    _ = open_ballarat(admin)
+    tab = try_opening(admin, "Geelong", "21:50", "Melbourne")
+    tab.click("Open it")
+    tab.press_in(css("input[placeholder]"), "enter")
+    expect places(admin) == ["Ballarat"] and warned_of(tab) == [ballarat]
+
+    // This confirmation never arrives.
+    tab.set_network(:offline)
+    tab.click(different)
+    wait(1m)
+    tab.set_network(:ok)
+    tab.type("Time", "21:42")
+    expect not tab.is_visible(different)
+    tab.click("Open it")
+    expect places(admin) == ["Ballarat"] and warned_of(tab) == [ballarat]
+  })
+}
+
+test "a new thread isn't taken for its own neighbor when a reply is lost"
+    with scenarios, test_tabs {
+  play(() => {
+    admin = signed_in("admin")
+    _ = open_ballarat(admin)
+    tab = try_opening(admin, "Geelong", "21:50", "Melbourne")
+    tab.set_network(:lost_reply(1))
+    tab.click(different)
+    wait(1m)
+    expect places(admin) == ["Ballarat", "Geelong"] and tab.address() == "/meteors/2"
+  })
+}
+
+test "of several changes that would bring threads near at once, just one is saved" with scenarios {
+  play(() => {
+    (admin, (clerk, _)) = (signed_in("admin"), invited("clerk", :coordinator))
+    _ = open_ballarat(admin)
+    (early, tonight) =
+      (at("Geelong", 21, 50, :melbourne, day: 4), at("Geelong", 21, 50, :melbourne))
+    id = admin.send(Server.threads.open(early))
+    shown = admin.send(Server.threads.near(none, tonight))
+    simulate(only: [], () => {
+      replies = tasks.map_index(3, i => match i {
+        0 => admin.post_call(Server.threads.open(tonight, shown))
+        1 => clerk.post_call(Server.threads.open(tonight, shown))
+        else => clerk.post_call(Server.threads.correct(id, Edit.of(early, tonight), shown))
+      })
+
+      expect replies.count(reply => reply.status() == 200) == 1
+      expect admin.send(Server.threads.near(none, tonight)).size == 2
+    })
   })
 }

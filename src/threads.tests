@@ -71,6 +71,9 @@ test "a member's screen follows a correction and a closing" with scenarios, test
     address: Text = "/meteors/{open_thread(admin)}"
     (office, home) = (admin.open_tab(address), joined("ann").open_tab(address))
     office.click("Correct")
+    expect office.texts(css("dialog hgroup p")) == [
+      "This is only for the same meteor. Every answer stays, so open a new thread for a different one.",
+    ]
     office.type(css("input[placeholder]"), "Merredin")
     office.click("Save")
     office.click("Close the discussion")

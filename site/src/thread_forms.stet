@@ -45,7 +45,12 @@ pub view CorrectThreadDialog(heading: Heading, on.close) {
   var warning: Warning? = none
 
   <dialog.Dialog aria-label="Correction" on.close={on.close()}>
-    <h2>"Correct the place or time"</h2>
+    <hgroup>
+      <h2>"Correct the place or time"</h2>
+      <p>
+        "This is only for the same meteor. Every answer stays, so open a new thread for a different one."
+      </p>
+    </hgroup>
     <form
       edits={edit @draft}
       key={heading.id}

@@ -30,6 +30,7 @@ main.flow > .sky { margin-bottom: 1.75rem }
 }
 
 .words { max-width: 44rem; white-space: pre-wrap; overflow-wrap: anywhere }
+.wrapped { white-space: normal; overflow-wrap: anywhere }
 .choices { display: grid; grid-template-columns: repeat(auto-fill, minmax(min(11.5rem, 45%), 1fr)); gap: .5rem; padding: 0; border: 0 }
 .tags { display: flex; flex-wrap: wrap; gap: .35rem; margin: 0; padding: 0; list-style: none }
 .tags:empty { display: none }

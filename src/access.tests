@@ -4,7 +4,7 @@ import server/request_search
 import server/scenarios { Reply, TestClient, anonymous }
 import server/two_worlds
 import ../share/sighting { City, Sighting }
-import ./account { joined, signed_in }
+import ./account { UserName, joined, signed_in }
 import ./answers { adding, onlooker, seeing_nothing, telling, witness }
 import ./main { play }
 import ./people { id_of, invited }
@@ -171,7 +171,7 @@ fn correct(coordinator: TestClient, id: Str) {
 // List what a lower role may use after `except`, so that a route that's added later is refused too.
 const only_for_admins = """
   /_calls/people/* except /_calls/people/list /_calls/people/invite /_calls/people/withdraw
-  /_calls/people/set_disabled
+  /_calls/people/set_disabled /_calls/people/rename
   """
 
 // This is called for each of two users, on one server. If the test can't make an export work, it
@@ -203,6 +203,12 @@ fn set_up_users(name: Str) -> Customer {
   // This invitation is left for the search to withdraw.
   admin.send(Server.people.invite("asked-{name}", "asked-{name}@example.com", :coordinator))
   admin.send(Server.people.set_role(id_of(admin, "asked-{name}"), :member))
+
+  // Changing it back lets the test send either request again.
+  for (was, now) in [("left-{name}", "gone-{name}"), ("gone-{name}", "left-{name}")] {
+    _ = admin.send(Server.people.rename(leaver_id, Edit.of(UserName(was), UserName(now))))
+  }
+
   Customer {
     people: [user],
     staff: [copy admin, copy clerk],  // They may see every user's data.

@@ -1,9 +1,10 @@
 // Plays generated steps on the real server and on a plain model of the forum, and compares every
 // refusal and all that each person is sent. The model shares no code with the server.
+import calls { Edit }
 import csv
 import server/scenarios { TestClient, kill, start, wait }
 import ../share/details { Detail }
-import ./account { signed_in }
+import ./account { UserName, signed_in }
 import ./answers { adding, seeing_nothing, telling }
 import ./discussion
 import ./main { play }
@@ -26,6 +27,7 @@ type Move =
   | remove(Position)
   | set_hidden(Who, Bool)
   | set_closed(Bool)
+  | rename(Who)
 
 data Step { who: Who, thread: Which, move: Move }
 type Steps = List<Step> where it.size <= 24
@@ -39,6 +41,7 @@ data Told {
 }
 
 data Model {
+  names: List<Text> = ["ann", "bo", "cy"],
   told: List<Told> = [],
   saw_nothing: List<Who> = [],
   posts: List<(Who, Text?)> = [],
@@ -70,6 +73,7 @@ fn Model.apply(edit self, who: Who, move: Move, words: Str) -> Bool {
       @told[at].is_hidden = is_hidden
     }
     :set_closed(is_closed) if who is :cy => @is_closed = is_closed
+    :rename(other) if who is :cy and other is not :cy => @names[Int(other)] = words
     else => return false
   }
 
@@ -87,7 +91,7 @@ fn Model.lines(self, reader: Who) -> List<Text> {
       "York: {told.words}"
     }
 
-    lines.push("{told.who.name} at {words}")
+    lines.push("{@names[Int(told.who)]} at {words}")
     for tick in Tick.all.filter(it => told.ticks.has(it)) { lines.push("ticked {tick.name}") }
     for (tick, note) in told.later {
       lines.push("added {tick.name}: {if is_withheld { "" } else { note }}")
@@ -96,7 +100,7 @@ fn Model.lines(self, reader: Who) -> List<Text> {
 
   for (author, text) in @posts {
     may_remove = text is not none and (reader == author or reader is :cy)
-    lines.push("{author.name} posted {text else "nothing"}, removable: {may_remove}")
+    lines.push("{@names[Int(author)]} posted {text else "nothing"}, removable: {may_remove}")
   }
 
   lines
@@ -116,7 +120,7 @@ fn Model.sheet_lines(self) -> List<Text> {
       if told.later.any(it => it.0.name == detail.name) { "added later" } else { "" }
     })
 
-    "{told.who.name} at {words} {cells.join(",")}"
+    "{@names[Int(told.who)]} at {words} {cells.join(",")}"
   })
 }
 
@@ -169,18 +173,27 @@ fn play_steps(steps: [Step]) {
       (client, id, words) =
         (members[Int(step.who)].0, ids[Int(step.thread)], Text("words {number}"))
       wait(1s)
-      reply = client.post_call(match step.move {
-        :tell(ticks) => telling(id, ticks.map(detail_for), words)
-        :see_nothing => seeing_nothing(id)
-        :add(tick) => adding(id, detail_for(tick), words)
-        :post => Server.discussion.post(id, words)
-        :remove(position) => Server.discussion.remove(id, position)
+      reply = match step.move {
+        :tell(ticks) => client.post_call(telling(id, ticks.map(detail_for), words))
+        :see_nothing => client.post_call(seeing_nothing(id))
+        :add(tick) => client.post_call(adding(id, detail_for(tick), words))
+        :post => client.post_call(Server.discussion.post(id, words))
+        :remove(position) => client.post_call(Server.discussion.remove(id, position))
         :set_hidden(who, is_hidden) =>
-          Server.moderation.set_hidden(id, members[Int(who)].1, is_hidden)
-        :set_closed(is_closed) => Server.threads.set_closed(id, is_closed)
-      })
+          client.post_call(Server.moderation.set_hidden(id, members[Int(who)].1, is_hidden))
+        :set_closed(is_closed) => client.post_call(Server.threads.set_closed(id, is_closed))
+        :rename(who) => {
+          change = Edit.of(UserName(models[0].names[Int(who)]), UserName(words))
+          client.post_call(Server.people.rename(members[Int(who)].1, change))
+        }
+      }
 
       is_taken = models[Int(step.thread)].apply(step.who, step.move, words)
+      if step.move is :rename(_) {
+        // A name is the same in every thread.
+        _ = models[1 - Int(step.thread)].apply(step.who, step.move, words)
+      }
+
       expect if is_taken { reply.status() == 200 } else { 400 <= reply.status() < 500 }
       for who in Who.all {
         compare(who, members[Int(who)].0, id, models[Int(step.thread)])
@@ -211,6 +224,7 @@ test "it also agrees once a thread has accounts, posts and a hiding" (steps: Ste
     (:ann, :post),
     (:bo, :post),
     (:cy, :set_hidden(:ann, true)),
+    (:cy, :rename(:ann)),
   ]
 
   play_steps(opening.map(((who, move)) => Step { who, thread: :first, move }) + steps)

@@ -1,3 +1,4 @@
+import tasks
 import test_tabs { css, open_tab }
 import server/scenarios { TestClient, anonymous, checkpoint }
 import ./account { mailed_code, signed_in }
@@ -97,5 +98,117 @@ test "an admin can disable another, even the first, but not themselves" with sce
     ann.send(Server.people.set_disabled(id_of(ann, "admin"), true))
     expect first.send(Server.people.list()) fails e and e.kind is :signed_out
     expect ann.send(Server.people.set_disabled(ann_id, true)) fails e and e.kind is :forbidden
+  })
+}
+
+fn name_of(staff: TestClient, id: Str) -> Text {
+  copy (staff.send(Server.people.list()).first_where(it => it.id == id)
+    else panic("not listed")).name
+}
+
+test "a coordinator renames a disabled member, on all that they've written"
+    with scenarios, test_tabs {
+  play(() => {
+    ((clerk, _), (ann, ann_id)) = (invited("clerk", :coordinator), invited("ann"))
+    id = open_thread(clerk)
+    ann.send(telling(id, [:green]))
+    ann.send(Server.discussion.post(id, "Did anyone else see it?"))
+    bo = witness("bo", id, [:green])
+    clerk.send(Server.people.set_disabled(ann_id, true))
+    (listed, sheet) = (bo.send(Server.threads.list()), bo.get("/downloads/{id}").body)
+
+    office = clerk.open_tab("/people")
+    office.click("Rename ann@example.com")
+    expect office.value("New name") == "ann"
+    for refused in [Text(" "), "a".repeat(101)] {
+      office.type("New name", refused)
+      office.click("Change name")
+      expect office.is_visible("Enter a name of up to 100 characters.")
+      body = `{"id":"ID","change":{"was":"ann","now":"NAME"}}`
+        .replace("ID", ann_id)
+        .replace("NAME", refused)
+      expect clerk.post("/_calls/people/rename", body).contains("up to 100 characters")
+      expect name_of(clerk, ann_id) == "ann"
+    }
+
+    office.type("New name", "A witness")
+    office.click("Change name")
+    expect office.count(css("dialog")) == 0 and office.is_visible("A witness")
+
+    expect bo.open_tab("/meteors/{id}?tab=accounts").texts(css(".account h3"))
+      == ["A witness", "bo"]
+    expect bo.open_tab("/meteors/{id}?tab=discussion").is_visible("A witness")
+    expect bo.get("/downloads/{id}").body == sheet.replace("\nann,", "\nA witness,")
+    expect bo.send(Server.threads.list()) == listed
+    expect bo.open_tab("/meteors/{id}").texts(css("[data-verdict] li"))
+      == ["Green 2 of 2 before reading"]
+    expect clerk.send(Server.room.contents(id)) is none
+  })
+}
+
+test "someone who has been renamed may change it again, unless they're disabled" with scenarios {
+  play(() => {
+    (admin, (ann, ann_id)) = (signed_in("admin"), invited("ann"))
+    _ = admin.send(Server.people.rename(ann_id, Edit.of("ann", "Admin")))
+    expect ann.send(Server.account.rename(Edit.of("Admin", "Ann"))) == "Ann"
+    expect admin.send(Server.people.rename(ann_id, Edit.of("Admin", "Late"))) fails e
+      and e.code == "changed_elsewhere"
+
+    admin.send(Server.people.set_disabled(ann_id, true))
+    expect ann.send(Server.account.rename(Edit.of("Ann", "Rude"))) fails e and e.kind is :signed_out
+    expect name_of(admin, ann_id) == "Ann"
+    expect admin.send(Server.people.rename("nobody", Edit.of("Ann", "A"))) fails e
+      and e.kind is :not_found
+  })
+}
+
+type Standing = active | disabled | invited
+
+test "each person may rename just those whom they may disable or enable" with scenarios {
+  (role, their_role) = (each(Role.all), each(Role.all))
+  standing = each(Standing.all)
+  play(() => {
+    (admin, (ann, ann_id)) = (signed_in("admin"), invited("ann", role))
+    if standing is :invited {
+      admin.send(Server.people.invite("bo", "bo@example.com", their_role))
+    } else {
+      _ = invited("bo", their_role)
+    }
+
+    bo_id = id_of(admin, "bo")
+    if standing is :disabled { admin.send(Server.people.set_disabled(bo_id, true)) }
+
+    is_allowed = role is :admin or (role is :coordinator and their_role is :member)
+    status = if is_allowed { 200 } else { 403 }
+    if standing is :invited and not is_allowed {
+      expect ann.post_call(Server.people.invite("Other", "bo@example.com", :member)).status() == 403
+    }
+
+    expect ann.post_call(Server.people.rename(bo_id, Edit.of("bo", "A witness"))).status() == status
+    expect name_of(admin, bo_id) == if is_allowed { "A witness" } else { "bo" }
+    expect ann.post_call(Server.people.set_disabled(bo_id, standing is not :disabled)).status()
+      == status
+
+    // Nobody can disable themselves, and their own name is in their settings.
+    expect ann.post_call(Server.people.rename(ann_id, Edit.of("ann", "Ann"))).status() == 403
+  })
+}
+
+test "of several changes to a name at once, just one is saved" with scenarios {
+  play(() => {
+    (admin, (clerk, _), (ann, ann_id)) =
+      (signed_in("admin"), invited("clerk", :coordinator), invited("ann"))
+    simulate(only: [], () => {
+      names: List<UserName> = ["A witness", "Someone", "Rude"]
+      replies = tasks.map_index(names.size, i => match i {
+        0 => admin.post_call(Server.people.rename(ann_id, Edit.of("ann", names[i])))
+        1 => clerk.post_call(Server.people.rename(ann_id, Edit.of("ann", names[i])))
+        else => ann.post_call(Server.account.rename(Edit.of("ann", names[i])))
+      })
+
+      expect replies.map(reply => reply.status() == 200)
+        == names.map(name => name == name_of(admin, ann_id))
+      expect name_of(admin, ann_id) != "ann"
+    })
   })
 }

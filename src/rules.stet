@@ -9,8 +9,14 @@ fn State.may_write(self, thread_id: Str, user_id: Str) -> Bool {
   @answers.has((thread_id, user_id)) and @threads.get(thread_id)?.is_closed == false
 }
 
-fn names_are_own(before: State, after: State, tx: saved_state.Tx) -> Bool {
-  after.names.all_changes(before.names, (id, _, _) => id == tx.user_id or is_coordinator(tx))
+fn names_are_managed(before: State, after: State, tx: saved_state.Tx) -> Bool {
+  after.names.all_changes(before.names, (id, _, name) => {
+    if id == tx.user_id { return true }
+
+    // A name goes with an invitation that's withdrawn.
+    person = tx.members.get(id) else return is_coordinator(tx) and name is none
+    tx.role >= Role.admin.rank() or (is_coordinator(tx) and person.role < tx.role)
+  })
 }
 
 fn threads_are_managed(before: State, after: State, tx: saved_state.Tx) -> Bool {

@@ -88,8 +88,10 @@ pub State is saved_state.Stored {
     // A new table won't compile until it's listed here, and so is given a rule.
     State { names: _, threads: _, answers, additions, posts: _, hidden: _ } = after
 
-    kept_names =
-      tx.keeps_rule("only a coordinator sets someone else's name", names_are_own(before, after, tx))
+    kept_names = tx.keeps_rule(
+      "nobody changes the name of someone else whom they couldn't disable or enable",
+      names_are_managed(before, after, tx),
+    )
     proved require kept_names
 
     kept_threads = tx.keeps_rule(

@@ -56,10 +56,34 @@ fn is_allowed_in(before: State, user_id: Str, role: Int, make_edit: fn(edit Stat
   tx.broken_rule is none
 }
 
-test "only a coordinator sets someone else's name" {
+// Whether someone in one role may give this name, or none, to someone else in another.
+fn may_name(role: Role, their_role: Role, name: UserName?) -> Bool {
+  var tx = saved_state.fake_tx("bo", Moment.epoch(), role.rank()), before = State {}
+  id = members.add_account(edit tx, "ann@example.com", members.no_password(), database).id
+  members.set_role(edit tx, id, their_role.rank(), members.allowed_by_app(), database)
+  before.names.put(id, "Ann")
+  var after = copy before
+  if name is some(given) { after.names.put(id, given) } else { after.names.remove(id) }
+  saved_state.run_rules(before, after, edit tx)
+  tx.broken_rule is none
+}
+
+test "nobody changes the name of someone else whom they couldn't disable or enable" {
+  (role, their_role) = (each(Role.all), each(Role.all))
+  is_theirs_to_change = role is :admin or (role is :coordinator and their_role is :member)
+  expect may_name(role, their_role, "A witness") == is_theirs_to_change
+  expect may_name(role, their_role, none) == is_theirs_to_change
+}
+
+test "anyone sets their own name, and only a coordinator removes one whose member has gone" {
   expect is_allowed("ann", db => db.names.put("ann", "Ann"))
   expect not is_allowed("bo", db => db.names.put("ann", "Ann"))
-  expect is_allowed("bo", coordinator, db => db.names.put("ann", "Ann"))
+  expect not is_allowed("bo", coordinator, db => db.names.put("gone", "Ann"))
+
+  var before = State {}
+  before.names.put("gone", "Ann")
+  expect is_allowed_in(before, "bo", coordinator, db => db.names.remove("gone"))
+  expect not is_allowed_in(before, "bo", 0, db => db.names.remove("gone"))
 }
 
 test "only a coordinator opens or changes a thread, and none is deleted" {

@@ -1,6 +1,8 @@
 // The coordinators' list of members. Anyone else's query is refused, and they get the error page.
+import editing { Draft }
 import fields
 import extra/data_table { DataTable }
+import widgets/dialog
 import ../../src/account
 import ../../src/people { Person }
 import ../../src/roles { Role }
@@ -15,12 +17,14 @@ view PeopleScreen() at "/people" in Shell {
   live is_admin = await Server.account.is_admin()
   live rows = @everyone.map(it => PersonRow { name: it.name, email: it.email, role: it.role })
   live columns = [
-    data_table.column("name", "Name"),
+    // A name with no spaces mustn't push its Rename button off the screen.
+    data_table.column("name", "Name", cell_class: "wrapped"),
     data_table.column("email", "Email"),
     data_table.column("role", "Role", filter: true),
     data_table.column("changes", "Change", has_data: false),
   ]
   live table = data_table.table(@rows, row => row.email, @columns, default_sort: "name")
+  var renaming_id: Text? = none
 
   <title>"People"</title>
   <h1>"People"</h1>
@@ -29,12 +33,19 @@ view PeopleScreen() at "/people" in Shell {
       person = @everyone.first_where(it => it.email == row.email) else return
       match field {
         "role" => <Standing person={person}/>
-        "changes" => <Changes person={person} is_admin={@is_admin}/>
+        "changes" => <Changes
+          person={person}
+          is_admin={@is_admin}
+          on.rename={@renaming_id = person.id}
+        />
         else => "{@table.cell_text(row, field)}"
       }
     }
   </DataTable>
   <InviteForm is_admin={@is_admin}/>
+  if @everyone.first_where(it => it.id == @renaming_id) is some(person) {
+    <RenameDialog person={person} on.close={@renaming_id = none}/>
+  }
 }
 
 view Standing(person: Person) {
@@ -45,9 +56,12 @@ view Standing(person: Person) {
   </span>
 }
 
-view Changes(person: Person, is_admin: Bool) {
+view Changes(person: Person, is_admin: Bool, on.rename) {
   if not person.may_change { return }
   <div class="row">
+    <button class="small" aria-label="Rename {person.email}" on.click={on.rename()}>
+      "Rename"
+    </button>
     for role in Role.all.filter(it => is_admin and it != person.role) key role {
       <button
         class="small"
@@ -75,6 +89,31 @@ view Changes(person: Person, is_admin: Bool) {
       </button>
     }
   </div>
+}
+
+view RenameDialog(person: Person, on.close) {
+  var draft = Draft.of(account.UserName(person.name))
+
+  <dialog.Dialog aria-label="Rename" on.close={on.close()}>
+    <h2>"Rename {person.email}"</h2>
+    <form
+      edits={edit @draft}
+      key={person.id}
+      on.submit={
+        await Server.people.rename(person.id, form)
+        on.close()
+      }
+    >
+      <Field label="New name" value={edit @draft} required autocomplete="off"/>
+      <p class="muted">
+        "It changes on all that they've written. They can change it again, unless they're disabled."
+      </p>
+      <footer>
+        <button type="button" on.click={on.close()}>"Cancel"</button>
+        <button class="primary">"Change name"</button>
+      </footer>
+    </form>
+  </dialog.Dialog>
 }
 
 view InviteForm(is_admin: Bool) {

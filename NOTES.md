@@ -6,7 +6,7 @@ None.
 ## Rules that always hold
 1. Nobody sees a thread's accounts, totals or discussion until they've sent their own account or said that they saw nothing. That includes how many people have answered. "Nobody" includes coordinators and admins, even in a thread that they opened.
 2. Everyone answers a thread once, and only for themselves. Nobody can change, replace or remove an answer.
-3. A detail counts as independent only if the witness ticked it in their first account. Only ticks count, and never a story's words. Nothing that's added later raises or lowers that count.
+3. A tick is independent only if it's in a first account whose witness hadn't heard about the meteor. Only ticks count, and never a story's words.
 4. No witness is counted twice for one detail.
 5. Only a witness adds a detail later, only to their own account, and only one that they haven't reported yet. It can't be changed or removed.
 6. Only someone who has answered a thread posts in it, and only as themselves. Nobody rewords a post. Only its author or a coordinator removes it.
@@ -15,15 +15,18 @@ None.
 9. Nobody changes the name of someone else whom they couldn't disable or enable.
 10. No spreadsheet has an account's hidden words, whoever downloads it.
 11. No thread comes to be near another unless a coordinator was shown that one, and confirmed that it's a different meteor.
+12. A detail is backed up only if two first accounts have it that aren't set aside, hadn't heard about it, and aren't in the same party. No later detail or post changes its sources.
+13. Only a coordinator who has answered a thread makes a decision in it. Every decision stays on record, and changes no answer. Undoing it gives the totals that there would have been without it.
+14. Someone who hasn't answered a thread learns nothing of its decisions.
 
 ## Who may do what
 | Who | May |
 |-|-|
 | A visitor | Read what the forum is for, join and sign in |
 | A member who hasn't answered a thread | See where and when the meteor was, and whether the thread is closed. Send an account, or say that they saw nothing |
-| A member who saw nothing | Also read the whole thread, download its details, and post |
+| A member who saw nothing | Also read the whole thread and its record of decisions, download its details, and post |
 | A witness | Also add details that they remember later |
-| A coordinator | Also open, correct and close threads, invite, rename, disable and enable members, and moderate the threads that they've answered |
+| A coordinator | Also open, correct and close threads, invite, rename, disable and enable members, and moderate and make decisions in the threads that they've answered |
 | An admin | Also give out roles, and rename, disable and enable coordinators and other admins |
 
 ## Other rules
@@ -37,15 +40,31 @@ None.
 - Saying "I saw nothing" is refused once if the thread's place or time has been corrected since it was shown.
 - If a correction puts the meteor after an account was sent, that account says how long before the meteor it was written. It still counts.
 - An account needs a place and a story, but may have no ticks. Before it's sent, the form points out any detail that the story mentions and that isn't ticked.
+- A first account has to answer yes or no to "Had you already seen a video of it, or read or heard anyone else's description?", and neither is chosen beforehand. Merely knowing that there was a meteor is a no. The answer shows on the account, even a hidden one. An account from before the question shows "not asked", and counts as a no.
 - An unsent account or post stays on the device, for its writer alone, until it's sent or discarded. If its form isn't showing, it's at the foot of the thread.
-- A closed thread still takes first accounts. They're as independent as ever, and a late witness shouldn't have to deny what they saw in order to read.
-- A detail is "independent, and backed up" if two or more first accounts have it, and "independent, from one witness" if just one does. If none does and someone added it later, it came "only after people talked". It "grew in the telling" if it was in a first account and more witnesses added it later than had it at first.
-- People who saw nothing are counted, but aren't listed, and aren't among the witnesses that a detail is measured against. Not even a coordinator is told who they are, unless they post, and only a witness's account can be hidden.
+- A closed thread still takes first accounts. They count like any other, and a late witness shouldn't have to deny what they saw in order to read.
+- People who saw nothing are counted, but aren't listed, and aren't among the witnesses that a detail is measured against. Not even a coordinator is told who they are, unless they post or make a decision. Only a witness's account can be hidden, set aside or put in a party, and naming someone who saw nothing is refused in the same words as naming someone who hasn't answered.
 - Hiding an account hides its place, its story and its later notes from all but its author and the coordinators, who still read them on the page. Its ticks still count, so hiding can't shape the totals.
 - Everyone who may download a thread's spreadsheet gets the same one. A hidden account's row has its name and its ticks, with "Hidden" for its place and "A coordinator has hidden these words." for its story.
+- The spreadsheet has a row for every account, with all of its ticks, even if it's set aside. Every row ends with "Had heard about it" (yes, no or not asked), "Party" (its number) and "Set aside" (the reason).
 - A thread takes 5,000 posts, and at most 200 from each member who isn't a coordinator. Removed posts count toward both. A full thread still takes answers and later details.
 - No member can read a removed post again, and a marker stays in its place. Its text can stay in the server's files for a day, and stays in older backups. A post can be removed from a closed thread.
 - A detail's timeline finds the posts that mention it by their words. No total depends on that.
 - A person may change their name, and so may anyone who could disable or enable them, on the People screen. That changes it on all that they've written. Someone who has been renamed may change it again, unless they're disabled.
 - Names needn't be unique. Other members see a person's name, and only coordinators see their email address.
-- A disabled member's accounts stay, and for now their ticks still count.
+- A disabled member's accounts stay, and their ticks count unless they're set aside.
+
+## A coordinator's decisions
+- They may be about any account, including the coordinator's own, and the thread may be closed.
+- An account is *set aside* as "Not genuine", "Same person as another account" or "Saw something else", and can be restored. Its first and later ticks leave every total, bar and timeline, the side-by-side view, and the lines between the posts. It isn't counted as a witness, in the thread or on the list, and the findings say how many are set aside.
+- It stays among the accounts, marked with its reason. Its author can still read, post and add details, and can't answer again. Their posts stay, on a detail's timeline too.
+- A *party* is two or more accounts whose witnesses watched together, each named once. An account is in one party at most, and shows which. Setting it aside leaves it there, and one that's set aside can be put in one. To change a party, dissolve it and make another.
+- Parties are numbered from 1 in each thread, and no number is reused.
+- The record lists the decisions, oldest first: what, about whom, by whom and when. Where accounts share a name, each is also numbered, there and among the accounts.
+- Setting aside what's already aside changes nothing and adds no entry, even if the reason differs. Nor does restoring an account that isn't aside, or dissolving a party again. Dissolving one that was never made is refused.
+
+## The findings
+- They leave out the accounts that are set aside. A detail's *sources* are the parties that have an independent tick of it, and the witnesses in no party who have one.
+- Its group is the first that fits: "Independent, and backed up" for two or more sources, "Independent, from one source", "Only from witnesses who had heard about it" for any first tick, "Only after people talked" for any later tick, and "Not reported".
+- Each detail shows its sources, and three counts of people: independent, had heard about it, and added later. A group's details go by most sources first, and then by those counts in turn. The figures, bars, side-by-side view and timelines all tell the three kinds apart.
+- A detail "grew in the telling" if it has a source, and the last two counts together exceed the first.

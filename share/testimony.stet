@@ -5,8 +5,21 @@ import ./sighting { Place }
 pub type Story = Text
   where not it.is_blank() and it.char_count() <= 5_000, "Describe it in up to 5,000 characters."
 
-// What a witness sends before they've read anything. `place` is where they were.
-pub data FirstAccount { place: Place, story: Story, details: List<Detail> = [] }
+// Whether a witness had already seen a video of the meteor, or had anyone else's description of it.
+// Only an account from before there was such a question is `not_asked`.
+pub table HadHeard | label: Str {
+  yes              | "yes"
+  no               | "no"
+  not_asked        | "not asked"
+}
+
+// What a witness sends before they've read anything here. `place` is where they were.
+pub data FirstAccount {
+  place: Place,
+  story: Story,
+  details: List<Detail> = [],
+  had_heard: HadHeard = :not_asked,
+}
 
 pub type Note = Text where it.char_count() <= 500, "Keep the note to 500 characters."
 

@@ -9,7 +9,8 @@ import ./state { Addition, Answer, State }
 export mutation send_account(edit db: State, edit tx: Tx, id: Text, account: FirstAccount) {
   claim db.differs_only_inside(old db, id)
 
-  claim succeeds == (db.threads.has(id) and not (old db).has_answered(id, tx.user_id))
+  spec may_answer = (old db).threads.has(id) and not (old db).has_answered(id, (old tx).user_id)
+  claim succeeds == (may_answer and account.had_heard is :yes | :no)
   claim if succeeds {
     db.saved_answer(id, tx.user_id) is some(answer)
       and answer.at == tx.now
@@ -17,15 +18,20 @@ export mutation send_account(edit db: State, edit tx: Tx, id: Text, account: Fir
       and is_as_sent(saved, account)
   }
 
+  if account.had_heard is :not_asked {
+    fail calls.invalid("Say whether you'd already heard about it.", field: "had_heard")
+  }
+
   // A caller may list a detail many times, or out of order.
   details = Detail.all.filter(detail => account.details.has(detail))
   db.save_answer(tx, id, FirstAccount { ..account, details })
 }
 
-// The same words and the same ticks, with no tick twice.
+// The same words, the same yes or no, and the same ticks, with no tick twice.
 spec fn is_as_sent(saved: FirstAccount, sent: FirstAccount) -> Bool {
   saved.place == sent.place
     and saved.story == sent.story
+    and saved.had_heard == sent.had_heard
     and saved.details.all_distinct(detail => detail)
     and every detail: Detail { saved.details.has(detail) == sent.details.has(detail) }
 }

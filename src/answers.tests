@@ -2,6 +2,7 @@ import calls { ExportCall }
 import tasks
 import test_tabs { BrowserTab, css }
 import server/scenarios { TestClient, becomes_true, kill, start, wait }
+import ../share/testimony { HadHeard }
 import ./account { joined, signed_in }
 import ./main { play }
 import ./room { room_of }
@@ -11,8 +12,9 @@ pub fn telling(
   id: Str,
   details: List<Detail>,
   story: Str = "It crossed the sky.",
+  had_heard: HadHeard = :no,
 ) -> ExportCall<()> {
-  Server.answers.send_account(id, FirstAccount { place: "York", story, details })
+  Server.answers.send_account(id, FirstAccount { place: "York", story, details, had_heard })
 }
 
 pub fn seeing_nothing(id: Str) -> ExportCall<()> {
@@ -86,6 +88,19 @@ test "a tick that's sent twice is saved once" with scenarios {
   })
 }
 
+test "an account has to say whether its witness had heard, and keeps that answer" with scenarios {
+  play(() => {
+    (id, ann) = (open_thread(signed_in("admin")), joined("ann"))
+    expect ann.send(telling(id, [:green], had_heard: :not_asked)) fails e
+      and e.message == "Say whether you'd already heard about it."
+    expect ann.send(Server.room.contents(id)) is none
+
+    ann.send(telling(id, [:green], had_heard: :yes))
+    expect ann.send(telling(id, [:green], had_heard: :no)) fails e and e.message == already
+    expect room_of(ann, id).witnesses.map(it => it.first.had_heard) == [:yes]
+  })
+}
+
 test "nobody says that they saw nothing of a meteor whose date has since changed" with scenarios {
   play(() => {
     (admin, ann) = (signed_in("admin"), joined("ann"))
@@ -142,6 +157,38 @@ test "a closed thread takes first answers, but no later details" with scenarios 
 fn write_account(tab: BrowserTab, story: Str) {
   tab.type("Where were you?", "Northam")
   tab.type("What happened?", story)
+  tab.click("No")
+}
+
+test "the form asks whether they had heard, and keeps what was typed until they say"
+    with scenarios, test_tabs {
+  play(() => {
+    (id, ann) = (open_thread(signed_in("admin")), joined("ann"))
+    tab = ann.open_tab("/meteors/{id}")
+    expect tab.texts(css(".had-heard :is(legend, small)")) == [
+      "Had you already seen a video of it, or read or heard anyone else's description?",
+      "Merely knowing that there was a meteor is a no.",
+    ]
+    expect not tab.is_checked("Yes") and not tab.is_checked("No")
+
+    tab.type("Where were you?", "Northam")
+    tab.type("What happened?", "Very quick.")
+    tab.click("Green")
+    tab.click("Send my account")
+    expect tab.count(css(".had-heard .field-error")) == 1 and not tab.is_visible("Send it")
+    expect ann.send(Server.room.contents(id)) is none
+    expect tab.value("Where were you?") == "Northam"
+      and tab.value("What happened?") == "Very quick."
+    expect tab.is_checked("Green")
+
+    (button, verb, shown) = each(("Yes", "had", "yes"), ("No", "hadn't", "no"))
+    tab.click(button)
+    tab.click("Send my account")
+    expect tab.has_text(css("dialog"), "You {verb} already seen a video")
+    tab.click("Send it")
+    tab.click("Accounts (1)")
+    expect tab.texts(css(".account .had-heard")) == ["Had heard about it: {shown}"]
+  })
 }
 
 test "a witness sees nothing of the others until they've sent their own" with scenarios, test_tabs {
@@ -190,6 +237,7 @@ test "a blank story is refused, and an unsent one outlasts a reload" with scenar
     wait(2s)
     tab.reload()
     expect tab.value("What happened?") == "Half a story" and tab.is_checked("Sparks")
+    expect tab.is_checked("No")
   })
 }
 

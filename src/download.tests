@@ -37,7 +37,7 @@ test "nobody's spreadsheet has a hidden account's words" with scenarios, test_ta
   play(() => {
     ((clerk, _), (bea, bea_id)) = (invited("clerk", :coordinator), invited("bea"))
     (id, story) = (open_thread(clerk), "It went over my house.")
-    account = FirstAccount { place: "12 Smith St", story, details: [:green] }
+    account = FirstAccount { place: "12 Smith St", story, details: [:green], had_heard: :no }
     bea.send(Server.answers.send_account(id, account))
     clerk.send(seeing_nothing(id))
     readers = [onlooker("bo", id), copy clerk, copy bea]

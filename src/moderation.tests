@@ -10,7 +10,7 @@ test "a hidden account's words are withheld, and its ticks still count" with sce
   play(() => {
     (admin, ann) = (signed_in("admin"), joined("ann"))
     id = open_thread(admin)
-    ann.send(telling(id, [:green], "Rude story"))
+    ann.send(telling(id, [:green], "Rude story", had_heard: :yes))
     ann.send(adding(id, :boom, "Rude note"))
     admin.send(seeing_nothing(id))
     (bo, address) = (onlooker("bo", id), "/meteors/{id}?tab=accounts")
@@ -24,6 +24,7 @@ test "a hidden account's words are withheld, and its ticks still count" with sce
     }
 
     expect home.texts(css(".tag")) == ["Green", "A boom"]
+    expect home.is_visible("Had heard about it: yes")
     expect office.is_visible("Rude story") and ann.open_tab(address).is_visible("Rude note")
 
     office.click("Show ann's words")

@@ -101,7 +101,7 @@ const hidden_story = "A coordinator has hidden these words."
 fn without_words(whole: Witness) -> Witness {
   Witness {
     ..whole,
-    first: FirstAccount { place: hidden_place, story: hidden_story, details: whole.first.details },
+    first: FirstAccount { ..whole.first, place: hidden_place, story: hidden_story },
     additions: whole.additions.map(later => LaterDetail { ..later, note: "" }),
   }
 }

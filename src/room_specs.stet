@@ -21,9 +21,11 @@ spec fn are_the_witnesses(db: State, thread_id: Str, witnesses: [Witness]) -> Bo
     }
 }
 
-// Their own first ticks and later details, with their times. Hiding makes no difference to these.
+// Their own first ticks and later details, with their times, and whether they had heard about it.
+// Hiding makes no difference to these.
 spec fn has_saved_ticks(db: State, thread_id: Str, witness: Witness) -> Bool {
   db.saved_account(thread_id, witness.id)?.details == witness.first.details
+    and db.saved_account(thread_id, witness.id)?.had_heard == witness.first.had_heard
     and db.saved_answer(thread_id, witness.id)?.at == witness.answered_at
     and db.saved_additions(thread_id, witness.id).map(added => (added.detail, added.at))
       == witness.additions.map(later => (later.detail, later.at))

@@ -29,6 +29,14 @@ fn answers_are_own(before: State, after: State, tx: saved_state.Tx) -> Bool {
   })
 }
 
+fn new_accounts_were_asked(before: State, after: State) -> Bool {
+  after.answers.all_changes(before.answers, ((thread_id, _), _, row) => {
+    stored = row else return false
+    answer = stored.read(private_rows.read_as(thread_id)) else return false
+    answer.account?.had_heard != :not_asked
+  })
+}
+
 fn additions_are_own(before: State, after: State, tx: saved_state.Tx) -> Bool {
   after.additions.all_changes(before.additions, ((thread_id, user_id, _), _, row) => {
     user_id == tx.user_id and before.may_write(thread_id, user_id) and row?.owner == thread_id

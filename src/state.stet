@@ -112,6 +112,12 @@ pub State is saved_state.Stored {
     )
     proved require kept_own_answers
 
+    kept_asking = tx.keeps_rule(
+      "a new account says whether its witness had heard about the meteor",
+      new_accounts_were_asked(before, after),
+    )
+    proved require kept_asking
+
     kept_additions = tx.keeps_rule(
       "a later detail is never changed or removed",
       additions.all_old_rows(before.additions, _ => false),

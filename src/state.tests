@@ -1,6 +1,7 @@
 // These tests break each rule in `State.rules` on purpose. The mutations never do, so nothing else
 // would notice if a rule were weakened or removed.
 import time
+import ../share/testimony { HadHeard }
 
 const coordinator = Role.coordinator.rank()
 
@@ -16,8 +17,15 @@ fn a_thread(is_closed: Bool = false) -> Thread {
   Thread { sighting, seen_at: now, is_closed }
 }
 
-fn put_answer(edit db: State, thread_id: Str, user_id: Str, ticked: List<Detail>?) {
-  account = ticked.map(details => FirstAccount { place: "York", story: "A light.", details })
+fn put_answer(
+  edit db: State,
+  thread_id: Str,
+  user_id: Str,
+  ticked: List<Detail>?,
+  had_heard: HadHeard = :no,
+) {
+  account =
+    ticked.map(details => FirstAccount { place: "York", story: "A light.", details, had_heard })
   db.answers.put((thread_id, user_id), Private(thread_id, Answer { account, at: Moment.epoch() }))
 }
 
@@ -96,6 +104,7 @@ test "only a coordinator opens or changes a thread, and none is deleted" {
 test "an answer is never changed, replaced or removed" {
   role = each(0, Role.admin.rank())
   expect not is_allowed("ann", role, db => put_answer(edit db, "open", "ann", [:green, :boom]))
+  expect not is_allowed("ann", role, db => put_answer(edit db, "open", "ann", [:green], :yes))
   expect not is_allowed("ann", role, db => put_answer(edit db, "open", "ann", none))
   expect not is_allowed("bo", role, db => put_answer(edit db, "open", "bo", [:green]))
   expect not is_allowed("bo", role, db => db.answers.remove(("open", "bo")))
@@ -108,6 +117,12 @@ test "everyone answers only for themselves, in a thread that exists" {
 
   misfiled = Private("another", Answer { account: none, at: Moment.epoch() })
   expect not is_allowed("cy", db => db.answers.put(("open", "cy"), misfiled))
+}
+
+test "a new account says whether its witness had heard about the meteor" {
+  had_heard = each(HadHeard.all)
+  expect is_allowed("cy", db => put_answer(edit db, "open", "cy", [], had_heard))
+    == (had_heard is not :not_asked)
 }
 
 test "a later detail is never changed or removed" {

@@ -2,6 +2,7 @@
 .account > .stack { align-content: start }
 .story { font: 1.075rem/1.55 var(--font-heading) }
 .ticks { display: grid; gap: .5rem; align-content: start }
+.had-heard { margin: 0; font-size: .875rem }
 .later-ticks { display: grid; gap: .5rem; margin: 0; padding: 0; list-style: none }
 .later-ticks li { margin: 0 }
 .note { margin: .25rem 0 0; font-size: .875rem; font-style: italic }

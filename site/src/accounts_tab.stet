@@ -43,6 +43,7 @@ view AccountCard(heading: Heading, witness: Witness, is_mine: Bool, may_hide: Bo
       }
     </div>
     <div class="ticks">
+      <p class="had-heard">"Had heard about it: " <b>{witness.first.had_heard.label}</b></p>
       <h4 class="eyebrow">"Before reading"</h4>
       <ul class="tags first-ticks">
         for detail in witness.first.details { <li><DetailTag detail={detail}/></li> }

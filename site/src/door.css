@@ -2,6 +2,8 @@
 aside .card { --gap: .6rem }
 aside h2 { display: flex; align-items: center; gap: .5rem; font-size: 1.1rem }
 form { max-width: none }
+.had-heard { display: grid; gap: .5rem }
+.had-heard .row { --gap: 2rem }
 textarea { min-height: 9rem }
 
 @media (width >= 56rem) {

@@ -64,7 +64,7 @@ view AccountForm(id: Text) {
   fn send(account: FirstAccount) -> Bool {
     is_sure = await dialog.confirm(
       "Send your account?",
-      detail: last_check(account.details),
+      detail: last_check(account),
       accept: "Send it",
       decline: "Keep writing",
     )
@@ -99,6 +99,14 @@ view AccountForm(id: Text) {
         ></textarea>
       </label>
     </div>
+    <fieldset name="had_heard" class="had-heard">
+      <legend>"Had you already seen a video of it, or read or heard anyone else's description?"</legend>
+      <small class="muted">"Merely knowing that there was a meteor is a no."</small>
+      <div class="row">
+        <label><input type="radio" name="had_heard" value="yes" checked={edit @draft.had_heard} required/>"Yes"</label>
+        <label><input type="radio" name="had_heard" value="no" checked={edit @draft.had_heard} required/>"No"</label>
+      </div>
+    </fieldset>
     <hgroup>
       <h3>"Tick what you noticed yourself"</h3>
       <p>"Leave out anything that you've only heard about. It's fine to tick nothing."</p>
@@ -128,9 +136,10 @@ view AccountForm(id: Text) {
   </form>
 }
 
-fn last_check(ticked: [Detail]) -> Text {
-  ticks = if ticked.is_empty() { "nothing" } else { listed(ticked) }
-  "You ticked {ticks}. This can't be changed or taken back. Anything that you add afterward is marked as remembered later."
+fn last_check(account: FirstAccount) -> Text {
+  ticks = if account.details.is_empty() { "nothing" } else { listed(account.details) }
+  had = if account.had_heard is :yes { "had" } else { "hadn't" }
+  "You ticked {ticks}. You {had} already seen a video or had someone else's description. This can't be changed or taken back. Anything that you add afterward is marked as remembered later."
 }
 
 fn listed(details: [Detail]) -> Text {

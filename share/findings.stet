@@ -1,66 +1,82 @@
-// Which details were reported independently, and which came only after people had talked.
+// Which details were reported independently, and which came only from hearsay or the talk.
 import ./details { Detail }
 import ./testimony { Witness }
 
-// `first` witnesses had the detail in their first accounts, and `later` others added it afterward.
-pub data Finding { key detail: Detail, first: Size, later: Size }
+// The last three count people, by their `Timing`.
+pub data Finding { key detail: Detail, sources: Size, independent: Size, heard: Size, later: Size }
 
 pub fn tally(witnesses: [Witness], detail: Detail) -> Finding {
   claim result.detail == detail
-  claim result.first == witnesses.count(witness => witness.first.details.has(detail))
+  claim result.sources == result.independent
+  claim result.independent == witnesses.count(witness => is_independent(witness, detail))
+  claim result.heard == witnesses.count(witness => {
+    has_ticked(witness, detail) and witness.first.had_heard is :yes
+  })
+
   claim result.later == witnesses.count(witness => {
-    not witness.first.details.has(detail) and witness.additions.any(it => it.detail == detail)
+    has_added(witness, detail) and not has_ticked(witness, detail)
   })
 
   // Nobody is counted twice.
-  claim result.first + result.later <= witnesses.size
+  claim result.independent + result.heard + result.later <= witnesses.size
 
-  var first = 0, later = 0
+  var independent = 0, heard = 0, later = 0
   for witness in witnesses {
     match witness.timing(detail) {
-      :first => first += 1
+      :independent => independent += 1
+      :heard => heard += 1
       :later => later += 1
       :unreported => {}
     }
   }
 
-  Finding { detail, first, later }
+  Finding { detail, sources: independent, independent, heard, later }
 }
 
-pub type Verdict = corroborated | one_witness | only_later | unreported
+pub type Verdict = corroborated | one_source | only_heard | only_later | unreported
 
 pub fn Finding.verdict(self) -> Verdict {
-  match (@first, @later) {
-    (0, 0) => :unreported
-    (0, _) => :only_later
-    (1, _) => :one_witness
+  match (@sources, @heard, @later) {
+    (0, 0, 0) => :unreported
+    (0, 0, _) => :only_later
+    (0, _, _) => :only_heard
+    (1, _, _) => :one_source
     else => :corroborated
   }
 }
 
-// Whether it began in a first account, but most of those who now report it added it later.
-pub fn Finding.has_grown(self) -> Bool { 0 < @first < @later }
+// Whether it has a source, but most of those who now report it may have had it from someone else.
+pub fn Finding.has_grown(self) -> Bool { @sources > 0 and @heard + @later > @independent }
 
 // The findings that have this verdict, with the best attested first.
 pub fn with_verdict(witnesses: [Witness], verdict: Verdict) -> List<Finding> {
-  all = Detail.all.map(detail => tally(witnesses, detail))
-  all.filter(finding => finding.verdict() == verdict).sorted_by(it => (-it.first, -it.later))
+  Detail.all
+    .map(detail => tally(witnesses, detail))
+    .filter(finding => finding.verdict() == verdict)
+    .sorted_by(it => (-it.sources, -it.independent, -it.heard, -it.later))
+}
+
+spec fn has_ticked(witness: Witness, detail: Detail) -> Bool { witness.first.details.has(detail) }
+
+spec fn has_added(witness: Witness, detail: Detail) -> Bool {
+  witness.additions.any(it => it.detail == detail)
+}
+
+spec fn is_independent(witness: Witness, detail: Detail) -> Bool {
+  has_ticked(witness, detail) and witness.first.had_heard is :no | :not_asked
 }
 
 // However many people come to agree, talk can't make a detail look corroborated. Nor can it make
 // one that somebody ticked at first look as if it came from the talk.
 pub proof fn talk_decides_nothing(witnesses: [Witness], detail: Detail) {
-  spec ticks = witnesses.count(witness => witness.first.details.has(detail))
   spec verdict = tally(witnesses, detail).verdict()
-  claim (verdict is :corroborated) == (ticks >= 2)
-  claim (verdict is :only_later or verdict is :unreported) == (ticks == 0)
+  claim (verdict is :corroborated) == (witnesses.count(it => is_independent(it, detail)) >= 2)
+  claim (verdict is :corroborated | :one_source) == witnesses.any(it => is_independent(it, detail))
+  claim (verdict is :only_later | :unreported) == not witnesses.any(it => has_ticked(it, detail))
 }
 
 // A detail that came only from the talk is never dropped from the findings.
 pub proof fn no_report_is_lost(witnesses: [Witness], detail: Detail) {
-  spec is_reported = witnesses.any(witness => {
-    witness.first.details.has(detail) or witness.additions.any(it => it.detail == detail)
-  })
-
+  spec is_reported = witnesses.any(it => has_ticked(it, detail) or has_added(it, detail))
   claim (tally(witnesses, detail).verdict() is not :unreported) == is_reported
 }

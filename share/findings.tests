@@ -12,8 +12,10 @@ fn witness(first: List<Detail>, later: List<Detail>) -> Witness {
 
 test "a witness counts once, however often they report a detail" {
   repeater = witness([:green, :green], [:green, :boom, :boom])
-  expect tally([repeater], :green) == Finding { detail: :green, first: 1, later: 0 }
-  expect tally([repeater], :boom) == Finding { detail: :boom, first: 0, later: 1 }
+  expect tally([repeater], :green)
+    == Finding { detail: :green, sources: 1, independent: 1, heard: 0, later: 0 }
+  expect tally([repeater], :boom)
+    == Finding { detail: :boom, sources: 0, independent: 0, heard: 0, later: 1 }
 }
 
 test "with no witnesses, every detail is unreported" {
@@ -26,8 +28,14 @@ test "every detail is under exactly one verdict" (ticks: List<(List<Detail>, Lis
   expect Detail.all.all(detail => listed.count(finding => finding.detail == detail) == 1)
 }
 
-test "a detail has grown only if it began in a first account, and was then outnumbered" {
-  pairs = [(0, 3), (1, 1), (1, 2), (2, 2), (2, 3)]
-  grown = pairs.filter(((first, later)) => Finding { detail: :boom, first, later }.has_grown())
-  expect grown == [(1, 2), (2, 3)]
+test "a detail has grown only if it has a source, and its independent ticks are outnumbered" {
+  counts = [
+    (0, 0, 3), (0, 1, 3), (1, 0, 1), (1, 0, 2), (1, 1, 1), (1, 2, 0), (2, 0, 2), (2, 1, 1),
+    (2, 0, 3),
+  ]
+  grown = counts.filter(((independent, heard, later)) => {
+    Finding { detail: :boom, sources: min(independent, 1), independent, heard, later }.has_grown()
+  })
+
+  expect grown == [(1, 0, 2), (1, 1, 1), (1, 2, 0), (2, 0, 3)]
 }

@@ -36,15 +36,17 @@ pub data Witness {
   is_hidden: Bool = false,
 }
 
-pub type Timing = first | later | unreported
+// The first two are both for a tick in a first account.
+pub type Timing = independent | heard | later | unreported
 
 // When this witness reported a detail. Every total and mark comes from this.
 pub fn Witness.timing(self, detail: Detail) -> Timing {
-  claim (result is :first) == @first.details.has(detail)
+  claim (result is :independent) == (@first.details.has(detail) and @first.had_heard is not :yes)
+  claim (result is :heard) == (@first.details.has(detail) and @first.had_heard is :yes)
   claim if result is :later {
     any addition in @additions { addition.detail == detail }
   }
 
-  if @first.details.has(detail) { return :first }
+  if @first.details.has(detail) { return if @first.had_heard is :yes { :heard } else { :independent } }
   if @additions.any(addition => addition.detail == detail) { :later } else { :unreported }
 }

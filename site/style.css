@@ -12,8 +12,10 @@
   --secondary: light-dark(#eceef7, #252b49);
   --border: light-dark(#dfe1ee, #2a3050);
 
-  /* Everywhere, solid indigo is for a first account, and broken amber for what came later. */
+  /* Everywhere, solid indigo is for an independent tick, dotted teal for one from a witness who had
+     heard about it, and broken amber for what came later. */
   --first: light-dark(#4a55c8, #94a0ff);
+  --heard: light-dark(#0b7d78, #52d1c5);
   --later: light-dark(#b86400, #f5b04d);
 }
 
@@ -24,6 +26,10 @@ main.flow > .sky { margin-bottom: 1.75rem }
 
 .key { display: inline-block; width: .75em; height: .75em; margin-inline-end: .4em; border-radius: .15em; background: var(--first) }
 .key.post { border-radius: 50%; background: var(--foreground) }
+.key.heard {
+  background: radial-gradient(circle, var(--heard) 1px, color-mix(in srgb, var(--heard) 14%, transparent) 1.5px) center / 4px 4px;
+  box-shadow: inset 0 0 0 1px var(--heard);
+}
 .key.later {
   background: repeating-linear-gradient(135deg, var(--later) 0 2px, color-mix(in srgb, var(--later) 25%, transparent) 2px 5px);
   box-shadow: inset 0 0 0 1px var(--later);

@@ -48,7 +48,7 @@ fn sheet_of(witnesses: [Witness]) -> csv.Writer {
 }
 
 table cell(timing: Timing) -> Str {
-  :first      => "first account"
-  :later      => "added later"
-  :unreported => ""
+  :independent or :heard => "first account"
+  :later                 => "added later"
+  :unreported            => ""
 }

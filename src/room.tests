@@ -1,11 +1,12 @@
 import calls { Edit }
-import test_tabs { css }
+import test_tabs { BrowserTab, css }
 import server/scenarios { TestClient, anonymous, becomes_true, wait }
 import ../share/details { Detail }
 import ../share/sighting { Sighting }
 import ./account { joined, signed_in }
 import ./answers { adding, onlooker, seeing_nothing, telling, witness }
 import ./main { play }
+import ./people { invited }
 import ./threads { open_thread, sighting_over }
 import ./discussion
 
@@ -58,24 +59,132 @@ test "the findings keep first ticks and later ones apart" with scenarios, test_t
   play(() => {
     (id, ann) = busy_thread()
     tab = ann.open_tab("/meteors/{id}")
-    expect tab.texts(css(".stats > div"))
-      == ["Witnesses 4", "Ticks before reading 7", "Added later 4", "Saw nothing 1"]
-    expect tab.texts(css("[data-verdict=corroborated] li"))
-      == ["Fragments 3 of 4 before reading", "Green 2 of 4 before reading 1 added later"]
-    expect tab.texts(css("[data-verdict=one_witness] li")) == [
-      "A boom 1 of 4 before reading 2 added later Grew in the telling",
-      "Sparks 1 of 4 before reading",
+    expect tab.texts(css(".stats > div")) == [
+      "Witnesses 4",
+      "Independent ticks 7",
+      "Ticks after hearing 0",
+      "Added later 4",
+      "Saw nothing 1",
+    ]
+    expect tab.texts(css("[data-verdict=corroborated] li")) == [
+      "Fragments 3 sources 3 of 4 independent 0 had heard about it 0 added later",
+      "Green 2 sources 2 of 4 independent 0 had heard about it 1 added later",
+    ]
+    expect tab.texts(css("[data-verdict=one_source] li")) == [
+      "A boom 1 source 1 of 4 independent 0 had heard about it 2 added later Grew in the telling",
+      "Sparks 1 source 1 of 4 independent 0 had heard about it 0 added later",
     ]
     expect tab.texts(css("[data-verdict=only_later] li"))
-      == ["A hiss or crackle 0 of 4 before reading 1 added later"]
+      == ["A hiss or crackle 0 sources 0 of 4 independent 0 had heard about it 1 added later"]
     expect tab.has_text(
       css(".unreported"),
       "Nobody reported white, blue, orange or red, a flash, a lasting trail, a rumble,",
     )
 
-    boom_bar = "[data-verdict=one_witness] li:first-child .bar"
-    expect tab.attribute(css("{boom_bar} > :not(.later)"), "style") == "width: 25%;"
+    boom_bar = "[data-verdict=one_source] li:first-child .bar"
+    expect tab.attribute(css("{boom_bar} > :not(.heard, .later)"), "style") == "width: 25%;"
     expect tab.attribute(css("{boom_bar} > .later"), "style") == "width: 50%;"
+  })
+}
+
+// A thread whose coordinator saw nothing. Each witness comes with their id.
+pub data FiveWitnesses {
+  id: Text,
+  clerk: TestClient,
+  ann: (TestClient, Text),
+  bo: (TestClient, Text),
+  cy: (TestClient, Text),
+  di: (TestClient, Text),
+  ed: (TestClient, Text),
+}
+
+// They answer a minute apart. Only Di had heard about it, and only Ed adds anything later.
+pub fn five_witnesses() -> FiveWitnesses {
+  (clerk, _) = invited("kim", :coordinator)
+  id = open_thread(clerk)
+  clerk.send(seeing_nothing(id))
+  ann = arrival("ann", telling(id, [:green, :fragments, :boom]))
+  bo = arrival("bo", telling(id, [:green, :boom]))
+  cy = arrival("cy", telling(id, [:green, :smell]))
+  di = arrival("di", telling(id, [:green, :fragments, :sparks], had_heard: :yes))
+  ed = arrival("ed", telling(id, [:smell]))
+  wait(1m)
+  for detail in [Detail.fragments, :hiss] { ed.0.send(adding(id, detail)) }
+  FiveWitnesses { id, clerk, ann, bo, cy, di, ed }
+}
+
+fn arrival(name: Str, sending: calls.ExportCall<()>) -> (TestClient, Text) {
+  wait(1m)
+  member = invited(name)
+  member.0.send(sending)
+  member
+}
+
+// Each group's title, followed by its details.
+pub fn groups(tab: BrowserTab) -> List<Text> { tab.texts(css(".group :is(h2, li)")) }
+
+// The groups for `five_witnesses`, before any decision.
+pub const first_groups: List<Text> = [
+  "Independent, and backed up",
+  "Green 3 sources 3 of 5 independent 1 had heard about it 0 added later",
+  "A boom 2 sources 2 of 5 independent 0 had heard about it 0 added later",
+  "A smell 2 sources 2 of 5 independent 0 had heard about it 0 added later",
+  "Independent, from one source",
+  "Fragments 1 source 1 of 5 independent 1 had heard about it 1 added later Grew in the telling",
+  "Only from witnesses who had heard about it",
+  "Sparks 0 sources 0 of 5 independent 1 had heard about it 0 added later",
+  "Only after people talked",
+  "A hiss or crackle 0 sources 0 of 5 independent 0 had heard about it 1 added later",
+]
+
+test "every view tells apart the ticks of a witness who had heard about it"
+    with scenarios, test_tabs {
+  play(() => {
+    five = five_witnesses()
+    tab = five.clerk.open_tab("/meteors/{five.id}")
+    expect tab.texts(css(".stats > div")) == [
+      "Witnesses 5",
+      "Independent ticks 8",
+      "Ticks after hearing 3",
+      "Added later 2",
+      "Saw nothing 1",
+    ]
+    expect groups(tab) == first_groups
+    widths = [":first-child", ".heard", ".later"].map(part => {
+      tab.attribute(css("[data-verdict=corroborated] li:first-child .bar > {part}"), "style")
+        else ""
+    })
+
+    expect widths == ["width: 60%;", "width: 20%;", "width: 0%;"]
+
+    tab.click("Side by side")
+    expect tab.texts(css("tr")) == [
+      "Witness Place Green A boom A smell Fragments Sparks A hiss or crackle",
+      "ann York independent independent · independent · ·",
+      "bo York independent independent · · · ·",
+      "cy York independent · independent · · ·",
+      "di York heard · · heard heard ·",
+      "ed York · · independent later · later",
+    ]
+
+    tab.click("Accounts (5)")
+    expect tab.texts(css(".tag.heard")) == ["Green", "Fragments", "Sparks"]
+
+    tab.visit("/meteors/{five.id}/details/fragments")
+    expect tab.texts(css(".stats > div")) == [
+      "Sources 1",
+      "Independent 1",
+      "Had heard about it 1",
+      "Added later 1",
+      "Didn't report it 2",
+    ]
+    expect tab.texts(css(".lane:has(.heard)")) == ["di"]
+      and tab.texts(css(".lane:has(.later)")) == ["ed"]
+    expect tab.texts(css(".step")) == [
+      "ann ticked it before reading anything.",
+      "di ticked it, but had already heard about the meteor.",
+      "ed added it 1 minute after being let in.",
+    ]
   })
 }
 
@@ -88,8 +197,8 @@ test "a late witness's first account is independent, and shows at once" with sce
       2s,
       () => tab.texts(css("[data-verdict=only_later] .none")) == ["None so far"],
     )
-    expect tab.texts(css("[data-verdict=one_witness] li"))[1]
-      == "A hiss or crackle 1 of 5 before reading 1 added later"
+    expect tab.texts(css("[data-verdict=one_source] li"))[1]
+      == "A hiss or crackle 1 source 1 of 5 independent 0 had heard about it 1 added later"
   })
 }
 
@@ -101,9 +210,14 @@ test "a detail's screen traces it from first account to last addition" with scen
     ann.send(Server.discussion.post(id, "And so green."))
     tab = ann.open_tab("/meteors/{id}")
     tab.click("A boom")
-    expect tab.has_text(css(".verdict"), "Independent, from one witness.")
-    expect tab.texts(css(".stats > div"))
-      == ["Before reading 1", "Added later 2", "Didn't report it 1"]
+    expect tab.has_text(css(".verdict"), "Independent, from one source.")
+    expect tab.texts(css(".stats > div")) == [
+      "Sources 1",
+      "Independent 1",
+      "Had heard about it 0",
+      "Added later 2",
+      "Didn't report it 1",
+    ]
     expect tab.texts(css(".step")) == [
       "ann ticked it before reading anything.",
       "bo added it 30 minutes after being let in. Now that Ann says so.",
@@ -144,15 +258,15 @@ test "the grid marks each witness's details as first or later" with scenarios, t
     expect tab.texts(css("thead tr"))
       == ["Witness Place Fragments Green A boom Sparks A hiss or crackle"]
     expect tab.texts(css("tbody tr")) == [
-      "ann York first first first · ·",
-      "bo York first first later · ·",
-      "cy York first · · first later",
+      "ann York independent independent independent · ·",
+      "bo York independent independent later · ·",
+      "cy York independent · · independent later",
       "di York · later later · ·",
     ]
 
     tab.type("Find a witness or a place", "cy")
     wait(1s)
-    expect tab.texts(css("tbody tr")) == ["cy York first · · first later"]
+    expect tab.texts(css("tbody tr")) == ["cy York independent · · independent later"]
     expect tab.attribute("Download CSV", "href") == "/downloads/{id}"
   })
 }

@@ -3,16 +3,18 @@
 part of room
 
 // The page counts a detail by `findings.tally`. On the witnesses that a reader is sent, its
-// independent count is the number of saved first accounts with that tick, and its later count is
-// the number of other witnesses who have added it.
+// first two counts are the saved first accounts with that tick, by whether they had heard about it.
+// Its later count is the number of other witnesses who have added it.
 pub proof fn totals_are_the_saved_ones(db: State, id: Str, witnesses: [Witness], detail: Detail) {
   require are_the_witnesses(db, id, witnesses)
 
   spec finding = findings.tally(witnesses, detail)
-  claim finding.first == count_witnesses(db, id, who => has_ticked(db, id, who, detail))
+  claim finding.independent == count_witnesses(db, id, who => is_independent(db, id, who, detail))
+  claim finding.heard == count_witnesses(db, id, who => had_heard_it(db, id, who, detail))
   claim finding.later == count_witnesses(db, id, who => has_only_added(db, id, who, detail))
 
-  counts_agree(db, id, witnesses, who => has_ticked(db, id, who, detail))
+  counts_agree(db, id, witnesses, who => is_independent(db, id, who, detail))
+  counts_agree(db, id, witnesses, who => had_heard_it(db, id, who, detail))
   counts_agree(db, id, witnesses, who => has_only_added(db, id, who, detail))
   prove every witness in witnesses {
     witness.first.details.has(detail) == has_ticked(db, id, witness.id, detail)
@@ -25,6 +27,15 @@ pub proof fn totals_are_the_saved_ones(db: State, id: Str, witnesses: [Witness],
 
 spec fn has_ticked(db: State, thread_id: Str, user_id: Str, detail: Detail) -> Bool {
   db.saved_account(thread_id, user_id) is some(first) and first.details.has(detail)
+}
+
+spec fn had_heard_it(db: State, thread_id: Str, user_id: Str, detail: Detail) -> Bool {
+  has_ticked(db, thread_id, user_id, detail)
+    and db.saved_account(thread_id, user_id)?.had_heard == :yes
+}
+
+spec fn is_independent(db: State, thread_id: Str, user_id: Str, detail: Detail) -> Bool {
+  has_ticked(db, thread_id, user_id, detail) and not had_heard_it(db, thread_id, user_id, detail)
 }
 
 spec fn has_only_added(db: State, thread_id: Str, user_id: Str, detail: Detail) -> Bool {

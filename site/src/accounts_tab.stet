@@ -46,7 +46,7 @@ view AccountCard(heading: Heading, witness: Witness, is_mine: Bool, may_hide: Bo
       <p class="had-heard">"Had heard about it: " <b>{witness.first.had_heard.label}</b></p>
       <h4 class="eyebrow">"Before reading"</h4>
       <ul class="tags first-ticks">
-        for detail in witness.first.details { <li><DetailTag detail={detail}/></li> }
+        for detail in witness.first.details { <li><DetailTag detail={detail} is_heard={witness.first.had_heard is :yes}/></li> }
       </ul>
       if witness.first.details.is_empty() { <p class="muted">"Nothing ticked"</p> }
       if not witness.additions.is_empty() { <Additions witness={witness}/> }

@@ -6,6 +6,5 @@ h1 { display: flex; align-items: center; gap: .6rem }
 .trail li { display: grid; gap: 0 1rem; align-items: baseline; margin: 0 }
 .trail p { margin: 0 }
 blockquote { margin: .2rem 0 0 1.15rem; padding: 0; border: 0; font-size: .925rem; font-style: italic }
-.stats { display: grid; grid-template-columns: repeat(3, 1fr); column-gap: 1rem }
 
 @media (width >= 40rem) { .trail li { grid-template-columns: 10.3rem 1fr } }

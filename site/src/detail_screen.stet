@@ -41,11 +41,13 @@ view Spread(room: Room, detail: Detail) {
     </p>
   </hgroup>
   <dl class="stats">
-    <div><dt>"Before reading"</dt><dd>"{@finding.first}"</dd></div>
-    <div><dt>"Added later"</dt><dd>"{@finding.later}"</dd></div>
+    <div><dt>"Sources"</dt><dd>"{@finding.sources}"</dd></div>
+    <div><dt><i class="key"></i>"Independent"</dt><dd>"{@finding.independent}"</dd></div>
+    <div><dt><i class="key heard"></i>"Had heard about it"</dt><dd>"{@finding.heard}"</dd></div>
+    <div><dt><i class="key later"></i>"Added later"</dt><dd>"{@finding.later}"</dd></div>
     <div>
       <dt>"Didn't report it"</dt>
-      <dd>"{room.witnesses.size - @finding.first - @finding.later}"</dd>
+      <dd>"{room.witnesses.size - @finding.independent - @finding.heard - @finding.later}"</dd>
     </div>
   </dl>
   if @finding.verdict() is not :unreported { <SpreadChart all={@all} trail={@trail}/> }
@@ -65,6 +67,11 @@ view TrailStep(event: Event) {
     <small class="muted">{locale.date_time(event.at)}</small>
     <div class="step">
       match event.step {
+        :answered(witness) if witness.first.had_heard is :yes => <p>
+          <i class="key heard"></i>
+          <b>{witness.name}</b>
+          " ticked it, but had already heard about the meteor."
+        </p>
         :answered(witness) => <p>
           <i class="key"></i>
           <b>{witness.name}</b>

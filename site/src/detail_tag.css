@@ -21,6 +21,7 @@
   color: var(--foreground);
   background: color-mix(in srgb, var(--first) 14%, transparent);
 }
+.tag.heard { border: 1px dotted var(--heard); background: color-mix(in srgb, var(--heard) 10%, transparent) }
 .tag.later { border: 1px dashed var(--later); background: none }
 
 .choice { display: flex; align-items: center; gap: .6rem; padding: .55rem .65rem; border: 1px solid var(--border); border-radius: var(--radius); cursor: pointer }

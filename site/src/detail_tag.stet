@@ -22,8 +22,8 @@ pub view DetailIcon(detail: Detail) {
   </span>
 }
 
-pub view DetailTag(detail: Detail, is_later: Bool = false) {
-  <span class="tag" class.later={is_later}><DetailIcon detail={detail}/>{detail.label}</span>
+pub view DetailTag(detail: Detail, is_heard: Bool = false, is_later: Bool = false) {
+  <span class="tag" class.heard={is_heard} class.later={is_later}><DetailIcon detail={detail}/>{detail.label}</span>
 }
 
 // A tile for one detail, around its checkbox or radio button.

@@ -1,38 +1,37 @@
-// The details, sorted by whether witnesses reported them before or after they could read the
-// thread.
+// The details, sorted by whether witnesses reported them before or after they had anyone else's
+// description.
 import icons { Icon }
 import locale
+import ../../share/details { Detail }
 import ../../share/findings { Finding, Verdict }
 import ../../src/room { Room }
 import ./detail_tag { DetailIcon }
 
 pub table title(verdict: Verdict) -> Str {
   :corroborated => "Independent, and backed up"
-  :one_witness  => "Independent, from one witness"
+  :one_source => "Independent, from one source"
+  :only_heard => "Only from witnesses who had heard about it"
   :only_later   => "Only after people talked"
   :unreported   => "Not reported"
 }
 
 pub table meaning(verdict: Verdict) -> Str {
-  :corroborated => "Two or more witnesses ticked it before they could read anything here."
-  :one_witness  => "One witness ticked it before reading, and no other first account has it."
+  :corroborated => "Two or more sources ticked it before they had anyone else's description."
+  :one_source => "Just one source ticked it before they had anyone else's description."
+  :only_heard => "Everyone who ticked it at first had already seen a video, or had someone else's description."
   :only_later   => "It's in nobody's first account. It may be true, but the talk could have suggested it."
   :unreported   => "Nobody has ticked it or added it."
 }
 
 pub view FindingsTab(room: Room) {
+  live all = Detail.all.map(detail => findings.tally(room.witnesses, detail))
   live unreported = findings.with_verdict(room.witnesses, :unreported)
 
   <dl class="stats">
     <div><dt>"Witnesses"</dt><dd>"{room.witnesses.size}"</dd></div>
-    <div>
-      <dt>"Ticks before reading"</dt>
-      <dd>"{room.witnesses.sum(witness => witness.first.details.size)}"</dd>
-    </div>
-    <div>
-      <dt>"Added later"</dt>
-      <dd>"{room.witnesses.sum(witness => witness.additions.size)}"</dd>
-    </div>
+    <div><dt><i class="key"></i>"Independent ticks"</dt><dd>"{@all.sum(it => it.independent)}"</dd></div>
+    <div><dt><i class="key heard"></i>"Ticks after hearing"</dt><dd>"{@all.sum(it => it.heard)}"</dd></div>
+    <div><dt><i class="key later"></i>"Added later"</dt><dd>"{@all.sum(it => it.later)}"</dd></div>
     <div><dt>"Saw nothing"</dt><dd>"{room.saw_nothing_count}"</dd></div>
   </dl>
   if room.witnesses.is_empty() {
@@ -73,14 +72,15 @@ view FindingRow(room: Room, finding: Finding) {
       <DetailIcon detail={finding.detail}/>{finding.detail.label}<Icon name={icons.chevron_right}/>
     </a>
     <span class="counts">
-      <span><i class="key"></i>"{finding.first} of {@total} before reading"</span>
-      if finding.later > 0 {
-        <span><i class="key later"></i>"{finding.later} added later"</span>
-      }
+      <b>{finding.sources.with_noun("source", "sources")}</b>
+      <span><i class="key"></i>"{finding.independent} of {@total} independent"</span>
+      <span class.muted={finding.heard == 0}><i class="key heard"></i>"{finding.heard} had heard about it"</span>
+      <span class.muted={finding.later == 0}><i class="key later"></i>"{finding.later} added later"</span>
       if finding.has_grown() { <span class="badge warning">"Grew in the telling"</span> }
     </span>
     <span class="bar" aria-hidden="true">
-      <span class="key" style.width="{percent(finding.first, @total)}%"></span>
+      <span class="key" style.width="{percent(finding.independent, @total)}%"></span>
+      <span class="key heard" style.width="{percent(finding.heard, @total)}%"></span>
       <span class="key later" style.width="{percent(finding.later, @total)}%"></span>
     </span>
   </li>

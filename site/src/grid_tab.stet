@@ -22,7 +22,8 @@ pub view GridTab(room: Room) {
 
   <div class="row">
     <data_table.Search table={@table} label="Find a witness or a place"/>
-    <span><i class="key"></i>"In their first account"</span>
+    <span><i class="key"></i>"Independent"</span>
+    <span><i class="key heard"></i>"Had heard about it"</span>
     <span><i class="key later"></i>"Added later"</span>
     <a class="button end" href="/downloads/{room.thread_id}" download="">
       <Icon name={icons.download}/>
@@ -49,7 +50,8 @@ pub view GridTab(room: Room) {
 
 view Mark(timing: Timing) {
   match timing {
-    :first => <i class="key"><span class="sr-only">"first"</span></i>
+    :independent => <i class="key"><span class="sr-only">"independent"</span></i>
+    :heard => <i class="key heard"><span class="sr-only">"heard"</span></i>
     :later => <i class="key later"><span class="sr-only">"later"</span></i>
     :unreported => <span class="muted" aria-hidden="true">"·"</span>
   }

@@ -22,7 +22,8 @@ pub view SpreadChart(all: List<Event>, trail: List<Event>) {
 
   <figure class="card">
     <figcaption>
-      <span><i class="key"></i>"In their first account"</span>
+      <span><i class="key"></i>"Independent"</span>
+      <span><i class="key heard"></i>"Had heard about it"</span>
       <span><i class="key reading"></i>"Could read the thread"</span>
       <span><i class="key later"></i>"Added later"</span>
       <span><i class="key post"></i>"A post that mentions it"</span>
@@ -58,7 +59,7 @@ view Lane(witness: Witness, period: Period, added_at: Moment? = none) {
         <i class="key reading" style.left="{@answered}%"></i>
         <i class="key report later" style.left="{period.percent(at)}%"></i>
       } else {
-        <i class="key report" style.left="{@answered}%"></i>
+        <i class="key report" class.heard={witness.first.had_heard is :yes} style.left="{@answered}%"></i>
       }
     </span>
   </div>

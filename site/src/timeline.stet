@@ -27,7 +27,7 @@ pub fn events(room: Room) -> List<Event> {
 
 pub fn Event.is_about(self, detail: Detail) -> Bool {
   match @step {
-    :answered(witness) => witness.timing(detail) is :first
+    :answered(witness) => witness.timing(detail) is :independent | :heard
     :added(_, later) => later.detail == detail
     :posted(post) => mentions.in_text(post.text else "").has(detail)
   }

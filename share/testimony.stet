@@ -1,6 +1,7 @@
 // What a witness tells the forum.
 import ./details { Detail }
 import ./sighting { Place }
+import ./standing { Standing }
 
 pub type Story = Text
   where not it.is_blank() and it.char_count() <= 5_000, "Describe it in up to 5,000 characters."
@@ -34,6 +35,7 @@ pub data Witness {
   answered_at: Moment,
   additions: List<LaterDetail>,
   is_hidden: Bool = false,
+  standing: Standing = Standing {},
 }
 
 // The first two are both for a tick in a first account.

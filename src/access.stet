@@ -88,8 +88,13 @@ pub fn Pass.own_answer(self, db: State) -> Answer {
   @open(db.answers.get((@thread_id, @user_id)) else panic("a pass is only for those who answered"))
 }
 
-pub fn Pass.has_witness(self, db: State, id: Str) -> Bool {
+fn Pass.has_witness(self, db: State, id: Str) -> Bool {
   db.answers.get((@thread_id, id)) is some(row) and @open(row).account is not none
+}
+
+// Those who saw nothing aren't listed, so they get the same refusal as those who never came.
+pub fn Pass.check_witness(self, db: State, id: Str) {
+  if not @has_witness(db, id) { fail calls.not_found() }
 }
 
 // Everyone's answer, with their id.
@@ -125,6 +130,21 @@ pub fn Pass.posts(self, db: State) -> List<(Int, Post)> {
   rows = db.posts.all().under(@thread_id).to_list()
   proof is_filtered(rows, db.posts.entries(), key => key.0 == @thread_id)
   rows.map(((key, row)) => (key.1, @open(row)))
+}
+
+// The thread's record, oldest first.
+pub fn Pass.decisions(self, db: State) -> List<Decision> {
+  claim result == db.saved_decisions(@thread_id)
+
+  rows = db.decisions.all().under(@thread_id).to_list()
+  proof is_filtered(rows, db.decisions.entries(), key => key.0 == @thread_id)
+  rows.map(((_, row)) => @open(row))
+}
+
+pub fn Pass.standings(self, db: State) -> Standings {
+  claim every id: Text { result.of(id) == db.saved_standing(@thread_id, id) }
+
+  Standings(@decisions(db).map(decision => decision.act))
 }
 
 // This counts removed posts too.

@@ -10,6 +10,7 @@ import ./main { play }
 import ./people { id_of, invited }
 import ./room { room_of }
 import ./threads { open_thread, sighting_over }
+import ./decisions
 import ./discussion
 import ./moderation
 
@@ -197,8 +198,11 @@ fn set_up_users(name: Str) -> Customer {
   user.send(Server.discussion.post(id, "{name} again."))
   user.send(adding(id, :boom, "{name} heard it."))
   admin.send(Server.answers.saw_nothing(id, Seen.of(sighting)))
-  admin.send(Server.moderation.set_hidden(id, room_of(user, id).my_id, true))
+  user_id = room_of(user, id).my_id
+  admin.send(Server.moderation.set_hidden(id, user_id, true))
   leaver.send(telling(id, [], "left-{name} saw it too."))
+  admin.send(Server.decisions.set_aside(id, user_id, :not_genuine))
+  admin.send(Server.decisions.restore(id, user_id))
 
   // This invitation is left for the search to withdraw.
   admin.send(Server.people.invite("asked-{name}", "asked-{name}@example.com", :coordinator))
@@ -215,6 +219,7 @@ fn set_up_users(name: Str) -> Customer {
     staff_only: [
       "/_calls/people/*",
       "/_calls/moderation/*",
+      "/_calls/decisions/*",
       "/_calls/threads/near",
       "/_calls/threads/open",
       "/_calls/threads/correct",

@@ -72,3 +72,13 @@ pub fn Pass.hide(self, edit db: State, witness_id: Str, now: Moment) {
 pub fn Pass.show(self, edit db: State, witness_id: Str) {
   db.hidden.remove((@thread_id, witness_id))
 }
+
+pub fn Pass.save_decision(self, edit db: State, act: Act, now: Moment) {
+  claim db.saved_decisions(@thread_id)
+    == (old db).saved_decisions(@thread_id) + [Decision { act, coordinator_id: @user_id, at: now }]
+
+  last = db.decisions.all().under(@thread_id).keys().last()
+  position = if last is some(key) { key.1 + 1 } else { 0 }
+  decision = Decision { act, coordinator_id: @user_id, at: now }
+  db.decisions.insert((@thread_id, position), Private(@thread_id, decision))
+}

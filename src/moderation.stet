@@ -24,8 +24,6 @@ export mutation set_hidden(
 
   // This comes first, or a coordinator outside the thread could find out who has answered.
   pass = db.pass_to_moderate(user, id)
-
-  // Those who saw nothing aren't listed, so they get the same refusal as those who never came.
-  if not pass.has_witness(db, witness_id) { fail calls.not_found() }
+  pass.check_witness(db, witness_id)
   if is_hidden { pass.hide(edit db, witness_id, now) } else { pass.show(edit db, witness_id) }
 }

@@ -5,6 +5,7 @@ part room_specs
 import server/backend { User }
 import ../share/details { Detail }
 import ../share/findings
+import ../share/standing { Act, Standings }
 import ../share/testimony { FirstAccount, LaterDetail, Witness }
 import ./account
 import ./state { Answer, Pass, State }
@@ -19,13 +20,17 @@ pub data Post {
   may_remove: Bool,
 }
 
-// Both lists are oldest first. `my_id` is the reader's.
+pub data Decision { act: Act, coordinator: Text, at: Moment }
+
+// The lists are oldest first, and `witnesses` includes those who are set aside. `my_id` is the
+// reader's.
 pub data Room {
   thread_id: Text,
   my_id: Text,
   witnesses: List<Witness>,
   saw_nothing_count: Int,
   posts: List<Post>,
+  decisions: List<Decision>,
 }
 
 // Returns none if the user hasn't answered the thread.
@@ -55,6 +60,7 @@ pub fn room_for(db: State, pass: Pass) -> Room {
     saw_nothing_count: answers.size - witnesses.size,
     witnesses,
     posts: posts(db, pass),
+    decisions: decisions(db, pass),
   }
 }
 
@@ -70,15 +76,18 @@ fn without_hidden_words(witness: Witness) -> Witness {
 }
 
 fn witnesses_among(db: State, pass: Pass, answers: [(Text, Answer)]) -> List<Witness> {
-  answers.filter_map(((id, answer)) => as_witness(db, pass, id, answer))
+  standings = pass.standings(db)
+  answers.filter_map(((id, answer)) => as_witness(db, pass, standings, id, answer))
 }
 
 // Returns none for someone who saw nothing.
-fn as_witness(db: State, pass: Pass, id: Str, answer: Answer) -> Witness? {
+fn as_witness(db: State, pass: Pass, standings: Standings, id: Str, answer: Answer) -> Witness? {
   // What's shown as a first account has just the ticks that were saved, even if it's hidden.
   claim result?.first.details == answer.account?.details
   claim if result is some(witness) { witness.id == id and witness.answered_at == answer.at }
-  claim if db.saved_answer(pass.thread_id, id) == answer and result is some(witness) {
+  claim if db.saved_answer(pass.thread_id, id) == answer
+      and db.saved_standing(pass.thread_id, id) == standings.of(id)
+      and result is some(witness) {
     has_saved_ticks(db, pass.thread_id, witness) and has_right_words(db, pass, witness)
   }
 
@@ -90,6 +99,7 @@ fn as_witness(db: State, pass: Pass, id: Str, answer: Answer) -> Witness? {
     additions: pass.additions_of(db, id)
       .map(added => LaterDetail { detail: added.detail, note: added.note, at: added.at }),
     is_hidden: pass.is_hidden(db, id),
+    standing: standings.of(id),
   }
 
   if pass.may_read_words_of(db, id) { whole } else { without_words(whole) }
@@ -114,5 +124,13 @@ fn posts(db: State, pass: Pass) -> List<Post> {
     text: post.text,
     at: post.at,
     may_remove: post.text is not none and pass.may_remove(post),
+  })
+}
+
+fn decisions(db: State, pass: Pass) -> List<Decision> {
+  pass.decisions(db).map(saved => Decision {
+    act: saved.act,
+    coordinator: account.name_of(db, saved.coordinator_id),
+    at: saved.at,
   })
 }

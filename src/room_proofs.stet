@@ -113,12 +113,12 @@ proof fn readers_agree_among(db: State, one: Pass, other: Pass, answers: [(Text,
   }
 
   if witnesses_among(db, one, answers) returns a and witnesses_among(db, other, answers) returns b {
-    prove identical(a, answers.filter_map(((id, answer)) => as_witness(db, one, id, answer)))
-    prove identical(b, answers.filter_map(((id, answer)) => as_witness(db, other, id, answer)))
+    prove identical(a, answers.filter_map(((id, answer)) => as_witness(db, one, one.standings(db), id, answer)))
+    prove identical(b, answers.filter_map(((id, answer)) => as_witness(db, other, other.standings(db), id, answer)))
     differ_only_in_hidden_words(
       answers,
-      ((id, answer)) => as_witness(db, one, id, answer),
-      ((id, answer)) => as_witness(db, other, id, answer),
+      ((id, answer)) => as_witness(db, one, one.standings(db), id, answer),
+      ((id, answer)) => as_witness(db, other, other.standings(db), id, answer),
     )
   }
 }
@@ -153,10 +153,10 @@ proof fn witnesses_agree(one: State, other: State, pass: Pass, answers: [(Text, 
   if witnesses_among(one, pass, answers) returns a
       and witnesses_among(other, pass, answers) returns b {
     prove every (id, answer) in answers {
-      identical(as_witness(one, pass, id, answer), as_witness(other, pass, id, answer))
+      identical(as_witness(one, pass, pass.standings(one), id, answer), as_witness(other, pass, pass.standings(other), id, answer))
     }
 
-    prove identical(a, answers.filter_map(((id, answer)) => as_witness(one, pass, id, answer)))
-    prove identical(b, answers.filter_map(((id, answer)) => as_witness(other, pass, id, answer)))
+    prove identical(a, answers.filter_map(((id, answer)) => as_witness(one, pass, pass.standings(one), id, answer)))
+    prove identical(b, answers.filter_map(((id, answer)) => as_witness(other, pass, pass.standings(other), id, answer)))
   }
 }

@@ -10,6 +10,7 @@ spec fn is_room_for(db: State, pass: Pass, room: Room) -> Bool {
     and room.saw_nothing_count
       == db.saved_answers(pass.thread_id).count(((_, answer)) => answer.account is none)
     and are_the_posts(db, pass, room.posts)
+    and are_the_decisions(db, pass.thread_id, room.decisions)
 }
 
 // Each saved account of the thread is there exactly once, and nobody else is.
@@ -21,11 +22,12 @@ spec fn are_the_witnesses(db: State, thread_id: Str, witnesses: [Witness]) -> Bo
     }
 }
 
-// Their own first ticks and later details, with their times, and whether they had heard about it.
-// Hiding makes no difference to these.
+// Their own first ticks and later details, with their times, whether they had heard about it, and
+// their standing. Hiding makes no difference to these.
 spec fn has_saved_ticks(db: State, thread_id: Str, witness: Witness) -> Bool {
   db.saved_account(thread_id, witness.id)?.details == witness.first.details
     and db.saved_account(thread_id, witness.id)?.had_heard == witness.first.had_heard
+    and db.saved_standing(thread_id, witness.id) == witness.standing
     and db.saved_answer(thread_id, witness.id)?.at == witness.answered_at
     and db.saved_additions(thread_id, witness.id).map(added => (added.detail, added.at))
       == witness.additions.map(later => (later.detail, later.at))
@@ -83,4 +85,9 @@ spec fn are_the_posts(db: State, pass: Pass, shown: [Post]) -> Bool {
         post.at,
       )
     )
+}
+
+spec fn are_the_decisions(db: State, thread_id: Str, shown: [Decision]) -> Bool {
+  shown.map(it => (it.act, it.coordinator, it.at))
+    == db.saved_decisions(thread_id).map(it => (it.act, db.names.row(it.coordinator_id) else "", it.at))
 }

@@ -4,6 +4,7 @@ import server/http
 import ./account
 import ./account_mail
 import ./answers
+import ./decisions
 import ./discussion
 import ./download
 import ./moderation
@@ -24,6 +25,7 @@ pub fn config() -> http.Config {
 pub fn add(edit router: backend.Router) {
   account.add_routes(edit router)
   answers.add_routes(edit router)
+  decisions.add_routes(edit router)
   discussion.add_routes(edit router)
   download.add_routes(edit router)
   moderation.add_routes(edit router)

@@ -107,6 +107,18 @@ pub spec fn State.saved_posts(self, thread_id: Str) -> [(Int, Post)] {
     .map(((key, row)) => (key.1, unwrapped(row)))
 }
 
+pub spec fn State.saved_decisions(self, thread_id: Str) -> [Decision] {
+  @decisions.entries().filter(((key, _)) => key.0 == thread_id).map(((_, row)) => unwrapped(row))
+}
+
+pub spec fn State.saved_acts(self, thread_id: Str) -> [Act] {
+  @saved_decisions(thread_id).map(decision => decision.act)
+}
+
+pub spec fn State.saved_standing(self, thread_id: Str, user_id: Str) -> Standing {
+  standing_after(@saved_acts(thread_id), user_id)
+}
+
 // Whether two states differ only inside threads that the user hasn't answered in either.
 pub spec fn State.looks_like(self, other: State, user_id: Str) -> Bool {
   identical(@names, other.names) and identical(@threads, other.threads) and every id: Text {
@@ -129,6 +141,9 @@ pub spec fn State.agrees_inside(self, other: State, id: Str) -> Bool {
       identical(@hidden.row((id, who)), other.hidden.row((id, who)))
     })
     and (every at: Int { identical(@posts.row((id, at)), other.posts.row((id, at))) })
+    and (every at: Int {
+      identical(@decisions.row((id, at)), other.decisions.row((id, at)))
+    })
     and every who: Text {
       every at: Int {
         identical(@additions.row((id, who, at)), other.additions.row((id, who, at)))

@@ -14,6 +14,7 @@ import server/saved_state
 import server/store
 import ../share/details { Detail }
 import ../share/sighting { NearThread, Sighting, near_code }
+import ../share/standing { Act, Standing, Standings, standing_after }
 import ../share/testimony { FirstAccount, Note }
 import ./roles { Role }
 
@@ -45,7 +46,9 @@ pub const max_posts_per_thread = 5_000
 // So that one member can't use up a thread's posts. It doesn't apply to coordinators.
 pub const max_posts_per_member = 200
 
-// Even the keys of the last four tables are secret, so no other module can reach them. A private
+pub data Decision { act: Act, coordinator_id: Text, at: Moment }
+
+// Even the keys of the last five tables are secret, so no other module can reach them. A private
 // row's owner is its thread, and it takes a Pass to look inside one.
 pub type State {
   // By user id. Show these to others, and not email addresses.
@@ -61,6 +64,7 @@ pub type State {
 
   // When a coordinator hid an account's words, by thread and witness.
   hidden: store.Table<(Text, Text), Moment> = store.Table(),
+  decisions: store.Table<(Text, Int), Private<Decision>> = store.Table(),  // by thread and position
 }
 
 pub State is store.Tables
@@ -86,7 +90,7 @@ pub State is saved_state.Stored {
   // `stet prove` show that no mutation can break that rule, including one that's added later.
   fn rules(before: State, after: State, edit tx: saved_state.Tx) {
     // A new table won't compile until it's listed here, and so is given a rule.
-    State { names: _, threads: _, answers, additions, posts: _, hidden: _ } = after
+    State { names: _, threads: _, answers, additions, posts: _, hidden: _, decisions } = after
 
     kept_names = tx.keeps_rule(
       "nobody changes the name of someone else whom they couldn't disable or enable",
@@ -163,5 +167,18 @@ pub State is saved_state.Stored {
       hiding_is_managed(before, after, tx),
     )
     proved require kept_hiding
+
+    kept_record = tx.keeps_rule(
+      "a decision is never changed or removed, and a new one goes after the others",
+      decisions.all_old_rows(before.decisions, _ => false)
+        and new_decisions_are_last(before, after),
+    )
+    proved require kept_record
+
+    kept_deciding = tx.keeps_rule(
+      "only a coordinator who has answered a thread decides, in their own name and about its accounts",
+      decisions_are_managed(before, after, tx),
+    )
+    proved require kept_deciding
   }
 }

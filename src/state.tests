@@ -189,3 +189,46 @@ test "only a coordinator who has answered a thread hides an account in it" {
   expect not is_allowed("bo", db => db.hidden.put(("open", "ann"), Moment.epoch()))
   expect not is_allowed("cy", coordinator, db => db.hidden.put(("open", "ann"), Moment.epoch()))
 }
+
+fn put_decision(
+  edit db: State,
+  position: Int,
+  coordinator_id: Str,
+  act: Act,
+  at: Moment = Moment.epoch(),
+) {
+  db.decisions.put(("open", position), Private("open", Decision { act, coordinator_id, at }))
+}
+
+test "a decision is never changed or removed, and a new one goes after the others" {
+  var before = sample_state()
+  put_decision(edit before, 1, "bo", :set_aside("ann", :not_genuine))
+  position = each(0, 1, 2)
+  expect is_allowed_in(
+    before,
+    "bo",
+    coordinator,
+    db => put_decision(edit db, position, "bo", :restore("ann")),
+  ) == (position == 2)
+  expect not is_allowed_in(before, "bo", Role.admin.rank(), db => db.decisions.remove(("open", 1)))
+}
+
+test "only a coordinator who has answered decides, in their own name and about accounts" {
+  act = Act.set_aside("ann", :not_genuine)
+  expect is_allowed("bo", coordinator, db => put_decision(edit db, 0, "bo", act))
+  expect not is_allowed("bo", db => put_decision(edit db, 0, "bo", act))
+  expect not is_allowed("cy", coordinator, db => put_decision(edit db, 0, "cy", act))
+  expect not is_allowed("bo", coordinator, db => put_decision(edit db, 0, "ann", act))
+  expect not is_allowed(
+    "bo",
+    coordinator,
+    db => put_decision(edit db, 0, "bo", act, Moment.epoch() + 1h),
+  )
+  for no_witness in ["bo", "cy"] {
+    expect not is_allowed(
+      "bo",
+      coordinator,
+      db => put_decision(edit db, 0, "bo", :restore(no_witness)),
+    )
+  }
+}

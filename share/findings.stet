@@ -2,7 +2,7 @@
 import ./details { Detail }
 import ./testimony { Witness }
 
-// The last three count people, by their `Timing`.
+// The last three count people, by their `Timing`. All leave out the accounts that are set aside.
 pub data Finding { key detail: Detail, sources: Size, independent: Size, heard: Size, later: Size }
 
 pub fn tally(witnesses: [Witness], detail: Detail) -> Finding {
@@ -22,6 +22,7 @@ pub fn tally(witnesses: [Witness], detail: Detail) -> Finding {
 
   var independent = 0, heard = 0, later = 0
   for witness in witnesses {
+    if not witness.is_counted() { continue }
     match witness.timing(detail) {
       :independent => independent += 1
       :heard => heard += 1
@@ -56,10 +57,12 @@ pub fn with_verdict(witnesses: [Witness], verdict: Verdict) -> List<Finding> {
     .sorted_by(it => (-it.sources, -it.independent, -it.heard, -it.later))
 }
 
-spec fn has_ticked(witness: Witness, detail: Detail) -> Bool { witness.first.details.has(detail) }
+spec fn has_ticked(witness: Witness, detail: Detail) -> Bool {
+  witness.standing.set_aside is none and witness.first.details.has(detail)
+}
 
 spec fn has_added(witness: Witness, detail: Detail) -> Bool {
-  witness.additions.any(it => it.detail == detail)
+  witness.standing.set_aside is none and witness.additions.any(it => it.detail == detail)
 }
 
 spec fn is_independent(witness: Witness, detail: Detail) -> Bool {

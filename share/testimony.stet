@@ -38,6 +38,9 @@ pub data Witness {
   standing: Standing = Standing {},
 }
 
+// An account that's set aside is still read, but isn't in any total, bar or timeline.
+pub fn Witness.is_counted(self) -> Bool { @standing.set_aside is none }
+
 // The first two are both for a tick in a first account.
 pub type Timing = independent | heard | later | unreported
 

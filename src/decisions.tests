@@ -1,10 +1,13 @@
 import calls { ExportCall }
-import server/scenarios { TestClient }
-import ./answers { seeing_nothing }
+import test_tabs { css }
+import server/scenarios { TestClient, becomes_true }
+import ./account { signed_in }
+import ./answers { adding, seeing_nothing, telling }
+import ./discussion
 import ./main { play }
 import ./people { invited }
-import ./room { five_witnesses, room_of }
-import ./threads
+import ./room { first_groups, five_witnesses, groups, room_of }
+import ./threads { open_thread }
 
 fn acts(reader: TestClient, id: Str) -> List<Act> {
   room_of(reader, id).decisions.map(it => it.act)
@@ -28,6 +31,97 @@ test "a decision that's repeated changes nothing, even in a closed thread" with 
     for _ in 0..2 { clerk.send(Server.decisions.restore(id, ed_id)) }
     expect acts(ed, id) == [:set_aside(ed_id, :same_person), :restore(ed_id)]
     expect room_of(ed, id).witnesses == before
+  })
+}
+
+test "an account that's set aside leaves every total until it's restored"
+    with scenarios, test_tabs {
+  play(() => {
+    five = five_witnesses()
+    (id, clerk, (ed, ed_id)) = (five.id, five.clerk, five.ed)
+    for _ in 0..2 {
+      clerk.send(Server.decisions.set_aside(id, ed_id, :same_person))
+    }
+
+    expect acts(ed, id).size == 1
+    ed.send(Server.discussion.post(id, "What a smell."))
+    expect ed.send(telling(id, [])) fails e and e.message.contains("already answered")
+    ed.send(adding(id, :rumble))
+
+    tab = ed.open_tab("/")
+    expect tab.texts(css(".standing > *")) == ["4 witnesses · 1 post", "You gave an account"]
+    tab.click("Meteor over the Wheatbelt")
+    expect tab.texts(css(".stats > div")) == [
+      "Witnesses 4",
+      "Independent ticks 7",
+      "Ticks after hearing 3",
+      "Added later 0",
+      "Saw nothing 1",
+      "Set aside 1",
+    ]
+    expect groups(tab) == [
+      "Independent, and backed up",
+      "Green 3 sources 3 of 4 independent 1 had heard about it 0 added later",
+      "A boom 2 sources 2 of 4 independent 0 had heard about it 0 added later",
+      "Independent, from one source",
+      "Fragments 1 source 1 of 4 independent 1 had heard about it 0 added later",
+      "A smell 1 source 1 of 4 independent 0 had heard about it 0 added later",
+      "Only from witnesses who had heard about it",
+      "Sparks 0 sources 0 of 4 independent 1 had heard about it 0 added later",
+      "Only after people talked",
+    ]
+    expect tab.has_text(css(".unreported"), "a rumble, a hiss or crackle,")
+    expect tab.attribute(
+      css("[data-verdict=one_source] li:last-child .bar > :first-child"),
+      "style",
+    ) == "width: 25%;"
+
+    tab.click("Accounts (5)")
+    expect tab.texts(css(".account:has(.set-aside) :is(h3, .set-aside, .story, .tag)")) == [
+      "ed",
+      "Set aside: Same person as another account. Its ticks aren't counted.",
+      "It crossed the sky.",
+      "A smell",
+      "Fragments",
+      "A hiss or crackle",
+      "A rumble",
+    ]
+    tab.click("Side by side")
+    expect tab.texts(css("tbody td:first-child")) == ["ann", "bo", "cy", "di"]
+    tab.click("Discussion (1)")
+    expect tab.count(css(".talk .aside")) == 0 and tab.is_visible("What a smell.")
+
+    tab.visit("/meteors/{id}/details/smell")
+    expect tab.texts(css(".stats dd")) == ["1", "1", "0", "0", "3"]
+      and tab.texts(css(".who")) == ["cy"]
+    expect tab.texts(css(".step")) == [
+      "cy ticked it before reading anything.",
+      "ed mentioned it in the discussion. What a smell.",
+    ]
+
+    tab.visit("/meteors/{id}")
+    clerk.send(Server.decisions.restore(id, ed_id))
+    var restored = copy first_groups
+    restored.insert(
+      restored.size - 1,
+      "A rumble 0 sources 0 of 5 independent 0 had heard about it 1 added later",
+    )
+    expect becomes_true(2s, () => groups(tab) == restored)
+  })
+}
+
+test "the findings say so when every account is set aside" with scenarios, test_tabs {
+  play(() => {
+    admin = signed_in("admin")
+    id = open_thread(admin)
+    admin.send(telling(id, [:green]))
+    admin.send(Server.decisions.set_aside(id, room_of(admin, id).my_id, :something_else))
+    for name in ["findings", "grid"] {
+      expect admin.open_tab("/meteors/{id}?tab={name}")
+        .is_visible("Every account has been set aside.")
+    }
+
+    expect admin.open_tab("/meteors/{id}/details/green").has_text(css(".verdict"), "Not reported.")
   })
 }
 

@@ -65,6 +65,7 @@ test "the findings keep first ticks and later ones apart" with scenarios, test_t
       "Ticks after hearing 0",
       "Added later 4",
       "Saw nothing 1",
+      "Set aside 0",
     ]
     expect tab.texts(css("[data-verdict=corroborated] li")) == [
       "Fragments 3 sources 3 of 4 independent 0 had heard about it 0 added later",
@@ -148,6 +149,7 @@ test "every view tells apart the ticks of a witness who had heard about it"
       "Ticks after hearing 3",
       "Added later 2",
       "Saw nothing 1",
+      "Set aside 0",
     ]
     expect groups(tab) == first_groups
     widths = [":first-child", ".heard", ".later"].map(part => {

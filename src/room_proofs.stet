@@ -4,7 +4,7 @@ part of room
 
 // The page counts a detail by `findings.tally`. On the witnesses that a reader is sent, its
 // first two counts are the saved first accounts with that tick, by whether they had heard about it.
-// Its later count is the number of other witnesses who have added it.
+// Its later count is the number of other witnesses who have added it. None is set aside.
 pub proof fn totals_are_the_saved_ones(db: State, id: Str, witnesses: [Witness], detail: Detail) {
   require are_the_witnesses(db, id, witnesses)
 
@@ -17,7 +17,8 @@ pub proof fn totals_are_the_saved_ones(db: State, id: Str, witnesses: [Witness],
   counts_agree(db, id, witnesses, who => had_heard_it(db, id, who, detail))
   counts_agree(db, id, witnesses, who => has_only_added(db, id, who, detail))
   prove every witness in witnesses {
-    witness.first.details.has(detail) == has_ticked(db, id, witness.id, detail)
+    (witness.is_counted() and witness.first.details.has(detail))
+      == has_ticked(db, id, witness.id, detail)
   }
 
   prove every witness in witnesses {
@@ -26,7 +27,9 @@ pub proof fn totals_are_the_saved_ones(db: State, id: Str, witnesses: [Witness],
 }
 
 spec fn has_ticked(db: State, thread_id: Str, user_id: Str, detail: Detail) -> Bool {
-  db.saved_account(thread_id, user_id) is some(first) and first.details.has(detail)
+  db.is_counted(thread_id, user_id)
+    and db.saved_account(thread_id, user_id) is some(first)
+    and first.details.has(detail)
 }
 
 spec fn had_heard_it(db: State, thread_id: Str, user_id: Str, detail: Detail) -> Bool {
@@ -39,7 +42,9 @@ spec fn is_independent(db: State, thread_id: Str, user_id: Str, detail: Detail) 
 }
 
 spec fn has_only_added(db: State, thread_id: Str, user_id: Str, detail: Detail) -> Bool {
-  db.has_added(thread_id, user_id, detail) and not has_ticked(db, thread_id, user_id, detail)
+  db.is_counted(thread_id, user_id)
+    and db.has_added(thread_id, user_id, detail)
+    and not has_ticked(db, thread_id, user_id, detail)
 }
 
 spec fn count_witnesses(db: State, thread_id: Str, is_counted: fn(Text) -> Bool) -> Int {
@@ -113,8 +118,14 @@ proof fn readers_agree_among(db: State, one: Pass, other: Pass, answers: [(Text,
   }
 
   if witnesses_among(db, one, answers) returns a and witnesses_among(db, other, answers) returns b {
-    prove identical(a, answers.filter_map(((id, answer)) => as_witness(db, one, one.standings(db), id, answer)))
-    prove identical(b, answers.filter_map(((id, answer)) => as_witness(db, other, other.standings(db), id, answer)))
+    prove identical(
+      a,
+      answers.filter_map(((id, answer)) => as_witness(db, one, one.standings(db), id, answer)),
+    )
+    prove identical(
+      b,
+      answers.filter_map(((id, answer)) => as_witness(db, other, other.standings(db), id, answer)),
+    )
     differ_only_in_hidden_words(
       answers,
       ((id, answer)) => as_witness(db, one, one.standings(db), id, answer),
@@ -153,10 +164,21 @@ proof fn witnesses_agree(one: State, other: State, pass: Pass, answers: [(Text, 
   if witnesses_among(one, pass, answers) returns a
       and witnesses_among(other, pass, answers) returns b {
     prove every (id, answer) in answers {
-      identical(as_witness(one, pass, pass.standings(one), id, answer), as_witness(other, pass, pass.standings(other), id, answer))
+      identical(
+        as_witness(one, pass, pass.standings(one), id, answer),
+        as_witness(other, pass, pass.standings(other), id, answer),
+      )
     }
 
-    prove identical(a, answers.filter_map(((id, answer)) => as_witness(one, pass, pass.standings(one), id, answer)))
-    prove identical(b, answers.filter_map(((id, answer)) => as_witness(other, pass, pass.standings(other), id, answer)))
+    prove identical(
+      a,
+      answers.filter_map(((id, answer)) => as_witness(one, pass, pass.standings(one), id, answer)),
+    )
+    prove identical(
+      b,
+      answers.filter_map(
+        ((id, answer)) => as_witness(other, pass, pass.standings(other), id, answer)
+      ),
+    )
   }
 }

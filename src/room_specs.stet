@@ -88,6 +88,6 @@ spec fn are_the_posts(db: State, pass: Pass, shown: [Post]) -> Bool {
 }
 
 spec fn are_the_decisions(db: State, thread_id: Str, shown: [Decision]) -> Bool {
-  shown.map(it => (it.act, it.coordinator, it.at))
-    == db.saved_decisions(thread_id).map(it => (it.act, db.names.row(it.coordinator_id) else "", it.at))
+  shown.map(it => (it.act, it.coordinator, it.at)) == db.saved_decisions(thread_id)
+    .map(it => (it.act, db.names.row(it.coordinator_id) else "", it.at))
 }

@@ -119,6 +119,10 @@ pub spec fn State.saved_standing(self, thread_id: Str, user_id: Str) -> Standing
   standing_after(@saved_acts(thread_id), user_id)
 }
 
+pub spec fn State.is_counted(self, thread_id: Str, user_id: Str) -> Bool {
+  @saved_standing(thread_id, user_id).set_aside is none
+}
+
 // Whether two states differ only inside threads that the user hasn't answered in either.
 pub spec fn State.looks_like(self, other: State, user_id: Str) -> Bool {
   identical(@names, other.names) and identical(@threads, other.threads) and every id: Text {

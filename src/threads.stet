@@ -12,6 +12,7 @@ pub fn Heading.new(id: Str, thread: Thread) -> Heading {
   Heading { id, sighting: thread.sighting, seen_at: thread.seen_at, is_closed: thread.is_closed }
 }
 
+// `witness_count` leaves out the accounts that are set aside.
 pub data Summary { is_witness: Bool, witness_count: Int, post_count: Int }
 
 // `summary` is none if the reader hasn't answered the thread.
@@ -56,15 +57,18 @@ spec fn is_as_saved(db: State, shown: Heading) -> Bool {
 
 spec fn is_summary_of(db: State, id: Str, user_id: Str, shown: Summary) -> Bool {
   shown.is_witness == (db.saved_account(id, user_id) is not none)
-    and shown.witness_count
-      == db.saved_answers(id).count(((_, answer)) => answer.account is not none)
+    and shown.witness_count == db.saved_answers(id)
+      .count(((who, answer)) => answer.account is not none and db.is_counted(id, who))
     and shown.post_count == db.saved_posts(id).count(((_, post)) => post.text is not none)
 }
 
 fn summary(db: State, pass: Pass) -> Summary {
+  standings = pass.standings(db)
   Summary {
     is_witness: pass.own_answer(db).account is not none,
-    witness_count: pass.answers(db).count(((_, answer)) => answer.account is not none),
+    witness_count: pass.answers(db).count(((who, answer)) => {
+      answer.account is not none and standings.of(who).set_aside is none
+    }),
     post_count: pass.posts(db).count(((_, post)) => post.text is not none),
   }
 }

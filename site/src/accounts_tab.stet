@@ -35,10 +35,16 @@ view AccountCard(heading: Heading, witness: Witness, is_mine: Bool, may_hide: Bo
         if is_mine { <span class="badge">"You"</span> }
         if may_hide { <HideButton thread_id={heading.id} witness={witness}/> }
       </header>
+      if witness.standing.set_aside is some(reason) {
+        <p class="alert warning set-aside">
+          <span><b>"Set aside: {reason.label}."</b>" Its ticks aren't counted."</span>
+        </p>
+      }
       <p class="words story">{witness.first.story}</p>
       if witness.is_hidden {
         <small class="warning">
-          "Only the witness and the coordinators can read this account. Its ticks still count."
+          "Only the witness and the coordinators can read this account."
+          if witness.is_counted() { " Its ticks still count." }
         </small>
       }
     </div>

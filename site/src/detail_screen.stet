@@ -30,6 +30,7 @@ view DetailScreen(id: Text, detail: Detail) at "/meteors/{id}/details/{detail}" 
 
 view Spread(room: Room, detail: Detail) {
   live finding = findings.tally(room.witnesses, detail)
+  live total = room.witnesses.count(witness => witness.is_counted())
   live all = timeline.events(room)
   live trail = @all.filter(event => event.is_about(detail))
 
@@ -47,7 +48,7 @@ view Spread(room: Room, detail: Detail) {
     <div><dt><i class="key later"></i>"Added later"</dt><dd>"{@finding.later}"</dd></div>
     <div>
       <dt>"Didn't report it"</dt>
-      <dd>"{room.witnesses.size - @finding.independent - @finding.heard - @finding.later}"</dd>
+      <dd>"{@total - @finding.independent - @finding.heard - @finding.later}"</dd>
     </div>
   </dl>
   if @finding.verdict() is not :unreported { <SpreadChart all={@all} trail={@trail}/> }

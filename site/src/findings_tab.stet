@@ -6,6 +6,7 @@ import ../../share/details { Detail }
 import ../../share/findings { Finding, Verdict }
 import ../../src/room { Room }
 import ./detail_tag { DetailIcon }
+import ./wording
 
 pub table title(verdict: Verdict) -> Str {
   :corroborated => "Independent, and backed up"
@@ -20,22 +21,24 @@ pub table meaning(verdict: Verdict) -> Str {
   :one_source => "Just one source ticked it before they had anyone else's description."
   :only_heard => "Everyone who ticked it at first had already seen a video, or had someone else's description."
   :only_later   => "It's in nobody's first account. It may be true, but the talk could have suggested it."
-  :unreported   => "Nobody has ticked it or added it."
+  :unreported   => "Nobody has ticked it or added it, in any account that counts."
 }
 
 pub view FindingsTab(room: Room) {
+  live total = room.witnesses.count(witness => witness.is_counted())
   live all = Detail.all.map(detail => findings.tally(room.witnesses, detail))
   live unreported = findings.with_verdict(room.witnesses, :unreported)
 
   <dl class="stats">
-    <div><dt>"Witnesses"</dt><dd>"{room.witnesses.size}"</dd></div>
+    <div><dt>"Witnesses"</dt><dd>"{@total}"</dd></div>
     <div><dt><i class="key"></i>"Independent ticks"</dt><dd>"{@all.sum(it => it.independent)}"</dd></div>
     <div><dt><i class="key heard"></i>"Ticks after hearing"</dt><dd>"{@all.sum(it => it.heard)}"</dd></div>
     <div><dt><i class="key later"></i>"Added later"</dt><dd>"{@all.sum(it => it.later)}"</dd></div>
     <div><dt>"Saw nothing"</dt><dd>"{room.saw_nothing_count}"</dd></div>
+    <div><dt>"Set aside"</dt><dd>"{room.witnesses.size - @total}"</dd></div>
   </dl>
-  if room.witnesses.is_empty() {
-    <p class="empty">"Nobody has given an account yet."</p>
+  if @total == 0 {
+    <p class="empty">{wording.no_witnesses(room.witnesses)}</p>
   } else {
     for verdict in Verdict.all if verdict is not :unreported {
       <Group room={room} verdict={verdict}/>
@@ -65,7 +68,7 @@ view Group(room: Room, verdict: Verdict) {
 }
 
 view FindingRow(room: Room, finding: Finding) {
-  live total = room.witnesses.size
+  live total = room.witnesses.count(witness => witness.is_counted())
 
   <li>
     <a class="name" href="/meteors/{room.thread_id}/details/{finding.detail.name}">

@@ -6,14 +6,16 @@ import ../../share/details { Detail }
 import ../../share/findings
 import ../../share/testimony { Timing, Witness }
 import ../../src/room { Room }
+import ./wording
 
 data GridRow { position: Int, name: Text, place: Text }
 
 GridRow is fields.Fields
 
 pub view GridTab(room: Room) {
-  live rows = List.filled_by(room.witnesses.size, position => {
-    witness = room.witnesses[position]
+  live counted = room.witnesses.filter(witness => witness.is_counted())
+  live rows = List.filled_by(@counted.size, position => {
+    witness = @counted[position]
     GridRow { position, name: witness.name, place: witness.first.place }
   })
 
@@ -33,13 +35,13 @@ pub view GridTab(room: Room) {
   <data_table.Table
     table={@table}
     label="Details by witness"
-    empty="Nobody has given an account yet."
+    empty={wording.no_witnesses(room.witnesses)}
     cards={false}
     class="pin-first detail-grid"
   >
     view cell(row, field) {
       if Detail.from_name(field) is some(detail) {
-        <Mark timing={room.witnesses.get(row.position)?.timing(detail) else :unreported}/>
+        <Mark timing={@counted.get(row.position)?.timing(detail) else :unreported}/>
       } else {
         {@table.cell_text(row, field)}
       }

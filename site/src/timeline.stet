@@ -1,4 +1,4 @@
-// All that has happened in a thread, in order.
+// All that has happened in a thread, in order, without the ticks of accounts that are set aside.
 import ../../share/details { Detail }
 import ../../share/mentions
 import ../../share/testimony { LaterDetail, Witness }
@@ -11,6 +11,7 @@ pub data Event { key id: Text, at: Moment, step: Step }
 pub fn events(room: Room) -> List<Event> {
   var all = List<Event>()
   for witness in room.witnesses {
+    if not witness.is_counted() { continue }
     all.push(Event { id: witness.id, at: witness.answered_at, step: :answered(witness) })
     for later in witness.additions {
       id: Text = "{witness.id} {later.detail.name}"

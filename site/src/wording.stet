@@ -10,6 +10,11 @@ pub fn when(sighting: Sighting) -> Text {
   "{day}, {locale.time(sighting.time_of_day)} {sighting.city.label} time"
 }
 
+// What's shown in place of findings when none of these accounts counts.
+pub fn no_witnesses(accounts: [Witness]) -> Text {
+  if accounts.is_empty() { "Nobody has given an account yet." } else { "Every account has been set aside." }
+}
+
 // A correction can put a meteor after one of its accounts. Refusing that would tell a coordinator
 // who is outside the thread that someone has answered.
 pub fn from_meteor(at: Moment, seen_at: Moment) -> Text {

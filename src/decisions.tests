@@ -1,6 +1,6 @@
-import calls { ExportCall }
+import calls { Edit, ExportCall }
 import test_tabs { css }
-import server/scenarios { TestClient, becomes_true }
+import server/scenarios { TestClient, becomes_true, wait }
 import ./account { signed_in }
 import ./answers { adding, seeing_nothing, telling }
 import ./discussion
@@ -122,6 +122,51 @@ test "the findings say so when every account is set aside" with scenarios, test_
     }
 
     expect admin.open_tab("/meteors/{id}/details/green").has_text(css(".verdict"), "Not reported.")
+  })
+}
+
+test "a coordinator sets an account aside and restores it, and everyone sees the record"
+    with scenarios, test_tabs {
+  play(() => {
+    five = five_witnesses()
+    address: Text = "/meteors/{five.id}?tab=accounts"
+    (office, home) = (five.clerk.open_tab(address), five.ann.0.open_tab(address))
+    expect not home.is_visible("Set aside ed's account")
+    home.click("Decisions (0)")
+    expect home.is_visible("No coordinator has made a decision here.")
+
+    office.click("Set aside ed's account")
+    expect office.texts(css("dialog label"))
+      == ["Not genuine", "Same person as another account", "Saw something else"]
+    office.click("Set it aside")
+    expect office.count(css("dialog .field-error")) == 1
+    office.click("Same person as another account")
+    office.click("Set it aside")
+    expect becomes_true(2s, () => home.is_visible("Decisions (1)"))
+    expect not home.is_visible("Restore ed's account")
+
+    wait(1h)
+    office.click("Restore ed's account")
+    expect becomes_true(2s, () => home.is_visible("Decisions (2)"))
+    expect home.texts(css(".record li")) == [
+      "Set aside ed's account: Same person as another account By kim · 1 Mar 2027, 9:06 am",
+      "Restored ed's account By kim · 1 Mar 2027, 10:06 am",
+    ]
+  })
+}
+
+test "accounts that share a name are told apart" with scenarios, test_tabs {
+  play(() => {
+    five = five_witnesses()
+    _ = five.ed.0.send(Server.account.rename(Edit.of("ed", "bo")))
+    tab = five.clerk.open_tab("/meteors/{five.id}?tab=accounts")
+    expect tab.texts(css(".account h3")) == ["ann", "bo #2", "cy", "di", "bo #5"]
+    tab.click("Set aside bo #5's account")
+    tab.click("Not genuine")
+    tab.click("Set it aside")
+    tab.click("Decisions (1)")
+    expect tab.texts(css(".record span")) == ["Set aside bo #5's account: Not genuine"]
+    expect acts(five.clerk, five.id) == [:set_aside(five.ed.1, :not_genuine)]
   })
 }
 

@@ -1,5 +1,8 @@
 .account { display: grid; gap: 1rem 2rem }
 .account > .stack { align-content: start }
+.byline { flex-wrap: wrap }
+.byline > div:not(.row) { flex: 1 1 10rem }
+.byline > .row { --gap: .25rem }
 .story { font: 1.075rem/1.55 var(--font-heading) }
 .ticks { display: grid; gap: .5rem; align-content: start }
 .had-heard { margin: 0; font-size: .875rem }

@@ -4,24 +4,28 @@ import ../../share/testimony { Witness }
 import ../../src/moderation
 import ../../src/room { Room }
 import ../../src/threads { Heading }
+import ./decision_forms { SetAsideButton }
 import ./detail_tag { DetailTag }
 import ./wording
 
-pub view AccountsTab(heading: Heading, room: Room, may_hide: Bool) {
+pub view AccountsTab(heading: Heading, room: Room, is_coordinator: Bool) {
+  live labels = wording.labels(room.witnesses)
+
   if room.witnesses.is_empty() { <p class="empty">"Nobody has given an account yet."</p> }
   <div class="stack">
     for witness in room.witnesses {
       <AccountCard
         heading={heading}
         witness={witness}
+        label={wording.label(@labels, witness.id)}
         is_mine={witness.id == room.my_id}
-        may_hide={may_hide}
+        is_coordinator={is_coordinator}
       />
     }
   </div>
 }
 
-view AccountCard(heading: Heading, witness: Witness, is_mine: Bool, may_hide: Bool) {
+view AccountCard(heading: Heading, witness: Witness, label: Text, is_mine: Bool, is_coordinator: Bool) {
   live delay = wording.from_meteor(witness.answered_at, heading.seen_at)
 
   <article class="card account">
@@ -29,11 +33,16 @@ view AccountCard(heading: Heading, witness: Witness, is_mine: Bool, may_hide: Bo
       <header class="byline">
         <Avatar name={witness.name}/>
         <div>
-          <h3>{witness.name}</h3>
+          <h3>{label}</h3>
           <small class="muted">"{witness.first.place} · written {@delay}"</small>
         </div>
         if is_mine { <span class="badge">"You"</span> }
-        if may_hide { <HideButton thread_id={heading.id} witness={witness}/> }
+        if is_coordinator {
+          <div class="row end">
+            <HideButton thread_id={heading.id} witness={witness}/>
+            <SetAsideButton thread_id={heading.id} witness={witness} label={label}/>
+          </div>
+        }
       </header>
       if witness.standing.set_aside is some(reason) {
         <p class="alert warning set-aside">
@@ -77,7 +86,7 @@ view HideButton(thread_id: Text, witness: Witness) {
   live verb = if witness.is_hidden { "Show" } else { "Hide" }
 
   <button
-    class="ghost small end"
+    class="ghost small"
     aria-label="{@verb} {witness.name}'s words"
     on.click={await Server.moderation.set_hidden(thread_id, witness.id, not witness.is_hidden)}
   >

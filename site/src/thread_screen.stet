@@ -5,6 +5,7 @@ import ../../src/account
 import ../../src/room { Room }
 import ../../src/threads { Heading }
 import ./accounts_tab { AccountsTab }
+import ./decisions_tab { DecisionsTab }
 import ./discussion_tab { DiscussionTab }
 import ./door { Door }
 import ./findings_tab { FindingsTab }
@@ -15,7 +16,7 @@ import ./thread_forms { CorrectThreadDialog }
 import ./wording
 import ./your_part { YourPart }
 
-type Tab = findings | accounts | grid | discussion
+type Tab = findings | accounts | grid | discussion | decisions
 
 view ThreadScreen(id: Text, edit tab: Tab = :findings) at "/meteors/{id}" in Shell {
   live heading = await Server.threads.one(id)
@@ -46,6 +47,7 @@ view Inside(heading: Heading, room: Room, is_coordinator: Bool, edit tab: Tab) {
           :accounts => "Accounts ({room.witnesses.size})"
           :grid => "Side by side"
           :discussion => "Discussion ({room.posts.count(post => post.text is not none)})"
+          :decisions => "Decisions ({room.decisions.size})"
         }
       }
     </tabs.Tabs>
@@ -54,9 +56,10 @@ view Inside(heading: Heading, room: Room, is_coordinator: Bool, edit tab: Tab) {
   <tabs.Panel id="thread" class="stack">
     match @tab {
       :findings => <FindingsTab room={room}/>
-      :accounts => <AccountsTab heading={heading} room={room} may_hide={is_coordinator}/>
+      :accounts => <AccountsTab heading={heading} room={room} is_coordinator={is_coordinator}/>
       :grid => <GridTab room={room}/>
       :discussion => <DiscussionTab heading={heading} room={room}/>
+      :decisions => <DecisionsTab room={room}/>
     }
   </tabs.Panel>
 }

@@ -10,6 +10,23 @@ pub fn when(sighting: Sighting) -> Text {
   "{day}, {locale.time(sighting.time_of_day)} {sighting.city.label} time"
 }
 
+// What to call each account, by its witness's id. Names needn't be unique, and a decision has to be
+// about the right one.
+pub fn labels(accounts: [Witness]) -> Map<Text, Text> {
+  var uses = Map<Text, Int>(), found = Map<Text, Text>()
+  for witness in accounts { uses.get_or_insert(witness.name, 0) += 1 }
+  for position, witness in accounts {
+    is_shared = uses.get(witness.name) != 1
+    found[witness.id] = if is_shared { "{witness.name} #{position + 1}" } else { witness.name }
+  }
+
+  found
+}
+
+pub fn label(all: Map<Text, Text>, id: Str) -> Text {
+  all.get(id) else panic("a reader is sent every account")
+}
+
 // What's shown in place of findings when none of these accounts counts.
 pub fn no_witnesses(accounts: [Witness]) -> Text {
   if accounts.is_empty() { "Nobody has given an account yet." } else { "Every account has been set aside." }

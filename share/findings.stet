@@ -7,7 +7,9 @@ pub data Finding { key detail: Detail, sources: Size, independent: Size, heard: 
 
 pub fn tally(witnesses: [Witness], detail: Detail) -> Finding {
   claim result.detail == detail
-  claim result.sources == result.independent
+  claim result.sources
+    == independent_parties(witnesses, detail).size
+      + witnesses.count(witness => is_independent(witness, detail) and witness.standing.party is none)
   claim result.independent == witnesses.count(witness => is_independent(witness, detail))
   claim result.heard == witnesses.count(witness => {
     has_ticked(witness, detail) and witness.first.had_heard is :yes
@@ -20,18 +22,21 @@ pub fn tally(witnesses: [Witness], detail: Detail) -> Finding {
   // Nobody is counted twice.
   claim result.independent + result.heard + result.later <= witnesses.size
 
-  var independent = 0, heard = 0, later = 0
+  var parties = Set<Int>(), alone = 0, independent = 0, heard = 0, later = 0
   for witness in witnesses {
     if not witness.is_counted() { continue }
     match witness.timing(detail) {
-      :independent => independent += 1
+      :independent => {
+        independent += 1
+        if witness.standing.party is some(number) { parties.add(number) } else { alone += 1 }
+      }
       :heard => heard += 1
       :later => later += 1
       :unreported => {}
     }
   }
 
-  Finding { detail, sources: independent, independent, heard, later }
+  Finding { detail, sources: parties.size + alone, independent, heard, later }
 }
 
 pub type Verdict = corroborated | one_source | only_heard | only_later | unreported
@@ -69,11 +74,25 @@ spec fn is_independent(witness: Witness, detail: Detail) -> Bool {
   has_ticked(witness, detail) and witness.first.had_heard is :no | :not_asked
 }
 
+spec fn independent_parties(witnesses: [Witness], detail: Detail) -> Set<Int> {
+  Set.of(witnesses.filter(it => is_independent(it, detail)).filter_map(it => it.standing.party))
+}
+
+// Whether two accounts have an independent tick of it, and aren't in the same party.
+spec fn is_backed_up(witnesses: [Witness], detail: Detail) -> Bool {
+  any i, one in witnesses {
+    any j, other in witnesses {
+      i != j and is_independent(one, detail) and is_independent(other, detail)
+        and (one.standing.party is none or one.standing.party != other.standing.party)
+    }
+  }
+}
+
 // However many people come to agree, talk can't make a detail look corroborated. Nor can it make
 // one that somebody ticked at first look as if it came from the talk.
 pub proof fn talk_decides_nothing(witnesses: [Witness], detail: Detail) {
   spec verdict = tally(witnesses, detail).verdict()
-  claim (verdict is :corroborated) == (witnesses.count(it => is_independent(it, detail)) >= 2)
+  claim (verdict is :corroborated) == is_backed_up(witnesses, detail)
   claim (verdict is :corroborated | :one_source) == witnesses.any(it => is_independent(it, detail))
   claim (verdict is :only_later | :unreported) == not witnesses.any(it => has_ticked(it, detail))
 }

@@ -8,16 +8,35 @@ pub table Reason | label: Str {
   something_else | "Saw something else"
 }
 
-// What a decision does. A witness is named by their id.
-pub type Act = set_aside(witness_id: Text, reason: Reason) | restore(witness_id: Text)
+// Witnesses who watched together.
+pub data Party { number: Int, witness_ids: List<Text> }
+
+// What a decision does.
+pub type Act =
+  | set_aside(witness_id: Text, reason: Reason)
+  | restore(witness_id: Text)
+  | make_party(Party)
+  | dissolve(Party)
 
 pub fn Act.witness_ids(self) -> List<Text> {
   match self {
     :set_aside(id, _) | :restore(id) => [id]
+    :make_party(party) | :dissolve(party) => party.witness_ids
   }
 }
 
-pub data Standing { set_aside: Reason? = none }
+// The numbers of all the parties that have been made, including those that have been dissolved.
+pub fn party_numbers(acts: [Act]) -> List<Int> {
+  claim every number: Int { result.has(number) == was_made(acts, number) }
+
+  acts.filter_map(act => if act is :make_party(party) { party.number } else { none })
+}
+
+pub spec fn was_made(acts: [Act], number: Int) -> Bool {
+  acts.any(act => act is :make_party(party) and party.number == number)
+}
+
+pub data Standing { set_aside: Reason? = none, party: Int? = none }
 
 // Where these acts, oldest first, leave one account.
 pub spec fn standing_after(acts: [Act], id: Str) -> Standing {
@@ -26,6 +45,8 @@ pub spec fn standing_after(acts: [Act], id: Str) -> Standing {
   match last {
     :set_aside(who, reason) if who == id => Standing { ..was, set_aside: reason }
     :restore(who) if who == id => Standing { ..was, set_aside: none }
+    :make_party(party) if party.witness_ids.has(id) => Standing { ..was, party: party.number }
+    :dissolve(party) if party.witness_ids.has(id) => Standing { ..was, party: none }
     else => was
   }
 }
@@ -41,6 +62,8 @@ pub fn Standings.new(acts: [Act]) -> Standings {
     match act {
       :set_aside(id, reason) => all.by_id[id] = Standing { ..all.of(id), set_aside: reason }
       :restore(id) => all.by_id[id] = Standing { ..all.of(id), set_aside: none }
+      :make_party(party) => all.set_party(party.witness_ids, party.number)
+      :dissolve(party) => all.set_party(party.witness_ids, none)
     }
   }
 
@@ -48,3 +71,11 @@ pub fn Standings.new(acts: [Act]) -> Standings {
 }
 
 pub fn Standings.of(self, id: Str) -> Standing { @by_id.get(id) else Standing {} }
+
+fn Standings.set_party(edit self, ids: [Text], party: Int?) {
+  claim every id: Text {
+    @of(id) == if ids.has(id) { Standing { ..(old self).of(id), party } } else { (old self).of(id) }
+  }
+
+  for id in ids { @by_id[id] = Standing { ..@of(id), party } }
+}

@@ -141,10 +141,12 @@ pub fn Pass.decisions(self, db: State) -> List<Decision> {
   rows.map(((_, row)) => @open(row))
 }
 
+pub fn Pass.acts(self, db: State) -> List<Act> { @decisions(db).map(decision => decision.act) }
+
 pub fn Pass.standings(self, db: State) -> Standings {
   claim every id: Text { result.of(id) == db.saved_standing(@thread_id, id) }
 
-  Standings(@decisions(db).map(decision => decision.act))
+  Standings(@acts(db))
 }
 
 // This counts removed posts too.

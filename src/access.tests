@@ -203,6 +203,8 @@ fn set_up_users(name: Str) -> Customer {
   leaver.send(telling(id, [], "left-{name} saw it too."))
   admin.send(Server.decisions.set_aside(id, user_id, :not_genuine))
   admin.send(Server.decisions.restore(id, user_id))
+  admin.send(Server.decisions.make_party(id, [user_id, copy leaver_id]))
+  admin.send(Server.decisions.dissolve(id, 1))
 
   // This invitation is left for the search to withdraw.
   admin.send(Server.people.invite("asked-{name}", "asked-{name}@example.com", :coordinator))

@@ -1,12 +1,14 @@
 import calls { Edit, ExportCall }
+import tasks
 import test_tabs { css }
-import server/scenarios { TestClient, becomes_true, wait }
+import server/scenarios { TestClient, becomes_true, kill, start, wait }
 import ./account { signed_in }
 import ./answers { adding, seeing_nothing, telling }
 import ./discussion
 import ./main { play }
+import ./moderation
 import ./people { invited }
-import ./room { first_groups, five_witnesses, groups, room_of }
+import ./room { FiveWitnesses, first_groups, five_witnesses, groups, room_of }
 import ./threads { open_thread }
 
 fn acts(reader: TestClient, id: Str) -> List<Act> {
@@ -170,11 +172,124 @@ test "accounts that share a name are told apart" with scenarios, test_tabs {
   })
 }
 
-// Each decision that names this person, with the caller's status and words for it.
-fn replies(caller: TestClient, id: Str, named: Str) -> List<(Int, Text)> {
+test "a party is one source until it's dissolved, and its number isn't used again"
+    with scenarios, test_tabs {
+  play(() => {
+    five = five_witnesses()
+    (id, clerk, ann, bo, cy) = (five.id, five.clerk, five.ann.1, five.bo.1, five.cy.1)
+    clerk.send(Server.threads.set_closed(id, each(false, true)))
+    clerk.send(Server.decisions.make_party(id, [ann, bo]))
+    tab = five.di.0.open_tab("/meteors/{id}")
+    expect tab.texts(css(".stats dd")) == ["5", "8", "3", "2", "1", "0"]
+    expect groups(tab)[..6] == [
+      "Independent, and backed up",
+      "Green 2 sources 3 of 5 independent 1 had heard about it 0 added later",
+      "A smell 2 sources 2 of 5 independent 0 had heard about it 0 added later",
+      "Independent, from one source",
+      "A boom 1 source 2 of 5 independent 0 had heard about it 0 added later",
+      "Fragments 1 source 1 of 5 independent 1 had heard about it 1 added later Grew in the telling",
+    ]
+
+    refusals: List<(List<Text>, Text)> = [
+      ([bo, cy], "One of them is already in party 1."),
+      ([], "Choose two or more witnesses."),
+      ([cy], "Choose two or more witnesses."),
+      ([cy, cy], "Choose each witness just once."),
+    ]
+    for (chosen, refusal) in refusals {
+      expect clerk.send(Server.decisions.make_party(id, chosen)) fails e and e.message == refusal
+    }
+
+    expect clerk.send(Server.decisions.dissolve(id, 2)) fails e and e.kind is :not_found
+    for _ in 0..2 { clerk.send(Server.decisions.dissolve(id, 1)) }
+    expect becomes_true(2s, () => groups(tab) == first_groups)
+    tab.click("Decisions (2)")
+    expect tab.texts(css(".record span"))
+      == ["Made party 1: ann and bo", "Dissolved party 1: ann and bo"]
+
+    // A late request to dissolve the first party leaves the second alone.
+    clerk.send(Server.decisions.make_party(id, [bo, cy]))
+    clerk.send(Server.decisions.dissolve(id, 1))
+    expect parties(clerk, id) == [none, 2, 2, none, none] and acts(clerk, id).size == 3
+
+    other_id = open_thread(clerk)
+    for member in [copy clerk, copy five.ann.0] { member.send(telling(other_id, [])) }
+    clerk.send(Server.decisions.make_party(other_id, [ann, room_of(clerk, id).my_id]))
+    expect parties(clerk, other_id) == [1, 1]
+  })
+}
+
+fn parties(reader: TestClient, id: Str) -> List<Int?> {
+  room_of(reader, id).witnesses.map(it => it.standing.party)
+}
+
+// Ann, Bo and Di are party 1, and Ann is set aside.
+pub fn party_without_ann() -> FiveWitnesses {
+  five = five_witnesses()
+  five.clerk.send(Server.decisions.make_party(five.id, [five.ann.1, five.bo.1, five.di.1]))
+  five.clerk.send(Server.decisions.set_aside(five.id, five.ann.1, :something_else))
+  five
+}
+
+test "a party is a source only through an independent tick that counts" with scenarios, test_tabs {
+  play(() => {
+    five = party_without_ann()
+    if each(false, true) {
+      five.clerk.send(Server.moderation.set_hidden(five.id, five.ann.1, true))
+      signed_in("admin").send(Server.people.set_disabled(five.bo.1, true))
+    }
+
+    expect parties(five.cy.0, five.id) == [1, 1, none, 1, none]
+    expect groups(five.cy.0.open_tab("/meteors/{five.id}")) == [
+      "Independent, and backed up",
+      "Green 2 sources 2 of 4 independent 1 had heard about it 0 added later",
+      "A smell 2 sources 2 of 4 independent 0 had heard about it 0 added later",
+      "Independent, from one source",
+      "A boom 1 source 1 of 4 independent 0 had heard about it 0 added later",
+      "Only from witnesses who had heard about it",
+      "Fragments 0 sources 0 of 4 independent 1 had heard about it 1 added later",
+      "Sparks 0 sources 0 of 4 independent 1 had heard about it 0 added later",
+      "Only after people talked",
+      "A hiss or crackle 0 sources 0 of 4 independent 0 had heard about it 1 added later",
+    ]
+  })
+}
+
+test "of two parties that are made at once with the same witness, just one is saved"
+    with scenarios {
+  play(() => {
+    (five, admin) = (five_witnesses(), signed_in("admin"))
+    admin.send(seeing_nothing(five.id))
+    simulate(only: [], () => {
+      replies = tasks.map_index(2, i => match i {
+        0 => five.clerk.post_call(Server.decisions.make_party(five.id, [five.ann.1, five.bo.1]))
+        else => admin.post_call(Server.decisions.make_party(five.id, [five.bo.1, five.cy.1]))
+      })
+
+      expect replies.count(reply => reply.status() == 200) == 1
+      saved: List<Int?> = if replies[0].status() == 200 {
+        [1, 1, none, none, none]
+      } else {
+        [none, 1, 1, none, none]
+      }
+
+      expect parties(admin, five.id) == saved and acts(admin, five.id).size == 1
+      kill()
+      start([])
+      expect parties(admin, five.id) == saved and acts(admin, five.id).size == 1
+    })
+  })
+}
+
+// The status and words that the caller gets for each way of naming someone in a decision.
+fn replies(caller: TestClient, id: Str, witness_id: Str, named: Str) -> List<(Int, Text)> {
   attempts: List<ExportCall<()>> = [
     Server.decisions.set_aside(id, named, :not_genuine),
     Server.decisions.restore(id, named),
+    Server.decisions.make_party(id, [named]),
+    Server.decisions.make_party(id, [named, named]),
+    Server.decisions.make_party(id, [witness_id, named]),
+    Server.decisions.dissolve(id, 1),
   ]
 
   attempts.map(attempt => {
@@ -190,14 +305,15 @@ test "a refused decision tells nothing of who has answered" with scenarios {
       (invited("lee", :coordinator), invited("flo"), invited("gus"))
     flo.send(seeing_nothing(five.id))
     for named in [copy five.ed.1, copy flo_id, copy gus_id, "nobody"] {
-      expect replies(five.ann.0, five.id, named)
+      expect replies(five.ann.0, five.id, five.cy.1, named)
         .all(it => it == (403, "You aren't allowed to do that."))
-      expect replies(outsider, five.id, named)
+      expect replies(outsider, five.id, five.cy.1, named)
         .all(it => it == (403, "First send your own account, or say that you saw nothing."))
     }
 
-    expect replies(five.clerk, five.id, flo_id) == replies(five.clerk, five.id, gus_id)
-    expect replies(five.clerk, five.id, flo_id).all(((status, _)) => status == 404)
+    expect replies(five.clerk, five.id, five.cy.1, flo_id)
+      == replies(five.clerk, five.id, five.cy.1, gus_id)
+    expect replies(five.clerk, five.id, five.cy.1, flo_id).all(((status, _)) => status == 404)
     expect acts(five.clerk, five.id).is_empty()
   })
 }

@@ -1,6 +1,7 @@
 // These tests break each rule in `State.rules` on purpose. The mutations never do, so nothing else
 // would notice if a rule were weakened or removed.
 import time
+import ../share/standing { Party }
 import ../share/testimony { HadHeard }
 
 const coordinator = Role.coordinator.rank()
@@ -225,6 +226,12 @@ test "only a coordinator who has answered decides, in their own name and about a
     db => put_decision(edit db, 0, "bo", act, Moment.epoch() + 1h),
   )
   for no_witness in ["bo", "cy"] {
+    party = Party { number: 1, witness_ids: ["ann", no_witness] }
+    expect not is_allowed(
+      "bo",
+      coordinator,
+      db => put_decision(edit db, 0, "bo", :make_party(party)),
+    )
     expect not is_allowed(
       "bo",
       coordinator,

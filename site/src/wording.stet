@@ -27,6 +27,10 @@ pub fn label(all: Map<Text, Text>, id: Str) -> Text {
   all.get(id) else panic("a reader is sent every account")
 }
 
+pub fn members(all: Map<Text, Text>, ids: [Text]) -> Text {
+  locale.list(ids.map(id => label(all, id)).sorted())
+}
+
 // What's shown in place of findings when none of these accounts counts.
 pub fn no_witnesses(accounts: [Witness]) -> Text {
   if accounts.is_empty() { "Nobody has given an account yet." } else { "Every account has been set aside." }

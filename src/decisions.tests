@@ -219,6 +219,44 @@ test "a party is one source until it's dissolved, and its number isn't used agai
   })
 }
 
+test "a coordinator makes a party and dissolves it, and each account shows which it's in"
+    with scenarios, test_tabs {
+  play(() => {
+    five = five_witnesses()
+    address: Text = "/meteors/{five.id}?tab=accounts"
+    (office, home) = (five.clerk.open_tab(address), five.cy.0.open_tab(address))
+    expect not home.is_visible("Make a party")
+
+    office.click("Make a party")
+    office.type("Who watched together?", "bo")
+    office.click("bo, York")
+    office.click("Make it")
+    expect office.has_text(css("dialog"), "Choose two or more witnesses.")
+    office.type("Who watched together?", "ann")
+    office.click("ann, York")
+    office.click("Make it")
+    expect office.texts(css(".parties li")) == ["Party 1: ann and bo Dissolve"]
+    expect becomes_true(2s, () => home.is_visible("Decisions (1)"))
+    expect home.texts(css(".account :is(h3, .badge)"))
+      == ["ann", "Party 1", "bo", "Party 1", "cy", "You", "di", "ed"]
+    expect not home.is_visible("Dissolve party 1")
+
+    office.click("Make a party")
+    office.type("Who watched together?", "York")
+    expect office.texts(css("[role=option]")) == ["cy, York", "di, York", "ed, York"]
+    office.press("escape")
+    office.click("Cancel")
+
+    home.visit("/meteors/{five.id}/details/boom")
+    expect home.texts(css(".stats dd")) == ["1", "2", "0", "0", "3"]
+    expect home.texts(css(".step"))[1] == "bo ticked it before reading anything, as one of party 1."
+
+    office.click("Dissolve party 1")
+    expect office.count(css(".parties, .account .badge")) == 0
+    expect becomes_true(2s, () => home.has_text(css(".verdict"), "Independent, and backed up."))
+  })
+}
+
 fn parties(reader: TestClient, id: Str) -> List<Int?> {
   room_of(reader, id).witnesses.map(it => it.standing.party)
 }

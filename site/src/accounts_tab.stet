@@ -4,7 +4,7 @@ import ../../share/testimony { Witness }
 import ../../src/moderation
 import ../../src/room { Room }
 import ../../src/threads { Heading }
-import ./decision_forms { SetAsideButton }
+import ./decision_forms { Parties, SetAsideButton }
 import ./detail_tag { DetailTag }
 import ./wording
 
@@ -12,6 +12,7 @@ pub view AccountsTab(heading: Heading, room: Room, is_coordinator: Bool) {
   live labels = wording.labels(room.witnesses)
 
   if room.witnesses.is_empty() { <p class="empty">"Nobody has given an account yet."</p> }
+  if is_coordinator and room.witnesses.size >= 2 { <Parties room={room} labels={@labels}/> }
   <div class="stack">
     for witness in room.witnesses {
       <AccountCard
@@ -36,6 +37,7 @@ view AccountCard(heading: Heading, witness: Witness, label: Text, is_mine: Bool,
           <h3>{label}</h3>
           <small class="muted">"{witness.first.place} · written {@delay}"</small>
         </div>
+        if witness.standing.party is some(number) { <span class="badge primary">"Party {number}"</span> }
         if is_mine { <span class="badge">"You"</span> }
         if is_coordinator {
           <div class="row end">

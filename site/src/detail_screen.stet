@@ -76,7 +76,8 @@ view TrailStep(event: Event) {
         :answered(witness) => <p>
           <i class="key"></i>
           <b>{witness.name}</b>
-          " ticked it before reading anything."
+          " ticked it before reading anything"
+          if witness.standing.party is some(number) { ", as one of party {number}." } else { "." }
         </p>
         :added(witness, later) => {
           <p>

@@ -1,5 +1,5 @@
-// A thread's accounts as a spreadsheet, with a row for each witness and a column for each detail.
-// It's sent on to researchers, so it's the same whoever downloads it.
+// A thread's accounts as a spreadsheet, with a row for each, even one that's set aside, and a
+// column for each detail. It's sent on to researchers, so it's the same whoever downloads it.
 import csv
 import error
 import time
@@ -33,7 +33,8 @@ fn spreadsheet(db: State, id: Str, witnesses: [Witness]) -> Response {
 fn sheet_of(witnesses: [Witness]) -> csv.Writer {
   var sheet = csv.Writer.for_people(',', [:words, :words, :general, :words])
   headings: List<Text> = ["Witness", "Place", "First account sent", "Story"]
-  sheet.write_row(headings + Detail.all.map(detail => Text(detail.label)))
+  last_headings: List<Text> = ["Had heard about it", "Party", "Set aside"]
+  sheet.write_row(headings + Detail.all.map(detail => Text(detail.label)) + last_headings)
   for witness in witnesses {
     about = [
       witness.name,
@@ -41,7 +42,13 @@ fn sheet_of(witnesses: [Witness]) -> csv.Writer {
       time.format_ms(witness.answered_at),
       witness.first.story,
     ]
-    sheet.write_row(about + Detail.all.map(detail => Text(cell(witness.timing(detail)))))
+    ticks = Detail.all.map(detail => Text(cell(witness.timing(detail))))
+    last_cells: List<Text> = [
+      witness.first.had_heard.label,
+      if witness.standing.party is some(number) { "{number}" } else { "" },
+      witness.standing.set_aside?.label else "",
+    ]
+    sheet.write_row(about + ticks + last_cells)
   }
 
   sheet

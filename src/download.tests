@@ -3,6 +3,7 @@ import server/scenarios { TestClient, anonymous }
 import ../share/testimony { FirstAccount }
 import ./account { joined, signed_in }
 import ./answers { adding, onlooker, seeing_nothing, telling }
+import ./decisions { party_without_ann }
 import ./main { play }
 import ./moderation
 import ./people { invited }
@@ -27,7 +28,7 @@ test "the spreadsheet says when each detail was reported, and only insiders get 
 }
 
 // Returns the rows of the spreadsheet, which has to be the same for all of these readers.
-fn shared_rows(readers: [TestClient], id: Str) -> List<List<Text>> {
+pub fn shared_rows(readers: [TestClient], id: Str) -> List<List<Text>> {
   sheets = readers.map(reader => copy reader.get("/downloads/{id}").body)
   for sheet in sheets { expect sheet == sheets[0] }
   csv.rows(sheets[0], ',')
@@ -54,5 +55,38 @@ test "nobody's spreadsheet has a hidden account's words" with scenarios, test_ta
     clerk.send(Server.moderation.set_hidden(id, bea_id, false))
     shown = shared_rows(readers, id)
     expect shown[1][1] == "12 Smith St" and shown[1][3..6] == [story, "", "first account"]
+  })
+}
+
+test "every row ends with what its witness had heard, their party and any reason" with scenarios {
+  play(() => {
+    five = party_without_ann()
+    five.clerk.send(Server.moderation.set_hidden(five.id, five.ann.1, true))
+    rows = shared_rows([five.clerk, five.ann.0, five.di.0, five.ed.0], five.id)
+    expect rows.map(row => Text("{row[0]}: {row[20..].join("|")}")) == [
+      "Witness: Had heard about it|Party|Set aside",
+      "ann: no|1|Saw something else",
+      "bo: no|1|",
+      "cy: no||",
+      "di: yes|1|",
+      "ed: no||",
+    ]
+    expect rows[1][1] == "Hidden" and rows[1][3] == "A coordinator has hidden these words."
+
+    ticks = rows[1..].map(row => {
+      List
+        .filled_by(16, i => i + 4)
+        .filter(at => row[at] != "")
+        .map(at => Text("{rows[0][at]}: {row[at]}"))
+        .join(", ")
+    })
+
+    expect ticks == [
+      "Green: first account, Fragments: first account, A boom: first account",
+      "Green: first account, A boom: first account",
+      "Green: first account, A smell: first account",
+      "Green: first account, Fragments: first account, Sparks: first account",
+      "Fragments: added later, A hiss or crackle: added later, A smell: first account",
+    ]
   })
 }

@@ -4,8 +4,11 @@ import calls { Edit }
 import csv
 import server/scenarios { TestClient, kill, start, wait }
 import ../share/details { Detail }
+import ../share/findings
+import ../share/standing { Act, Reason }
 import ./account { UserName, signed_in }
 import ./answers { adding, seeing_nothing, telling }
+import ./decisions
 import ./discussion
 import ./main { play }
 import ./moderation
@@ -18,9 +21,10 @@ type Who = ann | bo | cy
 type Which = first | second
 type Tick = green | boom | smell
 type Position = Int where 0 <= it <= 2
+type Few = List<Who> where it.size <= 3
 
 type Move =
-  | tell(List<Tick>)
+  | tell(List<Tick>, had_heard: Bool)
   | see_nothing
   | add(Tick)
   | post
@@ -28,9 +32,14 @@ type Move =
   | set_hidden(Who, Bool)
   | set_closed(Bool)
   | rename(Who)
+  | set_aside(Who, Reason)
+  | restore(Who)
+  | make_party(Few)
+  | dissolve(Position)
 
 data Step { who: Who, thread: Which, move: Move }
 type Steps = List<Step> where it.size <= 24
+type Moves = List<Move> where it.size <= 16
 
 data Told {
   who: Who,
@@ -38,6 +47,9 @@ data Told {
   ticks: List<Tick>,
   later: List<(Tick, Text)> = [],
   is_hidden: Bool = false,
+  had_heard: Bool,
+  set_aside: Reason? = none,
+  party: Int? = none,
 }
 
 data Model {
@@ -46,6 +58,8 @@ data Model {
   saw_nothing: List<Who> = [],
   posts: List<(Who, Text?)> = [],
   is_closed: Bool = false,
+  party_count: Int = 0,
+  record: List<(Text, List<Who>)> = [],  // what Cy did, and about whom
 }
 
 fn Model.has_answered(self, who: Who) -> Bool {
@@ -55,8 +69,9 @@ fn Model.has_answered(self, who: Who) -> Bool {
 // Returns false, and changes nothing, if the move has to be refused.
 fn Model.apply(edit self, who: Who, move: Move, words: Str) -> Bool {
   is_inside = @has_answered(who)
+  may_decide = is_inside and who is :cy
   match move {
-    :tell(ticks) if not is_inside => @told.push(Told { who, words, ticks })
+    :tell(ticks, had_heard) if not is_inside => @told.push(Told { who, words, ticks, had_heard })
     :see_nothing if not is_inside => @saw_nothing.push(who)
     :add(tick) if not @is_closed => {
       at = @told.find_where(told => told.who == who) else return false
@@ -74,6 +89,36 @@ fn Model.apply(edit self, who: Who, move: Move, words: Str) -> Bool {
     }
     :set_closed(is_closed) if who is :cy => @is_closed = is_closed
     :rename(other) if who is :cy and other is not :cy => @names[Int(other)] = words
+    :set_aside(witness, reason) if may_decide => {
+      at = @told.find_where(told => told.who == witness) else return false
+      if @told[at].set_aside is not none { return true }
+      @told[at].set_aside = reason
+      @record.push(("set aside as {reason.name}", [witness]))
+    }
+    :restore(witness) if may_decide => {
+      at = @told.find_where(told => told.who == witness) else return false
+      if @told[at].set_aside is none { return true }
+      @told[at].set_aside = none
+      @record.push(("restored", [witness]))
+    }
+    :make_party(chosen) if may_decide and chosen.size >= 2 => {
+      free = @told.count(told => chosen.has(told.who) and told.party is none)
+      if free != chosen.size { return false }
+      @party_count += 1
+      for edit told in @told {
+        if chosen.has(told.who) { told.party = @party_count }
+      }
+
+      @record.push(("made {@party_count}", chosen))
+    }
+    :dissolve(number) if may_decide and 1 <= number <= @party_count => {
+      members = @told.filter(told => told.party == number).map(told => told.who)
+      for edit told in @told {
+        if members.has(told.who) { told.party = none }
+      }
+
+      if not members.is_empty() { @record.push(("dissolved {number}", members)) }
+    }
     else => return false
   }
 
@@ -91,7 +136,7 @@ fn Model.lines(self, reader: Who) -> List<Text> {
       "York: {told.words}"
     }
 
-    lines.push("{@names[Int(told.who)]} at {words}")
+    lines.push("{@names[Int(told.who)]} at {words} {told.last_cells()}")
     for tick in Tick.all.filter(it => told.ticks.has(it)) { lines.push("ticked {tick.name}") }
     for (tick, note) in told.later {
       lines.push("added {tick.name}: {if is_withheld { "" } else { note }}")
@@ -103,7 +148,29 @@ fn Model.lines(self, reader: Who) -> List<Text> {
     lines.push("{@names[Int(author)]} posted {text else "nothing"}, removable: {may_remove}")
   }
 
-  lines
+  for (what, whom) in @record {
+    lines.push("cy {what}: {whom.map(who => @names[Int(who)]).sorted().join(", ")}")
+  }
+
+  lines + Tick.all.map(tick => @finding(tick))
+}
+
+fn Told.last_cells(self) -> Text {
+  party = if @party is some(number) { "{number}" } else { "" }
+  "{if @had_heard { "yes" } else { "no" }},{party},{@set_aside?.label else ""}"
+}
+
+fn Model.finding(self, tick: Tick) -> Text {
+  counted = @told.filter(told => told.set_aside is none)
+  independent = counted.filter(told => told.ticks.has(tick) and not told.had_heard)
+  heard = counted.count(told => told.ticks.has(tick) and told.had_heard)
+  later = counted.count(told => told.later.any(it => it.0 == tick))
+  var sources = independent.count(told => told.party is none)
+  for number in 1..=@party_count {
+    if independent.any(told => told.party == number) { sources += 1 }
+  }
+
+  "{tick.name}: {sources} sources, {independent.size} {heard} {later}"
 }
 
 // A line for each row of the spreadsheet, which doesn't depend on who downloads it.
@@ -120,7 +187,7 @@ fn Model.sheet_lines(self) -> List<Text> {
       if told.later.any(it => it.0.name == detail.name) { "added later" } else { "" }
     })
 
-    "{@names[Int(told.who)]} at {words} {cells.join(",")}"
+    "{@names[Int(told.who)]} at {words} {cells.join(",")},{told.last_cells()}"
   })
 }
 
@@ -131,7 +198,10 @@ fn sheet_lines_of(sheet: Str) -> List<Text> {
 fn lines_of(sent: Room) -> List<Text> {
   var lines: List<Text> = ["{sent.saw_nothing_count} saw nothing"]
   for witness in sent.witnesses {
-    lines.push("{witness.name} at {witness.first.place}: {witness.first.story}")
+    party = if witness.standing.party is some(number) { "{number}" } else { "" }
+    cells: Text =
+      "{witness.first.had_heard.name},{party},{witness.standing.set_aside?.label else ""}"
+    lines.push("{witness.name} at {witness.first.place}: {witness.first.story} {cells}")
     for detail in witness.first.details { lines.push("ticked {detail.name}") }
     for later in witness.additions { lines.push("added {later.detail.name}: {later.note}") }
   }
@@ -140,7 +210,26 @@ fn lines_of(sent: Room) -> List<Text> {
     lines.push("{post.author} posted {post.text else "nothing"}, removable: {post.may_remove}")
   }
 
+  for decision in sent.decisions {
+    whom = sent.witnesses.filter(it => decision.act.witness_ids().has(it.id)).map(it => it.name)
+    lines.push("{decision.coordinator} {words_for(decision.act)}: {whom.sorted().join(", ")}")
+  }
+
+  for tick in Tick.all {
+    it = findings.tally(sent.witnesses, detail_for(tick))
+    lines.push("{tick.name}: {it.sources} sources, {it.independent} {it.heard} {it.later}")
+  }
+
   lines
+}
+
+fn words_for(act: Act) -> Text {
+  match act {
+    :set_aside(_, reason) => "set aside as {reason.name}"
+    :restore(_) => "restored"
+    :make_party(party) => "made {party.number}"
+    :dissolve(party) => "dissolved {party.number}"
+  }
 }
 
 fn detail_for(tick: Tick) -> Detail { Detail.from_name(tick.name) else panic("ticks are details") }
@@ -159,7 +248,7 @@ fn compare(reader: Who, client: TestClient, id: Str, model: Model) {
   expect sheet_lines_of(client.get("/downloads/{id}").body) == model.sheet_lines()
   expect listed[0].summary == threads.Summary {
     is_witness: not model.saw_nothing.has(reader),
-    witness_count: model.told.size,
+    witness_count: model.told.count(told => told.set_aside is none),
     post_count: model.posts.count(((_, text)) => text is not none),
   }
 }
@@ -174,7 +263,9 @@ fn play_steps(steps: [Step]) {
         (members[Int(step.who)].0, ids[Int(step.thread)], Text("words {number}"))
       wait(1s)
       reply = match step.move {
-        :tell(ticks) => client.post_call(telling(id, ticks.map(detail_for), words))
+        :tell(ticks, had_heard) => client.post_call(
+          telling(id, ticks.map(detail_for), words, had_heard: if had_heard { :yes } else { :no })
+        )
         :see_nothing => client.post_call(seeing_nothing(id))
         :add(tick) => client.post_call(adding(id, detail_for(tick), words))
         :post => client.post_call(Server.discussion.post(id, words))
@@ -182,6 +273,12 @@ fn play_steps(steps: [Step]) {
         :set_hidden(who, is_hidden) =>
           client.post_call(Server.moderation.set_hidden(id, members[Int(who)].1, is_hidden))
         :set_closed(is_closed) => client.post_call(Server.threads.set_closed(id, is_closed))
+        :set_aside(who, reason) =>
+          client.post_call(Server.decisions.set_aside(id, members[Int(who)].1, reason))
+        :restore(who) => client.post_call(Server.decisions.restore(id, members[Int(who)].1))
+        :make_party(chosen) =>
+          client.post_call(Server.decisions.make_party(id, chosen.map(who => members[Int(who)].1)))
+        :dissolve(party) => client.post_call(Server.decisions.dissolve(id, party))
         :rename(who) => {
           change = Edit.of(UserName(models[0].names[Int(who)]), UserName(words))
           client.post_call(Server.people.rename(members[Int(who)].1, change))
@@ -217,8 +314,8 @@ test "the server agrees with a plain model of the forum" (steps: Steps) with sce
 test "it also agrees once a thread has accounts, posts and a hiding" (steps: Steps) with scenarios {
   set_time_limit(2m)
   opening: List<(Who, Move)> = [
-    (:bo, :tell([:boom, :green])),
-    (:ann, :tell([:green])),
+    (:bo, :tell([:boom, :green], false)),
+    (:ann, :tell([:green], false)),
     (:cy, :see_nothing),
     (:ann, :add(:smell)),
     (:ann, :post),
@@ -228,4 +325,20 @@ test "it also agrees once a thread has accounts, posts and a hiding" (steps: Ste
   ]
 
   play_steps(opening.map(((who, move)) => Step { who, thread: :first, move }) + steps)
+}
+
+// Most generated steps aren't a coordinator's, so these all are, and are in a thread with a party.
+test "it also agrees on a coordinator's decisions" (moves: Moves, had_heard: Bool) with scenarios {
+  set_time_limit(2m)
+  opening: List<(Who, Move)> = [
+    (:ann, :tell([:boom, :green], false)),
+    (:bo, :tell([:boom, :green], had_heard)),
+    (:cy, :tell([:green], false)),
+    (:ann, :add(:smell)),
+    (:cy, :make_party([:bo, :ann])),
+    (:cy, :set_aside(:ann, :not_genuine)),
+  ]
+
+  all = opening + moves.map(move => (Who.cy, move))
+  play_steps(all.map(((who, move)) => Step { who, thread: :first, move }))
 }

@@ -3,6 +3,7 @@
 import test_tabs { css }
 import server/scenarios
 import ./account { joined, signed_in }
+import ./download { shared_rows }
 import ./main { play }
 import ./room { groups }
 
@@ -29,6 +30,7 @@ test "older accounts weren't asked, and keep their counts" with scenarios, test_
 
     tab.click("Accounts (5)")
     expect tab.texts(css(".had-heard b")) == List.filled(5, Text("not asked"))
+    expect shared_rows([signed_in("ann")], "1")[1][20..] == ["not asked", "", ""]
   })
 }
 

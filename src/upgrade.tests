@@ -4,7 +4,7 @@ import test_tabs { css }
 import server/scenarios
 import ./account { joined, signed_in }
 import ./download { shared_rows }
-import ./main { play }
+import ./main { play_on }
 import ./room { groups }
 
 const state_0: [u8] = embed "../test/before_decisions/state.0"
@@ -13,7 +13,7 @@ const old_draft: Str = embed "../test/before_decisions/draft.json"
 const old_files: [(Str, [u8])] = [("data/state.0", state_0), ("data/state.1", state_1)]
 
 test "older accounts weren't asked, and keep their counts" with scenarios, test_tabs {
-  play(files: old_files, () => {
+  play_on(old_files, () => {
     tab = signed_in("ann").open_tab("/meteors/1")
     expect groups(tab) == [
       "Independent, and backed up",
@@ -35,7 +35,7 @@ test "older accounts weren't asked, and keep their counts" with scenarios, test_
 }
 
 test "an older draft comes back, with the question still to answer" with scenarios, test_tabs {
-  play(files: old_files, () => {
+  play_on(old_files, () => {
     tab = joined("flo").open_tab("/")
     tab.store(:unsent, "stet-draft/a078f045-ac11-4401-b389-b50f268a2a64", old_draft)
     tab.visit("/meteors/1")

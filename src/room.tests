@@ -184,7 +184,7 @@ test "every view tells apart the ticks of a witness who had heard about it"
       and tab.texts(css(".lane:has(.later)")) == ["ed"]
     expect tab.texts(css(".step")) == [
       "ann ticked it before reading anything.",
-      "di ticked it, but had already heard about the meteor.",
+      "di ticked it, but had already seen a video or had someone else's description.",
       "ed added it 1 minute after being let in.",
     ]
   })

@@ -71,7 +71,7 @@ view TrailStep(event: Event) {
         :answered(witness) if witness.first.had_heard is :yes => <p>
           <i class="key heard"></i>
           <b>{witness.name}</b>
-          " ticked it, but had already heard about the meteor."
+          " ticked it, but had already seen a video or had someone else's description."
         </p>
         :answered(witness) => <p>
           <i class="key"></i>

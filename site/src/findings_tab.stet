@@ -20,7 +20,7 @@ pub table meaning(verdict: Verdict) -> Str {
   :corroborated => "Two or more sources ticked it before they had anyone else's description. A source is one witness, or a party who watched together."
   :one_source => "Just one source ticked it before they had anyone else's description."
   :only_heard => "Everyone who ticked it at first had already seen a video, or had someone else's description."
-  :only_later   => "It's in nobody's first account. It may be true, but the talk could have suggested it."
+  :only_later   => "It's in no first account that counts. It may be true, but the talk could have suggested it."
   :unreported   => "Nobody has ticked it or added it, in any account that counts."
 }
 

@@ -114,6 +114,38 @@ test "an outsider can't tell of a hiding, a removal or someone who saw nothing" 
   }, except: ways_in)
 }
 
+test "an outsider can't tell of a thread's decisions" with scenarios {
+  set_time_limit(5m)
+  two_worlds.run(play, worlds => {
+    (admin, (clerk, _), (ann, ann_id), (bo, bo_id)) =
+      (signed_in("admin"), invited("clerk", :coordinator), invited("ann"), invited("bo"))
+    (id, other_id) = (open_thread(admin), open_thread(admin))
+    clerk.send(seeing_nothing(id))
+    admin.send(seeing_nothing(other_id))
+    cy = witness("cy", other_id, [])
+    for thread_id in [copy id, copy other_id] {
+      for member in [copy ann, copy bo] { member.send(telling(thread_id, [:green])) }
+    }
+
+    _ = worlds.secretly(owner: clerk, outsiders: [cy, admin, anonymous()], () => {
+      clerk.send(Server.decisions.make_party(id, [ann_id, bo_id]))
+      clerk.send(Server.decisions.dissolve(id, 1))
+      clerk.send(Server.decisions.make_party(id, [ann_id, bo_id]))
+      clerk.post_call(Server.decisions.set_aside(id, ann_id, :not_genuine))
+    })
+
+    // The admin is inside the other thread, where the same people are witnesses.
+    for thread_id in [copy id, copy other_id] {
+      _ = admin.post_call(Server.decisions.make_party(thread_id, [ann_id, bo_id]))
+      _ = admin.post_call(Server.decisions.dissolve(thread_id, 2))
+      _ = admin.post_call(Server.decisions.restore(thread_id, ann_id))
+      _ = admin.post_call(Server.decisions.set_aside(thread_id, bo_id, :same_person))
+    }
+
+    correct(admin, open_thread(admin))
+  }, except: ways_in)
+}
+
 test "a member can't tell what a hidden account says" with scenarios {
   set_time_limit(5m)
   two_worlds.run(play, worlds => {
@@ -146,6 +178,9 @@ test "a coordinator who is inside can't tell which member saw nothing" with scen
     )
 
     _ = admin.post_call(Server.moderation.set_hidden(id, ann_id, true))
+    _ = admin.post_call(Server.decisions.set_aside(id, ann_id, :not_genuine))
+    _ = admin.post_call(Server.decisions.restore(id, ann_id))
+    _ = admin.post_call(Server.decisions.make_party(id, [ann_id]))
     correct(admin, open_thread(admin))
   })
 }

@@ -110,6 +110,7 @@ view PartyDialog(room: Room, labels: Map<Text, Text>, on.close) {
         "Choose two or more who watched together. They'll count as one source until the party is dissolved. Everyone who has answered will see that, and your name."
       </p>
     </hgroup>
+    // allow(unchecked-edit): this only adds, and the saved accounts just decide whom it offers.
     <form
       on.submit={
         await Server.decisions.make_party(room.thread_id, form)

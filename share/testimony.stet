@@ -52,6 +52,9 @@ pub fn Witness.timing(self, detail: Detail) -> Timing {
     any addition in @additions { addition.detail == detail }
   }
 
-  if @first.details.has(detail) { return if @first.had_heard is :yes { :heard } else { :independent } }
+  if @first.details.has(detail) {
+    return if @first.had_heard is :yes { :heard } else { :independent }
+  }
+
   if @additions.any(addition => addition.detail == detail) { :later } else { :unreported }
 }

@@ -26,7 +26,13 @@ pub view AccountsTab(heading: Heading, room: Room, is_coordinator: Bool) {
   </div>
 }
 
-view AccountCard(heading: Heading, witness: Witness, label: Text, is_mine: Bool, is_coordinator: Bool) {
+view AccountCard(
+  heading: Heading,
+  witness: Witness,
+  label: Text,
+  is_mine: Bool,
+  is_coordinator: Bool,
+) {
   live delay = wording.from_meteor(witness.answered_at, heading.seen_at)
 
   <article class="card account">
@@ -37,7 +43,9 @@ view AccountCard(heading: Heading, witness: Witness, label: Text, is_mine: Bool,
           <h3>{label}</h3>
           <small class="muted">"{witness.first.place} · written {@delay}"</small>
         </div>
-        if witness.standing.party is some(number) { <span class="badge primary">"Party {number}"</span> }
+        if witness.standing.party is some(number) {
+          <span class="badge primary">"Party {number}"</span>
+        }
         if is_mine { <span class="badge">"You"</span> }
         if is_coordinator {
           <div class="row end">
@@ -63,7 +71,9 @@ view AccountCard(heading: Heading, witness: Witness, label: Text, is_mine: Bool,
       <p class="had-heard">"Had heard about it: " <b>{witness.first.had_heard.label}</b></p>
       <h4 class="eyebrow">"Before reading"</h4>
       <ul class="tags first-ticks">
-        for detail in witness.first.details { <li><DetailTag detail={detail} is_heard={witness.first.had_heard is :yes}/></li> }
+        for detail in witness.first.details {
+          <li><DetailTag detail={detail} is_heard={witness.first.had_heard is :yes}/></li>
+        }
       </ul>
       if witness.first.details.is_empty() { <p class="muted">"Nothing ticked"</p> }
       if not witness.additions.is_empty() { <Additions witness={witness}/> }

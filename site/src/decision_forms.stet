@@ -13,7 +13,11 @@ pub view SetAsideButton(thread_id: Text, witness: Witness, label: Text) {
   var is_asking = false
 
   if witness.is_counted() {
-    <button class="ghost small" aria-label="Set aside {label}'s account" on.click={@is_asking = true}>
+    <button
+      class="ghost small"
+      aria-label="Set aside {label}'s account"
+      on.click={@is_asking = true}
+    >
       "Set aside"
     </button>
   } else {
@@ -26,7 +30,12 @@ pub view SetAsideButton(thread_id: Text, witness: Witness, label: Text) {
     </button>
   }
   if @is_asking {
-    <SetAsideDialog thread_id={thread_id} witness_id={witness.id} label={label} on.close={@is_asking = false}/>
+    <SetAsideDialog
+      thread_id={thread_id}
+      witness_id={witness.id}
+      label={label}
+      on.close={@is_asking = false}
+    />
   }
 }
 
@@ -48,7 +57,9 @@ view SetAsideDialog(thread_id: Text, witness_id: Text, label: Text, on.close) {
       <fieldset name="reason" class="stack">
         <legend>"Reason"</legend>
         for reason in Reason.all {
-          <label><input type="radio" name="reason" value={reason.name} required/>{reason.label}</label>
+          <label>
+            <input type="radio" name="reason" value={reason.name} required/>{reason.label}
+          </label>
         }
       </fieldset>
       <footer>
@@ -83,7 +94,9 @@ pub view Parties(room: Room, labels: Map<Text, Text>) {
       }
     </ul>
   }
-  if @is_making { <PartyDialog room={room} labels={labels} on.close={@is_making = false}/> }
+  if @is_making {
+    <PartyDialog room={room} labels={labels} on.close={@is_making = false}/>
+  }
 }
 
 fn members_by_party(witnesses: [Witness]) -> List<(Int, List<Text>)> {

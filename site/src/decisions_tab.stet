@@ -28,6 +28,7 @@ fn describe(act: Act, labels: Map<Text, Text>) -> Text {
     :set_aside(id, reason) => "Set aside {wording.label(labels, id)}'s account: {reason.label}"
     :restore(id) => "Restored {wording.label(labels, id)}'s account"
     :make_party(party) => "Made party {party.number}: {wording.members(labels, party.witness_ids)}"
-    :dissolve(party) => "Dissolved party {party.number}: {wording.members(labels, party.witness_ids)}"
+    :dissolve(party) =>
+      "Dissolved party {party.number}: {wording.members(labels, party.witness_ids)}"
   }
 }

@@ -23,7 +23,9 @@ pub view DetailIcon(detail: Detail) {
 }
 
 pub view DetailTag(detail: Detail, is_heard: Bool = false, is_later: Bool = false) {
-  <span class="tag" class.heard={is_heard} class.later={is_later}><DetailIcon detail={detail}/>{detail.label}</span>
+  <span class="tag" class.heard={is_heard} class.later={is_later}>
+    <DetailIcon detail={detail}/>{detail.label}
+  </span>
 }
 
 // A tile for one detail, around its checkbox or radio button.

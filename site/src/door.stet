@@ -100,11 +100,25 @@ view AccountForm(id: Text) {
       </label>
     </div>
     <fieldset name="had_heard" class="had-heard">
-      <legend>"Had you already seen a video of it, or read or heard anyone else's description?"</legend>
+      <legend>
+        "Had you already seen a video of it, or read or heard anyone else's description?"
+      </legend>
       <small class="muted">"Merely knowing that there was a meteor is a no."</small>
       <div class="row">
-        <label><input type="radio" name="had_heard" value="yes" checked={edit @draft.had_heard} required/>"Yes"</label>
-        <label><input type="radio" name="had_heard" value="no" checked={edit @draft.had_heard} required/>"No"</label>
+        <label>
+          <input
+            type="radio"
+            name="had_heard"
+            value="yes"
+            checked={edit @draft.had_heard}
+            required
+          />
+          "Yes"
+        </label>
+        <label>
+          <input type="radio" name="had_heard" value="no" checked={edit @draft.had_heard} required/>
+          "No"
+        </label>
       </div>
     </fieldset>
     <hgroup>

@@ -10,16 +10,16 @@ import ./wording
 
 pub table title(verdict: Verdict) -> Str {
   :corroborated => "Independent, and backed up"
-  :one_source => "Independent, from one source"
-  :only_heard => "Only from witnesses who had heard about it"
+  :one_source   => "Independent, from one source"
+  :only_heard   => "Only from witnesses who had heard about it"
   :only_later   => "Only after people talked"
   :unreported   => "Not reported"
 }
 
 pub table meaning(verdict: Verdict) -> Str {
   :corroborated => "Two or more sources ticked it before they had anyone else's description. A source is one witness, or a party who watched together."
-  :one_source => "Just one source ticked it before they had anyone else's description."
-  :only_heard => "Everyone who ticked it at first had already seen a video, or had someone else's description."
+  :one_source   => "Just one source ticked it before they had anyone else's description."
+  :only_heard   => "Everyone who ticked it at first had already seen a video, or had someone else's description."
   :only_later   => "It's in no first account that counts. It may be true, but the talk could have suggested it."
   :unreported   => "Nobody has ticked it or added it, in any account that counts."
 }
@@ -31,8 +31,12 @@ pub view FindingsTab(room: Room) {
 
   <dl class="stats">
     <div><dt>"Witnesses"</dt><dd>"{@total}"</dd></div>
-    <div><dt><i class="key"></i>"Independent ticks"</dt><dd>"{@all.sum(it => it.independent)}"</dd></div>
-    <div><dt><i class="key heard"></i>"Ticks after hearing"</dt><dd>"{@all.sum(it => it.heard)}"</dd></div>
+    <div>
+      <dt><i class="key"></i>"Independent ticks"</dt><dd>"{@all.sum(it => it.independent)}"</dd>
+    </div>
+    <div>
+      <dt><i class="key heard"></i>"Ticks after hearing"</dt><dd>"{@all.sum(it => it.heard)}"</dd>
+    </div>
     <div><dt><i class="key later"></i>"Added later"</dt><dd>"{@all.sum(it => it.later)}"</dd></div>
     <div><dt>"Saw nothing"</dt><dd>"{room.saw_nothing_count}"</dd></div>
     <div><dt>"Set aside"</dt><dd>"{room.witnesses.size - @total}"</dd></div>
@@ -77,8 +81,12 @@ view FindingRow(room: Room, finding: Finding) {
     <span class="counts">
       <b>{finding.sources.with_noun("source", "sources")}</b>
       <span><i class="key"></i>"{finding.independent} of {@total} independent"</span>
-      <span class.muted={finding.heard == 0}><i class="key heard"></i>"{finding.heard} had heard about it"</span>
-      <span class.muted={finding.later == 0}><i class="key later"></i>"{finding.later} added later"</span>
+      <span class.muted={finding.heard == 0}>
+        <i class="key heard"></i>"{finding.heard} had heard about it"
+      </span>
+      <span class.muted={finding.later == 0}>
+        <i class="key later"></i>"{finding.later} added later"
+      </span>
       if finding.has_grown() { <span class="badge warning">"Grew in the telling"</span> }
     </span>
     <span class="bar" aria-hidden="true">

@@ -59,7 +59,11 @@ view Lane(witness: Witness, period: Period, added_at: Moment? = none) {
         <i class="key reading" style.left="{@answered}%"></i>
         <i class="key report later" style.left="{period.percent(at)}%"></i>
       } else {
-        <i class="key report" class.heard={witness.first.had_heard is :yes} style.left="{@answered}%"></i>
+        <i
+          class="key report"
+          class.heard={witness.first.had_heard is :yes}
+          style.left="{@answered}%"
+        ></i>
       }
     </span>
   </div>

@@ -33,7 +33,11 @@ pub fn members(all: Map<Text, Text>, ids: [Text]) -> Text {
 
 // What's shown in place of findings when none of these accounts counts.
 pub fn no_witnesses(accounts: [Witness]) -> Text {
-  if accounts.is_empty() { "Nobody has given an account yet." } else { "Every account has been set aside." }
+  if accounts.is_empty() {
+    "Nobody has given an account yet."
+  } else {
+    "Every account has been set aside."
+  }
 }
 
 // A correction can put a meteor after one of its accounts. Refusing that would tell a coordinator

@@ -7,9 +7,7 @@ pub data Finding { key detail: Detail, sources: Size, independent: Size, heard: 
 
 pub fn tally(witnesses: [Witness], detail: Detail) -> Finding {
   claim result.detail == detail
-  claim result.sources
-    == independent_parties(witnesses, detail).size
-      + witnesses.count(witness => is_independent(witness, detail) and witness.standing.party is none)
+  claim result.sources == count_sources(witnesses, detail)
   claim result.independent == witnesses.count(witness => is_independent(witness, detail))
   claim result.heard == witnesses.count(witness => {
     has_ticked(witness, detail) and witness.first.had_heard is :yes
@@ -22,13 +20,19 @@ pub fn tally(witnesses: [Witness], detail: Detail) -> Finding {
   // Nobody is counted twice.
   claim result.independent + result.heard + result.later <= witnesses.size
 
-  var parties = Set<Int>(), alone = 0, independent = 0, heard = 0, later = 0
-  for witness in witnesses {
+  var parties = Set<Int>(), sources = 0, independent = 0, heard = 0, later = 0
+  for at, witness in witnesses {
+    invariant sources == count_sources(witnesses[..at], detail)
+    invariant every number: Int {
+      parties.has(number) == is_party_a_source(witnesses[..at], number, detail)
+    }
+
     if not witness.is_counted() { continue }
     match witness.timing(detail) {
       :independent => {
         independent += 1
-        if witness.standing.party is some(number) { parties.add(number) } else { alone += 1 }
+        is_repeat = witness.standing.party is some(number) and not parties.add(number)
+        if not is_repeat { sources += 1 }
       }
       :heard => heard += 1
       :later => later += 1
@@ -36,7 +40,7 @@ pub fn tally(witnesses: [Witness], detail: Detail) -> Finding {
     }
   }
 
-  Finding { detail, sources: parties.size + alone, independent, heard, later }
+  Finding { detail, sources, independent, heard, later }
 }
 
 pub type Verdict = corroborated | one_source | only_heard | only_later | unreported
@@ -74,15 +78,29 @@ spec fn is_independent(witness: Witness, detail: Detail) -> Bool {
   has_ticked(witness, detail) and witness.first.had_heard is :no | :not_asked
 }
 
-spec fn independent_parties(witnesses: [Witness], detail: Detail) -> Set<Int> {
-  Set.of(witnesses.filter(it => is_independent(it, detail)).filter_map(it => it.standing.party))
+// Each independent tick is a source, unless an earlier one came from the same party.
+spec fn count_sources(witnesses: [Witness], detail: Detail) -> Int {
+  claim result >= 0
+  claim (result >= 1) == witnesses.any(it => is_independent(it, detail))
+  claim (result >= 2) == is_backed_up(witnesses, detail)
+
+  last = witnesses.last() else return 0
+  earlier = witnesses[..witnesses.size - 1]
+  is_repeat = last.standing.party is some(number) and is_party_a_source(earlier, number, detail)
+  count_sources(earlier, detail) + Int(is_independent(last, detail) and not is_repeat)
+}
+
+spec fn is_party_a_source(witnesses: [Witness], number: Int, detail: Detail) -> Bool {
+  witnesses.any(it => is_independent(it, detail) and it.standing.party == number)
 }
 
 // Whether two accounts have an independent tick of it, and aren't in the same party.
 spec fn is_backed_up(witnesses: [Witness], detail: Detail) -> Bool {
   any i, one in witnesses {
     any j, other in witnesses {
-      i != j and is_independent(one, detail) and is_independent(other, detail)
+      i != j
+        and is_independent(one, detail)
+        and is_independent(other, detail)
         and (one.standing.party is none or one.standing.party != other.standing.party)
     }
   }
@@ -101,4 +119,20 @@ pub proof fn talk_decides_nothing(witnesses: [Witness], detail: Detail) {
 pub proof fn no_report_is_lost(witnesses: [Witness], detail: Detail) {
   spec is_reported = witnesses.any(it => has_ticked(it, detail) or has_added(it, detail))
   claim (tally(witnesses, detail).verdict() is not :unreported) == is_reported
+}
+
+// Witnesses who differ only in their later details, or their words, give a detail the same sources.
+pub proof fn additions_change_no_sources(one: [Witness], other: [Witness], detail: Detail) {
+  require one.size == other.size
+  require every i in 0..one.size {
+    one[i].first.details == other[i].first.details
+      and one[i].first.had_heard == other[i].first.had_heard
+      and one[i].standing == other[i].standing
+  }
+
+  claim count_sources(one, detail) == count_sources(other, detail)
+
+  if one.size > 0 {
+    additions_change_no_sources(one[..one.size - 1], other[..other.size - 1], detail)
+  }
 }

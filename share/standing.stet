@@ -79,3 +79,47 @@ fn Standings.set_party(edit self, ids: [Text], party: Int?) {
 
   for id in ids { @by_id[id] = Standing { ..@of(id), party } }
 }
+
+// ## Undoing
+// An account that's restored leaves everyone as if it had never been set aside, whatever was
+// decided about other things in between.
+pub proof fn restoring_undoes(before: [Act], who: Text, reason: Reason, between: [Act], id: Text) {
+  require standing_after(before, who).set_aside is none
+  require every act in between { not (act is :set_aside(other, _) and other == who) }
+  claim standing_after(before + [Act.set_aside(who, reason)] + between + [Act.restore(who)], id)
+    == standing_after(before + between, id)
+
+  stay_alike(before + [Act.set_aside(who, reason)], before, between, id)
+}
+
+// Likewise for a party. None of its members can join another while it lasts.
+pub proof fn dissolving_undoes(before: [Act], party: Party, between: [Act], id: Text) {
+  require every who in party.witness_ids { standing_after(before, who).party is none }
+  require every act in between {
+    not (act is :make_party(other) and other.witness_ids.any(who => party.witness_ids.has(who)))
+  }
+
+  claim standing_after(before + [Act.make_party(party)] + between + [Act.dissolve(party)], id)
+    == standing_after(before + between, id)
+
+  stay_alike(before + [Act.make_party(party)], before, between, id)
+}
+
+// What the same acts do to one account after two different records.
+proof fn stay_alike(one: [Act], other: [Act], acts: [Act], id: Text) {
+  spec a = standing_after(one, id)
+  spec b = standing_after(other, id)
+  spec later_a = standing_after(one + acts, id)
+  spec later_b = standing_after(other + acts, id)
+  claim if a.set_aside == b.set_aside { later_a.set_aside == later_b.set_aside }
+  claim if a.party == b.party { later_a.party == later_b.party }
+  claim if b.set_aside is none and later_b.set_aside is not none {
+    any act in acts { act is :set_aside(who, _) and who == id }
+  }
+
+  claim if b.party is none and later_b.party is not none {
+    any act in acts { act is :make_party(party) and party.witness_ids.has(id) }
+  }
+
+  if acts.size > 0 { stay_alike(one, other, acts[..acts.size - 1], id) }
+}

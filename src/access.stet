@@ -93,8 +93,8 @@ fn Pass.has_witness(self, db: State, id: Str) -> Bool {
 }
 
 // Those who saw nothing aren't listed, so they get the same refusal as those who never came.
-pub fn Pass.check_witness(self, db: State, id: Str) {
-  if not @has_witness(db, id) { fail calls.not_found() }
+pub fn Pass.check_witnesses(self, db: State, ids: [Text]) {
+  if not ids.all(id => @has_witness(db, id)) { fail calls.not_found() }
 }
 
 // Everyone's answer, with their id.

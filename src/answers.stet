@@ -59,6 +59,7 @@ export mutation add_later(
   note: Note,
 ) {
   claim db.differs_only_inside(old db, id)
+  claim db.keeps_sources(old db)
 
   spec is_news = (old db).saved_account(id, user.id) is some(account)
     and not account.details.has(detail)

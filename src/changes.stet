@@ -77,8 +77,18 @@ pub fn Pass.save_decision(self, edit db: State, act: Act, now: Moment) {
   claim db.saved_decisions(@thread_id)
     == (old db).saved_decisions(@thread_id) + [Decision { act, coordinator_id: @user_id, at: now }]
 
-  last = db.decisions.all().under(@thread_id).keys().last()
-  position = if last is some(key) { key.1 + 1 } else { 0 }
-  decision = Decision { act, coordinator_id: @user_id, at: now }
-  db.decisions.insert((@thread_id, position), Private(@thread_id, decision))
+  key = (@thread_id, db.next_decision_position(@thread_id))
+  row = Private(@thread_id, Decision { act, coordinator_id: @user_id, at: now })
+  spec expected = db.decisions.entries().filter(((it, _)) => it.0 == @thread_id) + [(key, row)]
+  db.decisions.insert(key, row)
+  proof is_filtered(expected, db.decisions.entries(), it => it.0 == @thread_id)
+}
+
+fn State.next_decision_position(self, thread_id: Str) -> Int {
+  claim every position: Int {
+    if @decisions.row((thread_id, position)) is not none { position < result }
+  }
+
+  positions = @decisions.all().under(thread_id).keys().map(key => key.1)
+  (positions.max() else -1) + 1
 }

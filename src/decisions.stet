@@ -2,8 +2,8 @@
 // it's closed, and none changes an answer.
 import calls
 import server/backend { Tx, User }
-import ../share/standing { Act, Party, Reason, party_numbers, was_made }
-import ./state { Decision, State, coordinates }
+import ../share/standing { Act, Party, Reason, Standings, party_numbers, standing_after, was_made }
+import ./state { Decision, Pass, State, coordinates }
 
 // One that's already aside keeps the reason that it has.
 export mutation set_aside(
@@ -25,7 +25,7 @@ export mutation set_aside(
   }
 
   pass = db.pass_to_moderate(user, id)
-  pass.check_witness(db, witness_id)
+  pass.check_witnesses(db, [witness_id])
   if pass.standings(db).of(witness_id).set_aside is none {
     pass.save_decision(edit db, :set_aside(witness_id, reason), tx.now)
   }
@@ -43,7 +43,7 @@ export mutation restore(user: User, edit db: State, edit tx: Tx, id: Text, witne
   }
 
   pass = db.pass_to_moderate(user, id)
-  pass.check_witness(db, witness_id)
+  pass.check_witnesses(db, [witness_id])
   if pass.standings(db).of(witness_id).set_aside is not none {
     pass.save_decision(edit db, :restore(witness_id), tx.now)
   }
@@ -65,19 +65,31 @@ export mutation make_party(
   spec are_several = witness_ids.size >= 2 and witness_ids.all_distinct(who => who)
   claim succeeds == (may_decide(old db, user, id) and are_free and are_several)
   claim if succeeds {
-    any number: Int {
-      is_next_number((old db).saved_acts(id), number)
-        and has_recorded(db, old db, user, tx, id, :make_party(Party { number, witness_ids }))
-    }
+    db.saved_acts(id).last() is some(:make_party(party))
+      and is_next_number((old db).saved_acts(id), party.number)
+      and party.witness_ids == witness_ids
+      and has_recorded(db, old db, user, tx, id, :make_party(party))
   } else {
     identical(db, old db)
   }
 
   pass = db.pass_to_moderate(user, id)
-  standings = pass.standings(db)
+  pass.check_witnesses(db, witness_ids)
+  pass.save_decision(edit db, :make_party(next_party(pass.acts(db), witness_ids)), tx.now)
+}
+
+fn next_party(acts: [Act], witness_ids: [Text]) -> Party {
+  spec are_free = every who in witness_ids { standing_after(acts, who).party is none }
+  claim succeeds == (are_free and witness_ids.size >= 2 and witness_ids.all_distinct(who => who))
+  claim if succeeds {
+    result.witness_ids == witness_ids and is_next_number(acts, result.number)
+  }
+
+  standings = Standings(acts)
   var chosen = Set<Text>()
-  for witness_id in witness_ids {
-    pass.check_witness(db, witness_id)
+  for at, witness_id in witness_ids {
+    invariant every who: Text { chosen.has(who) == witness_ids[..at].has(who) }
+
     if not chosen.add(witness_id) { fail calls.invalid("Choose each witness just once.") }
     if standings.of(witness_id).party is some(number) {
       fail calls.invalid("One of them is already in party {number}.")
@@ -85,8 +97,7 @@ export mutation make_party(
   }
 
   if witness_ids.size < 2 { fail calls.invalid("Choose two or more witnesses.") }
-  party = Party { number: (party_numbers(pass.acts(db)).max() else 0) + 1, witness_ids }
-  pass.save_decision(edit db, :make_party(party), tx.now)
+  Party { number: (party_numbers(acts).max() else 0) + 1, witness_ids }
 }
 
 // A party's members never change and its number is never reused, so this can't dissolve one that
@@ -94,17 +105,14 @@ export mutation make_party(
 export mutation dissolve(user: User, edit db: State, edit tx: Tx, id: Text, number: Int) {
   claim db.differs_only_inside(old db, id)
 
-  spec members = (old db).saved_answers(id)
-    .filter(
-      ((who, answer)) => answer.account is not none
-        and (old db).saved_standing(id, who).party == number
-    )
-    .map(((who, _)) => who)
+  spec has_members = any who: Text { is_in_party(old db, id, who, number) }
   claim succeeds == (may_decide(old db, user, id) and was_made((old db).saved_acts(id), number))
-  claim if succeeds and members.size > 0 {
+  claim if succeeds and has_members {
     db.saved_acts(id).last() is some(:dissolve(party))
       and party.number == number
-      and party.witness_ids == members
+      and (every who: Text {
+        party.witness_ids.has(who) == is_in_party(old db, id, who, number)
+      })
       and has_recorded(db, old db, user, tx, id, :dissolve(party))
   } else {
     identical(db, old db)
@@ -112,13 +120,29 @@ export mutation dissolve(user: User, edit db: State, edit tx: Tx, id: Text, numb
 
   pass = db.pass_to_moderate(user, id)
   if not party_numbers(pass.acts(db)).has(number) { fail calls.not_found() }
+  witness_ids = members(db, pass, number)
+  if not witness_ids.is_empty() {
+    act = Act.dissolve(Party { number, witness_ids })
+    pass.save_decision(edit db, act, tx.now)
+    prove db.saved_acts(id).last() == act
+  }
+}
+
+fn members(db: State, pass: Pass, number: Int) -> List<Text> {
+  claim every who: Text {
+    result.has(who) == is_in_party(db, pass.thread_id, who, number)
+  }
+
+  claim every who in result { is_witness(db, pass.thread_id, who) }
+
   standings = pass.standings(db)
-  witness_ids = pass.answers(db)
+  pass.answers(db)
     .filter(((who, answer)) => answer.account is not none and standings.of(who).party == number)
     .map(((who, _)) => who)
-  if not witness_ids.is_empty() {
-    pass.save_decision(edit db, :dissolve(Party { number, witness_ids }), tx.now)
-  }
+}
+
+spec fn is_in_party(db: State, id: Str, user_id: Str, number: Int) -> Bool {
+  is_witness(db, id, user_id) and db.saved_standing(id, user_id).party == number
 }
 
 // The first party is number 1, and each of the others is one above the highest that there has been.

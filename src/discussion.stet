@@ -6,6 +6,7 @@ pub type PostText = state.PostText
 
 export mutation post(user: User, edit db: State, edit tx: Tx, id: Text, text: PostText) {
   claim db.differs_only_inside(old db, id)
+  claim db.keeps_sources(old db)
 
   spec used = (old db).saved_posts(id).count(((_, saved)) => saved.author_id == user.id)
   spec has_room = (old db).count_posts(id) < 5_000 and (used < 200 or coordinates(user))

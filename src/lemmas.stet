@@ -5,6 +5,7 @@ pub proof fn lists_agree(one: State, other: State, id: Str) {
   require one.agrees_inside(other, id)
   claim identical(one.saved_answers(id), other.saved_answers(id))
   claim identical(one.saved_posts(id), other.saved_posts(id))
+  claim identical(one.saved_decisions(id), other.saved_decisions(id))
   claim every who: Text {
     identical(one.saved_additions(id, who), other.saved_additions(id, who))
   } by {
@@ -19,6 +20,11 @@ pub proof fn lists_agree(one: State, other: State, id: Str) {
   is_filtered(
     one.posts.entries().filter(((key, _)) => key.0 == id),
     other.posts.entries(),
+    key => key.0 == id,
+  )
+  is_filtered(
+    one.decisions.entries().filter(((key, _)) => key.0 == id),
+    other.decisions.entries(),
     key => key.0 == id,
   )
 }

@@ -13,6 +13,7 @@ export mutation set_hidden(
   is_hidden: Bool,
 ) {
   claim db.differs_only_inside(old db, id)
+  claim db.keeps_sources(old db)
 
   spec may_moderate =
     coordinates(user) and (old db).threads.has(id) and (old db).has_answered(id, user.id)
@@ -24,6 +25,6 @@ export mutation set_hidden(
 
   // This comes first, or a coordinator outside the thread could find out who has answered.
   pass = db.pass_to_moderate(user, id)
-  pass.check_witness(db, witness_id)
+  pass.check_witnesses(db, [witness_id])
   if is_hidden { pass.hide(edit db, witness_id, now) } else { pass.show(edit db, witness_id) }
 }

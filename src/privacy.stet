@@ -6,8 +6,10 @@ import calls { Edit, Seen }
 import server/backend { Now, Staff, Tx, User }
 import ../share/details { Detail }
 import ../share/sighting { NearThread, Sighting }
+import ../share/standing { Reason }
 import ../share/testimony { FirstAccount, Note }
 import ./answers
+import ./decisions
 import ./discussion
 import ./download
 import ./moderation
@@ -29,6 +31,7 @@ pub fn list_tells_nothing(one: State, other: State, user: User) -> ProofOnly<Boo
     if one.has_answered(id, user.id) {
       one.saved_answers(id) == other.saved_answers(id)
         and one.saved_posts(id) == other.saved_posts(id)
+        and identical(one.saved_decisions(id), other.saved_decisions(id))
     }
   } by {
     state.lists_agree(one, other, id)
@@ -224,5 +227,74 @@ pub fn hiding_tells_nothing(
 
   first = outcome(() => moderation.set_hidden(user, edit one, now, id, witness_id, is_hidden))
   second = outcome(() => moderation.set_hidden(user, edit other, now, id, witness_id, is_hidden))
+  proof_only(identical(first, second))
+}
+
+pub fn setting_aside_tells_nothing(
+  edit one: State,
+  edit other: State,
+  user: User,
+  edit tx: Tx,
+  id: Text,
+  witness_id: Text,
+  reason: Reason,
+) -> ProofOnly<Bool> fails nothing {
+  proved require one.looks_like(other, user.id)
+  claim result
+
+  proof if one.has_answered(id, user.id) { state.lists_agree(one, other, id) }
+  first = outcome(() => decisions.set_aside(user, edit one, edit tx, id, witness_id, reason))
+  second = outcome(() => decisions.set_aside(user, edit other, edit tx, id, witness_id, reason))
+  proof_only(identical(first, second))
+}
+
+pub fn restoring_tells_nothing(
+  edit one: State,
+  edit other: State,
+  user: User,
+  edit tx: Tx,
+  id: Text,
+  witness_id: Text,
+) -> ProofOnly<Bool> fails nothing {
+  proved require one.looks_like(other, user.id)
+  claim result
+
+  proof if one.has_answered(id, user.id) { state.lists_agree(one, other, id) }
+  first = outcome(() => decisions.restore(user, edit one, edit tx, id, witness_id))
+  second = outcome(() => decisions.restore(user, edit other, edit tx, id, witness_id))
+  proof_only(identical(first, second))
+}
+
+pub fn making_a_party_tells_nothing(
+  edit one: State,
+  edit other: State,
+  user: User,
+  edit tx: Tx,
+  id: Text,
+  witness_ids: List<Text>,
+) -> ProofOnly<Bool> fails nothing {
+  proved require one.looks_like(other, user.id)
+  claim result
+
+  proof if one.has_answered(id, user.id) { state.lists_agree(one, other, id) }
+  first = outcome(() => decisions.make_party(user, edit one, edit tx, id, witness_ids))
+  second = outcome(() => decisions.make_party(user, edit other, edit tx, id, witness_ids))
+  proof_only(identical(first, second))
+}
+
+pub fn dissolving_tells_nothing(
+  edit one: State,
+  edit other: State,
+  user: User,
+  edit tx: Tx,
+  id: Text,
+  number: Int,
+) -> ProofOnly<Bool> fails nothing {
+  proved require one.looks_like(other, user.id)
+  claim result
+
+  proof if one.has_answered(id, user.id) { state.lists_agree(one, other, id) }
+  first = outcome(() => decisions.dissolve(user, edit one, edit tx, id, number))
+  second = outcome(() => decisions.dissolve(user, edit other, edit tx, id, number))
   proof_only(identical(first, second))
 }

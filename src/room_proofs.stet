@@ -26,6 +26,26 @@ pub proof fn totals_are_the_saved_ones(db: State, id: Str, witnesses: [Witness],
   }
 }
 
+// A detail is backed up just when two saved first accounts have it that aren't set aside, hadn't
+// heard about it, and aren't in the same party.
+pub proof fn backing_is_real(db: State, id: Str, witnesses: [Witness], detail: Detail) {
+  require are_the_witnesses(db, id, witnesses)
+
+  claim (findings.tally(witnesses, detail).verdict() is :corroborated) == any one: Text {
+    any other: Text { back_each_other(db, id, one, other, detail) }
+  }
+
+  findings.talk_decides_nothing(witnesses, detail)
+}
+
+spec fn back_each_other(db: State, id: Str, one: Str, other: Str, detail: Detail) -> Bool {
+  party = db.saved_standing(id, one).party
+  one != other
+    and is_independent(db, id, one, detail)
+    and is_independent(db, id, other, detail)
+    and (party is none or party != db.saved_standing(id, other).party)
+}
+
 spec fn has_ticked(db: State, thread_id: Str, user_id: Str, detail: Detail) -> Bool {
   db.is_counted(thread_id, user_id)
     and db.saved_account(thread_id, user_id) is some(first)

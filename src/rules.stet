@@ -117,18 +117,17 @@ fn hiding_is_managed(before: State, after: State, tx: saved_state.Tx) -> Bool {
 
 fn new_decisions_are_last(before: State, after: State) -> Bool {
   after.decisions.all_changes(before.decisions, ((thread_id, position), _, _) => {
-    before.decisions.all().under(thread_id).keys().all(key => key.1 < position)
+    position >= before.next_decision_position(thread_id)
   })
 }
 
 fn decisions_are_managed(before: State, after: State, tx: saved_state.Tx) -> Bool {
   after.decisions.all_changes(before.decisions, ((thread_id, _), _, row) => {
-    reader = private_rows.read_as(thread_id)
     stored = row else return false
-    decision = stored.read(reader) else return false
+    decision = stored.read(private_rows.read_as(thread_id)) else return false
     is_about_accounts = decision.act.witness_ids().all(id => {
       before.answers.get((thread_id, id)) is some(answer)
-        and answer.read(reader)?.account is not none
+        and answer.read(private_rows.read_as(answer.owner))?.account is not none
     })
 
     is_coordinator(tx)

@@ -137,6 +137,11 @@ pub spec fn State.differs_only_inside(self, was: State, thread_id: Str) -> Bool 
     and every id: Text { id == thread_id or @agrees_inside(was, id) }
 }
 
+// Whether a change left alone all that a detail's sources come from.
+pub spec fn State.keeps_sources(self, was: State) -> Bool {
+  identical(@answers, was.answers) and identical(@decisions, was.decisions)
+}
+
 pub spec fn State.agrees_inside(self, other: State, id: Str) -> Bool {
   (every who: Text {
     identical(@answers.row((id, who)), other.answers.row((id, who)))

@@ -60,7 +60,7 @@ None.
 - It stays among the accounts, marked with its reason. Its author can still read, post and add details, and can't answer again. Their posts stay, on a detail's timeline too.
 - A *party* is two or more accounts whose witnesses watched together, each named once. An account is in one party at most, and shows which. Setting it aside leaves it there, and one that's set aside can be put in one. To change a party, dissolve it and make another.
 - Parties are numbered from 1 in each thread, and no number is reused.
-- The record lists the decisions, oldest first: what, about whom, by whom and when. Where accounts share a name, each is also numbered, there and among the accounts.
+- The record lists the decisions, oldest first: what, about whom, by whom and when. Where accounts share a name, each also has its place among the accounts, as in "Bo #2", on its card and wherever a decision names it.
 - Setting aside what's already aside changes nothing and adds no entry, even if the reason differs. Nor does restoring an account that isn't aside, or dissolving a party again. Dissolving one that was never made is refused.
 
 ## The findings

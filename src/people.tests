@@ -59,8 +59,10 @@ test "a disabled member's account, later details and posts stay, and still count
     expect ann.send(Server.room.contents(id)) fails e and e.kind is :signed_out
     expect room_of(bo, id) == room and bo.get("/downloads/{id}").body == sheet
     expect bo.open_tab("/").texts(css(".standing")) == ["2 witnesses · 1 post You gave an account"]
-    expect bo.open_tab("/meteors/{id}").texts(css("[data-verdict] li"))
-      == ["Green 2 of 2 before reading", "A boom 0 of 2 before reading 1 added later"]
+    expect bo.open_tab("/meteors/{id}").texts(css("[data-verdict] li")) == [
+      "Green 2 sources 2 of 2 independent 0 had heard about it 0 added later",
+      "A boom 0 sources 0 of 2 independent 0 had heard about it 1 added later",
+    ]
 
     // Coming back doesn't give her a second first account.
     admin.send(Server.people.set_disabled(ann_id, false))
@@ -141,7 +143,7 @@ test "a coordinator renames a disabled member, on all that they've written"
     expect bo.get("/downloads/{id}").body == sheet.replace("\nann,", "\nA witness,")
     expect bo.send(Server.threads.list()) == listed
     expect bo.open_tab("/meteors/{id}").texts(css("[data-verdict] li"))
-      == ["Green 2 of 2 before reading"]
+      == ["Green 2 sources 2 of 2 independent 0 had heard about it 0 added later"]
     expect clerk.send(Server.room.contents(id)) is none
   })
 }

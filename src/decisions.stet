@@ -122,6 +122,7 @@ export mutation dissolve(user: User, edit db: State, edit tx: Tx, id: Text, numb
   if not party_numbers(pass.acts(db)).has(number) { fail calls.not_found() }
   witness_ids = members(db, pass, number)
   if not witness_ids.is_empty() {
+    prove is_in_party(db, id, witness_ids[0], number)
     act = Act.dissolve(Party { number, witness_ids })
     pass.save_decision(edit db, act, tx.now)
     prove db.saved_acts(id).last() == act

@@ -1,7 +1,7 @@
 # Notes
 
 ## Open questions
-None.
+- Should the People screen count accounts in threads that the coordinator hasn't answered? Its ticket asks for all of a member's accounts, but that would tell them who has answered a sealed thread, and what was decided there, against rules 1 and 14. Those rules are kept, so such threads are left out, and the screen says so.
 
 ## Rules that always hold
 1. Nobody sees a thread's accounts, totals or discussion until they've sent their own account or said that they saw nothing. That includes how many people have answered. "Nobody" includes coordinators and admins, even in a thread that they opened.
@@ -18,6 +18,8 @@ None.
 12. A detail is backed up only if two first accounts have it that aren't set aside, hadn't heard about it, and aren't in the same party. No later detail or post changes its sources.
 13. Only a coordinator who has answered a thread makes a decision in it. Every decision stays on record, and changes no answer. Undoing it gives the totals that there would have been without it.
 14. Someone who hasn't answered a thread learns nothing of its decisions.
+15. A member's two numbers on the People screen agree with their list, and each line agrees with what the coordinator finds in that thread.
+16. Only coordinators and admins get those numbers and lists, and looking at them changes nothing.
 
 ## Who may do what
 | Who | May |
@@ -26,7 +28,7 @@ None.
 | A member who hasn't answered a thread | See where and when the meteor was, and whether the thread is closed. Send an account, or say that they saw nothing |
 | A member who saw nothing | Also read the whole thread and its record of decisions, download its details, and post |
 | A witness | Also add details that they remember later |
-| A coordinator | Also open, correct and close threads, invite, rename, disable and enable members, and moderate and make decisions in the threads that they've answered |
+| A coordinator | Also open, correct and close threads, invite, rename, disable and enable members, and moderate, make decisions and list a member's accounts in the threads that they've answered |
 | An admin | Also give out roles, and rename, disable and enable coordinators and other admins |
 
 ## Other rules
@@ -54,11 +56,17 @@ None.
 - Names needn't be unique. Other members see a person's name, and only coordinators see their email address.
 - A disabled member's accounts stay, and their ticks count unless they're set aside.
 
+## A member's accounts
+- The People screen has each member's number of first accounts, and how many of those are set aside now. An account counts even if its thread is closed, its words are hidden or its author is disabled. "I saw nothing" isn't an account.
+- The numbers and lists cover only the threads that the coordinator or admin who is looking has answered, so two of them may see different numbers.
+- A number of accounts above 0 opens their list, under the member's name and email address, in the order of the list of meteors. A line has the meteor's place and time, and the reason if the account is set aside, but none of its words or ticks. It links to that thread's Accounts tab.
+- The numbers and an open list follow new accounts, decisions and corrections without a reload. The table's search doesn't match the numbers.
+
 ## A coordinator's decisions
 - They may be about any account, including the coordinator's own, and the thread may be closed.
 - An account is *set aside* as "Not genuine", "Same person as another account" or "Saw something else", and can be restored. Its first and later ticks leave every total, bar and timeline, the side-by-side view, and the lines between the posts. It isn't counted as a witness, in the thread or on the list, and the findings say how many are set aside.
 - It stays among the accounts, marked with its reason. Its author can still read, post and add details, and can't answer again. Their posts stay, on a detail's timeline too.
-- A *party* is two or more accounts whose witnesses watched together, each named once. An account is in one party at most, and shows which. Setting it aside leaves it there, and one that's set aside can be put in one. To change a party, dissolve it and make another.
+- A *party* is two or more accounts whose witnesses watched together, each named once. An account is in one party at most, and shows which, on its card and beside its name in the side-by-side view. Setting it aside leaves it there, and one that's set aside can be put in one. To change a party, dissolve it and make another.
 - Parties are numbered from 1 in each thread, and no number is reused.
 - The record lists the decisions, oldest first: what, about whom, by whom and when. Where accounts share a name, each also has its place among the accounts, as in "Bo #2", on its card and wherever a decision names it.
 - Setting aside what's already aside changes nothing and adds no entry, even if the reason differs. Nor does restoring an account that isn't aside, or dissolving a party again. Dissolving one that was never made is refused.
@@ -67,4 +75,5 @@ None.
 - They leave out the accounts that are set aside. A detail's *sources* are the parties that have an independent tick of it, and the witnesses in no party who have one.
 - Its group is the first that fits: "Independent, and backed up" for two or more sources, "Independent, from one source", "Only from witnesses who had heard about it" for any first tick, "Only after people talked" for any later tick, and "Not reported".
 - Each detail shows its sources, and three counts of people: independent, had heard about it, and added later. A group's details go by most sources first, and then by those counts in turn. The figures, bars, side-by-side view and timelines all tell the three kinds apart.
+- The last line lists the details that aren't reported. It begins "No account that counts reported" if any account in the thread is set aside, and otherwise "Nobody reported".
 - A detail "grew in the telling" if it has a source, and the last two counts together exceed the first.

@@ -112,6 +112,23 @@ test "an account that's set aside leaves every total until it's restored"
   })
 }
 
+test "the findings don't say that nobody reported a detail while any account is set aside"
+    with scenarios, test_tabs {
+  play(() => {
+    five = five_witnesses()
+    tab = five.ann.0.open_tab("/meteors/{five.id}")
+    expect tab.has_text(css(".unreported"), "Nobody reported white,")
+
+    // Others reported all that Bo did, so only the line's opening changes.
+    before = copy tab.texts(css(".unreported"))[0]
+    five.clerk.send(Server.decisions.set_aside(five.id, five.bo.1, :not_genuine))
+    after = before.replace("Nobody", "No account that counts")
+    expect becomes_true(2s, () => tab.texts(css(".unreported")) == [after])
+    five.clerk.send(Server.decisions.restore(five.id, five.bo.1))
+    expect becomes_true(2s, () => tab.texts(css(".unreported")) == [before])
+  })
+}
+
 test "the findings say so when every account is set aside" with scenarios, test_tabs {
   play(() => {
     admin = signed_in("admin")

@@ -49,7 +49,8 @@ pub view FindingsTab(room: Room) {
     }
     if not @unreported.is_empty() {
       names = @unreported.map(finding => finding.detail.label.lower_ascii())
-      <p class="muted unreported">"Nobody reported {locale.list(names, :disjunction)}."</p>
+      nobody = if @total < room.witnesses.size { "No account that counts" } else { "Nobody" }
+      <p class="muted unreported">"{nobody} reported {locale.list(names, :disjunction)}."</p>
     }
   }
 }

@@ -310,6 +310,22 @@ test "a party is a source only through an independent tick that counts" with sce
   })
 }
 
+test "the side-by-side view has each party beside its members' names" with scenarios, test_tabs {
+  play(() => {
+    five = party_without_ann()
+    five.clerk.send(Server.decisions.make_party(five.id, [five.ed.1, five.cy.1]))
+    tab = five.cy.0.open_tab("/meteors/{five.id}?tab=grid")
+    names = css("tbody td:first-child")
+    expect tab.texts(names) == ["bo Party 1", "cy Party 2", "di Party 1", "ed Party 2"]
+    tab.type("Find a witness or a place", "ed")
+    expect becomes_true(2s, () => tab.texts(names) == ["ed Party 2"])
+
+    tab.type("Find a witness or a place", "")
+    five.clerk.send(Server.decisions.dissolve(five.id, 1))
+    expect becomes_true(2s, () => tab.texts(names) == ["bo", "cy Party 2", "di", "ed Party 2"])
+  })
+}
+
 test "of two parties that are made at once with the same witness, just one is saved"
     with scenarios {
   play(() => {

@@ -8,7 +8,7 @@ import ../../share/testimony { Timing, Witness }
 import ../../src/room { Room }
 import ./wording
 
-data GridRow { position: Int, name: Text, place: Text }
+data GridRow { position: Int, name: Text, place: Text, party: Int? }
 
 GridRow is fields.Fields
 
@@ -16,7 +16,7 @@ pub view GridTab(room: Room) {
   live counted = room.witnesses.filter(witness => witness.is_counted())
   live rows = List.filled_by(@counted.size, position => {
     witness = @counted[position]
-    GridRow { position, name: witness.name, place: witness.first.place }
+    GridRow { position, name: witness.name, place: witness.first.place, party: witness.standing.party }
   })
 
   live columns = columns_for(room.witnesses)
@@ -42,6 +42,12 @@ pub view GridTab(room: Room) {
     view cell(row, field) {
       if Detail.from_name(field) is some(detail) {
         <Mark timing={@counted.get(row.position)?.timing(detail) else :unreported}/>
+      } else if field == "name" and row.party is some(number) {
+        <span class="in-party">
+          <span>{row.name}</span>
+          " "
+          <span class="badge primary">"Party {number}"</span>
+        </span>
       } else {
         {@table.cell_text(row, field)}
       }

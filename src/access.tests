@@ -257,6 +257,7 @@ fn set_up_users(name: Str) -> Customer {
       "/_calls/people/*",
       "/_calls/moderation/*",
       "/_calls/decisions/*",
+      "/_calls/rosters/*",
       "/_calls/threads/near",
       "/_calls/threads/open",
       "/_calls/threads/correct",

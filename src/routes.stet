@@ -11,6 +11,7 @@ import ./moderation
 import ./people
 import ./reset
 import ./room
+import ./rosters
 import ./state { database }
 import ./threads
 
@@ -32,6 +33,7 @@ pub fn add(edit router: backend.Router) {
   people.add_routes(edit router)
   reset.add_routes(edit router)
   room.add_routes(edit router)
+  rosters.add_routes(edit router)
   threads.add_routes(edit router)
   backend.add_sign_out(edit router, database)
   router.background(() => account_mail.send_codes(database))

@@ -43,11 +43,16 @@ export query list(user: User, db: State) -> List<Listed> {
     every listed in result { is_as_saved(db, listed.heading) }
   }
 
-  headings = db.threads.all().to_list().map(((id, thread)) => Heading(id, thread))
-  headings.sorted_by(heading => heading.seen_at).reversed().map(heading => Listed {
+  latest_first(db).map(heading => Listed {
     heading,
     summary: db.pass(user, heading.id).map(pass => summary(db, pass)),
   })
+}
+
+// The order of the list of meteors, and of each member's accounts.
+pub fn latest_first(db: State) -> List<Heading> {
+  headings = db.threads.all().to_list().map(((id, thread)) => Heading(id, thread))
+  headings.sorted_by(heading => heading.seen_at).reversed()
 }
 
 spec fn is_as_saved(db: State, shown: Heading) -> Bool {

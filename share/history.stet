@@ -28,3 +28,9 @@ pub fn Histories.new(rosters: [Roster]) -> Histories {
 }
 
 pub fn Histories.of(self, id: Str) -> List<Line> { @by_id.get(id) else [] }
+
+// How many accounts a member has, and how many of those are set aside.
+pub fn Histories.numbers(self, id: Str) -> (Int, Int) {
+  lines = @of(id)
+  (lines.size, lines.count(line => line.set_aside is not none))
+}

@@ -3,31 +3,44 @@ import editing { Draft }
 import fields
 import extra/data_table { DataTable }
 import widgets/dialog
+import ../../share/history { Histories }
 import ../../src/account
 import ../../src/people { Person }
 import ../../src/roles { Role }
+import ../../src/rosters
 import ./layout { Field, Shell }
 
-data PersonRow { name: Text, email: Text, role: Role }
+data PersonRow { name: Text, email: Text, role: Role, accounts: Int, set_aside: Int }
 
 PersonRow is fields.Fields
 
 view PeopleScreen() at "/people" in Shell {
   live everyone = await Server.people.list()
   live is_admin = await Server.account.is_admin()
-  live rows = @everyone.map(it => PersonRow { name: it.name, email: it.email, role: it.role })
+  live answered = await Server.rosters.list()
+  live histories = Histories(@answered)
+  live rows = @everyone.map(it => {
+    (accounts, set_aside) = @histories.numbers(it.id)
+    PersonRow { name: it.name, email: it.email, role: it.role, accounts, set_aside }
+  })
+
   live columns = [
     // A name with no spaces mustn't push its Rename button off the screen.
     data_table.column("name", "Name", cell_class: "wrapped"),
     data_table.column("email", "Email"),
     data_table.column("role", "Role", filter: true),
+    data_table.column("accounts", "Accounts", searchable: false),
+    data_table.column("set_aside", "Set aside", searchable: false),
     data_table.column("changes", "Change", has_data: false),
   ]
   live table = data_table.table(@rows, row => row.email, @columns, default_sort: "name")
   var renaming_id: Text? = none
 
   <title>"People"</title>
-  <h1>"People"</h1>
+  <hgroup>
+    <h1>"People"</h1>
+    <p>"Accounts are counted only in the threads that you've answered."</p>
+  </hgroup>
   <DataTable table={@table} label="People">
     view cell(row, field) {
       person = @everyone.first_where(it => it.email == row.email) else return

@@ -1,16 +1,18 @@
-import calls { Seen }
+import calls { Edit, Seen }
 import test_tabs { BrowserTab, css }
 import time
-import server/scenarios { TestClient, anonymous, becomes_true }
+import server/scenarios { TestClient, anonymous, becomes_true, kill, start }
 import ../share/history { Histories }
 import ../share/sighting { Sighting }
 import ./account { signed_in }
 import ./answers { telling }
 import ./decisions
 import ./main { play }
-import ./people { invited }
+import ./moderation
+import ./people { id_of, invited }
+import ./room { room_of }
 import ./rosters
-import ./threads { sighting_over }
+import ./threads { open_thread, sighting_over }
 
 fn in_january(place: Str, day: Int) -> Sighting {
   Sighting { ..sighting_over(place), date: time.Date.of(2027, 1, day) else never }
@@ -153,5 +155,103 @@ test "the screen says that it counts only the threads that its reader has answer
     expect numbers(tab) == ["Admin 0 0", "ann 0 0", "bo 0 0", "cy 0 0", "ed 0 0", "kim 0 0"]
     say_saw_nothing(admin, forum.pilbara)
     expect becomes_true(2s, () => numbers(tab).has("ed 1 1") and numbers(tab).has("ann 1 0"))
+  })
+}
+
+fn listed(tab: BrowserTab) -> List<Text> { tab.texts(css("dialog :is(hgroup > *, li)")) }
+
+const eds_list: List<Text> = [
+  "ed",
+  "ed@example.com",
+  "Meteor over Gippsland Tuesday 5 January 2027, 9:42 pm Perth time",
+  "Meteor over the Mallee Sunday 3 January 2027, 9:42 pm Perth time",
+  "Meteor over the Pilbara Friday 1 January 2027, 9:42 pm Perth time Set aside: Not genuine",
+]
+
+test "a number above 0 opens a list, whose lines lead to the threads' accounts"
+    with scenarios, test_tabs {
+  play(() => {
+    forum = three_threads()
+    before = room_of(forum.kim, forum.pilbara)
+    tab = forum.kim.open_tab("/people")
+    expect tab.texts(css("td:is(:nth-child(4), :nth-child(5)) :is(a, button)")) == ["2", "3"]
+    tab.click("3 accounts by ed@example.com")
+    expect listed(tab) == eds_list
+    tab.click("Meteor over the Pilbara")
+    expect tab.address() == "/meteors/{forum.pilbara}?tab=accounts"
+    expect tab.texts(css(".account:has(.set-aside) :is(h3, .set-aside b)"))
+      == ["ed", "Set aside: Not genuine."]
+
+    tab.back()
+    expect listed(tab) == eds_list
+    tab.click("Close")
+    expect tab.count(css("dialog")) == 0 and numbers(tab) == first_numbers
+    expect room_of(forum.kim, forum.pilbara) == before
+  })
+}
+
+test "an open list follows corrections, decisions and new accounts" with scenarios, test_tabs {
+  play(() => {
+    forum = three_threads()
+    tab = forum.kim.open_tab("/people")
+    tab.click("3 accounts by ed@example.com")
+    change = Edit.of(in_january("the Pilbara", 1), in_january("the Pilbara", 7))
+    _ = forum.kim.send(Server.threads.correct(forum.pilbara, change))
+    corrected: Text = "Meteor over the Pilbara Thursday 7 January 2027, 9:42 pm Perth time"
+    expect becomes_true(2s, () => listed(tab)[2] == "{corrected} Set aside: Not genuine")
+
+    forum.kim.send(Server.decisions.restore(forum.pilbara, forum.ed.1))
+    expect becomes_true(2s, () => listed(tab)[2] == corrected)
+    expect listed(tab)[3..] == eds_list[2..4]
+
+    // Meteors that were at the same time are in the same order as on their own list too.
+    for place in ["Cue", "Eucla"] {
+      id = open_thread(forum.kim, place)
+      say_saw_nothing(forum.kim, id)
+      forum.ed.0.send(telling(id, []))
+    }
+
+    meteors = forum.kim.open_tab("/").texts(css("li h2"))
+    expect meteors.size == 5 and becomes_true(2s, () => tab.texts(css("dialog a")) == meteors)
+  })
+}
+
+test "closing, hiding, disabling and a restart change no number or list" with scenarios, test_tabs {
+  play(() => {
+    forum = three_threads()
+    forum.kim.send(Server.threads.set_closed(forum.gippsland, true))
+    forum.kim.send(Server.moderation.set_hidden(forum.gippsland, forum.ed.1, true))
+    forum.kim.send(Server.people.set_disabled(forum.ed.1, true))
+    if each(false, true) {
+      kill()
+      start([])
+    }
+
+    tab = forum.kim.open_tab("/people")
+    expect numbers(tab) == first_numbers
+    tab.click("3 accounts by ed@example.com")
+    expect listed(tab) == eds_list
+  })
+}
+
+test "members who share a name each have their own numbers and list" with scenarios, test_tabs {
+  play(() => {
+    forum = three_threads()
+    _ = forum.cy.0.send(Server.account.rename(Edit.of("cy", "ed")))
+    forum.cy.0.send(telling(forum.mallee, []))
+    tab = forum.kim.open_tab("/people")
+    expect numbers(tab).filter(row => row.starts_with("ed")).sorted() == ["ed 1 0", "ed 3 1"]
+    tab.click("1 account by cy@example.com")
+    expect listed(tab) == ["ed", "cy@example.com", eds_list[3]]
+  })
+}
+
+test "a coordinator who is demoted loses the list that they have open" with scenarios, test_tabs {
+  play(() => {
+    (forum, admin) = (three_threads(), signed_in("admin"))
+    tab = forum.kim.open_tab("/people?accounts_of={forum.ed.1}")
+    expect listed(tab) == eds_list
+    admin.send(Server.people.set_role(id_of(admin, "kim"), :member))
+    expect becomes_true(5s, () => tab.count(css("table, dialog li")) == 0)
   })
 }

@@ -3,18 +3,22 @@ import editing { Draft }
 import fields
 import extra/data_table { DataTable }
 import widgets/dialog
-import ../../share/history { Histories }
+import ../../share/history { Histories, Line }
 import ../../src/account
 import ../../src/people { Person }
 import ../../src/roles { Role }
 import ../../src/rosters
 import ./layout { Field, Shell }
+import ./wording
 
 data PersonRow { name: Text, email: Text, role: Role, accounts: Int, set_aside: Int }
 
 PersonRow is fields.Fields
 
-view PeopleScreen() at "/people" in Shell {
+const only_answered = "Accounts are counted only in the threads that you've answered."
+
+// `accounts_of` is the id of the member whose list is open, so that Back from a thread returns to it.
+view PeopleScreen(edit accounts_of: Text = "") at "/people" in Shell {
   live everyone = await Server.people.list()
   live is_admin = await Server.account.is_admin()
   live answered = await Server.rosters.list()
@@ -37,15 +41,19 @@ view PeopleScreen() at "/people" in Shell {
   var renaming_id: Text? = none
 
   <title>"People"</title>
-  <hgroup>
-    <h1>"People"</h1>
-    <p>"Accounts are counted only in the threads that you've answered."</p>
-  </hgroup>
+  <hgroup><h1>"People"</h1><p>{only_answered}</p></hgroup>
   <DataTable table={@table} label="People">
     view cell(row, field) {
       person = @everyone.first_where(it => it.email == row.email) else return
       match field {
         "role" => <Standing person={person}/>
+        "accounts" if row.accounts > 0 => <button
+          class="small"
+          aria-label="{row.accounts.with_noun("account", "accounts")} by {person.email}"
+          on.click={@accounts_of = person.id}
+        >
+          "{@table.cell_text(row, field)}"
+        </button>
         "changes" => <Changes
           person={person}
           is_admin={@is_admin}
@@ -59,6 +67,28 @@ view PeopleScreen() at "/people" in Shell {
   if @everyone.first_where(it => it.id == @renaming_id) is some(person) {
     <RenameDialog person={person} on.close={@renaming_id = none}/>
   }
+  if @everyone.first_where(it => it.id == @accounts_of) is some(person) {
+    <AccountsDialog person={person} lines={@histories.of(person.id)} on.close={@accounts_of = ""}/>
+  }
+}
+
+view AccountsDialog(person: Person, lines: List<Line>, on.close) {
+  <dialog.Dialog aria-label="Accounts by {person.email}" on.close={on.close()}>
+    <hgroup class="wrapped"><h2>{person.name}</h2><p>{person.email}</p></hgroup>
+    <ul class="list">
+      for line in lines {
+        <li>
+          <div class="wrapped">
+            <a href="/meteors/{line.thread_id}?tab=accounts">{wording.title(line.sighting)}</a>
+            <small>{wording.when(line.sighting)}</small>
+            if line.set_aside is some(reason) { <b class="warning">"Set aside: {reason.label}"</b> }
+          </div>
+        </li>
+      }
+    </ul>
+    <p class="muted">{only_answered}</p>
+    <footer><button type="button" on.click={on.close()}>"Close"</button></footer>
+  </dialog.Dialog>
 }
 
 view Standing(person: Person) {

@@ -5,6 +5,7 @@ import csv
 import server/scenarios { TestClient, kill, start, wait }
 import ../share/details { Detail }
 import ../share/findings
+import ../share/history { Histories }
 import ../share/standing { Act, Reason }
 import ./account { UserName, signed_in }
 import ./answers { adding, seeing_nothing, telling }
@@ -14,6 +15,7 @@ import ./main { play }
 import ./moderation
 import ./people { invited }
 import ./room { Room }
+import ./rosters
 import ./threads { open_thread }
 
 // With so few of each, steps often meet. Cy is a coordinator.
@@ -253,6 +255,30 @@ fn compare(reader: Who, client: TestClient, id: Str, model: Model) {
   }
 }
 
+// What the People screen has of each member. The two meteors were at the same time, so the order of
+// their threads is taken from the list of meteors.
+fn compare_accounts(members: [(TestClient, Text)], ids: [Text], models: [Model]) {
+  cy = members[Int(Who.cy)].0
+  order = cy.send(Server.threads.list()).filter_map(listed => ids.find(listed.heading.id))
+  histories = Histories(cy.send(Server.rosters.list()))
+  for who in Who.all {
+    var expected = List<(Text, Reason?)>()
+    for at in order {
+      if not models[at].has_answered(:cy) { continue }
+      for told in models[at].told {
+        if told.who == who { expected.push((ids[at], told.set_aside)) }
+      }
+    }
+
+    (client, member_id) = members[Int(who)]
+    expect histories.of(member_id).map(line => (line.thread_id, line.set_aside)) == expected
+    expect histories.numbers(member_id) == (expected.size, expected.count(it => it.1 is not none))
+    if who is not :cy {
+      expect client.post_call(Server.rosters.list()).status() == 403
+    }
+  }
+}
+
 fn play_steps(steps: [Step]) {
   play(() => {
     members = [invited("ann"), invited("bo"), invited("cy", :coordinator)]
@@ -295,6 +321,8 @@ fn play_steps(steps: [Step]) {
       for who in Who.all {
         compare(who, members[Int(who)].0, id, models[Int(step.thread)])
       }
+
+      compare_accounts(members, ids, models)
     }
 
     kill()
@@ -302,6 +330,8 @@ fn play_steps(steps: [Step]) {
     for who in Who.all {
       for at, id in ids { compare(who, members[Int(who)].0, id, models[at]) }
     }
+
+    compare_accounts(members, ids, models)
   })
 }
 

@@ -125,6 +125,14 @@ test "the People screen has each member's two numbers, which sort as numbers"
     expect becomes_true(2s, () => numbers(tab)[..3] == ["cy 10 10", "ed 3 1", "ann 2 2"])
     for _ in 0..2 { tab.click(css("th button", text: "Set aside")) }
     expect numbers(tab)[..3] == ["cy 10 10", "ann 2 2", "ed 3 1"]
+
+    // Looking at a list keeps the order, and a search is still only for people.
+    tab.click("10 accounts by cy@example.com")
+    expect tab.count(css("dialog li")) == 10
+    tab.click("Close")
+    expect numbers(tab)[..3] == ["cy 10 10", "ann 2 2", "ed 3 1"]
+    tab.type("Search", "10")
+    expect becomes_true(2s, () => tab.count(css("tbody button", text: "10")) == 0)
   })
 }
 
@@ -253,5 +261,25 @@ test "a coordinator who is demoted loses the list that they have open" with scen
     expect listed(tab) == eds_list
     admin.send(Server.people.set_role(id_of(admin, "kim"), :member))
     expect becomes_true(5s, () => tab.count(css("table, dialog li")) == 0)
+  })
+}
+
+test "a decision rewords only its own thread's findings and side-by-side view"
+    with scenarios, test_tabs {
+  play(() => {
+    forum = three_threads()
+    tab = forum.kim.open_tab("/meteors/{forum.pilbara}")
+    line = copy tab.texts(css(".unreported"))[0]
+    expect line.starts_with("No account that counts reported ") and line.contains("a flash")
+
+    forum.kim.send(Server.decisions.make_party(forum.gippsland, [forum.ann.1, forum.ed.1]))
+    tab.visit("/meteors/{forum.gippsland}")
+    expect tab.texts(css(".unreported"))[0].starts_with("Nobody reported ")
+    tab.click("Side by side")
+    names = css("tbody td:first-child")
+    expect tab.texts(names).sorted() == ["ann Party 1", "ed Party 1"]
+    expect forum.kim.open_tab("/meteors/{forum.pilbara}?tab=grid").texts(names) == ["ann"]
+    forum.kim.send(Server.decisions.dissolve(forum.gippsland, 1))
+    expect becomes_true(2s, () => tab.texts(names).sorted() == ["ann", "ed"])
   })
 }

@@ -10,17 +10,39 @@ pub data Author { id: Text, set_aside: Reason? }
 // One account in a member's list.
 pub data Line { key thread_id: Text, sighting: Sighting, set_aside: Reason? }
 
+// A member's accounts, in the order of the rosters.
+pub spec fn lines_of(rosters: [Roster], id: Str) -> [Line] {
+  rosters.flat_map(roster => lines_among(roster, roster.authors, id))
+}
+
+spec fn lines_among(roster: Roster, authors: [Author], id: Str) -> [Line] {
+  authors.filter(author => author.id == id).map(it => Line {
+    thread_id: roster.thread_id,
+    sighting: roster.sighting,
+    set_aside: it.set_aside,
+  })
+}
+
 // Every member's list. Their numbers are counted from it, so the two can't disagree.
 pub type Histories { by_id: Map<Text, List<Line>> = Map() }
 
-// Each list keeps the order of the rosters.
 pub fn Histories.new(rosters: [Roster]) -> Histories {
+  claim every id: Text { result.of(id) == lines_of(rosters, id) }
+
   var all = Histories {}
-  for roster in rosters {
-    for author in roster.authors {
-      all.by_id.get_or_insert(author.id, []).push(
-        Line { thread_id: roster.thread_id, sighting: roster.sighting, set_aside: author.set_aside }
-      )
+  for done, roster in rosters {
+    invariant every id: Text { all.of(id) == lines_of(rosters[..done], id) }
+
+    for at, author in roster.authors {
+      invariant every id: Text {
+        all.of(id) == lines_of(rosters[..done], id) + lines_among(roster, roster.authors[..at], id)
+      }
+
+      all.by_id.get_or_insert(author.id, []).push(Line {
+        thread_id: roster.thread_id,
+        sighting: roster.sighting,
+        set_aside: author.set_aside,
+      })
     }
   }
 
@@ -31,6 +53,37 @@ pub fn Histories.of(self, id: Str) -> List<Line> { @by_id.get(id) else [] }
 
 // How many accounts a member has, and how many of those are set aside.
 pub fn Histories.numbers(self, id: Str) -> (Int, Int) {
+  claim result.0 == @of(id).size
+  claim result.1 == result.0 - @of(id).count(line => line.set_aside is none)
+
   lines = @of(id)
   (lines.size, lines.count(line => line.set_aside is not none))
+}
+
+// A member has one line for each roster that they're on, and no other.
+pub proof fn lines_match(rosters: [Roster], id: Str) {
+  require rosters.all_distinct(roster => roster.thread_id)
+  require every roster in rosters { roster.authors.all_distinct(author => author.id) }
+
+  spec lines = lines_of(rosters, id)
+  claim lines.all_distinct(line => line.thread_id)
+  claim every line in lines {
+    any roster in rosters {
+      roster.thread_id == line.thread_id
+        and roster.sighting == line.sighting
+        and any author in roster.authors { author.id == id and author.set_aside == line.set_aside }
+    }
+  }
+
+  claim every roster in rosters {
+    if roster.authors.any(author => author.id == id) {
+      lines.any(line => line.thread_id == roster.thread_id)
+    }
+  }
+
+  if rosters.last() is some(last) {
+    lines_match(rosters[..rosters.size - 1], id)
+    prove lines == lines_of(rosters[..rosters.size - 1], id) + lines_among(last, last.authors, id)
+    prove lines_among(last, last.authors, id).size <= 1
+  }
 }

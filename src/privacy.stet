@@ -14,6 +14,7 @@ import ./discussion
 import ./download
 import ./moderation
 import ./room
+import ./rosters
 import ./state { PostText, State }
 import ./threads
 
@@ -39,6 +40,16 @@ pub fn list_tells_nothing(one: State, other: State, user: User) -> ProofOnly<Boo
 
   first = outcome(() => threads.list(user, one))
   second = outcome(() => threads.list(user, other))
+  proof_only(identical(first, second))
+}
+
+pub fn rosters_tell_nothing(one: State, other: State, user: User) -> ProofOnly<Bool> fails nothing {
+  proved require one.looks_like(other, user.id)
+  claim result
+
+  proof rosters.rosters_agree(one, other, user)
+  first = outcome(() => rosters.list(user, one))
+  second = outcome(() => rosters.list(user, other))
   proof_only(identical(first, second))
 }
 

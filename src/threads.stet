@@ -51,6 +51,12 @@ export query list(user: User, db: State) -> List<Listed> {
 
 // The order of the list of meteors, and of each member's accounts.
 pub fn latest_first(db: State) -> List<Heading> {
+  claim result.all_distinct(heading => heading.id)
+  claim every heading in result { is_as_saved(db, heading) }
+  claim every id: Text {
+    if db.threads.has(id) { result.any(heading => heading.id == id) }
+  }
+
   headings = db.threads.all().to_list().map(((id, thread)) => Heading(id, thread))
   headings.sorted_by(heading => heading.seen_at).reversed()
 }

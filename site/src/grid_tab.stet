@@ -16,7 +16,12 @@ pub view GridTab(room: Room) {
   live counted = room.witnesses.filter(witness => witness.is_counted())
   live rows = List.filled_by(@counted.size, position => {
     witness = @counted[position]
-    GridRow { position, name: witness.name, place: witness.first.place, party: witness.standing.party }
+    GridRow {
+      position,
+      name: witness.name,
+      place: witness.first.place,
+      party: witness.standing.party,
+    }
   })
 
   live columns = columns_for(room.witnesses)

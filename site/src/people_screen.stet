@@ -17,7 +17,8 @@ PersonRow is fields.Fields
 
 const only_answered = "Accounts are counted only in the threads that you've answered."
 
-// `accounts_of` is the id of the member whose list is open, so that Back from a thread returns to it.
+// `accounts_of` is the id of the member whose list is open, so that Back from a thread returns to
+// it.
 view PeopleScreen(edit accounts_of: Text = "") at "/people" in Shell {
   live everyone = await Server.people.list()
   live is_admin = await Server.account.is_admin()

@@ -4,6 +4,7 @@ import test_tabs { BrowserTab, css }
 import server/scenarios { TestClient, becomes_true, kill, start, wait }
 import ../share/testimony { HadHeard }
 import ./account { joined, signed_in }
+import ./discussion
 import ./main { play }
 import ./room { room_of }
 import ./threads { open_thread, sighting_over }
@@ -214,15 +215,32 @@ test "a witness sees nothing of the others until they've sent their own" with sc
   })
 }
 
-test "the form points out a detail that's written but not ticked" with scenarios, test_tabs {
+test "the form reads the same whatever the story says" with scenarios, test_tabs {
   play(() => {
-    tab = joined("ann").open_tab("/meteors/{open_thread(signed_in("admin"))}")
-    write_account(tab, "It was greenish, and then came a bang.")
-    expect tab.has_text(css(".alert"), "haven't ticked: green and a boom.")
-    tab.click("Green")
-    expect tab.has_text(css(".alert"), "haven't ticked: a boom.")
-    tab.click("A boom")
-    expect tab.count(css(".alert")) == 0
+    (id, ann) = (open_thread(signed_in("admin")), joined("ann"))
+    tab = ann.open_tab("/meteors/{id}")
+    stories = [
+      "I was out having a smoke in the Blue Mountains, and saw it for a split second",
+      "It kept flashing and there was a booming noise",
+      "It was green",
+    ]
+    screens = stories.map(story => {
+      write_account(tab, story)
+      wait(2s)
+      tab.screen().replace(story, "")
+    })
+
+    for screen in screens { expect screen == screens[0] }
+    expect tab.texts(css("form :is(.only-ticks, .choices legend)"))[..2]
+      == ["Only ticks are counted, so tick a detail even if your story describes it.", "Colour"]
+
+    tab.click("Send my account")
+    expect tab.has_text(css("dialog"), "You ticked nothing.")
+    tab.click("Send it")
+    ann.send(Server.discussion.post(id, "It was green"))
+    tab.visit("/meteors/{id}/details/green")
+    expect tab.has_text(css(".verdict"), "Not reported.")
+    expect tab.texts(css(".step blockquote")) == ["It was green"]
   })
 }
 

@@ -244,6 +244,31 @@ test "the form reads the same whatever the story says" with scenarios, test_tabs
   })
 }
 
+type FewDetails = List<Detail> where it.size <= 3
+
+// All that the page says as someone writes this story and comes to send it, but for the story.
+fn said_about(tab: BrowserTab, story: Str) -> List<Text> {
+  tab.type("What happened?", story)
+  wait(2s)
+  writing = tab.screen()
+  tab.click("Send my account")
+  asking = tab.screen()
+  tab.click("Keep writing")
+  [writing, asking].map(screen => screen.replace(story, ""))
+}
+
+test "nothing in a story prompts a detail" (described: FewDetails, ticked: FewDetails)
+    with scenarios, test_tabs {
+  set_time_limit(2m)
+  play(() => {
+    tab = joined("ann").open_tab("/meteors/{open_thread(signed_in("admin"))}")
+    write_account(tab, "")
+    for detail in ticked { tab.click(detail.label) }
+    words = described.map(detail => Text("{detail.label}. {detail.hint}."))
+    expect said_about(tab, "I saw it. {words.join(" ")}") == said_about(tab, "I saw it.")
+  })
+}
+
 test "a blank story is refused, and an unsent one outlasts a reload" with scenarios, test_tabs {
   play(() => {
     tab = joined("ann").open_tab("/meteors/{open_thread(signed_in("admin"))}")

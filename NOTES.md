@@ -20,6 +20,7 @@
 14. Someone who hasn't answered a thread learns nothing of its decisions.
 15. A member's two numbers on the People screen agree with their list, and each line agrees with what the coordinator finds in that thread.
 16. Only coordinators and admins get those numbers and lists, and looking at them changes nothing.
+17. Nothing in a witness's story prompts a detail.
 
 ## Who may do what
 | Who | May |
@@ -41,7 +42,7 @@
 - A correction may change the place and time to anything, since a new thread would let the old one's readers answer afresh. Its form says that it's only for the same meteor, and that every answer stays.
 - Saying "I saw nothing" is refused once if the thread's place or time has been corrected since it was shown.
 - If a correction puts the meteor after an account was sent, that account says how long before the meteor it was written. It still counts.
-- An account needs a place and a story, but may have no ticks. Before it's sent, the form points out any detail that the story mentions and that isn't ticked.
+- An account needs a place and a story, but may have no ticks. The form never reacts to the story's words. Above the checklist it always says "Only ticks are counted, so tick a detail even if your story describes it."
 - A first account has to answer yes or no to "Had you already seen a video of it, or read or heard anyone else's description?", and neither is chosen beforehand. Merely knowing that there was a meteor is a no. The answer shows on the account, even a hidden one. An account from before the question shows "not asked", and counts as a no.
 - An unsent account or post stays on the device, for its writer alone, until it's sent or discarded. If its form isn't showing, it's at the foot of the thread.
 - A closed thread still takes first accounts. They count like any other, and a late witness shouldn't have to deny what they saw in order to read.

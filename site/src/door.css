@@ -4,6 +4,7 @@ aside h2 { display: flex; align-items: center; gap: .5rem; font-size: 1.1rem }
 form { max-width: none }
 .had-heard { display: grid; gap: .5rem }
 .had-heard .row { --gap: 2rem }
+.only-ticks { font-weight: 500; color: var(--foreground) }
 textarea { min-height: 9rem }
 
 @media (width >= 56rem) {

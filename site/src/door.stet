@@ -6,7 +6,6 @@ import icons { Icon }
 import locale
 import widgets/dialog
 import ../../share/details { Detail, Sense }
-import ../../share/mentions
 import ../../share/testimony { FirstAccount }
 import ../../src/answers
 import ../../src/threads { Heading }
@@ -57,8 +56,6 @@ view SawNothing(heading: Heading) {
 
 view AccountForm(id: Text) {
   var draft = Draft<FirstAccount>.blank()
-  live ticked = @draft.details.value() else []
-  live unticked = mentions.in_text(@draft.story.text()).filter(detail => not @ticked.has(detail))
 
   // Returns whether it was sent.
   fn send(account: FirstAccount) -> Bool {
@@ -124,6 +121,7 @@ view AccountForm(id: Text) {
     <hgroup>
       <h3>"Tick what you noticed yourself"</h3>
       <p>"Leave out anything that you've only heard about. It's fine to tick nothing."</p>
+      <p class="only-ticks">"Only ticks are counted, so tick a detail even if your story describes it."</p>
     </hgroup>
     for sense in Sense.all {
       <fieldset class="choices">
@@ -140,22 +138,14 @@ view AccountForm(id: Text) {
         }
       </fieldset>
     }
-    if not @unticked.is_empty() {
-      <p class="alert" role="status">
-        "Only ticks are counted. Your story may mention something that you haven't ticked: {listed(@unticked)}."
-      </p>
-    }
     <drafts.Autosave name="first account"/>
     <footer><button class="primary">"Send my account"</button></footer>
   </form>
 }
 
 fn last_check(account: FirstAccount) -> Text {
-  ticks = if account.details.is_empty() { "nothing" } else { listed(account.details) }
+  names = account.details.map(detail => detail.label.lower_ascii())
+  ticks = if names.is_empty() { "nothing" } else { locale.list(names) }
   had = if account.had_heard is :yes { "had" } else { "hadn't" }
   "You ticked {ticks}. You {had} already seen a video or had someone else's description. This can't be changed or taken back. Anything that you add afterward is marked as remembered later."
-}
-
-fn listed(details: [Detail]) -> Text {
-  locale.list(details.map(detail => detail.label.lower_ascii()))
 }

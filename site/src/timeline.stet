@@ -1,8 +1,8 @@
 // All that has happened in a thread, in order, without the ticks of accounts that are set aside.
 import ../../share/details { Detail }
-import ../../share/mentions
 import ../../share/testimony { LaterDetail, Witness }
 import ../../src/room { Post, Room }
+import ./mentions
 
 pub type Step = answered(Witness) | added(Witness, LaterDetail) | posted(Post)
 

@@ -1,6 +1,6 @@
-// Finds the details that a text seems to talk about. It only matches words, so "it wasn't green"
+// Finds the details that a post seems to talk about. It only matches words, so "it wasn't green"
 // mentions green. No total depends on it.
-import ./details { Detail }
+import ../../share/details { Detail }
 
 table words_for(detail: Detail) -> Str {
   :white     => "white whitish yellow yellowish"

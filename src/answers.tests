@@ -365,3 +365,77 @@ test "a story that was never sent can still be read after answering on another d
     expect ann.open_tab("/meteors/{id}").screen().contains("The long version")
   })
 }
+
+// Fay has filled in her account, and has its confirmation open.
+fn about_to_send(fay: TestClient, id: Str) -> BrowserTab {
+  tab = fay.open_tab("/meteors/{id}")
+  write_account(tab, "Very quick.")
+  tab.click("Green")
+  tab.click("Send my account")
+  tab
+}
+
+fn correct_to_cue(coordinator: TestClient, id: Str) {
+  change = calls.Edit.of(sighting_over("the Wheatbelt"), sighting_over("Cue", 20))
+  _ = coordinator.send(Server.threads.correct(id, change))
+}
+
+const now_cue: List<Text> = [
+  "Your answer wasn't sent, because the place or time has been corrected.",
+  "Meteor over Cue",
+  "Saturday 20 February 2027, 9:42 pm Perth time",
+  "Check whether you saw this one, and then answer again.",
+]
+
+test "an account is refused once after a correction, and either answer can follow"
+    with scenarios, test_tabs {
+  play(() => {
+    (kim, fay) = (signed_in("admin"), joined("fay"))
+    id = open_thread(kim)
+    kim.send(seeing_nothing(id))
+    tab = about_to_send(fay, id)
+
+    // The correction reaches her page before she confirms, or overtakes her account on its way.
+    if each(true, false) {
+      correct_to_cue(kim, id)
+      wait(2s)
+      tab.click("Send it")
+    } else {
+      tab.set_network(:late_request(2s))
+      tab.click("Send it")
+      correct_to_cue(kim, id)
+      tab.set_network(:ok)
+    }
+
+    wait(5s)
+    expect fay.send(Server.room.contents(id)) is none and room_of(kim, id).witnesses.is_empty()
+    expect tab.texts(css("form .corrected p")) == now_cue
+    expect tab.value("Where were you?") == "Northam"
+      and tab.value("What happened?") == "Very quick."
+    expect tab.is_checked("No") and tab.is_checked("Green")
+
+    if each(true, false) {
+      tab.click("Send my account")
+      tab.click("Send it")
+      expect room_of(fay, id).witnesses.map(it => it.first) == [
+        FirstAccount { place: "Northam", story: "Very quick.", details: [:green], had_heard: :no },
+      ]
+    } else {
+      tab.click("I saw nothing")
+      tab.click("That's right")
+      expect room_of(fay, id).saw_nothing_count == 2 and room_of(fay, id).witnesses.is_empty()
+    }
+  })
+}
+
+test "closing a thread doesn't stop an account that's about to be sent" with scenarios, test_tabs {
+  play(() => {
+    (kim, fay) = (signed_in("admin"), joined("fay"))
+    id = open_thread(kim)
+    tab = about_to_send(fay, id)
+    kim.send(Server.threads.set_closed(id, true))
+    wait(2s)
+    tab.click("Send it")
+    expect tab.is_visible("Accounts (1)")
+  })
+}

@@ -36,7 +36,6 @@ spec fn is_as_sent(saved: FirstAccount, sent: FirstAccount) -> Bool {
     and every detail: Detail { saved.details.has(detail) == sent.details.has(detail) }
 }
 
-// Someone who missed the meteor as it was first described may have seen it as it's been corrected.
 export mutation saw_nothing(edit db: State, edit tx: Tx, id: Text, shown: Seen<Sighting>) {
   claim db.differs_only_inside(old db, id)
 
@@ -46,8 +45,7 @@ export mutation saw_nothing(edit db: State, edit tx: Tx, id: Text, shown: Seen<S
     db.saved_answer(id, tx.user_id) == Answer { account: none, at: tx.now }
   }
 
-  shown.check_unchanged(db.thread(id).sighting)
-  db.save_answer(tx, id, none)
+  db.save_answer(tx, id, shown, none)
 }
 
 export mutation add_later(

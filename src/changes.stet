@@ -22,10 +22,19 @@ pub fn State.save_thread(edit self, id: Str, thread: Thread, different_from: [Ne
   @threads.put(id, thread)
 }
 
-// `account` is none for someone who saw nothing.
-pub fn State.save_answer(edit self, tx: saved_state.Tx, id: Str, account: FirstAccount?) {
-  // The rules would all hold if every answer were refused, so this says when one is taken.
-  claim succeeds == (@threads.has(id) and not (old self).has_answered(id, tx.user_id))
+// `shown` is the place and time that they're answering about, since a correction may have made it
+// another meteor to them. `account` is none for someone who saw nothing.
+pub fn State.save_answer(
+  edit self,
+  tx: saved_state.Tx,
+  id: Str,
+  shown: calls.Seen<Sighting>,
+  account: FirstAccount?,
+) {
+  // No answer is taken for a place or time that its sender wasn't shown. The rules would all hold
+  // if every answer were refused, so this also says when one is taken.
+  claim succeeds
+    == (@threads.row(id)?.sighting == shown.value and not (old self).has_answered(id, tx.user_id))
   claim if succeeds {
     @saved_answer(id, tx.user_id) == Answer { account, at: tx.now }
   }
@@ -33,7 +42,7 @@ pub fn State.save_answer(edit self, tx: saved_state.Tx, id: Str, account: FirstA
   // It doesn't use up their answer to any other thread.
   claim @answers.differs_only_at(old @answers, (id, tx.user_id))
 
-  _ = @thread(id)
+  shown.check_unchanged(@thread(id).sighting)
   if @answers.has((id, tx.user_id)) {
     fail calls.invalid("You've already answered this thread, and that can't be changed.")
   }

@@ -229,13 +229,13 @@ fn set_up_users(name: Str) -> Customer {
     _ = admin.send(Server.threads.open(Sighting { ..sighting_over("Cue", night * 10 + i), city }))
   }
 
-  user.send(telling(id, [:green], "{name} saw it."))
+  user.send(telling(id, [:green], "{name} saw it.", shown: sighting))
   user.send(Server.discussion.post(id, "{name} again."))
   user.send(adding(id, :boom, "{name} heard it."))
   admin.send(Server.answers.saw_nothing(id, Seen.of(sighting)))
   user_id = room_of(user, id).my_id
   admin.send(Server.moderation.set_hidden(id, user_id, true))
-  leaver.send(telling(id, [], "left-{name} saw it too."))
+  leaver.send(telling(id, [], "left-{name} saw it too.", shown: sighting))
   admin.send(Server.decisions.set_aside(id, user_id, :not_genuine))
   admin.send(Server.decisions.restore(id, user_id))
   admin.send(Server.decisions.make_party(id, [user_id, copy leaver_id]))

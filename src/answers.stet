@@ -6,10 +6,17 @@ import ../share/sighting { Sighting }
 import ../share/testimony { FirstAccount, Note }
 import ./state { Addition, Answer, State }
 
-export mutation send_account(edit db: State, edit tx: Tx, id: Text, account: FirstAccount) {
+export mutation send_account(
+  edit db: State,
+  edit tx: Tx,
+  id: Text,
+  shown: Seen<Sighting>,
+  account: FirstAccount,
+) {
   claim db.differs_only_inside(old db, id)
 
-  spec may_answer = (old db).threads.has(id) and not (old db).has_answered(id, (old tx).user_id)
+  spec may_answer = (old db).threads.row(id)?.sighting == shown.value
+    and not (old db).has_answered(id, (old tx).user_id)
   claim succeeds == (may_answer and account.had_heard is :yes | :no)
   claim if succeeds {
     db.saved_answer(id, tx.user_id) is some(answer)
@@ -24,7 +31,7 @@ export mutation send_account(edit db: State, edit tx: Tx, id: Text, account: Fir
 
   // A caller may list a detail many times, or out of order.
   details = Detail.all.filter(detail => account.details.has(detail))
-  db.save_answer(tx, id, FirstAccount { ..account, details })
+  db.save_answer(tx, id, shown, FirstAccount { ..account, details })
 }
 
 // The same words, the same yes or no, and the same ticks, with no tick twice.

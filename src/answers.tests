@@ -1,6 +1,7 @@
 import calls { ExportCall }
 import tasks
 import test_tabs { BrowserTab, css }
+import time
 import server/scenarios { TestClient, becomes_true, kill, start, wait }
 import ../share/testimony { HadHeard }
 import ./account { joined, signed_in }
@@ -14,8 +15,15 @@ pub fn telling(
   details: List<Detail>,
   story: Str = "It crossed the sky.",
   had_heard: HadHeard = :no,
+  shown: Sighting? = none,
 ) -> ExportCall<()> {
-  Server.answers.send_account(id, FirstAccount { place: "York", story, details, had_heard })
+  account = FirstAccount { place: "York", story, details, had_heard }
+  Server.answers.send_account(id, Seen.of(shown else sighting_over("the Wheatbelt")), account)
+}
+
+// What a member's page would show of a thread.
+pub fn sighting_of(member: TestClient, id: Str) -> Sighting {
+  member.send(Server.threads.one(id)).sighting
 }
 
 pub fn seeing_nothing(id: Str) -> ExportCall<()> {
@@ -29,7 +37,7 @@ pub fn adding(id: Str, detail: Detail, note: Str = "") -> ExportCall<()> {
 // Has someone join, and send a first account with these ticks.
 pub fn witness(name: Str, id: Str, details: List<Detail>) -> TestClient {
   member = joined(name)
-  member.send(telling(id, details))
+  member.send(telling(id, details, shown: sighting_of(member, id)))
   member
 }
 
@@ -102,15 +110,23 @@ test "an account has to say whether its witness had heard, and keeps that answer
   })
 }
 
-test "nobody says that they saw nothing of a meteor whose date has since changed" with scenarios {
+test "neither answer is taken once any part of its place or time has changed" with scenarios {
   play(() => {
     (admin, ann) = (signed_in("admin"), joined("ann"))
-    id = open_thread(admin)
-    change = calls.Edit.of(sighting_over("the Wheatbelt"), sighting_over("the Wheatbelt", 27))
-    _ = admin.send(Server.threads.correct(id, change))
-    expect ann.send(seeing_nothing(id)) fails e and e.code == "changed_elsewhere"
+    (id, first) = (open_thread(admin), sighting_over("the Wheatbelt"))
+    corrected = each(
+      sighting_over("Cue"),
+      sighting_over("the Wheatbelt", 27),
+      Sighting { ..first, time_of_day: time.TimeOfDay.of(21, 43, 0) else never },
+      Sighting { ..first, city: :darwin },
+    )
+    _ = admin.send(Server.threads.correct(id, calls.Edit.of(first, corrected)))
+    for stale in [seeing_nothing(id), telling(id, [])] {
+      expect ann.send(stale) fails e and e.code == "changed_elsewhere"
+    }
+
     expect ann.send(telling("99", [])) fails e and e.kind is :not_found
-    ann.send(telling(id, []))
+    ann.send(telling(id, [], shown: corrected))
   })
 }
 
@@ -381,7 +397,7 @@ fn correct_to_cue(coordinator: TestClient, id: Str) {
 }
 
 const now_cue: List<Text> = [
-  "Your answer wasn't sent, because the place or time has been corrected.",
+  "Your answer wasn't taken, because the place or time has been corrected.",
   "Meteor over Cue",
   "Saturday 20 February 2027, 9:42 pm Perth time",
   "Check whether you saw this one, and then answer again.",
@@ -425,6 +441,26 @@ test "an account is refused once after a correction, and either answer can follo
       tab.click("That's right")
       expect room_of(fay, id).saw_nothing_count == 2 and room_of(fay, id).witnesses.is_empty()
     }
+  })
+}
+
+test "saying that you saw nothing is refused in the same way, and an account can follow"
+    with scenarios, test_tabs {
+  play(() => {
+    (kim, fay) = (signed_in("admin"), joined("fay"))
+    id = open_thread(kim)
+    tab = fay.open_tab("/meteors/{id}")
+    tab.click("I saw nothing")
+    correct_to_cue(kim, id)
+    wait(2s)
+    tab.click("That's right")
+    expect tab.texts(css("aside .corrected p")) == now_cue
+    expect fay.send(Server.room.contents(id)) is none
+
+    write_account(tab, "Very quick.")
+    tab.click("Send my account")
+    tab.click("Send it")
+    expect tab.is_visible("Accounts (1)")
   })
 }
 

@@ -1,8 +1,9 @@
+import calls
 import test_tabs
 import server/scenarios { TestClient, anonymous }
 import ../share/testimony { FirstAccount }
 import ./account { joined, signed_in }
-import ./answers { adding, onlooker, seeing_nothing, telling }
+import ./answers { adding, onlooker, seeing_nothing, sighting_of, telling }
 import ./decisions { party_without_ann }
 import ./main { play }
 import ./moderation
@@ -39,7 +40,7 @@ test "nobody's spreadsheet has a hidden account's words" with scenarios, test_ta
     ((clerk, _), (bea, bea_id)) = (invited("clerk", :coordinator), invited("bea"))
     (id, story) = (open_thread(clerk), "It went over my house.")
     account = FirstAccount { place: "12 Smith St", story, details: [:green], had_heard: :no }
-    bea.send(Server.answers.send_account(id, account))
+    bea.send(Server.answers.send_account(id, calls.Seen.of(sighting_of(bea, id)), account))
     clerk.send(seeing_nothing(id))
     readers = [onlooker("bo", id), copy clerk, copy bea]
 

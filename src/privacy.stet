@@ -145,13 +145,14 @@ pub fn sending_tells_nothing(
   edit other: State,
   edit tx: Tx,
   id: Text,
+  shown: Seen<Sighting>,
   account: FirstAccount,
 ) -> ProofOnly<Bool> fails nothing {
   proved require one.looks_like(other, tx.user_id)
   claim result
 
-  first = outcome(() => answers.send_account(edit one, edit tx, id, account))
-  second = outcome(() => answers.send_account(edit other, edit tx, id, account))
+  first = outcome(() => answers.send_account(edit one, edit tx, id, shown, account))
+  second = outcome(() => answers.send_account(edit other, edit tx, id, shown, account))
   proof_only(identical(first, second))
 }
 

@@ -2,10 +2,11 @@ import calls { Edit, Seen }
 import test_tabs { BrowserTab, css }
 import time
 import server/scenarios { TestClient, anonymous, becomes_true, kill, start }
+import ../share/details { Detail }
 import ../share/history { Histories }
 import ../share/sighting { Sighting }
 import ./account { signed_in }
-import ./answers { telling }
+import ./answers { sighting_of, telling }
 import ./decisions
 import ./main { play }
 import ./moderation
@@ -19,7 +20,11 @@ fn in_january(place: Str, day: Int) -> Sighting {
 }
 
 fn say_saw_nothing(member: TestClient, id: Str) {
-  member.send(Server.answers.saw_nothing(id, Seen.of(member.send(Server.threads.one(id)).sighting)))
+  member.send(Server.answers.saw_nothing(id, Seen.of(sighting_of(member, id))))
+}
+
+fn tell(member: TestClient, id: Str, details: List<Detail>) {
+  member.send(telling(id, details, shown: sighting_of(member, id)))
 }
 
 data Forum {
@@ -42,12 +47,12 @@ fn three_threads() -> Forum {
   mallee = kim.send(Server.threads.open(in_january("the Mallee", 3)))
   for id in [copy gippsland, copy pilbara, copy mallee] { say_saw_nothing(kim, id) }
 
-  ann.0.send(telling(gippsland, []))
-  ann.0.send(telling(pilbara, [:green]))
+  tell(ann.0, gippsland, [])
+  tell(ann.0, pilbara, [:green])
   say_saw_nothing(ann.0, mallee)
-  ed.0.send(telling(gippsland, []))
-  ed.0.send(telling(pilbara, [:flash]))
-  ed.0.send(telling(mallee, []))
+  tell(ed.0, gippsland, [])
+  tell(ed.0, pilbara, [:flash])
+  tell(ed.0, mallee, [])
   say_saw_nothing(bo.0, gippsland)
   kim.send(Server.decisions.set_aside(pilbara, ed.1, :not_genuine))
   Forum { gippsland, pilbara, mallee, kim, ann, bo, cy, ed }
@@ -76,7 +81,7 @@ test "even an admin gets only the accounts in threads that they've answered" wit
     expect admin.send(Server.rosters.list()).is_empty()
     say_saw_nothing(admin, forum.mallee)
     expect places(admin, forum.ed.1) == ["the Mallee"] and places(admin, forum.ann.1).is_empty()
-    admin.send(telling(forum.pilbara, []))
+    tell(admin, forum.pilbara, [])
     expect places(admin, forum.ed.1) == ["the Mallee", "the Pilbara: Not genuine"]
   })
 }
@@ -114,7 +119,7 @@ test "the People screen has each member's two numbers, which sort as numbers"
     for day in 10..20 {
       id = forum.kim.send(Server.threads.open(in_january("Cue", day)))
       say_saw_nothing(forum.kim, id)
-      forum.cy.0.send(telling(id, []))
+      tell(forum.cy.0, id, [])
       forum.kim.send(Server.decisions.set_aside(id, forum.cy.1, :same_person))
     }
 
@@ -149,7 +154,7 @@ test "the numbers follow decisions and new accounts" with scenarios, test_tabs {
     thread.visit("/meteors/{forum.pilbara}?tab=accounts")
     thread.click("Restore ed's account")
     expect becomes_true(2s, () => numbers(people).has("ed 3 1"))
-    forum.cy.0.send(telling(forum.gippsland, []))
+    tell(forum.cy.0, forum.gippsland, [])
     expect becomes_true(2s, () => numbers(people).has("cy 1 0"))
   })
 }
@@ -216,7 +221,7 @@ test "an open list follows corrections, decisions and new accounts" with scenari
     for place in ["Cue", "Eucla"] {
       id = open_thread(forum.kim, place)
       say_saw_nothing(forum.kim, id)
-      forum.ed.0.send(telling(id, []))
+      tell(forum.ed.0, id, [])
     }
 
     meteors = forum.kim.open_tab("/").texts(css("li h2"))
@@ -246,7 +251,7 @@ test "members who share a name each have their own numbers and list" with scenar
   play(() => {
     forum = three_threads()
     _ = forum.cy.0.send(Server.account.rename(Edit.of("cy", "ed")))
-    forum.cy.0.send(telling(forum.mallee, []))
+    tell(forum.cy.0, forum.mallee, [])
     tab = forum.kim.open_tab("/people")
     expect numbers(tab).filter(row => row.starts_with("ed")).sorted() == ["ed 1 0", "ed 3 1"]
     tab.click("1 account by cy@example.com")

@@ -6,13 +6,21 @@ import icons { Icon }
 import locale
 import widgets/dialog
 import ../../share/details { Detail, Sense }
+import ../../share/sighting { Sighting }
 import ../../share/testimony { FirstAccount }
 import ../../src/answers
 import ../../src/threads { Heading }
 import ./detail_tag { Choice }
 import ./layout { Field }
+import ./wording
+
+// The code of a refusal to take an answer, because the thread has been corrected since it was shown.
+const corrected_code = "changed_elsewhere"
 
 pub view Door(heading: Heading) {
+  // The two answers share this, so that a correction stops only the first that's tried.
+  live decision = calls.deciding_on(heading.sighting)
+
   <div class="door">
     <aside class="stack">
       <div class="card stack">
@@ -24,20 +32,21 @@ pub view Door(heading: Heading) {
           "I saw or heard it"
         </button>
       </div>
-      <SawNothing heading={heading}/>
+      <SawNothing heading={heading} decision={@decision}/>
     </aside>
-    <AccountForm id={heading.id}/>
+    <AccountForm heading={heading} decision={@decision}/>
   </div>
 }
 
-view SawNothing(heading: Heading) {
-  live decision = calls.deciding_on(heading.sighting)
+view SawNothing(heading: Heading, decision: calls.deciding_on<Sighting>) {
+  var was_corrected = false
 
   <div class="card stack">
     <h2><Icon name={icons.eye_off}/>"Missed it?"</h2>
     <p class="muted">
       "If you neither saw it nor heard it, say so, and you can still read and join in."
     </p>
+    if @was_corrected { <Corrected sighting={heading.sighting}/> }
     <button
       on.click={
         is_sure = await dialog.confirm(
@@ -46,7 +55,12 @@ view SawNothing(heading: Heading) {
           accept: "That's right",
         )
 
-        if is_sure { await Server.answers.saw_nothing(heading.id, @decision.seen) }
+        if not is_sure { return }
+        @was_corrected = false
+        await Server.answers.saw_nothing(heading.id, decision.seen) catch refusal {
+          if refusal.code != corrected_code { fail refusal }
+          @was_corrected = true
+        }
       }
     >
       "I saw nothing"
@@ -54,8 +68,9 @@ view SawNothing(heading: Heading) {
   </div>
 }
 
-view AccountForm(id: Text) {
+view AccountForm(heading: Heading, decision: calls.deciding_on<Sighting>) {
   var draft = Draft<FirstAccount>.blank()
+  var was_corrected = false
 
   // Returns whether it was sent.
   fn send(account: FirstAccount) -> Bool {
@@ -67,14 +82,19 @@ view AccountForm(id: Text) {
     )
 
     if not is_sure { return false }
-    await Server.answers.send_account(id, account)
+    @was_corrected = false
+    await Server.answers.send_account(heading.id, decision.seen, account) catch refusal {
+      if refusal.code != corrected_code { fail refusal }
+      @was_corrected = true
+      return false
+    }
 
     // The findings take this form's place, and should be read from the top.
     Window.scroll_to("top")
     true
   }
 
-  <form edits={edit @draft} key={id} on.submit={if await send(form) { form.reset() }}>
+  <form edits={edit @draft} key={heading.id} on.submit={if await send(form) { form.reset() }}>
     <hgroup>
       <h2>"Tell us what you saw"</h2>
       <p>"Other members will read this under your name, once they've answered too."</p>
@@ -138,9 +158,22 @@ view AccountForm(id: Text) {
         }
       </fieldset>
     }
+    if @was_corrected { <Corrected sighting={heading.sighting}/> }
     <drafts.Autosave name="first account"/>
     <footer><button class="primary">"Send my account"</button></footer>
   </form>
+}
+
+// The thread's title is usually off the screen by now, so this repeats it.
+view Corrected(sighting: Sighting) {
+  <div class="alert warning corrected" role="alert">
+    <div class="wrapped">
+      <p>"Your answer wasn't taken, because the place or time has been corrected."</p>
+      <p><b>{wording.title(sighting)}</b></p>
+      <p>{wording.when(sighting)}</p>
+      <p>"Check whether you saw this one, and then answer again."</p>
+    </div>
+  </div>
 }
 
 fn last_check(account: FirstAccount) -> Text {

@@ -3,6 +3,7 @@
 part access
 part changes
 part lemmas
+part numbering
 part rules
 part specs
 
@@ -115,6 +116,9 @@ pub State is saved_state.Stored {
       answers_are_own(before, after, tx),
     )
     proved require kept_own_answers
+
+    // An account's number never changes.
+    proved require after.keeps_numbers(before)
 
     kept_asking = tx.keeps_rule(
       "a new account says whether its witness had heard about the meteor",

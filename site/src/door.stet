@@ -14,7 +14,8 @@ import ./detail_tag { Choice }
 import ./layout { Field }
 import ./wording
 
-// The code of a refusal to take an answer, because the thread has been corrected since it was shown.
+// The code of a refusal to take an answer, because the thread has been corrected since it was
+// shown.
 const corrected_code = "changed_elsewhere"
 
 pub view Door(heading: Heading) {
@@ -141,7 +142,9 @@ view AccountForm(heading: Heading, decision: calls.deciding_on<Sighting>) {
     <hgroup>
       <h3>"Tick what you noticed yourself"</h3>
       <p>"Leave out anything that you've only heard about. It's fine to tick nothing."</p>
-      <p class="only-ticks">"Only ticks are counted, so tick a detail even if your story describes it."</p>
+      <p class="only-ticks">
+        "Only ticks are counted, so tick a detail even if your story describes it."
+      </p>
     </hgroup>
     for sense in Sense.all {
       <fieldset class="choices">

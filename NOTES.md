@@ -22,6 +22,7 @@
 16. Only coordinators and admins get those numbers and lists, and looking at them changes nothing.
 17. Nothing in a witness's story prompts a detail.
 18. No answer is taken for a place or time that its sender wasn't shown.
+19. No two accounts in a thread have the same number, and an account's number never changes.
 
 ## Who may do what
 | Who | May |
@@ -57,6 +58,9 @@
 - A person may change their name, and so may anyone who could disable or enable them, on the People screen. That changes it on all that they've written. Someone who has been renamed may change it again, unless they're disabled.
 - Names needn't be unique. Other members see a person's name, and only coordinators see their email address.
 - A disabled member's accounts stay, and their ticks count unless they're set aside.
+
+## Numbers and names
+- An account's *number* is its place among its thread's accounts, from 1, in the order that they were saved, whatever the server's clock said. Hidden accounts and those that are set aside keep their places, and "I saw nothing" takes none. Accounts that were saved before that order was kept come first, by their times.
 
 ## A member's accounts
 - The People screen has each member's number of first accounts, and how many of those are set aside now. An account counts even if its thread is closed, its words are hidden or its author is disabled. "I saw nothing" isn't an account.

@@ -4,6 +4,7 @@ fn witness(first: List<Detail>, later: List<Detail>) -> Witness {
   Witness {
     id: "",
     name: "",
+    number: 1,
     first: FirstAccount { place: "York", story: "A light.", details: first },
     answered_at: Moment.epoch(),
     additions: later.map(detail => LaterDetail { detail, note: "", at: Moment.epoch() }),

@@ -27,10 +27,12 @@ pub type Note = Text where it.char_count() <= 500, "Keep the note to 500 charact
 // A detail that a witness remembered after they'd been let in. `note` says what brought it back.
 pub data LaterDetail { key detail: Detail, note: Note, at: Moment }
 
-// All that one witness has told a thread. `is_hidden` says that a coordinator has hidden its words.
+// All that one witness has told a thread. `number` is the account's place among the thread's, from
+// 1. `is_hidden` says that a coordinator has hidden its words.
 pub data Witness {
   key id: Text,
   name: Text,
+  number: Int,
   first: FirstAccount,
   answered_at: Moment,
   additions: List<LaterDetail>,

@@ -4,7 +4,7 @@ import server/backend { Tx, User }
 import ../share/details { Detail }
 import ../share/sighting { Sighting }
 import ../share/testimony { FirstAccount, Note }
-import ./state { Addition, Answer, State }
+import ./state { Addition, State }
 
 export mutation send_account(
   edit db: State,
@@ -49,7 +49,9 @@ export mutation saw_nothing(edit db: State, edit tx: Tx, id: Text, shown: Seen<S
   claim succeeds
     == (db.threads.row(id)?.sighting == shown.value and not (old db).has_answered(id, tx.user_id))
   claim if succeeds {
-    db.saved_answer(id, tx.user_id) == Answer { account: none, at: tx.now }
+    db.saved_answer(id, tx.user_id) is some(answer)
+      and answer.account is none
+      and answer.at == tx.now
   }
 
   db.save_answer(tx, id, shown, none)

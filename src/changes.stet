@@ -36,7 +36,8 @@ pub fn State.save_answer(
   claim succeeds
     == (@threads.row(id)?.sighting == shown.value and not (old self).has_answered(id, tx.user_id))
   claim if succeeds {
-    @saved_answer(id, tx.user_id) == Answer { account, at: tx.now }
+    @saved_answer(id, tx.user_id)
+      == Answer { account, at: tx.now, turn: (old self).count_answers(id) + 1 }
   }
 
   // It doesn't use up their answer to any other thread.
@@ -47,7 +48,8 @@ pub fn State.save_answer(
     fail calls.invalid("You've already answered this thread, and that can't be changed.")
   }
 
-  @answers.insert((id, tx.user_id), Private(id, Answer { account, at: tx.now }))
+  turn = @answers.count_under(id) + 1
+  @answers.insert((id, tx.user_id), Private(id, Answer { account, at: tx.now, turn }))
 }
 
 pub fn Pass.save_addition(self, edit db: State, addition: Addition) {

@@ -2,7 +2,7 @@
 // refusal and all that each person is sent. The model shares no code with the server.
 import calls { Edit }
 import csv
-import server/scenarios { TestClient, kill, start, wait }
+import server/scenarios { TestClient, kill, move_clock, start, wait }
 import ../share/details { Detail }
 import ../share/findings
 import ../share/history { Histories }
@@ -39,7 +39,7 @@ type Move =
   | make_party(Few)
   | dissolve(Position)
 
-data Step { who: Who, thread: Which, move: Move }
+data Step { who: Who, thread: Which, move: Move, is_clock_set_back: Bool = false }
 type Steps = List<Step> where it.size <= 24
 type Moves = List<Move> where it.size <= 16
 
@@ -130,7 +130,7 @@ fn Model.apply(edit self, who: Who, move: Move, words: Str) -> Bool {
 // A line for each thing that the reader should be sent.
 fn Model.lines(self, reader: Who) -> List<Text> {
   var lines: List<Text> = ["{@saw_nothing.size} saw nothing"]
-  for told in @told {
+  for at, told in @told {
     is_withheld = told.is_hidden and reader != told.who and reader is not :cy
     words = if is_withheld {
       "Hidden: A coordinator has hidden these words."
@@ -138,7 +138,7 @@ fn Model.lines(self, reader: Who) -> List<Text> {
       "York: {told.words}"
     }
 
-    lines.push("{@names[Int(told.who)]} at {words} {told.last_cells()}")
+    lines.push("{@names[Int(told.who)]} #{at + 1} at {words} {told.last_cells()}")
     for tick in Tick.all.filter(it => told.ticks.has(it)) { lines.push("ticked {tick.name}") }
     for (tick, note) in told.later {
       lines.push("added {tick.name}: {if is_withheld { "" } else { note }}")
@@ -203,7 +203,8 @@ fn lines_of(sent: Room) -> List<Text> {
     party = if witness.standing.party is some(number) { "{number}" } else { "" }
     cells: Text =
       "{witness.first.had_heard.name},{party},{witness.standing.set_aside?.label else ""}"
-    lines.push("{witness.name} at {witness.first.place}: {witness.first.story} {cells}")
+    words: Text = "{witness.first.place}: {witness.first.story}"
+    lines.push("{witness.name} #{witness.number} at {words} {cells}")
     for detail in witness.first.details { lines.push("ticked {detail.name}") }
     for later in witness.additions { lines.push("added {later.detail.name}: {later.note}") }
   }
@@ -287,7 +288,7 @@ fn play_steps(steps: [Step]) {
     for number, step in steps {
       (client, id, words) =
         (members[Int(step.who)].0, ids[Int(step.thread)], Text("words {number}"))
-      wait(1s)
+      if step.is_clock_set_back { move_clock(-2m) } else { wait(1s) }
       reply = match step.move {
         :tell(ticks, had_heard) => client.post_call(
           telling(id, ticks.map(detail_for), words, had_heard: if had_heard { :yes } else { :no })

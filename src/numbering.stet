@@ -1,15 +1,70 @@
 // Each account's number, which is its place among its thread's accounts.
 part of state
 
-spec fn rank(id: Text, answer: Answer) -> (Moment, Text) { (answer.at, id) }
+pub data Account { witness_id: Text, number: Int, first: FirstAccount, at: Moment }
+
+// Answers from before there were turns come first, in the order that they always had.
+fn rank(id: Text, answer: Answer) -> (Int, Moment, Text) { (answer.turn, answer.at, id) }
+
+// The thread's accounts, in the order of their numbers.
+pub fn Pass.accounts(self, db: State) -> List<Account> {
+  claim result.all_distinct(account => account.witness_id)
+  claim every i, account in result {
+    account.number == i + 1
+      and db.account_number(@thread_id, account.witness_id) == account.number
+      and db.saved_account(@thread_id, account.witness_id) == account.first
+      and db.saved_answer(@thread_id, account.witness_id)?.at == account.at
+  }
+
+  claim every id: Text {
+    if db.saved_account(@thread_id, id) is not none { result.any(it => it.witness_id == id) }
+  }
+
+  numbered(@answers(db))
+}
+
+fn numbered(answers: [(Text, Answer)]) -> List<Account> {
+  proved require answers.all_distinct(((id, _)) => id)
+  claim result.all_distinct(account => account.witness_id)
+  claim every i, account in result {
+    account.number == i + 1 and any (id, answer) in answers {
+      id == account.witness_id
+        and answer.account == account.first
+        and answer.at == account.at
+        and up_to(answers, id, answer).size == account.number
+    }
+  }
+
+  claim every (id, answer) in answers {
+    if answer.account is not none { result.any(it => it.witness_id == id) }
+  }
+
+  spec given = answers.filter(((_, answer)) => answer.account is not none)
+  ranked = answers
+    .filter(((_, answer)) => answer.account is not none)
+    .sorted_by(((id, answer)) => rank(id, answer))
+  proof permutation_distinct(ranked, given, ((id, _)) => id)
+  prove every i, (id, answer) in ranked { up_to(answers, id, answer).size == i + 1 } by {
+    place_is_count(answers, ranked, i)
+  }
+
+  List.filled_by(ranked.size, i => {
+    (witness_id, answer) = ranked[i]
+    Account { witness_id, number: i + 1, first: answer.account else never, at: answer.at }
+  })
+}
+
+// ## What claims say of numbers
+// The accounts up to and including this one.
+spec fn up_to(answers: [(Text, Answer)], id: Text, answer: Answer) -> [(Text, Answer)] {
+  answers.filter(((other, it)) => it.account is not none and rank(other, it) <= rank(id, answer))
+}
 
 // Returns none if they saw nothing, or haven't answered.
 pub spec fn State.account_number(self, thread_id: Str, user_id: Text) -> Int? {
   mine = try @saved_answer(thread_id, user_id)
   if mine.account is none { return none }
-  @saved_answers(thread_id).count(((id, answer)) => {
-    answer.account is not none and rank(id, answer) <= rank(user_id, mine)
-  })
+  up_to(@saved_answers(thread_id), user_id, mine).size
 }
 
 spec fn State.keeps_numbers(self, was: State) -> Bool {
@@ -18,6 +73,77 @@ spec fn State.keeps_numbers(self, was: State) -> Bool {
       if was.account_number(thread_id, id) is some(number) {
         @account_number(thread_id, id) == number
       }
+    }
+  }
+}
+
+// So the next answer's turn is after them all.
+spec fn State.has_only_past_turns(self) -> Bool {
+  every thread_id: Text {
+    every id: Text {
+      if @saved_answer(thread_id, id) is some(answer) { answer.turn <= @count_answers(thread_id) }
+    }
+  }
+}
+
+// Whether a thread still has all its answers, and any others have later turns.
+spec fn State.only_adds_last(self, was: State, thread_id: Text) -> Bool {
+  every id: Text {
+    if was.saved_answer(thread_id, id) is some(kept) {
+      @saved_answer(thread_id, id) == kept and kept.turn <= was.count_answers(thread_id)
+    } else if @saved_answer(thread_id, id) is some(added) {
+      added.turn > was.count_answers(thread_id)
+    }
+  }
+}
+
+// ## Lemmas
+pub proof fn new_state_has_only_past_turns() { claim State {}.has_only_past_turns() }
+
+proof fn place_is_count(answers: [(Text, Answer)], ranked: [(Text, Answer)], i: Int) {
+  require is_permutation(ranked, answers.filter(((_, answer)) => answer.account is not none))
+  require 0 <= i < ranked.size
+  require every j, (id, answer) in ranked {
+    (rank(id, answer) <= rank(ranked[i].0, ranked[i].1)) == (j <= i)
+  }
+
+  claim up_to(answers, ranked[i].0, ranked[i].1).size == i + 1
+
+  spec last = rank(ranked[i].0, ranked[i].1)
+  prove ranked == ranked[..i + 1] + ranked[i + 1..]
+  prove ranked[..i + 1].count(((id, it)) => rank(id, it) <= last) == i + 1
+  prove ranked[i + 1..].count(((id, it)) => rank(id, it) <= last) == 0
+  count_join(ranked[..i + 1], ranked[i + 1..], ((id, it)) => rank(id, it) <= last)
+  permutation_filter(
+    ranked,
+    answers.filter(((_, answer)) => answer.account is not none),
+    ((id, it)) => rank(id, it) <= last,
+  )
+}
+
+proof fn numbers_stay(before: State, after: State) {
+  claim every thread_id: Text {
+    every id: Text {
+      if after.only_adds_last(before, thread_id) and before.has_answered(thread_id, id) {
+        after.account_number(thread_id, id) == before.account_number(thread_id, id)
+      }
+    }
+  } by {
+    if after.only_adds_last(before, thread_id)
+        and before.saved_answer(thread_id, id) is some(mine) {
+      // The same accounts come up to this one, so neither list is the longer.
+      spec were = up_to(before.saved_answers(thread_id), id, mine)
+      spec are = up_to(after.saved_answers(thread_id), id, mine)
+      prove every (who, _) in were {
+        any (same, _) in are { same == who }
+      }
+
+      prove every (who, _) in are {
+        any (same, _) in were { same == who }
+      }
+
+      pigeonhole(were, ((who, _)) => who, are.map(((who, _)) => who))
+      pigeonhole(are, ((who, _)) => who, were.map(((who, _)) => who))
     }
   }
 }

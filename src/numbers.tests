@@ -1,11 +1,13 @@
 import calls { Edit }
+import tasks
 import test_tabs { css }
-import server/scenarios { TestClient, move_clock }
+import server/scenarios { TestClient, kill, move_clock, start }
 import ./account { UserName }
 import ./answers { seeing_nothing, telling }
 import ./decisions
 import ./main { play }
 import ./people { invited }
+import ./room { room_of }
 import ./threads { open_thread }
 
 // Has someone join and take this name. Returns them with their id.
@@ -37,5 +39,25 @@ test "an account keeps its number when the server's clock is set back" with scen
       == ["Bo #1", "A prank.", "Bo #2", "The truth."]
     tab.click("Decisions (1)")
     expect tab.texts(css(".record span")) == ["Set aside Bo #1's account: Not genuine"]
+  })
+}
+
+test "accounts that are sent at once each keep the number that their witness first saw"
+    with scenarios {
+  play(() => {
+    (id, kim) = kims_thread()
+    members = ["ann", "bo", "cy", "di"].map(name => invited(name))
+    simulate(only: [], () => {
+      first_seen = tasks.map_index(members.size, i => {
+        (member, member_id) = members[i]
+        member.send(telling(id, []))
+        room_of(member, id).witnesses.filter(it => it.id == member_id).map(it => (it.number, it.id))
+      })
+
+      kill()
+      start([])
+      numbers = room_of(kim, id).witnesses.map(it => (it.number, it.id))
+      expect numbers == first_seen.flatten().sorted() and numbers.map(it => it.0) == [1, 2, 3, 4]
+    })
   })
 }

@@ -8,7 +8,7 @@ import ../share/findings
 import ../share/standing { Act, Standings }
 import ../share/testimony { FirstAccount, LaterDetail, Witness }
 import ./account
-import ./state { Answer, Pass, State }
+import ./state { Account, Pass, State }
 
 // `text` is none if the post has been removed.
 pub data Post {
@@ -22,8 +22,8 @@ pub data Post {
 
 pub data Decision { act: Act, coordinator: Text, at: Moment }
 
-// The lists are oldest first, and `witnesses` includes those who are set aside. `my_id` is the
-// reader's.
+// The lists are in the order that they were saved, and `witnesses` includes those who are set
+// aside. `my_id` is the reader's.
 pub data Room {
   thread_id: Text,
   my_id: Text,
@@ -47,17 +47,11 @@ export query contents(user: User, db: State, id: Text) -> Room? {
 pub fn room_for(db: State, pass: Pass) -> Room {
   claim is_room_for(db, pass, result)
 
-  answers = pass.answers(db).sorted_by(((_, answer)) => answer.at)
-  proof permutation_distinct(answers, db.saved_answers(pass.thread_id), ((id, _)) => id)
-  witnesses = witnesses_among(db, pass, answers)
-  prove witnesses.all_distinct(witness => witness.id)
-  prove are_the_witnesses(db, pass.thread_id, witnesses)
-  prove are_oldest_first(witnesses)
-  prove witnesses.size == answers.count(((_, answer)) => answer.account is not none)
+  witnesses = witnesses_among(db, pass, pass.accounts(db))
   Room {
     thread_id: pass.thread_id,
     my_id: pass.user_id,
-    saw_nothing_count: answers.size - witnesses.size,
+    saw_nothing_count: pass.answers(db).count(((_, answer)) => answer.account is none),
     witnesses,
     posts: posts(db, pass),
     decisions: decisions(db, pass),
@@ -75,27 +69,30 @@ fn without_hidden_words(witness: Witness) -> Witness {
   if witness.is_hidden { without_words(witness) } else { witness }
 }
 
-fn witnesses_among(db: State, pass: Pass, answers: [(Text, Answer)]) -> List<Witness> {
+fn witnesses_among(db: State, pass: Pass, accounts: [Account]) -> List<Witness> {
   standings = pass.standings(db)
-  answers.filter_map(((id, answer)) => as_witness(db, pass, standings, id, answer))
+  accounts.map(given => as_witness(db, pass, standings, given))
 }
 
-// Returns none for someone who saw nothing.
-fn as_witness(db: State, pass: Pass, standings: Standings, id: Str, answer: Answer) -> Witness? {
+fn as_witness(db: State, pass: Pass, standings: Standings, given: Account) -> Witness {
   // What's shown as a first account has just the ticks that were saved, even if it's hidden.
-  claim result?.first.details == answer.account?.details
-  claim if result is some(witness) { witness.id == id and witness.answered_at == answer.at }
-  claim if db.saved_answer(pass.thread_id, id) == answer
-      and db.saved_standing(pass.thread_id, id) == standings.of(id)
-      and result is some(witness) {
-    has_saved_ticks(db, pass.thread_id, witness) and has_right_words(db, pass, witness)
+  claim result.first.details == given.first.details
+  claim result.id == given.witness_id
+    and result.number == given.number
+    and result.answered_at == given.at
+  claim if db.saved_account(pass.thread_id, result.id) == given.first
+      and db.saved_answer(pass.thread_id, result.id)?.at == given.at
+      and db.saved_standing(pass.thread_id, result.id) == standings.of(result.id) {
+    has_saved_ticks(db, pass.thread_id, result) and has_right_words(db, pass, result)
   }
 
+  id = given.witness_id
   whole = Witness {
     id,
     name: account.name_of(db, id),
-    first: try answer.account,
-    answered_at: answer.at,
+    number: given.number,
+    first: given.first,
+    answered_at: given.at,
     additions: pass.additions_of(db, id)
       .map(added => LaterDetail { detail: added.detail, note: added.note, at: added.at }),
     is_hidden: pass.is_hidden(db, id),

@@ -103,13 +103,13 @@ pub proof fn rooms_agree(one: State, other: State, pass: Pass) {
   claim if room_for(one, pass) returns a and room_for(other, pass) returns b { identical(a, b) }
 
   state.lists_agree(one, other, pass.thread_id)
-  prove every answers: List<(Text, Answer)> {
-    if witnesses_among(one, pass, answers) returns a
-        and witnesses_among(other, pass, answers) returns b {
+  prove every accounts: List<Account> {
+    if witnesses_among(one, pass, accounts) returns a
+        and witnesses_among(other, pass, accounts) returns b {
       identical(a, b)
     }
   } by {
-    witnesses_agree(one, other, pass, answers)
+    witnesses_agree(one, other, pass, accounts)
   }
 }
 
@@ -120,85 +120,30 @@ pub proof fn readers_agree(db: State, one: Pass, other: Pass) {
     identical(a, b)
   }
 
-  prove every answers: List<(Text, Answer)> {
-    if witnesses_among(db, one, answers) returns a
-        and witnesses_among(db, other, answers) returns b {
+  prove every accounts: List<Account> {
+    if witnesses_among(db, one, accounts) returns a
+        and witnesses_among(db, other, accounts) returns b {
       identical(a.map(without_hidden_words), b.map(without_hidden_words))
     }
   } by {
-    readers_agree_among(db, one, other, answers)
+    readers_agree_among(db, one, other, accounts)
   }
 }
 
-proof fn readers_agree_among(db: State, one: Pass, other: Pass, answers: [(Text, Answer)]) {
+proof fn readers_agree_among(db: State, one: Pass, other: Pass, accounts: [Account]) {
   require one.thread_id == other.thread_id
-  claim if witnesses_among(db, one, answers) returns a
-      and witnesses_among(db, other, answers) returns b {
+  claim if witnesses_among(db, one, accounts) returns a
+      and witnesses_among(db, other, accounts) returns b {
     identical(a.map(without_hidden_words), b.map(without_hidden_words))
   }
-
-  if witnesses_among(db, one, answers) returns a and witnesses_among(db, other, answers) returns b {
-    prove identical(
-      a,
-      answers.filter_map(((id, answer)) => as_witness(db, one, one.standings(db), id, answer)),
-    )
-    prove identical(
-      b,
-      answers.filter_map(((id, answer)) => as_witness(db, other, other.standings(db), id, answer)),
-    )
-    differ_only_in_hidden_words(
-      answers,
-      ((id, answer)) => as_witness(db, one, one.standings(db), id, answer),
-      ((id, answer)) => as_witness(db, other, other.standings(db), id, answer),
-    )
-  }
 }
 
-proof fn differ_only_in_hidden_words(
-  answers: [(Text, Answer)],
-  one: fn((Text, Answer)) -> Witness?,
-  other: fn((Text, Answer)) -> Witness?,
-) {
-  require every it in answers {
-    identical(one(it).map(without_hidden_words), other(it).map(without_hidden_words))
-  }
-
-  claim identical(
-    answers.filter_map(one).map(without_hidden_words),
-    answers.filter_map(other).map(without_hidden_words),
-  )
-
-  if answers.size > 0 {
-    differ_only_in_hidden_words(answers[..answers.size - 1], one, other)
-  }
-}
-
-proof fn witnesses_agree(one: State, other: State, pass: Pass, answers: [(Text, Answer)]) {
+proof fn witnesses_agree(one: State, other: State, pass: Pass, accounts: [Account]) {
   require one.agrees_inside(other, pass.thread_id), identical(one.names, other.names)
-  claim if witnesses_among(one, pass, answers) returns a
-      and witnesses_among(other, pass, answers) returns b {
+  claim if witnesses_among(one, pass, accounts) returns a
+      and witnesses_among(other, pass, accounts) returns b {
     identical(a, b)
   }
 
   state.lists_agree(one, other, pass.thread_id)
-  if witnesses_among(one, pass, answers) returns a
-      and witnesses_among(other, pass, answers) returns b {
-    prove every (id, answer) in answers {
-      identical(
-        as_witness(one, pass, pass.standings(one), id, answer),
-        as_witness(other, pass, pass.standings(other), id, answer),
-      )
-    }
-
-    prove identical(
-      a,
-      answers.filter_map(((id, answer)) => as_witness(one, pass, pass.standings(one), id, answer)),
-    )
-    prove identical(
-      b,
-      answers.filter_map(
-        ((id, answer)) => as_witness(other, pass, pass.standings(other), id, answer)
-      ),
-    )
-  }
 }

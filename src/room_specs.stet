@@ -5,7 +5,7 @@ spec fn is_room_for(db: State, pass: Pass, room: Room) -> Bool {
   room.thread_id == pass.thread_id
     and room.my_id == pass.user_id
     and are_the_witnesses(db, pass.thread_id, room.witnesses)
-    and are_oldest_first(room.witnesses)
+    and are_numbered(db, pass.thread_id, room.witnesses)
     and (every witness in room.witnesses { has_right_words(db, pass, witness) })
     and room.saw_nothing_count
       == db.saved_answers(pass.thread_id).count(((_, answer)) => answer.account is none)
@@ -70,8 +70,11 @@ spec fn has_no_words(witness: Witness) -> Bool {
     and every later in witness.additions { later.note == "" }
 }
 
-spec fn are_oldest_first(witnesses: [Witness]) -> Bool {
-  every i in 1..witnesses.size { witnesses[i - 1].answered_at <= witnesses[i].answered_at }
+// They go 1, 2, 3, in the order that they were saved, so no two have the same number.
+spec fn are_numbered(db: State, thread_id: Str, witnesses: [Witness]) -> Bool {
+  every i, witness in witnesses {
+    witness.number == i + 1 and db.account_number(thread_id, witness.id) == witness.number
+  }
 }
 
 spec fn are_the_posts(db: State, pass: Pass, shown: [Post]) -> Bool {

@@ -29,6 +29,13 @@ fn answers_are_own(before: State, after: State, tx: saved_state.Tx) -> Bool {
   })
 }
 
+fn answers_take_turns(before: State, after: State) -> Bool {
+  after.answers.all_changes(before.answers, ((thread_id, _), _, row) => {
+    stored = row else return false
+    stored.read(private_rows.read_as(thread_id))?.turn == before.answers.count_under(thread_id) + 1
+  })
+}
+
 fn new_accounts_were_asked(before: State, after: State) -> Bool {
   after.answers.all_changes(before.answers, ((thread_id, _), _, row) => {
     stored = row else return false

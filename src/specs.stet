@@ -27,6 +27,10 @@ pub spec fn State.saved_post(self, thread_id: Str, position: Int) -> Post? {
   @posts.row((thread_id, position)).map(row => unwrapped(row))
 }
 
+pub spec fn State.count_answers(self, thread_id: Str) -> Int {
+  @answers.count_in(:under(thread_id))
+}
+
 pub spec fn State.count_posts(self, thread_id: Str) -> Int { @posts.count_in(:under(thread_id)) }
 
 pub spec fn State.has_hidden(self, thread_id: Str, witness_id: Str) -> Bool {

@@ -29,8 +29,10 @@ pub data Thread { sighting: Sighting, seen_at: Moment, is_closed: Bool = false }
 // Threads whose meteors are this close may be of the same one, wherever they were seen.
 const near_span = 60m
 
-// How someone got into a thread. `account` is none if they said that they saw nothing.
-pub data Answer { account: FirstAccount?, at: Moment }
+// How someone got into a thread. `account` is none if they said that they saw nothing. `turn`
+// orders a thread's answers from 1, which times can't, since they may tie or go back. It's 0 in
+// those from before there were turns. It counts those who saw nothing too, so it's never sent.
+pub data Answer { account: FirstAccount?, at: Moment, turn: Int = 0 }
 
 pub data Addition { detail: Detail, note: Note, at: Moment }
 
@@ -117,8 +119,14 @@ pub State is saved_state.Stored {
     )
     proved require kept_own_answers
 
-    // An account's number never changes.
-    proved require after.keeps_numbers(before)
+    kept_turns =
+      tx.keeps_rule("a new answer takes its thread's next turn", answers_take_turns(before, after))
+    proved require kept_turns
+
+    // So an account's number never changes.
+    proof numbers_stay(before, after)
+    proved require if before.has_only_past_turns() { after.has_only_past_turns() }
+    proved require if before.has_only_past_turns() { after.keeps_numbers(before) }
 
     kept_asking = tx.keeps_rule(
       "a new account says whether its witness had heard about the meteor",

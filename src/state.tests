@@ -27,7 +27,8 @@ fn put_answer(
 ) {
   account =
     ticked.map(details => FirstAccount { place: "York", story: "A light.", details, had_heard })
-  db.answers.put((thread_id, user_id), Private(thread_id, Answer { account, at: Moment.epoch() }))
+  answer = Answer { account, at: Moment.epoch(), turn: db.answers.count_under(thread_id) + 1 }
+  db.answers.put((thread_id, user_id), Private(thread_id, answer))
 }
 
 fn put_addition(edit db: State, key: (Text, Text, Int), detail: Detail) {
@@ -116,8 +117,14 @@ test "everyone answers only for themselves, in a thread that exists" {
   expect not is_allowed("ann", coordinator, db => put_answer(edit db, "open", "cy", none))
   expect not is_allowed("cy", db => put_answer(edit db, "missing", "cy", none))
 
-  misfiled = Private("another", Answer { account: none, at: Moment.epoch() })
+  misfiled = Private("another", Answer { account: none, at: Moment.epoch(), turn: 3 })
   expect not is_allowed("cy", db => db.answers.put(("open", "cy"), misfiled))
+}
+
+test "a new answer takes its thread's next turn" {
+  turn = each(0..=4)
+  row = Private("open", Answer { account: none, at: Moment.epoch(), turn })
+  expect is_allowed("cy", db => db.answers.put(("open", "cy"), row)) == (turn == 3)
 }
 
 test "a new account says whether its witness had heard about the meteor" {

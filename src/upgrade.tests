@@ -3,9 +3,10 @@
 import test_tabs { css }
 import server/scenarios
 import ./account { joined, signed_in }
+import ./answers { witness }
 import ./download { shared_rows }
 import ./main { play_on }
-import ./room { groups }
+import ./room { groups, room_of }
 
 const state_0: [u8] = embed "../test/before_decisions/state.0"
 const state_1: [u8] = embed "../test/before_decisions/state.1"
@@ -31,6 +32,15 @@ test "older accounts weren't asked, and keep their counts" with scenarios, test_
     tab.click("Accounts (5)")
     expect tab.texts(css(".had-heard b")) == List.filled(5, Text("not asked"))
     expect shared_rows([signed_in("ann")], "1")[1][20..] == ["not asked", "", ""]
+  })
+}
+
+test "older accounts are numbered by their times, and a new one comes after them" with scenarios {
+  play_on(old_files, () => {
+    scenarios.move_clock(-1h)
+    flo = witness("flo", "1", [])
+    expect room_of(flo, "1").witnesses.map(it => Text("{it.name} {it.number}"))
+      == ["ann 1", "bo 2", "cy 3", "di 4", "ed 5", "flo 6"]
   })
 }
 

@@ -15,9 +15,9 @@ pub fn when(sighting: Sighting) -> Text {
 pub fn labels(accounts: [Witness]) -> Map<Text, Text> {
   var uses = Map<Text, Int>(), found = Map<Text, Text>()
   for witness in accounts { uses.get_or_insert(witness.name, 0) += 1 }
-  for position, witness in accounts {
+  for witness in accounts {
     is_shared = uses.get(witness.name) != 1
-    found[witness.id] = if is_shared { "{witness.name} #{position + 1}" } else { witness.name }
+    found[witness.id] = if is_shared { "{witness.name} #{witness.number}" } else { witness.name }
   }
 
   found

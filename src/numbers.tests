@@ -1,11 +1,14 @@
 import calls { Edit }
 import tasks
 import test_tabs { css }
-import server/scenarios { TestClient, kill, move_clock, start }
+import server/scenarios { TestClient, kill, move_clock, start, wait }
 import ./account { UserName }
-import ./answers { seeing_nothing, telling }
+import ./answers { adding, seeing_nothing, telling }
 import ./decisions
+import ./discussion
+import ./download { shared_rows }
 import ./main { play }
+import ./moderation
 import ./people { invited }
 import ./room { room_of }
 import ./threads { open_thread }
@@ -59,5 +62,67 @@ test "accounts that are sent at once each keep the number that their witness fir
       numbers = room_of(kim, id).witnesses.map(it => (it.number, it.id))
       expect numbers == first_seen.flatten().sorted() and numbers.map(it => it.0) == [1, 2, 3, 4]
     })
+  })
+}
+
+test "accounts whose names look alike are told apart by their numbers" with scenarios, test_tabs {
+  play(() => {
+    (id, kim) = kims_thread()
+    names = [("ed", "Ed"), ("eddy", "Ed "), ("bo", "Bo"), ("bob", "Bo"), ("boris", "Bo #1")]
+    members = names.map(((address, name)) => named(address, name))
+    for (member, _) in members { member.send(telling(id, [:green])) }
+
+    tab = kim.open_tab("/meteors/{id}?tab=accounts")
+    expect tab.texts(css(".account h3")) == ["Ed #1", "Ed #2", "Bo #3", "Bo #4", "Bo #1 #5"]
+    tab.click("Set aside Ed #2's account")
+    tab.click("Not genuine")
+    tab.click("Set it aside")
+    tab.click("Decisions (1)")
+    expect tab.texts(css(".record li > div > span")) == ["Set aside Ed #2's account: Not genuine"]
+    tab.click("Side by side")
+    expect tab.texts(css("tbody td:first-child")) == ["Ed #1", "Bo #3", "Bo #4", "Bo #1 #5"]
+    tab.visit("/people?accounts_of={members[1].1}")
+    expect tab.texts(css("dialog li")) == [
+      "Meteor over the Wheatbelt Sunday 28 February 2027, 9:42 pm Perth time Ed #2 Set aside: Not genuine",
+    ]
+
+    tab.visit("/meteors/{id}?tab=accounts")
+    tab.click("Hide Bo #3's words")
+    _ = kim.send(Server.people.rename(members[0].1, Edit.of(UserName("Ed"), UserName("Zed"))))
+    named("al", "Al").0.send(telling(id, []))
+    kill()
+    start([])
+    expect kim.open_tab("/meteors/{id}?tab=accounts").texts(css(".account h3"))
+      == ["Zed #1", "Ed #2", "Bo #3", "Bo #4", "Bo #1 #5", "Al #6"]
+  })
+}
+
+test "a timeline numbers a witness's posts, but the discussion and the spreadsheet don't"
+    with scenarios, test_tabs {
+  play(() => {
+    (id, kim) = kims_thread()
+    ((onlooker, _), (witness, witness_id)) = (named("bob", "Bo"), named("bo", "Bo"))
+    onlooker.send(seeing_nothing(id))
+    onlooker.send(Server.discussion.post(id, "Was it green?"))
+    wait(1m)
+    witness.send(telling(id, [:green]))
+    witness.send(Server.discussion.post(id, "Yes, green"))
+    witness.send(adding(id, :boom))
+
+    tab = kim.open_tab("/meteors/{id}/details/green")
+    expect tab.texts(css(".step p")) == [
+      "Bo mentioned it in the discussion.",
+      "Bo #1 ticked it before reading anything.",
+      "Bo #1 mentioned it in the discussion.",
+    ]
+    expect shared_rows([kim], id)[1][0] == "Bo"
+    tab.visit("/meteors/{id}?tab=discussion")
+    expect tab.texts(css(".talk :is(h3, .aside)")).sorted() == ["Bo", "Bo", "Bo remembered A boom"]
+
+    // The posts of an account that's set aside stay, and still say whose they are.
+    kim.send(Server.decisions.set_aside(id, witness_id, :not_genuine))
+    tab.visit("/meteors/{id}/details/green")
+    expect tab.texts(css(".step p"))
+      == ["Bo mentioned it in the discussion.", "Bo #1 mentioned it in the discussion."]
   })
 }

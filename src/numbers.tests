@@ -12,13 +12,7 @@ import ./moderation
 import ./people { invited }
 import ./room { room_of }
 import ./threads { open_thread }
-
-// Has someone join and take this name. Returns them with their id.
-pub fn named(address: Str, name: Str) -> (TestClient, Text) {
-  member = invited(address)
-  _ = member.0.send(Server.account.rename(Edit.of(UserName(address), UserName(name))))
-  member
-}
+import ./tour { Stop, crowd, named }
 
 // Returns the thread's id, and a coordinator who saw nothing.
 pub fn kims_thread() -> (Text, TestClient) {
@@ -124,5 +118,39 @@ test "a timeline numbers a witness's posts, but the discussion and the spreadshe
     tab.visit("/meteors/{id}/details/green")
     expect tab.texts(css(".step p"))
       == ["Bo mentioned it in the discussion.", "Bo #1 mentioned it in the discussion."]
+  })
+}
+
+type Likeness = plain | spaced | numbered | accented | combining
+
+table ending(likeness: Likeness) -> Str {
+  :plain     => ""
+  :spaced    => " "
+  :numbered  => " #1"
+  :accented  => "\u{eb}"
+  :combining => "e\u{308}"
+}
+
+// The stops where a name stands for a member, or where no witness is named.
+const unnumbered: List<Stop> = [:meteors, :findings, :discussion, :removing_a_post, :people]
+
+test "wherever an account is named, it has its own number" (likenesses: [Likeness; 3])
+    with scenarios, test_tabs {
+  set_time_limit(2m)
+  play(() => {
+    names = likenesses.map(likeness => Text("Zo{ending(likeness)}"))
+    labels = List.filled_by(3, at => Text("{names[at].trim()} #{at + 1}"))
+    thread = crowd([names[0], names[1], names[2]])
+    tab = thread.coordinator.open_tab("/")
+    for stop in Stop.all {
+      if unnumbered.has(stop) { continue }
+      thread.go_to(tab, stop)
+
+      // An avatar and the title of a member's list are the member's, and not the account's.
+      said = if stop is :members_list { tab.texts(css("dialog li"))[0] } else { tab.screen() }
+      mentions = said.replace("(Zo", "").split_text("Zo").list()[1..]
+      expect not mentions.is_empty()
+      for rest in mentions { expect labels.any(label => "Zo{rest}".starts_with(label)) }
+    }
   })
 }

@@ -1,0 +1,73 @@
+// Visits every screen and dialog that shows a name or a place, for the tests of what has to be true
+// on all of them. Add a stop here for a new one.
+import calls { Edit, Seen }
+import test_tabs { BrowserTab, css }
+import server/scenarios { TestClient }
+import ../share/testimony { FirstAccount }
+import ./account { UserName }
+import ./answers { adding }
+import ./decisions
+import ./discussion
+import ./people { invited }
+import ./roles
+import ./threads { sighting_over }
+
+// Has someone join and take this name. Returns them with their id.
+pub fn named(address: Str, name: Str, role: roles.Role = :member) -> (TestClient, Text) {
+  member = invited(address, role)
+  _ = member.0.send(Server.account.rename(Edit.of(UserName(address), UserName(name))))
+  member
+}
+
+pub data Crowd { id: Text, coordinator: TestClient, third_id: Text }
+
+// A thread with every kind of tick, post and decision. The first two witnesses are a party, and the
+// third is set aside. They were all at the place that the meteor was over.
+pub fn crowd(names: [Text; 3], coordinator_name: Str = "kim", place: Str = "York") -> Crowd {
+  (kim, _) = named("kim", coordinator_name, :coordinator)
+  shown = Seen.of(sighting_over(place))
+  id = kim.send(Server.threads.open(shown.value))
+  kim.send(Server.answers.saw_nothing(id, shown))
+  var ids = List<Text>()
+  for at, name in names {
+    (member, member_id) = named("witness{at}", name)
+    account = FirstAccount { place, story: "A light.", details: [:green], had_heard: if at == 1 { :yes } else { :no } }
+    member.send(Server.answers.send_account(id, shown, account))
+    member.send(adding(id, :boom))
+    member.send(Server.discussion.post(id, "So green."))
+    ids.push(member_id)
+  }
+
+  kim.send(Server.decisions.make_party(id, ids[..2]))
+  kim.send(Server.decisions.dissolve(id, 1))
+  kim.send(Server.decisions.make_party(id, ids[..2]))
+  kim.send(Server.decisions.set_aside(id, ids[0], :not_genuine))
+  kim.send(Server.decisions.restore(id, ids[0]))
+  kim.send(Server.decisions.set_aside(id, ids[2], :same_person))
+  Crowd { id, coordinator: kim, third_id: ids[2] }
+}
+
+pub type Stop =
+  | meteors | findings | accounts | setting_aside | choosing_a_party | party_chosen | grid | discussion | removing_a_post | decisions | first_ticks | later_ticks | people | members_list
+
+pub fn Crowd.go_to(self, tab: BrowserTab, stop: Stop) {
+  thread: Text = "/meteors/{@id}"
+  tab.visit(match stop {
+    :meteors => "/"
+    :findings | :accounts | :grid | :discussion | :decisions => "{thread}?tab={stop.name}"
+    :setting_aside | :choosing_a_party | :party_chosen => "{thread}?tab=accounts"
+    :removing_a_post => "{thread}?tab=discussion"
+    :first_ticks => "{thread}/details/green"
+    :later_ticks => "{thread}/details/boom"
+    :people => "/people"
+    :members_list => "/people?accounts_of={@third_id}"
+  })
+
+  if stop is :setting_aside { tab.click(css(".account:first-child button", text: "Set aside")) }
+  if stop is :removing_a_post { tab.click("Remove post 1") }
+  if stop is :choosing_a_party | :party_chosen {
+    tab.click("Make a party")
+    tab.type("Who watched together?", ",")
+    if stop is :party_chosen { tab.click(css("[role=option]")) }
+  }
+}

@@ -61,11 +61,12 @@
 
 ## Numbers and names
 - An account's *number* is its place among its thread's accounts, from 1, in the order that they were saved, whatever the server's clock said. Hidden accounts and those that are set aside keep their places, and "I saw nothing" takes none. Accounts that were saved before that order was kept come first, by their times.
+- Every account is called by its name and number, as in "Ed #2": on its card, in the side-by-side view, on timelines, wherever a decision or a button names it, and on its line in a member's list. On a timeline its witness's posts have the number too, even if it's set aside. The discussion and the spreadsheet have names alone.
 
 ## A member's accounts
 - The People screen has each member's number of first accounts, and how many of those are set aside now. An account counts even if its thread is closed, its words are hidden or its author is disabled. "I saw nothing" isn't an account.
 - The numbers and lists cover only the threads that the coordinator or admin who is looking has answered, so two of them may see different numbers.
-- A number of accounts above 0 opens their list, under the member's name and email address, in the order of the list of meteors. A line has the meteor's place and time, and the reason if the account is set aside, but none of its words or ticks. It links to that thread's Accounts tab.
+- A number of accounts above 0 opens their list, under the member's name and email address, in the order of the list of meteors. A line has the meteor's place and time, the account's number, and the reason if the account is set aside, but none of its words or ticks. It links to that thread's Accounts tab.
 - The numbers and an open list follow new accounts, decisions and corrections without a reload. The table's search doesn't match the numbers.
 
 ## A coordinator's decisions
@@ -74,7 +75,7 @@
 - It stays among the accounts, marked with its reason. Its author can still read, post and add details, and can't answer again. Their posts stay, on a detail's timeline too.
 - A *party* is two or more accounts whose witnesses watched together, each named once. An account is in one party at most, and shows which, on its card and beside its name in the side-by-side view. Setting it aside leaves it there, and one that's set aside can be put in one. To change a party, dissolve it and make another.
 - Parties are numbered from 1 in each thread, and no number is reused.
-- The record lists the decisions, oldest first: what, about whom, by whom and when. Where accounts share a name, each also has its place among the accounts, as in "Bo #2", on its card and wherever a decision names it.
+- The record lists the decisions, oldest first: what, about whom, by whom and when.
 - Setting aside what's already aside changes nothing and adds no entry, even if the reason differs. Nor does restoring an account that isn't aside, or dissolving a party again. Dissolving one that was never made is refused.
 
 ## The findings

@@ -5,10 +5,11 @@ import ./standing { Reason }
 // Who gave an account in one thread. It has none of their words or ticks.
 pub data Roster { thread_id: Text, sighting: Sighting, authors: List<Author> }
 
-pub data Author { id: Text, set_aside: Reason? }
+// `number` is the account's, in that thread.
+pub data Author { id: Text, number: Int, set_aside: Reason? }
 
 // One account in a member's list.
-pub data Line { key thread_id: Text, sighting: Sighting, set_aside: Reason? }
+pub data Line { key thread_id: Text, sighting: Sighting, number: Int, set_aside: Reason? }
 
 // A member's accounts, in the order of the rosters.
 pub spec fn lines_of(rosters: [Roster], id: Str) -> [Line] {
@@ -19,6 +20,7 @@ spec fn lines_among(roster: Roster, authors: [Author], id: Str) -> [Line] {
   authors.filter(author => author.id == id).map(it => Line {
     thread_id: roster.thread_id,
     sighting: roster.sighting,
+    number: it.number,
     set_aside: it.set_aside,
   })
 }
@@ -41,6 +43,7 @@ pub fn Histories.new(rosters: [Roster]) -> Histories {
       all.by_id.get_or_insert(author.id, []).push(Line {
         thread_id: roster.thread_id,
         sighting: roster.sighting,
+        number: author.number,
         set_aside: author.set_aside,
       })
     }
@@ -71,7 +74,9 @@ pub proof fn lines_match(rosters: [Roster], id: Str) {
     any roster in rosters {
       roster.thread_id == line.thread_id
         and roster.sighting == line.sighting
-        and any author in roster.authors { author.id == id and author.set_aside == line.set_aside }
+        and any author in roster.authors {
+          author.id == id and author.number == line.number and author.set_aside == line.set_aside
+        }
     }
   }
 

@@ -80,7 +80,7 @@ test "an account that's set aside leaves every total until it's restored"
 
     tab.click("Accounts (5)")
     expect tab.texts(css(".account:has(.set-aside) :is(h3, .set-aside, .story, .tag)")) == [
-      "ed",
+      "ed #5",
       "Set aside: Same person as another account. Its ticks aren't counted.",
       "It crossed the sky.",
       "A smell",
@@ -89,16 +89,16 @@ test "an account that's set aside leaves every total until it's restored"
       "A rumble",
     ]
     tab.click("Side by side")
-    expect tab.texts(css("tbody td:first-child")) == ["ann", "bo", "cy", "di"]
+    expect tab.texts(css("tbody td:first-child")) == ["ann #1", "bo #2", "cy #3", "di #4"]
     tab.click("Discussion (1)")
     expect tab.count(css(".talk .aside")) == 0 and tab.is_visible("What a smell.")
 
     tab.visit("/meteors/{id}/details/smell")
     expect tab.texts(css(".stats dd")) == ["1", "1", "0", "0", "3"]
-      and tab.texts(css(".who")) == ["cy"]
+      and tab.texts(css(".who")) == ["cy #3"]
     expect tab.texts(css(".step")) == [
-      "cy ticked it before reading anything.",
-      "ed mentioned it in the discussion. What a smell.",
+      "cy #3 ticked it before reading anything.",
+      "ed #5 mentioned it in the discussion. What a smell.",
     ]
 
     tab.visit("/meteors/{id}")
@@ -150,11 +150,11 @@ test "a coordinator sets an account aside and restores it, and everyone sees the
     five = five_witnesses()
     address: Text = "/meteors/{five.id}?tab=accounts"
     (office, home) = (five.clerk.open_tab(address), five.ann.0.open_tab(address))
-    expect not home.is_visible("Set aside ed's account")
+    expect not home.is_visible("Set aside ed #5's account")
     home.click("Decisions (0)")
     expect home.is_visible("No coordinator has made a decision here.")
 
-    office.click("Set aside ed's account")
+    office.click("Set aside ed #5's account")
     expect office.texts(css("dialog label"))
       == ["Not genuine", "Same person as another account", "Saw something else"]
     office.click("Set it aside")
@@ -162,14 +162,14 @@ test "a coordinator sets an account aside and restores it, and everyone sees the
     office.click("Same person as another account")
     office.click("Set it aside")
     expect becomes_true(2s, () => home.is_visible("Decisions (1)"))
-    expect not home.is_visible("Restore ed's account")
+    expect not home.is_visible("Restore ed #5's account")
 
     wait(1h)
-    office.click("Restore ed's account")
+    office.click("Restore ed #5's account")
     expect becomes_true(2s, () => home.is_visible("Decisions (2)"))
     expect home.texts(css(".record li")) == [
-      "Set aside ed's account: Same person as another account By kim · 1 Mar 2027, 9:06 am",
-      "Restored ed's account By kim · 1 Mar 2027, 10:06 am",
+      "Set aside ed #5's account: Same person as another account By kim · 1 Mar 2027, 9:06 am",
+      "Restored ed #5's account By kim · 1 Mar 2027, 10:06 am",
     ]
   })
 }
@@ -179,7 +179,7 @@ test "accounts that share a name are told apart" with scenarios, test_tabs {
     five = five_witnesses()
     _ = five.ed.0.send(Server.account.rename(Edit.of("ed", "bo")))
     tab = five.clerk.open_tab("/meteors/{five.id}?tab=accounts")
-    expect tab.texts(css(".account h3")) == ["ann", "bo #2", "cy", "di", "bo #5"]
+    expect tab.texts(css(".account h3")) == ["ann #1", "bo #2", "cy #3", "di #4", "bo #5"]
     tab.click("Set aside bo #5's account")
     tab.click("Not genuine")
     tab.click("Set it aside")
@@ -222,7 +222,7 @@ test "a party is one source until it's dissolved, and its number isn't used agai
     expect becomes_true(2s, () => groups(tab) == first_groups)
     tab.click("Decisions (2)")
     expect tab.texts(css(".record span"))
-      == ["Made party 1: ann and bo", "Dissolved party 1: ann and bo"]
+      == ["Made party 1: ann #1 and bo #2", "Dissolved party 1: ann #1 and bo #2"]
 
     // A late request to dissolve the first party leaves the second alone.
     clerk.send(Server.decisions.make_party(id, [bo, cy]))
@@ -246,27 +246,28 @@ test "a coordinator makes a party and dissolves it, and each account shows which
 
     office.click("Make a party")
     office.type("Who watched together?", "bo")
-    office.click("bo, York")
+    office.click("bo #2, York")
     office.click("Make it")
     expect office.has_text(css("dialog"), "Choose two or more witnesses.")
     office.type("Who watched together?", "ann")
-    office.click("ann, York")
+    office.click("ann #1, York")
     office.click("Make it")
-    expect office.texts(css(".parties li")) == ["Party 1: ann and bo Dissolve"]
+    expect office.texts(css(".parties li")) == ["Party 1: ann #1 and bo #2 Dissolve"]
     expect becomes_true(2s, () => home.is_visible("Decisions (1)"))
     expect home.texts(css(".account :is(h3, .badge)"))
-      == ["ann", "Party 1", "bo", "Party 1", "cy", "You", "di", "ed"]
+      == ["ann #1", "Party 1", "bo #2", "Party 1", "cy #3", "You", "di #4", "ed #5"]
     expect not home.is_visible("Dissolve party 1")
 
     office.click("Make a party")
     office.type("Who watched together?", "York")
-    expect office.texts(css("[role=option]")) == ["cy, York", "di, York", "ed, York"]
+    expect office.texts(css("[role=option]")) == ["cy #3, York", "di #4, York", "ed #5, York"]
     office.press("escape")
     office.click("Cancel")
 
     home.visit("/meteors/{five.id}/details/boom")
     expect home.texts(css(".stats dd")) == ["1", "2", "0", "0", "3"]
-    expect home.texts(css(".step"))[1] == "bo ticked it before reading anything, as one of party 1."
+    expect home.texts(css(".step"))[1]
+      == "bo #2 ticked it before reading anything, as one of party 1."
 
     office.click("Dissolve party 1")
     expect office.count(css(".parties, .account .badge")) == 0
@@ -316,13 +317,16 @@ test "the side-by-side view has each party beside its members' names" with scena
     five.clerk.send(Server.decisions.make_party(five.id, [five.ed.1, five.cy.1]))
     tab = five.cy.0.open_tab("/meteors/{five.id}?tab=grid")
     names = css("tbody td:first-child")
-    expect tab.texts(names) == ["bo Party 1", "cy Party 2", "di Party 1", "ed Party 2"]
+    expect tab.texts(names) == ["bo #2 Party 1", "cy #3 Party 2", "di #4 Party 1", "ed #5 Party 2"]
     tab.type("Find a witness or a place", "ed")
-    expect becomes_true(2s, () => tab.texts(names) == ["ed Party 2"])
+    expect becomes_true(2s, () => tab.texts(names) == ["ed #5 Party 2"])
 
     tab.type("Find a witness or a place", "")
     five.clerk.send(Server.decisions.dissolve(five.id, 1))
-    expect becomes_true(2s, () => tab.texts(names) == ["bo", "cy Party 2", "di", "ed Party 2"])
+    expect becomes_true(
+      2s,
+      () => tab.texts(names) == ["bo #2", "cy #3 Party 2", "di #4", "ed #5 Party 2"],
+    )
   })
 }
 

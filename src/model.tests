@@ -147,7 +147,10 @@ fn Model.lines(self, reader: Who) -> List<Text> {
 
   for (author, text) in @posts {
     may_remove = text is not none and (reader == author or reader is :cy)
-    lines.push("{@names[Int(author)]} posted {text else "nothing"}, removable: {may_remove}")
+    number = (@told.find_where(told => told.who == author) else -1) + 1
+    lines.push(
+      "{@names[Int(author)]} #{number} posted {text else "nothing"}, removable: {may_remove}"
+    )
   }
 
   for (what, whom) in @record {
@@ -210,7 +213,8 @@ fn lines_of(sent: Room) -> List<Text> {
   }
 
   for post in sent.posts {
-    lines.push("{post.author} posted {post.text else "nothing"}, removable: {post.may_remove}")
+    author: Text = "{post.author} #{post.account_number else 0}"
+    lines.push("{author} posted {post.text else "nothing"}, removable: {post.may_remove}")
   }
 
   for decision in sent.decisions {
@@ -263,17 +267,18 @@ fn compare_accounts(members: [(TestClient, Text)], ids: [Text], models: [Model])
   order = cy.send(Server.threads.list()).filter_map(listed => ids.find(listed.heading.id))
   histories = Histories(cy.send(Server.rosters.list()))
   for who in Who.all {
-    var expected = List<(Text, Reason?)>()
+    var expected = List<(Text, Int, Reason?)>()
     for at in order {
       if not models[at].has_answered(:cy) { continue }
-      for told in models[at].told {
-        if told.who == who { expected.push((ids[at], told.set_aside)) }
+      for place, told in models[at].told {
+        if told.who == who { expected.push((ids[at], place + 1, told.set_aside)) }
       }
     }
 
     (client, member_id) = members[Int(who)]
-    expect histories.of(member_id).map(line => (line.thread_id, line.set_aside)) == expected
-    expect histories.numbers(member_id) == (expected.size, expected.count(it => it.1 is not none))
+    expect histories.of(member_id).map(line => (line.thread_id, line.number, line.set_aside))
+      == expected
+    expect histories.numbers(member_id) == (expected.size, expected.count(it => it.2 is not none))
     if who is not :cy {
       expect client.post_call(Server.rosters.list()).status() == 403
     }

@@ -15,9 +15,9 @@ test "a hidden account's words are withheld, and its ticks still count" with sce
     admin.send(seeing_nothing(id))
     (bo, address) = (onlooker("bo", id), "/meteors/{id}?tab=accounts")
     (office, home) = (admin.open_tab(address), bo.open_tab(address))
-    expect not home.is_visible("Hide ann's words")
+    expect not home.is_visible("Hide ann #1's words")
 
-    office.click("Hide ann's words")
+    office.click("Hide ann #1's words")
     expect becomes_true(2s, () => home.is_visible("A coordinator has hidden these words."))
     for reply in [bo.post_call(Server.room.contents(id)), bo.get("/downloads/{id}")] {
       expect reply.contains("ann") and not reply.contains("Rude") and not reply.contains("York")
@@ -27,7 +27,7 @@ test "a hidden account's words are withheld, and its ticks still count" with sce
     expect home.is_visible("Had heard about it: yes")
     expect office.is_visible("Rude story") and ann.open_tab(address).is_visible("Rude note")
 
-    office.click("Show ann's words")
+    office.click("Show ann #1's words")
     expect becomes_true(2s, () => home.is_visible("Rude story"))
   })
 }

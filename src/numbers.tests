@@ -8,7 +8,6 @@ import ./decisions
 import ./discussion
 import ./download { shared_rows }
 import ./main { play }
-import ./moderation
 import ./people { invited }
 import ./room { room_of }
 import ./threads { open_thread }

@@ -138,7 +138,7 @@ test "a coordinator renames a disabled member, on all that they've written"
     expect office.count(css("dialog")) == 0 and office.is_visible("A witness")
 
     expect bo.open_tab("/meteors/{id}?tab=accounts").texts(css(".account h3"))
-      == ["A witness", "bo"]
+      == ["A witness #1", "bo #2"]
     expect bo.open_tab("/meteors/{id}?tab=discussion").is_visible("A witness")
     expect bo.get("/downloads/{id}").body == sheet.replace("\nann,", "\nA witness,")
     expect bo.send(Server.threads.list()) == listed

@@ -10,10 +10,11 @@ import ../share/testimony { FirstAccount, LaterDetail, Witness }
 import ./account
 import ./state { Account, Pass, State }
 
-// `text` is none if the post has been removed.
+// `text` is none if the post has been removed, and `account_number` if its author saw nothing.
 pub data Post {
   key position: Int,
   author: Text,
+  account_number: Int?,
   is_by_coordinator: Bool,
   text: Text?,
   at: Moment,
@@ -47,13 +48,13 @@ export query contents(user: User, db: State, id: Text) -> Room? {
 pub fn room_for(db: State, pass: Pass) -> Room {
   claim is_room_for(db, pass, result)
 
-  witnesses = witnesses_among(db, pass, pass.accounts(db))
+  accounts = pass.accounts(db)
   Room {
     thread_id: pass.thread_id,
     my_id: pass.user_id,
     saw_nothing_count: pass.answers(db).count(((_, answer)) => answer.account is none),
-    witnesses,
-    posts: posts(db, pass),
+    witnesses: witnesses_among(db, pass, accounts),
+    posts: posts(db, pass, accounts),
     decisions: decisions(db, pass),
   }
 }
@@ -113,10 +114,12 @@ fn without_words(whole: Witness) -> Witness {
   }
 }
 
-fn posts(db: State, pass: Pass) -> List<Post> {
+fn posts(db: State, pass: Pass, accounts: [Account]) -> List<Post> {
+  numbers = Map.of(accounts, it => (it.witness_id, it.number))
   pass.posts(db).map(((position, post)) => Post {
     position,
     author: account.name_of(db, post.author_id),
+    account_number: numbers.get(post.author_id),
     is_by_coordinator: post.is_by_coordinator,
     text: post.text,
     at: post.at,

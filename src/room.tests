@@ -162,11 +162,11 @@ test "every view tells apart the ticks of a witness who had heard about it"
     tab.click("Side by side")
     expect tab.texts(css("tr")) == [
       "Witness Place Green A boom A smell Fragments Sparks A hiss or crackle",
-      "ann York independent independent · independent · ·",
-      "bo York independent independent · · · ·",
-      "cy York independent · independent · · ·",
-      "di York heard · · heard heard ·",
-      "ed York · · independent later · later",
+      "ann #1 York independent independent · independent · ·",
+      "bo #2 York independent independent · · · ·",
+      "cy #3 York independent · independent · · ·",
+      "di #4 York heard · · heard heard ·",
+      "ed #5 York · · independent later · later",
     ]
 
     tab.click("Accounts (5)")
@@ -180,12 +180,12 @@ test "every view tells apart the ticks of a witness who had heard about it"
       "Added later 1",
       "Didn't report it 2",
     ]
-    expect tab.texts(css(".lane:has(.heard)")) == ["di"]
-      and tab.texts(css(".lane:has(.later)")) == ["ed"]
+    expect tab.texts(css(".lane:has(.heard)")) == ["di #4"]
+      and tab.texts(css(".lane:has(.later)")) == ["ed #5"]
     expect tab.texts(css(".step")) == [
-      "ann ticked it before reading anything.",
-      "di ticked it, but had already seen a video or had someone else's description.",
-      "ed added it 1 minute after being let in.",
+      "ann #1 ticked it before reading anything.",
+      "di #4 ticked it, but had already seen a video or had someone else's description.",
+      "ed #5 added it 1 minute after being let in.",
     ]
   })
 }
@@ -221,15 +221,15 @@ test "a detail's screen traces it from first account to last addition" with scen
       "Didn't report it 1",
     ]
     expect tab.texts(css(".step")) == [
-      "ann ticked it before reading anything.",
-      "bo added it 30 minutes after being let in. Now that Ann says so.",
-      "di added it 20 minutes after being let in.",
-      "ann mentioned it in the discussion. Such a loud bang.",
+      "ann #1 ticked it before reading anything.",
+      "bo #2 added it 30 minutes after being let in. Now that Ann says so.",
+      "di #4 added it 20 minutes after being let in.",
+      "ann #1 mentioned it in the discussion. Such a loud bang.",
     ]
 
     // An hour takes up 92% of the chart. Bo came in after 10 minutes, and added it after 40. Di
     // came in after 30, and added it after 50.
-    expect tab.texts(css(".who")) == ["ann", "bo", "di"]
+    expect tab.texts(css(".who")) == ["ann #1", "bo #2", "di #4"]
     starts = [(1, ".report"), (2, ".reading"), (2, ".later"), (3, ".reading"), (3, ".later")].map(
       ((lane, part)) => tab.attribute(css(".lane:nth-child({lane}) {part}"), "style") else ""
     )
@@ -247,7 +247,7 @@ test "a link to a detail shows an outsider nothing of it" with scenarios, test_t
     expect tab.is_visible("Tell us what you saw") and not tab.screen().contains("A boom")
 
     // With just one event, the chart's period has no length.
-    expect ann.open_tab("/meteors/{id}/details/boom").texts(css(".who")) == ["ann"]
+    expect ann.open_tab("/meteors/{id}/details/boom").texts(css(".who")) == ["ann #1"]
     expect ann.open_tab("/meteors/{id}/details/smell").has_text(css(".verdict"), "Not reported.")
   })
 }
@@ -260,15 +260,15 @@ test "the grid marks each witness's details as first or later" with scenarios, t
     expect tab.texts(css("thead tr"))
       == ["Witness Place Fragments Green A boom Sparks A hiss or crackle"]
     expect tab.texts(css("tbody tr")) == [
-      "ann York independent independent independent · ·",
-      "bo York independent independent later · ·",
-      "cy York independent · · independent later",
-      "di York · later later · ·",
+      "ann #1 York independent independent independent · ·",
+      "bo #2 York independent independent later · ·",
+      "cy #3 York independent · · independent later",
+      "di #4 York · later later · ·",
     ]
 
     tab.type("Find a witness or a place", "cy")
     wait(1s)
-    expect tab.texts(css("tbody tr")) == ["cy York independent · · independent later"]
+    expect tab.texts(css("tbody tr")) == ["cy #3 York independent · · independent later"]
     expect tab.attribute("Download CSV", "href") == "/downloads/{id}"
   })
 }
@@ -284,7 +284,7 @@ test "accounts are in the order they were sent, and the reader's is marked"
     }
 
     tab = ann.open_tab("/meteors/{id}?tab=accounts")
-    expect tab.texts(css(".account :is(h3, .badge)")) == ["bo", "cy", "ann", "You"]
+    expect tab.texts(css(".account :is(h3, .badge)")) == ["bo #1", "cy #2", "ann #3", "You"]
   })
 }
 

@@ -10,6 +10,7 @@ spec fn is_room_for(db: State, pass: Pass, room: Room) -> Bool {
     and room.saw_nothing_count
       == db.saved_answers(pass.thread_id).count(((_, answer)) => answer.account is none)
     and are_the_posts(db, pass, room.posts)
+    and have_their_authors_numbers(db, pass.thread_id, room.posts)
     and are_the_decisions(db, pass.thread_id, room.decisions)
 }
 
@@ -88,6 +89,11 @@ spec fn are_the_posts(db: State, pass: Pass, shown: [Post]) -> Bool {
         post.at,
       )
     )
+}
+
+spec fn have_their_authors_numbers(db: State, thread_id: Str, shown: [Post]) -> Bool {
+  shown.map(post => post.account_number)
+    == db.saved_posts(thread_id).map(((_, post)) => db.account_number(thread_id, post.author_id))
 }
 
 spec fn are_the_decisions(db: State, thread_id: Str, shown: [Decision]) -> Bool {

@@ -31,9 +31,11 @@ fn authors(db: State, pass: Pass) -> List<Author> {
   claim are_the_authors(db, pass.thread_id, result)
 
   standings = pass.standings(db)
-  pass.answers(db)
-    .filter(((_, answer)) => answer.account is not none)
-    .map(((id, _)) => Author { id, set_aside: standings.of(id).set_aside })
+  pass.accounts(db).map(it => Author {
+    id: it.witness_id,
+    number: it.number,
+    set_aside: standings.of(it.witness_id).set_aside,
+  })
 }
 
 // Each thread that the reader has answered is there exactly once, and no other is.
@@ -56,6 +58,7 @@ spec fn are_the_authors(db: State, thread_id: Str, shown: [Author]) -> Bool {
   shown.all_distinct(author => author.id)
     and (every author in shown {
       db.saved_account(thread_id, author.id) is not none
+        and db.account_number(thread_id, author.id) == author.number
         and author.set_aside == db.saved_standing(thread_id, author.id).set_aside
     })
     and every id: Text {
@@ -69,12 +72,13 @@ pub proof fn lists_are_the_saved_ones(db: State, reader_id: Str, shown: [Roster]
 
   spec lines = lines_of(shown, member_id)
 
-  // Nobody is shown with an account that they didn't give, or a reason that the thread doesn't
-  // have.
+  // Nobody is shown with an account that they didn't give, or a number or a reason that the thread
+  // doesn't have.
   claim every line in lines {
     db.has_answered(line.thread_id, reader_id)
       and db.saved_account(line.thread_id, member_id) is not none
       and line.sighting == db.threads.row(line.thread_id)?.sighting
+      and db.account_number(line.thread_id, member_id) == line.number
       and line.set_aside == db.saved_standing(line.thread_id, member_id).set_aside
   }
 

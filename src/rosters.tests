@@ -146,13 +146,13 @@ test "the numbers follow decisions and new accounts" with scenarios, test_tabs {
     forum = three_threads()
     people = forum.kim.open_tab("/people")
     thread = forum.kim.open_tab("/meteors/{forum.mallee}?tab=accounts")
-    thread.click("Set aside ed's account")
+    thread.click("Set aside ed #1's account")
     thread.click("Saw something else")
     thread.click("Set it aside")
     expect becomes_true(2s, () => numbers(people).has("ed 3 2"))
 
     thread.visit("/meteors/{forum.pilbara}?tab=accounts")
-    thread.click("Restore ed's account")
+    thread.click("Restore ed #2's account")
     expect becomes_true(2s, () => numbers(people).has("ed 3 1"))
     tell(forum.cy.0, forum.gippsland, [])
     expect becomes_true(2s, () => numbers(people).has("cy 1 0"))
@@ -176,9 +176,9 @@ fn listed(tab: BrowserTab) -> List<Text> { tab.texts(css("dialog :is(hgroup > *,
 const eds_list: List<Text> = [
   "ed",
   "ed@example.com",
-  "Meteor over Gippsland Tuesday 5 January 2027, 9:42 pm Perth time",
-  "Meteor over the Mallee Sunday 3 January 2027, 9:42 pm Perth time",
-  "Meteor over the Pilbara Friday 1 January 2027, 9:42 pm Perth time Set aside: Not genuine",
+  "Meteor over Gippsland Tuesday 5 January 2027, 9:42 pm Perth time ed #2",
+  "Meteor over the Mallee Sunday 3 January 2027, 9:42 pm Perth time ed #1",
+  "Meteor over the Pilbara Friday 1 January 2027, 9:42 pm Perth time ed #2 Set aside: Not genuine",
 ]
 
 test "a number above 0 opens a list, whose lines lead to the threads' accounts"
@@ -193,7 +193,7 @@ test "a number above 0 opens a list, whose lines lead to the threads' accounts"
     tab.click("Meteor over the Pilbara")
     expect tab.address() == "/meteors/{forum.pilbara}?tab=accounts"
     expect tab.texts(css(".account:has(.set-aside) :is(h3, .set-aside b)"))
-      == ["ed", "Set aside: Not genuine."]
+      == ["ed #2", "Set aside: Not genuine."]
 
     tab.back()
     expect listed(tab) == eds_list
@@ -210,7 +210,7 @@ test "an open list follows corrections, decisions and new accounts" with scenari
     tab.click("3 accounts by ed@example.com")
     change = Edit.of(in_january("the Pilbara", 1), in_january("the Pilbara", 7))
     _ = forum.kim.send(Server.threads.correct(forum.pilbara, change))
-    corrected: Text = "Meteor over the Pilbara Thursday 7 January 2027, 9:42 pm Perth time"
+    corrected: Text = "Meteor over the Pilbara Thursday 7 January 2027, 9:42 pm Perth time ed #2"
     expect becomes_true(2s, () => listed(tab)[2] == "{corrected} Set aside: Not genuine")
 
     forum.kim.send(Server.decisions.restore(forum.pilbara, forum.ed.1))
@@ -255,7 +255,7 @@ test "members who share a name each have their own numbers and list" with scenar
     tab = forum.kim.open_tab("/people")
     expect numbers(tab).filter(row => row.starts_with("ed")).sorted() == ["ed 1 0", "ed 3 1"]
     tab.click("1 account by cy@example.com")
-    expect listed(tab) == ["ed", "cy@example.com", eds_list[3]]
+    expect listed(tab) == ["ed", "cy@example.com", eds_list[3].replace("#1", "#2")]
   })
 }
 
@@ -282,9 +282,9 @@ test "a decision rewords only its own thread's findings and side-by-side view"
     expect tab.texts(css(".unreported"))[0].starts_with("Nobody reported ")
     tab.click("Side by side")
     names = css("tbody td:first-child")
-    expect tab.texts(names).sorted() == ["ann Party 1", "ed Party 1"]
-    expect forum.kim.open_tab("/meteors/{forum.pilbara}?tab=grid").texts(names) == ["ann"]
+    expect tab.texts(names).sorted() == ["ann #1 Party 1", "ed #2 Party 1"]
+    expect forum.kim.open_tab("/meteors/{forum.pilbara}?tab=grid").texts(names) == ["ann #1"]
     forum.kim.send(Server.decisions.dissolve(forum.gippsland, 1))
-    expect becomes_true(2s, () => tab.texts(names).sorted() == ["ann", "ed"])
+    expect becomes_true(2s, () => tab.texts(names).sorted() == ["ann #1", "ed #2"])
   })
 }

@@ -31,7 +31,13 @@ pub fn crowd(names: [Text; 3], coordinator_name: Str = "kim", place: Str = "York
   var ids = List<Text>()
   for at, name in names {
     (member, member_id) = named("witness{at}", name)
-    account = FirstAccount { place, story: "A light.", details: [:green], had_heard: if at == 1 { :yes } else { :no } }
+    account = FirstAccount {
+      place,
+      story: "A light.",
+      details: [:green],
+      had_heard: if at == 1 { :yes } else { :no },
+    }
+
     member.send(Server.answers.send_account(id, shown, account))
     member.send(adding(id, :boom))
     member.send(Server.discussion.post(id, "So green."))
@@ -48,7 +54,20 @@ pub fn crowd(names: [Text; 3], coordinator_name: Str = "kim", place: Str = "York
 }
 
 pub type Stop =
-  | meteors | findings | accounts | setting_aside | choosing_a_party | party_chosen | grid | discussion | removing_a_post | decisions | first_ticks | later_ticks | people | members_list
+  | meteors
+  | findings
+  | accounts
+  | setting_aside
+  | choosing_a_party
+  | party_chosen
+  | grid
+  | discussion
+  | removing_a_post
+  | decisions
+  | first_ticks
+  | later_ticks
+  | people
+  | members_list
 
 pub fn Crowd.go_to(self, tab: BrowserTab, stop: Stop) {
   thread: Text = "/meteors/{@id}"
@@ -63,7 +82,10 @@ pub fn Crowd.go_to(self, tab: BrowserTab, stop: Stop) {
     :members_list => "/people?accounts_of={@third_id}"
   })
 
-  if stop is :setting_aside { tab.click(css(".account:first-child button", text: "Set aside")) }
+  if stop is :setting_aside {
+    tab.click(css(".account:first-child button", text: "Set aside"))
+  }
+
   if stop is :removing_a_post { tab.click("Remove post 1") }
   if stop is :choosing_a_party | :party_chosen {
     tab.click("Make a party")

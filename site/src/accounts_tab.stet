@@ -9,16 +9,15 @@ import ./detail_tag { DetailTag }
 import ./wording
 
 pub view AccountsTab(heading: Heading, room: Room, is_coordinator: Bool) {
-  live labels = wording.labels(room.witnesses)
-
   if room.witnesses.is_empty() { <p class="empty">"Nobody has given an account yet."</p> }
-  if is_coordinator and room.witnesses.size >= 2 { <Parties room={room} labels={@labels}/> }
+  if is_coordinator and room.witnesses.size >= 2 {
+    <Parties room={room} labels={wording.labels(room.witnesses)}/>
+  }
   <div class="stack">
     for witness in room.witnesses {
       <AccountCard
         heading={heading}
         witness={witness}
-        label={wording.label(@labels, witness.id)}
         is_mine={witness.id == room.my_id}
         is_coordinator={is_coordinator}
       />
@@ -26,13 +25,8 @@ pub view AccountsTab(heading: Heading, room: Room, is_coordinator: Bool) {
   </div>
 }
 
-view AccountCard(
-  heading: Heading,
-  witness: Witness,
-  label: Text,
-  is_mine: Bool,
-  is_coordinator: Bool,
-) {
+view AccountCard(heading: Heading, witness: Witness, is_mine: Bool, is_coordinator: Bool) {
+  live label = wording.numbered(witness.name, witness.number)
   live delay = wording.from_meteor(witness.answered_at, heading.seen_at)
 
   <article class="card account">
@@ -40,7 +34,7 @@ view AccountCard(
       <header class="byline">
         <Avatar name={witness.name}/>
         <div>
-          <h3>{label}</h3>
+          <h3>{@label}</h3>
           <small class="muted">"{witness.first.place} · written {@delay}"</small>
         </div>
         if witness.standing.party is some(number) {
@@ -49,8 +43,8 @@ view AccountCard(
         if is_mine { <span class="badge">"You"</span> }
         if is_coordinator {
           <div class="row end">
-            <HideButton thread_id={heading.id} witness={witness}/>
-            <SetAsideButton thread_id={heading.id} witness={witness} label={label}/>
+            <HideButton thread_id={heading.id} witness={witness} label={@label}/>
+            <SetAsideButton thread_id={heading.id} witness={witness} label={@label}/>
           </div>
         }
       </header>
@@ -94,12 +88,12 @@ view Additions(witness: Witness) {
   </ul>
 }
 
-view HideButton(thread_id: Text, witness: Witness) {
+view HideButton(thread_id: Text, witness: Witness, label: Text) {
   live verb = if witness.is_hidden { "Show" } else { "Hide" }
 
   <button
     class="ghost small"
-    aria-label="{@verb} {witness.name}'s words"
+    aria-label="{@verb} {label}'s words"
     on.click={await Server.moderation.set_hidden(thread_id, witness.id, not witness.is_hidden)}
   >
     "{@verb} words"

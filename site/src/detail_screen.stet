@@ -70,25 +70,30 @@ view TrailStep(event: Event) {
       match event.step {
         :answered(witness) if witness.first.had_heard is :yes => <p>
           <i class="key heard"></i>
-          <b>{witness.name}</b>
+          <b>{wording.numbered(witness.name, witness.number)}</b>
           " ticked it, but had already seen a video or had someone else's description."
         </p>
         :answered(witness) => <p>
           <i class="key"></i>
-          <b>{witness.name}</b>
+          <b>{wording.numbered(witness.name, witness.number)}</b>
           " ticked it before reading anything"
           if witness.standing.party is some(number) { ", as one of party {number}." } else { "." }
         </p>
         :added(witness, later) => {
           <p>
             <i class="key later"></i>
-            <b>{witness.name}</b>
+            <b>{wording.numbered(witness.name, witness.number)}</b>
             " added it {wording.time_to_add(witness, later)} after being let in."
           </p>
           if not later.note.is_blank() { <blockquote class="words">{later.note}</blockquote> }
         }
         :posted(post) => {
-          <p><i class="key post"></i><b>{post.author}</b>" mentioned it in the discussion."</p>
+          author = if post.account_number is some(number) {
+            wording.numbered(post.author, number)
+          } else {
+            post.author
+          }
+          <p><i class="key post"></i><b>{author}</b>" mentioned it in the discussion."</p>
           <blockquote class="words">{post.text else ""}</blockquote>
         }
       }

@@ -18,7 +18,7 @@ pub view GridTab(room: Room) {
     witness = @counted[position]
     GridRow {
       position,
-      name: witness.name,
+      name: wording.numbered(witness.name, witness.number),
       place: witness.first.place,
       party: witness.standing.party,
     }

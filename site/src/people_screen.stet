@@ -82,6 +82,7 @@ view AccountsDialog(person: Person, lines: List<Line>, on.close) {
           <div class="wrapped">
             <a href="/meteors/{line.thread_id}?tab=accounts">{wording.title(line.sighting)}</a>
             <small>{wording.when(line.sighting)}</small>
+            <div>{wording.numbered(person.name, line.number)}</div>
             if line.set_aside is some(reason) { <b class="warning">"Set aside: {reason.label}"</b> }
           </div>
         </li>

@@ -3,6 +3,7 @@
 import locale
 import ../../share/testimony { Witness }
 import ./timeline { Event }
+import ./wording
 
 // The rest of the width is left so that the latest report still has a bar.
 const used_percent = 92
@@ -53,7 +54,7 @@ view Lane(witness: Witness, period: Period, added_at: Moment? = none) {
   live answered = period.percent(witness.answered_at)
 
   <div class="lane">
-    <span class="who">{witness.name}</span>
+    <span class="who">{wording.numbered(witness.name, witness.number)}</span>
     <span class="track">
       if added_at is some(at) {
         <i class="key reading" style.left="{@answered}%"></i>

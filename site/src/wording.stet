@@ -10,17 +10,12 @@ pub fn when(sighting: Sighting) -> Text {
   "{day}, {locale.time(sighting.time_of_day)} {sighting.city.label} time"
 }
 
-// What to call each account, by its witness's id. Names needn't be unique, and a decision has to be
-// about the right one.
-pub fn labels(accounts: [Witness]) -> Map<Text, Text> {
-  var uses = Map<Text, Int>(), found = Map<Text, Text>()
-  for witness in accounts { uses.get_or_insert(witness.name, 0) += 1 }
-  for witness in accounts {
-    is_shared = uses.get(witness.name) != 1
-    found[witness.id] = if is_shared { "{witness.name} #{witness.number}" } else { witness.name }
-  }
+// What to call an account. Names can look alike, and a decision has to be about the right one.
+pub fn numbered(name: Str, number: Int) -> Text { "{name.trim()} #{number}" }
 
-  found
+// What to call each account, by its witness's id.
+pub fn labels(accounts: [Witness]) -> Map<Text, Text> {
+  Map.of(accounts, witness => (witness.id, numbered(witness.name, witness.number)))
 }
 
 pub fn label(all: Map<Text, Text>, id: Str) -> Text {

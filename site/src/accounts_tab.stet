@@ -35,7 +35,7 @@ view AccountCard(heading: Heading, witness: Witness, is_mine: Bool, is_coordinat
         <Avatar name={witness.name}/>
         <div>
           <h3>{@label}</h3>
-          <small class="muted">"{witness.first.place} · written {@delay}"</small>
+          <small class="muted">"{wording.contained(witness.first.place)} · written {@delay}"</small>
         </div>
         if witness.standing.party is some(number) {
           <span class="badge primary">"Party {number}"</span>

@@ -113,7 +113,10 @@ view PartyDialog(room: Room, labels: Map<Text, Text>, on.close) {
   var search = ""
   live offered = room.witnesses
     .filter(witness => witness.standing.party is none)
-    .map(it => Option { value: it.id, label: "{wording.label(labels, it.id)}, {it.first.place}" })
+    .map(it => Option {
+      value: it.id,
+      label: "{wording.label(labels, it.id)}, {wording.contained(it.first.place)}",
+    })
     .filter(option => text_search.contains(option.label, @search))
 
   <dialog.Dialog aria-label="A party" on.close={on.close()}>

@@ -15,7 +15,9 @@ pub view DecisionsTab(room: Room) {
         <li>
           <div class="wrapped">
             <span>{describe(decision.act, @labels)}</span>
-            <small>"By {decision.coordinator} · {locale.date_time(decision.at)}"</small>
+            <small>
+              "By {wording.contained(decision.coordinator)} · {locale.date_time(decision.at)}"
+            </small>
           </div>
         </li>
       }

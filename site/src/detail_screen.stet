@@ -91,7 +91,7 @@ view TrailStep(event: Event) {
           author = if post.account_number is some(number) {
             wording.numbered(post.author, number)
           } else {
-            post.author
+            wording.contained(post.author)
           }
           <p><i class="key post"></i><b>{author}</b>" mentioned it in the discussion."</p>
           <blockquote class="words">{post.text else ""}</blockquote>

@@ -19,7 +19,7 @@ pub view GridTab(room: Room) {
     GridRow {
       position,
       name: wording.numbered(witness.name, witness.number),
-      place: witness.first.place,
+      place: wording.contained(witness.first.place),
       party: witness.standing.party,
     }
   })

@@ -7,6 +7,7 @@ import widgets/dialog
 import widgets/toasts
 import ../../src/account
 import ./sign_in { SignInAgain }
+import ./wording
 
 // Goes around every screen.
 pub view Layout(children: view()) {
@@ -55,7 +56,7 @@ pub view Shell(children: view()) in Layout {
         </a>
       </nav>
       <div class="row">
-        <span class="row wide-only"><Avatar name={@name}/>{@name}</span>
+        <span class="row wide-only"><Avatar name={@name}/>{wording.contained(@name)}</span>
         <button class="ghost small" on.click={Server.sign_out("/")}>"Sign out"</button>
       </div>
     </header>

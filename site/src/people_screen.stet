@@ -47,6 +47,7 @@ view PeopleScreen(edit accounts_of: Text = "") at "/people" in Shell {
     view cell(row, field) {
       person = @everyone.first_where(it => it.email == row.email) else return
       match field {
+        "name" => "{wording.contained(row.name)}"
         "role" => <Standing person={person}/>
         "accounts" if row.accounts > 0 => <button
           class="small"
@@ -75,7 +76,7 @@ view PeopleScreen(edit accounts_of: Text = "") at "/people" in Shell {
 
 view AccountsDialog(person: Person, lines: List<Line>, on.close) {
   <dialog.Dialog aria-label="Accounts by {person.email}" on.close={on.close()}>
-    <hgroup class="wrapped"><h2>{person.name}</h2><p>{person.email}</p></hgroup>
+    <hgroup class="wrapped"><h2>{wording.contained(person.name)}</h2><p>{person.email}</p></hgroup>
     <ul class="list">
       for line in lines {
         <li>

@@ -1,0 +1,81 @@
+// Long names and places, on narrow and wide screens. These tests need layout, so they run in
+// Chromium.
+import calls { Edit }
+import test_tabs { BoundingBox, BrowserTab, css }
+import time
+import server/scenarios
+import ../share/sighting { Sighting }
+import ./answers { adding, telling }
+import ./main { play }
+import ./numbers { kims_thread }
+import ./threads { sighting_over }
+import ./tour { named }
+
+const widest_name: Text = "W".repeat(100)
+const address_as_name = "margaret.featherstonehaugh1957@bigpond.example.com"
+
+fn is_within(inner: BoundingBox, outer: BoundingBox) -> Bool {
+  inner.x >= outer.x - 1.0 and inner.x + inner.width <= outer.x + outer.width + 1.0
+}
+
+fn fits(tab: BrowserTab, selector: Str) -> Bool { not tab.overflows_horizontally(css(selector)) }
+
+test "a long name leaves its number and its marks in sight, and fits a phone"
+    with scenarios, test_tabs {
+  set_time_limit(3m)
+  play(() => {
+    ((id, kim), (member, _)) = (kims_thread(), named("long", each(widest_name, address_as_name)))
+    member.send(telling(id, [:green]))
+    member.send(adding(id, :boom))
+
+    tab = kim.open_tab("/meteors/{id}?tab=grid")
+    for width in [1920, 1200, 768, 360] {
+      tab.resize(width, 800)
+      (screen, name_cell) =
+        (tab.bounding_box(css("main")), tab.bounding_box(css("tbody td:first-child")))
+      marks = tab.bounding_boxes(css("tbody .key"))
+      expect marks.size == 2
+        and marks.all(it => is_within(it, screen) and not it.overlaps(name_cell))
+      expect tab.texts(css("tbody .account-number")) == ["#1"]
+      expect is_within(tab.bounding_box(css("tbody .account-number")), name_cell)
+    }
+
+    for name in ["findings", "accounts", "grid", "discussion", "decisions"] {
+      tab.visit("/meteors/{id}?tab={name}")
+      expect fits(tab, "html")
+    }
+
+    for detail in ["green", "boom"] {
+      tab.visit("/meteors/{id}/details/{detail}")
+      expect fits(tab, "html")
+      expect is_within(tab.bounding_box(css(".who .account-number")), tab.bounding_box(css(".who")))
+    }
+  })
+}
+
+test "a phone shows a long place and its time whole" with scenarios, test_tabs {
+  set_time_limit(3m)
+  play(() => {
+    ((id, kim), (ann, ann_id)) = (kims_thread(), named("ann", "Ann"))
+    ann.send(telling(id, []))
+    corrected = Sighting {
+      place: "Cadibarrawirracanna and Mamungkukumpurangkuntjunya Hill, SA",
+      date: time.Date.of(2026, 9, 30) else never,
+      time_of_day: time.TimeOfDay.of(22, 42, 0) else never,
+      city: :melbourne,
+    }
+
+    _ = kim.send(Server.threads.correct(id, Edit.of(sighting_over("the Wheatbelt"), corrected)))
+
+    tab = kim.open_tab("/")
+    tab.resize(360, 740)
+    (address, whole, parts) = each(
+      ("/meteors/{id}", ".sky", ".sky hgroup > *"),
+      ("/people?accounts_of={ann_id}", "dialog", "dialog li :is(a, small)"),
+    )
+    tab.visit(address)
+    expect tab.texts(css(parts))
+      == ["Meteor over {corrected.place}", "Wednesday 30 September 2026, 10:42 pm Melbourne time"]
+    expect fits(tab, "html") and fits(tab, whole) and fits(tab, parts)
+  })
+}

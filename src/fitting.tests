@@ -9,7 +9,7 @@ import ./answers { adding, telling }
 import ./main { play }
 import ./numbers { kims_thread }
 import ./threads { sighting_over }
-import ./tour { named }
+import ./tour { Stop, crowd, named }
 
 const widest_name: Text = "W".repeat(100)
 const address_as_name = "margaret.featherstonehaugh1957@bigpond.example.com"
@@ -77,5 +77,30 @@ test "a phone shows a long place and its time whole" with scenarios, test_tabs {
     expect tab.texts(css(parts))
       == ["Meteor over {corrected.place}", "Wednesday 30 September 2026, 10:42 pm Melbourne time"]
     expect fits(tab, "html") and fits(tab, whole) and fits(tab, parts)
+  })
+}
+
+// Everything but what's meant to be shortened, or to scroll as a table does.
+const whole_things = "html, dialog, .sky, .card, header, h1, h2, h3, p, small, li, td, a, .wrapped, .who, [role=listbox], .account-name"
+
+test "nothing on any screen is cut off or spills out, with the widest names and places"
+    with scenarios, test_tabs {
+  set_time_limit(5m)
+  play(() => {
+    names = [widest_name, widest_name, widest_name]
+    thread = crowd(names, coordinator_name: widest_name, place: "W".repeat(80))
+    tab = thread.coordinator.open_tab("/")
+    tab.resize(each(360, 768, 800, 1200), 800)
+    var spills = List<Text>()
+    for stop in Stop.all {
+      thread.go_to(tab, stop)
+      for thing in whole_things.split_text(", ") {
+        if tab.is_visible(css(thing)) and not fits(tab, thing) {
+          spills.push("{stop.name}: {thing}")
+        }
+      }
+    }
+
+    expect spills.join(", ") == ""
   })
 }

@@ -89,7 +89,7 @@ pub fn Crowd.go_to(self, tab: BrowserTab, stop: Stop) {
   if stop is :removing_a_post { tab.click("Remove post 1") }
   if stop is :choosing_a_party | :party_chosen {
     tab.click("Make a party")
-    tab.type("Who watched together?", ",")
+    tab.press_in("Who watched together?", "down")
     if stop is :party_chosen { tab.click(css("[role=option]")) }
   }
 }

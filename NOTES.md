@@ -63,6 +63,7 @@
 - An account's *number* is its place among its thread's accounts, from 1, in the order that they were saved, whatever the server's clock said. Hidden accounts and those that are set aside keep their places, and "I saw nothing" takes none. Accounts that were saved before that order was kept come first, by their times.
 - Every account is called by its name and number, as in "Ed #2": on its card, in the side-by-side view, on timelines, wherever a decision or a button names it, and on its line in a member's list. On a timeline its witness's posts have the number too, even if it's set aside. The discussion and the spreadsheet have names alone.
 - No name or place changes how the words around it read. The page leaves out any characters in it that override direction, and right-to-left writing keeps its direction to itself. It's saved, and goes in the spreadsheet, as it was typed.
+- Places and times show whole, at any width, though a phone's side-by-side view has no column of places. A long name wraps. In the side-by-side view and a timeline's chart it's shortened instead, with its number still showing, and so is the reader's own in the top bar.
 
 ## A member's accounts
 - The People screen has each member's number of first accounts, and how many of those are set aside now. An account counts even if its thread is closed, its words are hidden or its author is disabled. "I saw nothing" isn't an account.

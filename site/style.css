@@ -19,6 +19,10 @@
   --later: light-dark(#b86400, #f5b04d);
 }
 
+/* A name or a place may be in any of these, and may have no spaces. */
+h1, h2, h3, p, li { overflow-wrap: anywhere }
+.list small, [role=option], [role=status] { white-space: normal; overflow-wrap: anywhere }
+
 h2 { font-family: var(--font-heading); font-size: 1.4rem }
 main.flow > .sky { margin-bottom: 1.75rem }
 
@@ -37,6 +41,8 @@ main.flow > .sky { margin-bottom: 1.75rem }
 
 .words { max-width: 44rem; white-space: pre-wrap; overflow-wrap: anywhere }
 .wrapped { white-space: normal; overflow-wrap: anywhere }
+.shortened { overflow: hidden; text-overflow: ellipsis; white-space: nowrap }
+.my-name { max-width: clamp(4rem, 100vw - 45rem, 24rem) }
 .choices { display: grid; grid-template-columns: repeat(auto-fill, minmax(min(11.5rem, 45%), 1fr)); gap: .5rem; padding: 0; border: 0 }
 .tags { display: flex; flex-wrap: wrap; gap: .35rem; margin: 0; padding: 0; list-style: none }
 .tags:empty { display: none }

@@ -17,7 +17,7 @@ view DetailScreen(id: Text, detail: Detail) at "/meteors/{id}/details/{detail}" 
   live inside = await Server.room.contents(id)
 
   <title>{wording.title(@heading.sighting)}</title>
-  <a class="back" href="/meteors/{id}">
+  <a class="back wrapped" href="/meteors/{id}">
     <Icon name={icons.arrow_left}/>{wording.title(@heading.sighting)}
   </a>
   if @inside is some(room) {

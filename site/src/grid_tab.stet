@@ -6,9 +6,10 @@ import ../../share/details { Detail }
 import ../../share/findings
 import ../../share/testimony { Timing, Witness }
 import ../../src/room { Room }
+import ./short_name { ShortName }
 import ./wording
 
-data GridRow { position: Int, name: Text, place: Text, party: Int? }
+data GridRow { position: Int, name: Text, place: Text }
 
 GridRow is fields.Fields
 
@@ -20,7 +21,6 @@ pub view GridTab(room: Room) {
       position,
       name: wording.numbered(witness.name, witness.number),
       place: wording.contained(witness.first.place),
-      party: witness.standing.party,
     }
   })
 
@@ -47,11 +47,13 @@ pub view GridTab(room: Room) {
     view cell(row, field) {
       if Detail.from_name(field) is some(detail) {
         <Mark timing={@counted.get(row.position)?.timing(detail) else :unreported}/>
-      } else if field == "name" and row.party is some(number) {
-        <span class="in-party">
-          <span>{row.name}</span>
-          " "
-          <span class="badge primary">"Party {number}"</span>
+      } else if field == "name" and @counted.get(row.position) is some(witness) {
+        <span class="witness">
+          <ShortName name={witness.name} number={witness.number}/>
+          if witness.standing.party is some(number) {
+            " "
+            <span class="badge primary">"Party {number}"</span>
+          }
         </span>
       } else {
         {@table.cell_text(row, field)}
@@ -73,7 +75,8 @@ view Mark(timing: Timing) {
 // The details are in the same order as on the findings.
 fn columns_for(witnesses: [Witness]) -> List<Column> {
   var columns: List<Column> = [
-    data_table.column("name", "Witness"), data_table.column("place", "Place"),
+    data_table.column("name", "Witness"),
+    data_table.column("place", "Place", cell_class: "place"),
   ]
   for verdict in findings.Verdict.all {
     if verdict is :unreported { continue }

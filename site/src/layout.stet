@@ -56,7 +56,9 @@ pub view Shell(children: view()) in Layout {
         </a>
       </nav>
       <div class="row">
-        <span class="row wide-only"><Avatar name={@name}/>{wording.contained(@name)}</span>
+        <span class="row wide-only">
+          <Avatar name={@name}/><span class="my-name shortened">{wording.contained(@name)}</span>
+        </span>
         <button class="ghost small" on.click={Server.sign_out("/")}>"Sign out"</button>
       </div>
     </header>

@@ -4,7 +4,7 @@ figcaption { display: flex; flex-wrap: wrap; gap: .25rem 1.25rem; margin: 0 0 .7
 
 .plot { position: relative; display: grid; gap: .3rem; padding: 1rem 0 .5rem }
 .lane { display: grid; grid-template-columns: var(--names) 1fr; align-items: center }
-.who { overflow: hidden; padding-inline-end: .75rem; font-size: .875rem; text-overflow: ellipsis; white-space: nowrap }
+.who { padding-inline-end: .75rem; font-size: .875rem }
 .track { position: relative; height: 1rem }
 .track .key { position: absolute; right: 0; width: auto; margin: 0 }
 .track .reading { top: calc(50% - 1px) }

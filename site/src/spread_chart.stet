@@ -2,8 +2,8 @@
 // latest, so the charts of different details can be compared.
 import locale
 import ../../share/testimony { Witness }
+import ./short_name { ShortName }
 import ./timeline { Event }
-import ./wording
 
 // The rest of the width is left so that the latest report still has a bar.
 const used_percent = 92
@@ -54,7 +54,7 @@ view Lane(witness: Witness, period: Period, added_at: Moment? = none) {
   live answered = period.percent(witness.answered_at)
 
   <div class="lane">
-    <span class="who">{wording.numbered(witness.name, witness.number)}</span>
+    <span class="who"><ShortName name={witness.name} number={witness.number}/></span>
     <span class="track">
       if added_at is some(at) {
         <i class="key reading" style.left="{@answered}%"></i>

@@ -1,7 +1,7 @@
 .threads { display: grid; gap: .75rem; padding: 0; list-style: none }
 .threads li { position: relative; display: grid; grid-template-columns: auto minmax(0, 1fr); align-items: center; gap: .5rem 1.25rem; margin: 0 }
 .threads li:hover { border-color: var(--first) }
-.threads h2, .threads p { margin: 0; overflow-wrap: anywhere }
+.threads h2, .threads p { margin: 0 }
 .threads a { color: inherit; text-decoration: none }
 .threads a::after { content: ""; position: absolute; inset: 0 }
 

@@ -158,6 +158,19 @@ def check_marks(browser, medium, thread):
     show(browser, medium, f"/meteors/{thread}/details/green", ".report")
     bars = looks(browser, medium, ".report")
     assert bars == key, (medium, bars)
+    return key
+
+
+def check_every_key(browser, medium, thread, key):
+    """Wherever a kind is drawn, at whatever size, it has the look that it has in that key."""
+    kinds = [".key:not(.heard, .later, .post, .reading)", ".key.heard", ".key.later"]
+    for path in ["?tab=findings", "?tab=grid", "/details/green"]:
+        show(browser, medium, f"/meteors/{thread}{path}", ".key")
+        for selector, look in zip(kinds, key):
+            found = looks(browser, medium, selector)
+            assert set(found) == {look}, (medium, path, selector, found)
+        others = looks(browser, medium, ".key.post, .key.reading")
+        assert "blank" not in others, (medium, path, others)
 
 
 def check(browser):
@@ -172,7 +185,7 @@ def check(browser):
     browser.sign_in_as(kim)
     browser.ask("Emulation.setDeviceMetricsOverride", width=720, height=2000, deviceScaleFactor=3, mobile=False)
     for medium in ["paper", "light", "dark"]:
-        check_marks(browser, medium, thread)
+        check_every_key(browser, medium, thread, check_marks(browser, medium, thread))
 
 
 def main():

@@ -83,6 +83,6 @@
 ## The findings
 - They leave out the accounts that are set aside. A detail's *sources* are the parties that have an independent tick of it, and the witnesses in no party who have one.
 - Its group is the first that fits: "Independent, and backed up" for two or more sources, "Independent, from one source", "Only from witnesses who had heard about it" for any first tick, "Only after people talked" for any later tick, and "Not reported".
-- Each detail shows its sources, and three counts of people: independent, had heard about it, and added later. A group's details go by most sources first, and then by those counts in turn. The figures, bars, side-by-side view and timelines all tell the three kinds apart.
+- Each detail shows its sources, and three counts of people: independent, had heard about it, and added later. A group's details go by most sources first, and then by those counts in turn. The figures, bars, side-by-side view and timelines all tell the three kinds apart. On paper and in high contrast they and their keys do so without colour, even with backgrounds off: solid for independent, dotted for had heard about it, and striped for added later.
 - The last line lists the details that aren't reported. It begins "No account that counts reported" if any account in the thread is set aside, and otherwise "Nobody reported".
 - A detail "grew in the telling" if it has a source, and the last two counts together exceed the first.

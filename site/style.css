@@ -39,6 +39,25 @@ main.flow > .sky { margin-bottom: 1.75rem }
   box-shadow: inset 0 0 0 1px var(--later);
 }
 
+/* A printer drops backgrounds, and high contrast replaces them, unless they're marked to stay. The
+   kinds then differ by pattern alone, in the colours of the text and the page. */
+@media print, (forced-colors: active) {
+  .key, .inked {
+    --first: CanvasText;
+    --heard: CanvasText;
+    --later: CanvasText;
+    --foreground: CanvasText;
+    --muted-foreground: CanvasText;
+    --card: Canvas;
+    forced-color-adjust: none;
+    -webkit-print-color-adjust: exact;
+    print-color-adjust: exact;
+  }
+
+  /* In black, the usual stripes are heavy enough to pass for solid in a small key. */
+  .key.later { background: repeating-linear-gradient(135deg, CanvasText 0 1.25px, Canvas 1.25px 5px) }
+}
+
 .words { max-width: 44rem; white-space: pre-wrap; overflow-wrap: anywhere }
 .wrapped { white-space: normal; overflow-wrap: anywhere }
 .shortened { overflow: hidden; text-overflow: ellipsis; white-space: nowrap }

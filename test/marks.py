@@ -13,6 +13,9 @@ import time
 SIGHTING = {"place": "the Wheatbelt", "date": "2020-02-28", "time_of_day": "21:42:00", "city": "perth"}
 ADMIN = {"ADMIN_EMAIL": "kim@example.com", "ADMIN_PASSWORD": "a-long-password"}
 URL = os.environ["URL"].rstrip("/")
+EVERY_DETAIL = """white green blue orange fragments flash sparks trail
+  boom rumble hiss whoosh shadows shaking smell animals"""
+PAPER_WIDTH = 720  # A4, inside its margins
 
 
 def wait_for(find):
@@ -93,8 +96,10 @@ class Browser:
 
     def visit(self, path, selector):
         self.ask("Page.navigate", url=URL + path)
-        is_ready = f"document.readyState == 'complete' && document.querySelector('{selector}')?.checkVisibility()"
-        wait_for(lambda: self.evaluate(f"location.href.endsWith('{path}') && {is_ready}"))
+        match = f"document.querySelector('{selector}')"
+        is_shown = f"{match}?.checkVisibility({{opacityProperty: true, visibilityProperty: true}})"
+        has_come = f"location.href.endsWith('{path}') && document.readyState == 'complete'"
+        wait_for(lambda: self.evaluate(f"{has_come} && {is_shown}"))
 
     def close(self):
         self.process.terminate()
@@ -169,8 +174,15 @@ def check_every_key(browser, medium, thread, key):
         for selector, look in zip(kinds, key):
             found = looks(browser, medium, selector)
             assert set(found) == {look}, (medium, path, selector, found)
-        others = looks(browser, medium, ".key.post, .key.reading")
+        others = looks(browser, medium, ".key.post, figcaption .key.reading")
         assert "blank" not in others, (medium, path, others)
+
+
+def check_every_column_is_printed(browser, thread):
+    witness("W" * 50, thread, EVERY_DETAIL.split())
+    show(browser, "paper", f"/meteors/{thread}?tab=grid", "tbody .key")
+    marks = browser.evaluate(BOXES % "tbody tr:last-child .key")
+    assert len(marks) == 16 and all(it["x"] + it["width"] <= PAPER_WIDTH for it in marks), marks
 
 
 def check(browser):
@@ -183,9 +195,11 @@ def check(browser):
     witness("Cy", thread, []).send("answers/add_later", id=thread, detail="green", note="")
 
     browser.sign_in_as(kim)
-    browser.ask("Emulation.setDeviceMetricsOverride", width=720, height=2000, deviceScaleFactor=3, mobile=False)
+    window = {"width": PAPER_WIDTH, "height": 2000, "deviceScaleFactor": 3, "mobile": False}
+    browser.ask("Emulation.setDeviceMetricsOverride", **window)
     for medium in ["paper", "light", "dark"]:
         check_every_key(browser, medium, thread, check_marks(browser, medium, thread))
+    check_every_column_is_printed(browser, thread)
 
 
 def main():

@@ -14,4 +14,5 @@ li:hover { background: color-mix(in srgb, var(--first) 7%, transparent) }
 .bar .key { height: 100%; margin: 0; border-radius: 0; box-shadow: none; transition: width .4s }
 .unreported { max-width: none; padding-top: 1.25rem; border-top: 1px solid var(--border) }
 
+@media print, (forced-colors: active) { .bar { outline: 1px solid CanvasText; outline-offset: -1px } }
 @media (width >= 56rem) { .group { grid-template-columns: 17rem 1fr } }

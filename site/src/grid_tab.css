@@ -10,3 +10,10 @@
 
 /* On a phone, the places would leave no room for the marks. */
 @media (width < 40rem) { .detail-grid :global(tr > :nth-child(2)) { display: none } }
+
+/* Paper can't scroll, so where there are many details, their headings stand on end. */
+@media print {
+  .detail-grid :global(tr:has(> :nth-child(9)) > th:nth-child(n + 3)) { width: auto; height: 7rem; padding: .3rem 0; writing-mode: vertical-rl; text-align: end; vertical-align: middle; white-space: nowrap }
+  .detail-grid :global(td.mark) { padding-inline: .2rem }
+  .detail-grid :global(td.place) { min-width: 5rem }
+}

@@ -37,7 +37,7 @@ pub view SpreadChart(all: List<Event>, trail: List<Event>) {
           :posted(_) => {}
         }
       }
-      <div class="marks">
+      <div class="marks inked">
         for event in posts {
           <i class="mark" style.left="{period.percent(event.at)}%"></i>
         }

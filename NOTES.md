@@ -42,7 +42,7 @@
 - If a new thread would be near others, nothing is saved. The form keeps what was typed, and lists each by place and time, earliest first, with a link that opens in a new tab. It says nothing of what's inside them. A correction is treated likewise, but only for threads that it wasn't near already.
 - "This is a different meteor" then saves it. That covers only the threads that were listed, with the place and time that they had. The coordinator is asked again if there's another by then, if one of them has been corrected and is still near, or if they change what they typed.
 - A correction may change the place and time to anything, since a new thread would let the old one's readers answer afresh. Its form says that it's only for the same meteor, and that every answer stays.
-- An account or "I saw nothing" is refused once if the thread's place or time has been corrected since it was shown. The member is told why, beside the button, with the new place and time. They keep all that they entered, and may then give either answer. Closing the thread causes no refusal.
+- An account or "I saw nothing" is refused once if the thread's place or time has been corrected since it was shown. The page scrolls to a warning above both answers, which says why and gives the new place and time. The member keeps all that they entered, and may then give either answer. Closing the thread causes no refusal.
 - If a correction puts the meteor after an account was sent, that account says how long before the meteor it was written. It still counts.
 - An account needs a place and a story, but may have no ticks. The form never reacts to the story's words. Above the checklist it always says "Only ticks are counted, so tick a detail even if your story describes it."
 - A first account has to answer yes or no to "Had you already seen a video of it, or read or heard anyone else's description?", and neither is chosen beforehand. Merely knowing that there was a meteor is a no. The answer shows on the account, even a hidden one. An account from before the question shows "not asked", and counts as a no.

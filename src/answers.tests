@@ -383,7 +383,7 @@ test "a story that was never sent can still be read after answering on another d
 }
 
 // Fay has filled in her account, and has its confirmation open.
-fn about_to_send(fay: TestClient, id: Str) -> BrowserTab {
+pub fn about_to_send(fay: TestClient, id: Str) -> BrowserTab {
   tab = fay.open_tab("/meteors/{id}")
   write_account(tab, "Very quick.")
   tab.click("Green")
@@ -391,7 +391,7 @@ fn about_to_send(fay: TestClient, id: Str) -> BrowserTab {
   tab
 }
 
-fn correct_to_cue(coordinator: TestClient, id: Str) {
+pub fn correct_to_cue(coordinator: TestClient, id: Str) {
   change = calls.Edit.of(sighting_over("the Wheatbelt"), sighting_over("Cue", 20))
   _ = coordinator.send(Server.threads.correct(id, change))
 }
@@ -400,7 +400,7 @@ const now_cue: List<Text> = [
   "Your answer wasn't taken, because the place or time has been corrected.",
   "Meteor over Cue",
   "Saturday 20 February 2027, 9:42 pm Perth time",
-  "Check whether you saw this one, and then answer again.",
+  "Check whether you saw this one, and then answer again. All that you entered is still here.",
 ]
 
 test "an account is refused once after a correction, and either answer can follow"
@@ -425,7 +425,7 @@ test "an account is refused once after a correction, and either answer can follo
 
     wait(5s)
     expect fay.send(Server.room.contents(id)) is none and room_of(kim, id).witnesses.is_empty()
-    expect tab.texts(css("form .corrected p")) == now_cue
+    expect tab.texts(css(".corrected p")) == now_cue
     expect tab.value("Where were you?") == "Northam"
       and tab.value("What happened?") == "Very quick."
     expect tab.is_checked("No") and tab.is_checked("Green")
@@ -454,7 +454,7 @@ test "saying that you saw nothing is refused in the same way, and an account can
     correct_to_cue(kim, id)
     wait(2s)
     tab.click("That's right")
-    expect tab.texts(css("aside .corrected p")) == now_cue
+    expect tab.texts(css(".corrected p")) == now_cue
     expect fay.send(Server.room.contents(id)) is none
 
     write_account(tab, "Very quick.")

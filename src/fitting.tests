@@ -5,7 +5,7 @@ import test_tabs { BoundingBox, BrowserTab, css }
 import time
 import server/scenarios
 import ../share/sighting { Sighting }
-import ./answers { adding, telling }
+import ./answers { about_to_send, adding, correct_to_cue, telling }
 import ./main { play }
 import ./numbers { kims_thread }
 import ./threads { sighting_over }
@@ -77,6 +77,22 @@ test "a phone shows a long place and its time whole" with scenarios, test_tabs {
     expect tab.texts(css(parts))
       == ["Meteor over {corrected.place}", "Wednesday 30 September 2026, 10:42 pm Melbourne time"]
     expect fits(tab, "html") and fits(tab, whole) and fits(tab, parts)
+  })
+}
+
+test "a phone brings the corrected place and time into view when an account is refused"
+    with scenarios, test_tabs {
+  set_time_limit(3m)
+  play(() => {
+    (id, kim) = kims_thread()
+    tab = about_to_send(named("fay", "Fay").0, id)
+    tab.resize(360, 740)
+    correct_to_cue(kim, id)
+    tab.click("Send it")
+    scenarios.wait(2s)
+    (top_bar, warning) =
+      (tab.bounding_box(css(".shell > header")), tab.bounding_box(css(".corrected")))
+    expect top_bar.y + top_bar.height <= warning.y + 1.0 and warning.y + warning.height < 600.0
   })
 }
 

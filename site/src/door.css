@@ -5,6 +5,7 @@ form { max-width: none }
 .had-heard { display: grid; gap: .5rem }
 .had-heard .row { --gap: 2rem }
 .only-ticks { font-weight: 500; color: var(--foreground) }
+.corrected { scroll-margin-top: 5rem }
 .corrected p { margin: .25rem 0 }
 textarea { min-height: 9rem }
 

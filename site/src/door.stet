@@ -1,5 +1,5 @@
 // What a member sees of a thread until they've answered it.
-import calls
+import calls { CallError }
 import drafts
 import editing { Draft }
 import icons { Icon }
@@ -14,14 +14,19 @@ import ./detail_tag { Choice }
 import ./layout { Field }
 import ./wording
 
-// The code of a refusal to take an answer, because the thread has been corrected since it was
-// shown.
-const corrected_code = "changed_elsewhere"
-
 pub view Door(heading: Heading) {
   // The two answers share this, so that a correction stops only the first that's tried.
   live decision = calls.deciding_on(heading.sighting)
+  var was_corrected = false
 
+  // Any other refusal is shown in the usual way.
+  fn explain(refusal: CallError) {
+    if refusal.code != "changed_elsewhere" { fail refusal }
+    @was_corrected = true
+    Window.scroll_to("corrected")
+  }
+
+  if @was_corrected { <Corrected sighting={heading.sighting}/> }
   <div class="door">
     <aside class="stack">
       <div class="card stack">
@@ -33,21 +38,18 @@ pub view Door(heading: Heading) {
           "I saw or heard it"
         </button>
       </div>
-      <SawNothing heading={heading} decision={@decision}/>
+      <SawNothing heading={heading} decision={@decision} on.refusal={explain(value)}/>
     </aside>
-    <AccountForm heading={heading} decision={@decision}/>
+    <AccountForm heading={heading} decision={@decision} on.refusal={explain(value)}/>
   </div>
 }
 
-view SawNothing(heading: Heading, decision: calls.deciding_on<Sighting>) {
-  var was_corrected = false
-
+view SawNothing(heading: Heading, decision: calls.deciding_on<Sighting>, on.refusal: CallError) {
   <div class="card stack">
     <h2><Icon name={icons.eye_off}/>"Missed it?"</h2>
     <p class="muted">
       "If you neither saw it nor heard it, say so, and you can still read and join in."
     </p>
-    if @was_corrected { <Corrected sighting={heading.sighting}/> }
     <button
       on.click={
         is_sure = await dialog.confirm(
@@ -57,10 +59,8 @@ view SawNothing(heading: Heading, decision: calls.deciding_on<Sighting>) {
         )
 
         if not is_sure { return }
-        @was_corrected = false
         await Server.answers.saw_nothing(heading.id, decision.seen) catch refusal {
-          if refusal.code != corrected_code { fail refusal }
-          @was_corrected = true
+          await on.refusal(refusal)
         }
       }
     >
@@ -69,9 +69,8 @@ view SawNothing(heading: Heading, decision: calls.deciding_on<Sighting>) {
   </div>
 }
 
-view AccountForm(heading: Heading, decision: calls.deciding_on<Sighting>) {
+view AccountForm(heading: Heading, decision: calls.deciding_on<Sighting>, on.refusal: CallError) {
   var draft = Draft<FirstAccount>.blank()
-  var was_corrected = false
 
   // Returns whether it was sent.
   fn send(account: FirstAccount) -> Bool {
@@ -83,10 +82,8 @@ view AccountForm(heading: Heading, decision: calls.deciding_on<Sighting>) {
     )
 
     if not is_sure { return false }
-    @was_corrected = false
     await Server.answers.send_account(heading.id, decision.seen, account) catch refusal {
-      if refusal.code != corrected_code { fail refusal }
-      @was_corrected = true
+      await on.refusal(refusal)
       return false
     }
 
@@ -161,20 +158,21 @@ view AccountForm(heading: Heading, decision: calls.deciding_on<Sighting>) {
         }
       </fieldset>
     }
-    if @was_corrected { <Corrected sighting={heading.sighting}/> }
     <drafts.Autosave name="first account"/>
     <footer><button class="primary">"Send my account"</button></footer>
   </form>
 }
 
-// The thread's title is usually off the screen by now, so this repeats it.
+// This goes above both answers, since either may now be the right one.
 view Corrected(sighting: Sighting) {
-  <div class="alert warning corrected" role="alert">
+  <div id="corrected" class="alert warning corrected" role="alert">
     <div class="wrapped">
       <p>"Your answer wasn't taken, because the place or time has been corrected."</p>
       <p><b>{wording.title(sighting)}</b></p>
       <p>{wording.when(sighting)}</p>
-      <p>"Check whether you saw this one, and then answer again."</p>
+      <p>
+        "Check whether you saw this one, and then answer again. All that you entered is still here."
+      </p>
     </div>
   </div>
 }

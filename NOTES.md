@@ -1,8 +1,5 @@
 # Notes
 
-## Open questions
-- Should the People screen count accounts in threads that the coordinator hasn't answered? Its ticket asks for all of a member's accounts, but that would tell them who has answered a sealed thread, and what was decided there, against rules 1 and 14. Those rules are kept, so such threads are left out, and the screen says so.
-
 ## Rules that always hold
 1. Nobody sees a thread's accounts, totals or discussion until they've sent their own account or said that they saw nothing. That includes how many people have answered. "Nobody" includes coordinators and admins, even in a thread that they opened.
 2. Everyone answers a thread once, and only for themselves. Nobody can change, replace or remove an answer.
@@ -35,7 +32,7 @@
 | An admin | Also give out roles, and rename, disable and enable coordinators and other admins |
 
 ## Other rules
-- Anyone may join, since most witnesses are members of the public. A thread takes any number of accounts, since refusing one would shut a witness out.
+- Anyone may join, since most witnesses are members of the public. Each email address is a member, even if two share a mailbox. A thread takes any number of accounts, since refusing one would shut a witness out.
 - A thread has no title or description, since those would put details in a witness's head. It's named by its place and time.
 - A meteor's time is given by the clocks of an Australian city. It can't be in the future, or in the hour that daylight saving skips. In the hour that's repeated, the first is taken.
 - Two threads are *near* if their meteors' instants are 60 minutes apart or less, whatever their places, and whether they're open or closed. Threads that are already near stay as they are.
@@ -52,7 +49,7 @@
 - Hiding an account hides its place, its story and its later notes from all but its author and the coordinators, who still read them on the page. Its ticks still count, so hiding can't shape the totals.
 - Everyone who may download a thread's spreadsheet gets the same one. A hidden account's row has its name and its ticks, with "Hidden" for its place and "A coordinator has hidden these words." for its story.
 - The spreadsheet has a row for every account, with all of its ticks, even if it's set aside. Every row ends with "Had heard about it" (yes, no or not asked), "Party" (its number) and "Set aside" (the reason).
-- A thread takes 5,000 posts, and at most 200 from each member who isn't a coordinator. Removed posts count toward both. A full thread still takes answers and later details.
+- A thread takes 5,000 posts, and at most 200 from each member who isn't a coordinator. Removed posts count toward both, so a full discussion stays full. A full thread still takes answers and later details.
 - No member can read a removed post again, and a marker stays in its place. Its text can stay in the server's files for a day, and stays in older backups. A post can be removed from a closed thread.
 - A detail's timeline finds the posts that mention it by their words. No total depends on that.
 - A person may change their name, and so may anyone who could disable or enable them, on the People screen. That changes it on all that they've written. Someone who has been renamed may change it again, unless they're disabled.
@@ -67,7 +64,7 @@
 
 ## A member's accounts
 - The People screen has each member's number of first accounts, and how many of those are set aside now. An account counts even if its thread is closed, its words are hidden or its author is disabled. "I saw nothing" isn't an account.
-- The numbers and lists cover only the threads that the coordinator or admin who is looking has answered, so two of them may see different numbers.
+- The numbers and lists cover only the threads that the coordinator or admin who is looking has answered, so two of them may see different numbers. The screen says so.
 - A number of accounts above 0 opens their list, under the member's name and email address, in the order of the list of meteors. A line has the meteor's place and time, the account's number, and the reason if the account is set aside, but none of its words or ticks. It links to that thread's Accounts tab.
 - The numbers and an open list follow new accounts, decisions and corrections without a reload. The table's search doesn't match the numbers.
 
@@ -78,7 +75,7 @@
 - A *party* is two or more accounts whose witnesses watched together, each named once. An account is in one party at most, and shows which, on its card and beside its name in the side-by-side view. Setting it aside leaves it there, and one that's set aside can be put in one. To change a party, dissolve it and make another.
 - Parties are numbered from 1 in each thread, and no number is reused.
 - The record lists the decisions, oldest first: what, about whom, by whom and when.
-- Setting aside what's already aside changes nothing and adds no entry, even if the reason differs. Nor does restoring an account that isn't aside, or dissolving a party again. Dissolving one that was never made is refused.
+- Setting aside what's already aside changes nothing and adds no entry, even if the reason differs, so the first reason stands. Nor does restoring an account that isn't aside, or dissolving a party again. Dissolving one that was never made is refused.
 
 ## The findings
 - They leave out the accounts that are set aside. A detail's *sources* are the parties that have an independent tick of it, and the witnesses in no party who have one.

@@ -1,4 +1,5 @@
 # Reviews
+Each is a record of the commit that it names. The bugs in these two have since been fixed, and the owner has settled their questions, as NOTES.md and README.md now say.
 
 ## 2027-01-09, of 3b1c6ef
 I found four small bugs, all in what the page shows. I found no wrong total, lost data or way into a sealed thread. Each case below was seen on the built server, in Chromium.

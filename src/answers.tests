@@ -464,6 +464,24 @@ test "saying that you saw nothing is refused in the same way, and an account can
   })
 }
 
+test "a correction that comes during an outage still stops the next try" with scenarios, test_tabs {
+  play(() => {
+    (kim, fay) = (signed_in("admin"), joined("fay"))
+    id = open_thread(kim)
+    tab = about_to_send(fay, id)
+    tab.set_network(:offline)
+    tab.click("Send it")
+    correct_to_cue(kim, id)
+    wait(1m)
+    tab.set_network(:ok)
+    wait(each(0s, 1m))
+    tab.click("Send my account")
+    tab.click("Send it")
+    expect becomes_true(5s, () => tab.texts(css(".corrected p")) == now_cue)
+    expect fay.send(Server.room.contents(id)) is none
+  })
+}
+
 test "closing a thread doesn't stop an account that's about to be sent" with scenarios, test_tabs {
   play(() => {
     (kim, fay) = (signed_in("admin"), joined("fay"))

@@ -47,8 +47,24 @@ type Picks = List<(Kind, u8)> where it.size <= 6
 
 const lines = "h1, h2, h3, p, small, td, .back, .who, .aside, .wrapped, [role=option]"
 
-test "no name or place changes how the words around it read" (picks: Picks)
+fn check_stops(typed: Text, stops: [Stop]) {
+  play(() => {
+    thread = crowd([typed, typed, typed], coordinator_name: typed, place: typed)
+    tab = thread.coordinator.open_tab("/")
+    for stop in stops {
+      thread.go_to(tab, stop)
+      for line in tab.texts(css(lines)) { expect reads_forward(line) }
+    }
+  })
+}
+
+test "no screen lets a name or a place change how the words around it read"
     with scenarios, test_tabs {
+  set_time_limit(2m)
+  check_stops("Q\u{2069}\u{202e}\u{639}\u{2029}\u{2067}", Stop.all)
+}
+
+test "nor does any other name or place" (picks: Picks, stop: Stop) with scenarios, test_tabs {
   set_time_limit(2m)
   var typed: Text = "Q"
   for (kind, pick) in picks {
@@ -56,12 +72,5 @@ test "no name or place changes how the words around it read" (picks: Picks)
     typed.push_char(choices[Int(pick) % choices.size])
   }
 
-  play(() => {
-    thread = crowd([typed, typed, typed], coordinator_name: typed, place: typed)
-    tab = thread.coordinator.open_tab("/")
-    for stop in Stop.all {
-      thread.go_to(tab, stop)
-      for line in tab.texts(css(lines)) { expect reads_forward(line) }
-    }
-  })
+  check_stops(typed, [stop])
 }

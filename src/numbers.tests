@@ -133,15 +133,13 @@ table ending(likeness: Likeness) -> Str {
 // The stops where a name stands for a member, or where no witness is named.
 const unnumbered: List<Stop> = [:meteors, :findings, :discussion, :removing_a_post, :people]
 
-test "wherever an account is named, it has its own number" (likenesses: [Likeness; 3])
-    with scenarios, test_tabs {
-  set_time_limit(2m)
+fn check_stops(likenesses: [Likeness; 3], stops: [Stop]) {
   play(() => {
     names = likenesses.map(likeness => Text("Zo{ending(likeness)}"))
     labels = List.filled_by(3, at => Text("{names[at].trim()} #{at + 1}"))
     thread = crowd([names[0], names[1], names[2]])
     tab = thread.coordinator.open_tab("/")
-    for stop in Stop.all {
+    for stop in stops {
       if unnumbered.has(stop) { continue }
       thread.go_to(tab, stop)
 
@@ -152,4 +150,15 @@ test "wherever an account is named, it has its own number" (likenesses: [Likenes
       for rest in mentions { expect labels.any(label => "Zo{rest}".starts_with(label)) }
     }
   })
+}
+
+test "wherever an account is named, it has its own number" with scenarios, test_tabs {
+  set_time_limit(2m)
+  check_stops([:plain, :spaced, :numbered], Stop.all)
+}
+
+test "it does so however alike the names are" (likenesses: [Likeness; 3], stop: Stop)
+    with scenarios, test_tabs {
+  set_time_limit(2m)
+  check_stops(likenesses, [stop])
 }

@@ -210,6 +210,8 @@ def main():
             reason.write("Chromium isn't installed.")
         return
 
+    # This runs beside play.sh, which fails if its own Chromium is slow to exit, so it gives way.
+    os.nice(19)
     settings = {**os.environ, **ADMIN, "SMTP": "log"}
     with open("server.log", "w") as log:
         server = subprocess.Popen(os.environ["PROGRAM"], env=settings, stdout=subprocess.PIPE, stderr=log)

@@ -4,15 +4,18 @@ import server/request_search
 import server/scenarios { Reply, TestClient, anonymous }
 import server/two_worlds
 import ../share/sighting { City, Sighting }
-import ./account { UserName, joined, signed_in }
-import ./answers { adding, onlooker, seeing_nothing, telling, witness }
-import ./main { play }
-import ./people { id_of, invited }
-import ./room { room_of }
-import ./threads { open_thread, sighting_over }
+import ./account { UserName }
+import ./answers
 import ./decisions
 import ./discussion
+import ./helpers {
+  adding, id_of, invited, joined, onlooker, open_thread, room_of, seeing_nothing, sighting_over,
+  signed_in, telling, witness,
+}
+import ./main { play }
 import ./moderation
+import ./people
+import ./threads
 
 // This fails if a user can see or change what's another's, or use what's only for staff. It finds
 // each export by itself. What the forum is meant to share is listed here.

@@ -4,49 +4,14 @@ import test_tabs { BrowserTab, css }
 import time
 import server/scenarios { TestClient, becomes_true, kill, start, wait }
 import ../share/testimony { HadHeard }
-import ./account { joined, signed_in }
 import ./discussion
+import ./helpers {
+  about_to_send, adding, correct_to_cue, joined, onlooker, open_thread, room_of, seeing_nothing,
+  sighting_over, signed_in, telling, witness, write_account,
+}
 import ./main { play }
-import ./room { room_of }
-import ./threads { open_thread, sighting_over }
-
-pub fn telling(
-  id: Str,
-  details: List<Detail>,
-  story: Str = "It crossed the sky.",
-  had_heard: HadHeard = :no,
-  shown: Sighting? = none,
-) -> ExportCall<()> {
-  account = FirstAccount { place: "York", story, details, had_heard }
-  Server.answers.send_account(id, Seen.of(shown else sighting_over("the Wheatbelt")), account)
-}
-
-// What a member's page would show of a thread.
-pub fn sighting_of(member: TestClient, id: Str) -> Sighting {
-  member.send(Server.threads.one(id)).sighting
-}
-
-pub fn seeing_nothing(id: Str) -> ExportCall<()> {
-  Server.answers.saw_nothing(id, Seen.of(sighting_over("the Wheatbelt")))
-}
-
-pub fn adding(id: Str, detail: Detail, note: Str = "") -> ExportCall<()> {
-  Server.answers.add_later(id, detail, note)
-}
-
-// Has someone join, and send a first account with these ticks.
-pub fn witness(name: Str, id: Str, details: List<Detail>) -> TestClient {
-  member = joined(name)
-  member.send(telling(id, details, shown: sighting_of(member, id)))
-  member
-}
-
-// Has someone join, and say that they saw nothing.
-pub fn onlooker(name: Str, id: Str) -> TestClient {
-  member = joined(name)
-  member.send(seeing_nothing(id))
-  member
-}
+import ./room
+import ./threads
 
 const already = "You've already answered this thread, and that can't be changed."
 
@@ -170,12 +135,6 @@ test "a closed thread takes first answers, but no later details" with scenarios 
 }
 
 // ## Through the page
-
-fn write_account(tab: BrowserTab, story: Str) {
-  tab.type("Where were you?", "Northam")
-  tab.type("What happened?", story)
-  tab.click("No")
-}
 
 test "the form asks whether they had heard, and keeps what was typed until they say"
     with scenarios, test_tabs {
@@ -380,20 +339,6 @@ test "a story that was never sent can still be read after answering on another d
     ann.send(telling(id, [], "The short version"))
     expect ann.open_tab("/meteors/{id}").screen().contains("The long version")
   })
-}
-
-// Fay has filled in her account, and has its confirmation open.
-pub fn about_to_send(fay: TestClient, id: Str) -> BrowserTab {
-  tab = fay.open_tab("/meteors/{id}")
-  write_account(tab, "Very quick.")
-  tab.click("Green")
-  tab.click("Send my account")
-  tab
-}
-
-pub fn correct_to_cue(coordinator: TestClient, id: Str) {
-  change = calls.Edit.of(sighting_over("the Wheatbelt"), sighting_over("Cue", 20))
-  _ = coordinator.send(Server.threads.correct(id, change))
 }
 
 const now_cue: List<Text> = [

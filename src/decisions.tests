@@ -2,14 +2,16 @@ import calls { Edit, ExportCall }
 import tasks
 import test_tabs { css }
 import server/scenarios { TestClient, becomes_true, kill, start, wait }
-import ./account { signed_in }
-import ./answers { adding, seeing_nothing, telling }
+import ./account
 import ./discussion
+import ./helpers {
+  adding, groups, invited, open_thread, room_of, seeing_nothing, signed_in, telling,
+}
 import ./main { play }
 import ./moderation
-import ./people { invited }
-import ./room { FiveWitnesses, first_groups, five_witnesses, groups, room_of }
-import ./threads { open_thread }
+import ./people
+import ./samples { first_groups, five_witnesses, party_without_ann }
+import ./threads
 
 fn acts(reader: TestClient, id: Str) -> List<Act> {
   room_of(reader, id).decisions.map(it => it.act)
@@ -277,14 +279,6 @@ test "a coordinator makes a party and dissolves it, and each account shows which
 
 fn parties(reader: TestClient, id: Str) -> List<Int?> {
   room_of(reader, id).witnesses.map(it => it.standing.party)
-}
-
-// Ann, Bo and Di are party 1, and Ann is set aside.
-pub fn party_without_ann() -> FiveWitnesses {
-  five = five_witnesses()
-  five.clerk.send(Server.decisions.make_party(five.id, [five.ann.1, five.bo.1, five.di.1]))
-  five.clerk.send(Server.decisions.set_aside(five.id, five.ann.1, :something_else))
-  five
 }
 
 test "a party is a source only through an independent tick that counts" with scenarios, test_tabs {

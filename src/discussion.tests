@@ -1,11 +1,11 @@
 import tasks
 import test_tabs { css }
 import server/scenarios { becomes_true, wait }
-import ./account { joined, signed_in }
-import ./answers { adding, onlooker, seeing_nothing, witness }
+import ./helpers {
+  adding, joined, onlooker, open_thread, room_of, seeing_nothing, signed_in, witness,
+}
 import ./main { play }
-import ./room { room_of }
-import ./threads { open_thread }
+import ./threads
 
 test "the discussion shows a later detail between the posts around it" with scenarios, test_tabs {
   play(() => {

@@ -2,13 +2,14 @@ import calls
 import test_tabs
 import server/scenarios { TestClient, anonymous }
 import ../share/testimony { FirstAccount }
-import ./account { joined, signed_in }
-import ./answers { adding, onlooker, seeing_nothing, sighting_of, telling }
-import ./decisions { party_without_ann }
+import ./answers
+import ./helpers {
+  adding, invited, joined, onlooker, open_thread, seeing_nothing, shared_rows, sighting_of,
+  signed_in, telling,
+}
 import ./main { play }
 import ./moderation
-import ./people { invited }
-import ./threads { open_thread }
+import ./samples { party_without_ann }
 
 test "the spreadsheet says when each detail was reported, and only insiders get it" with scenarios {
   play(() => {
@@ -26,13 +27,6 @@ test "the spreadsheet says when each detail was reported, and only insiders get 
     expect admin.get("/downloads/{id}").status() == 404
     expect anonymous().get("/downloads/{id}").status() == 401
   })
-}
-
-// Returns the rows of the spreadsheet, which has to be the same for all of these readers.
-pub fn shared_rows(readers: [TestClient], id: Str) -> List<List<Text>> {
-  sheets = readers.map(reader => copy reader.get("/downloads/{id}").body)
-  for sheet in sheets { expect sheet == sheets[0] }
-  csv.rows(sheets[0], ',')
 }
 
 test "nobody's spreadsheet has a hidden account's words" with scenarios, test_tabs {

@@ -5,11 +5,11 @@ import test_tabs { BoundingBox, BrowserTab, css }
 import time
 import server/scenarios
 import ../share/sighting { Sighting }
-import ./answers { about_to_send, adding, correct_to_cue, telling }
+import ./helpers { about_to_send, adding, correct_to_cue, named, sighting_over, telling }
 import ./main { play }
-import ./numbers { kims_thread }
-import ./threads { sighting_over }
-import ./tour { Stop, crowd, named }
+import ./samples { kims_thread }
+import ./threads
+import ./tour { Stop, crowd }
 
 const widest_name: Text = "W".repeat(100)
 const address_as_name = "margaret.featherstonehaugh1957@bigpond.example.com"

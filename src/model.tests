@@ -7,16 +7,16 @@ import ../share/details { Detail }
 import ../share/findings
 import ../share/history { Histories }
 import ../share/standing { Act, Reason }
-import ./account { UserName, signed_in }
-import ./answers { adding, seeing_nothing, telling }
+import ./account { UserName }
 import ./decisions
 import ./discussion
+import ./helpers { adding, invited, open_thread, seeing_nothing, signed_in, telling }
 import ./main { play }
 import ./moderation
-import ./people { invited }
+import ./people
 import ./room { Room }
 import ./rosters
-import ./threads { open_thread }
+import ./threads
 
 // With so few of each, steps often meet. Cy is a coordinator.
 type Who = ann | bo | cy

@@ -1,10 +1,10 @@
 import test_tabs { css }
 import server/scenarios { becomes_true }
-import ./account { joined, signed_in }
-import ./answers { adding, onlooker, seeing_nothing, telling, witness }
+import ./helpers {
+  adding, joined, onlooker, open_thread, room_of, seeing_nothing, signed_in, telling, witness,
+}
 import ./main { play }
-import ./room { room_of }
-import ./threads { open_thread }
+import ./room
 
 test "a hidden account's words are withheld, and its ticks still count" with scenarios, test_tabs {
   play(() => {

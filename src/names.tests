@@ -1,11 +1,11 @@
 // People type their own names and places, and the page sets those among its own words.
 import test_tabs { css }
 import server/scenarios
-import ./answers { telling }
 import ./decisions
+import ./helpers { named, telling }
 import ./main { play }
-import ./numbers { kims_thread }
-import ./tour { Stop, crowd, named }
+import ./samples { kims_thread }
+import ./tour { Stop, crowd }
 
 test "a name that ends in an override doesn't turn its entry backward" with scenarios, test_tabs {
   play(() => {

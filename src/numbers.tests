@@ -3,23 +3,13 @@ import tasks
 import test_tabs { css }
 import server/scenarios { TestClient, kill, move_clock, start, wait }
 import ./account { UserName }
-import ./answers { adding, seeing_nothing, telling }
 import ./decisions
 import ./discussion
-import ./download { shared_rows }
+import ./helpers { adding, invited, named, room_of, seeing_nothing, shared_rows, telling }
 import ./main { play }
-import ./people { invited }
-import ./room { room_of }
-import ./threads { open_thread }
-import ./tour { Stop, crowd, named }
-
-// Returns the thread's id, and a coordinator who saw nothing.
-pub fn kims_thread() -> (Text, TestClient) {
-  (kim, _) = invited("kim", :coordinator)
-  id = open_thread(kim)
-  kim.send(seeing_nothing(id))
-  (id, kim)
-}
+import ./people
+import ./samples { kims_thread }
+import ./tour { Stop, crowd }
 
 test "an account keeps its number when the server's clock is set back" with scenarios, test_tabs {
   play(() => {

@@ -1,18 +1,15 @@
 import calls { Edit }
 import test_tabs { BrowserTab, css }
 import server/scenarios { TestClient, anonymous, becomes_true, wait }
-import ../share/details { Detail }
 import ../share/sighting { Sighting }
-import ./account { joined, signed_in }
-import ./answers { adding, onlooker, seeing_nothing, telling, witness }
-import ./main { play }
-import ./people { invited }
-import ./threads { open_thread, sighting_over }
 import ./discussion
-
-pub fn room_of(member: TestClient, id: Str) -> Room {
-  member.send(Server.room.contents(id)) else panic("they haven't been let in")
+import ./helpers {
+  groups, joined, onlooker, open_thread, room_of, seeing_nothing, sighting_over, signed_in, telling,
+  witness,
 }
+import ./main { play }
+import ./samples { busy_thread, first_groups, five_witnesses }
+import ./threads
 
 test "a thread is sealed until it's answered, even to the admin who opened it" with scenarios {
   play(() => {
@@ -27,32 +24,6 @@ test "a thread is sealed until it's answered, even to the admin who opened it" w
     admin.send(seeing_nothing(id))
     expect room_of(admin, id).witnesses.map(it => it.name) == ["ann"]
   })
-}
-
-// Four witnesses answer ten minutes apart, and someone else sees nothing. Ten minutes after that,
-// three of the witnesses remember more. Returns the thread's id, and Ann.
-pub fn busy_thread() -> (Text, TestClient) {
-  id = open_thread(signed_in("admin"))
-  arrivals: List<(Text, List<Detail>)> = [
-    ("ann", [:green, :fragments, :boom]),
-    ("bo", [:green, :fragments]),
-    ("cy", [:fragments, :sparks]),
-    ("di", []),
-  ]
-
-  people = arrivals.map(((name, details)) => {
-    wait(10m)
-    witness(name, id, details)
-  })
-
-  _ = onlooker("ed", id)
-  wait(10m)
-  people[1].send(adding(id, :boom, "Now that Ann says so."))
-  people[2].send(adding(id, :hiss))
-  wait(10m)
-  people[3].send(adding(id, :boom))
-  people[3].send(adding(id, :green))
-  (id, copy people[0])
 }
 
 test "the findings keep first ticks and later ones apart" with scenarios, test_tabs {
@@ -87,56 +58,6 @@ test "the findings keep first ticks and later ones apart" with scenarios, test_t
     expect tab.attribute(css("{boom_bar} > .later"), "style") == "width: 50%;"
   })
 }
-
-// A thread whose coordinator saw nothing. Each witness comes with their id.
-pub data FiveWitnesses {
-  id: Text,
-  clerk: TestClient,
-  ann: (TestClient, Text),
-  bo: (TestClient, Text),
-  cy: (TestClient, Text),
-  di: (TestClient, Text),
-  ed: (TestClient, Text),
-}
-
-// They answer a minute apart. Only Di had heard about it, and only Ed adds anything later.
-pub fn five_witnesses() -> FiveWitnesses {
-  (clerk, _) = invited("kim", :coordinator)
-  id = open_thread(clerk)
-  clerk.send(seeing_nothing(id))
-  ann = arrival("ann", telling(id, [:green, :fragments, :boom]))
-  bo = arrival("bo", telling(id, [:green, :boom]))
-  cy = arrival("cy", telling(id, [:green, :smell]))
-  di = arrival("di", telling(id, [:green, :fragments, :sparks], had_heard: :yes))
-  ed = arrival("ed", telling(id, [:smell]))
-  wait(1m)
-  for detail in [Detail.fragments, :hiss] { ed.0.send(adding(id, detail)) }
-  FiveWitnesses { id, clerk, ann, bo, cy, di, ed }
-}
-
-fn arrival(name: Str, sending: calls.ExportCall<()>) -> (TestClient, Text) {
-  wait(1m)
-  member = invited(name)
-  member.0.send(sending)
-  member
-}
-
-// Each group's title, followed by its details.
-pub fn groups(tab: BrowserTab) -> List<Text> { tab.texts(css(".group :is(h2, li)")) }
-
-// The groups for `five_witnesses`, before any decision.
-pub const first_groups: List<Text> = [
-  "Independent, and backed up",
-  "Green 3 sources 3 of 5 independent 1 had heard about it 0 added later",
-  "A boom 2 sources 2 of 5 independent 0 had heard about it 0 added later",
-  "A smell 2 sources 2 of 5 independent 0 had heard about it 0 added later",
-  "Independent, from one source",
-  "Fragments 1 source 1 of 5 independent 1 had heard about it 1 added later Grew in the telling",
-  "Only from witnesses who had heard about it",
-  "Sparks 0 sources 0 of 5 independent 1 had heard about it 0 added later",
-  "Only after people talked",
-  "A hiss or crackle 0 sources 0 of 5 independent 0 had heard about it 1 added later",
-]
 
 test "every view tells apart the ticks of a witness who had heard about it"
     with scenarios, test_tabs {

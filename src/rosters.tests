@@ -5,15 +5,17 @@ import server/scenarios { TestClient, anonymous, becomes_true, kill, start }
 import ../share/details { Detail }
 import ../share/history { Histories }
 import ../share/sighting { Sighting }
-import ./account { signed_in }
-import ./answers { sighting_of, telling }
+import ./account
+import ./answers
 import ./decisions
+import ./helpers {
+  id_of, invited, open_thread, room_of, sighting_of, sighting_over, signed_in, telling,
+}
 import ./main { play }
 import ./moderation
-import ./people { id_of, invited }
-import ./room { room_of }
+import ./people
 import ./rosters
-import ./threads { open_thread, sighting_over }
+import ./threads
 
 fn in_january(place: Str, day: Int) -> Sighting {
   Sighting { ..sighting_over(place), date: time.Date.of(2027, 1, day) else never }

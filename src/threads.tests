@@ -3,24 +3,12 @@ import test_tabs { BrowserTab, css, open_tab }
 import time
 import server/scenarios { TestClient, anonymous, becomes_true, wait }
 import ../share/sighting { City }
-import ./account { join_by_form, joined, signed_in }
-import ./answers { seeing_nothing, witness }
-import ./main { play }
-import ./people { invited }
-import ./room { busy_thread }
 import ./discussion
-
-// A meteor at 9:42 pm in Perth, on a day in the month before a scene starts.
-pub fn sighting_over(place: Str, day: Int = 28) -> Sighting {
-  date = time.Date.of(2027, 2, day) else never
-  Sighting { place, date, time_of_day: time.TimeOfDay.of(21, 42, 0) else never, city: :perth }
+import ./helpers {
+  invited, join_by_form, joined, open_thread, seeing_nothing, sighting_over, signed_in, witness,
 }
-
-// These are all at the same time, so each is confirmed as different from those before it.
-pub fn open_thread(coordinator: TestClient, place: Str = "the Wheatbelt") -> Text {
-  near = coordinator.send(Server.threads.near(none, sighting_over(place)))
-  coordinator.send(Server.threads.open(sighting_over(place), near))
-}
+import ./main { play }
+import ./samples { busy_thread }
 
 test "a visitor is asked to sign in, and a new forum says that it's empty"
     with scenarios, test_tabs {

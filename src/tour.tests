@@ -4,20 +4,11 @@ import calls { Edit, Seen }
 import test_tabs { BrowserTab, css }
 import server/scenarios { TestClient }
 import ../share/testimony { FirstAccount }
-import ./account { UserName }
-import ./answers { adding }
+import ./answers
 import ./decisions
 import ./discussion
-import ./people { invited }
-import ./roles
-import ./threads { sighting_over }
-
-// Has someone join and take this name. Returns them with their id.
-pub fn named(address: Str, name: Str, role: roles.Role = :member) -> (TestClient, Text) {
-  member = invited(address, role)
-  _ = member.0.send(Server.account.rename(Edit.of(UserName(address), UserName(name))))
-  member
-}
+import ./helpers { adding, named, sighting_over }
+import ./threads
 
 pub data Crowd { id: Text, coordinator: TestClient, third_id: Text }
 

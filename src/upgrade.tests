@@ -1,12 +1,9 @@
 // The files in test/before_decisions were saved in a scene of the last release that didn't ask
-// whether a witness had heard. Its thread has the ticks of `room.five_witnesses`.
+// whether a witness had heard. Its thread has the ticks of `samples.five_witnesses`.
 import test_tabs { css }
 import server/scenarios
-import ./account { joined, signed_in }
-import ./answers { witness }
-import ./download { shared_rows }
+import ./helpers { groups, joined, room_of, shared_rows, signed_in, witness }
 import ./main { play_on }
-import ./room { groups, room_of }
 
 const state_0: [u8] = embed "../test/before_decisions/state.0"
 const state_1: [u8] = embed "../test/before_decisions/state.1"

@@ -1,0 +1,179 @@
+// What the scenes do to the forum and read from it. The features' tests import this and
+// samples.tests, and never one another.
+import calls { Edit, ExportCall, Seen }
+import csv
+import test_tabs { BrowserTab, css }
+import time
+import server/scenarios {
+  Checkpoint, Reply, TestClient, anonymous, as_user, becomes_true, checkpoint, last_as_reply,
+}
+import ../share/details { Detail }
+import ../share/joining { anyone_may_join }
+import ../share/sighting { Sighting }
+import ../share/testimony { FirstAccount, HadHeard }
+import ./account { UserName }
+import ./answers
+import ./people
+import ./reset
+import ./roles { Role }
+import ./room { Room }
+import ./threads
+
+// ## Members
+// `Server.FILE.NAME(…)` makes the call that the page would. A client's `send` sends it and returns
+// the result, or fails as it would on the page. `post_call` returns the whole reply.
+pub fn joined(name: Str) -> TestClient {
+  if not anyone_may_join { return invited(name).0 }
+  since = checkpoint()
+  _ = post_join(name, none)
+  as_user(name).with_login(post_join(name, mailed_code(name, since)))
+}
+
+pub fn post_join(name: Str, code: Text?) -> Reply {
+  anonymous().post_call(Server.account.join(name, "{name}@example.com", "a-password", code))
+}
+
+// Returns the code in the newest mail to them, which starts with that or with a link that ends in
+// it.
+pub fn mailed_code(name: Str, since: Checkpoint) -> Text {
+  to_them: Text = "MAIL {name.lower_ascii()}@example.com"
+  expect becomes_true(20s, () => not since.outgoing_calls(to_them).is_empty())
+  line = copy last_as_reply(since.outgoing_calls(to_them)).body.lines()[0]
+  Text(line.cut('#').1 else line)
+}
+
+// The settings in `play` add an admin, who is `signed_in("admin")`.
+pub fn signed_in(name: Str) -> TestClient {
+  signing_in = Server.account.sign_in("{name}@example.com", "a-password")
+  as_user(name).with_login(anonymous().post_call(signing_in))
+}
+
+// Returns someone whom the admin has invited, and their account's id.
+pub fn invited(name: Str, role: Role = :member) -> (TestClient, Text) {
+  (admin, since) = (signed_in("admin"), checkpoint())
+  admin.send(Server.people.invite(name, "{name}@example.com", role))
+  anonymous().send(Server.reset.set_password(mailed_code(name, since), "a-password"))
+  (signed_in(name), id_of(admin, name))
+}
+
+pub fn id_of(staff: TestClient, name: Str) -> Text {
+  everyone = staff.send(Server.people.list())
+  copy (everyone.first_where(it => it.email == "{name}@example.com") else panic("not listed")).id
+}
+
+// Has someone join and take this name. Returns them with their id.
+pub fn named(address: Str, name: Str, role: Role = :member) -> (TestClient, Text) {
+  member = invited(address, role)
+  _ = member.0.send(Server.account.rename(Edit.of(UserName(address), UserName(name))))
+  member
+}
+
+// ## Threads
+// A meteor at 9:42 pm in Perth, on a day in the month before a scene starts.
+pub fn sighting_over(place: Str, day: Int = 28) -> Sighting {
+  date = time.Date.of(2027, 2, day) else never
+  Sighting { place, date, time_of_day: time.TimeOfDay.of(21, 42, 0) else never, city: :perth }
+}
+
+// These are all at the same time, so each is confirmed as different from those before it.
+pub fn open_thread(coordinator: TestClient, place: Str = "the Wheatbelt") -> Text {
+  near = coordinator.send(Server.threads.near(none, sighting_over(place)))
+  coordinator.send(Server.threads.open(sighting_over(place), near))
+}
+
+pub fn correct_to_cue(coordinator: TestClient, id: Str) {
+  change = calls.Edit.of(sighting_over("the Wheatbelt"), sighting_over("Cue", 20))
+  _ = coordinator.send(Server.threads.correct(id, change))
+}
+
+// What a member's page would show of a thread.
+pub fn sighting_of(member: TestClient, id: Str) -> Sighting {
+  member.send(Server.threads.one(id)).sighting
+}
+
+// ## Answers
+pub fn telling(
+  id: Str,
+  details: List<Detail>,
+  story: Str = "It crossed the sky.",
+  had_heard: HadHeard = :no,
+  shown: Sighting? = none,
+) -> ExportCall<()> {
+  account = FirstAccount { place: "York", story, details, had_heard }
+  Server.answers.send_account(id, Seen.of(shown else sighting_over("the Wheatbelt")), account)
+}
+
+pub fn seeing_nothing(id: Str) -> ExportCall<()> {
+  Server.answers.saw_nothing(id, Seen.of(sighting_over("the Wheatbelt")))
+}
+
+pub fn adding(id: Str, detail: Detail, note: Str = "") -> ExportCall<()> {
+  Server.answers.add_later(id, detail, note)
+}
+
+// Has someone join, and send a first account with these ticks.
+pub fn witness(name: Str, id: Str, details: List<Detail>) -> TestClient {
+  member = joined(name)
+  member.send(telling(id, details, shown: sighting_of(member, id)))
+  member
+}
+
+// Has someone join, and say that they saw nothing.
+pub fn onlooker(name: Str, id: Str) -> TestClient {
+  member = joined(name)
+  member.send(seeing_nothing(id))
+  member
+}
+
+// ## Reading
+pub fn room_of(member: TestClient, id: Str) -> Room {
+  member.send(Server.room.contents(id)) else panic("they haven't been let in")
+}
+
+// Returns the rows of the spreadsheet, which has to be the same for all of these readers.
+pub fn shared_rows(readers: [TestClient], id: Str) -> List<List<Text>> {
+  sheets = readers.map(reader => copy reader.get("/downloads/{id}").body)
+  for sheet in sheets { expect sheet == sheets[0] }
+  csv.rows(sheets[0], ',')
+}
+
+// ## On the page
+pub fn join_by_form(tab: BrowserTab, name: Str) {
+  if not anyone_may_join {
+    _ = invited(name)
+    return sign_in_by_form(tab, name, "a-password")
+  }
+
+  tab.click("Join the forum")
+  tab.type("Email", "{name}@example.com")
+  tab.type("Name", name)
+  tab.type("Password", "a-password")
+  since = checkpoint()
+  tab.click("Join")
+  tab.type("Code", mailed_code(name, since))
+  tab.click("Join")
+}
+
+pub fn sign_in_by_form(tab: BrowserTab, name: Str, password: Str) {
+  tab.type("Email", "{name}@example.com")
+  tab.type("Password", password)
+  tab.click("Sign in")
+}
+
+pub fn write_account(tab: BrowserTab, story: Str) {
+  tab.type("Where were you?", "Northam")
+  tab.type("What happened?", story)
+  tab.click("No")
+}
+
+// Fay has filled in her account, and has its confirmation open.
+pub fn about_to_send(fay: TestClient, id: Str) -> BrowserTab {
+  tab = fay.open_tab("/meteors/{id}")
+  write_account(tab, "Very quick.")
+  tab.click("Green")
+  tab.click("Send my account")
+  tab
+}
+
+// Each group's title, followed by its details.
+pub fn groups(tab: BrowserTab) -> List<Text> { tab.texts(css(".group :is(h2, li)")) }

@@ -1,7 +1,7 @@
 import calls { Edit, Seen }
 import server/access_test { Customer }
 import server/request_search
-import server/scenarios { Reply, TestClient, anonymous }
+import server/scenarios { Reply, anonymous }
 import server/two_worlds
 import ../share/sighting { City, Sighting }
 import ./account { UserName }
@@ -9,7 +9,7 @@ import ./answers
 import ./decisions
 import ./discussion
 import ./helpers {
-  adding, id_of, invited, joined, onlooker, open_thread, room_of, seeing_nothing, sighting_over,
+  Member, adding, id_of, invited, joined, onlooker, open_thread, seeing_nothing, sighting_over,
   signed_in, telling, witness,
 }
 import ./main { play }
@@ -37,10 +37,10 @@ test "each route keeps users apart" with scenarios {
 test "only staff can tell what a member's email address is" with scenarios {
   set_time_limit(5m)
   two_worlds.run(play, worlds => {
-    (admin, (bo, _)) = (signed_in("admin"), invited("bo"))
+    (admin, bo) = (signed_in("admin"), invited("bo"))
     _ = worlds.secretly_either(
-      owner: admin,
-      outsiders: [bo, anonymous()],
+      owner: admin.client,
+      outsiders: [bo.client, anonymous()],
       () => admin.post_call(Server.people.invite("Ann", "ann@example.com", :member)),
       () => admin.post_call(Server.people.invite("Ann", "amy@example.com", :member)),
     )
@@ -53,11 +53,13 @@ test "only staff can tell what a member's email address is" with scenarios {
 test "an outsider can't tell whether anyone has answered a thread" with scenarios {
   set_time_limit(5m)
   two_worlds.run(play, worlds => {
-    (admin, ann, (bo, _)) = (signed_in("admin"), joined("ann"), invited("bo"))
+    (admin, ann, bo) = (signed_in("admin"), joined("ann"), invited("bo"))
     (id, other_id) = (open_thread(admin), open_thread(admin))
-    _ = worlds.secretly(owner: ann, outsiders: [bo, admin, anonymous()], () => {
-      ann.post_call(telling(id, [:green]))
-    })
+    _ = worlds.secretly(
+      owner: ann.client,
+      outsiders: [bo.client, admin.client, anonymous()],
+      () => { ann.post_call(telling(id, [:green])) },
+    )
 
     bo.send(seeing_nothing(other_id))
     correct(admin, open_thread(admin))
@@ -67,13 +69,17 @@ test "an outsider can't tell whether anyone has answered a thread" with scenario
 test "an outsider can't tell what's been said or remembered in a thread" with scenarios {
   set_time_limit(5m)
   two_worlds.run(play, worlds => {
-    (admin, (bo, _)) = (signed_in("admin"), invited("bo"))
+    (admin, bo) = (signed_in("admin"), invited("bo"))
     (id, other_id) = (open_thread(admin), open_thread(admin))
     ann = witness("ann", id, [:green])
-    _ = worlds.secretly(owner: ann, outsiders: [bo, admin, anonymous()], () => {
-      ann.send(Server.discussion.post(id, "Was there a bang?"))
-      ann.post_call(adding(id, :boom))
-    })
+    _ = worlds.secretly(
+      owner: ann.client,
+      outsiders: [bo.client, admin.client, anonymous()],
+      () => {
+        ann.send(Server.discussion.post(id, "Was there a bang?"))
+        ann.post_call(adding(id, :boom))
+      },
+    )
 
     bo.send(telling(other_id, []))
     bo.send(Server.discussion.post(other_id, "Hello"))
@@ -87,13 +93,12 @@ test "an outsider can't tell of a hiding, a removal or someone who saw nothing" 
   set_time_limit(5m)
   deed = each(Deed.seeing_nothing, :hiding, :showing_again, :removing)
   two_worlds.run(play, worlds => {
-    (admin, (ann, ann_id), (clerk, _)) =
-      (signed_in("admin"), invited("ann"), invited("clerk", :coordinator))
+    (admin, ann, clerk) = (signed_in("admin"), invited("ann"), invited("clerk", :coordinator))
     (id, other_id) = (open_thread(admin), open_thread(admin))
     ann.send(telling(id, [:green]))
     ann.send(Server.discussion.post(id, "Was there a bang?"))
     if deed is not :seeing_nothing { clerk.send(seeing_nothing(id)) }
-    if deed is :showing_again { clerk.send(Server.moderation.set_hidden(id, ann_id, true)) }
+    if deed is :showing_again { clerk.send(Server.moderation.set_hidden(id, ann.id, true)) }
 
     // The outsiders are inside the other thread, and so is Ann.
     bo = witness("bo", other_id, [])
@@ -101,16 +106,20 @@ test "an outsider can't tell of a hiding, a removal or someone who saw nothing" 
     ann.send(telling(other_id, [:green]))
     ann.send(Server.discussion.post(other_id, "Another one!"))
 
-    _ = worlds.secretly(owner: clerk, outsiders: [bo, admin, anonymous()], () => match deed {
-      :seeing_nothing => clerk.post_call(seeing_nothing(id))
-      :hiding => clerk.post_call(Server.moderation.set_hidden(id, ann_id, true))
-      :showing_again => clerk.post_call(Server.moderation.set_hidden(id, ann_id, false))
-      :removing => clerk.post_call(Server.discussion.remove(id, 0))
-    })
+    _ = worlds.secretly(
+      owner: clerk.client,
+      outsiders: [bo.client, admin.client, anonymous()],
+      () => match deed {
+        :seeing_nothing => clerk.post_call(seeing_nothing(id))
+        :hiding => clerk.post_call(Server.moderation.set_hidden(id, ann.id, true))
+        :showing_again => clerk.post_call(Server.moderation.set_hidden(id, ann.id, false))
+        :removing => clerk.post_call(Server.discussion.remove(id, 0))
+      },
+    )
 
     for outsider in [copy bo, copy admin] {
       _ = outsider.post_call(Server.discussion.remove(id, 0))
-      _ = outsider.post_call(Server.moderation.set_hidden(id, ann_id, true))
+      _ = outsider.post_call(Server.moderation.set_hidden(id, ann.id, true))
     }
 
     correct(admin, open_thread(admin))
@@ -120,7 +129,7 @@ test "an outsider can't tell of a hiding, a removal or someone who saw nothing" 
 test "an outsider can't tell of a thread's decisions" with scenarios {
   set_time_limit(5m)
   two_worlds.run(play, worlds => {
-    (admin, (clerk, _), (ann, ann_id), (bo, bo_id)) =
+    (admin, clerk, ann, bo) =
       (signed_in("admin"), invited("clerk", :coordinator), invited("ann"), invited("bo"))
     (id, other_id) = (open_thread(admin), open_thread(admin))
     clerk.send(seeing_nothing(id))
@@ -130,19 +139,23 @@ test "an outsider can't tell of a thread's decisions" with scenarios {
       for member in [copy ann, copy bo] { member.send(telling(thread_id, [:green])) }
     }
 
-    _ = worlds.secretly(owner: clerk, outsiders: [cy, admin, anonymous()], () => {
-      clerk.send(Server.decisions.make_party(id, [ann_id, bo_id]))
-      clerk.send(Server.decisions.dissolve(id, 1))
-      clerk.send(Server.decisions.make_party(id, [ann_id, bo_id]))
-      clerk.post_call(Server.decisions.set_aside(id, ann_id, :not_genuine))
-    })
+    _ = worlds.secretly(
+      owner: clerk.client,
+      outsiders: [cy.client, admin.client, anonymous()],
+      () => {
+        clerk.send(Server.decisions.make_party(id, [ann.id, bo.id]))
+        clerk.send(Server.decisions.dissolve(id, 1))
+        clerk.send(Server.decisions.make_party(id, [ann.id, bo.id]))
+        clerk.post_call(Server.decisions.set_aside(id, ann.id, :not_genuine))
+      },
+    )
 
     // The admin is inside the other thread, where the same people are witnesses.
     for thread_id in [copy id, copy other_id] {
-      _ = admin.post_call(Server.decisions.make_party(thread_id, [ann_id, bo_id]))
+      _ = admin.post_call(Server.decisions.make_party(thread_id, [ann.id, bo.id]))
       _ = admin.post_call(Server.decisions.dissolve(thread_id, 2))
-      _ = admin.post_call(Server.decisions.restore(thread_id, ann_id))
-      _ = admin.post_call(Server.decisions.set_aside(thread_id, bo_id, :same_person))
+      _ = admin.post_call(Server.decisions.restore(thread_id, ann.id))
+      _ = admin.post_call(Server.decisions.set_aside(thread_id, bo.id, :same_person))
     }
 
     correct(admin, open_thread(admin))
@@ -152,13 +165,13 @@ test "an outsider can't tell of a thread's decisions" with scenarios {
 test "a member can't tell what a hidden account says" with scenarios {
   set_time_limit(5m)
   two_worlds.run(play, worlds => {
-    (admin, (ann, _)) = (signed_in("admin"), invited("ann"))
+    (admin, ann) = (signed_in("admin"), invited("ann"))
     id = open_thread(admin)
     admin.send(seeing_nothing(id))
     bo = onlooker("bo", id)
     _ = worlds.secretly_either(
-      owner: ann,
-      outsiders: [bo],
+      owner: ann.client,
+      outsiders: [bo.client],
       () => hidden_account(admin, ann, id, "Rude"),
       () => hidden_account(admin, ann, id, "Much ruder"),
     )
@@ -170,28 +183,28 @@ test "a member can't tell what a hidden account says" with scenarios {
 test "a coordinator who is inside can't tell which member saw nothing" with scenarios {
   set_time_limit(5m)
   two_worlds.run(play, worlds => {
-    (admin, (ann, ann_id), bo) = (signed_in("admin"), invited("ann"), joined("bo"))
+    (admin, ann, bo) = (signed_in("admin"), invited("ann"), joined("bo"))
     id = open_thread(admin)
     admin.send(seeing_nothing(id))
     _ = worlds.secretly_either(
-      owner: ann,
-      outsiders: [admin],
+      owner: ann.client,
+      outsiders: [admin.client],
       () => ann.post_call(seeing_nothing(id)),
       () => bo.post_call(seeing_nothing(id)),
     )
 
-    _ = admin.post_call(Server.moderation.set_hidden(id, ann_id, true))
-    _ = admin.post_call(Server.decisions.set_aside(id, ann_id, :not_genuine))
-    _ = admin.post_call(Server.decisions.restore(id, ann_id))
-    _ = admin.post_call(Server.decisions.make_party(id, [ann_id]))
+    _ = admin.post_call(Server.moderation.set_hidden(id, ann.id, true))
+    _ = admin.post_call(Server.decisions.set_aside(id, ann.id, :not_genuine))
+    _ = admin.post_call(Server.decisions.restore(id, ann.id))
+    _ = admin.post_call(Server.decisions.make_party(id, [ann.id]))
     correct(admin, open_thread(admin))
   })
 }
 
-fn hidden_account(coordinator: TestClient, author: TestClient, id: Str, words: Str) -> Reply {
+fn hidden_account(coordinator: Member, author: Member, id: Str, words: Str) -> Reply {
   author.send(telling(id, [:green], words))
   author.send(adding(id, :boom, words))
-  coordinator.post_call(Server.moderation.set_hidden(id, room_of(author, id).my_id, true))
+  coordinator.post_call(Server.moderation.set_hidden(id, author.id, true))
 }
 
 test "no request breaks a rule or panics" (seed: request_search.Seed) with scenarios {
@@ -202,7 +215,7 @@ test "no request breaks a rule or panics" (seed: request_search.Seed) with scena
 // Answering a thread is meant to reveal it.
 const ways_in: [Str] = ["POST /_calls/answers/send_account", "POST /_calls/answers/saw_nothing"]
 
-fn correct(coordinator: TestClient, id: Str) {
+fn correct(coordinator: Member, id: Str) {
   change = Edit.of(sighting_over("the Wheatbelt"), sighting_over("Merredin"))
   _ = coordinator.send(Server.threads.correct(id, change))
 }
@@ -217,9 +230,8 @@ const only_for_admins = """
 // prints a line to add here, and a release waits for that.
 fn set_up_users(name: Str) -> Customer {
   (user, signed_out, admin) = (joined(name), joined("old-{name}"), signed_in("admin"))
-  expect signed_out.post("/_calls/sign_out", "").status() == 204
-  ((clerk, _), (leaver, leaver_id)) =
-    (invited("clerk-{name}", :coordinator), invited("left-{name}", :coordinator))
+  expect signed_out.client.post("/_calls/sign_out", "").status() == 204
+  (clerk, leaver) = (invited("clerk-{name}", :coordinator), invited("left-{name}", :coordinator))
 
   // Each user's threads are on a night of their own, so that both send the same requests.
   night = 1 + (access_test.names.find(name) else panic("not a user's name"))
@@ -236,12 +248,11 @@ fn set_up_users(name: Str) -> Customer {
   user.send(Server.discussion.post(id, "{name} again."))
   user.send(adding(id, :boom, "{name} heard it."))
   admin.send(Server.answers.saw_nothing(id, Seen.of(sighting)))
-  user_id = room_of(user, id).my_id
-  admin.send(Server.moderation.set_hidden(id, user_id, true))
+  admin.send(Server.moderation.set_hidden(id, user.id, true))
   leaver.send(telling(id, [], "left-{name} saw it too.", shown: sighting))
-  admin.send(Server.decisions.set_aside(id, user_id, :not_genuine))
-  admin.send(Server.decisions.restore(id, user_id))
-  admin.send(Server.decisions.make_party(id, [user_id, copy leaver_id]))
+  admin.send(Server.decisions.set_aside(id, user.id, :not_genuine))
+  admin.send(Server.decisions.restore(id, user.id))
+  admin.send(Server.decisions.make_party(id, [user.id, leaver.id]))
   admin.send(Server.decisions.dissolve(id, 1))
 
   // This invitation is left for the search to withdraw.
@@ -250,12 +261,12 @@ fn set_up_users(name: Str) -> Customer {
 
   // Changing it back lets the test send either request again.
   for (was, now) in [("left-{name}", "gone-{name}"), ("gone-{name}", "left-{name}")] {
-    _ = admin.send(Server.people.rename(leaver_id, Edit.of(UserName(was), UserName(now))))
+    _ = admin.send(Server.people.rename(leaver.id, Edit.of(UserName(was), UserName(now))))
   }
 
   Customer {
-    people: [user],
-    staff: [copy admin, copy clerk],  // They may see every user's data.
+    people: [user.client],
+    staff: [admin.client, clerk.client],  // They may see every user's data.
     staff_only: [
       "/_calls/people/*",
       "/_calls/moderation/*",
@@ -266,7 +277,7 @@ fn set_up_users(name: Str) -> Customer {
       "/_calls/threads/correct",
       "/_calls/threads/set_closed",
     ],
-    refused: [(signed_out, "/_calls/account/my_name"), (clerk, only_for_admins)],
-    leavers: [(leaver, admin.new_call(Server.people.set_disabled(leaver_id, true)))],
+    refused: [(signed_out.client, "/_calls/account/my_name"), (clerk.client, only_for_admins)],
+    leavers: [(leaver.client, admin.client.new_call(Server.people.set_disabled(leaver.id, true)))],
   }
 }

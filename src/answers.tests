@@ -2,7 +2,7 @@ import calls { ExportCall }
 import tasks
 import test_tabs { BrowserTab, css }
 import time
-import server/scenarios { TestClient, becomes_true, kill, start, wait }
+import server/scenarios { becomes_true, kill, start, wait }
 import ../share/testimony { HadHeard }
 import ./discussion
 import ./helpers {
@@ -47,7 +47,7 @@ test "of several answers that one person sends at once, just one is kept" with s
 test "an account is saved once, even if the server crashes or its disk fails" with scenarios {
   play(() => {
     id = open_thread(signed_in("admin"))
-    same_call = joined("ann").with_header("idempotency-key", "first-account")
+    same_call = joined("ann").client.with_header("idempotency-key", "first-account")
     _ = simulate(() => same_call.post_call(telling(id, [:green])))
     same_call.send(telling(id, [:green]))
     expect room_of(onlooker("bo", id), id).witnesses.size == 1

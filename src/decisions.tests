@@ -1,11 +1,11 @@
 import calls { Edit, ExportCall }
 import tasks
 import test_tabs { css }
-import server/scenarios { TestClient, becomes_true, kill, start, wait }
+import server/scenarios { becomes_true, kill, start, wait }
 import ./account
 import ./discussion
 import ./helpers {
-  adding, groups, invited, open_thread, room_of, seeing_nothing, signed_in, telling,
+  Member, adding, groups, joined, open_thread, room_of, seeing_nothing, signed_in, telling,
 }
 import ./main { play }
 import ./moderation
@@ -13,27 +13,25 @@ import ./people
 import ./samples { first_groups, five_witnesses, party_without_ann }
 import ./threads
 
-fn acts(reader: TestClient, id: Str) -> List<Act> {
-  room_of(reader, id).decisions.map(it => it.act)
-}
+fn acts(reader: Member, id: Str) -> List<Act> { room_of(reader, id).decisions.map(it => it.act) }
 
 test "a decision that's repeated changes nothing, even in a closed thread" with scenarios {
   play(() => {
     five = five_witnesses()
-    (id, clerk, (ed, ed_id)) = (five.id, five.clerk, five.ed)
+    (id, clerk, ed) = (five.id, five.clerk, five.ed)
     clerk.send(Server.threads.set_closed(id, each(false, true)))
     before = room_of(ed, id).witnesses
-    clerk.send(Server.decisions.restore(id, ed_id))
+    clerk.send(Server.decisions.restore(id, ed.id))
     expect acts(ed, id).is_empty()
 
     for reason in [Reason.same_person, :same_person, :not_genuine] {
-      clerk.send(Server.decisions.set_aside(id, ed_id, reason))
+      clerk.send(Server.decisions.set_aside(id, ed.id, reason))
     }
 
     expect room_of(ed, id).witnesses.map(it => it.standing.set_aside)
       == [none, none, none, none, :same_person]
-    for _ in 0..2 { clerk.send(Server.decisions.restore(id, ed_id)) }
-    expect acts(ed, id) == [:set_aside(ed_id, :same_person), :restore(ed_id)]
+    for _ in 0..2 { clerk.send(Server.decisions.restore(id, ed.id)) }
+    expect acts(ed, id) == [:set_aside(ed.id, :same_person), :restore(ed.id)]
     expect room_of(ed, id).witnesses == before
   })
 }
@@ -42,9 +40,9 @@ test "an account that's set aside leaves every total until it's restored"
     with scenarios, test_tabs {
   play(() => {
     five = five_witnesses()
-    (id, clerk, (ed, ed_id)) = (five.id, five.clerk, five.ed)
+    (id, clerk, ed) = (five.id, five.clerk, five.ed)
     for _ in 0..2 {
-      clerk.send(Server.decisions.set_aside(id, ed_id, :same_person))
+      clerk.send(Server.decisions.set_aside(id, ed.id, :same_person))
     }
 
     expect acts(ed, id).size == 1
@@ -104,7 +102,7 @@ test "an account that's set aside leaves every total until it's restored"
     ]
 
     tab.visit("/meteors/{id}")
-    clerk.send(Server.decisions.restore(id, ed_id))
+    clerk.send(Server.decisions.restore(id, ed.id))
     var restored = copy first_groups
     restored.insert(
       restored.size - 1,
@@ -118,15 +116,15 @@ test "the findings don't say that nobody reported a detail while any account is 
     with scenarios, test_tabs {
   play(() => {
     five = five_witnesses()
-    tab = five.ann.0.open_tab("/meteors/{five.id}")
+    tab = five.ann.open_tab("/meteors/{five.id}")
     expect tab.has_text(css(".unreported"), "Nobody reported white,")
 
     // Others reported all that Bo did, so only the line's opening changes.
     before = copy tab.texts(css(".unreported"))[0]
-    five.clerk.send(Server.decisions.set_aside(five.id, five.bo.1, :not_genuine))
+    five.clerk.send(Server.decisions.set_aside(five.id, five.bo.id, :not_genuine))
     after = before.replace("Nobody", "No account that counts")
     expect becomes_true(2s, () => tab.texts(css(".unreported")) == [after])
-    five.clerk.send(Server.decisions.restore(five.id, five.bo.1))
+    five.clerk.send(Server.decisions.restore(five.id, five.bo.id))
     expect becomes_true(2s, () => tab.texts(css(".unreported")) == [before])
   })
 }
@@ -136,7 +134,7 @@ test "the findings say so when every account is set aside" with scenarios, test_
     admin = signed_in("admin")
     id = open_thread(admin)
     admin.send(telling(id, [:green]))
-    admin.send(Server.decisions.set_aside(id, room_of(admin, id).my_id, :something_else))
+    admin.send(Server.decisions.set_aside(id, admin.id, :something_else))
     for name in ["findings", "grid"] {
       expect admin.open_tab("/meteors/{id}?tab={name}")
         .is_visible("Every account has been set aside.")
@@ -151,7 +149,7 @@ test "a coordinator sets an account aside and restores it, and everyone sees the
   play(() => {
     five = five_witnesses()
     address: Text = "/meteors/{five.id}?tab=accounts"
-    (office, home) = (five.clerk.open_tab(address), five.ann.0.open_tab(address))
+    (office, home) = (five.clerk.open_tab(address), five.ann.open_tab(address))
     expect not home.is_visible("Set aside ed #5's account")
     home.click("Decisions (0)")
     expect home.is_visible("No coordinator has made a decision here.")
@@ -179,7 +177,7 @@ test "a coordinator sets an account aside and restores it, and everyone sees the
 test "accounts that share a name are told apart" with scenarios, test_tabs {
   play(() => {
     five = five_witnesses()
-    _ = five.ed.0.send(Server.account.rename(Edit.of("ed", "bo")))
+    _ = five.ed.send(Server.account.rename(Edit.of("ed", "bo")))
     tab = five.clerk.open_tab("/meteors/{five.id}?tab=accounts")
     expect tab.texts(css(".account h3")) == ["ann #1", "bo #2", "cy #3", "di #4", "bo #5"]
     tab.click("Set aside bo #5's account")
@@ -187,7 +185,7 @@ test "accounts that share a name are told apart" with scenarios, test_tabs {
     tab.click("Set it aside")
     tab.click("Decisions (1)")
     expect tab.texts(css(".record span")) == ["Set aside bo #5's account: Not genuine"]
-    expect acts(five.clerk, five.id) == [:set_aside(five.ed.1, :not_genuine)]
+    expect acts(five.clerk, five.id) == [:set_aside(five.ed.id, :not_genuine)]
   })
 }
 
@@ -195,10 +193,10 @@ test "a party is one source until it's dissolved, and its number isn't used agai
     with scenarios, test_tabs {
   play(() => {
     five = five_witnesses()
-    (id, clerk, ann, bo, cy) = (five.id, five.clerk, five.ann.1, five.bo.1, five.cy.1)
+    (id, clerk, ann, bo, cy) = (five.id, five.clerk, five.ann.id, five.bo.id, five.cy.id)
     clerk.send(Server.threads.set_closed(id, each(false, true)))
     clerk.send(Server.decisions.make_party(id, [ann, bo]))
-    tab = five.di.0.open_tab("/meteors/{id}")
+    tab = five.di.open_tab("/meteors/{id}")
     expect tab.texts(css(".stats dd")) == ["5", "8", "3", "2", "1", "0"]
     expect groups(tab)[..6] == [
       "Independent, and backed up",
@@ -232,8 +230,8 @@ test "a party is one source until it's dissolved, and its number isn't used agai
     expect parties(clerk, id) == [none, 2, 2, none, none] and acts(clerk, id).size == 3
 
     other_id = open_thread(clerk)
-    for member in [copy clerk, copy five.ann.0] { member.send(telling(other_id, [])) }
-    clerk.send(Server.decisions.make_party(other_id, [ann, room_of(clerk, id).my_id]))
+    for member in [copy clerk, copy five.ann] { member.send(telling(other_id, [])) }
+    clerk.send(Server.decisions.make_party(other_id, [ann, clerk.id]))
     expect parties(clerk, other_id) == [1, 1]
   })
 }
@@ -243,7 +241,7 @@ test "a coordinator makes a party and dissolves it, and each account shows which
   play(() => {
     five = five_witnesses()
     address: Text = "/meteors/{five.id}?tab=accounts"
-    (office, home) = (five.clerk.open_tab(address), five.cy.0.open_tab(address))
+    (office, home) = (five.clerk.open_tab(address), five.cy.open_tab(address))
     expect not home.is_visible("Make a party")
 
     office.click("Make a party")
@@ -277,7 +275,7 @@ test "a coordinator makes a party and dissolves it, and each account shows which
   })
 }
 
-fn parties(reader: TestClient, id: Str) -> List<Int?> {
+fn parties(reader: Member, id: Str) -> List<Int?> {
   room_of(reader, id).witnesses.map(it => it.standing.party)
 }
 
@@ -285,12 +283,12 @@ test "a party is a source only through an independent tick that counts" with sce
   play(() => {
     five = party_without_ann()
     if each(false, true) {
-      five.clerk.send(Server.moderation.set_hidden(five.id, five.ann.1, true))
-      signed_in("admin").send(Server.people.set_disabled(five.bo.1, true))
+      five.clerk.send(Server.moderation.set_hidden(five.id, five.ann.id, true))
+      signed_in("admin").send(Server.people.set_disabled(five.bo.id, true))
     }
 
-    expect parties(five.cy.0, five.id) == [1, 1, none, 1, none]
-    expect groups(five.cy.0.open_tab("/meteors/{five.id}")) == [
+    expect parties(five.cy, five.id) == [1, 1, none, 1, none]
+    expect groups(five.cy.open_tab("/meteors/{five.id}")) == [
       "Independent, and backed up",
       "Green 2 sources 2 of 4 independent 1 had heard about it 0 added later",
       "A smell 2 sources 2 of 4 independent 0 had heard about it 0 added later",
@@ -308,8 +306,8 @@ test "a party is a source only through an independent tick that counts" with sce
 test "the side-by-side view has each party beside its members' names" with scenarios, test_tabs {
   play(() => {
     five = party_without_ann()
-    five.clerk.send(Server.decisions.make_party(five.id, [five.ed.1, five.cy.1]))
-    tab = five.cy.0.open_tab("/meteors/{five.id}?tab=grid")
+    five.clerk.send(Server.decisions.make_party(five.id, [five.ed.id, five.cy.id]))
+    tab = five.cy.open_tab("/meteors/{five.id}?tab=grid")
     names = css("tbody td:first-child")
     expect tab.texts(names) == ["bo #2 Party 1", "cy #3 Party 2", "di #4 Party 1", "ed #5 Party 2"]
     tab.type("Find a witness or a place", "ed")
@@ -331,8 +329,8 @@ test "of two parties that are made at once with the same witness, just one is sa
     admin.send(seeing_nothing(five.id))
     simulate(only: [], () => {
       replies = tasks.map_index(2, i => match i {
-        0 => five.clerk.post_call(Server.decisions.make_party(five.id, [five.ann.1, five.bo.1]))
-        else => admin.post_call(Server.decisions.make_party(five.id, [five.bo.1, five.cy.1]))
+        0 => five.clerk.post_call(Server.decisions.make_party(five.id, [five.ann.id, five.bo.id]))
+        else => admin.post_call(Server.decisions.make_party(five.id, [five.bo.id, five.cy.id]))
       })
 
       expect replies.count(reply => reply.status() == 200) == 1
@@ -351,7 +349,7 @@ test "of two parties that are made at once with the same witness, just one is sa
 }
 
 // The status and words that the caller gets for each way of naming someone in a decision.
-fn replies(caller: TestClient, id: Str, witness_id: Str, named: Str) -> List<(Int, Text)> {
+fn replies(caller: Member, id: Str, witness_id: Str, named: Str) -> List<(Int, Text)> {
   attempts: List<ExportCall<()>> = [
     Server.decisions.set_aside(id, named, :not_genuine),
     Server.decisions.restore(id, named),
@@ -370,19 +368,18 @@ fn replies(caller: TestClient, id: Str, witness_id: Str, named: Str) -> List<(In
 test "a refused decision tells nothing of who has answered" with scenarios {
   play(() => {
     five = five_witnesses()
-    ((outsider, _), (flo, flo_id), (_, gus_id)) =
-      (invited("lee", :coordinator), invited("flo"), invited("gus"))
+    (outsider, flo, gus) = (joined("lee", :coordinator), joined("flo"), joined("gus"))
     flo.send(seeing_nothing(five.id))
-    for named in [copy five.ed.1, copy flo_id, copy gus_id, "nobody"] {
-      expect replies(five.ann.0, five.id, five.cy.1, named)
+    for named in [copy five.ed.id, flo.id, gus.id, "nobody"] {
+      expect replies(five.ann, five.id, five.cy.id, named)
         .all(it => it == (403, "You aren't allowed to do that."))
-      expect replies(outsider, five.id, five.cy.1, named)
+      expect replies(outsider, five.id, five.cy.id, named)
         .all(it => it == (403, "First send your own account, or say that you saw nothing."))
     }
 
-    expect replies(five.clerk, five.id, five.cy.1, flo_id)
-      == replies(five.clerk, five.id, five.cy.1, gus_id)
-    expect replies(five.clerk, five.id, five.cy.1, flo_id).all(((status, _)) => status == 404)
+    expect replies(five.clerk, five.id, five.cy.id, flo.id)
+      == replies(five.clerk, five.id, five.cy.id, gus.id)
+    expect replies(five.clerk, five.id, five.cy.id, flo.id).all(((status, _)) => status == 404)
     expect acts(five.clerk, five.id).is_empty()
   })
 }

@@ -1,11 +1,11 @@
 import calls
 import test_tabs
-import server/scenarios { TestClient, anonymous }
+import server/scenarios { anonymous }
 import ../share/testimony { FirstAccount }
 import ./answers
 import ./helpers {
-  adding, invited, joined, onlooker, open_thread, seeing_nothing, shared_rows, sighting_of,
-  signed_in, telling,
+  adding, joined, onlooker, open_thread, seeing_nothing, shared_rows, sighting_of, signed_in,
+  telling,
 }
 import ./main { play }
 import ./moderation
@@ -17,28 +17,28 @@ test "the spreadsheet says when each detail was reported, and only insiders get 
     id = open_thread(admin)
     ann.send(telling(id, [:green], "=1+1"))
     ann.send(adding(id, :fragments))
-    rows = csv.rows(ann.get("/downloads/{id}").body, ',')
+    rows = csv.rows(ann.download(id).body, ',')
     expect rows.size == 2
     expect rows[0][..9].join("|")
       .ends_with("Witness|Place|First account sent|Story|White|Green|Blue|Orange or red|Fragments")
     expect rows[1][..2] == ["ann", "York"] and rows[1][2].starts_with("2027-03-01T09:0")
     expect rows[1][3..10] == ["'=1+1", "", "first account", "", "", "added later", ""]
 
-    expect admin.get("/downloads/{id}").status() == 404
+    expect admin.download(id).status() == 404
     expect anonymous().get("/downloads/{id}").status() == 401
   })
 }
 
 test "nobody's spreadsheet has a hidden account's words" with scenarios, test_tabs {
   play(() => {
-    ((clerk, _), (bea, bea_id)) = (invited("clerk", :coordinator), invited("bea"))
+    (clerk, bea) = (joined("clerk", :coordinator), joined("bea"))
     (id, story) = (open_thread(clerk), "It went over my house.")
     account = FirstAccount { place: "12 Smith St", story, details: [:green], had_heard: :no }
     bea.send(Server.answers.send_account(id, calls.Seen.of(sighting_of(bea, id)), account))
     clerk.send(seeing_nothing(id))
     readers = [onlooker("bo", id), copy clerk, copy bea]
 
-    clerk.send(Server.moderation.set_hidden(id, bea_id, true))
+    clerk.send(Server.moderation.set_hidden(id, bea.id, true))
     hidden = shared_rows(readers, id)
     expect hidden.size == 2 and hidden[1][..2] == ["bea", "Hidden"]
     expect hidden[1][3..6] == ["A coordinator has hidden these words.", "", "first account"]
@@ -47,7 +47,7 @@ test "nobody's spreadsheet has a hidden account's words" with scenarios, test_ta
       expect tab.is_visible(story) and tab.screen().contains("12 Smith St")
     }
 
-    clerk.send(Server.moderation.set_hidden(id, bea_id, false))
+    clerk.send(Server.moderation.set_hidden(id, bea.id, false))
     shown = shared_rows(readers, id)
     expect shown[1][1] == "12 Smith St" and shown[1][3..6] == [story, "", "first account"]
   })
@@ -56,8 +56,8 @@ test "nobody's spreadsheet has a hidden account's words" with scenarios, test_ta
 test "every row ends with what its witness had heard, their party and any reason" with scenarios {
   play(() => {
     five = party_without_ann()
-    five.clerk.send(Server.moderation.set_hidden(five.id, five.ann.1, true))
-    rows = shared_rows([five.clerk, five.ann.0, five.di.0, five.ed.0], five.id)
+    five.clerk.send(Server.moderation.set_hidden(five.id, five.ann.id, true))
+    rows = shared_rows([five.clerk, five.ann, five.di, five.ed], five.id)
     expect rows.map(row => Text("{row[0]}: {row[20..].join("|")}")) == [
       "Witness: Had heard about it|Party|Set aside",
       "ann: no|1|Saw something else",

@@ -5,7 +5,7 @@ import test_tabs { BoundingBox, BrowserTab, css }
 import time
 import server/scenarios
 import ../share/sighting { Sighting }
-import ./helpers { about_to_send, adding, correct_to_cue, named, sighting_over, telling }
+import ./helpers { about_to_send, adding, correct_to_cue, joined, sighting_over, telling }
 import ./main { play }
 import ./samples { kims_thread }
 import ./threads
@@ -24,7 +24,7 @@ test "a long name leaves its number and its marks in sight, and fits a phone"
     with scenarios, test_tabs {
   set_time_limit(3m)
   play(() => {
-    ((id, kim), (member, _)) = (kims_thread(), named("long", each(widest_name, address_as_name)))
+    ((id, kim), member) = (kims_thread(), joined("long", name: each(widest_name, address_as_name)))
     member.send(telling(id, [:green]))
     member.send(adding(id, :boom))
 
@@ -56,7 +56,7 @@ test "a long name leaves its number and its marks in sight, and fits a phone"
 test "a phone shows a long place and its time whole" with scenarios, test_tabs {
   set_time_limit(3m)
   play(() => {
-    ((id, kim), (ann, ann_id)) = (kims_thread(), named("ann", "Ann"))
+    ((id, kim), ann) = (kims_thread(), joined("ann", name: "Ann"))
     ann.send(telling(id, []))
     corrected = Sighting {
       place: "Cadibarrawirracanna and Mamungkukumpurangkuntjunya Hill, SA",
@@ -71,7 +71,7 @@ test "a phone shows a long place and its time whole" with scenarios, test_tabs {
     tab.resize(360, 740)
     (address, whole, parts) = each(
       ("/meteors/{id}", ".sky", ".sky hgroup > *"),
-      ("/people?accounts_of={ann_id}", "dialog", "dialog li :is(a, small)"),
+      ("/people?accounts_of={ann.id}", "dialog", "dialog li :is(a, small)"),
     )
     tab.visit(address)
     expect tab.texts(css(parts))
@@ -85,7 +85,7 @@ test "a phone brings the corrected place and time into view when an account is r
   set_time_limit(3m)
   play(() => {
     (id, kim) = kims_thread()
-    tab = about_to_send(named("fay", "Fay").0, id)
+    tab = about_to_send(joined("fay", name: "Fay"), id)
     tab.resize(360, 740)
     correct_to_cue(kim, id)
     tab.click("Send it")

@@ -20,52 +20,74 @@ import ./room { Room }
 import ./threads
 
 // ## Members
-// `Server.FILE.NAME(…)` makes the call that the page would. A client's `send` sends it and returns
-// the result, or fails as it would on the page. `post_call` returns the whole reply.
-pub fn joined(name: Str) -> TestClient {
-  if not anyone_may_join { return invited(name).0 }
-  since = checkpoint()
-  _ = post_join(name, none)
-  as_user(name).with_login(post_join(name, mailed_code(name, since)))
+// Someone who is signed in. `client` is for what takes a visitor too.
+pub data Member { id: Text, client: TestClient }
+
+// `Server.FILE.NAME(…)` makes the call that the page would. This sends it and returns the result,
+// or fails as it would on the page.
+pub fn Member.send<T: Owned>(self, call: ExportCall<T>) -> T { @client.send(call) }
+
+// The same, but it returns the whole reply, even a refusal.
+pub fn Member.post_call<T: Owned>(self, call: ExportCall<T>) -> Reply { @client.post_call(call) }
+
+pub fn Member.download(self, id: Str) -> Reply { @client.get("/downloads/{id}") }
+
+pub fn Member.open_tab(self, address: Str, browser: Str = "") -> BrowserTab {
+  @client.open_tab(address, browser: browser)
 }
 
-pub fn post_join(name: Str, code: Text?) -> Reply {
-  anonymous().post_call(Server.account.join(name, "{name}@example.com", "a-password", code))
+// A new member, whose email address is HANDLE@example.com. Their name is the handle by default.
+pub fn joined(handle: Str, role: Role = :member, name: Str? = none) -> Member {
+  if not anyone_may_join { return invited(handle, role, name) }
+  since = checkpoint()
+  _ = post_join(handle, none, name)
+  member = logged_in(handle, post_join(handle, mailed_code(handle, since), name))
+  if role is not :member {
+    signed_in("admin").send(Server.people.set_role(member.id, role))
+  }
+
+  member
+}
+
+// The same by an invitation, for the tests in which that way in matters.
+pub fn invited(handle: Str, role: Role = :member, name: Str? = none) -> Member {
+  (admin, since) = (signed_in("admin"), checkpoint())
+  admin.send(Server.people.invite(name else handle, "{handle}@example.com", role))
+  anonymous().send(Server.reset.set_password(mailed_code(handle, since), "a-password"))
+  signed_in(handle)
+}
+
+// A member who already exists. The settings in `play` add an admin, who is `signed_in("admin")`.
+pub fn signed_in(handle: Str) -> Member {
+  signing_in = Server.account.sign_in("{handle}@example.com", "a-password")
+  logged_in(handle, anonymous().post_call(signing_in))
+}
+
+// Stet tells the page who is signed in by a cookie, which has their id.
+fn logged_in(handle: Str, login: Reply) -> Member {
+  client = as_user(handle).with_login(login)
+  id = client.with_cookies().cookie("stet-who") else panic("they aren't signed in")
+  Member { id, client }
+}
+
+// For someone who has been invited, and can't sign in yet.
+pub fn id_of(staff: Member, handle: Str) -> Text {
+  everyone = staff.send(Server.people.list())
+  copy (everyone.first_where(it => it.email == "{handle}@example.com") else panic("not listed")).id
+}
+
+pub fn post_join(handle: Str, code: Text?, name: Str? = none) -> Reply {
+  joining = Server.account.join(name else handle, "{handle}@example.com", "a-password", code)
+  anonymous().post_call(joining)
 }
 
 // Returns the code in the newest mail to them, which starts with that or with a link that ends in
 // it.
-pub fn mailed_code(name: Str, since: Checkpoint) -> Text {
-  to_them: Text = "MAIL {name.lower_ascii()}@example.com"
+pub fn mailed_code(handle: Str, since: Checkpoint) -> Text {
+  to_them: Text = "MAIL {handle.lower_ascii()}@example.com"
   expect becomes_true(20s, () => not since.outgoing_calls(to_them).is_empty())
   line = copy last_as_reply(since.outgoing_calls(to_them)).body.lines()[0]
   Text(line.cut('#').1 else line)
-}
-
-// The settings in `play` add an admin, who is `signed_in("admin")`.
-pub fn signed_in(name: Str) -> TestClient {
-  signing_in = Server.account.sign_in("{name}@example.com", "a-password")
-  as_user(name).with_login(anonymous().post_call(signing_in))
-}
-
-// Returns someone whom the admin has invited, and their account's id.
-pub fn invited(name: Str, role: Role = :member) -> (TestClient, Text) {
-  (admin, since) = (signed_in("admin"), checkpoint())
-  admin.send(Server.people.invite(name, "{name}@example.com", role))
-  anonymous().send(Server.reset.set_password(mailed_code(name, since), "a-password"))
-  (signed_in(name), id_of(admin, name))
-}
-
-pub fn id_of(staff: TestClient, name: Str) -> Text {
-  everyone = staff.send(Server.people.list())
-  copy (everyone.first_where(it => it.email == "{name}@example.com") else panic("not listed")).id
-}
-
-// Has someone join and take this name. Returns them with their id.
-pub fn named(address: Str, name: Str, role: Role = :member) -> (TestClient, Text) {
-  member = invited(address, role)
-  _ = member.0.send(Server.account.rename(Edit.of(UserName(address), UserName(name))))
-  member
 }
 
 // ## Threads
@@ -76,18 +98,18 @@ pub fn sighting_over(place: Str, day: Int = 28) -> Sighting {
 }
 
 // These are all at the same time, so each is confirmed as different from those before it.
-pub fn open_thread(coordinator: TestClient, place: Str = "the Wheatbelt") -> Text {
+pub fn open_thread(coordinator: Member, place: Str = "the Wheatbelt") -> Text {
   near = coordinator.send(Server.threads.near(none, sighting_over(place)))
   coordinator.send(Server.threads.open(sighting_over(place), near))
 }
 
-pub fn correct_to_cue(coordinator: TestClient, id: Str) {
+pub fn correct_to_cue(coordinator: Member, id: Str) {
   change = calls.Edit.of(sighting_over("the Wheatbelt"), sighting_over("Cue", 20))
   _ = coordinator.send(Server.threads.correct(id, change))
 }
 
 // What a member's page would show of a thread.
-pub fn sighting_of(member: TestClient, id: Str) -> Sighting {
+pub fn sighting_of(member: Member, id: Str) -> Sighting {
   member.send(Server.threads.one(id)).sighting
 }
 
@@ -112,27 +134,27 @@ pub fn adding(id: Str, detail: Detail, note: Str = "") -> ExportCall<()> {
 }
 
 // Has someone join, and send a first account with these ticks.
-pub fn witness(name: Str, id: Str, details: List<Detail>) -> TestClient {
+pub fn witness(name: Str, id: Str, details: List<Detail>) -> Member {
   member = joined(name)
   member.send(telling(id, details, shown: sighting_of(member, id)))
   member
 }
 
 // Has someone join, and say that they saw nothing.
-pub fn onlooker(name: Str, id: Str) -> TestClient {
+pub fn onlooker(name: Str, id: Str) -> Member {
   member = joined(name)
   member.send(seeing_nothing(id))
   member
 }
 
 // ## Reading
-pub fn room_of(member: TestClient, id: Str) -> Room {
+pub fn room_of(member: Member, id: Str) -> Room {
   member.send(Server.room.contents(id)) else panic("they haven't been let in")
 }
 
 // Returns the rows of the spreadsheet, which has to be the same for all of these readers.
-pub fn shared_rows(readers: [TestClient], id: Str) -> List<List<Text>> {
-  sheets = readers.map(reader => copy reader.get("/downloads/{id}").body)
+pub fn shared_rows(readers: [Member], id: Str) -> List<List<Text>> {
+  sheets = readers.map(reader => copy reader.download(id).body)
   for sheet in sheets { expect sheet == sheets[0] }
   csv.rows(sheets[0], ',')
 }
@@ -167,7 +189,7 @@ pub fn write_account(tab: BrowserTab, story: Str) {
 }
 
 // Fay has filled in her account, and has its confirmation open.
-pub fn about_to_send(fay: TestClient, id: Str) -> BrowserTab {
+pub fn about_to_send(fay: Member, id: Str) -> BrowserTab {
   tab = fay.open_tab("/meteors/{id}")
   write_account(tab, "Very quick.")
   tab.click("Green")

@@ -2,7 +2,7 @@
 // refusal and all that each person is sent. The model shares no code with the server.
 import calls { Edit }
 import csv
-import server/scenarios { TestClient, kill, move_clock, start, wait }
+import server/scenarios { kill, move_clock, start, wait }
 import ../share/details { Detail }
 import ../share/findings
 import ../share/history { Histories }
@@ -10,7 +10,7 @@ import ../share/standing { Act, Reason }
 import ./account { UserName }
 import ./decisions
 import ./discussion
-import ./helpers { adding, invited, open_thread, seeing_nothing, signed_in, telling }
+import ./helpers { Member, adding, joined, open_thread, seeing_nothing, signed_in, telling }
 import ./main { play }
 import ./moderation
 import ./people
@@ -241,18 +241,18 @@ fn words_for(act: Act) -> Text {
 
 fn detail_for(tick: Tick) -> Detail { Detail.from_name(tick.name) else panic("ticks are details") }
 
-fn compare(reader: Who, client: TestClient, id: Str, model: Model) {
-  sent = client.send(Server.room.contents(id))
-  listed = client.send(Server.threads.list()).filter(it => it.heading.id == id)
+fn compare(reader: Who, member: Member, id: Str, model: Model) {
+  sent = member.send(Server.room.contents(id))
+  listed = member.send(Server.threads.list()).filter(it => it.heading.id == id)
   expect listed.map(it => it.heading.is_closed) == [model.is_closed]
   if not model.has_answered(reader) {
     expect sent is none and listed[0].summary is none
-    expect client.get("/downloads/{id}").status() == 404
+    expect member.download(id).status() == 404
     return
   }
 
   expect sent.map(room => lines_of(room)) == model.lines(reader)
-  expect sheet_lines_of(client.get("/downloads/{id}").body) == model.sheet_lines()
+  expect sheet_lines_of(member.download(id).body) == model.sheet_lines()
   expect listed[0].summary == threads.Summary {
     is_witness: not model.saw_nothing.has(reader),
     witness_count: model.told.count(told => told.set_aside is none),
@@ -262,8 +262,8 @@ fn compare(reader: Who, client: TestClient, id: Str, model: Model) {
 
 // What the People screen has of each member. The two meteors were at the same time, so the order of
 // their threads is taken from the list of meteors.
-fn compare_accounts(members: [(TestClient, Text)], ids: [Text], models: [Model]) {
-  cy = members[Int(Who.cy)].0
+fn compare_accounts(members: [Member], ids: [Text], models: [Model]) {
+  cy = members[Int(Who.cy)]
   order = cy.send(Server.threads.list()).filter_map(listed => ids.find(listed.heading.id))
   histories = Histories(cy.send(Server.rosters.list()))
   for who in Who.all {
@@ -275,45 +275,44 @@ fn compare_accounts(members: [(TestClient, Text)], ids: [Text], models: [Model])
       }
     }
 
-    (client, member_id) = members[Int(who)]
-    expect histories.of(member_id).map(line => (line.thread_id, line.number, line.set_aside))
+    member = members[Int(who)]
+    expect histories.of(member.id).map(line => (line.thread_id, line.number, line.set_aside))
       == expected
-    expect histories.numbers(member_id) == (expected.size, expected.count(it => it.2 is not none))
+    expect histories.numbers(member.id) == (expected.size, expected.count(it => it.2 is not none))
     if who is not :cy {
-      expect client.post_call(Server.rosters.list()).status() == 403
+      expect member.post_call(Server.rosters.list()).status() == 403
     }
   }
 }
 
 fn play_steps(steps: [Step]) {
   play(() => {
-    members = [invited("ann"), invited("bo"), invited("cy", :coordinator)]
+    members = [joined("ann"), joined("bo"), joined("cy", :coordinator)]
     ids = [open_thread(signed_in("admin")), open_thread(signed_in("admin"))]
     var models = [Model {}, Model {}]
     for number, step in steps {
-      (client, id, words) =
-        (members[Int(step.who)].0, ids[Int(step.thread)], Text("words {number}"))
+      (member, id, words) = (members[Int(step.who)], ids[Int(step.thread)], Text("words {number}"))
       if step.is_clock_set_back { move_clock(-2m) } else { wait(1s) }
       reply = match step.move {
-        :tell(ticks, had_heard) => client.post_call(
+        :tell(ticks, had_heard) => member.post_call(
           telling(id, ticks.map(detail_for), words, had_heard: if had_heard { :yes } else { :no })
         )
-        :see_nothing => client.post_call(seeing_nothing(id))
-        :add(tick) => client.post_call(adding(id, detail_for(tick), words))
-        :post => client.post_call(Server.discussion.post(id, words))
-        :remove(position) => client.post_call(Server.discussion.remove(id, position))
+        :see_nothing => member.post_call(seeing_nothing(id))
+        :add(tick) => member.post_call(adding(id, detail_for(tick), words))
+        :post => member.post_call(Server.discussion.post(id, words))
+        :remove(position) => member.post_call(Server.discussion.remove(id, position))
         :set_hidden(who, is_hidden) =>
-          client.post_call(Server.moderation.set_hidden(id, members[Int(who)].1, is_hidden))
-        :set_closed(is_closed) => client.post_call(Server.threads.set_closed(id, is_closed))
+          member.post_call(Server.moderation.set_hidden(id, members[Int(who)].id, is_hidden))
+        :set_closed(is_closed) => member.post_call(Server.threads.set_closed(id, is_closed))
         :set_aside(who, reason) =>
-          client.post_call(Server.decisions.set_aside(id, members[Int(who)].1, reason))
-        :restore(who) => client.post_call(Server.decisions.restore(id, members[Int(who)].1))
+          member.post_call(Server.decisions.set_aside(id, members[Int(who)].id, reason))
+        :restore(who) => member.post_call(Server.decisions.restore(id, members[Int(who)].id))
         :make_party(chosen) =>
-          client.post_call(Server.decisions.make_party(id, chosen.map(who => members[Int(who)].1)))
-        :dissolve(party) => client.post_call(Server.decisions.dissolve(id, party))
+          member.post_call(Server.decisions.make_party(id, chosen.map(who => members[Int(who)].id)))
+        :dissolve(party) => member.post_call(Server.decisions.dissolve(id, party))
         :rename(who) => {
           change = Edit.of(UserName(models[0].names[Int(who)]), UserName(words))
-          client.post_call(Server.people.rename(members[Int(who)].1, change))
+          member.post_call(Server.people.rename(members[Int(who)].id, change))
         }
       }
 
@@ -325,7 +324,7 @@ fn play_steps(steps: [Step]) {
 
       expect if is_taken { reply.status() == 200 } else { 400 <= reply.status() < 500 }
       for who in Who.all {
-        compare(who, members[Int(who)].0, id, models[Int(step.thread)])
+        compare(who, members[Int(who)], id, models[Int(step.thread)])
       }
 
       compare_accounts(members, ids, models)
@@ -334,7 +333,7 @@ fn play_steps(steps: [Step]) {
     kill()
     start([])
     for who in Who.all {
-      for at, id in ids { compare(who, members[Int(who)].0, id, models[at]) }
+      for at, id in ids { compare(who, members[Int(who)], id, models[at]) }
     }
 
     compare_accounts(members, ids, models)

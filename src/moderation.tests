@@ -1,7 +1,7 @@
 import test_tabs { css }
 import server/scenarios { becomes_true }
 import ./helpers {
-  adding, joined, onlooker, open_thread, room_of, seeing_nothing, signed_in, telling, witness,
+  adding, joined, onlooker, open_thread, seeing_nothing, signed_in, telling, witness,
 }
 import ./main { play }
 import ./room
@@ -19,7 +19,7 @@ test "a hidden account's words are withheld, and its ticks still count" with sce
 
     office.click("Hide ann #1's words")
     expect becomes_true(2s, () => home.is_visible("A coordinator has hidden these words."))
-    for reply in [bo.post_call(Server.room.contents(id)), bo.get("/downloads/{id}")] {
+    for reply in [bo.post_call(Server.room.contents(id)), bo.download(id)] {
       expect reply.contains("ann") and not reply.contains("Rude") and not reply.contains("York")
     }
 
@@ -36,12 +36,8 @@ test "neither a member nor a coordinator who is outside can hide an account" wit
   play(() => {
     admin = signed_in("admin")
     id = open_thread(admin)
-    ann_id = room_of(witness("ann", id, []), id).my_id
-    for (caller, target) in [
-      (onlooker("bo", id), copy ann_id),
-      (copy admin, ann_id),
-      (admin, "x"),
-    ] {
+    ann = witness("ann", id, [])
+    for (caller, target) in [(onlooker("bo", id), ann.id), (copy admin, ann.id), (admin, "x")] {
       expect caller.send(Server.moderation.set_hidden(id, target, true)) fails e
         and e.kind is :forbidden
     }

@@ -2,16 +2,16 @@
 import test_tabs { css }
 import server/scenarios
 import ./decisions
-import ./helpers { named, telling }
+import ./helpers { joined, telling }
 import ./main { play }
 import ./samples { kims_thread }
 import ./tour { Stop, crowd }
 
 test "a name that ends in an override doesn't turn its entry backward" with scenarios, test_tabs {
   play(() => {
-    ((id, kim), (al, al_id)) = (kims_thread(), named("al", "Al\u{202e}"))
+    ((id, kim), al) = (kims_thread(), joined("al", name: "Al\u{202e}"))
     al.send(telling(id, []))
-    kim.send(Server.decisions.set_aside(id, al_id, :not_genuine))
+    kim.send(Server.decisions.set_aside(id, al.id, :not_genuine))
     expect kim.open_tab("/meteors/{id}?tab=decisions").texts(css(".record span"))
       == ["Set aside Al #1's account: Not genuine"]
   })

@@ -1,11 +1,11 @@
 import calls { Edit }
 import tasks
 import test_tabs { css }
-import server/scenarios { TestClient, kill, move_clock, start, wait }
+import server/scenarios { kill, move_clock, start, wait }
 import ./account { UserName }
 import ./decisions
 import ./discussion
-import ./helpers { adding, invited, named, room_of, seeing_nothing, shared_rows, telling }
+import ./helpers { adding, joined, room_of, seeing_nothing, shared_rows, telling }
 import ./main { play }
 import ./people
 import ./samples { kims_thread }
@@ -14,9 +14,9 @@ import ./tour { Stop, crowd }
 test "an account keeps its number when the server's clock is set back" with scenarios, test_tabs {
   play(() => {
     (id, kim) = kims_thread()
-    ((fake, fake_id), (honest, _)) = (named("fake", "Bo"), named("honest", "Bo"))
+    (fake, honest) = (joined("fake", name: "Bo"), joined("honest", name: "Bo"))
     fake.send(telling(id, [], "A prank."))
-    kim.send(Server.decisions.set_aside(id, fake_id, :not_genuine))
+    kim.send(Server.decisions.set_aside(id, fake.id, :not_genuine))
     move_clock(-1h)
     honest.send(telling(id, [], "The truth."))
 
@@ -32,12 +32,12 @@ test "accounts that are sent at once each keep the number that their witness fir
     with scenarios {
   play(() => {
     (id, kim) = kims_thread()
-    members = ["ann", "bo", "cy", "di"].map(name => invited(name))
+    members = ["ann", "bo", "cy", "di"].map(name => joined(name))
     simulate(only: [], () => {
       first_seen = tasks.map_index(members.size, i => {
-        (member, member_id) = members[i]
+        member = members[i]
         member.send(telling(id, []))
-        room_of(member, id).witnesses.filter(it => it.id == member_id).map(it => (it.number, it.id))
+        room_of(member, id).witnesses.filter(it => it.id == member.id).map(it => (it.number, it.id))
       })
 
       kill()
@@ -52,8 +52,8 @@ test "accounts whose names look alike are told apart by their numbers" with scen
   play(() => {
     (id, kim) = kims_thread()
     names = [("ed", "Ed"), ("eddy", "Ed "), ("bo", "Bo"), ("bob", "Bo"), ("boris", "Bo #1")]
-    members = names.map(((address, name)) => named(address, name))
-    for (member, _) in members { member.send(telling(id, [:green])) }
+    members = names.map(((address, name)) => joined(address, name: name))
+    for member in members { member.send(telling(id, [:green])) }
 
     tab = kim.open_tab("/meteors/{id}?tab=accounts")
     expect tab.texts(css(".account h3")) == ["Ed #1", "Ed #2", "Bo #3", "Bo #4", "Bo #1 #5"]
@@ -64,15 +64,15 @@ test "accounts whose names look alike are told apart by their numbers" with scen
     expect tab.texts(css(".record li > div > span")) == ["Set aside Ed #2's account: Not genuine"]
     tab.click("Side by side")
     expect tab.texts(css("tbody td:first-child")) == ["Ed #1", "Bo #3", "Bo #4", "Bo #1 #5"]
-    tab.visit("/people?accounts_of={members[1].1}")
+    tab.visit("/people?accounts_of={members[1].id}")
     expect tab.texts(css("dialog li")) == [
       "Meteor over the Wheatbelt Sunday 28 February 2027, 9:42 pm Perth time Ed #2 Set aside: Not genuine",
     ]
 
     tab.visit("/meteors/{id}?tab=accounts")
     tab.click("Hide Bo #3's words")
-    _ = kim.send(Server.people.rename(members[0].1, Edit.of(UserName("Ed"), UserName("Zed"))))
-    named("al", "Al").0.send(telling(id, []))
+    _ = kim.send(Server.people.rename(members[0].id, Edit.of(UserName("Ed"), UserName("Zed"))))
+    joined("al", name: "Al").send(telling(id, []))
     kill()
     start([])
     expect kim.open_tab("/meteors/{id}?tab=accounts").texts(css(".account h3"))
@@ -84,7 +84,7 @@ test "a timeline numbers a witness's posts, but the discussion and the spreadshe
     with scenarios, test_tabs {
   play(() => {
     (id, kim) = kims_thread()
-    ((onlooker, _), (witness, witness_id)) = (named("bob", "Bo"), named("bo", "Bo"))
+    (onlooker, witness) = (joined("bob", name: "Bo"), joined("bo", name: "Bo"))
     onlooker.send(seeing_nothing(id))
     onlooker.send(Server.discussion.post(id, "Was it green?"))
     wait(1m)
@@ -103,7 +103,7 @@ test "a timeline numbers a witness's posts, but the discussion and the spreadshe
     expect tab.texts(css(".talk :is(h3, .aside)")).sorted() == ["Bo", "Bo", "Bo remembered A boom"]
 
     // The posts of an account that's set aside stay, and still say whose they are.
-    kim.send(Server.decisions.set_aside(id, witness_id, :not_genuine))
+    kim.send(Server.decisions.set_aside(id, witness.id, :not_genuine))
     tab.visit("/meteors/{id}/details/green")
     expect tab.texts(css(".step p"))
       == ["Bo mentioned it in the discussion.", "Bo #1 mentioned it in the discussion."]

@@ -1,10 +1,11 @@
 import tasks
 import test_tabs { css, open_tab }
-import server/scenarios { TestClient, anonymous, checkpoint }
+import server/scenarios { anonymous, checkpoint }
 import ./account
 import ./discussion
 import ./helpers {
-  adding, id_of, invited, mailed_code, open_thread, room_of, signed_in, telling, witness,
+  Member, adding, id_of, invited, joined, mailed_code, open_thread, room_of, signed_in, telling,
+  witness,
 }
 import ./main { play }
 import ./people
@@ -36,17 +37,17 @@ test "an admin invites someone as a coordinator, demotes them, and disables them
 test "a disabled member's account, later details and posts stay, and still count"
     with scenarios, test_tabs {
   play(() => {
-    (admin, (ann, ann_id)) = (signed_in("admin"), invited("ann"))
+    (admin, ann) = (signed_in("admin"), joined("ann"))
     id = open_thread(admin)
     ann.send(telling(id, [:green]))
     ann.send(adding(id, :boom, "Like a car door."))
     ann.send(Server.discussion.post(id, "Did anyone else hear it?"))
     bo = witness("bo", id, [:green])
-    (room, sheet) = (room_of(bo, id), bo.get("/downloads/{id}").body)
+    (room, sheet) = (room_of(bo, id), bo.download(id).body)
 
-    admin.send(Server.people.set_disabled(ann_id, true))
+    admin.send(Server.people.set_disabled(ann.id, true))
     expect ann.send(Server.room.contents(id)) fails e and e.kind is :signed_out
-    expect room_of(bo, id) == room and bo.get("/downloads/{id}").body == sheet
+    expect room_of(bo, id) == room and bo.download(id).body == sheet
     expect bo.open_tab("/").texts(css(".standing")) == ["2 witnesses · 1 post You gave an account"]
     expect bo.open_tab("/meteors/{id}").texts(css("[data-verdict] li")) == [
       "Green 2 sources 2 of 2 independent 0 had heard about it 0 added later",
@@ -54,19 +55,19 @@ test "a disabled member's account, later details and posts stay, and still count
     ]
 
     // Coming back doesn't give her a second first account.
-    admin.send(Server.people.set_disabled(ann_id, false))
+    admin.send(Server.people.set_disabled(ann.id, false))
     expect signed_in("ann").send(telling(id, [:boom])) fails e and e.message.contains("already")
   })
 }
 
 test "an invitation can be withdrawn, but not one that a witness has accepted" with scenarios {
   play(() => {
-    (admin, (ann, ann_id)) = (signed_in("admin"), invited("ann"))
+    (admin, ann) = (signed_in("admin"), invited("ann"))
     id = open_thread(admin)
     ann.send(telling(id, [:green]))
     admin.send(Server.people.invite("bo", "bo@example.com", :member))
     admin.send(Server.people.withdraw(id_of(admin, "bo")))
-    expect admin.post_call(Server.people.withdraw(ann_id)).status() == 409
+    expect admin.post_call(Server.people.withdraw(ann.id)).status() == 409
     expect admin.send(Server.people.list()).map(it => it.name).sorted() == ["Admin", "ann"]
     expect room_of(ann, id).witnesses.map(it => it.name) == ["ann"]
   })
@@ -74,7 +75,7 @@ test "an invitation can be withdrawn, but not one that a witness has accepted" w
 
 test "staff can't give a role, or change their equals or an admin" with scenarios {
   play(() => {
-    ((ann, _), _) = (invited("ann", :coordinator), invited("bo", :coordinator))
+    (ann, _) = (joined("ann", :coordinator), joined("bo", :coordinator))
     inviting = Server.people.invite("cy", "cy@example.com", :coordinator)
     expect ann.send(inviting) fails e and e.kind is :forbidden
     for person in ann.send(Server.people.list()) {
@@ -85,14 +86,14 @@ test "staff can't give a role, or change their equals or an admin" with scenario
 
 test "an admin can disable another, even the first, but not themselves" with scenarios {
   play(() => {
-    ((ann, ann_id), first) = (invited("ann", :admin), signed_in("admin"))
-    ann.send(Server.people.set_disabled(id_of(ann, "admin"), true))
+    (ann, first) = (joined("ann", :admin), signed_in("admin"))
+    ann.send(Server.people.set_disabled(first.id, true))
     expect first.send(Server.people.list()) fails e and e.kind is :signed_out
-    expect ann.send(Server.people.set_disabled(ann_id, true)) fails e and e.kind is :forbidden
+    expect ann.send(Server.people.set_disabled(ann.id, true)) fails e and e.kind is :forbidden
   })
 }
 
-fn name_of(staff: TestClient, id: Str) -> Text {
+fn name_of(staff: Member, id: Str) -> Text {
   copy (staff.send(Server.people.list()).first_where(it => it.id == id)
     else panic("not listed")).name
 }
@@ -100,13 +101,13 @@ fn name_of(staff: TestClient, id: Str) -> Text {
 test "a coordinator renames a disabled member, on all that they've written"
     with scenarios, test_tabs {
   play(() => {
-    ((clerk, _), (ann, ann_id)) = (invited("clerk", :coordinator), invited("ann"))
+    (clerk, ann) = (joined("clerk", :coordinator), joined("ann"))
     id = open_thread(clerk)
     ann.send(telling(id, [:green]))
     ann.send(Server.discussion.post(id, "Did anyone else see it?"))
     bo = witness("bo", id, [:green])
-    clerk.send(Server.people.set_disabled(ann_id, true))
-    (listed, sheet) = (bo.send(Server.threads.list()), bo.get("/downloads/{id}").body)
+    clerk.send(Server.people.set_disabled(ann.id, true))
+    (listed, sheet) = (bo.send(Server.threads.list()), bo.download(id).body)
 
     office = clerk.open_tab("/people")
     office.click("Rename ann@example.com")
@@ -116,10 +117,10 @@ test "a coordinator renames a disabled member, on all that they've written"
       office.click("Change name")
       expect office.is_visible("Enter a name of up to 100 characters.")
       body = `{"id":"ID","change":{"was":"ann","now":"NAME"}}`
-        .replace("ID", ann_id)
+        .replace("ID", ann.id)
         .replace("NAME", refused)
-      expect clerk.post("/_calls/people/rename", body).contains("up to 100 characters")
-      expect name_of(clerk, ann_id) == "ann"
+      expect clerk.client.post("/_calls/people/rename", body).contains("up to 100 characters")
+      expect name_of(clerk, ann.id) == "ann"
     }
 
     office.type("New name", "A witness")
@@ -129,7 +130,7 @@ test "a coordinator renames a disabled member, on all that they've written"
     expect bo.open_tab("/meteors/{id}?tab=accounts").texts(css(".account h3"))
       == ["A witness #1", "bo #2"]
     expect bo.open_tab("/meteors/{id}?tab=discussion").is_visible("A witness")
-    expect bo.get("/downloads/{id}").body == sheet.replace("\nann,", "\nA witness,")
+    expect bo.download(id).body == sheet.replace("\nann,", "\nA witness,")
     expect bo.send(Server.threads.list()) == listed
     expect bo.open_tab("/meteors/{id}").texts(css("[data-verdict] li"))
       == ["Green 2 sources 2 of 2 independent 0 had heard about it 0 added later"]
@@ -139,15 +140,15 @@ test "a coordinator renames a disabled member, on all that they've written"
 
 test "someone who has been renamed may change it again, unless they're disabled" with scenarios {
   play(() => {
-    (admin, (ann, ann_id)) = (signed_in("admin"), invited("ann"))
-    _ = admin.send(Server.people.rename(ann_id, Edit.of("ann", "Admin")))
+    (admin, ann) = (signed_in("admin"), joined("ann"))
+    _ = admin.send(Server.people.rename(ann.id, Edit.of("ann", "Admin")))
     expect ann.send(Server.account.rename(Edit.of("Admin", "Ann"))) == "Ann"
-    expect admin.send(Server.people.rename(ann_id, Edit.of("Admin", "Late"))) fails e
+    expect admin.send(Server.people.rename(ann.id, Edit.of("Admin", "Late"))) fails e
       and e.code == "changed_elsewhere"
 
-    admin.send(Server.people.set_disabled(ann_id, true))
+    admin.send(Server.people.set_disabled(ann.id, true))
     expect ann.send(Server.account.rename(Edit.of("Ann", "Rude"))) fails e and e.kind is :signed_out
-    expect name_of(admin, ann_id) == "Ann"
+    expect name_of(admin, ann.id) == "Ann"
     expect admin.send(Server.people.rename("nobody", Edit.of("Ann", "A"))) fails e
       and e.kind is :not_found
   })
@@ -159,11 +160,11 @@ test "each person may rename just those whom they may disable or enable" with sc
   (role, their_role) = (each(Role.all), each(Role.all))
   standing = each(Standing.all)
   play(() => {
-    (admin, (ann, ann_id)) = (signed_in("admin"), invited("ann", role))
+    (admin, ann) = (signed_in("admin"), joined("ann", role))
     if standing is :invited {
       admin.send(Server.people.invite("bo", "bo@example.com", their_role))
     } else {
-      _ = invited("bo", their_role)
+      _ = joined("bo", their_role)
     }
 
     bo_id = id_of(admin, "bo")
@@ -181,25 +182,24 @@ test "each person may rename just those whom they may disable or enable" with sc
       == status
 
     // Nobody can disable themselves, and their own name is in their settings.
-    expect ann.post_call(Server.people.rename(ann_id, Edit.of("ann", "Ann"))).status() == 403
+    expect ann.post_call(Server.people.rename(ann.id, Edit.of("ann", "Ann"))).status() == 403
   })
 }
 
 test "of several changes to a name at once, just one is saved" with scenarios {
   play(() => {
-    (admin, (clerk, _), (ann, ann_id)) =
-      (signed_in("admin"), invited("clerk", :coordinator), invited("ann"))
+    (admin, clerk, ann) = (signed_in("admin"), joined("clerk", :coordinator), joined("ann"))
     simulate(only: [], () => {
       names: List<UserName> = ["A witness", "Someone", "Rude"]
       replies = tasks.map_index(names.size, i => match i {
-        0 => admin.post_call(Server.people.rename(ann_id, Edit.of("ann", names[i])))
-        1 => clerk.post_call(Server.people.rename(ann_id, Edit.of("ann", names[i])))
+        0 => admin.post_call(Server.people.rename(ann.id, Edit.of("ann", names[i])))
+        1 => clerk.post_call(Server.people.rename(ann.id, Edit.of("ann", names[i])))
         else => ann.post_call(Server.account.rename(Edit.of("ann", names[i])))
       })
 
       expect replies.map(reply => reply.status() == 200)
-        == names.map(name => name == name_of(admin, ann_id))
-      expect name_of(admin, ann_id) != "ann"
+        == names.map(name => name == name_of(admin, ann.id))
+      expect name_of(admin, ann.id) != "ann"
     })
   })
 }

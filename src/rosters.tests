@@ -1,7 +1,7 @@
 import calls { Edit, Seen }
 import test_tabs { BrowserTab, css }
 import time
-import server/scenarios { TestClient, anonymous, becomes_true, kill, start }
+import server/scenarios { anonymous, becomes_true, kill, start }
 import ../share/details { Detail }
 import ../share/history { Histories }
 import ../share/sighting { Sighting }
@@ -9,7 +9,7 @@ import ./account
 import ./answers
 import ./decisions
 import ./helpers {
-  id_of, invited, open_thread, room_of, sighting_of, sighting_over, signed_in, telling,
+  Member, joined, open_thread, room_of, sighting_of, sighting_over, signed_in, telling,
 }
 import ./main { play }
 import ./moderation
@@ -21,11 +21,11 @@ fn in_january(place: Str, day: Int) -> Sighting {
   Sighting { ..sighting_over(place), date: time.Date.of(2027, 1, day) else never }
 }
 
-fn say_saw_nothing(member: TestClient, id: Str) {
+fn say_saw_nothing(member: Member, id: Str) {
   member.send(Server.answers.saw_nothing(id, Seen.of(sighting_of(member, id))))
 }
 
-fn tell(member: TestClient, id: Str, details: List<Detail>) {
+fn tell(member: Member, id: Str, details: List<Detail>) {
   member.send(telling(id, details, shown: sighting_of(member, id)))
 }
 
@@ -33,34 +33,34 @@ data Forum {
   gippsland: Text,
   pilbara: Text,
   mallee: Text,
-  kim: TestClient,
-  ann: (TestClient, Text),
-  bo: (TestClient, Text),
-  cy: (TestClient, Text),
-  ed: (TestClient, Text),
+  kim: Member,
+  ann: Member,
+  bo: Member,
+  cy: Member,
+  ed: Member,
 }
 
 // Kim, a coordinator, saw nothing in each, and has set aside Ed's account in the Pilbara.
 fn three_threads() -> Forum {
-  (kim, _) = invited("kim", :coordinator)
-  (ann, bo, cy, ed) = (invited("ann"), invited("bo"), invited("cy"), invited("ed"))
+  kim = joined("kim", :coordinator)
+  (ann, bo, cy, ed) = (joined("ann"), joined("bo"), joined("cy"), joined("ed"))
   gippsland = kim.send(Server.threads.open(in_january("Gippsland", 5)))
   pilbara = kim.send(Server.threads.open(in_january("the Pilbara", 1)))
   mallee = kim.send(Server.threads.open(in_january("the Mallee", 3)))
   for id in [copy gippsland, copy pilbara, copy mallee] { say_saw_nothing(kim, id) }
 
-  tell(ann.0, gippsland, [])
-  tell(ann.0, pilbara, [:green])
-  say_saw_nothing(ann.0, mallee)
-  tell(ed.0, gippsland, [])
-  tell(ed.0, pilbara, [:flash])
-  tell(ed.0, mallee, [])
-  say_saw_nothing(bo.0, gippsland)
-  kim.send(Server.decisions.set_aside(pilbara, ed.1, :not_genuine))
+  tell(ann, gippsland, [])
+  tell(ann, pilbara, [:green])
+  say_saw_nothing(ann, mallee)
+  tell(ed, gippsland, [])
+  tell(ed, pilbara, [:flash])
+  tell(ed, mallee, [])
+  say_saw_nothing(bo, gippsland)
+  kim.send(Server.decisions.set_aside(pilbara, ed.id, :not_genuine))
   Forum { gippsland, pilbara, mallee, kim, ann, bo, cy, ed }
 }
 
-fn places(coordinator: TestClient, member_id: Str) -> List<Text> {
+fn places(coordinator: Member, member_id: Str) -> List<Text> {
   Histories(coordinator.send(Server.rosters.list())).of(member_id).map(line => {
     if line.set_aside is some(reason) { return Text("{line.sighting.place}: {reason.label}") }
     line.sighting.place
@@ -71,9 +71,9 @@ test "a member's accounts go by the latest meteor, and seeing nothing isn't one"
   play(() => {
     expect signed_in("admin").send(Server.rosters.list()).is_empty()
     forum = three_threads()
-    expect places(forum.kim, forum.ed.1) == ["Gippsland", "the Mallee", "the Pilbara: Not genuine"]
-    expect places(forum.kim, forum.ann.1) == ["Gippsland", "the Pilbara"]
-    expect places(forum.kim, forum.bo.1).is_empty() and places(forum.kim, forum.cy.1).is_empty()
+    expect places(forum.kim, forum.ed.id) == ["Gippsland", "the Mallee", "the Pilbara: Not genuine"]
+    expect places(forum.kim, forum.ann.id) == ["Gippsland", "the Pilbara"]
+    expect places(forum.kim, forum.bo.id).is_empty() and places(forum.kim, forum.cy.id).is_empty()
   })
 }
 
@@ -82,9 +82,9 @@ test "even an admin gets only the accounts in threads that they've answered" wit
     (forum, admin) = (three_threads(), signed_in("admin"))
     expect admin.send(Server.rosters.list()).is_empty()
     say_saw_nothing(admin, forum.mallee)
-    expect places(admin, forum.ed.1) == ["the Mallee"] and places(admin, forum.ann.1).is_empty()
+    expect places(admin, forum.ed.id) == ["the Mallee"] and places(admin, forum.ann.id).is_empty()
     tell(admin, forum.pilbara, [])
-    expect places(admin, forum.ed.1) == ["the Mallee", "the Pilbara: Not genuine"]
+    expect places(admin, forum.ed.id) == ["the Mallee", "the Pilbara: Not genuine"]
   })
 }
 
@@ -92,9 +92,9 @@ test "a member is refused the accounts, even her own, and so is a visitor"
     with test_tabs, scenarios {
   play(() => {
     forum = three_threads()
-    expect forum.ann.0.send(Server.rosters.list()) fails e and e.kind is :forbidden
+    expect forum.ann.send(Server.rosters.list()) fails e and e.kind is :forbidden
     expect anonymous().send(Server.rosters.list()) fails e and e.kind is :signed_out
-    for outsider in [copy forum.ann.0, anonymous()] {
+    for outsider in [forum.ann.client, anonymous()] {
       expect outsider.open_tab("/people").count(css("table")) == 0
     }
   })
@@ -121,12 +121,12 @@ test "the People screen has each member's two numbers, which sort as numbers"
     for day in 10..20 {
       id = forum.kim.send(Server.threads.open(in_january("Cue", day)))
       say_saw_nothing(forum.kim, id)
-      tell(forum.cy.0, id, [])
-      forum.kim.send(Server.decisions.set_aside(id, forum.cy.1, :same_person))
+      tell(forum.cy, id, [])
+      forum.kim.send(Server.decisions.set_aside(id, forum.cy.id, :same_person))
     }
 
     for id in [copy forum.gippsland, copy forum.pilbara] {
-      forum.kim.send(Server.decisions.set_aside(id, forum.ann.1, :something_else))
+      forum.kim.send(Server.decisions.set_aside(id, forum.ann.id, :something_else))
     }
 
     expect becomes_true(2s, () => numbers(tab)[..3] == ["cy 10 10", "ed 3 1", "ann 2 2"])
@@ -156,7 +156,7 @@ test "the numbers follow decisions and new accounts" with scenarios, test_tabs {
     thread.visit("/meteors/{forum.pilbara}?tab=accounts")
     thread.click("Restore ed #2's account")
     expect becomes_true(2s, () => numbers(people).has("ed 3 1"))
-    tell(forum.cy.0, forum.gippsland, [])
+    tell(forum.cy, forum.gippsland, [])
     expect becomes_true(2s, () => numbers(people).has("cy 1 0"))
   })
 }
@@ -215,7 +215,7 @@ test "an open list follows corrections, decisions and new accounts" with scenari
     corrected: Text = "Meteor over the Pilbara Thursday 7 January 2027, 9:42 pm Perth time ed #2"
     expect becomes_true(2s, () => listed(tab)[2] == "{corrected} Set aside: Not genuine")
 
-    forum.kim.send(Server.decisions.restore(forum.pilbara, forum.ed.1))
+    forum.kim.send(Server.decisions.restore(forum.pilbara, forum.ed.id))
     expect becomes_true(2s, () => listed(tab)[2] == corrected)
     expect listed(tab)[3..] == eds_list[2..4]
 
@@ -223,7 +223,7 @@ test "an open list follows corrections, decisions and new accounts" with scenari
     for place in ["Cue", "Eucla"] {
       id = open_thread(forum.kim, place)
       say_saw_nothing(forum.kim, id)
-      tell(forum.ed.0, id, [])
+      tell(forum.ed, id, [])
     }
 
     meteors = forum.kim.open_tab("/").texts(css("li h2"))
@@ -235,8 +235,8 @@ test "closing, hiding, disabling and a restart change no number or list" with sc
   play(() => {
     forum = three_threads()
     forum.kim.send(Server.threads.set_closed(forum.gippsland, true))
-    forum.kim.send(Server.moderation.set_hidden(forum.gippsland, forum.ed.1, true))
-    forum.kim.send(Server.people.set_disabled(forum.ed.1, true))
+    forum.kim.send(Server.moderation.set_hidden(forum.gippsland, forum.ed.id, true))
+    forum.kim.send(Server.people.set_disabled(forum.ed.id, true))
     if each(false, true) {
       kill()
       start([])
@@ -252,8 +252,8 @@ test "closing, hiding, disabling and a restart change no number or list" with sc
 test "members who share a name each have their own numbers and list" with scenarios, test_tabs {
   play(() => {
     forum = three_threads()
-    _ = forum.cy.0.send(Server.account.rename(Edit.of("cy", "ed")))
-    tell(forum.cy.0, forum.mallee, [])
+    _ = forum.cy.send(Server.account.rename(Edit.of("cy", "ed")))
+    tell(forum.cy, forum.mallee, [])
     tab = forum.kim.open_tab("/people")
     expect numbers(tab).filter(row => row.starts_with("ed")).sorted() == ["ed 1 0", "ed 3 1"]
     tab.click("1 account by cy@example.com")
@@ -264,9 +264,9 @@ test "members who share a name each have their own numbers and list" with scenar
 test "a coordinator who is demoted loses the list that they have open" with scenarios, test_tabs {
   play(() => {
     (forum, admin) = (three_threads(), signed_in("admin"))
-    tab = forum.kim.open_tab("/people?accounts_of={forum.ed.1}")
+    tab = forum.kim.open_tab("/people?accounts_of={forum.ed.id}")
     expect listed(tab) == eds_list
-    admin.send(Server.people.set_role(id_of(admin, "kim"), :member))
+    admin.send(Server.people.set_role(forum.kim.id, :member))
     expect becomes_true(5s, () => tab.count(css("table, dialog li")) == 0)
   })
 }
@@ -279,7 +279,7 @@ test "a decision rewords only its own thread's findings and side-by-side view"
     line = copy tab.texts(css(".unreported"))[0]
     expect line.starts_with("No account that counts reported ") and line.contains("a flash")
 
-    forum.kim.send(Server.decisions.make_party(forum.gippsland, [forum.ann.1, forum.ed.1]))
+    forum.kim.send(Server.decisions.make_party(forum.gippsland, [forum.ann.id, forum.ed.id]))
     tab.visit("/meteors/{forum.gippsland}")
     expect tab.texts(css(".unreported"))[0].starts_with("Nobody reported ")
     tab.click("Side by side")

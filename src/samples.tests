@@ -1,15 +1,15 @@
 // Threads that are ready for a scene to begin with.
 import calls
-import server/scenarios { TestClient, wait }
+import server/scenarios { wait }
 import ../share/details { Detail }
 import ./decisions
 import ./helpers {
-  adding, invited, onlooker, open_thread, seeing_nothing, signed_in, telling, witness,
+  Member, adding, joined, onlooker, open_thread, seeing_nothing, signed_in, telling, witness,
 }
 
 // Returns the thread's id, and a coordinator who saw nothing.
-pub fn kims_thread() -> (Text, TestClient) {
-  (kim, _) = invited("kim", :coordinator)
+pub fn kims_thread() -> (Text, Member) {
+  kim = joined("kim", :coordinator)
   id = open_thread(kim)
   kim.send(seeing_nothing(id))
   (id, kim)
@@ -17,7 +17,7 @@ pub fn kims_thread() -> (Text, TestClient) {
 
 // Four witnesses answer ten minutes apart, and someone else sees nothing. Ten minutes after that,
 // three of the witnesses remember more. Returns the thread's id, and Ann.
-pub fn busy_thread() -> (Text, TestClient) {
+pub fn busy_thread() -> (Text, Member) {
   id = open_thread(signed_in("admin"))
   arrivals: List<(Text, List<Detail>)> = [
     ("ann", [:green, :fragments, :boom]),
@@ -44,17 +44,17 @@ pub fn busy_thread() -> (Text, TestClient) {
 // A thread whose coordinator saw nothing. Each witness comes with their id.
 pub data FiveWitnesses {
   id: Text,
-  clerk: TestClient,
-  ann: (TestClient, Text),
-  bo: (TestClient, Text),
-  cy: (TestClient, Text),
-  di: (TestClient, Text),
-  ed: (TestClient, Text),
+  clerk: Member,
+  ann: Member,
+  bo: Member,
+  cy: Member,
+  di: Member,
+  ed: Member,
 }
 
 // They answer a minute apart. Only Di had heard about it, and only Ed adds anything later.
 pub fn five_witnesses() -> FiveWitnesses {
-  (clerk, _) = invited("kim", :coordinator)
+  clerk = joined("kim", :coordinator)
   id = open_thread(clerk)
   clerk.send(seeing_nothing(id))
   ann = arrival("ann", telling(id, [:green, :fragments, :boom]))
@@ -63,14 +63,14 @@ pub fn five_witnesses() -> FiveWitnesses {
   di = arrival("di", telling(id, [:green, :fragments, :sparks], had_heard: :yes))
   ed = arrival("ed", telling(id, [:smell]))
   wait(1m)
-  for detail in [Detail.fragments, :hiss] { ed.0.send(adding(id, detail)) }
+  for detail in [Detail.fragments, :hiss] { ed.send(adding(id, detail)) }
   FiveWitnesses { id, clerk, ann, bo, cy, di, ed }
 }
 
-fn arrival(name: Str, sending: calls.ExportCall<()>) -> (TestClient, Text) {
+fn arrival(name: Str, sending: calls.ExportCall<()>) -> Member {
   wait(1m)
-  member = invited(name)
-  member.0.send(sending)
+  member = joined(name)
+  member.send(sending)
   member
 }
 
@@ -91,7 +91,7 @@ pub const first_groups: List<Text> = [
 // Ann, Bo and Di are party 1, and Ann is set aside.
 pub fn party_without_ann() -> FiveWitnesses {
   five = five_witnesses()
-  five.clerk.send(Server.decisions.make_party(five.id, [five.ann.1, five.bo.1, five.di.1]))
-  five.clerk.send(Server.decisions.set_aside(five.id, five.ann.1, :something_else))
+  five.clerk.send(Server.decisions.make_party(five.id, [five.ann.id, five.bo.id, five.di.id]))
+  five.clerk.send(Server.decisions.set_aside(five.id, five.ann.id, :something_else))
   five
 }

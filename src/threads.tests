@@ -1,11 +1,11 @@
 import tasks
 import test_tabs { BrowserTab, css, open_tab }
 import time
-import server/scenarios { TestClient, anonymous, becomes_true, wait }
+import server/scenarios { anonymous, becomes_true, wait }
 import ../share/sighting { City }
 import ./discussion
 import ./helpers {
-  invited, join_by_form, joined, open_thread, seeing_nothing, sighting_over, signed_in, witness,
+  Member, join_by_form, joined, open_thread, seeing_nothing, sighting_over, signed_in, witness,
 }
 import ./main { play }
 import ./samples { busy_thread }
@@ -118,11 +118,11 @@ fn at(place: Str, hour: Int, minute: Int, city: City, day: Int = 5) -> Sighting 
   Sighting { place, date, time_of_day: time.TimeOfDay.of(hour, minute, 0) else never, city }
 }
 
-fn open_ballarat(coordinator: TestClient) -> Text {
+fn open_ballarat(coordinator: Member) -> Text {
   coordinator.send(Server.threads.open(at("Ballarat", 21, 42, :melbourne)))
 }
 
-fn try_opening(coordinator: TestClient, place: Str, time_of_day: Str, city: Str) -> BrowserTab {
+fn try_opening(coordinator: Member, place: Str, time_of_day: Str, city: Str) -> BrowserTab {
   tab = coordinator.open_tab("/")
   tab.click("Open a thread")
   tab.type(css("input[placeholder]"), place)
@@ -136,7 +136,7 @@ fn try_opening(coordinator: TestClient, place: Str, time_of_day: Str, city: Str)
 // The threads that a form warns of.
 fn warned_of(tab: BrowserTab) -> List<Text> { tab.texts(css("dialog li")) }
 
-fn places(member: TestClient) -> List<Text> {
+fn places(member: Member) -> List<Text> {
   member.send(Server.threads.list()).map(it => Text(it.heading.sighting.place)).sorted()
 }
 
@@ -187,7 +187,7 @@ test "a correction waits to be confirmed only if it brings a thread near another
   })
 }
 
-fn replies_to_opening(coordinator: TestClient, sighting: Sighting) -> (Text, Text) {
+fn replies_to_opening(coordinator: Member, sighting: Sighting) -> (Text, Text) {
   refusal = coordinator.post_call(Server.threads.open(sighting))
   (refusal.body, coordinator.post_call(Server.threads.near(none, sighting)).body)
 }
@@ -236,7 +236,7 @@ test "threads are near up to 60 minutes apart, by whichever clocks" with scenari
 test "a coordinator is asked again about a thread that was opened since their warning"
     with scenarios, test_tabs {
   play(() => {
-    (admin, (clerk, _)) = (signed_in("admin"), invited("clerk", :coordinator))
+    (admin, clerk) = (signed_in("admin"), joined("clerk", :coordinator))
     _ = open_ballarat(admin)
     first = try_opening(admin, "Geelong", "21:50", "Melbourne")
     second = try_opening(clerk, "Geelong", "21:50", "Melbourne")
@@ -306,7 +306,7 @@ test "a new thread isn't taken for its own neighbor when a reply is lost"
 
 test "of several changes that would bring threads near at once, just one is saved" with scenarios {
   play(() => {
-    (admin, (clerk, _)) = (signed_in("admin"), invited("clerk", :coordinator))
+    (admin, clerk) = (signed_in("admin"), joined("clerk", :coordinator))
     _ = open_ballarat(admin)
     (early, tonight) =
       (at("Geelong", 21, 50, :melbourne, day: 4), at("Geelong", 21, 50, :melbourne))

@@ -2,26 +2,26 @@
 // on all of them. Add a stop here for a new one.
 import calls { Edit, Seen }
 import test_tabs { BrowserTab, css }
-import server/scenarios { TestClient }
+import server/scenarios
 import ../share/testimony { FirstAccount }
 import ./answers
 import ./decisions
 import ./discussion
-import ./helpers { adding, named, sighting_over }
+import ./helpers { Member, adding, joined, sighting_over }
 import ./threads
 
-pub data Crowd { id: Text, coordinator: TestClient, third_id: Text }
+pub data Crowd { id: Text, coordinator: Member, third_id: Text }
 
 // A thread with every kind of tick, post and decision. The first two witnesses are a party, and the
 // third is set aside. They were all at the place that the meteor was over.
 pub fn crowd(names: [Text; 3], coordinator_name: Str = "kim", place: Str = "York") -> Crowd {
-  (kim, _) = named("kim", coordinator_name, :coordinator)
+  kim = joined("kim", :coordinator, name: coordinator_name)
   shown = Seen.of(sighting_over(place))
   id = kim.send(Server.threads.open(shown.value))
   kim.send(Server.answers.saw_nothing(id, shown))
   var ids = List<Text>()
   for at, name in names {
-    (member, member_id) = named("witness{at}", name)
+    member = joined("witness{at}", name: name)
     account = FirstAccount {
       place,
       story: "A light.",
@@ -32,7 +32,7 @@ pub fn crowd(names: [Text; 3], coordinator_name: Str = "kim", place: Str = "York
     member.send(Server.answers.send_account(id, shown, account))
     member.send(adding(id, :boom))
     member.send(Server.discussion.post(id, "So green."))
-    ids.push(member_id)
+    ids.push(member.id)
   }
 
   kim.send(Server.decisions.make_party(id, ids[..2]))

@@ -1,16 +1,16 @@
-import calls { Edit, Seen }
+import calls { Edit }
 import server/access_test { Customer }
 import server/request_search
 import server/scenarios { Reply, anonymous }
 import server/two_worlds
-import ../share/sighting { City, Sighting }
+import ../share/sighting { City }
 import ./account { UserName }
 import ./answers
 import ./decisions
 import ./discussion
 import ./helpers {
-  Member, adding, id_of, invited, joined, onlooker, open_thread, seeing_nothing, sighting_over,
-  signed_in, telling, witness,
+  Member, correct, id_of, invited, joined, onlooker, open_thread, sighting_over, signed_in, ticking,
+  witness,
 }
 import ./main { play }
 import ./moderation
@@ -45,8 +45,8 @@ test "only staff can tell what a member's email address is" with scenarios {
       () => admin.post_call(Server.people.invite("Ann", "amy@example.com", :member)),
     )
 
-    bo.send(seeing_nothing(open_thread(admin)))
-    correct(admin, open_thread(admin))
+    bo.see_nothing(open_thread(admin))
+    correct(admin, open_thread(admin), sighting_over("Merredin"))
   })
 }
 
@@ -58,11 +58,11 @@ test "an outsider can't tell whether anyone has answered a thread" with scenario
     _ = worlds.secretly(
       owner: ann.client,
       outsiders: [bo.client, admin.client, anonymous()],
-      () => { ann.post_call(telling(id, [:green])) },
+      () => { ann.post_call(ann.telling(id, ticking([:green]))) },
     )
 
-    bo.send(seeing_nothing(other_id))
-    correct(admin, open_thread(admin))
+    bo.see_nothing(other_id)
+    correct(admin, open_thread(admin), sighting_over("Merredin"))
   }, except: ways_in)
 }
 
@@ -77,13 +77,13 @@ test "an outsider can't tell what's been said or remembered in a thread" with sc
       outsiders: [bo.client, admin.client, anonymous()],
       () => {
         ann.send(Server.discussion.post(id, "Was there a bang?"))
-        ann.post_call(adding(id, :boom))
+        ann.post_call(Server.answers.add_later(id, :boom, ""))
       },
     )
 
-    bo.send(telling(other_id, []))
+    bo.tell(other_id, [])
     bo.send(Server.discussion.post(other_id, "Hello"))
-    correct(admin, open_thread(admin))
+    correct(admin, open_thread(admin), sighting_over("Merredin"))
   }, except: ways_in)
 }
 
@@ -93,27 +93,27 @@ test "an outsider can't tell of a hiding, a removal or someone who saw nothing" 
   set_time_limit(5m)
   deed = each(Deed.seeing_nothing, :hiding, :showing_again, :removing)
   two_worlds.run(play, worlds => {
-    (admin, ann, clerk) = (signed_in("admin"), invited("ann"), invited("clerk", :coordinator))
+    (admin, ann, kim) = (signed_in("admin"), invited("ann"), invited("kim", :coordinator))
     (id, other_id) = (open_thread(admin), open_thread(admin))
-    ann.send(telling(id, [:green]))
+    ann.tell(id, [:green])
     ann.send(Server.discussion.post(id, "Was there a bang?"))
-    if deed is not :seeing_nothing { clerk.send(seeing_nothing(id)) }
-    if deed is :showing_again { clerk.send(Server.moderation.set_hidden(id, ann.id, true)) }
+    if deed is not :seeing_nothing { kim.see_nothing(id) }
+    if deed is :showing_again { kim.send(Server.moderation.set_hidden(id, ann.id, true)) }
 
     // The outsiders are inside the other thread, and so is Ann.
     bo = witness("bo", other_id, [])
-    admin.send(seeing_nothing(other_id))
-    ann.send(telling(other_id, [:green]))
+    admin.see_nothing(other_id)
+    ann.tell(other_id, [:green])
     ann.send(Server.discussion.post(other_id, "Another one!"))
 
     _ = worlds.secretly(
-      owner: clerk.client,
+      owner: kim.client,
       outsiders: [bo.client, admin.client, anonymous()],
       () => match deed {
-        :seeing_nothing => clerk.post_call(seeing_nothing(id))
-        :hiding => clerk.post_call(Server.moderation.set_hidden(id, ann.id, true))
-        :showing_again => clerk.post_call(Server.moderation.set_hidden(id, ann.id, false))
-        :removing => clerk.post_call(Server.discussion.remove(id, 0))
+        :seeing_nothing => kim.post_call(kim.seeing_nothing(id))
+        :hiding => kim.post_call(Server.moderation.set_hidden(id, ann.id, true))
+        :showing_again => kim.post_call(Server.moderation.set_hidden(id, ann.id, false))
+        :removing => kim.post_call(Server.discussion.remove(id, 0))
       },
     )
 
@@ -122,31 +122,31 @@ test "an outsider can't tell of a hiding, a removal or someone who saw nothing" 
       _ = outsider.post_call(Server.moderation.set_hidden(id, ann.id, true))
     }
 
-    correct(admin, open_thread(admin))
+    correct(admin, open_thread(admin), sighting_over("Merredin"))
   }, except: ways_in)
 }
 
 test "an outsider can't tell of a thread's decisions" with scenarios {
   set_time_limit(5m)
   two_worlds.run(play, worlds => {
-    (admin, clerk, ann, bo) =
-      (signed_in("admin"), invited("clerk", :coordinator), invited("ann"), invited("bo"))
+    (admin, kim, ann, bo) =
+      (signed_in("admin"), invited("kim", :coordinator), invited("ann"), invited("bo"))
     (id, other_id) = (open_thread(admin), open_thread(admin))
-    clerk.send(seeing_nothing(id))
-    admin.send(seeing_nothing(other_id))
+    kim.see_nothing(id)
+    admin.see_nothing(other_id)
     cy = witness("cy", other_id, [])
     for thread_id in [copy id, copy other_id] {
-      for member in [copy ann, copy bo] { member.send(telling(thread_id, [:green])) }
+      for member in [copy ann, copy bo] { member.tell(thread_id, [:green]) }
     }
 
     _ = worlds.secretly(
-      owner: clerk.client,
+      owner: kim.client,
       outsiders: [cy.client, admin.client, anonymous()],
       () => {
-        clerk.send(Server.decisions.make_party(id, [ann.id, bo.id]))
-        clerk.send(Server.decisions.dissolve(id, 1))
-        clerk.send(Server.decisions.make_party(id, [ann.id, bo.id]))
-        clerk.post_call(Server.decisions.set_aside(id, ann.id, :not_genuine))
+        kim.send(Server.decisions.make_party(id, [ann.id, bo.id]))
+        kim.send(Server.decisions.dissolve(id, 1))
+        kim.send(Server.decisions.make_party(id, [ann.id, bo.id]))
+        kim.post_call(Server.decisions.set_aside(id, ann.id, :not_genuine))
       },
     )
 
@@ -158,7 +158,7 @@ test "an outsider can't tell of a thread's decisions" with scenarios {
       _ = admin.post_call(Server.decisions.set_aside(thread_id, bo.id, :same_person))
     }
 
-    correct(admin, open_thread(admin))
+    correct(admin, open_thread(admin), sighting_over("Merredin"))
   }, except: ways_in)
 }
 
@@ -167,7 +167,7 @@ test "a member can't tell what a hidden account says" with scenarios {
   two_worlds.run(play, worlds => {
     (admin, ann) = (signed_in("admin"), invited("ann"))
     id = open_thread(admin)
-    admin.send(seeing_nothing(id))
+    admin.see_nothing(id)
     bo = onlooker("bo", id)
     _ = worlds.secretly_either(
       owner: ann.client,
@@ -176,7 +176,7 @@ test "a member can't tell what a hidden account says" with scenarios {
       () => hidden_account(admin, ann, id, "Much ruder"),
     )
 
-    expect bo.send(seeing_nothing(id)) fails _
+    expect bo.see_nothing(id) fails _
   })
 }
 
@@ -185,25 +185,25 @@ test "a coordinator who is inside can't tell which member saw nothing" with scen
   two_worlds.run(play, worlds => {
     (admin, ann, bo) = (signed_in("admin"), invited("ann"), joined("bo"))
     id = open_thread(admin)
-    admin.send(seeing_nothing(id))
+    admin.see_nothing(id)
     _ = worlds.secretly_either(
       owner: ann.client,
       outsiders: [admin.client],
-      () => ann.post_call(seeing_nothing(id)),
-      () => bo.post_call(seeing_nothing(id)),
+      () => ann.post_call(ann.seeing_nothing(id)),
+      () => bo.post_call(bo.seeing_nothing(id)),
     )
 
     _ = admin.post_call(Server.moderation.set_hidden(id, ann.id, true))
     _ = admin.post_call(Server.decisions.set_aside(id, ann.id, :not_genuine))
     _ = admin.post_call(Server.decisions.restore(id, ann.id))
     _ = admin.post_call(Server.decisions.make_party(id, [ann.id]))
-    correct(admin, open_thread(admin))
+    correct(admin, open_thread(admin), sighting_over("Merredin"))
   })
 }
 
 fn hidden_account(coordinator: Member, author: Member, id: Str, words: Str) -> Reply {
-  author.send(telling(id, [:green], words))
-  author.send(adding(id, :boom, words))
+  author.tell(id, [:green], words)
+  author.add_later(id, :boom, words)
   coordinator.post_call(Server.moderation.set_hidden(id, author.id, true))
 }
 
@@ -214,11 +214,6 @@ test "no request breaks a rule or panics" (seed: request_search.Seed) with scena
 
 // Answering a thread is meant to reveal it.
 const ways_in: [Str] = ["POST /_calls/answers/send_account", "POST /_calls/answers/saw_nothing"]
-
-fn correct(coordinator: Member, id: Str) {
-  change = Edit.of(sighting_over("the Wheatbelt"), sighting_over("Merredin"))
-  _ = coordinator.send(Server.threads.correct(id, change))
-}
 
 // List what a lower role may use after `except`, so that a route that's added later is refused too.
 const only_for_admins = """
@@ -231,25 +226,25 @@ const only_for_admins = """
 fn set_up_users(name: Str) -> Customer {
   (user, signed_out, admin) = (joined(name), joined("old-{name}"), signed_in("admin"))
   expect signed_out.client.post("/_calls/sign_out", "").status() == 204
-  (clerk, leaver) = (invited("clerk-{name}", :coordinator), invited("left-{name}", :coordinator))
+  (kim, leaver) = (invited("kim-{name}", :coordinator), invited("left-{name}", :coordinator))
 
   // Each user's threads are on a night of their own, so that both send the same requests.
   night = 1 + (access_test.names.find(name) else panic("not a user's name"))
-  sighting = sighting_over("the Wheatbelt", night)
+  sighting = sighting_over("the Wheatbelt", "2027-02-0{night}")
   id = admin.send(Server.threads.open(sighting))
   _ = admin.send(Server.threads.open(sighting, admin.send(Server.threads.near(none, sighting))))
 
   // The test's own threads, one in each city, would be refused as near one another.
   for i, city in City.all {
-    _ = admin.send(Server.threads.open(Sighting { ..sighting_over("Cue", night * 10 + i), city }))
+    _ = admin.send(Server.threads.open(sighting_over("Cue", "2027-02-{night}{i}", city: city)))
   }
 
-  user.send(telling(id, [:green], "{name} saw it.", shown: sighting))
+  user.tell(id, [:green], "{name} saw it.")
   user.send(Server.discussion.post(id, "{name} again."))
-  user.send(adding(id, :boom, "{name} heard it."))
-  admin.send(Server.answers.saw_nothing(id, Seen.of(sighting)))
+  user.add_later(id, :boom, "{name} heard it.")
+  admin.see_nothing(id)
   admin.send(Server.moderation.set_hidden(id, user.id, true))
-  leaver.send(telling(id, [], "left-{name} saw it too.", shown: sighting))
+  leaver.tell(id, [], "left-{name} saw it too.")
   admin.send(Server.decisions.set_aside(id, user.id, :not_genuine))
   admin.send(Server.decisions.restore(id, user.id))
   admin.send(Server.decisions.make_party(id, [user.id, leaver.id]))
@@ -266,7 +261,7 @@ fn set_up_users(name: Str) -> Customer {
 
   Customer {
     people: [user.client],
-    staff: [admin.client, clerk.client],  // They may see every user's data.
+    staff: [admin.client, kim.client],  // They may see every user's data.
     staff_only: [
       "/_calls/people/*",
       "/_calls/moderation/*",
@@ -277,7 +272,7 @@ fn set_up_users(name: Str) -> Customer {
       "/_calls/threads/correct",
       "/_calls/threads/set_closed",
     ],
-    refused: [(signed_out.client, "/_calls/account/my_name"), (clerk.client, only_for_admins)],
+    refused: [(signed_out.client, "/_calls/account/my_name"), (kim.client, only_for_admins)],
     leavers: [(leaver.client, admin.client.new_call(Server.people.set_disabled(leaver.id, true)))],
   }
 }

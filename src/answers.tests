@@ -1,16 +1,14 @@
-import calls { ExportCall }
 import tasks
 import test_tabs { BrowserTab, css }
-import time
 import server/scenarios { becomes_true, kill, start, wait }
-import ../share/testimony { HadHeard }
 import ./discussion
 import ./helpers {
-  about_to_send, adding, correct_to_cue, joined, onlooker, open_thread, room_of, seeing_nothing,
-  sighting_over, signed_in, telling, witness, write_account,
+  about_to_send, correct, joined, onlooker, open_thread, room_of, sighting_over, signed_in, ticking,
+  witness, write_account,
 }
 import ./main { play }
 import ./room
+import ./samples { kims_thread }
 import ./threads
 
 const already = "You've already answered this thread, and that can't be changed."
@@ -22,8 +20,8 @@ test "neither answer can be followed by another, even after a restart" with scen
     kill()
     start([])
     for member in [copy ann, bo] {
-      expect member.send(telling(id, [:boom])) fails e and e.message == already
-      expect member.send(seeing_nothing(id)) fails e and e.message == already
+      expect member.tell(id, [:boom]) fails e and e.message == already
+      expect member.see_nothing(id) fails e and e.message == already
     }
 
     room = room_of(ann, id)
@@ -34,8 +32,12 @@ test "neither answer can be followed by another, even after a restart" with scen
 test "of several answers that one person sends at once, just one is kept" with scenarios {
   play(() => {
     (id, ann) = (open_thread(signed_in("admin")), joined("ann"))
+    attempts = [
+      ann.telling(id, ticking([:green])),
+      ann.seeing_nothing(id),
+      ann.telling(id, ticking([:boom])),
+    ]
     simulate(only: [], () => {
-      attempts = [telling(id, [:green]), seeing_nothing(id), telling(id, [:boom])]
       replies = tasks.map_index(attempts.size, i => ann.post_call(attempts[i]))
       expect replies.count(reply => reply.status() == 200) == 1
       room = room_of(ann, id)
@@ -46,10 +48,11 @@ test "of several answers that one person sends at once, just one is kept" with s
 
 test "an account is saved once, even if the server crashes or its disk fails" with scenarios {
   play(() => {
-    id = open_thread(signed_in("admin"))
-    same_call = joined("ann").client.with_header("idempotency-key", "first-account")
-    _ = simulate(() => same_call.post_call(telling(id, [:green])))
-    same_call.send(telling(id, [:green]))
+    (id, ann) = (open_thread(signed_in("admin")), joined("ann"))
+    call = ann.telling(id, ticking([:green]))
+    with_one_key = ann.client.with_header("idempotency-key", "first-account")
+    _ = simulate(() => with_one_key.post_call(call))
+    with_one_key.send(call)
     expect room_of(onlooker("bo", id), id).witnesses.size == 1
   })
 }
@@ -65,12 +68,12 @@ test "a tick that's sent twice is saved once" with scenarios {
 test "an account has to say whether its witness had heard, and keeps that answer" with scenarios {
   play(() => {
     (id, ann) = (open_thread(signed_in("admin")), joined("ann"))
-    expect ann.send(telling(id, [:green], had_heard: :not_asked)) fails e
+    expect ann.tell(id, [:green], had_heard: :not_asked) fails e
       and e.message == "Say whether you'd already heard about it."
     expect ann.send(Server.room.contents(id)) is none
 
-    ann.send(telling(id, [:green], had_heard: :yes))
-    expect ann.send(telling(id, [:green], had_heard: :no)) fails e and e.message == already
+    ann.tell(id, [:green], had_heard: :yes)
+    expect ann.tell(id, [:green], had_heard: :no) fails e and e.message == already
     expect room_of(ann, id).witnesses.map(it => it.first.had_heard) == [:yes]
   })
 }
@@ -78,20 +81,22 @@ test "an account has to say whether its witness had heard, and keeps that answer
 test "neither answer is taken once any part of its place or time has changed" with scenarios {
   play(() => {
     (admin, ann) = (signed_in("admin"), joined("ann"))
-    (id, first) = (open_thread(admin), sighting_over("the Wheatbelt"))
+    id = open_thread(admin)
+    stale_calls = [ann.seeing_nothing(id), ann.telling(id, ticking([]))]
     corrected = each(
       sighting_over("Cue"),
-      sighting_over("the Wheatbelt", 27),
-      Sighting { ..first, time_of_day: time.TimeOfDay.of(21, 43, 0) else never },
-      Sighting { ..first, city: :darwin },
+      sighting_over("the Wheatbelt", "2027-02-27"),
+      sighting_over("the Wheatbelt", time_of_day: "21:43"),
+      sighting_over("the Wheatbelt", city: :darwin),
     )
-    _ = admin.send(Server.threads.correct(id, calls.Edit.of(first, corrected)))
-    for stale in [seeing_nothing(id), telling(id, [])] {
+    correct(admin, id, corrected)
+    for stale in stale_calls {
       expect ann.send(stale) fails e and e.code == "changed_elsewhere"
     }
 
-    expect ann.send(telling("99", [])) fails e and e.kind is :not_found
-    ann.send(telling(id, [], shown: corrected))
+    to_no_thread = Server.answers.send_account("99", Seen.of(corrected), ticking([]))
+    expect ann.send(to_no_thread) fails e and e.kind is :not_found
+    ann.tell(id, [])
   })
 }
 
@@ -99,13 +104,13 @@ test "a later detail is refused if it's a repeat, or isn't from a witness" with 
   play(() => {
     id = open_thread(signed_in("admin"))
     ann = witness("ann", id, [:green])
-    ann.send(adding(id, :boom))
+    ann.add_later(id, :boom)
     for reported in [Detail.green, Detail.boom] {
-      expect ann.send(adding(id, reported)) fails e and e.message.contains("already reported")
+      expect ann.add_later(id, reported) fails e and e.message.contains("already reported")
     }
 
-    expect onlooker("bo", id).send(adding(id, :boom)) fails e and e.message.contains("saw nothing")
-    expect joined("cy").send(adding(id, :boom)) fails e and e.message.starts_with("First send")
+    expect onlooker("bo", id).add_later(id, :boom) fails e and e.message.contains("saw nothing")
+    expect joined("cy").add_later(id, :boom) fails e and e.message.starts_with("First send")
   })
 }
 
@@ -114,7 +119,7 @@ test "a detail that's added from two devices at once is kept once" with scenario
     id = open_thread(signed_in("admin"))
     ann = witness("ann", id, [])
     simulate(only: [], () => {
-      attempts = [adding(id, :boom), adding(id, :smell), adding(id, :boom)]
+      attempts = [Detail.boom, :smell, :boom].map(it => Server.answers.add_later(id, it, ""))
       _ = tasks.map_index(attempts.size, i => ann.post_call(attempts[i]))
       added = room_of(ann, id).witnesses[0].additions.map(it => Text(it.detail.name))
       expect added.sorted() == ["boom", "smell"]
@@ -128,9 +133,9 @@ test "a closed thread takes first answers, but no later details" with scenarios 
     id = open_thread(admin)
     admin.send(Server.threads.set_closed(id, true))
     (ann, _) = (witness("ann", id, [:green]), onlooker("bo", id))
-    expect ann.send(adding(id, :boom)) fails e and e.message.contains("closed this discussion")
+    expect ann.add_later(id, :boom) fails e and e.message.contains("closed this discussion")
     admin.send(Server.threads.set_closed(id, false))
-    ann.send(adding(id, :boom))
+    ann.add_later(id, :boom)
   })
 }
 
@@ -322,7 +327,7 @@ test "an account that's overtaken by the same person's other answer is refused i
     tab.click("Send my account")
     tab.set_network(:late_request(2s))
     tab.click("Send it")
-    ann.send(seeing_nothing(id))
+    ann.see_nothing(id)
     expect becomes_true(10s, () => tab.screen().contains(already))
     expect room_of(ann, id).witnesses.is_empty()
   })
@@ -336,7 +341,7 @@ test "a story that was never sent can still be read after answering on another d
     write_account(laptop, "The long version")
     wait(2s)
     laptop.close()
-    ann.send(telling(id, [], "The short version"))
+    ann.tell(id, [], "The short version")
     expect ann.open_tab("/meteors/{id}").screen().contains("The long version")
   })
 }
@@ -351,20 +356,18 @@ const now_cue: List<Text> = [
 test "an account is refused once after a correction, and either answer can follow"
     with scenarios, test_tabs {
   play(() => {
-    (kim, fay) = (signed_in("admin"), joined("fay"))
-    id = open_thread(kim)
-    kim.send(seeing_nothing(id))
+    ((id, kim), fay) = (kims_thread(), joined("fay"))
     tab = about_to_send(fay, id)
 
     // The correction reaches her page before she confirms, or overtakes her account on its way.
     if each(true, false) {
-      correct_to_cue(kim, id)
+      correct(kim, id, sighting_over("Cue", "2027-02-20"))
       wait(2s)
       tab.click("Send it")
     } else {
       tab.set_network(:late_request(2s))
       tab.click("Send it")
-      correct_to_cue(kim, id)
+      correct(kim, id, sighting_over("Cue", "2027-02-20"))
       tab.set_network(:ok)
     }
 
@@ -392,11 +395,10 @@ test "an account is refused once after a correction, and either answer can follo
 test "saying that you saw nothing is refused in the same way, and an account can follow"
     with scenarios, test_tabs {
   play(() => {
-    (kim, fay) = (signed_in("admin"), joined("fay"))
-    id = open_thread(kim)
+    ((id, kim), fay) = (kims_thread(), joined("fay"))
     tab = fay.open_tab("/meteors/{id}")
     tab.click("I saw nothing")
-    correct_to_cue(kim, id)
+    correct(kim, id, sighting_over("Cue", "2027-02-20"))
     wait(2s)
     tab.click("That's right")
     expect tab.texts(css(".corrected p")) == now_cue
@@ -411,12 +413,11 @@ test "saying that you saw nothing is refused in the same way, and an account can
 
 test "a correction that comes during an outage still stops the next try" with scenarios, test_tabs {
   play(() => {
-    (kim, fay) = (signed_in("admin"), joined("fay"))
-    id = open_thread(kim)
+    ((id, kim), fay) = (kims_thread(), joined("fay"))
     tab = about_to_send(fay, id)
     tab.set_network(:offline)
     tab.click("Send it")
-    correct_to_cue(kim, id)
+    correct(kim, id, sighting_over("Cue", "2027-02-20"))
     wait(1m)
     tab.set_network(:ok)
     wait(each(0s, 1m))
@@ -429,8 +430,7 @@ test "a correction that comes during an outage still stops the next try" with sc
 
 test "closing a thread doesn't stop an account that's about to be sent" with scenarios, test_tabs {
   play(() => {
-    (kim, fay) = (signed_in("admin"), joined("fay"))
-    id = open_thread(kim)
+    ((id, kim), fay) = (kims_thread(), joined("fay"))
     tab = about_to_send(fay, id)
     kim.send(Server.threads.set_closed(id, true))
     wait(2s)

@@ -4,9 +4,7 @@ import test_tabs { css }
 import server/scenarios { becomes_true, kill, start, wait }
 import ./account
 import ./discussion
-import ./helpers {
-  Member, adding, groups, joined, open_thread, room_of, seeing_nothing, signed_in, telling,
-}
+import ./helpers { Member, groups, joined, open_thread, room_of, signed_in }
 import ./main { play }
 import ./moderation
 import ./people
@@ -18,19 +16,19 @@ fn acts(reader: Member, id: Str) -> List<Act> { room_of(reader, id).decisions.ma
 test "a decision that's repeated changes nothing, even in a closed thread" with scenarios {
   play(() => {
     five = five_witnesses()
-    (id, clerk, ed) = (five.id, five.clerk, five.ed)
-    clerk.send(Server.threads.set_closed(id, each(false, true)))
+    (id, kim, ed) = (five.id, five.kim, five.ed)
+    kim.send(Server.threads.set_closed(id, each(false, true)))
     before = room_of(ed, id).witnesses
-    clerk.send(Server.decisions.restore(id, ed.id))
+    kim.send(Server.decisions.restore(id, ed.id))
     expect acts(ed, id).is_empty()
 
     for reason in [Reason.same_person, :same_person, :not_genuine] {
-      clerk.send(Server.decisions.set_aside(id, ed.id, reason))
+      kim.send(Server.decisions.set_aside(id, ed.id, reason))
     }
 
     expect room_of(ed, id).witnesses.map(it => it.standing.set_aside)
       == [none, none, none, none, :same_person]
-    for _ in 0..2 { clerk.send(Server.decisions.restore(id, ed.id)) }
+    for _ in 0..2 { kim.send(Server.decisions.restore(id, ed.id)) }
     expect acts(ed, id) == [:set_aside(ed.id, :same_person), :restore(ed.id)]
     expect room_of(ed, id).witnesses == before
   })
@@ -40,15 +38,15 @@ test "an account that's set aside leaves every total until it's restored"
     with scenarios, test_tabs {
   play(() => {
     five = five_witnesses()
-    (id, clerk, ed) = (five.id, five.clerk, five.ed)
+    (id, kim, ed) = (five.id, five.kim, five.ed)
     for _ in 0..2 {
-      clerk.send(Server.decisions.set_aside(id, ed.id, :same_person))
+      kim.send(Server.decisions.set_aside(id, ed.id, :same_person))
     }
 
     expect acts(ed, id).size == 1
     ed.send(Server.discussion.post(id, "What a smell."))
-    expect ed.send(telling(id, [])) fails e and e.message.contains("already answered")
-    ed.send(adding(id, :rumble))
+    expect ed.tell(id, []) fails e and e.message.contains("already answered")
+    ed.add_later(id, :rumble)
 
     tab = ed.open_tab("/")
     expect tab.texts(css(".standing > *")) == ["4 witnesses · 1 post", "You gave an account"]
@@ -102,7 +100,7 @@ test "an account that's set aside leaves every total until it's restored"
     ]
 
     tab.visit("/meteors/{id}")
-    clerk.send(Server.decisions.restore(id, ed.id))
+    kim.send(Server.decisions.restore(id, ed.id))
     var restored = copy first_groups
     restored.insert(
       restored.size - 1,
@@ -121,10 +119,10 @@ test "the findings don't say that nobody reported a detail while any account is 
 
     // Others reported all that Bo did, so only the line's opening changes.
     before = copy tab.texts(css(".unreported"))[0]
-    five.clerk.send(Server.decisions.set_aside(five.id, five.bo.id, :not_genuine))
+    five.kim.send(Server.decisions.set_aside(five.id, five.bo.id, :not_genuine))
     after = before.replace("Nobody", "No account that counts")
     expect becomes_true(2s, () => tab.texts(css(".unreported")) == [after])
-    five.clerk.send(Server.decisions.restore(five.id, five.bo.id))
+    five.kim.send(Server.decisions.restore(five.id, five.bo.id))
     expect becomes_true(2s, () => tab.texts(css(".unreported")) == [before])
   })
 }
@@ -133,7 +131,7 @@ test "the findings say so when every account is set aside" with scenarios, test_
   play(() => {
     admin = signed_in("admin")
     id = open_thread(admin)
-    admin.send(telling(id, [:green]))
+    admin.tell(id, [:green])
     admin.send(Server.decisions.set_aside(id, admin.id, :something_else))
     for name in ["findings", "grid"] {
       expect admin.open_tab("/meteors/{id}?tab={name}")
@@ -149,7 +147,7 @@ test "a coordinator sets an account aside and restores it, and everyone sees the
   play(() => {
     five = five_witnesses()
     address: Text = "/meteors/{five.id}?tab=accounts"
-    (office, home) = (five.clerk.open_tab(address), five.ann.open_tab(address))
+    (office, home) = (five.kim.open_tab(address), five.ann.open_tab(address))
     expect not home.is_visible("Set aside ed #5's account")
     home.click("Decisions (0)")
     expect home.is_visible("No coordinator has made a decision here.")
@@ -178,14 +176,14 @@ test "accounts that share a name are told apart" with scenarios, test_tabs {
   play(() => {
     five = five_witnesses()
     _ = five.ed.send(Server.account.rename(Edit.of("ed", "bo")))
-    tab = five.clerk.open_tab("/meteors/{five.id}?tab=accounts")
+    tab = five.kim.open_tab("/meteors/{five.id}?tab=accounts")
     expect tab.texts(css(".account h3")) == ["ann #1", "bo #2", "cy #3", "di #4", "bo #5"]
     tab.click("Set aside bo #5's account")
     tab.click("Not genuine")
     tab.click("Set it aside")
     tab.click("Decisions (1)")
     expect tab.texts(css(".record span")) == ["Set aside bo #5's account: Not genuine"]
-    expect acts(five.clerk, five.id) == [:set_aside(five.ed.id, :not_genuine)]
+    expect acts(five.kim, five.id) == [:set_aside(five.ed.id, :not_genuine)]
   })
 }
 
@@ -193,9 +191,9 @@ test "a party is one source until it's dissolved, and its number isn't used agai
     with scenarios, test_tabs {
   play(() => {
     five = five_witnesses()
-    (id, clerk, ann, bo, cy) = (five.id, five.clerk, five.ann.id, five.bo.id, five.cy.id)
-    clerk.send(Server.threads.set_closed(id, each(false, true)))
-    clerk.send(Server.decisions.make_party(id, [ann, bo]))
+    (id, kim, ann, bo, cy) = (five.id, five.kim, five.ann.id, five.bo.id, five.cy.id)
+    kim.send(Server.threads.set_closed(id, each(false, true)))
+    kim.send(Server.decisions.make_party(id, [ann, bo]))
     tab = five.di.open_tab("/meteors/{id}")
     expect tab.texts(css(".stats dd")) == ["5", "8", "3", "2", "1", "0"]
     expect groups(tab)[..6] == [
@@ -214,25 +212,25 @@ test "a party is one source until it's dissolved, and its number isn't used agai
       ([cy, cy], "Choose each witness just once."),
     ]
     for (chosen, refusal) in refusals {
-      expect clerk.send(Server.decisions.make_party(id, chosen)) fails e and e.message == refusal
+      expect kim.send(Server.decisions.make_party(id, chosen)) fails e and e.message == refusal
     }
 
-    expect clerk.send(Server.decisions.dissolve(id, 2)) fails e and e.kind is :not_found
-    for _ in 0..2 { clerk.send(Server.decisions.dissolve(id, 1)) }
+    expect kim.send(Server.decisions.dissolve(id, 2)) fails e and e.kind is :not_found
+    for _ in 0..2 { kim.send(Server.decisions.dissolve(id, 1)) }
     expect becomes_true(2s, () => groups(tab) == first_groups)
     tab.click("Decisions (2)")
     expect tab.texts(css(".record span"))
       == ["Made party 1: ann #1 and bo #2", "Dissolved party 1: ann #1 and bo #2"]
 
     // A late request to dissolve the first party leaves the second alone.
-    clerk.send(Server.decisions.make_party(id, [bo, cy]))
-    clerk.send(Server.decisions.dissolve(id, 1))
-    expect parties(clerk, id) == [none, 2, 2, none, none] and acts(clerk, id).size == 3
+    kim.send(Server.decisions.make_party(id, [bo, cy]))
+    kim.send(Server.decisions.dissolve(id, 1))
+    expect parties(kim, id) == [none, 2, 2, none, none] and acts(kim, id).size == 3
 
-    other_id = open_thread(clerk)
-    for member in [copy clerk, copy five.ann] { member.send(telling(other_id, [])) }
-    clerk.send(Server.decisions.make_party(other_id, [ann, clerk.id]))
-    expect parties(clerk, other_id) == [1, 1]
+    other_id = open_thread(kim)
+    for member in [copy kim, copy five.ann] { member.tell(other_id, []) }
+    kim.send(Server.decisions.make_party(other_id, [ann, kim.id]))
+    expect parties(kim, other_id) == [1, 1]
   })
 }
 
@@ -241,7 +239,7 @@ test "a coordinator makes a party and dissolves it, and each account shows which
   play(() => {
     five = five_witnesses()
     address: Text = "/meteors/{five.id}?tab=accounts"
-    (office, home) = (five.clerk.open_tab(address), five.cy.open_tab(address))
+    (office, home) = (five.kim.open_tab(address), five.cy.open_tab(address))
     expect not home.is_visible("Make a party")
 
     office.click("Make a party")
@@ -283,7 +281,7 @@ test "a party is a source only through an independent tick that counts" with sce
   play(() => {
     five = party_without_ann()
     if each(false, true) {
-      five.clerk.send(Server.moderation.set_hidden(five.id, five.ann.id, true))
+      five.kim.send(Server.moderation.set_hidden(five.id, five.ann.id, true))
       signed_in("admin").send(Server.people.set_disabled(five.bo.id, true))
     }
 
@@ -306,7 +304,7 @@ test "a party is a source only through an independent tick that counts" with sce
 test "the side-by-side view has each party beside its members' names" with scenarios, test_tabs {
   play(() => {
     five = party_without_ann()
-    five.clerk.send(Server.decisions.make_party(five.id, [five.ed.id, five.cy.id]))
+    five.kim.send(Server.decisions.make_party(five.id, [five.ed.id, five.cy.id]))
     tab = five.cy.open_tab("/meteors/{five.id}?tab=grid")
     names = css("tbody td:first-child")
     expect tab.texts(names) == ["bo #2 Party 1", "cy #3 Party 2", "di #4 Party 1", "ed #5 Party 2"]
@@ -314,7 +312,7 @@ test "the side-by-side view has each party beside its members' names" with scena
     expect becomes_true(2s, () => tab.texts(names) == ["ed #5 Party 2"])
 
     tab.type("Find a witness or a place", "")
-    five.clerk.send(Server.decisions.dissolve(five.id, 1))
+    five.kim.send(Server.decisions.dissolve(five.id, 1))
     expect becomes_true(
       2s,
       () => tab.texts(names) == ["bo #2", "cy #3 Party 2", "di #4", "ed #5 Party 2"],
@@ -326,10 +324,10 @@ test "of two parties that are made at once with the same witness, just one is sa
     with scenarios {
   play(() => {
     (five, admin) = (five_witnesses(), signed_in("admin"))
-    admin.send(seeing_nothing(five.id))
+    admin.see_nothing(five.id)
     simulate(only: [], () => {
       replies = tasks.map_index(2, i => match i {
-        0 => five.clerk.post_call(Server.decisions.make_party(five.id, [five.ann.id, five.bo.id]))
+        0 => five.kim.post_call(Server.decisions.make_party(five.id, [five.ann.id, five.bo.id]))
         else => admin.post_call(Server.decisions.make_party(five.id, [five.bo.id, five.cy.id]))
       })
 
@@ -369,7 +367,7 @@ test "a refused decision tells nothing of who has answered" with scenarios {
   play(() => {
     five = five_witnesses()
     (outsider, flo, gus) = (joined("lee", :coordinator), joined("flo"), joined("gus"))
-    flo.send(seeing_nothing(five.id))
+    flo.see_nothing(five.id)
     for named in [copy five.ed.id, flo.id, gus.id, "nobody"] {
       expect replies(five.ann, five.id, five.cy.id, named)
         .all(it => it == (403, "You aren't allowed to do that."))
@@ -377,9 +375,9 @@ test "a refused decision tells nothing of who has answered" with scenarios {
         .all(it => it == (403, "First send your own account, or say that you saw nothing."))
     }
 
-    expect replies(five.clerk, five.id, five.cy.id, flo.id)
-      == replies(five.clerk, five.id, five.cy.id, gus.id)
-    expect replies(five.clerk, five.id, five.cy.id, flo.id).all(((status, _)) => status == 404)
-    expect acts(five.clerk, five.id).is_empty()
+    expect replies(five.kim, five.id, five.cy.id, flo.id)
+      == replies(five.kim, five.id, five.cy.id, gus.id)
+    expect replies(five.kim, five.id, five.cy.id, flo.id).all(((status, _)) => status == 404)
+    expect acts(five.kim, five.id).is_empty()
   })
 }

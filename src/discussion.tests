@@ -1,9 +1,7 @@
 import tasks
 import test_tabs { css }
 import server/scenarios { becomes_true, wait }
-import ./helpers {
-  adding, joined, onlooker, open_thread, room_of, seeing_nothing, signed_in, witness,
-}
+import ./helpers { joined, onlooker, open_thread, room_of, signed_in, witness }
 import ./main { play }
 import ./threads
 
@@ -15,7 +13,7 @@ test "the discussion shows a later detail between the posts around it" with scen
     tab.type("Join the discussion", "Did anyone hear a bang?")
     tab.click("Post")
     wait(1m)
-    ann.send(adding(id, :boom))
+    ann.add_later(id, :boom)
     wait(1m)
     ann.send(Server.discussion.post(id, "I think I did."))
     expect becomes_true(2s, () => tab.is_visible("Discussion (2)"))
@@ -42,7 +40,7 @@ test "a member removes only their own post, and a coordinator anyone's" with sce
     expect tab.texts(css(".talk .words")) == ["One", "This post was removed."]
     expect tab.is_visible("Discussion (1)")
 
-    admin.send(seeing_nothing(id))
+    admin.see_nothing(id)
     admin.send(Server.discussion.remove(id, 0))
     admin.send(Server.discussion.post(id, "Three"))
     expect room_of(ann, id).posts.map(it => (it.text else "", it.is_by_coordinator))
@@ -58,7 +56,7 @@ test "a post can still be removed once its thread is closed" with scenarios, tes
     id = open_thread(admin)
     (ann, bo) = (witness("ann", id, []), onlooker("bo", id))
     for text in ["One", "Two", "Three"] { ann.send(Server.discussion.post(id, text)) }
-    admin.send(seeing_nothing(id))
+    admin.see_nothing(id)
     admin.send(Server.threads.set_closed(id, true))
 
     tab = ann.open_tab("/meteors/{id}?tab=discussion")
@@ -116,11 +114,11 @@ test "one member can't go on posting until the thread is too large to read" with
 
     // Nobody else is held up, and nor is she in another thread.
     bo.send(again)
-    ann.send(seeing_nothing(other_id))
+    ann.see_nothing(other_id)
     ann.send(Server.discussion.post(other_id, "Hello"))
 
     // A coordinator may have hundreds of witnesses to reply to.
-    admin.send(seeing_nothing(id))
+    admin.see_nothing(id)
     for _ in 0..201 { admin.send(again) }
     expect room_of(bo, id).posts.size == 402
   })

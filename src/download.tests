@@ -1,22 +1,16 @@
-import calls
 import test_tabs
 import server/scenarios { anonymous }
-import ../share/testimony { FirstAccount }
-import ./answers
-import ./helpers {
-  adding, joined, onlooker, open_thread, seeing_nothing, shared_rows, sighting_of, signed_in,
-  telling,
-}
+import ./helpers { joined, onlooker, open_thread, shared_rows, signed_in }
 import ./main { play }
 import ./moderation
-import ./samples { party_without_ann }
+import ./samples { kims_thread, party_without_ann }
 
 test "the spreadsheet says when each detail was reported, and only insiders get it" with scenarios {
   play(() => {
     (admin, ann) = (signed_in("admin"), joined("ann"))
     id = open_thread(admin)
-    ann.send(telling(id, [:green], "=1+1"))
-    ann.send(adding(id, :fragments))
+    ann.tell(id, [:green], "=1+1")
+    ann.add_later(id, :fragments)
     rows = csv.rows(ann.download(id).body, ',')
     expect rows.size == 2
     expect rows[0][..9].join("|")
@@ -31,23 +25,20 @@ test "the spreadsheet says when each detail was reported, and only insiders get 
 
 test "nobody's spreadsheet has a hidden account's words" with scenarios, test_tabs {
   play(() => {
-    (clerk, bea) = (joined("clerk", :coordinator), joined("bea"))
-    (id, story) = (open_thread(clerk), "It went over my house.")
-    account = FirstAccount { place: "12 Smith St", story, details: [:green], had_heard: :no }
-    bea.send(Server.answers.send_account(id, calls.Seen.of(sighting_of(bea, id)), account))
-    clerk.send(seeing_nothing(id))
-    readers = [onlooker("bo", id), copy clerk, copy bea]
+    ((id, kim), bea, story) = (kims_thread(), joined("bea"), "It went over my house.")
+    bea.tell(id, [:green], story, place: "12 Smith St")
+    readers = [onlooker("bo", id), copy kim, copy bea]
 
-    clerk.send(Server.moderation.set_hidden(id, bea.id, true))
+    kim.send(Server.moderation.set_hidden(id, bea.id, true))
     hidden = shared_rows(readers, id)
     expect hidden.size == 2 and hidden[1][..2] == ["bea", "Hidden"]
     expect hidden[1][3..6] == ["A coordinator has hidden these words.", "", "first account"]
-    for reader in [copy clerk, copy bea] {
+    for reader in [copy kim, copy bea] {
       tab = reader.open_tab("/meteors/{id}?tab=accounts")
       expect tab.is_visible(story) and tab.screen().contains("12 Smith St")
     }
 
-    clerk.send(Server.moderation.set_hidden(id, bea.id, false))
+    kim.send(Server.moderation.set_hidden(id, bea.id, false))
     shown = shared_rows(readers, id)
     expect shown[1][1] == "12 Smith St" and shown[1][3..6] == [story, "", "first account"]
   })
@@ -56,8 +47,8 @@ test "nobody's spreadsheet has a hidden account's words" with scenarios, test_ta
 test "every row ends with what its witness had heard, their party and any reason" with scenarios {
   play(() => {
     five = party_without_ann()
-    five.clerk.send(Server.moderation.set_hidden(five.id, five.ann.id, true))
-    rows = shared_rows([five.clerk, five.ann, five.di, five.ed], five.id)
+    five.kim.send(Server.moderation.set_hidden(five.id, five.ann.id, true))
+    rows = shared_rows([five.kim, five.ann, five.di, five.ed], five.id)
     expect rows.map(row => Text("{row[0]}: {row[20..].join("|")}")) == [
       "Witness: Had heard about it|Party|Set aside",
       "ann: no|1|Saw something else",

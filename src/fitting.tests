@@ -1,14 +1,10 @@
 // Long names and places, on narrow and wide screens. These tests need layout, so they run in
 // Chromium.
-import calls { Edit }
 import test_tabs { BoundingBox, BrowserTab, css }
-import time
 import server/scenarios
-import ../share/sighting { Sighting }
-import ./helpers { about_to_send, adding, correct_to_cue, joined, sighting_over, telling }
+import ./helpers { about_to_send, correct, joined, sighting_over }
 import ./main { play }
 import ./samples { kims_thread }
-import ./threads
 import ./tour { Stop, crowd }
 
 const widest_name: Text = "W".repeat(100)
@@ -25,8 +21,8 @@ test "a long name leaves its number and its marks in sight, and fits a phone"
   set_time_limit(3m)
   play(() => {
     ((id, kim), member) = (kims_thread(), joined("long", name: each(widest_name, address_as_name)))
-    member.send(telling(id, [:green]))
-    member.send(adding(id, :boom))
+    member.tell(id, [:green])
+    member.add_later(id, :boom)
 
     tab = kim.open_tab("/meteors/{id}?tab=grid")
     for width in [1920, 1200, 768, 360] {
@@ -57,15 +53,9 @@ test "a phone shows a long place and its time whole" with scenarios, test_tabs {
   set_time_limit(3m)
   play(() => {
     ((id, kim), ann) = (kims_thread(), joined("ann", name: "Ann"))
-    ann.send(telling(id, []))
-    corrected = Sighting {
-      place: "Cadibarrawirracanna and Mamungkukumpurangkuntjunya Hill, SA",
-      date: time.Date.of(2026, 9, 30) else never,
-      time_of_day: time.TimeOfDay.of(22, 42, 0) else never,
-      city: :melbourne,
-    }
-
-    _ = kim.send(Server.threads.correct(id, Edit.of(sighting_over("the Wheatbelt"), corrected)))
+    ann.tell(id, [])
+    place = "Cadibarrawirracanna and Mamungkukumpurangkuntjunya Hill, SA"
+    correct(kim, id, sighting_over(place, "2026-09-30", "22:42", :melbourne))
 
     tab = kim.open_tab("/")
     tab.resize(360, 740)
@@ -75,7 +65,7 @@ test "a phone shows a long place and its time whole" with scenarios, test_tabs {
     )
     tab.visit(address)
     expect tab.texts(css(parts))
-      == ["Meteor over {corrected.place}", "Wednesday 30 September 2026, 10:42 pm Melbourne time"]
+      == ["Meteor over {place}", "Wednesday 30 September 2026, 10:42 pm Melbourne time"]
     expect fits(tab, "html") and fits(tab, whole) and fits(tab, parts)
   })
 }
@@ -87,7 +77,7 @@ test "a phone brings the corrected place and time into view when an account is r
     (id, kim) = kims_thread()
     tab = about_to_send(joined("fay", name: "Fay"), id)
     tab.resize(360, 740)
-    correct_to_cue(kim, id)
+    correct(kim, id, sighting_over("Cue", "2027-02-20"))
     tab.click("Send it")
     scenarios.wait(2s)
     (top_bar, warning) =
@@ -105,7 +95,7 @@ test "nothing on any screen is cut off or spills out, with the widest names and 
   play(() => {
     names = [widest_name, widest_name, widest_name]
     thread = crowd(names, coordinator_name: widest_name, place: "W".repeat(80))
-    tab = thread.coordinator.open_tab("/")
+    tab = thread.kim.open_tab("/")
     tab.resize(each(360, 768, 800, 1200), 800)
     var spills = List<Text>()
     for stop in Stop.all {

@@ -9,9 +9,9 @@ import server/scenarios {
 }
 import ../share/details { Detail }
 import ../share/joining { anyone_may_join }
-import ../share/sighting { Sighting }
+import ../share/sighting { City, Sighting }
 import ../share/testimony { FirstAccount, HadHeard }
-import ./account { UserName }
+import ./account
 import ./answers
 import ./people
 import ./reset
@@ -91,59 +91,85 @@ pub fn mailed_code(handle: Str, since: Checkpoint) -> Text {
 }
 
 // ## Threads
-// A meteor at 9:42 pm in Perth, on a day in the month before a scene starts.
-pub fn sighting_over(place: Str, day: Int = 28) -> Sighting {
-  date = time.Date.of(2027, 2, day) else never
-  Sighting { place, date, time_of_day: time.TimeOfDay.of(21, 42, 0) else never, city: :perth }
+// By default, it was on the night before a scene starts.
+pub fn sighting_over(
+  place: Str,
+  date: Str = "2027-02-28",
+  time_of_day: Str = "21:42",
+  city: City = :perth,
+) -> Sighting {
+  Sighting {
+    place,
+    date: time.Date.parse(date) else panic("not a date"),
+    time_of_day: time.TimeOfDay.parse(time_of_day) else panic("not a time"),
+    city,
+  }
 }
 
-// These are all at the same time, so each is confirmed as different from those before it.
-pub fn open_thread(coordinator: Member, place: Str = "the Wheatbelt") -> Text {
-  near = coordinator.send(Server.threads.near(none, sighting_over(place)))
-  coordinator.send(Server.threads.open(sighting_over(place), near))
+// Returns the new thread's id. Any others of that night are confirmed as different meteors.
+pub fn open_thread(
+  coordinator: Member,
+  place: Str = "the Wheatbelt",
+  date: Str = "2027-02-28",
+) -> Text {
+  sighting = sighting_over(place, date)
+  near = coordinator.send(Server.threads.near(none, sighting))
+  coordinator.send(Server.threads.open(sighting, near))
 }
 
-pub fn correct_to_cue(coordinator: Member, id: Str) {
-  change = calls.Edit.of(sighting_over("the Wheatbelt"), sighting_over("Cue", 20))
-  _ = coordinator.send(Server.threads.correct(id, change))
+pub fn correct(coordinator: Member, id: Str, corrected: Sighting) {
+  _ = coordinator.send(Server.threads.correct(id, Edit.of(sighting_of(coordinator, id), corrected)))
 }
 
-// What a member's page would show of a thread.
-pub fn sighting_of(member: Member, id: Str) -> Sighting {
-  member.send(Server.threads.one(id)).sighting
+// The place and time that a member's page would show now. It doesn't call `threads.one`, since the
+// searches in access.tests then fail to make up a `send_account` that works.
+fn sighting_of(member: Member, id: Str) -> Sighting {
+  listed = member.send(Server.threads.list())
+  copy (listed.first_where(it => it.heading.id == id) else panic("no such thread")).heading.sighting
 }
 
 // ## Answers
-pub fn telling(
+pub fn Member.tell(
+  self,
   id: Str,
   details: List<Detail>,
   story: Str = "It crossed the sky.",
   had_heard: HadHeard = :no,
-  shown: Sighting? = none,
-) -> ExportCall<()> {
-  account = FirstAccount { place: "York", story, details, had_heard }
-  Server.answers.send_account(id, Seen.of(shown else sighting_over("the Wheatbelt")), account)
+  place: Str = "York",
+) {
+  @send(@telling(id, FirstAccount { place, story, details, had_heard }))
 }
 
-pub fn seeing_nothing(id: Str) -> ExportCall<()> {
-  Server.answers.saw_nothing(id, Seen.of(sighting_over("the Wheatbelt")))
+pub fn Member.see_nothing(self, id: Str) { @send(@seeing_nothing(id)) }
+
+pub fn Member.add_later(self, id: Str, detail: Detail, note: Str = "") {
+  @send(Server.answers.add_later(id, detail, note))
 }
 
-pub fn adding(id: Str, detail: Detail, note: Str = "") -> ExportCall<()> {
-  Server.answers.add_later(id, detail, note)
+// The calls for the two answers, as the page would make them now, to send later or several at once.
+pub fn Member.telling(self, id: Str, account: FirstAccount) -> ExportCall<()> {
+  Server.answers.send_account(id, Seen.of(sighting_of(self, id)), account)
+}
+
+pub fn Member.seeing_nothing(self, id: Str) -> ExportCall<()> {
+  Server.answers.saw_nothing(id, Seen.of(sighting_of(self, id)))
+}
+
+pub fn ticking(details: List<Detail>) -> FirstAccount {
+  FirstAccount { place: "York", story: "It crossed the sky.", details, had_heard: :no }
 }
 
 // Has someone join, and send a first account with these ticks.
-pub fn witness(name: Str, id: Str, details: List<Detail>) -> Member {
-  member = joined(name)
-  member.send(telling(id, details, shown: sighting_of(member, id)))
+pub fn witness(handle: Str, id: Str, details: List<Detail>, had_heard: HadHeard = :no) -> Member {
+  member = joined(handle)
+  member.tell(id, details, had_heard: had_heard)
   member
 }
 
 // Has someone join, and say that they saw nothing.
-pub fn onlooker(name: Str, id: Str) -> Member {
-  member = joined(name)
-  member.send(seeing_nothing(id))
+pub fn onlooker(handle: Str, id: Str) -> Member {
+  member = joined(handle)
+  member.see_nothing(id)
   member
 }
 

@@ -1,14 +1,9 @@
 import time
 import ../share/sighting { City }
+import ./helpers { sighting_over }
 
 fn utc(city: City, date: Str, time_of_day: Str) -> Text {
-  sighting = Sighting {
-    place: "the bush",
-    date: time.Date.parse(date) else never,
-    time_of_day: time.TimeOfDay.parse(time_of_day) else never,
-    city,
-  }
-
+  sighting = sighting_over("the bush", date, time_of_day, city)
   time.format_ms(moment_of(sighting, time.parse("2027-03-01T09:00:00Z") else never))
 }
 

@@ -7,10 +7,12 @@ import ../share/details { Detail }
 import ../share/findings
 import ../share/history { Histories }
 import ../share/standing { Act, Reason }
+import ../share/testimony { FirstAccount }
 import ./account { UserName }
+import ./answers
 import ./decisions
 import ./discussion
-import ./helpers { Member, adding, joined, open_thread, seeing_nothing, signed_in, telling }
+import ./helpers { Member, joined, open_thread, signed_in, ticking }
 import ./main { play }
 import ./moderation
 import ./people
@@ -294,11 +296,17 @@ fn play_steps(steps: [Step]) {
       (member, id, words) = (members[Int(step.who)], ids[Int(step.thread)], Text("words {number}"))
       if step.is_clock_set_back { move_clock(-2m) } else { wait(1s) }
       reply = match step.move {
-        :tell(ticks, had_heard) => member.post_call(
-          telling(id, ticks.map(detail_for), words, had_heard: if had_heard { :yes } else { :no })
-        )
-        :see_nothing => member.post_call(seeing_nothing(id))
-        :add(tick) => member.post_call(adding(id, detail_for(tick), words))
+        :tell(ticks, had_heard) => {
+          account = FirstAccount {
+            ..ticking(ticks.map(detail_for)),
+            story: words,
+            had_heard: if had_heard { :yes } else { :no },
+          }
+
+          member.post_call(member.telling(id, account))
+        }
+        :see_nothing => member.post_call(member.seeing_nothing(id))
+        :add(tick) => member.post_call(Server.answers.add_later(id, detail_for(tick), words))
         :post => member.post_call(Server.discussion.post(id, words))
         :remove(position) => member.post_call(Server.discussion.remove(id, position))
         :set_hidden(who, is_hidden) =>

@@ -1,8 +1,6 @@
 import test_tabs { css }
 import server/scenarios { becomes_true }
-import ./helpers {
-  adding, joined, onlooker, open_thread, seeing_nothing, signed_in, telling, witness,
-}
+import ./helpers { joined, onlooker, open_thread, signed_in, witness }
 import ./main { play }
 import ./room
 
@@ -10,9 +8,9 @@ test "a hidden account's words are withheld, and its ticks still count" with sce
   play(() => {
     (admin, ann) = (signed_in("admin"), joined("ann"))
     id = open_thread(admin)
-    ann.send(telling(id, [:green], "Rude story", had_heard: :yes))
-    ann.send(adding(id, :boom, "Rude note"))
-    admin.send(seeing_nothing(id))
+    ann.tell(id, [:green], "Rude story", had_heard: :yes)
+    ann.add_later(id, :boom, "Rude note")
+    admin.see_nothing(id)
     (bo, address) = (onlooker("bo", id), "/meteors/{id}?tab=accounts")
     (office, home) = (admin.open_tab(address), bo.open_tab(address))
     expect not home.is_visible("Hide ann #1's words")

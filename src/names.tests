@@ -2,7 +2,7 @@
 import test_tabs { css }
 import server/scenarios
 import ./decisions
-import ./helpers { joined, telling }
+import ./helpers { joined }
 import ./main { play }
 import ./samples { kims_thread }
 import ./tour { Stop, crowd }
@@ -10,7 +10,7 @@ import ./tour { Stop, crowd }
 test "a name that ends in an override doesn't turn its entry backward" with scenarios, test_tabs {
   play(() => {
     ((id, kim), al) = (kims_thread(), joined("al", name: "Al\u{202e}"))
-    al.send(telling(id, []))
+    al.tell(id, [])
     kim.send(Server.decisions.set_aside(id, al.id, :not_genuine))
     expect kim.open_tab("/meteors/{id}?tab=decisions").texts(css(".record span"))
       == ["Set aside Al #1's account: Not genuine"]
@@ -50,7 +50,7 @@ const lines = "h1, h2, h3, p, small, td, .back, .who, .aside, .wrapped, [role=op
 fn check_stops(typed: Text, stops: [Stop]) {
   play(() => {
     thread = crowd([typed, typed, typed], coordinator_name: typed, place: typed)
-    tab = thread.coordinator.open_tab("/")
+    tab = thread.kim.open_tab("/")
     for stop in stops {
       thread.go_to(tab, stop)
       for line in tab.texts(css(lines)) { expect reads_forward(line) }

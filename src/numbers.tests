@@ -5,7 +5,7 @@ import server/scenarios { kill, move_clock, start, wait }
 import ./account { UserName }
 import ./decisions
 import ./discussion
-import ./helpers { adding, joined, room_of, seeing_nothing, shared_rows, telling }
+import ./helpers { joined, room_of, shared_rows, ticking }
 import ./main { play }
 import ./people
 import ./samples { kims_thread }
@@ -15,10 +15,10 @@ test "an account keeps its number when the server's clock is set back" with scen
   play(() => {
     (id, kim) = kims_thread()
     (fake, honest) = (joined("fake", name: "Bo"), joined("honest", name: "Bo"))
-    fake.send(telling(id, [], "A prank."))
+    fake.tell(id, [], "A prank.")
     kim.send(Server.decisions.set_aside(id, fake.id, :not_genuine))
     move_clock(-1h)
-    honest.send(telling(id, [], "The truth."))
+    honest.tell(id, [], "The truth.")
 
     tab = kim.open_tab("/meteors/{id}?tab=accounts")
     expect tab.texts(css(".account :is(h3, .story)"))
@@ -33,10 +33,11 @@ test "accounts that are sent at once each keep the number that their witness fir
   play(() => {
     (id, kim) = kims_thread()
     members = ["ann", "bo", "cy", "di"].map(name => joined(name))
+    call = kim.telling(id, ticking([]))
     simulate(only: [], () => {
       first_seen = tasks.map_index(members.size, i => {
         member = members[i]
-        member.send(telling(id, []))
+        member.send(call)
         room_of(member, id).witnesses.filter(it => it.id == member.id).map(it => (it.number, it.id))
       })
 
@@ -53,7 +54,7 @@ test "accounts whose names look alike are told apart by their numbers" with scen
     (id, kim) = kims_thread()
     names = [("ed", "Ed"), ("eddy", "Ed "), ("bo", "Bo"), ("bob", "Bo"), ("boris", "Bo #1")]
     members = names.map(((address, name)) => joined(address, name: name))
-    for member in members { member.send(telling(id, [:green])) }
+    for member in members { member.tell(id, [:green]) }
 
     tab = kim.open_tab("/meteors/{id}?tab=accounts")
     expect tab.texts(css(".account h3")) == ["Ed #1", "Ed #2", "Bo #3", "Bo #4", "Bo #1 #5"]
@@ -72,7 +73,7 @@ test "accounts whose names look alike are told apart by their numbers" with scen
     tab.visit("/meteors/{id}?tab=accounts")
     tab.click("Hide Bo #3's words")
     _ = kim.send(Server.people.rename(members[0].id, Edit.of(UserName("Ed"), UserName("Zed"))))
-    joined("al", name: "Al").send(telling(id, []))
+    joined("al", name: "Al").tell(id, [])
     kill()
     start([])
     expect kim.open_tab("/meteors/{id}?tab=accounts").texts(css(".account h3"))
@@ -85,12 +86,12 @@ test "a timeline numbers a witness's posts, but the discussion and the spreadshe
   play(() => {
     (id, kim) = kims_thread()
     (onlooker, witness) = (joined("bob", name: "Bo"), joined("bo", name: "Bo"))
-    onlooker.send(seeing_nothing(id))
+    onlooker.see_nothing(id)
     onlooker.send(Server.discussion.post(id, "Was it green?"))
     wait(1m)
-    witness.send(telling(id, [:green]))
+    witness.tell(id, [:green])
     witness.send(Server.discussion.post(id, "Yes, green"))
-    witness.send(adding(id, :boom))
+    witness.add_later(id, :boom)
 
     tab = kim.open_tab("/meteors/{id}/details/green")
     expect tab.texts(css(".step p")) == [
@@ -128,7 +129,7 @@ fn check_stops(likenesses: [Likeness; 3], stops: [Stop]) {
     names = likenesses.map(likeness => Text("Zo{ending(likeness)}"))
     labels = List.filled_by(3, at => Text("{names[at].trim()} #{at + 1}"))
     thread = crowd([names[0], names[1], names[2]])
-    tab = thread.coordinator.open_tab("/")
+    tab = thread.kim.open_tab("/")
     for stop in stops {
       if unnumbered.has(stop) { continue }
       thread.go_to(tab, stop)

@@ -1,11 +1,10 @@
 import tasks
-import test_tabs { css, open_tab }
+import test_tabs { css }
 import server/scenarios { anonymous, checkpoint }
 import ./account
 import ./discussion
 import ./helpers {
-  Member, adding, id_of, invited, joined, mailed_code, open_thread, room_of, signed_in, telling,
-  witness,
+  Member, id_of, invited, joined, mailed_code, open_thread, room_of, signed_in, witness,
 }
 import ./main { play }
 import ./people
@@ -39,8 +38,8 @@ test "a disabled member's account, later details and posts stay, and still count
   play(() => {
     (admin, ann) = (signed_in("admin"), joined("ann"))
     id = open_thread(admin)
-    ann.send(telling(id, [:green]))
-    ann.send(adding(id, :boom, "Like a car door."))
+    ann.tell(id, [:green])
+    ann.add_later(id, :boom, "Like a car door.")
     ann.send(Server.discussion.post(id, "Did anyone else hear it?"))
     bo = witness("bo", id, [:green])
     (room, sheet) = (room_of(bo, id), bo.download(id).body)
@@ -56,7 +55,7 @@ test "a disabled member's account, later details and posts stay, and still count
 
     // Coming back doesn't give her a second first account.
     admin.send(Server.people.set_disabled(ann.id, false))
-    expect signed_in("ann").send(telling(id, [:boom])) fails e and e.message.contains("already")
+    expect signed_in("ann").tell(id, [:boom]) fails e and e.message.contains("already")
   })
 }
 
@@ -64,7 +63,7 @@ test "an invitation can be withdrawn, but not one that a witness has accepted" w
   play(() => {
     (admin, ann) = (signed_in("admin"), invited("ann"))
     id = open_thread(admin)
-    ann.send(telling(id, [:green]))
+    ann.tell(id, [:green])
     admin.send(Server.people.invite("bo", "bo@example.com", :member))
     admin.send(Server.people.withdraw(id_of(admin, "bo")))
     expect admin.post_call(Server.people.withdraw(ann.id)).status() == 409
@@ -101,15 +100,15 @@ fn name_of(staff: Member, id: Str) -> Text {
 test "a coordinator renames a disabled member, on all that they've written"
     with scenarios, test_tabs {
   play(() => {
-    (clerk, ann) = (joined("clerk", :coordinator), joined("ann"))
-    id = open_thread(clerk)
-    ann.send(telling(id, [:green]))
+    (kim, ann) = (joined("kim", :coordinator), joined("ann"))
+    id = open_thread(kim)
+    ann.tell(id, [:green])
     ann.send(Server.discussion.post(id, "Did anyone else see it?"))
     bo = witness("bo", id, [:green])
-    clerk.send(Server.people.set_disabled(ann.id, true))
+    kim.send(Server.people.set_disabled(ann.id, true))
     (listed, sheet) = (bo.send(Server.threads.list()), bo.download(id).body)
 
-    office = clerk.open_tab("/people")
+    office = kim.open_tab("/people")
     office.click("Rename ann@example.com")
     expect office.value("New name") == "ann"
     for refused in [Text(" "), "a".repeat(101)] {
@@ -119,8 +118,8 @@ test "a coordinator renames a disabled member, on all that they've written"
       body = `{"id":"ID","change":{"was":"ann","now":"NAME"}}`
         .replace("ID", ann.id)
         .replace("NAME", refused)
-      expect clerk.client.post("/_calls/people/rename", body).contains("up to 100 characters")
-      expect name_of(clerk, ann.id) == "ann"
+      expect kim.client.post("/_calls/people/rename", body).contains("up to 100 characters")
+      expect name_of(kim, ann.id) == "ann"
     }
 
     office.type("New name", "A witness")
@@ -134,7 +133,7 @@ test "a coordinator renames a disabled member, on all that they've written"
     expect bo.send(Server.threads.list()) == listed
     expect bo.open_tab("/meteors/{id}").texts(css("[data-verdict] li"))
       == ["Green 2 sources 2 of 2 independent 0 had heard about it 0 added later"]
-    expect clerk.send(Server.room.contents(id)) is none
+    expect kim.send(Server.room.contents(id)) is none
   })
 }
 
@@ -188,12 +187,12 @@ test "each person may rename just those whom they may disable or enable" with sc
 
 test "of several changes to a name at once, just one is saved" with scenarios {
   play(() => {
-    (admin, clerk, ann) = (signed_in("admin"), joined("clerk", :coordinator), joined("ann"))
+    (admin, kim, ann) = (signed_in("admin"), joined("kim", :coordinator), joined("ann"))
     simulate(only: [], () => {
       names: List<UserName> = ["A witness", "Someone", "Rude"]
       replies = tasks.map_index(names.size, i => match i {
         0 => admin.post_call(Server.people.rename(ann.id, Edit.of("ann", names[i])))
-        1 => clerk.post_call(Server.people.rename(ann.id, Edit.of("ann", names[i])))
+        1 => kim.post_call(Server.people.rename(ann.id, Edit.of("ann", names[i])))
         else => ann.post_call(Server.account.rename(Edit.of("ann", names[i])))
       })
 

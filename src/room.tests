@@ -1,15 +1,11 @@
-import calls { Edit }
-import test_tabs { BrowserTab, css }
+import test_tabs { css }
 import server/scenarios { anonymous, becomes_true, wait }
-import ../share/sighting { Sighting }
 import ./discussion
 import ./helpers {
-  groups, joined, onlooker, open_thread, room_of, seeing_nothing, sighting_over, signed_in, telling,
-  witness,
+  correct, groups, joined, onlooker, open_thread, room_of, sighting_over, signed_in, witness,
 }
 import ./main { play }
 import ./samples { busy_thread, first_groups, five_witnesses }
-import ./threads
 
 test "a thread is sealed until it's answered, even to the admin who opened it" with scenarios {
   play(() => {
@@ -21,7 +17,7 @@ test "a thread is sealed until it's answered, even to the admin who opened it" w
     }
 
     expect anonymous().send(Server.room.contents(id)) fails e and e.kind is :signed_out
-    admin.send(seeing_nothing(id))
+    admin.see_nothing(id)
     expect room_of(admin, id).witnesses.map(it => it.name) == ["ann"]
   })
 }
@@ -63,7 +59,7 @@ test "every view tells apart the ticks of a witness who had heard about it"
     with scenarios, test_tabs {
   play(() => {
     five = five_witnesses()
-    tab = five.clerk.open_tab("/meteors/{five.id}")
+    tab = five.kim.open_tab("/meteors/{five.id}")
     expect tab.texts(css(".stats > div")) == [
       "Witnesses 5",
       "Independent ticks 8",
@@ -201,7 +197,7 @@ test "accounts are in the order they were sent, and the reader's is marked"
     (ann, bo, cy) = (joined("ann"), joined("bo"), joined("cy"))
     for member in [bo, cy, copy ann] {
       wait(1m)
-      member.send(telling(id, []))
+      member.tell(id, [])
     }
 
     tab = ann.open_tab("/meteors/{id}?tab=accounts")
@@ -212,11 +208,10 @@ test "accounts are in the order they were sent, and the reader's is marked"
 test "an account that's older than its meteor's corrected time says so" with scenarios, test_tabs {
   play(() => {
     admin = signed_in("admin")
-    (id, first) = (open_thread(admin), sighting_over("the Wheatbelt"))
+    id = open_thread(admin)
     ann = witness("ann", id, [])
     wait(24h)
-    next_night = Sighting { ..first, date: first.date.plus_days(1) else never }
-    _ = admin.send(Server.threads.correct(id, Edit.of(first, next_night)))
+    correct(admin, id, sighting_over("the Wheatbelt", "2027-03-01"))
     expect ann.open_tab("/meteors/{id}?tab=accounts").texts(css(".byline small"))
       == ["York · written 4 hours before the meteor"]
   })

@@ -1,33 +1,15 @@
-import calls { Edit, Seen }
+import calls { Edit }
 import test_tabs { BrowserTab, css }
-import time
 import server/scenarios { anonymous, becomes_true, kill, start }
-import ../share/details { Detail }
 import ../share/history { Histories }
-import ../share/sighting { Sighting }
 import ./account
-import ./answers
 import ./decisions
-import ./helpers {
-  Member, joined, open_thread, room_of, sighting_of, sighting_over, signed_in, telling,
-}
+import ./helpers { Member, correct, joined, open_thread, room_of, sighting_over, signed_in }
 import ./main { play }
 import ./moderation
 import ./people
 import ./rosters
 import ./threads
-
-fn in_january(place: Str, day: Int) -> Sighting {
-  Sighting { ..sighting_over(place), date: time.Date.of(2027, 1, day) else never }
-}
-
-fn say_saw_nothing(member: Member, id: Str) {
-  member.send(Server.answers.saw_nothing(id, Seen.of(sighting_of(member, id))))
-}
-
-fn tell(member: Member, id: Str, details: List<Detail>) {
-  member.send(telling(id, details, shown: sighting_of(member, id)))
-}
 
 data Forum {
   gippsland: Text,
@@ -44,18 +26,18 @@ data Forum {
 fn three_threads() -> Forum {
   kim = joined("kim", :coordinator)
   (ann, bo, cy, ed) = (joined("ann"), joined("bo"), joined("cy"), joined("ed"))
-  gippsland = kim.send(Server.threads.open(in_january("Gippsland", 5)))
-  pilbara = kim.send(Server.threads.open(in_january("the Pilbara", 1)))
-  mallee = kim.send(Server.threads.open(in_january("the Mallee", 3)))
-  for id in [copy gippsland, copy pilbara, copy mallee] { say_saw_nothing(kim, id) }
+  gippsland = open_thread(kim, "Gippsland", "2027-01-05")
+  pilbara = open_thread(kim, "the Pilbara", "2027-01-01")
+  mallee = open_thread(kim, "the Mallee", "2027-01-03")
+  for id in [copy gippsland, copy pilbara, copy mallee] { kim.see_nothing(id) }
 
-  tell(ann, gippsland, [])
-  tell(ann, pilbara, [:green])
-  say_saw_nothing(ann, mallee)
-  tell(ed, gippsland, [])
-  tell(ed, pilbara, [:flash])
-  tell(ed, mallee, [])
-  say_saw_nothing(bo, gippsland)
+  ann.tell(gippsland, [])
+  ann.tell(pilbara, [:green])
+  ann.see_nothing(mallee)
+  ed.tell(gippsland, [])
+  ed.tell(pilbara, [:flash])
+  ed.tell(mallee, [])
+  bo.see_nothing(gippsland)
   kim.send(Server.decisions.set_aside(pilbara, ed.id, :not_genuine))
   Forum { gippsland, pilbara, mallee, kim, ann, bo, cy, ed }
 }
@@ -81,9 +63,9 @@ test "even an admin gets only the accounts in threads that they've answered" wit
   play(() => {
     (forum, admin) = (three_threads(), signed_in("admin"))
     expect admin.send(Server.rosters.list()).is_empty()
-    say_saw_nothing(admin, forum.mallee)
+    admin.see_nothing(forum.mallee)
     expect places(admin, forum.ed.id) == ["the Mallee"] and places(admin, forum.ann.id).is_empty()
-    tell(admin, forum.pilbara, [])
+    admin.tell(forum.pilbara, [])
     expect places(admin, forum.ed.id) == ["the Mallee", "the Pilbara: Not genuine"]
   })
 }
@@ -119,9 +101,9 @@ test "the People screen has each member's two numbers, which sort as numbers"
     expect numbers(tab)[..2] == ["ed 3 1", "ann 2 0"]
 
     for day in 10..20 {
-      id = forum.kim.send(Server.threads.open(in_january("Cue", day)))
-      say_saw_nothing(forum.kim, id)
-      tell(forum.cy, id, [])
+      id = open_thread(forum.kim, "Cue", "2027-01-{day}")
+      forum.kim.see_nothing(id)
+      forum.cy.tell(id, [])
       forum.kim.send(Server.decisions.set_aside(id, forum.cy.id, :same_person))
     }
 
@@ -156,7 +138,7 @@ test "the numbers follow decisions and new accounts" with scenarios, test_tabs {
     thread.visit("/meteors/{forum.pilbara}?tab=accounts")
     thread.click("Restore ed #2's account")
     expect becomes_true(2s, () => numbers(people).has("ed 3 1"))
-    tell(forum.cy, forum.gippsland, [])
+    forum.cy.tell(forum.gippsland, [])
     expect becomes_true(2s, () => numbers(people).has("cy 1 0"))
   })
 }
@@ -168,7 +150,7 @@ test "the screen says that it counts only the threads that its reader has answer
     tab = admin.open_tab("/people")
     expect tab.is_visible("Accounts are counted only in the threads that you've answered.")
     expect numbers(tab) == ["Admin 0 0", "ann 0 0", "bo 0 0", "cy 0 0", "ed 0 0", "kim 0 0"]
-    say_saw_nothing(admin, forum.pilbara)
+    admin.see_nothing(forum.pilbara)
     expect becomes_true(2s, () => numbers(tab).has("ed 1 1") and numbers(tab).has("ann 1 0"))
   })
 }
@@ -210,8 +192,7 @@ test "an open list follows corrections, decisions and new accounts" with scenari
     forum = three_threads()
     tab = forum.kim.open_tab("/people")
     tab.click("3 accounts by ed@example.com")
-    change = Edit.of(in_january("the Pilbara", 1), in_january("the Pilbara", 7))
-    _ = forum.kim.send(Server.threads.correct(forum.pilbara, change))
+    correct(forum.kim, forum.pilbara, sighting_over("the Pilbara", "2027-01-07"))
     corrected: Text = "Meteor over the Pilbara Thursday 7 January 2027, 9:42 pm Perth time ed #2"
     expect becomes_true(2s, () => listed(tab)[2] == "{corrected} Set aside: Not genuine")
 
@@ -222,8 +203,8 @@ test "an open list follows corrections, decisions and new accounts" with scenari
     // Meteors that were at the same time are in the same order as on their own list too.
     for place in ["Cue", "Eucla"] {
       id = open_thread(forum.kim, place)
-      say_saw_nothing(forum.kim, id)
-      tell(forum.ed, id, [])
+      forum.kim.see_nothing(id)
+      forum.ed.tell(id, [])
     }
 
     meteors = forum.kim.open_tab("/").texts(css("li h2"))
@@ -253,7 +234,7 @@ test "members who share a name each have their own numbers and list" with scenar
   play(() => {
     forum = three_threads()
     _ = forum.cy.send(Server.account.rename(Edit.of("cy", "ed")))
-    tell(forum.cy, forum.mallee, [])
+    forum.cy.tell(forum.mallee, [])
     tab = forum.kim.open_tab("/people")
     expect numbers(tab).filter(row => row.starts_with("ed")).sorted() == ["ed 1 0", "ed 3 1"]
     tab.click("1 account by cy@example.com")

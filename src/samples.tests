@@ -1,17 +1,15 @@
 // Threads that are ready for a scene to begin with.
-import calls
 import server/scenarios { wait }
 import ../share/details { Detail }
+import ../share/testimony { HadHeard }
 import ./decisions
-import ./helpers {
-  Member, adding, joined, onlooker, open_thread, seeing_nothing, signed_in, telling, witness,
-}
+import ./helpers { Member, joined, onlooker, open_thread, signed_in, witness }
 
-// Returns the thread's id, and a coordinator who saw nothing.
-pub fn kims_thread() -> (Text, Member) {
-  kim = joined("kim", :coordinator)
-  id = open_thread(kim)
-  kim.send(seeing_nothing(id))
+// Returns the thread's id, and Kim, a coordinator who opened it and saw nothing.
+pub fn kims_thread(place: Str = "the Wheatbelt", name: Str = "kim") -> (Text, Member) {
+  kim = joined("kim", :coordinator, name)
+  id = open_thread(kim, place)
+  kim.see_nothing(id)
   (id, kim)
 }
 
@@ -33,18 +31,17 @@ pub fn busy_thread() -> (Text, Member) {
 
   _ = onlooker("ed", id)
   wait(10m)
-  people[1].send(adding(id, :boom, "Now that Ann says so."))
-  people[2].send(adding(id, :hiss))
+  people[1].add_later(id, :boom, "Now that Ann says so.")
+  people[2].add_later(id, :hiss)
   wait(10m)
-  people[3].send(adding(id, :boom))
-  people[3].send(adding(id, :green))
+  people[3].add_later(id, :boom)
+  people[3].add_later(id, :green)
   (id, copy people[0])
 }
 
-// A thread whose coordinator saw nothing. Each witness comes with their id.
 pub data FiveWitnesses {
   id: Text,
-  clerk: Member,
+  kim: Member,
   ann: Member,
   bo: Member,
   cy: Member,
@@ -52,26 +49,26 @@ pub data FiveWitnesses {
   ed: Member,
 }
 
-// They answer a minute apart. Only Di had heard about it, and only Ed adds anything later.
+// They answer Kim's thread a minute apart. Only Di had heard about it, and only Ed adds anything
+// later.
 pub fn five_witnesses() -> FiveWitnesses {
-  clerk = joined("kim", :coordinator)
-  id = open_thread(clerk)
-  clerk.send(seeing_nothing(id))
-  ann = arrival("ann", telling(id, [:green, :fragments, :boom]))
-  bo = arrival("bo", telling(id, [:green, :boom]))
-  cy = arrival("cy", telling(id, [:green, :smell]))
-  di = arrival("di", telling(id, [:green, :fragments, :sparks], had_heard: :yes))
-  ed = arrival("ed", telling(id, [:smell]))
-  wait(1m)
-  for detail in [Detail.fragments, :hiss] { ed.send(adding(id, detail)) }
-  FiveWitnesses { id, clerk, ann, bo, cy, di, ed }
-}
+  (id, kim) = kims_thread()
+  arrivals: List<(Text, List<Detail>, HadHeard)> = [
+    ("ann", [:green, :fragments, :boom], :no),
+    ("bo", [:green, :boom], :no),
+    ("cy", [:green, :smell], :no),
+    ("di", [:green, :fragments, :sparks], :yes),
+    ("ed", [:smell], :no),
+  ]
 
-fn arrival(name: Str, sending: calls.ExportCall<()>) -> Member {
+  [ann, bo, cy, di, ed] = arrivals.map(((handle, details, had_heard)) => {
+    wait(1m)
+    witness(handle, id, details, had_heard)
+  }) else never
+
   wait(1m)
-  member = joined(name)
-  member.send(sending)
-  member
+  for detail in [Detail.fragments, :hiss] { ed.add_later(id, detail) }
+  FiveWitnesses { id, kim, ann, bo, cy, di, ed }
 }
 
 // The groups for `five_witnesses`, before any decision.
@@ -91,7 +88,7 @@ pub const first_groups: List<Text> = [
 // Ann, Bo and Di are party 1, and Ann is set aside.
 pub fn party_without_ann() -> FiveWitnesses {
   five = five_witnesses()
-  five.clerk.send(Server.decisions.make_party(five.id, [five.ann.id, five.bo.id, five.di.id]))
-  five.clerk.send(Server.decisions.set_aside(five.id, five.ann.id, :something_else))
+  five.kim.send(Server.decisions.make_party(five.id, [five.ann.id, five.bo.id, five.di.id]))
+  five.kim.send(Server.decisions.set_aside(five.id, five.ann.id, :something_else))
   five
 }

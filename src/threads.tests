@@ -1,11 +1,9 @@
 import tasks
 import test_tabs { BrowserTab, css, open_tab }
-import time
 import server/scenarios { anonymous, becomes_true, wait }
-import ../share/sighting { City }
 import ./discussion
 import ./helpers {
-  Member, join_by_form, joined, open_thread, seeing_nothing, sighting_over, signed_in, witness,
+  Member, correct, join_by_form, joined, open_thread, sighting_over, signed_in, witness,
 }
 import ./main { play }
 import ./samples { busy_thread }
@@ -44,8 +42,8 @@ test "a coordinator opens a thread, once its time isn't in the future" with scen
 test "the latest meteor is listed first, whenever its thread was opened" with scenarios, test_tabs {
   play(() => {
     admin = signed_in("admin")
-    for (place, day) in [("Cue", 10), ("Eucla", 20), ("Broome", 5)] {
-      _ = admin.send(Server.threads.open(sighting_over(place, day)))
+    for (place, day) in [("Cue", "10"), ("Eucla", "20"), ("Broome", "05")] {
+      _ = open_thread(admin, place, "2027-02-{day}")
     }
 
     expect joined("ann").open_tab("/").texts(css("li h2"))
@@ -77,7 +75,7 @@ test "a correction doesn't undo another that it hadn't seen" with scenarios {
   play(() => {
     admin = signed_in("admin")
     (id, first) = (open_thread(admin, "Cue"), sighting_over("Cue"))
-    _ = admin.send(Server.threads.correct(id, Edit.of(first, sighting_over("Eucla"))))
+    correct(admin, id, sighting_over("Eucla"))
     expect admin.send(Server.threads.correct(id, Edit.of(first, sighting_over("Broome")))) fails _
     expect admin.send(Server.threads.one(id)).sighting.place == "Eucla"
   })
@@ -87,7 +85,7 @@ test "a member can't open, correct or close a thread" with scenarios {
   play(() => {
     (id, ann) = (open_thread(signed_in("admin"), "Cue"), joined("ann"))
     change = Edit.of(sighting_over("Cue"), sighting_over("Eucla"))
-    elsewhere = sighting_over("Eucla", 20)
+    elsewhere = sighting_over("Eucla", "2027-02-20")
     expect ann.send(Server.threads.open(elsewhere)) fails e and e.kind is :forbidden
     expect ann.send(Server.threads.near(none, elsewhere)) fails e and e.kind is :forbidden
     expect ann.send(Server.threads.correct(id, change)) fails e and e.kind is :forbidden
@@ -103,7 +101,7 @@ test "the list has totals only for the threads that the reader has answered"
     for text in ["One", "Two"] { ann.send(Server.discussion.post(id, text)) }
     ann.send(Server.discussion.remove(id, 0))
     admin = signed_in("admin")
-    admin.send(seeing_nothing(open_thread(admin)))
+    admin.see_nothing(open_thread(admin))
     sealed = "Sealed until you answer"
     expect ann.open_tab("/").texts(css(".standing"))
       == [sealed, "4 witnesses · 1 post You gave an account"]
@@ -112,14 +110,10 @@ test "the list has totals only for the threads that the reader has answered"
   })
 }
 
-// A meteor in January 2027.
-fn at(place: Str, hour: Int, minute: Int, city: City, day: Int = 5) -> Sighting {
-  date = time.Date.of(2027, 1, day) else never
-  Sighting { place, date, time_of_day: time.TimeOfDay.of(hour, minute, 0) else never, city }
-}
-
 fn open_ballarat(coordinator: Member) -> Text {
-  coordinator.send(Server.threads.open(at("Ballarat", 21, 42, :melbourne)))
+  coordinator.send(
+    Server.threads.open(sighting_over("Ballarat", "2027-01-05", "21:42", :melbourne))
+  )
 }
 
 fn try_opening(coordinator: Member, place: Str, time_of_day: Str, city: Str) -> BrowserTab {
@@ -164,7 +158,7 @@ test "a correction waits to be confirmed only if it brings a thread near another
   play(() => {
     admin = signed_in("admin")
     _ = open_ballarat(admin)
-    first = at("Bendigo", 21, 40, :melbourne, day: 4)
+    first = sighting_over("Bendigo", "2027-01-04", "21:40", :melbourne)
     id = admin.send(Server.threads.open(first))
     tab = admin.open_tab("/meteors/{id}")
     tab.click("Correct")
@@ -173,16 +167,19 @@ test "a correction waits to be confirmed only if it brings a thread near another
     expect admin.send(Server.threads.one(id)).sighting == first
     expect warned_of(tab) == [ballarat] and tab.value("Date") == "2027-01-05"
     tab.click(different)
-    expect admin.send(Server.threads.one(id)).sighting == at("Bendigo", 21, 40, :melbourne)
+    expect admin.send(Server.threads.one(id)).sighting
+      == sighting_over("Bendigo", "2027-01-05", "21:40", :melbourne)
 
     tab.click("Correct")
     tab.type(css("input[placeholder]"), "Castlemaine")
     tab.click("Save")
-    expect admin.send(Server.threads.one(id)).sighting == at("Castlemaine", 21, 40, :melbourne)
+    expect admin.send(Server.threads.one(id)).sighting
+      == sighting_over("Castlemaine", "2027-01-05", "21:40", :melbourne)
     tab.click("Correct")
     tab.type("Time", "21:45")
     tab.click("Save")
-    expect admin.send(Server.threads.one(id)).sighting == at("Castlemaine", 21, 45, :melbourne)
+    expect admin.send(Server.threads.one(id)).sighting
+      == sighting_over("Castlemaine", "2027-01-05", "21:45", :melbourne)
     expect tab.count(css("dialog")) == 0
   })
 }
@@ -197,7 +194,8 @@ test "a warning is the same however many have answered, and if the thread is clo
   set_time_limit(2m)
   play(() => {
     admin = signed_in("admin")
-    (id, second) = (open_ballarat(admin), at("Western Victoria", 21, 15, :adelaide))
+    (id, second) =
+      (open_ballarat(admin), sighting_over("Western Victoria", "2027-01-05", "21:15", :adelaide))
     replies = replies_to_opening(admin, second)
     for number in 0..50 {
       _ = witness("witness{number}", id, [:green])
@@ -236,10 +234,10 @@ test "threads are near up to 60 minutes apart, by whichever clocks" with scenari
 test "a coordinator is asked again about a thread that was opened since their warning"
     with scenarios, test_tabs {
   play(() => {
-    (admin, clerk) = (signed_in("admin"), joined("clerk", :coordinator))
+    (admin, kim) = (signed_in("admin"), joined("kim", :coordinator))
     _ = open_ballarat(admin)
     first = try_opening(admin, "Geelong", "21:50", "Melbourne")
-    second = try_opening(clerk, "Geelong", "21:50", "Melbourne")
+    second = try_opening(kim, "Geelong", "21:50", "Melbourne")
     expect warned_of(first) == [ballarat] and warned_of(second) == [ballarat]
     first.click(different)
     wait(5s)
@@ -262,8 +260,7 @@ test "a coordinator is asked again about a thread that was corrected since their
     admin = signed_in("admin")
     id = open_ballarat(admin)
     tab = try_opening(admin, "Geelong", "21:50", "Melbourne")
-    change = Edit.of(at("Ballarat", 21, 42, :melbourne), at("Lara", 21, 42, :melbourne))
-    _ = admin.send(Server.threads.correct(id, change))
+    correct(admin, id, sighting_over("Lara", "2027-01-05", "21:42", :melbourne))
     tab.click(different)
     expect places(admin) == ["Lara"] and warned_of(tab) == [ballarat.replace("Ballarat", "Lara")]
   })
@@ -306,17 +303,19 @@ test "a new thread isn't taken for its own neighbor when a reply is lost"
 
 test "of several changes that would bring threads near at once, just one is saved" with scenarios {
   play(() => {
-    (admin, clerk) = (signed_in("admin"), joined("clerk", :coordinator))
+    (admin, kim) = (signed_in("admin"), joined("kim", :coordinator))
     _ = open_ballarat(admin)
-    (early, tonight) =
-      (at("Geelong", 21, 50, :melbourne, day: 4), at("Geelong", 21, 50, :melbourne))
+    (early, tonight) = (
+      sighting_over("Geelong", "2027-01-04", "21:50", :melbourne),
+      sighting_over("Geelong", "2027-01-05", "21:50", :melbourne),
+    )
     id = admin.send(Server.threads.open(early))
     shown = admin.send(Server.threads.near(none, tonight))
     simulate(only: [], () => {
       replies = tasks.map_index(3, i => match i {
         0 => admin.post_call(Server.threads.open(tonight, shown))
-        1 => clerk.post_call(Server.threads.open(tonight, shown))
-        else => clerk.post_call(Server.threads.correct(id, Edit.of(early, tonight), shown))
+        1 => kim.post_call(Server.threads.open(tonight, shown))
+        else => kim.post_call(Server.threads.correct(id, Edit.of(early, tonight), shown))
       })
 
       expect replies.count(reply => reply.status() == 200) == 1

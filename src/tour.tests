@@ -1,36 +1,22 @@
 // Visits every screen and dialog that shows a name or a place, for the tests of what has to be true
 // on all of them. Add a stop here for a new one.
-import calls { Edit, Seen }
 import test_tabs { BrowserTab, css }
-import server/scenarios
-import ../share/testimony { FirstAccount }
-import ./answers
 import ./decisions
 import ./discussion
-import ./helpers { Member, adding, joined, sighting_over }
-import ./threads
+import ./helpers { Member, joined }
+import ./samples { kims_thread }
 
-pub data Crowd { id: Text, coordinator: Member, third_id: Text }
+pub data Crowd { id: Text, kim: Member, third_id: Text }
 
 // A thread with every kind of tick, post and decision. The first two witnesses are a party, and the
 // third is set aside. They were all at the place that the meteor was over.
 pub fn crowd(names: [Text; 3], coordinator_name: Str = "kim", place: Str = "York") -> Crowd {
-  kim = joined("kim", :coordinator, name: coordinator_name)
-  shown = Seen.of(sighting_over(place))
-  id = kim.send(Server.threads.open(shown.value))
-  kim.send(Server.answers.saw_nothing(id, shown))
+  (id, kim) = kims_thread(place, coordinator_name)
   var ids = List<Text>()
   for at, name in names {
     member = joined("witness{at}", name: name)
-    account = FirstAccount {
-      place,
-      story: "A light.",
-      details: [:green],
-      had_heard: if at == 1 { :yes } else { :no },
-    }
-
-    member.send(Server.answers.send_account(id, shown, account))
-    member.send(adding(id, :boom))
+    member.tell(id, [:green], had_heard: if at == 1 { :yes } else { :no }, place: place)
+    member.add_later(id, :boom)
     member.send(Server.discussion.post(id, "So green."))
     ids.push(member.id)
   }
@@ -41,7 +27,7 @@ pub fn crowd(names: [Text; 3], coordinator_name: Str = "kim", place: Str = "York
   kim.send(Server.decisions.set_aside(id, ids[0], :not_genuine))
   kim.send(Server.decisions.restore(id, ids[0]))
   kim.send(Server.decisions.set_aside(id, ids[2], :same_person))
-  Crowd { id, coordinator: kim, third_id: ids[2] }
+  Crowd { id, kim, third_id: ids[2] }
 }
 
 pub type Stop =

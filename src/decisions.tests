@@ -1,8 +1,7 @@
-import calls { Edit, ExportCall }
+import calls { ExportCall }
 import tasks
 import test_tabs { css }
 import server/scenarios { becomes_true, kill, start, wait }
-import ./account
 import ./discussion
 import ./helpers { Member, groups, joined, open_thread, room_of, signed_in }
 import ./main { play }
@@ -169,21 +168,6 @@ test "a coordinator sets an account aside and restores it, and everyone sees the
       "Set aside ed #5's account: Same person as another account By kim · 1 Mar 2027, 9:06 am",
       "Restored ed #5's account By kim · 1 Mar 2027, 10:06 am",
     ]
-  })
-}
-
-test "accounts that share a name are told apart" with scenarios, test_tabs {
-  play(() => {
-    five = five_witnesses()
-    _ = five.ed.send(Server.account.rename(Edit.of("ed", "bo")))
-    tab = five.kim.open_tab("/meteors/{five.id}?tab=accounts")
-    expect tab.texts(css(".account h3")) == ["ann #1", "bo #2", "cy #3", "di #4", "bo #5"]
-    tab.click("Set aside bo #5's account")
-    tab.click("Not genuine")
-    tab.click("Set it aside")
-    tab.click("Decisions (1)")
-    expect tab.texts(css(".record span")) == ["Set aside bo #5's account: Not genuine"]
-    expect acts(five.kim, five.id) == [:set_aside(five.ed.id, :not_genuine)]
   })
 }
 

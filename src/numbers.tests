@@ -52,9 +52,12 @@ test "accounts that are sent at once each keep the number that their witness fir
 test "accounts whose names look alike are told apart by their numbers" with scenarios, test_tabs {
   play(() => {
     (id, kim) = kims_thread()
-    names = [("ed", "Ed"), ("eddy", "Ed "), ("bo", "Bo"), ("bob", "Bo"), ("boris", "Bo #1")]
+    names = [("ed", "Ed"), ("eddy", "Ed "), ("bo", "Bo"), ("bob", "Bob"), ("boris", "Bo #1")]
     members = names.map(((address, name)) => joined(address, name: name))
     for member in members { member.tell(id, [:green]) }
+
+    // Bob takes Bo's name only after he has answered.
+    _ = members[3].send(Server.account.rename(Edit.of("Bob", "Bo")))
 
     tab = kim.open_tab("/meteors/{id}?tab=accounts")
     expect tab.texts(css(".account h3")) == ["Ed #1", "Ed #2", "Bo #3", "Bo #4", "Bo #1 #5"]
@@ -63,6 +66,7 @@ test "accounts whose names look alike are told apart by their numbers" with scen
     tab.click("Set it aside")
     tab.click("Decisions (1)")
     expect tab.texts(css(".record li > div > span")) == ["Set aside Ed #2's account: Not genuine"]
+    expect room_of(kim, id).decisions.map(it => it.act) == [:set_aside(members[1].id, :not_genuine)]
     tab.click("Side by side")
     expect tab.texts(css("tbody td:first-child")) == ["Ed #1", "Bo #3", "Bo #4", "Bo #1 #5"]
     tab.visit("/people?accounts_of={members[1].id}")

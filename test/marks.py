@@ -2,56 +2,16 @@
 # Checks in Chromium that every mark and bar shows its kind without colour, on paper and in high
 # contrast. A scene can't turn backgrounds off, force colours or read the page's pixels.
 import contextlib
-import http.client
 import json
 import os
-import re
 import shutil
 import subprocess
-import time
 
-SIGHTING = {"place": "the Wheatbelt", "date": "2020-02-28", "time_of_day": "21:42:00", "city": "perth"}
-ADMIN = {"ADMIN_EMAIL": "kim@example.com", "ADMIN_PASSWORD": "a-long-password"}
-URL = os.environ["URL"].rstrip("/")
+from forum import URL, kims_thread, server, wait_for, witness
+
 EVERY_DETAIL = """white green blue orange fragments flash sparks trail
   boom rumble hiss whoosh shadows shaking smell animals"""
 PAPER_WIDTH = 720  # A4, inside its margins
-
-
-def wait_for(find):
-    deadline = time.monotonic() + 60
-    while not (found := find()):
-        assert time.monotonic() < deadline, "it never came"
-        time.sleep(0.05)
-    return found
-
-
-class Member:
-    def __init__(self):
-        self.cookies = []
-
-    def send(self, export, **arguments):
-        connection = http.client.HTTPConnection("127.0.0.1", int(os.environ["PORT"]), timeout=60)
-        headers = {"content-type": "application/json", "origin": URL, "cookie": "; ".join(self.cookies)}
-        connection.request("POST", f"/_calls/{export}", json.dumps(arguments).encode(), headers)
-        reply = connection.getresponse()
-        self.cookies += [cookie.split(";")[0] for cookie in reply.headers.get_all("set-cookie", [])]
-        content = reply.read()
-        assert reply.status == 200, (export, reply.status, content)
-        return json.loads(content)
-
-
-def witness(name, thread, details, had_heard="no"):
-    member = Member()
-    joining = {"name": name, "email": f"{name.lower()}@example.com", "password": "a-long-password"}
-    with open("server.log") as log:
-        log.read()
-        member.send("account/join", code=None, **joining)
-        code = wait_for(lambda: re.search(r"mail: +(\w{4}-\w{4}-\w{4})", log.read()))[1]
-    member.send("account/join", code=code, **joining)
-    account = {"place": "York", "story": "A light.", "details": details, "had_heard": had_heard}
-    member.send("answers/send_account", id=thread, shown=SIGHTING, account=account)
-    return member
 
 
 class Browser:
@@ -90,8 +50,7 @@ class Browser:
         return reply["result"].get("value")
 
     def sign_in_as(self, member):
-        for cookie in member.cookies:
-            name, value = cookie.split("=", 1)
+        for name, value in member.cookies.items():
             self.ask("Network.setCookie", name=name, value=value, url=URL, secure=name.startswith("__"))
 
     def visit(self, path, selector):
@@ -185,11 +144,8 @@ def check_every_column_is_printed(browser, thread):
     assert len(marks) == 16 and all(it["x"] + it["width"] <= PAPER_WIDTH for it in marks), marks
 
 
-def check(browser):
-    kim = Member()
-    kim.send("account/sign_in", email=ADMIN["ADMIN_EMAIL"], password=ADMIN["ADMIN_PASSWORD"])
-    thread = kim.send("threads/open", sighting=SIGHTING)
-    kim.send("answers/saw_nothing", id=thread, shown=SIGHTING)
+def check(browser, kim):
+    thread = kims_thread(kim)
     witness("Ann", thread, ["green", "boom"])
     witness("Bo", thread, ["green"], had_heard="yes")
     witness("Cy", thread, []).send("answers/add_later", id=thread, detail="green", note="")
@@ -212,16 +168,8 @@ def main():
 
     # This runs beside play.sh, which fails if its own Chromium is slow to exit, so it gives way.
     os.nice(19)
-    settings = {**os.environ, **ADMIN, "SMTP": "log"}
-    with open("server.log", "w") as log:
-        server = subprocess.Popen(os.environ["PROGRAM"], env=settings, stdout=subprocess.PIPE, stderr=log)
-    try:
-        assert server.stdout.readline().startswith(b"ready")
-        with contextlib.closing(Browser(program)) as browser:
-            check(browser)
-    finally:
-        server.terminate()
-        server.wait()
+    with server() as kim, contextlib.closing(Browser(program)) as browser:
+        check(browser, kim)
 
 
 if __name__ == "__main__":

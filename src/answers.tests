@@ -3,8 +3,8 @@ import test_tabs { BrowserTab, css }
 import server/scenarios { becomes_true, kill, start, wait }
 import ./discussion
 import ./helpers {
-  about_to_send, correct, joined, onlooker, open_thread, room_of, sighting_over, signed_in, ticking,
-  witness, write_account,
+  about_to_send, correct, groups, joined, onlooker, open_thread, room_of, send_account_by_form,
+  sighting_over, signed_in, ticking, witness, write_account,
 }
 import ./main { play }
 import ./room
@@ -186,8 +186,7 @@ test "a witness sees nothing of the others until they've sent their own" with sc
     expect not tab.screen().contains("It crossed the sky.")
 
     tab.click("A boom")
-    tab.click("Send my account")
-    tab.click("Send it")
+    send_account_by_form(tab)
     tab.click("Accounts (2)")
     expect tab.texts(css(".story")) == ["It crossed the sky.", "Very quick."]
     expect tab.texts(css(".first-ticks")) == ["Fragments", "Green"]
@@ -318,6 +317,24 @@ test "a detail that's remembered later is kept apart from the first ticks"
   })
 }
 
+test "once every detail is reported, none is offered or listed as unreported"
+    with scenarios, test_tabs {
+  play(() => {
+    (id, _) = kims_thread()
+    tab = witness("ann", id, Detail.all.filter(it => it is not :smell)).open_tab("/meteors/{id}")
+    expect tab.texts(css(".unreported")) == ["Nobody reported a smell."]
+    tab.click("Add a detail")
+    expect tab.texts(css("dialog .choice b")) == ["A smell"]
+    tab.click("A smell")
+    tab.click("Add it")
+    expect tab.count(css(".unreported")) == 0 and not tab.is_visible("Add a detail")
+    expect groups(tab).reversed()[..2] == [
+      "A smell 0 sources 0 of 1 independent 0 had heard about it 1 added later",
+      "Only after people talked",
+    ]
+  })
+}
+
 test "an account that's overtaken by the same person's other answer is refused in words"
     with scenarios, test_tabs {
   play(() => {
@@ -379,8 +396,7 @@ test "an account is refused once after a correction, and either answer can follo
     expect tab.is_checked("No") and tab.is_checked("Green")
 
     if each(true, false) {
-      tab.click("Send my account")
-      tab.click("Send it")
+      send_account_by_form(tab)
       expect room_of(fay, id).witnesses.map(it => it.first) == [
         FirstAccount { place: "Northam", story: "Very quick.", details: [:green], had_heard: :no },
       ]
@@ -405,9 +421,33 @@ test "saying that you saw nothing is refused in the same way, and an account can
     expect fay.send(Server.room.contents(id)) is none
 
     write_account(tab, "Very quick.")
-    tab.click("Send my account")
-    tab.click("Send it")
+    send_account_by_form(tab)
     expect tab.is_visible("Accounts (1)")
+  })
+}
+
+test "each correction stops one try, even if the form was only begun" with scenarios, test_tabs {
+  play(() => {
+    ((id, kim), fay) = (kims_thread(), joined("fay"))
+    tab = fay.open_tab("/meteors/{id}")
+    tab.type("Where were you?", "Northam")
+    correct(kim, id, sighting_over("Cue", "2027-02-20"))
+    wait(2s)
+    tab.type("What happened?", "Very quick.")
+    tab.click("No")
+    send_account_by_form(tab)
+    expect tab.texts(css(".corrected p")) == now_cue
+
+    correct(kim, id, sighting_over("Eucla", "2027-02-21"))
+    wait(2s)
+    send_account_by_form(tab)
+    expect tab.texts(css(".corrected p"))[1..3]
+      == ["Meteor over Eucla", "Sunday 21 February 2027, 9:42 pm Perth time"]
+    expect fay.send(Server.room.contents(id)) is none
+
+    send_account_by_form(tab)
+    expect tab.is_visible("Accounts (1)") and tab.count(css(".corrected")) == 0
+    expect room_of(kim, id).witnesses.map(it => it.first.place) == ["Northam"]
   })
 }
 
@@ -421,8 +461,7 @@ test "a correction that comes during an outage still stops the next try" with sc
     wait(1m)
     tab.set_network(:ok)
     wait(each(0s, 1m))
-    tab.click("Send my account")
-    tab.click("Send it")
+    send_account_by_form(tab)
     expect becomes_true(5s, () => tab.texts(css(".corrected p")) == now_cue)
     expect fay.send(Server.room.contents(id)) is none
   })

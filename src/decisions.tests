@@ -3,11 +3,11 @@ import tasks
 import test_tabs { css }
 import server/scenarios { becomes_true, kill, start, wait }
 import ./discussion
-import ./helpers { Member, groups, joined, open_thread, room_of, signed_in }
+import ./helpers { Member, groups, joined, open_thread, room_of, signed_in, witness }
 import ./main { play }
 import ./moderation
 import ./people
-import ./samples { first_groups, five_witnesses, party_without_ann }
+import ./samples { first_groups, five_witnesses, kims_thread, party_without_ann }
 import ./threads
 
 fn acts(reader: Member, id: Str) -> List<Act> { room_of(reader, id).decisions.map(it => it.act) }
@@ -282,6 +282,41 @@ test "a party is a source only through an independent tick that counts" with sce
       "Only after people talked",
       "A hiss or crackle 0 sources 0 of 4 independent 0 had heard about it 1 added later",
     ]
+  })
+}
+
+test "an account that's set aside can be put in a party, and is in it once restored"
+    with scenarios, test_tabs {
+  play(() => {
+    (id, kim) = kims_thread()
+    (_, bo) = (witness("ann", id, [:green]), witness("bo", id, [:green]))
+    kim.send(Server.decisions.set_aside(id, bo.id, :not_genuine))
+
+    tab = kim.open_tab("/meteors/{id}?tab=accounts")
+    tab.click("Make a party")
+    tab.type("Who watched together?", "York")
+    expect tab.texts(css("[role=option]")) == ["ann #1, York", "bo #2, York"]
+    for name in ["ann #1", "bo #2"] {
+      tab.type("Who watched together?", name)
+      tab.click("{name}, York")
+    }
+
+    tab.click("Make it")
+    tab.click("Restore bo #2's account")
+    findings = kim.open_tab("/meteors/{id}")
+    expect groups(findings)[1..3] == [
+      "Independent, from one source",
+      "Green 1 source 2 of 2 independent 0 had heard about it 0 added later",
+    ]
+
+    tab.click("Dissolve party 1")
+    expect becomes_true(
+      2s,
+      () => groups(findings)[..2] == [
+        "Independent, and backed up",
+        "Green 2 sources 2 of 2 independent 0 had heard about it 0 added later",
+      ],
+    )
   })
 }
 

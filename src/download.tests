@@ -1,4 +1,4 @@
-import test_tabs
+import test_tabs { css }
 import server/scenarios { anonymous }
 import ./helpers { joined, onlooker, open_thread, shared_rows, signed_in }
 import ./main { play }
@@ -20,6 +20,17 @@ test "the spreadsheet says when each detail was reported, and only insiders get 
 
     expect admin.download(id).status() == 404
     expect anonymous().get("/downloads/{id}").status() == 401
+  })
+}
+
+test "a place that begins like a formula gains an apostrophe only in the spreadsheet"
+    with scenarios, test_tabs {
+  play(() => {
+    ((id, kim), ann) = (kims_thread(), joined("ann"))
+    ann.tell(id, [], place: "-37.81, 144.96")
+    expect kim.open_tab("/meteors/{id}?tab=accounts").texts(css(".byline small"))
+      == ["-37.81, 144.96 · written 19 hours after the meteor"]
+    expect shared_rows([kim, ann], id)[1][1] == "'-37.81, 144.96"
   })
 }
 

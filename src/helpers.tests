@@ -214,6 +214,11 @@ pub fn write_account(tab: BrowserTab, story: Str) {
   tab.click("No")
 }
 
+pub fn send_account_by_form(tab: BrowserTab) {
+  tab.click("Send my account")
+  tab.click("Send it")
+}
+
 // Fay has filled in her account, and has its confirmation open.
 pub fn about_to_send(fay: Member, id: Str) -> BrowserTab {
   tab = fay.open_tab("/meteors/{id}")

@@ -1,8 +1,9 @@
 import test_tabs { css }
-import server/scenarios { becomes_true }
+import server/scenarios { becomes_true, wait }
 import ./helpers { joined, onlooker, open_thread, signed_in, witness }
 import ./main { play }
 import ./room
+import ./samples { kims_thread }
 
 test "a hidden account's words are withheld, and its ticks still count" with scenarios, test_tabs {
   play(() => {
@@ -27,6 +28,24 @@ test "a hidden account's words are withheld, and its ticks still count" with sce
 
     office.click("Show ann #1's words")
     expect becomes_true(2s, () => home.is_visible("Rude story"))
+  })
+}
+
+test "a hidden account's later detail stays on its timeline, with the note withheld"
+    with scenarios, test_tabs {
+  play(() => {
+    ((id, kim), ann) = (kims_thread(), joined("ann", name: "Ann"))
+    ann.tell(id, [])
+    bo = onlooker("bo", id)
+    wait(10m)
+    ann.add_later(id, :boom, "Like a car door.")
+    kim.send(Server.moderation.set_hidden(id, ann.id, true))
+
+    added = "Ann #1 added it 10 minutes after being let in."
+    steps = [ann, kim, bo].flat_map(
+      reader => reader.open_tab("/meteors/{id}/details/boom").texts(css(".step"))
+    )
+    expect steps == ["{added} Like a car door.", "{added} Like a car door.", added]
   })
 }
 

@@ -1,7 +1,7 @@
 import calls { Edit }
 import tasks
 import test_tabs { css }
-import server/scenarios { kill, move_clock, start, wait }
+import server/scenarios { becomes_true, kill, move_clock, start, wait }
 import ./account { UserName }
 import ./decisions
 import ./discussion
@@ -82,6 +82,27 @@ test "accounts whose names look alike are told apart by their numbers" with scen
     start([])
     expect kim.open_tab("/meteors/{id}?tab=accounts").texts(css(".account h3"))
       == ["Zed #1", "Ed #2", "Bo #3", "Bo #4", "Bo #1 #5", "Al #6"]
+  })
+}
+
+test "thirty accounts with one name keep their numbers through pages and a search"
+    with scenarios, test_tabs {
+  play(() => {
+    (id, kim) = kims_thread()
+    members = List.filled_by(30, at => joined("bo{at}", name: "Bo"))
+    for member in members { member.tell(id, [:green]) }
+    kim.send(Server.decisions.set_aside(id, members[1].id, :same_person))
+
+    (tab, names) = (kim.open_tab("/meteors/{id}?tab=grid"), css("tbody td:first-child"))
+    first_page = tab.texts(names)
+    expect first_page.size == 25 and first_page[..2] == ["Bo #1", "Bo #3"]
+    expect first_page[24] == "Bo #26"
+    tab.type("Find a witness or a place", "#30")
+    expect becomes_true(2s, () => tab.texts(names) == ["Bo #30"])
+
+    rows = shared_rows([kim], id)
+    expect rows[0][0].ends_with("Witness")
+    expect rows[1..].map(row => row[0]) == List.filled(30, Text("Bo"))
   })
 }
 

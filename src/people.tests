@@ -2,6 +2,7 @@ import tasks
 import test_tabs { css }
 import server/scenarios { anonymous, checkpoint }
 import ./account
+import ./decisions
 import ./discussion
 import ./helpers {
   Member, id_of, invited, joined, mailed_code, open_thread, room_of, signed_in, witness,
@@ -11,6 +12,7 @@ import ./people
 import ./reset
 import ./roles { Role }
 import ./room
+import ./samples { kims_thread }
 import ./threads
 
 test "an admin invites someone as a coordinator, demotes them, and disables them"
@@ -30,6 +32,27 @@ test "an admin invites someone as a coordinator, demotes them, and disables them
     expect ann.send(Server.people.list()) fails e and e.kind is :forbidden
     office.click("Disable ann@example.com")
     expect ann.send(Server.people.list()) fails e and e.kind is :signed_out
+  })
+}
+
+test "a coordinator who is demoted keeps her earlier badge and decision, but has no buttons"
+    with scenarios, test_tabs {
+  play(() => {
+    (id, kim) = kims_thread()
+    ann = witness("ann", id, [])
+    kim.send(Server.discussion.post(id, "One"))
+    kim.send(Server.decisions.set_aside(id, ann.id, :not_genuine))
+    signed_in("admin").send(Server.people.set_role(kim.id, :member))
+    kim.send(Server.discussion.post(id, "Two"))
+
+    tab = kim.open_tab("/meteors/{id}?tab=discussion")
+    expect tab.texts(css(".post :is(h3, .badge, .words)"))
+      == ["kim", "Coordinator", "One", "kim", "Two"]
+    tab.click("Decisions (1)")
+    expect tab.texts(css(".record li"))
+      == ["Set aside ann #1's account: Not genuine By kim · 1 Mar 2027, 9:00 am"]
+    tab.click("Accounts (1)")
+    expect tab.texts(css(".account h3")) == ["ann #1"] and tab.count(css(".account button")) == 0
   })
 }
 

@@ -5,7 +5,7 @@ import ./helpers {
   correct, groups, joined, onlooker, open_thread, room_of, sighting_over, signed_in, witness,
 }
 import ./main { play }
-import ./samples { busy_thread, first_groups, five_witnesses }
+import ./samples { busy_thread, first_groups, five_witnesses, kims_thread }
 
 test "a thread is sealed until it's answered, even to the admin who opened it" with scenarios {
   play(() => {
@@ -153,6 +153,33 @@ test "a detail's screen traces it from first account to last addition" with scen
     expect starts == ["left: 0%;", "left: 15%;", "left: 61%;", "left: 46%;", "left: 77%;"]
     expect tab.texts(css(".axis span")) == ["1 Mar 2027, 9:10 am", "1 Mar 2027, 10:10 am"]
     expect tab.attribute(css(".mark"), "style") == "left: 92%;"
+  })
+}
+
+test "a post that's removed leaves its detail's timeline, and no figure changes"
+    with scenarios, test_tabs {
+  play(() => {
+    (id, _) = kims_thread()
+    ann = witness("ann", id, [:green])
+    wait(1m)
+    ann.send(Server.discussion.post(id, "It wasn't green"))
+    tab = ann.open_tab("/meteors/{id}/details/green")
+    ticked = "ann #1 ticked it before reading anything."
+    expect tab.texts(css(".step"))
+      == [ticked, "ann #1 mentioned it in the discussion. It wasn't green"]
+    expect tab.count(css(".mark")) == 1
+    figures = tab.texts(css(".stats > div"))
+
+    ann.send(Server.discussion.remove(id, 0))
+    expect becomes_true(2s, () => tab.texts(css(".step")) == [ticked])
+    expect tab.count(css(".mark")) == 0 and tab.texts(css(".stats > div")) == figures
+    expect figures == [
+      "Sources 1",
+      "Independent 1",
+      "Had heard about it 0",
+      "Added later 0",
+      "Didn't report it 0",
+    ]
   })
 }
 

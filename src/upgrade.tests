@@ -2,7 +2,7 @@
 // whether a witness had heard. Its thread has the ticks of `samples.five_witnesses`.
 import test_tabs { css }
 import server/scenarios
-import ./helpers { groups, joined, room_of, shared_rows, signed_in, witness }
+import ./helpers { groups, joined, room_of, send_account_by_form, shared_rows, signed_in, witness }
 import ./main { play_on }
 
 const state_0: [u8] = embed "../test/before_decisions/state.0"
@@ -51,8 +51,7 @@ test "an older draft comes back, with the question still to answer" with scenari
     expect tab.is_checked("Sparks") and not tab.is_checked("Yes") and not tab.is_checked("No")
 
     tab.click("Yes")
-    tab.click("Send my account")
-    tab.click("Send it")
+    send_account_by_form(tab)
     tab.click("Accounts (6)")
     expect tab.is_visible("Half a story") and tab.texts(css(".tag.heard")) == ["Sparks"]
   })

@@ -1,8 +1,8 @@
 // Which details were reported independently, and which came only from hearsay or the talk.
 import ./details { Detail }
-import ./testimony { Witness }
+import ./testimony { TickKind, Witness }
 
-// The last three count people, by their `Timing`. All leave out the accounts that are set aside.
+// The last three count people, by their `TickKind`. All leave out the accounts that are set aside.
 pub data Finding { key detail: Detail, sources: Size, independent: Size, heard: Size, later: Size }
 
 pub fn tally(witnesses: [Witness], detail: Detail) -> Finding {
@@ -28,7 +28,8 @@ pub fn tally(witnesses: [Witness], detail: Detail) -> Finding {
     }
 
     if not witness.is_counted() { continue }
-    match witness.timing(detail) {
+    kind = witness.tick_kind(detail) else continue
+    match kind {
       :independent => {
         independent += 1
         is_repeat = witness.standing.party is some(number) and not parties.add(number)
@@ -36,11 +37,18 @@ pub fn tally(witnesses: [Witness], detail: Detail) -> Finding {
       }
       :heard => heard += 1
       :later => later += 1
-      :unreported => {}
     }
   }
 
   Finding { detail, sources, independent, heard, later }
+}
+
+pub fn Finding.count(self, kind: TickKind) -> Size {
+  match kind {
+    :independent => @independent
+    :heard => @heard
+    :later => @later
+  }
 }
 
 pub type Verdict = corroborated | one_source | only_heard | only_later | unreported

@@ -43,20 +43,22 @@ pub data Witness {
 // An account that's set aside is still read, but isn't in any total, bar or timeline.
 pub fn Witness.is_counted(self) -> Bool { @standing.set_aside is none }
 
-// The first two are both for a tick in a first account.
-pub type Timing = independent | heard | later | unreported
+// Every total, mark and tag gets a tick's kind from the two functions below.
+pub type TickKind = independent | heard | later
 
-// When this witness reported a detail. Every total and mark comes from this.
-pub fn Witness.timing(self, detail: Detail) -> Timing {
-  claim (result is :independent) == (@first.details.has(detail) and @first.had_heard is not :yes)
-  claim (result is :heard) == (@first.details.has(detail) and @first.had_heard is :yes)
-  claim if result is :later {
+// The kind of each tick in this account.
+pub fn FirstAccount.tick_kind(self) -> TickKind {
+  if @had_heard is :yes { :heard } else { :independent }
+}
+
+// Returns none if this witness hasn't reported the detail.
+pub fn Witness.tick_kind(self, detail: Detail) -> TickKind? {
+  claim (result == :independent) == (@first.details.has(detail) and @first.had_heard is not :yes)
+  claim (result == :heard) == (@first.details.has(detail) and @first.had_heard is :yes)
+  claim if result == :later {
     any addition in @additions { addition.detail == detail }
   }
 
-  if @first.details.has(detail) {
-    return if @first.had_heard is :yes { :heard } else { :independent }
-  }
-
-  if @additions.any(addition => addition.detail == detail) { :later } else { :unreported }
+  if @first.details.has(detail) { return @first.tick_kind() }
+  if @additions.any(addition => addition.detail == detail) { :later } else { none }
 }

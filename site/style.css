@@ -11,10 +11,11 @@
   --muted: light-dark(#eff0f7, #1e233d);
   --secondary: light-dark(#eceef7, #252b49);
   --border: light-dark(#dfe1ee, #2a3050);
+  --indigo: light-dark(#4a55c8, #94a0ff);
 
   /* Everywhere, solid indigo is for an independent tick, dotted teal for one from a witness who had
      heard about it, and broken amber for what came later. */
-  --first: light-dark(#4a55c8, #94a0ff);
+  --independent: var(--indigo);
   --heard: light-dark(#0b7d78, #52d1c5);
   --later: light-dark(#b86400, #f5b04d);
 }
@@ -28,8 +29,9 @@ main.flow > .sky { margin-bottom: 1.75rem }
 
 .eyebrow { font-size: .8rem; font-weight: 600; letter-spacing: .08em; text-transform: uppercase; color: var(--muted-foreground) }
 
-.key { display: inline-block; width: .75em; height: .75em; margin-inline-end: .4em; border-radius: .15em; background: var(--first) }
+.key { display: inline-block; width: .75em; height: .75em; margin-inline-end: .4em; border-radius: .15em }
 .key.post { border-radius: 50%; background: var(--foreground) }
+.key.independent { background: var(--independent) }
 .key.heard {
   background: radial-gradient(circle, var(--heard) 1px, color-mix(in srgb, var(--heard) 14%, transparent) 1.5px) center / 4px 4px;
   box-shadow: inset 0 0 0 1px var(--heard);
@@ -43,7 +45,7 @@ main.flow > .sky { margin-bottom: 1.75rem }
    kinds then differ by pattern alone, in the colours of the text and the page. */
 @media print, (forced-colors: active) {
   .key, .inked {
-    --first: CanvasText;
+    --independent: CanvasText;
     --heard: CanvasText;
     --later: CanvasText;
     --foreground: CanvasText;

@@ -71,7 +71,7 @@ test "an account that's set aside leaves every total until it's restored"
     ]
     expect tab.has_text(css(".unreported"), "a rumble, a hiss or crackle,")
     expect tab.attribute(
-      css("[data-verdict=one_source] li:last-child .bar > :first-child"),
+      css("[data-verdict=one_source] li:last-child .bar > .independent"),
       "style",
     ) == "width: 25%;"
 

@@ -8,7 +8,7 @@ import server/http { Request, Response }
 import server/sheets
 import server/verbs { Verbs }
 import ../share/details { Detail }
-import ../share/testimony { Timing, Witness }
+import ../share/testimony { TickKind, Witness }
 import ./room
 import ./state { database, State }
 
@@ -42,7 +42,7 @@ fn sheet_of(witnesses: [Witness]) -> csv.Writer {
       time.format_ms(witness.answered_at),
       witness.first.story,
     ]
-    ticks = Detail.all.map(detail => Text(cell(witness.timing(detail))))
+    ticks = Detail.all.map(detail => Text(cell(witness.tick_kind(detail))))
     last_cells: List<Text> = [
       witness.first.had_heard.label,
       if witness.standing.party is some(number) { "{number}" } else { "" },
@@ -54,8 +54,8 @@ fn sheet_of(witnesses: [Witness]) -> csv.Writer {
   sheet
 }
 
-table cell(timing: Timing) -> Str {
-  :independent or :heard => "first account"
-  :later                 => "added later"
-  :unreported            => ""
+table cell(kind: TickKind?) -> Str {
+  some(:independent | :heard) => "first account"
+  some(:later)                => "added later"
+  none                        => ""
 }

@@ -50,7 +50,7 @@ test "the findings keep first ticks and later ones apart" with scenarios, test_t
     )
 
     boom_bar = "[data-verdict=one_source] li:first-child .bar"
-    expect tab.attribute(css("{boom_bar} > :not(.heard, .later)"), "style") == "width: 25%;"
+    expect tab.attribute(css("{boom_bar} > .independent"), "style") == "width: 25%;"
     expect tab.attribute(css("{boom_bar} > .later"), "style") == "width: 50%;"
   })
 }
@@ -69,7 +69,7 @@ test "every view tells apart the ticks of a witness who had heard about it"
       "Set aside 0",
     ]
     expect groups(tab) == first_groups
-    widths = [":first-child", ".heard", ".later"].map(part => {
+    widths = [".independent", ".heard", ".later"].map(part => {
       tab.attribute(css("[data-verdict=corroborated] li:first-child .bar > {part}"), "style")
         else ""
     })

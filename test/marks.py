@@ -127,7 +127,7 @@ def check_marks(browser, medium, thread):
 
 def check_every_key(browser, medium, thread, key):
     """Wherever a kind is drawn, at whatever size, it has the look that it has in that key."""
-    kinds = [".key:not(.heard, .later, .post, .reading)", ".key.heard", ".key.later"]
+    kinds = [".key.independent", ".key.heard", ".key.later"]
     for path in ["?tab=findings", "?tab=grid", "/details/green"]:
         show(browser, medium, f"/meteors/{thread}{path}", ".key")
         for selector, look in zip(kinds, key):

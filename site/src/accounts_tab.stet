@@ -66,7 +66,7 @@ view AccountCard(heading: Heading, witness: Witness, is_mine: Bool, is_coordinat
       <h4 class="eyebrow">"Before reading"</h4>
       <ul class="tags first-ticks">
         for detail in witness.first.details {
-          <li><DetailTag detail={detail} is_heard={witness.first.had_heard is :yes}/></li>
+          <li><DetailTag detail={detail} kind={witness.first.tick_kind()}/></li>
         }
       </ul>
       if witness.first.details.is_empty() { <p class="muted">"Nothing ticked"</p> }
@@ -80,7 +80,7 @@ view Additions(witness: Witness) {
   <ul class="later-ticks">
     for addition in witness.additions {
       <li>
-        <DetailTag detail={addition.detail} is_later={true}/>
+        <DetailTag detail={addition.detail} kind={:later}/>
         <small class="muted">" {wording.time_to_add(witness, addition)} later"</small>
         if not addition.note.is_blank() { <p class="words note">{addition.note}</p> }
       </li>

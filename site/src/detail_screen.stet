@@ -3,12 +3,14 @@ import icons { Icon }
 import locale
 import ../../share/details { Detail }
 import ../../share/findings
+import ../../share/testimony { TickKind }
 import ../../src/room { Room }
 import ../../src/threads
 import ./detail_tag { DetailIcon }
 import ./findings_tab
 import ./layout { Shell }
 import ./spread_chart { SpreadChart }
+import ./tick_key { Key, LabelledKey }
 import ./timeline { Event }
 import ./wording
 
@@ -43,9 +45,9 @@ view Spread(room: Room, detail: Detail) {
   </hgroup>
   <dl class="stats">
     <div><dt>"Sources"</dt><dd>"{@finding.sources}"</dd></div>
-    <div><dt><i class="key"></i>"Independent"</dt><dd>"{@finding.independent}"</dd></div>
-    <div><dt><i class="key heard"></i>"Had heard about it"</dt><dd>"{@finding.heard}"</dd></div>
-    <div><dt><i class="key later"></i>"Added later"</dt><dd>"{@finding.later}"</dd></div>
+    for kind in TickKind.all {
+      <div><dt><LabelledKey kind={kind}/></dt><dd>"{@finding.count(kind)}"</dd></div>
+    }
     <div>
       <dt>"Didn't report it"</dt>
       <dd>"{@total - @finding.independent - @finding.heard - @finding.later}"</dd>
@@ -68,20 +70,26 @@ view TrailStep(event: Event) {
     <small class="muted">{locale.date_time(event.at)}</small>
     <div class="step">
       match event.step {
-        :answered(witness) if witness.first.had_heard is :yes => <p>
-          <i class="key heard"></i>
-          <b>{wording.numbered(witness.name, witness.number)}</b>
-          " ticked it, but had already seen a video or had someone else's description."
-        </p>
-        :answered(witness) => <p>
-          <i class="key"></i>
-          <b>{wording.numbered(witness.name, witness.number)}</b>
-          " ticked it before reading anything"
-          if witness.standing.party is some(number) { ", as one of party {number}." } else { "." }
-        </p>
+        :answered(witness) => {
+          kind = witness.first.tick_kind()
+          <p>
+            <Key kind={kind}/>
+            <b>{wording.numbered(witness.name, witness.number)}</b>
+            if kind is :heard {
+              " ticked it, but had already seen a video or had someone else's description."
+            } else {
+              " ticked it before reading anything"
+              if witness.standing.party is some(number) {
+                ", as one of party {number}."
+              } else {
+                "."
+              }
+            }
+          </p>
+        }
         :added(witness, later) => {
           <p>
-            <i class="key later"></i>
+            <Key kind={:later}/>
             <b>{wording.numbered(witness.name, witness.number)}</b>
             " added it {wording.time_to_add(witness, later)} after being let in."
           </p>

@@ -19,13 +19,13 @@
   vertical-align: middle;
   white-space: nowrap;
   color: var(--foreground);
-  background: color-mix(in srgb, var(--first) 14%, transparent);
 }
+.tag.independent { background: color-mix(in srgb, var(--independent) 14%, transparent) }
 .tag.heard { border: 1px dotted var(--heard); background: color-mix(in srgb, var(--heard) 10%, transparent) }
 .tag.later { border: 1px dashed var(--later); background: none }
 
 .choice { display: flex; align-items: center; gap: .6rem; padding: .55rem .65rem; border: 1px solid var(--border); border-radius: var(--radius); cursor: pointer }
-.choice:hover { border-color: var(--first) }
-.choice:has(:checked) { border-color: var(--first); background: color-mix(in srgb, var(--first) 10%, transparent) }
+.choice:hover { border-color: var(--indigo) }
+.choice:has(:checked) { border-color: var(--indigo); background: color-mix(in srgb, var(--indigo) 10%, transparent) }
 .choice b { display: flex; align-items: center; gap: .4rem; font-weight: 500 }
 .choice small { display: block; font-size: .8rem; font-weight: 400; color: var(--muted-foreground) }

@@ -1,6 +1,7 @@
 // How a detail is drawn, wherever it appears.
 import icons { Icon }
 import ../../share/details { Detail }
+import ../../share/testimony { TickKind }
 
 pub view DetailIcon(detail: Detail) {
   <span class="detail-icon" aria-hidden="true">
@@ -22,8 +23,8 @@ pub view DetailIcon(detail: Detail) {
   </span>
 }
 
-pub view DetailTag(detail: Detail, is_heard: Bool = false, is_later: Bool = false) {
-  <span class="tag" class.heard={is_heard} class.later={is_later}>
+pub view DetailTag(detail: Detail, kind: TickKind) {
+  <span class="tag {kind.name}">
     <DetailIcon detail={detail}/>{detail.label}
   </span>
 }

@@ -20,7 +20,7 @@ pub view DiscussionTab(heading: Heading, room: Room) {
         :posted(post) => <PostRow thread_id={heading.id} post={post}/>
         :added(witness, later) => <li class="aside">
           "{wording.contained(witness.name)} remembered "
-          <DetailTag detail={later.detail} is_later={true}/>
+          <DetailTag detail={later.detail} kind={:later}/>
         </li>
         :answered(_) => {}
       }

@@ -4,8 +4,10 @@ import icons { Icon }
 import locale
 import ../../share/details { Detail }
 import ../../share/findings { Finding, Verdict }
+import ../../share/testimony { TickKind }
 import ../../src/room { Room }
 import ./detail_tag { DetailIcon }
+import ./tick_key { Key }
 import ./wording
 
 pub table title(verdict: Verdict) -> Str {
@@ -24,6 +26,12 @@ pub table meaning(verdict: Verdict) -> Str {
   :unreported   => "Nobody has ticked it or added it, in any account that counts."
 }
 
+table total_label(kind: TickKind) -> Str {
+  :independent => "Independent ticks"
+  :heard       => "Ticks after hearing"
+  :later       => "Added later"
+}
+
 pub view FindingsTab(room: Room) {
   live total = room.witnesses.count(witness => witness.is_counted())
   live all = Detail.all.map(detail => findings.tally(room.witnesses, detail))
@@ -31,13 +39,11 @@ pub view FindingsTab(room: Room) {
 
   <dl class="stats">
     <div><dt>"Witnesses"</dt><dd>"{@total}"</dd></div>
-    <div>
-      <dt><i class="key"></i>"Independent ticks"</dt><dd>"{@all.sum(it => it.independent)}"</dd>
-    </div>
-    <div>
-      <dt><i class="key heard"></i>"Ticks after hearing"</dt><dd>"{@all.sum(it => it.heard)}"</dd>
-    </div>
-    <div><dt><i class="key later"></i>"Added later"</dt><dd>"{@all.sum(it => it.later)}"</dd></div>
+    for kind in TickKind.all {
+      <div>
+        <dt><Key kind={kind}/>{total_label(kind)}</dt><dd>"{@all.sum(it => it.count(kind))}"</dd>
+      </div>
+    }
     <div><dt>"Saw nothing"</dt><dd>"{room.saw_nothing_count}"</dd></div>
     <div><dt>"Set aside"</dt><dd>"{room.witnesses.size - @total}"</dd></div>
   </dl>
@@ -81,19 +87,19 @@ view FindingRow(room: Room, finding: Finding) {
     </a>
     <span class="counts">
       <b>{finding.sources.with_noun("source", "sources")}</b>
-      <span><i class="key"></i>"{finding.independent} of {@total} independent"</span>
+      <span><Key kind={:independent}/>"{finding.independent} of {@total} independent"</span>
       <span class.muted={finding.heard == 0}>
-        <i class="key heard"></i>"{finding.heard} had heard about it"
+        <Key kind={:heard}/>"{finding.heard} had heard about it"
       </span>
       <span class.muted={finding.later == 0}>
-        <i class="key later"></i>"{finding.later} added later"
+        <Key kind={:later}/>"{finding.later} added later"
       </span>
       if finding.has_grown() { <span class="badge warning">"Grew in the telling"</span> }
     </span>
     <span class="bar" aria-hidden="true">
-      <span class="key" style.width="{percent(finding.independent, @total)}%"></span>
-      <span class="key heard" style.width="{percent(finding.heard, @total)}%"></span>
-      <span class="key later" style.width="{percent(finding.later, @total)}%"></span>
+      for kind in TickKind.all {
+        <Key kind={kind} class="share" style.width="{percent(finding.count(kind), @total)}%"/>
+      }
     </span>
   </li>
 }

@@ -2,7 +2,7 @@
 
 .detail-grid :global(td.mark) { text-align: center }
 .detail-grid :global(th:nth-child(n + 3)) { padding-inline: .3rem; font-size: .8rem; line-height: 1.2; text-align: center; white-space: normal }
-.detail-grid .key { position: relative; width: 1.1rem; height: 1.1rem; margin: 0; vertical-align: middle }
+.detail-grid .tick { position: relative; width: 1.1rem; height: 1.1rem; margin: 0; vertical-align: middle }
 
 /* The names stay in view as the marks scroll, so they mustn't take all the room. */
 .witness { display: flex; flex-wrap: wrap; align-items: center; gap: .15rem .5rem; width: max-content; max-width: clamp(6.5rem, 22vw, 18rem) }

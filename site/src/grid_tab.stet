@@ -4,9 +4,10 @@ import icons { Icon }
 import extra/data_table { Column }
 import ../../share/details { Detail }
 import ../../share/findings
-import ../../share/testimony { Timing, Witness }
+import ../../share/testimony { TickKind, Witness }
 import ../../src/room { Room }
 import ./short_name { ShortName }
+import ./tick_key { Key, LabelledKey }
 import ./wording
 
 data GridRow { position: Int, name: Text, place: Text }
@@ -29,9 +30,7 @@ pub view GridTab(room: Room) {
 
   <div class="row">
     <data_table.Search table={@table} label="Find a witness or a place"/>
-    <span><i class="key"></i>"Independent"</span>
-    <span><i class="key heard"></i>"Had heard about it"</span>
-    <span><i class="key later"></i>"Added later"</span>
+    for kind in TickKind.all { <span><LabelledKey kind={kind}/></span> }
     <a class="button end" href="/downloads/{room.thread_id}" download="">
       <Icon name={icons.download}/>
       "Download CSV"
@@ -46,7 +45,7 @@ pub view GridTab(room: Room) {
   >
     view cell(row, field) {
       if Detail.from_name(field) is some(detail) {
-        <Mark timing={@counted.get(row.position)?.timing(detail) else :unreported}/>
+        <Mark kind={@counted.get(row.position)?.tick_kind(detail)}/>
       } else if field == "name" and @counted.get(row.position) is some(witness) {
         <span class="witness">
           <ShortName name={witness.name} number={witness.number}/>
@@ -63,12 +62,11 @@ pub view GridTab(room: Room) {
   <data_table.Footer table={@table}/>
 }
 
-view Mark(timing: Timing) {
-  match timing {
-    :independent => <i class="key"><span class="sr-only">"independent"</span></i>
-    :heard => <i class="key heard"><span class="sr-only">"heard"</span></i>
-    :later => <i class="key later"><span class="sr-only">"later"</span></i>
-    :unreported => <span class="muted" aria-hidden="true">"·"</span>
+view Mark(kind: TickKind?) {
+  if kind is some(ticked) {
+    <Key kind={ticked} class="tick"><span class="sr-only">{ticked.name}</span></Key>
+  } else {
+    <span class="muted" aria-hidden="true">"·"</span>
   }
 }
 

@@ -8,7 +8,7 @@ figcaption { display: flex; flex-wrap: wrap; gap: .25rem 1.25rem; margin: 0 0 .7
 .track { position: relative; height: 1rem }
 .track .key { position: absolute; right: 0; width: auto; margin: 0 }
 .track .reading { top: calc(50% - 1px) }
-.track .report { top: 0; height: 100%; border-radius: .5rem 0 0 .5rem; background-color: var(--first) }
+.track .report { top: 0; height: 100%; border-radius: .5rem 0 0 .5rem }
 .track .report:is(.heard, .later) { background-color: var(--card) }
 
 .marks { position: absolute; inset: 0 0 0 var(--names); border-bottom: 1px solid var(--border) }

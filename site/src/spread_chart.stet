@@ -1,8 +1,9 @@
 // Draws when each witness came to report one detail. Time runs from the thread's first event to its
 // latest, so the charts of different details can be compared.
 import locale
-import ../../share/testimony { Witness }
+import ../../share/testimony { TickKind, Witness }
 import ./short_name { ShortName }
+import ./tick_key { Key, LabelledKey }
 import ./timeline { Event }
 
 // The rest of the width is left so that the latest report still has a bar.
@@ -23,17 +24,27 @@ pub view SpreadChart(all: List<Event>, trail: List<Event>) {
 
   <figure class="card">
     <figcaption>
-      <span><i class="key"></i>"Independent"</span>
-      <span><i class="key heard"></i>"Had heard about it"</span>
+      <span><LabelledKey kind={:independent}/></span>
+      <span><LabelledKey kind={:heard}/></span>
       <span><i class="key reading"></i>"Could read the thread"</span>
-      <span><i class="key later"></i>"Added later"</span>
+      <span><LabelledKey kind={:later}/></span>
       <span><i class="key post"></i>"A post that mentions it"</span>
     </figcaption>
     <div class="plot" role="img" aria-label="A timeline of the reports that are listed below">
       for event in trail {
         match event.step {
-          :answered(witness) => <Lane witness={witness} period={period}/>
-          :added(witness, later) => <Lane witness={witness} period={period} added_at={later.at}/>
+          :answered(witness) => <Lane
+            witness={witness}
+            kind={witness.first.tick_kind()}
+            at={event.at}
+            period={period}
+          />
+          :added(witness, _) => <Lane
+            witness={witness}
+            kind={:later}
+            at={event.at}
+            period={period}
+          />
           :posted(_) => {}
         }
       }
@@ -50,22 +61,15 @@ pub view SpreadChart(all: List<Event>, trail: List<Event>) {
   </figure>
 }
 
-view Lane(witness: Witness, period: Period, added_at: Moment? = none) {
-  live answered = period.percent(witness.answered_at)
-
+// One witness's tick, as a bar from the moment that they made it.
+view Lane(witness: Witness, kind: TickKind, at: Moment, period: Period) {
   <div class="lane">
     <span class="who"><ShortName name={witness.name} number={witness.number}/></span>
     <span class="track">
-      if added_at is some(at) {
-        <i class="key reading" style.left="{@answered}%"></i>
-        <i class="key report later" style.left="{period.percent(at)}%"></i>
-      } else {
-        <i
-          class="key report"
-          class.heard={witness.first.had_heard is :yes}
-          style.left="{@answered}%"
-        ></i>
+      if kind is :later {
+        <i class="key reading" style.left="{period.percent(witness.answered_at)}%"></i>
       }
+      <Key kind={kind} class="report" style.left="{period.percent(at)}%"/>
     </span>
   </div>
 }

@@ -28,7 +28,7 @@ pub fn events(room: Room) -> List<Event> {
 
 pub fn Event.is_about(self, detail: Detail) -> Bool {
   match @step {
-    :answered(witness) => witness.timing(detail) is :independent | :heard
+    :answered(witness) => witness.first.details.has(detail)
     :added(_, later) => later.detail == detail
     :posted(post) => mentions.in_text(post.text else "").has(detail)
   }

@@ -66,5 +66,5 @@ view AddDialog(id: Text, me: Witness, on.close) {
 }
 
 fn unreported(witness: Witness) -> List<Detail> {
-  Detail.all.filter(detail => witness.timing(detail) is :unreported)
+  Detail.all.filter(detail => witness.tick_kind(detail) is none)
 }

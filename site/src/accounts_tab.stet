@@ -4,15 +4,15 @@ import ../../share/testimony { Witness }
 import ../../src/moderation
 import ../../src/room { Room }
 import ../../src/threads { Heading }
+import ./account_name
 import ./decision_forms { Parties, SetAsideButton }
 import ./detail_tag { DetailTag }
+import ./typed_text { contained }
 import ./wording
 
 pub view AccountsTab(heading: Heading, room: Room, is_coordinator: Bool) {
   if room.witnesses.is_empty() { <p class="empty">"Nobody has given an account yet."</p> }
-  if is_coordinator and room.witnesses.size >= 2 {
-    <Parties room={room} labels={wording.labels(room.witnesses)}/>
-  }
+  if is_coordinator and room.witnesses.size >= 2 { <Parties room={room}/> }
   <div class="stack">
     for witness in room.witnesses {
       <AccountCard
@@ -26,7 +26,6 @@ pub view AccountsTab(heading: Heading, room: Room, is_coordinator: Bool) {
 }
 
 view AccountCard(heading: Heading, witness: Witness, is_mine: Bool, is_coordinator: Bool) {
-  live label = wording.numbered(witness.name, witness.number)
   live delay = wording.from_meteor(witness.answered_at, heading.seen_at)
 
   <article class="card account">
@@ -34,8 +33,8 @@ view AccountCard(heading: Heading, witness: Witness, is_mine: Bool, is_coordinat
       <header class="byline">
         <Avatar name={witness.name}/>
         <div>
-          <h3>{@label}</h3>
-          <small class="muted">"{wording.contained(witness.first.place)} · written {@delay}"</small>
+          <h3>{account_name.of(witness)}</h3>
+          <small class="muted">"{contained(witness.first.place)} · written {@delay}"</small>
         </div>
         if witness.standing.party is some(number) {
           <span class="badge primary">"Party {number}"</span>
@@ -43,8 +42,8 @@ view AccountCard(heading: Heading, witness: Witness, is_mine: Bool, is_coordinat
         if is_mine { <span class="badge">"You"</span> }
         if is_coordinator {
           <div class="row end">
-            <HideButton thread_id={heading.id} witness={witness} label={@label}/>
-            <SetAsideButton thread_id={heading.id} witness={witness} label={@label}/>
+            <HideButton thread_id={heading.id} witness={witness}/>
+            <SetAsideButton thread_id={heading.id} witness={witness}/>
           </div>
         }
       </header>
@@ -88,12 +87,12 @@ view Additions(witness: Witness) {
   </ul>
 }
 
-view HideButton(thread_id: Text, witness: Witness, label: Text) {
+view HideButton(thread_id: Text, witness: Witness) {
   live verb = if witness.is_hidden { "Show" } else { "Hide" }
 
   <button
     class="ghost small"
-    aria-label="{@verb} {label}'s words"
+    aria-label="{@verb} {account_name.of(witness)}'s words"
     on.click={await Server.moderation.set_hidden(thread_id, witness.id, not witness.is_hidden)}
   >
     "{@verb} words"

@@ -7,15 +7,16 @@ import ../../share/standing { Reason }
 import ../../share/testimony { Witness }
 import ../../src/decisions
 import ../../src/room { Room }
-import ./wording
+import ./account_name
+import ./typed_text { contained }
 
-pub view SetAsideButton(thread_id: Text, witness: Witness, label: Text) {
+pub view SetAsideButton(thread_id: Text, witness: Witness) {
   var is_asking = false
 
   if witness.is_counted() {
     <button
       class="ghost small"
-      aria-label="Set aside {label}'s account"
+      aria-label="Set aside {account_name.of(witness)}'s account"
       on.click={@is_asking = true}
     >
       "Set aside"
@@ -23,33 +24,28 @@ pub view SetAsideButton(thread_id: Text, witness: Witness, label: Text) {
   } else {
     <button
       class="ghost small"
-      aria-label="Restore {label}'s account"
+      aria-label="Restore {account_name.of(witness)}'s account"
       on.click={await Server.decisions.restore(thread_id, witness.id)}
     >
       "Restore"
     </button>
   }
   if @is_asking {
-    <SetAsideDialog
-      thread_id={thread_id}
-      witness_id={witness.id}
-      label={label}
-      on.close={@is_asking = false}
-    />
+    <SetAsideDialog thread_id={thread_id} witness={witness} on.close={@is_asking = false}/>
   }
 }
 
-view SetAsideDialog(thread_id: Text, witness_id: Text, label: Text, on.close) {
+view SetAsideDialog(thread_id: Text, witness: Witness, on.close) {
   <dialog.Dialog aria-label="Setting an account aside" on.close={on.close()}>
     <hgroup>
-      <h2 class="wrapped">"Set aside {label}'s account?"</h2>
+      <h2 class="wrapped">"Set aside {account_name.of(witness)}'s account?"</h2>
       <p>
         "It stays readable, but its ticks won't count until it's restored. Everyone who has answered will see the reason, and your name."
       </p>
     </hgroup>
     <form
       on.submit={
-        await Server.decisions.set_aside(thread_id, witness_id, form)
+        await Server.decisions.set_aside(thread_id, witness.id, form)
         form.reset()
         on.close()
       }
@@ -70,9 +66,9 @@ view SetAsideDialog(thread_id: Text, witness_id: Text, label: Text, on.close) {
   </dialog.Dialog>
 }
 
-pub view Parties(room: Room, labels: Map<Text, Text>) {
+pub view Parties(room: Room) {
   var is_making = false
-  live parties = members_by_party(room.witnesses)
+  live parties = names_by_party(room.witnesses)
 
   <div class="row">
     <button on.click={@is_making = true}><Icon name={icons.users}/>"Make a party"</button>
@@ -80,9 +76,9 @@ pub view Parties(room: Room, labels: Map<Text, Text>) {
   </div>
   if not @parties.is_empty() {
     <ul class="list parties">
-      for (number, ids) in @parties key number {
+      for (number, names) in @parties key number {
         <li>
-          <div class="wrapped">"Party {number}: {wording.members(labels, ids)}"</div>
+          <div class="wrapped">"Party {number}: {account_name.listed(names)}"</div>
           <button
             class="ghost small"
             aria-label="Dissolve party {number}"
@@ -95,29 +91,28 @@ pub view Parties(room: Room, labels: Map<Text, Text>) {
     </ul>
   }
   if @is_making {
-    <PartyDialog room={room} labels={labels} on.close={@is_making = false}/>
+    <PartyDialog room={room} on.close={@is_making = false}/>
   }
 }
 
-fn members_by_party(witnesses: [Witness]) -> List<(Int, List<Text>)> {
-  var members = Map<Int, List<Text>>()
+fn names_by_party(witnesses: [Witness]) -> List<(Int, List<Text>)> {
+  var parties = Map<Int, List<Text>>()
   for witness in witnesses {
-    if witness.standing.party is some(number) { members.get_or_insert(number, []).push(witness.id) }
+    if witness.standing.party is some(number) {
+      parties.get_or_insert(number, []).push(account_name.of(witness))
+    }
   }
 
-  members.map((number, ids) => (number, ids)).sorted_by(((number, _)) => number)
+  parties.map((number, names) => (number, names)).sorted_by(((number, _)) => number)
 }
 
-view PartyDialog(room: Room, labels: Map<Text, Text>, on.close) {
+view PartyDialog(room: Room, on.close) {
   var chosen = List<Option>()
   var search = ""
-  live offered = room.witnesses
+  live free = room.witnesses
     .filter(witness => witness.standing.party is none)
-    .map(it => Option {
-      value: it.id,
-      label: "{wording.label(labels, it.id)}, {wording.contained(it.first.place)}",
-    })
-    .filter(option => text_search.contains(option.label, @search))
+    .map(it => Option { value: it.id, label: "{account_name.of(it)}, {contained(it.first.place)}" })
+  live offered = @free.filter(option => text_search.contains(option.label, @search))
 
   <dialog.Dialog aria-label="A party" on.close={on.close()}>
     <hgroup>

@@ -2,10 +2,12 @@
 import locale
 import ../../share/standing { Act }
 import ../../src/room { Room }
-import ./wording
+import ./account_name
+import ./typed_text { contained }
 
 pub view DecisionsTab(room: Room) {
-  live labels = wording.labels(room.witnesses)
+  // A decision has only its witnesses' ids.
+  live names = Map.of(room.witnesses, witness => (witness.id, account_name.of(witness)))
 
   if room.decisions.is_empty() {
     <p class="empty">"No coordinator has made a decision here."</p>
@@ -14,10 +16,8 @@ pub view DecisionsTab(room: Room) {
       for position, decision in room.decisions key position {
         <li>
           <div class="wrapped">
-            <span>{describe(decision.act, @labels)}</span>
-            <small>
-              "By {wording.contained(decision.coordinator)} · {locale.date_time(decision.at)}"
-            </small>
+            <span>{describe(decision.act, @names)}</span>
+            <small>"By {contained(decision.coordinator)} · {locale.date_time(decision.at)}"</small>
           </div>
         </li>
       }
@@ -25,12 +25,12 @@ pub view DecisionsTab(room: Room) {
   }
 }
 
-fn describe(act: Act, labels: Map<Text, Text>) -> Text {
+fn describe(act: Act, names: Map<Text, Text>) -> Text {
+  whom = act.witness_ids().map(id => Text(names.get(id) else panic("a reader is sent every account")))
   match act {
-    :set_aside(id, reason) => "Set aside {wording.label(labels, id)}'s account: {reason.label}"
-    :restore(id) => "Restored {wording.label(labels, id)}'s account"
-    :make_party(party) => "Made party {party.number}: {wording.members(labels, party.witness_ids)}"
-    :dissolve(party) =>
-      "Dissolved party {party.number}: {wording.members(labels, party.witness_ids)}"
+    :set_aside(_, reason) => "Set aside {whom[0]}'s account: {reason.label}"
+    :restore(_) => "Restored {whom[0]}'s account"
+    :make_party(party) => "Made party {party.number}: {account_name.listed(whom)}"
+    :dissolve(party) => "Dissolved party {party.number}: {account_name.listed(whom)}"
   }
 }

@@ -6,12 +6,14 @@ import ../../share/findings
 import ../../share/testimony { TickKind }
 import ../../src/room { Room }
 import ../../src/threads
+import ./account_name
 import ./detail_tag { DetailIcon }
 import ./findings_tab
 import ./layout { Shell }
 import ./spread_chart { SpreadChart }
 import ./tick_key { Key, LabelledKey }
 import ./timeline { Event }
+import ./typed_text { contained }
 import ./wording
 
 view DetailScreen(id: Text, detail: Detail) at "/meteors/{id}/details/{detail}" in Shell {
@@ -74,7 +76,7 @@ view TrailStep(event: Event) {
           kind = witness.first.tick_kind()
           <p>
             <Key kind={kind}/>
-            <b>{wording.numbered(witness.name, witness.number)}</b>
+            <b>{account_name.of(witness)}</b>
             if kind is :heard {
               " ticked it, but had already seen a video or had someone else's description."
             } else {
@@ -90,16 +92,16 @@ view TrailStep(event: Event) {
         :added(witness, later) => {
           <p>
             <Key kind={:later}/>
-            <b>{wording.numbered(witness.name, witness.number)}</b>
+            <b>{account_name.of(witness)}</b>
             " added it {wording.time_to_add(witness, later)} after being let in."
           </p>
           if not later.note.is_blank() { <blockquote class="words">{later.note}</blockquote> }
         }
         :posted(post) => {
           author = if post.account_number is some(number) {
-            wording.numbered(post.author, number)
+            account_name.numbered(post.author, number)
           } else {
-            wording.contained(post.author)
+            contained(post.author)
           }
           <p><i class="key post"></i><b>{author}</b>" mentioned it in the discussion."</p>
           <blockquote class="words">{post.text else ""}</blockquote>

@@ -10,7 +10,7 @@ import ../../src/room { Post, Room }
 import ../../src/threads { Heading }
 import ./detail_tag { DetailTag }
 import ./timeline
-import ./wording
+import ./typed_text { contained }
 
 pub view DiscussionTab(heading: Heading, room: Room) {
   if room.posts.is_empty() { <p class="empty">"Nobody has posted yet."</p> }
@@ -19,7 +19,7 @@ pub view DiscussionTab(heading: Heading, room: Room) {
       match event.step {
         :posted(post) => <PostRow thread_id={heading.id} post={post}/>
         :added(witness, later) => <li class="aside">
-          "{wording.contained(witness.name)} remembered "
+          "{contained(witness.name)} remembered "
           <DetailTag detail={later.detail} kind={:later}/>
         </li>
         :answered(_) => {}
@@ -38,7 +38,7 @@ view PostRow(thread_id: Text, post: Post) {
     <Avatar name={post.author}/>
     <div>
       <header class="byline">
-        <h3>{wording.contained(post.author)}</h3>
+        <h3>{contained(post.author)}</h3>
         if post.is_by_coordinator { <span class="badge primary">"Coordinator"</span> }
         <small class="muted"><RelativeTime at={post.at} is_past={true}/></small>
         if post.may_remove {
@@ -47,7 +47,7 @@ view PostRow(thread_id: Text, post: Post) {
             aria-label="Remove post {post.position + 1}"
             on.click={
               is_sure = await dialog.confirm(
-                "Remove this post by {wording.contained(post.author)}?",
+                "Remove this post by {contained(post.author)}?",
                 detail: "Nobody will be able to read it again.",
                 accept: "Remove",
                 is_destructive: true,

@@ -6,8 +6,9 @@ import ../../share/details { Detail }
 import ../../share/findings
 import ../../share/testimony { TickKind, Witness }
 import ../../src/room { Room }
-import ./short_name { ShortName }
+import ./account_name { ShortName }
 import ./tick_key { Key, LabelledKey }
+import ./typed_text { contained }
 import ./wording
 
 data GridRow { position: Int, name: Text, place: Text }
@@ -18,11 +19,7 @@ pub view GridTab(room: Room) {
   live counted = room.witnesses.filter(witness => witness.is_counted())
   live rows = List.filled_by(@counted.size, position => {
     witness = @counted[position]
-    GridRow {
-      position,
-      name: wording.numbered(witness.name, witness.number),
-      place: wording.contained(witness.first.place),
-    }
+    GridRow { position, name: account_name.of(witness), place: contained(witness.first.place) }
   })
 
   live columns = columns_for(room.witnesses)
@@ -48,7 +45,7 @@ pub view GridTab(room: Room) {
         <Mark kind={@counted.get(row.position)?.tick_kind(detail)}/>
       } else if field == "name" and @counted.get(row.position) is some(witness) {
         <span class="witness">
-          <ShortName name={witness.name} number={witness.number}/>
+          <ShortName witness={witness}/>
           if witness.standing.party is some(number) {
             " "
             <span class="badge primary">"Party {number}"</span>

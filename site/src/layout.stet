@@ -7,7 +7,7 @@ import widgets/dialog
 import widgets/toasts
 import ../../src/account
 import ./sign_in { SignInAgain }
-import ./wording
+import ./typed_text { contained }
 
 // Goes around every screen.
 pub view Layout(children: view()) {
@@ -57,7 +57,7 @@ pub view Shell(children: view()) in Layout {
       </nav>
       <div class="row">
         <span class="row wide-only">
-          <Avatar name={@name}/><span class="my-name shortened">{wording.contained(@name)}</span>
+          <Avatar name={@name}/><span class="my-name shortened">{contained(@name)}</span>
         </span>
         <button class="ghost small" on.click={Server.sign_out("/")}>"Sign out"</button>
       </div>

@@ -8,7 +8,9 @@ import ../../src/account
 import ../../src/people { Person }
 import ../../src/roles { Role }
 import ../../src/rosters
+import ./account_name
 import ./layout { Field, Shell }
+import ./typed_text { contained }
 import ./wording
 
 data PersonRow { name: Text, email: Text, role: Role, accounts: Int, set_aside: Int }
@@ -47,7 +49,7 @@ view PeopleScreen(edit accounts_of: Text = "") at "/people" in Shell {
     view cell(row, field) {
       person = @everyone.first_where(it => it.email == row.email) else return
       match field {
-        "name" => "{wording.contained(row.name)}"
+        "name" => "{contained(row.name)}"
         "role" => <Standing person={person}/>
         "accounts" if row.accounts > 0 => <button
           class="small"
@@ -76,14 +78,14 @@ view PeopleScreen(edit accounts_of: Text = "") at "/people" in Shell {
 
 view AccountsDialog(person: Person, lines: List<Line>, on.close) {
   <dialog.Dialog aria-label="Accounts by {person.email}" on.close={on.close()}>
-    <hgroup class="wrapped"><h2>{wording.contained(person.name)}</h2><p>{person.email}</p></hgroup>
+    <hgroup class="wrapped"><h2>{contained(person.name)}</h2><p>{person.email}</p></hgroup>
     <ul class="list">
       for line in lines {
         <li>
           <div class="wrapped">
             <a href="/meteors/{line.thread_id}?tab=accounts">{wording.title(line.sighting)}</a>
             <small>{wording.when(line.sighting)}</small>
-            <div>{wording.numbered(person.name, line.number)}</div>
+            <div>{account_name.numbered(person.name, line.number)}</div>
             if line.set_aside is some(reason) { <b class="warning">"Set aside: {reason.label}"</b> }
           </div>
         </li>

@@ -2,7 +2,7 @@
 // latest, so the charts of different details can be compared.
 import locale
 import ../../share/testimony { TickKind, Witness }
-import ./short_name { ShortName }
+import ./account_name { ShortName }
 import ./tick_key { Key, LabelledKey }
 import ./timeline { Event }
 
@@ -64,7 +64,7 @@ pub view SpreadChart(all: List<Event>, trail: List<Event>) {
 // One witness's tick, as a bar from the moment that they made it.
 view Lane(witness: Witness, kind: TickKind, at: Moment, period: Period) {
   <div class="lane">
-    <span class="who"><ShortName name={witness.name} number={witness.number}/></span>
+    <span class="who"><ShortName witness={witness}/></span>
     <span class="track">
       if kind is :later {
         <i class="key reading" style.left="{period.percent(witness.answered_at)}%"></i>

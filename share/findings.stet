@@ -51,7 +51,7 @@ pub fn Finding.count(self, kind: TickKind) -> Size {
   }
 }
 
-pub type Verdict = corroborated | one_source | only_heard | only_later | unreported
+pub type Verdict = backed_up | one_source | only_heard | only_later | unreported
 
 pub fn Finding.verdict(self) -> Verdict {
   match (@sources, @heard, @later) {
@@ -59,7 +59,7 @@ pub fn Finding.verdict(self) -> Verdict {
     (0, 0, _) => :only_later
     (0, _, _) => :only_heard
     (1, _, _) => :one_source
-    else => :corroborated
+    else => :backed_up
   }
 }
 
@@ -114,12 +114,12 @@ spec fn is_backed_up(witnesses: [Witness], detail: Detail) -> Bool {
   }
 }
 
-// However many people come to agree, talk can't make a detail look corroborated. Nor can it make
+// However many people come to agree, talk can't make a detail look backed up. Nor can it make
 // one that somebody ticked at first look as if it came from the talk.
 pub proof fn talk_decides_nothing(witnesses: [Witness], detail: Detail) {
   spec verdict = tally(witnesses, detail).verdict()
-  claim (verdict is :corroborated) == is_backed_up(witnesses, detail)
-  claim (verdict is :corroborated | :one_source) == witnesses.any(it => is_independent(it, detail))
+  claim (verdict is :backed_up) == is_backed_up(witnesses, detail)
+  claim (verdict is :backed_up | :one_source) == witnesses.any(it => is_independent(it, detail))
   claim (verdict is :only_later | :unreported) == not witnesses.any(it => has_ticked(it, detail))
 }
 

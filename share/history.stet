@@ -25,7 +25,7 @@ spec fn lines_among(roster: Roster, authors: [Author], id: Str) -> [Line] {
   })
 }
 
-// Every member's list. Their numbers are counted from it, so the two can't disagree.
+// Every member's list. Their counts are taken from it, so the two can't disagree.
 pub type Histories { by_id: Map<Text, List<Line>> = Map() }
 
 pub fn Histories.new(rosters: [Roster]) -> Histories {
@@ -55,12 +55,14 @@ pub fn Histories.new(rosters: [Roster]) -> Histories {
 pub fn Histories.of(self, id: Str) -> List<Line> { @by_id.get(id) else [] }
 
 // How many accounts a member has, and how many of those are set aside.
-pub fn Histories.numbers(self, id: Str) -> (Int, Int) {
-  claim result.0 == @of(id).size
-  claim result.1 == result.0 - @of(id).count(line => line.set_aside is none)
+pub data Counts { accounts: Int, set_aside: Int }
+
+pub fn Histories.counts(self, id: Str) -> Counts {
+  claim result.accounts == @of(id).size
+  claim result.set_aside == result.accounts - @of(id).count(line => line.set_aside is none)
 
   lines = @of(id)
-  (lines.size, lines.count(line => line.set_aside is not none))
+  Counts { accounts: lines.size, set_aside: lines.count(line => line.set_aside is not none) }
 }
 
 // A member has one line for each roster that they're on, and no other.

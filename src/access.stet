@@ -2,6 +2,9 @@
 // get their rows from these functions, and don't test the user themselves.
 part of state
 
+// Every member may know everyone's name.
+pub fn State.name_of(self, user_id: Str) -> Text { @names.get(user_id) else "" }
+
 // Every member may know of every thread.
 pub fn State.thread(self, id: Str) -> Thread {
   @threads.get(id) else fail calls.not_found("There's no thread at this address.")

@@ -48,7 +48,7 @@ test "an account that's set aside leaves every total until it's restored"
     ed.add_later(id, :rumble)
 
     tab = ed.open_tab("/")
-    expect tab.texts(css(".standing > *")) == ["4 witnesses · 1 post", "You gave an account"]
+    expect tab.texts(css(".summary > *")) == ["4 witnesses · 1 post", "You gave an account"]
     tab.click("Meteor over the Wheatbelt")
     expect tab.texts(css(".stats > div")) == [
       "Witnesses 4",
@@ -88,7 +88,7 @@ test "an account that's set aside leaves every total until it's restored"
     tab.click("Side by side")
     expect tab.texts(css("tbody td:first-child")) == ["ann #1", "bo #2", "cy #3", "di #4"]
     tab.click("Discussion (1)")
-    expect tab.count(css(".talk .aside")) == 0 and tab.is_visible("What a smell.")
+    expect tab.count(css(".talk .remembered")) == 0 and tab.is_visible("What a smell.")
 
     tab.visit("/meteors/{id}/details/smell")
     expect tab.texts(css(".stats dd")) == ["1", "1", "0", "0", "3"]

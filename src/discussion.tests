@@ -17,7 +17,7 @@ test "the discussion shows a later detail between the posts around it" with scen
     wait(1m)
     ann.send(Server.discussion.post(id, "I think I did."))
     expect becomes_true(2s, () => tab.is_visible("Discussion (2)"))
-    expect tab.texts(css(".talk .words, .talk .aside"))
+    expect tab.texts(css(".talk .words, .talk .remembered"))
       == ["Did anyone hear a bang?", "ann remembered A boom", "I think I did."]
     expect tab.texts(css(".post h3")) == ["bo", "ann"] and tab.value("Join the discussion") == ""
   })

@@ -5,7 +5,7 @@ import csv
 import server/scenarios { kill, move_clock, start, wait }
 import ../share/details { Detail }
 import ../share/findings
-import ../share/history { Histories }
+import ../share/history { Counts, Histories }
 import ../share/standing { Act, Reason }
 import ../share/testimony { FirstAccount }
 import ./account { UserName }
@@ -280,7 +280,8 @@ fn compare_accounts(members: [Member], ids: [Text], models: [Model]) {
     member = members[Int(who)]
     expect histories.of(member.id).map(line => (line.thread_id, line.number, line.set_aside))
       == expected
-    expect histories.numbers(member.id) == (expected.size, expected.count(it => it.2 is not none))
+    expect histories.counts(member.id)
+      == Counts { accounts: expected.size, set_aside: expected.count(it => it.2 is not none) }
     if who is not :cy {
       expect member.post_call(Server.rosters.list()).status() == 403
     }

@@ -4,7 +4,7 @@ part of state
 pub data Account { witness_id: Text, number: Int, first: FirstAccount, at: Moment }
 
 // Answers from before there were turns come first, in the order that they always had.
-fn rank(id: Text, answer: Answer) -> (Int, Moment, Text) { (answer.turn, answer.at, id) }
+fn saving_order(id: Text, answer: Answer) -> (Int, Moment, Text) { (answer.turn, answer.at, id) }
 
 // The thread's accounts, in the order of their numbers.
 pub fn Pass.accounts(self, db: State) -> List<Account> {
@@ -40,16 +40,16 @@ fn numbered(answers: [(Text, Answer)]) -> List<Account> {
   }
 
   spec given = answers.filter(((_, answer)) => answer.account is not none)
-  ranked = answers
+  ordered = answers
     .filter(((_, answer)) => answer.account is not none)
-    .sorted_by(((id, answer)) => rank(id, answer))
-  proof permutation_distinct(ranked, given, ((id, _)) => id)
-  prove every i, (id, answer) in ranked { up_to(answers, id, answer).size == i + 1 } by {
-    place_is_count(answers, ranked, i)
+    .sorted_by(((id, answer)) => saving_order(id, answer))
+  proof permutation_distinct(ordered, given, ((id, _)) => id)
+  prove every i, (id, answer) in ordered { up_to(answers, id, answer).size == i + 1 } by {
+    place_is_count(answers, ordered, i)
   }
 
-  List.filled_by(ranked.size, i => {
-    (witness_id, answer) = ranked[i]
+  List.filled_by(ordered.size, i => {
+    (witness_id, answer) = ordered[i]
     Account { witness_id, number: i + 1, first: answer.account else never, at: answer.at }
   })
 }
@@ -57,7 +57,9 @@ fn numbered(answers: [(Text, Answer)]) -> List<Account> {
 // ## What claims say of numbers
 // The accounts up to and including this one.
 spec fn up_to(answers: [(Text, Answer)], id: Text, answer: Answer) -> [(Text, Answer)] {
-  answers.filter(((other, it)) => it.account is not none and rank(other, it) <= rank(id, answer))
+  answers.filter(
+    ((other, it)) => it.account is not none and saving_order(other, it) <= saving_order(id, answer)
+  )
 }
 
 // Returns none if they saw nothing, or haven't answered.
@@ -100,24 +102,24 @@ spec fn State.only_adds_last(self, was: State, thread_id: Text) -> Bool {
 // ## Lemmas
 pub proof fn new_state_has_only_past_turns() { claim State {}.has_only_past_turns() }
 
-proof fn place_is_count(answers: [(Text, Answer)], ranked: [(Text, Answer)], i: Int) {
-  require is_permutation(ranked, answers.filter(((_, answer)) => answer.account is not none))
-  require 0 <= i < ranked.size
-  require every j, (id, answer) in ranked {
-    (rank(id, answer) <= rank(ranked[i].0, ranked[i].1)) == (j <= i)
+proof fn place_is_count(answers: [(Text, Answer)], ordered: [(Text, Answer)], i: Int) {
+  require is_permutation(ordered, answers.filter(((_, answer)) => answer.account is not none))
+  require 0 <= i < ordered.size
+  require every j, (id, answer) in ordered {
+    (saving_order(id, answer) <= saving_order(ordered[i].0, ordered[i].1)) == (j <= i)
   }
 
-  claim up_to(answers, ranked[i].0, ranked[i].1).size == i + 1
+  claim up_to(answers, ordered[i].0, ordered[i].1).size == i + 1
 
-  spec last = rank(ranked[i].0, ranked[i].1)
-  prove ranked == ranked[..i + 1] + ranked[i + 1..]
-  prove ranked[..i + 1].count(((id, it)) => rank(id, it) <= last) == i + 1
-  prove ranked[i + 1..].count(((id, it)) => rank(id, it) <= last) == 0
-  count_join(ranked[..i + 1], ranked[i + 1..], ((id, it)) => rank(id, it) <= last)
+  spec last = saving_order(ordered[i].0, ordered[i].1)
+  prove ordered == ordered[..i + 1] + ordered[i + 1..]
+  prove ordered[..i + 1].count(((id, it)) => saving_order(id, it) <= last) == i + 1
+  prove ordered[i + 1..].count(((id, it)) => saving_order(id, it) <= last) == 0
+  count_join(ordered[..i + 1], ordered[i + 1..], ((id, it)) => saving_order(id, it) <= last)
   permutation_filter(
-    ranked,
+    ordered,
     answers.filter(((_, answer)) => answer.account is not none),
-    ((id, it)) => rank(id, it) <= last,
+    ((id, it)) => saving_order(id, it) <= last,
   )
 }
 

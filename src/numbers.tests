@@ -126,7 +126,8 @@ test "a timeline numbers a witness's posts, but the discussion and the spreadshe
     ]
     expect shared_rows([kim], id)[1][0] == "Bo"
     tab.visit("/meteors/{id}?tab=discussion")
-    expect tab.texts(css(".talk :is(h3, .aside)")).sorted() == ["Bo", "Bo", "Bo remembered A boom"]
+    expect tab.texts(css(".talk :is(h3, .remembered)")).sorted()
+      == ["Bo", "Bo", "Bo remembered A boom"]
 
     // The posts of an account that's set aside stay, and still say whose they are.
     kim.send(Server.decisions.set_aside(id, witness.id, :not_genuine))

@@ -70,7 +70,7 @@ test "a disabled member's account, later details and posts stay, and still count
     admin.send(Server.people.set_disabled(ann.id, true))
     expect ann.send(Server.room.contents(id)) fails e and e.kind is :signed_out
     expect room_of(bo, id) == room and bo.download(id).body == sheet
-    expect bo.open_tab("/").texts(css(".standing")) == ["2 witnesses · 1 post You gave an account"]
+    expect bo.open_tab("/").texts(css(".summary")) == ["2 witnesses · 1 post You gave an account"]
     expect bo.open_tab("/meteors/{id}").texts(css("[data-verdict] li")) == [
       "Green 2 sources 2 of 2 independent 0 had heard about it 0 added later",
       "A boom 0 sources 0 of 2 independent 0 had heard about it 1 added later",
@@ -176,31 +176,31 @@ test "someone who has been renamed may change it again, unless they're disabled"
   })
 }
 
-type Standing = active | disabled | invited
+type Membership = active | disabled | invited
 
 test "each person may rename just those whom they may disable or enable" with scenarios {
   (role, their_role) = (each(Role.all), each(Role.all))
-  standing = each(Standing.all)
+  membership = each(Membership.all)
   play(() => {
     (admin, ann) = (signed_in("admin"), joined("ann", role))
-    if standing is :invited {
+    if membership is :invited {
       admin.send(Server.people.invite("bo", "bo@example.com", their_role))
     } else {
       _ = joined("bo", their_role)
     }
 
     bo_id = id_of(admin, "bo")
-    if standing is :disabled { admin.send(Server.people.set_disabled(bo_id, true)) }
+    if membership is :disabled { admin.send(Server.people.set_disabled(bo_id, true)) }
 
     is_allowed = role is :admin or (role is :coordinator and their_role is :member)
     status = if is_allowed { 200 } else { 403 }
-    if standing is :invited and not is_allowed {
+    if membership is :invited and not is_allowed {
       expect ann.post_call(Server.people.invite("Other", "bo@example.com", :member)).status() == 403
     }
 
     expect ann.post_call(Server.people.rename(bo_id, Edit.of("bo", "A witness"))).status() == status
     expect name_of(admin, bo_id) == if is_allowed { "A witness" } else { "bo" }
-    expect ann.post_call(Server.people.set_disabled(bo_id, standing is not :disabled)).status()
+    expect ann.post_call(Server.people.set_disabled(bo_id, membership is not :disabled)).status()
       == status
 
     // Nobody can disable themselves, and their own name is in their settings.

@@ -1,4 +1,4 @@
-// Each account has one role, which is saved as its rank (`user.role`). An export that takes `Staff`
+// Each member has one role, which is saved as its rank (`user.role`). An export that takes `Staff`
 // in place of `User` refuses anyone whose rank is below a coordinator's.
 import calls
 

@@ -7,7 +7,6 @@ import ../share/details { Detail }
 import ../share/findings
 import ../share/standing { Act, Standings }
 import ../share/testimony { FirstAccount, LaterDetail, Witness }
-import ./account
 import ./state { Account, Pass, State }
 
 // `text` is none if the post has been removed, and `account_number` if its author saw nothing.
@@ -72,28 +71,28 @@ fn without_hidden_words(witness: Witness) -> Witness {
 
 fn witnesses_among(db: State, pass: Pass, accounts: [Account]) -> List<Witness> {
   standings = pass.standings(db)
-  accounts.map(given => as_witness(db, pass, standings, given))
+  accounts.map(account => as_witness(db, pass, standings, account))
 }
 
-fn as_witness(db: State, pass: Pass, standings: Standings, given: Account) -> Witness {
+fn as_witness(db: State, pass: Pass, standings: Standings, account: Account) -> Witness {
   // What's shown as a first account has just the ticks that were saved, even if it's hidden.
-  claim result.first.details == given.first.details
-  claim result.id == given.witness_id
-    and result.number == given.number
-    and result.answered_at == given.at
-  claim if db.saved_account(pass.thread_id, result.id) == given.first
-      and db.saved_answer(pass.thread_id, result.id)?.at == given.at
+  claim result.first.details == account.first.details
+  claim result.id == account.witness_id
+    and result.number == account.number
+    and result.answered_at == account.at
+  claim if db.saved_account(pass.thread_id, result.id) == account.first
+      and db.saved_answer(pass.thread_id, result.id)?.at == account.at
       and db.saved_standing(pass.thread_id, result.id) == standings.of(result.id) {
     has_saved_ticks(db, pass.thread_id, result) and has_right_words(db, pass, result)
   }
 
-  id = given.witness_id
+  id = account.witness_id
   whole = Witness {
     id,
-    name: account.name_of(db, id),
-    number: given.number,
-    first: given.first,
-    answered_at: given.at,
+    name: db.name_of(id),
+    number: account.number,
+    first: account.first,
+    answered_at: account.at,
     additions: pass.additions_of(db, id)
       .map(added => LaterDetail { detail: added.detail, note: added.note, at: added.at }),
     is_hidden: pass.is_hidden(db, id),
@@ -118,7 +117,7 @@ fn posts(db: State, pass: Pass, accounts: [Account]) -> List<Post> {
   numbers = Map.of(accounts, it => (it.witness_id, it.number))
   pass.posts(db).map(((position, post)) => Post {
     position,
-    author: account.name_of(db, post.author_id),
+    author: db.name_of(post.author_id),
     account_number: numbers.get(post.author_id),
     is_by_coordinator: post.is_by_coordinator,
     text: post.text,
@@ -130,7 +129,7 @@ fn posts(db: State, pass: Pass, accounts: [Account]) -> List<Post> {
 fn decisions(db: State, pass: Pass) -> List<Decision> {
   pass.decisions(db).map(saved => Decision {
     act: saved.act,
-    coordinator: account.name_of(db, saved.coordinator_id),
+    coordinator: db.name_of(saved.coordinator_id),
     at: saved.at,
   })
 }

@@ -34,7 +34,7 @@ test "the findings keep first ticks and later ones apart" with scenarios, test_t
       "Saw nothing 1",
       "Set aside 0",
     ]
-    expect tab.texts(css("[data-verdict=corroborated] li")) == [
+    expect tab.texts(css("[data-verdict=backed_up] li")) == [
       "Fragments 3 sources 3 of 4 independent 0 had heard about it 0 added later",
       "Green 2 sources 2 of 4 independent 0 had heard about it 1 added later",
     ]
@@ -70,8 +70,7 @@ test "every view tells apart the ticks of a witness who had heard about it"
     ]
     expect groups(tab) == first_groups
     widths = [".independent", ".heard", ".later"].map(part => {
-      tab.attribute(css("[data-verdict=corroborated] li:first-child .bar > {part}"), "style")
-        else ""
+      tab.attribute(css("[data-verdict=backed_up] li:first-child .bar > {part}"), "style") else ""
     })
 
     expect widths == ["width: 60%;", "width: 20%;", "width: 0%;"]

@@ -31,7 +31,7 @@ pub proof fn totals_are_the_saved_ones(db: State, id: Str, witnesses: [Witness],
 pub proof fn backing_is_real(db: State, id: Str, witnesses: [Witness], detail: Detail) {
   require are_the_witnesses(db, id, witnesses)
 
-  claim (findings.tally(witnesses, detail).verdict() is :corroborated) == any one: Text {
+  claim (findings.tally(witnesses, detail).verdict() is :backed_up) == any one: Text {
     any other: Text { back_each_other(db, id, one, other, detail) }
   }
 

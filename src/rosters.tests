@@ -82,23 +82,23 @@ test "a member is refused the accounts, even her own, and so is a visitor"
   })
 }
 
-// Each row's name and two numbers.
-fn numbers(tab: BrowserTab) -> List<Text> {
+// Each row's name and two counts.
+fn counts(tab: BrowserTab) -> List<Text> {
   cells = tab.texts(css("tbody td:is(:nth-child(1), :nth-child(4), :nth-child(5))"))
   cells.chunks(3).map(row => row.join(" "))
 }
 
-const first_numbers: List<Text> = ["Admin 0 0", "ann 2 0", "bo 0 0", "cy 0 0", "ed 3 1", "kim 0 0"]
+const first_counts: List<Text> = ["Admin 0 0", "ann 2 0", "bo 0 0", "cy 0 0", "ed 3 1", "kim 0 0"]
 
-test "the People screen has each member's two numbers, which sort as numbers"
+test "the People screen has each member's two counts, which sort as numbers"
     with scenarios, test_tabs {
   play(() => {
     forum = three_threads()
     tab = forum.kim.open_tab("/people")
     expect tab.texts(css("th")) == ["Name", "Email", "Role", "Accounts", "Set aside", "Change"]
-    expect numbers(tab) == first_numbers
+    expect counts(tab) == first_counts
     for _ in 0..2 { tab.click(css("th button", text: "Accounts")) }
-    expect numbers(tab)[..2] == ["ed 3 1", "ann 2 0"]
+    expect counts(tab)[..2] == ["ed 3 1", "ann 2 0"]
 
     for day in 10..20 {
       id = open_thread(forum.kim, "Cue", "2027-01-{day}")
@@ -111,21 +111,21 @@ test "the People screen has each member's two numbers, which sort as numbers"
       forum.kim.send(Server.decisions.set_aside(id, forum.ann.id, :something_else))
     }
 
-    expect becomes_true(2s, () => numbers(tab)[..3] == ["cy 10 10", "ed 3 1", "ann 2 2"])
+    expect becomes_true(2s, () => counts(tab)[..3] == ["cy 10 10", "ed 3 1", "ann 2 2"])
     for _ in 0..2 { tab.click(css("th button", text: "Set aside")) }
-    expect numbers(tab)[..3] == ["cy 10 10", "ann 2 2", "ed 3 1"]
+    expect counts(tab)[..3] == ["cy 10 10", "ann 2 2", "ed 3 1"]
 
     // Looking at a list keeps the order, and a search is still only for people.
     tab.click("10 accounts by cy@example.com")
     expect tab.count(css("dialog li")) == 10
     tab.click("Close")
-    expect numbers(tab)[..3] == ["cy 10 10", "ann 2 2", "ed 3 1"]
+    expect counts(tab)[..3] == ["cy 10 10", "ann 2 2", "ed 3 1"]
     tab.type("Search", "10")
     expect becomes_true(2s, () => tab.count(css("tbody button", text: "10")) == 0)
   })
 }
 
-test "the numbers follow decisions and new accounts" with scenarios, test_tabs {
+test "the counts follow decisions and new accounts" with scenarios, test_tabs {
   play(() => {
     forum = three_threads()
     people = forum.kim.open_tab("/people")
@@ -133,13 +133,13 @@ test "the numbers follow decisions and new accounts" with scenarios, test_tabs {
     thread.click("Set aside ed #1's account")
     thread.click("Saw something else")
     thread.click("Set it aside")
-    expect becomes_true(2s, () => numbers(people).has("ed 3 2"))
+    expect becomes_true(2s, () => counts(people).has("ed 3 2"))
 
     thread.visit("/meteors/{forum.pilbara}?tab=accounts")
     thread.click("Restore ed #2's account")
-    expect becomes_true(2s, () => numbers(people).has("ed 3 1"))
+    expect becomes_true(2s, () => counts(people).has("ed 3 1"))
     forum.cy.tell(forum.gippsland, [])
-    expect becomes_true(2s, () => numbers(people).has("cy 1 0"))
+    expect becomes_true(2s, () => counts(people).has("cy 1 0"))
   })
 }
 
@@ -149,9 +149,9 @@ test "the screen says that it counts only the threads that its reader has answer
     (forum, admin) = (three_threads(), signed_in("admin"))
     tab = admin.open_tab("/people")
     expect tab.is_visible("Accounts are counted only in the threads that you've answered.")
-    expect numbers(tab) == ["Admin 0 0", "ann 0 0", "bo 0 0", "cy 0 0", "ed 0 0", "kim 0 0"]
+    expect counts(tab) == ["Admin 0 0", "ann 0 0", "bo 0 0", "cy 0 0", "ed 0 0", "kim 0 0"]
     admin.see_nothing(forum.pilbara)
-    expect becomes_true(2s, () => numbers(tab).has("ed 1 1") and numbers(tab).has("ann 1 0"))
+    expect becomes_true(2s, () => counts(tab).has("ed 1 1") and counts(tab).has("ann 1 0"))
   })
 }
 
@@ -165,7 +165,7 @@ const eds_list: List<Text> = [
   "Meteor over the Pilbara Friday 1 January 2027, 9:42 pm Perth time ed #2 Set aside: Not genuine",
 ]
 
-test "a number above 0 opens a list, whose lines lead to the threads' accounts"
+test "a count above 0 opens a list, whose lines lead to the threads' accounts"
     with scenarios, test_tabs {
   play(() => {
     forum = three_threads()
@@ -182,7 +182,7 @@ test "a number above 0 opens a list, whose lines lead to the threads' accounts"
     tab.back()
     expect listed(tab) == eds_list
     tab.click("Close")
-    expect tab.count(css("dialog")) == 0 and numbers(tab) == first_numbers
+    expect tab.count(css("dialog")) == 0 and counts(tab) == first_counts
     expect room_of(forum.kim, forum.pilbara) == before
   })
 }
@@ -212,7 +212,7 @@ test "an open list follows corrections, decisions and new accounts" with scenari
   })
 }
 
-test "closing, hiding, disabling and a restart change no number or list" with scenarios, test_tabs {
+test "closing, hiding, disabling and a restart change no count or list" with scenarios, test_tabs {
   play(() => {
     forum = three_threads()
     forum.kim.send(Server.threads.set_closed(forum.gippsland, true))
@@ -224,19 +224,19 @@ test "closing, hiding, disabling and a restart change no number or list" with sc
     }
 
     tab = forum.kim.open_tab("/people")
-    expect numbers(tab) == first_numbers
+    expect counts(tab) == first_counts
     tab.click("3 accounts by ed@example.com")
     expect listed(tab) == eds_list
   })
 }
 
-test "members who share a name each have their own numbers and list" with scenarios, test_tabs {
+test "members who share a name each have their own counts and list" with scenarios, test_tabs {
   play(() => {
     forum = three_threads()
     _ = forum.cy.send(Server.account.rename(Edit.of("cy", "ed")))
     forum.cy.tell(forum.mallee, [])
     tab = forum.kim.open_tab("/people")
-    expect numbers(tab).filter(row => row.starts_with("ed")).sorted() == ["ed 1 0", "ed 3 1"]
+    expect counts(tab).filter(row => row.starts_with("ed")).sorted() == ["ed 1 0", "ed 3 1"]
     tab.click("1 account by cy@example.com")
     expect listed(tab) == ["ed", "cy@example.com", eds_list[3].replace("#1", "#2")]
   })

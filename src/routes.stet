@@ -2,11 +2,11 @@
 import server/backend
 import server/http
 import ./account
-import ./account_mail
 import ./answers
 import ./decisions
 import ./discussion
 import ./download
+import ./member_mail
 import ./moderation
 import ./people
 import ./reset
@@ -36,8 +36,8 @@ pub fn add(edit router: backend.Router) {
   rosters.add_routes(edit router)
   threads.add_routes(edit router)
   backend.add_sign_out(edit router, database)
-  router.background(() => account_mail.send_codes(database))
-  router.background(() => account_mail.send_links(database))
+  router.background(() => member_mail.send_codes(database))
+  router.background(() => member_mail.send_links(database))
 }
 
 // Says who sent each request.

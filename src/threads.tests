@@ -103,9 +103,9 @@ test "the list has totals only for the threads that the reader has answered"
     admin = signed_in("admin")
     admin.see_nothing(open_thread(admin))
     sealed = "Sealed until you answer"
-    expect ann.open_tab("/").texts(css(".standing"))
+    expect ann.open_tab("/").texts(css(".summary"))
       == [sealed, "4 witnesses · 1 post You gave an account"]
-    expect admin.open_tab("/").texts(css(".standing"))
+    expect admin.open_tab("/").texts(css(".summary"))
       == ["0 witnesses · 0 posts You saw nothing", sealed]
   })
 }

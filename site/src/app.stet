@@ -3,10 +3,10 @@
 import calls { CallError }
 import site
 import ./layout { Layout }
-import ./account_screen
 import ./detail_screen
 import ./people_screen
 import ./reset_screens
+import ./settings_screen
 import ./thread_screen
 import ./threads_screen
 import ./welcome { Welcome }

@@ -26,7 +26,8 @@ pub view DecisionsTab(room: Room) {
 }
 
 fn describe(act: Act, names: Map<Text, Text>) -> Text {
-  whom = act.witness_ids().map(id => Text(names.get(id) else panic("a reader is sent every account")))
+  whom =
+    act.witness_ids().map(id => Text(names.get(id) else panic("a reader is sent every account")))
   match act {
     :set_aside(_, reason) => "Set aside {whom[0]}'s account: {reason.label}"
     :restore(_) => "Restored {whom[0]}'s account"

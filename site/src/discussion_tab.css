@@ -5,7 +5,7 @@ li { margin: 0 }
 .post button { margin-inline-start: auto; color: var(--muted-foreground) }
 .post p { margin: 0 }
 
-.aside { margin-inline-start: 1.05rem; padding-inline-start: 1.85rem; border-inline-start: 2px dashed var(--later); font-size: .9rem; color: var(--muted-foreground) }
+.remembered { margin-inline-start: 1.05rem; padding-inline-start: 1.85rem; border-inline-start: 2px dashed var(--later); font-size: .9rem; color: var(--muted-foreground) }
 
 form { max-width: 48rem }
 textarea { min-height: 5rem }

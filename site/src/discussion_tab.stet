@@ -18,7 +18,7 @@ pub view DiscussionTab(heading: Heading, room: Room) {
     for event in timeline.events(room) {
       match event.step {
         :posted(post) => <PostRow thread_id={heading.id} post={post}/>
-        :added(witness, later) => <li class="aside">
+        :added(witness, later) => <li class="remembered">
           "{contained(witness.name)} remembered "
           <DetailTag detail={later.detail} kind={:later}/>
         </li>

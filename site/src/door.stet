@@ -15,8 +15,9 @@ import ./layout { Field }
 import ./wording
 
 pub view Door(heading: Heading) {
-  // The two answers share this, so that a correction stops only the first that's tried.
-  live decision = calls.deciding_on(heading.sighting)
+  // The place and time that an answer is sent with. The two answers share it, so that a correction
+  // stops only the first that's tried.
+  live shown = calls.deciding_on(heading.sighting)
   var was_corrected = false
 
   // Any other refusal is shown in the usual way.
@@ -38,13 +39,13 @@ pub view Door(heading: Heading) {
           "I saw or heard it"
         </button>
       </div>
-      <SawNothing heading={heading} decision={@decision} on.refusal={explain(value)}/>
+      <SawNothing heading={heading} shown={@shown} on.refusal={explain(value)}/>
     </aside>
-    <AccountForm heading={heading} decision={@decision} on.refusal={explain(value)}/>
+    <AccountForm heading={heading} shown={@shown} on.refusal={explain(value)}/>
   </div>
 }
 
-view SawNothing(heading: Heading, decision: calls.deciding_on<Sighting>, on.refusal: CallError) {
+view SawNothing(heading: Heading, shown: calls.deciding_on<Sighting>, on.refusal: CallError) {
   <div class="card stack">
     <h2><Icon name={icons.eye_off}/>"Missed it?"</h2>
     <p class="muted">
@@ -59,7 +60,7 @@ view SawNothing(heading: Heading, decision: calls.deciding_on<Sighting>, on.refu
         )
 
         if not is_sure { return }
-        await Server.answers.saw_nothing(heading.id, decision.seen) catch refusal {
+        await Server.answers.saw_nothing(heading.id, shown.seen) catch refusal {
           await on.refusal(refusal)
         }
       }
@@ -69,7 +70,7 @@ view SawNothing(heading: Heading, decision: calls.deciding_on<Sighting>, on.refu
   </div>
 }
 
-view AccountForm(heading: Heading, decision: calls.deciding_on<Sighting>, on.refusal: CallError) {
+view AccountForm(heading: Heading, shown: calls.deciding_on<Sighting>, on.refusal: CallError) {
   var draft = Draft<FirstAccount>.blank()
 
   // Returns whether it was sent.
@@ -82,7 +83,7 @@ view AccountForm(heading: Heading, decision: calls.deciding_on<Sighting>, on.ref
     )
 
     if not is_sure { return false }
-    await Server.answers.send_account(heading.id, decision.seen, account) catch refusal {
+    await Server.answers.send_account(heading.id, shown.seen, account) catch refusal {
       await on.refusal(refusal)
       return false
     }

@@ -11,19 +11,19 @@ import ./tick_key { Key }
 import ./wording
 
 pub table title(verdict: Verdict) -> Str {
-  :corroborated => "Independent, and backed up"
-  :one_source   => "Independent, from one source"
-  :only_heard   => "Only from witnesses who had heard about it"
-  :only_later   => "Only after people talked"
-  :unreported   => "Not reported"
+  :backed_up  => "Independent, and backed up"
+  :one_source => "Independent, from one source"
+  :only_heard => "Only from witnesses who had heard about it"
+  :only_later => "Only after people talked"
+  :unreported => "Not reported"
 }
 
 pub table meaning(verdict: Verdict) -> Str {
-  :corroborated => "Two or more sources ticked it before they had anyone else's description. A source is one witness, or a party who watched together."
-  :one_source   => "Just one source ticked it before they had anyone else's description."
-  :only_heard   => "Everyone who ticked it at first had already seen a video, or had someone else's description."
-  :only_later   => "It's in no first account that counts. It may be true, but the talk could have suggested it."
-  :unreported   => "Nobody has ticked it or added it, in any account that counts."
+  :backed_up  => "Two or more sources ticked it before they had anyone else's description. A source is one witness, or a party who watched together."
+  :one_source => "Just one source ticked it before they had anyone else's description."
+  :only_heard => "Everyone who ticked it at first had already seen a video, or had someone else's description."
+  :only_later => "It's in no first account that counts. It may be true, but the talk could have suggested it."
+  :unreported => "Nobody has ticked it or added it, in any account that counts."
 }
 
 table total_label(kind: TickKind) -> Str {

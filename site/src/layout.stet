@@ -28,7 +28,7 @@ pub view Layout(children: view()) {
 // Goes around the screens that a visitor may use.
 pub view Plain(children: view()) in Layout { <main class="flow narrow">children()</main> }
 
-// Goes around the screens that need an account.
+// Goes around the screens that are only for members.
 pub view Shell(children: view()) in Layout {
   live name = await Server.account.my_name()
   live is_coordinator = await Server.account.is_coordinator()

@@ -3,7 +3,7 @@ import editing { Draft }
 import fields
 import extra/data_table { DataTable }
 import widgets/dialog
-import ../../share/history { Histories, Line }
+import ../../share/history { Counts, Histories, Line }
 import ../../src/account
 import ../../src/people { Person }
 import ../../src/roles { Role }
@@ -27,7 +27,7 @@ view PeopleScreen(edit accounts_of: Text = "") at "/people" in Shell {
   live answered = await Server.rosters.list()
   live histories = Histories(@answered)
   live rows = @everyone.map(it => {
-    (accounts, set_aside) = @histories.numbers(it.id)
+    Counts { accounts, set_aside } = @histories.counts(it.id)
     PersonRow { name: it.name, email: it.email, role: it.role, accounts, set_aside }
   })
 
@@ -50,7 +50,7 @@ view PeopleScreen(edit accounts_of: Text = "") at "/people" in Shell {
       person = @everyone.first_where(it => it.email == row.email) else return
       match field {
         "name" => "{contained(row.name)}"
-        "role" => <Standing person={person}/>
+        "role" => <RoleAndStatus person={person}/>
         "accounts" if row.accounts > 0 => <button
           class="small"
           aria-label="{row.accounts.with_noun("account", "accounts")} by {person.email}"
@@ -96,7 +96,7 @@ view AccountsDialog(person: Person, lines: List<Line>, on.close) {
   </dialog.Dialog>
 }
 
-view Standing(person: Person) {
+view RoleAndStatus(person: Person) {
   <span class="row">
     {person.role.name}
     if person.is_invited { <span class="badge">"Invited"</span> }

@@ -56,7 +56,7 @@ view ThreadCard(heading: Heading, summary: Summary?) {
         if heading.is_closed { " · Discussion closed" }
       </p>
     </div>
-    <div class="standing">
+    <div class="summary">
       if summary is some(inside) {
         <span>
           "{inside.witness_count.with_noun("witness", "witnesses")} · {inside.post_count.with_noun("post", "posts")}"

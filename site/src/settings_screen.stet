@@ -4,7 +4,7 @@ import widgets/toasts
 import ../../src/account
 import ./layout { Field, Shell }
 
-view AccountScreen() at "/account" in Shell {
+view SettingsScreen() at "/account" in Shell {
   live name = await Server.account.my_name()
 
   <title>"Settings"</title>

@@ -10,32 +10,6 @@ pub fn State.thread(self, id: Str) -> Thread {
   @threads.get(id) else fail calls.not_found("There's no thread at this address.")
 }
 
-// The threads that this one isn't near, but would be if its meteor were at `seen_at`. It needn't
-// exist yet. The earliest meteor comes first.
-pub fn State.newly_near(self, id: Str, seen_at: Moment) -> List<NearThread> {
-  claim @are_the_newly_near(id, seen_at, result)
-
-  was_at = @threads.get(id)?.seen_at
-  rows = @threads.all().to_list().filter(((other, thread)) => {
-    was_near = was_at is some(at) and thread.is_near(at)
-    other != id and thread.is_near(seen_at) and not was_near
-  })
-
-  prove every other: Text {
-    if @comes_near(id, seen_at, other) {
-      any (listed, _) in rows { listed == other }
-    }
-  }
-
-  rows
-    .sorted_by(((_, thread)) => thread.seen_at)
-    .map(((other, thread)) => NearThread { id: other, sighting: thread.sighting })
-}
-
-fn Thread.is_near(self, instant: Moment) -> Bool {
-  max(@seen_at, instant) - min(@seen_at, instant) <= near_span
-}
-
 // The right to read one thread. Only `pass` makes one, and it can't be saved.
 pub check Pass {
   reader: Reader,
@@ -112,6 +86,23 @@ pub fn Pass.answers(self, db: State) -> List<(Text, Answer)> {
   rows = db.answers.all().under(@thread_id).to_list()
   proof is_filtered(rows, db.answers.entries(), key => key.0 == @thread_id)
   rows.map(((key, row)) => (key.1, @open(row)))
+}
+
+// The thread's accounts, in the order of their numbers.
+pub fn Pass.accounts(self, db: State) -> List<Account> {
+  claim result.all_distinct(account => account.witness_id)
+  claim every i, account in result {
+    account.number == i + 1
+      and db.account_number(@thread_id, account.witness_id) == account.number
+      and db.saved_account(@thread_id, account.witness_id) == account.first
+      and db.saved_answer(@thread_id, account.witness_id)?.at == account.at
+  }
+
+  claim every id: Text {
+    if db.saved_account(@thread_id, id) is not none { result.any(it => it.witness_id == id) }
+  }
+
+  numbered(@answers(db))
 }
 
 pub fn Pass.additions_of(self, db: State, witness_id: Str) -> List<Addition> {

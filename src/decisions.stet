@@ -3,7 +3,7 @@
 import calls
 import server/backend { Tx, User }
 import ../share/standing { Act, Party, Reason, Standings, party_numbers, standing_after, was_made }
-import ./state { Decision, Pass, State, coordinates }
+import ./state { Decision, Pass, State }
 
 // One that's already aside keeps the reason that it has.
 export mutation set_aside(
@@ -17,7 +17,7 @@ export mutation set_aside(
   claim db.differs_only_inside(old db, id)
 
   spec was = (old db).saved_standing(id, witness_id)
-  claim succeeds == (may_decide(old db, user, id) and is_witness(old db, id, witness_id))
+  claim succeeds == ((old db).may_moderate(user, id) and (old db).is_witness(id, witness_id))
   claim if succeeds and was.set_aside is none {
     has_recorded(db, old db, user, tx, id, :set_aside(witness_id, reason))
   } else {
@@ -35,7 +35,7 @@ export mutation restore(user: User, edit db: State, edit tx: Tx, id: Text, witne
   claim db.differs_only_inside(old db, id)
 
   spec was = (old db).saved_standing(id, witness_id)
-  claim succeeds == (may_decide(old db, user, id) and is_witness(old db, id, witness_id))
+  claim succeeds == ((old db).may_moderate(user, id) and (old db).is_witness(id, witness_id))
   claim if succeeds and was.set_aside is not none {
     has_recorded(db, old db, user, tx, id, :restore(witness_id))
   } else {
@@ -59,11 +59,11 @@ export mutation make_party(
   claim db.differs_only_inside(old db, id)
 
   spec are_free = every who in witness_ids {
-    is_witness(old db, id, who) and (old db).saved_standing(id, who).party is none
+    (old db).is_witness(id, who) and (old db).saved_standing(id, who).party is none
   }
 
   spec are_several = witness_ids.size >= 2 and witness_ids.all_distinct(who => who)
-  claim succeeds == (may_decide(old db, user, id) and are_free and are_several)
+  claim succeeds == ((old db).may_moderate(user, id) and are_free and are_several)
   claim if succeeds {
     db.saved_acts(id).last() is some(:make_party(party))
       and is_next_number((old db).saved_acts(id), party.number)
@@ -106,7 +106,7 @@ export mutation dissolve(user: User, edit db: State, edit tx: Tx, id: Text, numb
   claim db.differs_only_inside(old db, id)
 
   spec has_members = any who: Text { is_in_party(old db, id, who, number) }
-  claim succeeds == (may_decide(old db, user, id) and was_made((old db).saved_acts(id), number))
+  claim succeeds == ((old db).may_moderate(user, id) and was_made((old db).saved_acts(id), number))
   claim if succeeds and has_members {
     db.saved_acts(id).last() is some(:dissolve(party))
       and party.number == number
@@ -134,7 +134,7 @@ fn members(db: State, pass: Pass, number: Int) -> List<Text> {
     result.has(who) == is_in_party(db, pass.thread_id, who, number)
   }
 
-  claim every who in result { is_witness(db, pass.thread_id, who) }
+  claim every who in result { db.is_witness(pass.thread_id, who) }
 
   standings = pass.standings(db)
   pass.answers(db)
@@ -143,7 +143,7 @@ fn members(db: State, pass: Pass, number: Int) -> List<Text> {
 }
 
 spec fn is_in_party(db: State, id: Str, user_id: Str, number: Int) -> Bool {
-  is_witness(db, id, user_id) and db.saved_standing(id, user_id).party == number
+  db.is_witness(id, user_id) and db.saved_standing(id, user_id).party == number
 }
 
 // The first party is number 1, and each of the others is one above the highest that there has been.
@@ -156,14 +156,6 @@ spec fn is_next_number(acts: [Act], number: Int) -> Bool {
     } else {
       number == 1
     }
-}
-
-spec fn may_decide(db: State, user: User, id: Str) -> Bool {
-  coordinates(user) and db.threads.has(id) and db.has_answered(id, user.id)
-}
-
-spec fn is_witness(db: State, id: Str, user_id: Str) -> Bool {
-  db.saved_account(id, user_id) is not none
 }
 
 // Whether the record has gained just this entry.

@@ -2,7 +2,7 @@
 // coordinator hides its words.
 import calls
 import server/backend { Now, User }
-import ./state { State, coordinates }
+import ./state { State }
 
 export mutation set_hidden(
   user: User,
@@ -15,9 +15,7 @@ export mutation set_hidden(
   claim db.differs_only_inside(old db, id)
   claim db.keeps_sources(old db)
 
-  spec may_moderate =
-    coordinates(user) and (old db).threads.has(id) and (old db).has_answered(id, user.id)
-  claim succeeds == (may_moderate and db.saved_account(id, witness_id) is not none)
+  claim succeeds == ((old db).may_moderate(user, id) and db.is_witness(id, witness_id))
   claim if succeeds { db.has_hidden(id, witness_id) == is_hidden }
   claim every other: Text {
     other == witness_id or db.has_hidden(id, other) == (old db).has_hidden(id, other)

@@ -1,27 +1,11 @@
-// Each account's number, which is its place among its thread's accounts.
+// Each account's number, which is its place among its thread's accounts. Other modules get them
+// from `Pass.accounts`, in access.stet.
 part of state
 
 pub data Account { witness_id: Text, number: Int, first: FirstAccount, at: Moment }
 
 // Answers from before there were turns come first, in the order that they always had.
 fn saving_order(id: Text, answer: Answer) -> (Int, Moment, Text) { (answer.turn, answer.at, id) }
-
-// The thread's accounts, in the order of their numbers.
-pub fn Pass.accounts(self, db: State) -> List<Account> {
-  claim result.all_distinct(account => account.witness_id)
-  claim every i, account in result {
-    account.number == i + 1
-      and db.account_number(@thread_id, account.witness_id) == account.number
-      and db.saved_account(@thread_id, account.witness_id) == account.first
-      and db.saved_answer(@thread_id, account.witness_id)?.at == account.at
-  }
-
-  claim every id: Text {
-    if db.saved_account(@thread_id, id) is not none { result.any(it => it.witness_id == id) }
-  }
-
-  numbered(@answers(db))
-}
 
 fn numbered(answers: [(Text, Answer)]) -> List<Account> {
   proved require answers.all_distinct(((id, _)) => id)

@@ -15,6 +15,10 @@ pub spec fn State.saved_account(self, thread_id: Str, user_id: Str) -> FirstAcco
   @saved_answer(thread_id, user_id)?.account
 }
 
+pub spec fn State.is_witness(self, thread_id: Str, user_id: Str) -> Bool {
+  @saved_account(thread_id, user_id) is not none
+}
+
 pub spec fn State.saved_addition(self, thread_id: Str, user_id: Str, position: Int) -> Addition? {
   @additions.row((thread_id, user_id, position)).map(row => unwrapped(row))
 }
@@ -79,6 +83,11 @@ pub spec fn State.lists_all_newly_near(
 
 // An admin is a coordinator too.
 pub spec fn coordinates(user: User) -> Bool { user.role >= Role.coordinator.rank() }
+
+// Whether they may hide an account's words in this thread, or make a decision in it.
+pub spec fn State.may_moderate(self, user: User, thread_id: Str) -> Bool {
+  coordinates(user) and @threads.has(thread_id) and @has_answered(thread_id, user.id)
+}
 
 spec fn unwrapped<T: Copy + Owned>(row: Private<T>) -> T {
   row.read(private_rows.read_as(row.owner)) else never

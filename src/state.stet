@@ -3,6 +3,7 @@
 part access
 part changes
 part lemmas
+part nearness
 part numbering
 part rules
 part specs
@@ -25,9 +26,6 @@ pub type UserName = Text
 
 // `seen_at` is the instant that the sighting's local time stands for.
 pub data Thread { sighting: Sighting, seen_at: Moment, is_closed: Bool = false }
-
-// Threads whose meteors are this close may be of the same one, wherever they were seen.
-const near_span = 60m
 
 // How someone got into a thread. `account` is none if they said that they saw nothing. `turn`
 // orders a thread's answers from 1, which times can't, since they may tie or go back. It's 0 in

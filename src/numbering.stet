@@ -53,39 +53,6 @@ pub spec fn State.account_number(self, thread_id: Str, user_id: Text) -> Int? {
   up_to(@saved_answers(thread_id), user_id, mine).size
 }
 
-spec fn State.keeps_numbers(self, was: State) -> Bool {
-  every thread_id: Text {
-    every id: Text {
-      if was.account_number(thread_id, id) is some(number) {
-        @account_number(thread_id, id) == number
-      }
-    }
-  }
-}
-
-// So the next answer's turn is after them all.
-spec fn State.has_only_past_turns(self) -> Bool {
-  every thread_id: Text {
-    every id: Text {
-      if @saved_answer(thread_id, id) is some(answer) { answer.turn <= @count_answers(thread_id) }
-    }
-  }
-}
-
-// Whether a thread still has all its answers, and any others have later turns.
-spec fn State.only_adds_last(self, was: State, thread_id: Text) -> Bool {
-  every id: Text {
-    if was.saved_answer(thread_id, id) is some(kept) {
-      @saved_answer(thread_id, id) == kept and kept.turn <= was.count_answers(thread_id)
-    } else if @saved_answer(thread_id, id) is some(added) {
-      added.turn > was.count_answers(thread_id)
-    }
-  }
-}
-
-// ## Lemmas
-pub proof fn new_state_has_only_past_turns() { claim State {}.has_only_past_turns() }
-
 proof fn place_is_count(answers: [(Text, Answer)], ordered: [(Text, Answer)], i: Int) {
   require is_permutation(ordered, answers.filter(((_, answer)) => answer.account is not none))
   require 0 <= i < ordered.size
@@ -107,6 +74,46 @@ proof fn place_is_count(answers: [(Text, Answer)], ordered: [(Text, Answer)], i:
   )
 }
 
+// ## Why numbers never change
+// A new answer's turn is one more than its thread's count of answers. That puts it after all the
+// others, so long as none of them has a turn above that count. A proof about a change starts from
+// any rows at all, so it has to be told that, and `has_only_past_turns` says it. It's true of:
+// - A new forum, which `new_state_has_only_past_turns` proves. Nothing needs to call that.
+// - Data from before there were turns, in which every turn reads as 0. That isn't proved, but
+//   upgrade.tests numbers such data.
+// - Whatever a change makes of either, which the end of `State.rules` proves.
+spec fn State.has_only_past_turns(self) -> Bool {
+  every thread_id: Text {
+    every id: Text {
+      if @saved_answer(thread_id, id) is some(answer) { answer.turn <= @count_answers(thread_id) }
+    }
+  }
+}
+
+pub proof fn new_state_has_only_past_turns() { claim State {}.has_only_past_turns() }
+
+spec fn State.keeps_numbers(self, was: State) -> Bool {
+  every thread_id: Text {
+    every id: Text {
+      if was.account_number(thread_id, id) is some(number) {
+        @account_number(thread_id, id) == number
+      }
+    }
+  }
+}
+
+// Whether a thread still has all its answers, and any others have later turns.
+spec fn State.only_adds_last(self, was: State, thread_id: Text) -> Bool {
+  every id: Text {
+    if was.saved_answer(thread_id, id) is some(kept) {
+      @saved_answer(thread_id, id) == kept and kept.turn <= was.count_answers(thread_id)
+    } else if @saved_answer(thread_id, id) is some(added) {
+      added.turn > was.count_answers(thread_id)
+    }
+  }
+}
+
+// An answer that comes after all the others changes none of their numbers.
 proof fn numbers_stay(before: State, after: State) {
   claim every thread_id: Text {
     every id: Text {

@@ -4,6 +4,15 @@ part of state
 
 fn is_coordinator(tx: saved_state.Tx) -> Bool { tx.role >= Role.coordinator.rank() }
 
+// What's in a row of this thread. Returns none if there's no row, or if it's another thread's. Only
+// the rules may call this, since it needs no Pass, and a claim in main.stet sees to that.
+fn opened<T>(thread_id: Str, row: Private<T>?) -> read T? {
+  from row
+
+  stored = try row
+  stored.read(private_rows.read_as(thread_id))
+}
+
 // Whether someone has answered a thread that's still open.
 fn State.may_write(self, thread_id: Str, user_id: Str) -> Bool {
   @answers.has((thread_id, user_id)) and @threads.get(thread_id)?.is_closed == false
@@ -31,15 +40,13 @@ fn answers_are_own(before: State, after: State, tx: saved_state.Tx) -> Bool {
 
 fn answers_take_turns(before: State, after: State) -> Bool {
   after.answers.all_changes(before.answers, ((thread_id, _), _, row) => {
-    stored = row else return false
-    stored.read(private_rows.read_as(thread_id))?.turn == before.answers.count_under(thread_id) + 1
+    opened(thread_id, row)?.turn == before.answers.count_under(thread_id) + 1
   })
 }
 
 fn new_accounts_were_asked(before: State, after: State) -> Bool {
   after.answers.all_changes(before.answers, ((thread_id, _), _, row) => {
-    stored = row else return false
-    answer = stored.read(private_rows.read_as(thread_id)) else return false
+    answer = opened(thread_id, row) else return false
     answer.account?.had_heard != :not_asked
   })
 }
@@ -52,19 +59,16 @@ fn additions_are_own(before: State, after: State, tx: saved_state.Tx) -> Bool {
 
 fn additions_are_new(before: State, after: State) -> Bool {
   after.additions.all_changes(before.additions, ((thread_id, user_id, _), _, row) => {
-    reader = private_rows.read_as(thread_id)
-    stored = row else return false
-    detail = stored.read(reader)?.detail else return false
-    answer = before.answers.get((thread_id, user_id)) else return false
-    first = answer.read(reader)?.account else return false
+    detail = opened(thread_id, row)?.detail else return false
+    answer = before.answers.get((thread_id, user_id))
+    first = opened(thread_id, answer)?.account else return false
     not first.details.has(detail)
   })
 }
 
 fn additions_are_unique(before: State, after: State) -> Bool {
   after.additions.all_changes(before.additions, ((thread_id, user_id, position), _, row) => {
-    stored = row else return false
-    detail = stored.read(private_rows.read_as(thread_id))?.detail else return false
+    detail = opened(thread_id, row)?.detail else return false
     not after.has_added_elsewhere(thread_id, user_id, position, detail)
   })
 }
@@ -83,18 +87,15 @@ fn State.has_added_elsewhere(
     }
   }
 
-  reader = private_rows.read_as(thread_id)
   theirs = @additions.all().under((thread_id, user_id)).to_list()
   prove every (key, row) in theirs { @saved_addition(thread_id, user_id, key.2) == unwrapped(row) }
-  theirs.any(((key, row)) => key.2 != position and row.read(reader)?.detail == detail)
+  theirs.any(((key, row)) => key.2 != position and opened(thread_id, row)?.detail == detail)
 }
 
 fn new_posts_are_own(before: State, after: State, tx: saved_state.Tx) -> Bool {
   after.posts.all_changes(before.posts, ((thread_id, _), old_row, row) => {
     if old_row is not none { return true }
-    stored = row else return false
-    stored.read(private_rows.read_as(thread_id))?.author_id == tx.user_id
-      and before.may_write(thread_id, tx.user_id)
+    opened(thread_id, row)?.author_id == tx.user_id and before.may_write(thread_id, tx.user_id)
   })
 }
 
@@ -109,8 +110,8 @@ fn new_posts_have_room(before: State, after: State, tx: saved_state.Tx) -> Bool 
 
 fn old_posts_are_only_removed(before: State, after: State, tx: saved_state.Tx) -> Bool {
   after.posts.all_changes(before.posts, ((thread_id, _), old_row, row) => {
-    earlier = old_row else return true
-    post = earlier.read(private_rows.read_as(thread_id)) else return false
+    if old_row is none { return true }
+    post = opened(thread_id, old_row) else return false
     row == Private(thread_id, Post { ..post, text: none })
       and (post.author_id == tx.user_id or is_coordinator(tx))
   })
@@ -130,11 +131,10 @@ fn new_decisions_are_last(before: State, after: State) -> Bool {
 
 fn decisions_are_managed(before: State, after: State, tx: saved_state.Tx) -> Bool {
   after.decisions.all_changes(before.decisions, ((thread_id, _), _, row) => {
-    stored = row else return false
-    decision = stored.read(private_rows.read_as(thread_id)) else return false
+    decision = opened(thread_id, row) else return false
     is_about_accounts = decision.act.witness_ids().all(id => {
       before.answers.get((thread_id, id)) is some(answer)
-        and answer.read(private_rows.read_as(answer.owner))?.account is not none
+        and opened(answer.owner, answer)?.account is not none
     })
 
     is_coordinator(tx)

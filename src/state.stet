@@ -121,11 +121,6 @@ pub State is saved_state.Stored {
       tx.keeps_rule("a new answer takes its thread's next turn", answers_take_turns(before, after))
     proved require kept_turns
 
-    // So an account's number never changes.
-    proof numbers_stay(before, after)
-    proved require if before.has_only_past_turns() { after.has_only_past_turns() }
-    proved require if before.has_only_past_turns() { after.keeps_numbers(before) }
-
     kept_asking = tx.keeps_rule(
       "a new account says whether its witness had heard about the meteor",
       new_accounts_were_asked(before, after),
@@ -190,5 +185,11 @@ pub State is saved_state.Stored {
       decisions_are_managed(before, after, tx),
     )
     proved require kept_deciding
+
+    // An account's number never changes. That follows from the rules about answers, so it's only
+    // proved, and isn't checked here. The end of numbering.stet explains the condition.
+    proof numbers_stay(before, after)
+    proved require if before.has_only_past_turns() { after.has_only_past_turns() }
+    proved require if before.has_only_past_turns() { after.keeps_numbers(before) }
   }
 }

@@ -20,15 +20,25 @@
   --later: light-dark(#b86400, #f5b04d);
 }
 
-/* A name or a place may be in any of these, and may have no spaces. */
-h1, h2, h3, p, li { overflow-wrap: anywhere }
-.list small, [role=option], [role=status] { white-space: normal; overflow-wrap: anywhere }
+/* ## Long text
+   Whatever someone typed may be long and have no spaces. It wraps by itself in a heading, a
+   paragraph, a list item or a byline, so most screens need nothing. Anywhere else, as in a table's
+   cell, give it `wrapped`, or `shortened` if it has to stay on one line. */
+h1, h2, h3, p, li, .byline, .words, .wrapped, [role=option], [role=status] { overflow-wrap: anywhere }
 
-h2 { font-family: var(--font-heading); font-size: 1.4rem }
-main.flow > .sky { margin-bottom: 1.75rem }
+/* Stet's parts would keep these to one line. */
+.wrapped, .list small, [role=option], [role=status] { white-space: normal }
 
-.eyebrow { font-size: .8rem; font-weight: 600; letter-spacing: .08em; text-transform: uppercase; color: var(--muted-foreground) }
+.shortened { overflow: hidden; text-overflow: ellipsis; white-space: nowrap }
 
+/* A story, a note or a post, which keeps its line breaks. */
+.words { max-width: 44rem; white-space: pre-wrap }
+
+/* The reader's name gets what the top bar has left after its brand, links, avatar and button. */
+.my-name { --rest-of-bar: 45rem; max-width: clamp(4rem, 100vw - var(--rest-of-bar), 24rem) }
+
+/* ## Keys and marks
+   site/src/tick_key.stet draws one for each kind of tick. */
 .key { display: inline-block; width: .75em; height: .75em; margin-inline-end: .4em; border-radius: .15em }
 .key.post { border-radius: 50%; background: var(--foreground) }
 .key.independent { background: var(--independent) }
@@ -42,7 +52,8 @@ main.flow > .sky { margin-bottom: 1.75rem }
 }
 
 /* A printer drops backgrounds, and high contrast replaces them, unless they're marked to stay. The
-   kinds then differ by pattern alone, in the colours of the text and the page. */
+   kinds then differ by pattern alone, in the colours of the text and the page. Every key gets this.
+   Put `inked` around anything else that's drawn with a background, as a chart's dots for posts are. */
 @media print, (forced-colors: active) {
   .key, .inked {
     --independent: CanvasText;
@@ -60,15 +71,17 @@ main.flow > .sky { margin-bottom: 1.75rem }
   .key.later { background: repeating-linear-gradient(135deg, CanvasText 0 1.25px, Canvas 1.25px 5px) }
 }
 
-.words { max-width: 44rem; white-space: pre-wrap; overflow-wrap: anywhere }
-.wrapped { white-space: normal; overflow-wrap: anywhere }
-.shortened { overflow: hidden; text-overflow: ellipsis; white-space: nowrap }
-.my-name { max-width: clamp(4rem, 100vw - 45rem, 24rem) }
+/* ## Everything else */
+h2 { font-family: var(--font-heading); font-size: 1.4rem }
+main.flow > .sky { margin-bottom: 1.75rem }
+
+.eyebrow { font-size: .8rem; font-weight: 600; letter-spacing: .08em; text-transform: uppercase; color: var(--muted-foreground) }
+
 .choices { display: grid; grid-template-columns: repeat(auto-fill, minmax(min(11.5rem, 45%), 1fr)); gap: .5rem; padding: 0; border: 0 }
 .tags { display: flex; flex-wrap: wrap; gap: .35rem; margin: 0; padding: 0; list-style: none }
 .tags:empty { display: none }
 .tags > li { margin: 0 }
-.byline { display: flex; align-items: center; gap: .75rem; overflow-wrap: anywhere }
+.byline { display: flex; align-items: center; gap: .75rem }
 .byline h3 { margin: 0; font: 600 1rem var(--font-sans) }
 dialog.roomy { width: 54rem }
 dialog.roomy form { max-width: none }

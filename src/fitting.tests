@@ -87,7 +87,7 @@ test "a phone brings the corrected place and time into view when an account is r
 }
 
 // Everything but what's meant to be shortened, or to scroll as a table does.
-const whole_things = "html, dialog, .sky, .card, header, h1, h2, h3, p, small, li, td, a, .wrapped, .who, [role=listbox], .account-name"
+const whole_things = "html, dialog, .sky, .card, header, h1, h2, h3, p, small, li, td, a, hgroup, li > div, .alert > div, .who, [role=listbox], .account-name"
 
 test "nothing on any screen is cut off or spills out, with the widest names and places"
     with scenarios, test_tabs {

@@ -45,7 +45,8 @@ fn reads_forward(line: Str) -> Bool {
 
 type Picks = List<(Kind, u8)> where it.size <= 6
 
-const lines = "h1, h2, h3, p, small, td, .back, .who, .remembered, .wrapped, [role=option]"
+const lines =
+  "h1, h2, h3, p, small, td, .back, .who, .remembered, hgroup, .list li > div, [role=option]"
 
 fn check_stops(typed: Text, stops: [Stop]) {
   play(() => {

@@ -38,7 +38,7 @@ pub view SetAsideButton(thread_id: Text, witness: Witness) {
 view SetAsideDialog(thread_id: Text, witness: Witness, on.close) {
   <dialog.Dialog aria-label="Setting an account aside" on.close={on.close()}>
     <hgroup>
-      <h2 class="wrapped">"Set aside {account_name.of(witness)}'s account?"</h2>
+      <h2>"Set aside {account_name.of(witness)}'s account?"</h2>
       <p>
         "It stays readable, but its ticks won't count until it's restored. Everyone who has answered will see the reason, and your name."
       </p>
@@ -78,7 +78,7 @@ pub view Parties(room: Room) {
     <ul class="list parties">
       for (number, names) in @parties key number {
         <li>
-          <div class="wrapped">"Party {number}: {account_name.listed(names)}"</div>
+          <div>"Party {number}: {account_name.listed(names)}"</div>
           <button
             class="ghost small"
             aria-label="Dissolve party {number}"

@@ -15,7 +15,7 @@ pub view DecisionsTab(room: Room) {
     <ol class="list record">
       for position, decision in room.decisions key position {
         <li>
-          <div class="wrapped">
+          <div>
             <span>{describe(decision.act, @names)}</span>
             <small>"By {contained(decision.coordinator)} · {locale.date_time(decision.at)}"</small>
           </div>

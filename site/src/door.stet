@@ -167,7 +167,7 @@ view AccountForm(heading: Heading, shown: calls.deciding_on<Sighting>, on.refusa
 // This goes above both answers, since either may now be the right one.
 view Corrected(sighting: Sighting) {
   <div id="corrected" class="alert warning corrected" role="alert">
-    <div class="wrapped">
+    <div>
       <p>"Your answer wasn't taken, because the place or time has been corrected."</p>
       <p><b>{wording.title(sighting)}</b></p>
       <p>{wording.when(sighting)}</p>

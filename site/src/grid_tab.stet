@@ -15,6 +15,9 @@ data GridRow { position: Int, name: Text, place: Text }
 
 GridRow is fields.Fields
 
+// With more details than this, their headings stand on end when the table is printed.
+const details_across_paper = 6
+
 pub view GridTab(room: Room) {
   live counted = room.witnesses.filter(witness => witness.is_counted())
   live rows = List.filled_by(@counted.size, position => {
@@ -22,7 +25,8 @@ pub view GridTab(room: Room) {
     GridRow { position, name: account_name.of(witness), place: contained(witness.first.place) }
   })
 
-  live columns = columns_for(room.witnesses)
+  live details = reported_details(room.witnesses)
+  live columns = columns_for(@details)
   live table = data_table.table(@rows, row => "{row.position}", @columns)
 
   <div class="row">
@@ -39,6 +43,7 @@ pub view GridTab(room: Room) {
     empty={wording.no_witnesses(room.witnesses)}
     cards={false}
     class="pin-first detail-grid"
+    class.many-details={@details.size > details_across_paper}
   >
     view cell(row, field) {
       if Detail.from_name(field) is some(detail) {
@@ -67,21 +72,21 @@ view Mark(kind: TickKind?) {
   }
 }
 
-// The details are in the same order as on the findings.
-fn columns_for(witnesses: [Witness]) -> List<Column> {
-  var columns: List<Column> = [
-    data_table.column("name", "Witness"),
-    data_table.column("place", "Place", cell_class: "place"),
-  ]
-  for verdict in findings.Verdict.all {
-    if verdict is :unreported { continue }
-    for finding in findings.with_verdict(witnesses, verdict) {
-      detail = finding.detail
-      columns.push(
-        data_table.column(detail.name, detail.label, cell_class: "mark", has_data: false)
-      )
-    }
-  }
+// They're in the same order as on the findings.
+fn reported_details(witnesses: [Witness]) -> List<Detail> {
+  findings.Verdict.all
+    .filter(verdict => verdict is not :unreported)
+    .flat_map(verdict => findings.with_verdict(witnesses, verdict))
+    .map(finding => finding.detail)
+}
 
-  columns
+// grid_tab.css finds the headings by these positions.
+fn columns_for(details: [Detail]) -> List<Column> {
+  first: List<Column> = [
+    data_table.column("name", "Witness"),
+    data_table.column("place", "Place", cell_class: "place wrapped"),
+  ]
+
+  first
+    + details.map(it => data_table.column(it.name, it.label, cell_class: "mark", has_data: false))
 }

@@ -78,11 +78,11 @@ view PeopleScreen(edit accounts_of: Text = "") at "/people" in Shell {
 
 view AccountsDialog(person: Person, lines: List<Line>, on.close) {
   <dialog.Dialog aria-label="Accounts by {person.email}" on.close={on.close()}>
-    <hgroup class="wrapped"><h2>{contained(person.name)}</h2><p>{person.email}</p></hgroup>
+    <hgroup><h2>{contained(person.name)}</h2><p>{person.email}</p></hgroup>
     <ul class="list">
       for line in lines {
         <li>
-          <div class="wrapped">
+          <div>
             <a href="/meteors/{line.thread_id}?tab=accounts">{wording.title(line.sighting)}</a>
             <small>{wording.when(line.sighting)}</small>
             <div>{account_name.numbered(person.name, line.number)}</div>

@@ -129,7 +129,7 @@ view NearWarning(edit warning: Warning?, typed: Sighting?) {
       <p>
         "Nothing has been saved. If it gets two, a member can read one before answering the other. Check what else was seen within an hour of it:"
       </p>
-      <ul class="wrapped">
+      <ul>
         for near in shown.near {
           <li>
             // A new tab leaves the form as it is.
